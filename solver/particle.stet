@@ -1,0 +1,19 @@
+// The values that go into the solver and come out of it.
+import vectors { Vec3 }
+
+pub type Vector = Vec3<F64>
+
+// A blob of vorticity. Its strength is vorticity times volume, or for a piece of a vortex line,
+// circulation times length.
+pub data Particle { position: Vector, strength: Vector }
+
+// How fast a particle's position and strength are changing.
+pub data Rate { velocity: Vector, stretching: Vector }
+
+pub Rate is vector
+
+pub fn Particle.is_finite(self) -> Bool { @position.is_finite() and @strength.is_finite() }
+
+pub fn Rate.zero() -> Rate { Rate { velocity: Vector.zero(), stretching: Vector.zero() } }
+
+pub fn Rate.is_finite(self) -> Bool { @velocity.is_finite() and @stretching.is_finite() }
