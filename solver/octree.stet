@@ -1,0 +1,126 @@
+// Sorts points into an octree, a level at a time.
+//
+// Each cell is cut through the middle of its own points' bounding box, and not on a fixed grid. So
+// a distant stray doesn't crowd the other points into one cell, and every cut makes progress.
+import parallel
+import vectors { vec3 }
+import ./particle { Vector }
+
+// A cell holds the places `start..end` of the sorted order, which all lie within `radius` of
+// `center`. Its children are the cells `first_child..child_end`, and share out those places.
+pub data Cell {
+  start: Size,
+  end: Size,
+  center: Vector,
+  radius: F64,
+  parent: Size,  // The root is its own parent.
+  first_child: Size,
+  child_end: Size,
+}
+
+pub fn Cell.is_leaf(self) -> Bool { @first_child == @child_end }
+
+pub fn Cell.count(self) -> Int { @end - @start }
+
+pub type Octree {
+  // The root comes first, and then each level in turn.
+  pub readonly cells: List<Cell>,
+  // Level k is the cells `level_bounds[k]..level_bounds[k + 1]`.
+  pub readonly level_bounds: List<Size>,
+  // The index of the point that's at each place.
+  pub readonly order: List<Size>,
+}
+
+pub fn Octree.depth(self) -> Int { @level_bounds.size - 1 }
+
+data Point { position: Vector, index: Size }
+
+// The points of a cell that hasn't been examined yet.
+data Pending { points: List<Point>, start: Size, parent: Size }
+
+// A cell's bounding sphere, and its children's points. A leaf has no parts.
+data Division { center: Vector, radius: F64, parts: List<List<Point>> }
+
+// Builds the tree of some finite positions. A cell is a leaf if it has at most `leaf_size` points,
+// or its radius is at most `least_radius`.
+pub fn build(positions: [Vector], leaf_size: Size, least_radius: F64) -> Octree {
+  require positions.size > 0, leaf_size > 0
+
+  var cells = List<Cell>(), level_bounds: List<Size> = [0]
+  var order = List<Size>.filled(positions.size, 0)
+  points = parallel.filled_by(positions.size, index => Point { position: positions[index], index })
+  var level: List<Pending> = [Pending { points, start: 0, parent: 0 }]
+
+  while not level.is_empty() {
+    level_end = cells.size + level.size
+    divisions = parallel.map(level, pending => divide(pending.points, leaf_size, least_radius))
+    var next_level = List<Pending>()
+    for at, division in take divisions {
+      Division { center, radius, parts } = take division
+      Pending { start, parent, .. } = level[at]
+      if parts.is_empty() {
+        for offset, point in level[at].points { order[start + offset] = point.index }
+      }
+
+      first_child = level_end + next_level.size
+      var end = start
+      for part in take parts {
+        size = part.size
+        next_level.push(Pending { points: part, start: end, parent: cells.size })
+        end += size
+      }
+
+      child_end = level_end + next_level.size
+      end = start + level[at].points.size
+      cells.push(Cell { start, end, center, radius, parent, first_child, child_end })
+    }
+
+    level_bounds.push(cells.size)
+    level = next_level
+  }
+
+  Octree { cells, level_bounds, order }
+}
+
+fn divide(points: [Point], leaf_size: Size, least_radius: F64) -> Division {
+  var low = points[0].position, high = low
+  for point in points {
+    (low, high) = (low.min(point.position), high.max(point.position))
+  }
+
+  center = (low + high) / 2.0
+  var farthest = 0.0
+  for point in points {
+    farthest = max(farthest, (point.position - center).length_squared())
+  }
+
+  radius = farthest.sqrt()
+  if points.size <= leaf_size or radius <= least_radius {
+    return Division { center, radius, parts: [] }
+  }
+
+  longest = (high - low).max_abs_component()
+  cuts = vec3(cut(low.x, high.x, longest), cut(low.y, high.y, longest), cut(low.z, high.z, longest))
+  var counts = [0; 8]
+  for point in points { counts[octant(point.position, cuts)] += 1 }
+
+  var parts = List.filled(8, List<Point>())
+  for k, count in counts { parts[k].reserve(count) }
+  for point in points { parts[octant(point.position, cuts)].push(point) }
+  parts.retain(part => not part.is_empty())
+  Division { center, radius, parts }
+}
+
+// Returns where to cut one side of a box. A short side is cut at its end, which leaves it whole,
+// so that cells stay close to cubes.
+fn cut(low: F64, high: F64, longest: F64) -> F64 {
+  if high - low < 0.7 * longest { return high }
+
+  // The middle of two adjacent floats can round up to the higher, which would part nothing.
+  middle = (low + high) / 2.0
+  if middle < high { middle } else { low }
+}
+
+fn octant(position: Vector, cuts: Vector) -> Int {
+  Int(position.x > cuts.x) + 2 * Int(position.y > cuts.y) + 4 * Int(position.z > cuts.z)
+}
