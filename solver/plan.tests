@@ -1,0 +1,73 @@
+import ./shapes { Shape }
+
+fn tree_of(shape: Shape, count: Size, leaf_size: Size, seed: Int) -> Octree {
+  octree.build(shape.particles(count, seed).map(particle => particle.position), leaf_size, 0.0)
+}
+
+// Counts how often each particle reaches each leaf, by any route.
+fn expect_each_pair_once(tree: Octree, plan: [Interactions]) {
+  for leaf, cell in tree.cells {
+    if not cell.is_leaf() {
+      expect plan[leaf].near.is_empty()
+      continue
+    }
+
+    var sources = plan[leaf].near + plan[leaf].far, ancestor = leaf
+    while ancestor != 0 {
+      ancestor = tree.cells[ancestor].parent
+      sources.extend(plan[ancestor].far)
+    }
+
+    var times = List.filled(tree.order.size, 0)
+    for source in sources {
+      for index in tree.order[tree.cells[source].start..tree.cells[source].end] {
+        times[index] += 1
+      }
+    }
+
+    expect times.all(count => count == 1)
+  }
+}
+
+test "every pair is counted once" (shape: Shape, extra: u8, leaf: u8, core: u8, few_pairs: u8) {
+  tree = tree_of(shape, 1 + Int(extra), 1 + leaf % 8, core)
+  criterion = Criterion { opening: 0.6, core: F64(core) / 100.0, few_pairs }
+  expect_each_pair_once(tree, build(tree, criterion))
+}
+
+test "every pair is counted once in a deep tree" {
+  tree = tree_of(each(Shape.all), 1000, 4, 1)
+  expect_each_pair_once(tree, build(tree, Criterion { opening: 0.6, core: 1e-9, few_pairs: 2 }))
+}
+
+test "each list is in the order of its sources' places" {
+  tree = tree_of(each(Shape.all), 500, 4, 2)
+  for lists in build(tree, Criterion { opening: 0.6, core: 0.01, few_pairs: 4 }) {
+    expect lists.far.map(source => tree.cells[source].start).is_sorted()
+    expect lists.near.map(source => tree.cells[source].start).is_sorted()
+  }
+}
+
+test "a crowd inside one core takes a single expansion" {
+  plan = build(tree_of(:cloud, 500, 4, 3), Criterion { opening: 0.6, core: 10.0, few_pairs: 0 })
+  expect plan[0].far == [0]
+  expect plan.sum(lists => lists.far.size + lists.near.size) == 1
+}
+
+// Returns the expansions and the direct pairs that the plan takes, for each particle.
+fn work_each(shape: Shape, count: Size) -> F64 {
+  tree = tree_of(shape, count, 4, 4)
+  var work = 0
+  for target, lists in build(tree, Criterion { opening: 0.8, core: 1e-4, few_pairs: 0 }) {
+    work += lists.far.size
+    work += tree.cells[target].count() * lists.near.sum(source => tree.cells[source].count())
+  }
+
+  F64(work) / F64(count)
+}
+
+test "eight times the particles take far less than eight times the work each" {
+  set_time_limit(120s)
+  shape = each(Shape.all)
+  expect work_each(shape, 32_000) < 2.0 * work_each(shape, 4000)
+}

@@ -1,0 +1,48 @@
+// Arrangements of particles for tests, each of which is hard on the solver in its own way.
+import math { tau }
+import random
+import vectors { vec3 }
+import ./particle { Particle, Vector }
+
+pub type Shape =
+  | cloud
+  | lattice
+  | sheet
+  | loop_of_line
+  | clusters
+  | cascade
+  | stray
+  | piles
+  | one_vortex
+
+// Returns particles that span about one unit of length, apart from a stray.
+pub fn Shape.particles(self, count: Size, seed: Int) -> List<Particle> {
+  var rng = random.new(seed), particles = List<Particle>()
+  for index in 0..count { particles.push(@particle(index, count, edit rng)) }
+  particles
+}
+
+fn Shape.particle(self, index: Size, count: Size, edit rng: random.Rng) -> Particle {
+  spot = vec3(rng.float(), rng.float(), rng.float())
+  strength = vec3(rng.normal(), rng.normal(), rng.normal())
+  corner = vec3(F64(index % 2), F64(index / 2 % 2), F64(index / 4 % 2))
+  match self {
+    :cloud => Particle { position: spot, strength }
+    :lattice => {
+      side = 1 + Int(F64(count).cbrt())
+      node = vec3(F64(index % side), F64(index / side % side), F64(index / side / side))
+      Particle { position: node / F64(side), strength: vec3(0.0, 0.0, 1.0) }
+    }
+    :sheet => Particle { position: vec3(spot.x, spot.y, 0.0), strength: vec3(0.0, 1.0, 0.0) }
+    :loop_of_line => {
+      angle = tau * F64(index) / F64(count)
+      outward = vec3(angle.cos(), angle.sin(), 0.0)
+      Particle { position: outward / 2.0, strength: vec3(-outward.y, outward.x, 0.0) }
+    }
+    :clusters => Particle { position: corner + spot * F64(0.5).powi(index % 8), strength }
+    :cascade => Particle { position: spot * F64(0.5).powi(index % 40), strength }
+    :stray => Particle { position: if index == 0 { spot * 1e9 } else { spot }, strength }
+    :piles => Particle { position: if index % 3 == 0 { spot } else { corner }, strength }
+    :one_vortex => Particle { position: spot, strength: strength * F64(Int(index == 0)) }
+  }
+}
