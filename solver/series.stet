@@ -1,0 +1,73 @@
+// The layout of a Taylor series in x, y and z, cut off above some total degree.
+//
+// A term stands for x^i y^j z^k / (i! j! k!). Terms are numbered by rising degree, so a shorter
+// series is a prefix of a longer one, and the first four are 1, x, y and z.
+import ./particle { Vector }
+
+// The highest total degree in a series. Stretching takes two derivatives, so it's at least 2.
+pub type Order = Int where 2 <= it <= 14
+
+pub data Term {
+  exponents: [Int; 3],
+  // The terms with one less, and with two less, of each exponent. They're 0 where there are none.
+  one_less: [u16; 3],
+  two_less: [u16; 3],
+  // The products of this term with terms 0, 1, 2 and so on, for as long as they're in the series.
+  products: List<u16>,
+}
+
+pub fn Term.degree(self) -> Int { @exponents.sum() }
+
+pub type Series { pub readonly terms: List<Term>, steps: List<Step> }
+
+// A term's value is an earlier term's, times one coordinate and a factor.
+data Step { earlier: u16, axis: u8, factor: F64 }
+
+pub fn Series.new(order: Order) -> Series {
+  var all = List<[Int; 3]>()
+  for degree in 0..=order {
+    for i in reverse 0..=degree {
+      for j in reverse 0..=degree - i { all.push([i, j, degree - i - j]) }
+    }
+  }
+
+  terms = all.map(exponents => {
+    [i, j, k] = exponents
+    Term {
+      exponents,
+      one_less: [number(i - 1, j, k), number(i, j - 1, k), number(i, j, k - 1)],
+      two_less: [number(i - 2, j, k), number(i, j - 2, k), number(i, j, k - 2)],
+      products: all[..terms_below(order + 1 - i - j - k)].map(other => {
+        number(i + other[0], j + other[1], k + other[2])
+      }),
+    }
+  })
+
+  steps = terms[1..].map(term => {
+    axis = term.exponents.find_where(power => power > 0) else panic("only term 0 is constant")
+    Step { earlier: term.one_less[axis], axis: u8(axis), factor: 1.0 / F64(term.exponents[axis]) }
+  })
+
+  Series { terms, steps }
+}
+
+pub fn Series.size(self) -> Size { @terms.size }
+
+// Sets each of `values` to that term's value at an offset.
+pub fn Series.evaluate_terms(self, offset: Vector, edit values: [F64]) {
+  require values.size == @size()
+
+  coordinates = [offset.x, offset.y, offset.z]
+  values[0] = 1.0
+  for at, step in @steps {
+    values[at + 1] = values[step.earlier] * (coordinates[step.axis] * step.factor)
+  }
+}
+
+fn terms_below(degree: Int) -> Int { degree * (degree + 1) * (degree + 2) / 6 }
+
+// Returns the number of x^i y^j z^k, or 0 if an exponent is negative.
+fn number(i: Int, j: Int, k: Int) -> u16 {
+  if i < 0 or j < 0 or k < 0 { return 0 }
+  u16(terms_below(i + j + k) + (j + k) * (j + k + 1) / 2 + k)
+}
