@@ -2,6 +2,7 @@
 //
 // A term stands for x^i y^j z^k / (i! j! k!). Terms are numbered by rising degree, so a shorter
 // series is a prefix of a longer one, and the first four are 1, x, y and z.
+import arrays
 import ./particle { Vector }
 
 // The highest total degree in a series. Stretching takes two derivatives, so it's at least 2.
@@ -12,6 +13,9 @@ pub data Term {
   // The terms with one less, and with two less, of each exponent. They're 0 where there are none.
   one_less: [u16; 3],
   two_less: [u16; 3],
+  // Their factors in the recurrence for the kernel's derivatives, which far.stet gives.
+  one_less_factors: [F64; 3],
+  two_less_factors: [F64; 3],
   // The products of this term with terms 0, 1, 2 and so on, for as long as they're in the series.
   products: List<u16>,
 }
@@ -33,11 +37,17 @@ pub fn Series.new(order: Order) -> Series {
 
   terms = all.map(exponents => {
     [i, j, k] = exponents
+    degree = i + j + k
     Term {
       exponents,
       one_less: [number(i - 1, j, k), number(i, j - 1, k), number(i, j, k - 1)],
       two_less: [number(i - 2, j, k), number(i, j - 2, k), number(i, j, k - 2)],
-      products: all[..terms_below(order + 1 - i - j - k)].map(other => {
+      one_less_factors: arrays.map(exponents, power => over((1 - 2 * degree) * power, degree)),
+      two_less_factors: arrays.map(
+        exponents,
+        power => over((1 - degree) * power * (power - 1), degree),
+      ),
+      products: all[..terms_below(order + 1 - degree)].map(other => {
         number(i + other[0], j + other[1], k + other[2])
       }),
     }
@@ -62,6 +72,11 @@ pub fn Series.evaluate_terms(self, offset: Vector, edit values: [F64]) {
   for at, step in @steps {
     values[at + 1] = values[step.earlier] * (coordinates[step.axis] * step.factor)
   }
+}
+
+// The constant term has no earlier terms, so its factors are 0.
+fn over(numerator: Int, degree: Int) -> F64 {
+  if degree == 0 { 0.0 } else { F64(numerator) / F64(degree) }
 }
 
 fn terms_below(degree: Int) -> Int { degree * (degree + 1) * (degree + 2) / 6 }
