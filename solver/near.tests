@@ -1,0 +1,21 @@
+import math { pi }
+import ./direct
+import ./shapes { Shape }
+
+fn cell_of(start: Size, end: Size) -> Cell {
+  Cell { start, end, center: Vector.zero(), radius: 1.0, parent: 0, first_child: 0, child_end: 0 }
+}
+
+test "a leaf of any size agrees with direct summation, to rounding" {
+  particles = each(Shape.cloud, :piles).particles(30, 1)
+  end = each(4..22)
+  core = each(1e-9, 0.1, 10.0)
+  cells = [cell_of(0, 3), cell_of(3, end), cell_of(end, 30)]
+  found = rates(particles, cells, cells[1], [0, 1, 2], core)
+  expect found.size == end - 3
+  for at, rate in found {
+    exact = direct.rate_of(particles, 3 + at, core) * (4.0 * pi)
+    expect (rate.velocity - exact.velocity).length() <= 1e-13 * exact.velocity.length()
+    expect (rate.stretching - exact.stretching).length() <= 1e-13 * exact.stretching.length()
+  }
+}
