@@ -93,7 +93,7 @@ simd fn add_products(
   for number in 1..series.size() {
     products = series.terms[number].products[..]
     moments = multipole[..products.size]
-    var sum = sums[number]
+    var sum = [[0.0; lanes]; 3]
     for other, product in products {
       derivative = derivatives[product]
       moment = moments[other]
@@ -104,6 +104,8 @@ simd fn add_products(
       }
     }
 
-    sums[number] = sum
+    for axis in 0..3 {
+      for k in 0..lanes { sums[number][axis][k] += sum[axis][k] }
+    }
   }
 }
