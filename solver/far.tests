@@ -7,7 +7,7 @@ import ./plan
 import ./shapes { Shape }
 
 fn cell_at(center: Vector) -> Cell {
-  Cell { start: 0, end: 1, center, radius: 1.0, parent: 0, first_child: 0, child_end: 0 }
+  Cell { start: 0, end: 1, center, spread: 1.0, parent: 0, first_child: 0, child_end: 0 }
 }
 
 test "one pair's error shrinks with the order as Taylor's remainder does" {
@@ -35,17 +35,20 @@ test "one pair's error shrinks with the order as Taylor's remainder does" {
 test "a cell's local doesn't depend on the cells that share its vector" {
   series = Series.new(3)
   particles = each(Shape.all).particles(600, 1)
-  tree = octree.build(particles.map(particle => particle.position), 8, 0.0)
-  lists = plan.build(tree, plan.Criterion { opening: 0.6, core: 0.01, few_pairs: 0 })
+  tree = octree.build(particles, 8, 0.0)
+  lists = plan.build(tree, plan.Criterion { opening: 0.4, core: 0.01, few_pairs: 0 })
   multipoles = tree.cells.map(cell => {
     members = tree.order[cell.start..cell.end].map(index => particles[index])
     expansion.multipole_of(series, members, cell.center)
   })
 
   sources = Sources { cells: tree.cells, multipoles, core: 0.01 }
-  together = gather(series, sources, tree.cells[9..17], lists[9..17])
-  for cell in 9..17 {
-    alone = gather(series, sources, tree.cells[cell..cell + 1], lists[cell..cell + 1])
-    expect alone[0] == together[cell - 9]
+  for first in 0..tree.cells.size by lanes {
+    end = min(first + lanes, tree.cells.size)
+    together = gather(series, sources, tree.cells[first..end], lists[first..end])
+    for cell in first..end {
+      alone = gather(series, sources, tree.cells[cell..cell + 1], lists[cell..cell + 1])
+      expect alone[0] == together[cell - first]
+    }
   }
 }

@@ -3,7 +3,7 @@ import ./direct
 import ./shapes { Shape }
 
 fn cell_of(start: Size, end: Size) -> Cell {
-  Cell { start, end, center: Vector.zero(), radius: 1.0, parent: 0, first_child: 0, child_end: 0 }
+  Cell { start, end, center: Vector.zero(), spread: 1.0, parent: 0, first_child: 0, child_end: 0 }
 }
 
 test "a leaf of any size agrees with direct summation, to rounding" {

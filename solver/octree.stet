@@ -1,18 +1,19 @@
-// Sorts points into an octree, a level at a time.
+// Sorts particles into an octree, a level at a time.
 //
 // Each cell is cut through the middle of its own points' bounding box, and not on a fixed grid. So
 // a distant stray doesn't crowd the other points into one cell, and every cut makes progress.
 import parallel
 import vectors { vec3 }
-import ./particle { Vector }
+import ./particle { Particle, Vector }
 
-// A cell holds the places `start..end` of the sorted order, which all lie within `radius` of
-// `center`. Its children are the cells `first_child..child_end`, and share out those places.
+// A cell holds the places `start..end` of the sorted order, which lie around `center` as
+// `spread_of` measures. Its children are the cells `first_child..child_end`, and share out those
+// places.
 pub data Cell {
   start: Size,
   end: Size,
   center: Vector,
-  radius: F64,
+  spread: F64,
   parent: Size,  // The root is its own parent.
   first_child: Size,
   child_end: Size,
@@ -33,22 +34,26 @@ pub type Octree {
 
 pub fn Octree.depth(self) -> Int { @level_bounds.size - 1 }
 
-data Point { position: Vector, index: Size }
+data Point { position: Vector, weight: F64, index: Size }
 
 // The points of a cell that hasn't been examined yet.
 data Pending { points: List<Point>, start: Size, parent: Size }
 
-// A cell's bounding sphere, and its children's points. A leaf has no parts.
-data Division { center: Vector, radius: F64, parts: List<List<Point>> }
+// A cell's shape, and its children's points. A leaf has no parts.
+data Division { center: Vector, spread: F64, parts: List<List<Point>> }
 
-// Builds the tree of some finite positions. A cell is a leaf if it has at most `leaf_size` points,
+// Builds the tree of some finite particles. A cell is a leaf if it has at most `leaf_size` points,
 // or its radius is at most `least_radius`.
-pub fn build(positions: [Vector], leaf_size: Size, least_radius: F64) -> Octree {
-  require positions.size > 0, leaf_size > 0
+pub fn build(particles: [Particle], leaf_size: Size, least_radius: F64) -> Octree {
+  require particles.size > 0, leaf_size > 0
 
   var cells = List<Cell>(), level_bounds: List<Size> = [0]
-  var order = List<Size>.filled(positions.size, 0)
-  points = parallel.filled_by(positions.size, index => Point { position: positions[index], index })
+  var order = List<Size>.filled(particles.size, 0)
+  points = parallel.filled_by(particles.size, index => {
+    Particle { position, strength } = particles[index]
+    Point { position, weight: strength.max_abs_component(), index }
+  })
+
   var level: List<Pending> = [Pending { points, start: 0, parent: 0 }]
 
   while not level.is_empty() {
@@ -56,7 +61,7 @@ pub fn build(positions: [Vector], leaf_size: Size, least_radius: F64) -> Octree 
     divisions = parallel.map(level, pending => divide(pending.points, leaf_size, least_radius))
     var next_level = List<Pending>()
     for at, division in take divisions {
-      Division { center, radius, parts } = take division
+      Division { center, spread, parts } = take division
       Pending { start, parent, .. } = level[at]
       if parts.is_empty() {
         for offset, point in level[at].points { order[start + offset] = point.index }
@@ -72,7 +77,7 @@ pub fn build(positions: [Vector], leaf_size: Size, least_radius: F64) -> Octree 
 
       child_end = level_end + next_level.size
       end = start + level[at].points.size
-      cells.push(Cell { start, end, center, radius, parent, first_child, child_end })
+      cells.push(Cell { start, end, center, spread, parent, first_child, child_end })
     }
 
     level_bounds.push(cells.size)
@@ -95,8 +100,9 @@ fn divide(points: [Point], leaf_size: Size, least_radius: F64) -> Division {
   }
 
   radius = farthest.sqrt()
+  spread = spread_of(points, center, radius)
   if points.size <= leaf_size or radius <= least_radius {
-    return Division { center, radius, parts: [] }
+    return Division { center, spread, parts: [] }
   }
 
   longest = (high - low).max_abs_component()
@@ -108,8 +114,33 @@ fn divide(points: [Point], leaf_size: Size, least_radius: F64) -> Division {
   for k, count in counts { parts[k].reserve(count) }
   for point in points { parts[octant(point.position, cuts)].push(point) }
   parts.retain(part => not part.is_empty())
-  Division { center, radius, parts }
+  Division { center, spread, parts }
 }
+
+// Returns the radius that an expansion's error goes by. That error grows as a high power of each
+// point's distance from the center, so this is the distances' 8-norm: about two thirds of the
+// radius for an even cube, and all of it for clumps at the edge. It's taken both by count, as
+// matters for a target, and by strength, as matters for a source. The floor keeps a few outlying
+// points well inside the range where the series converges.
+fn spread_of(points: [Point], center: Vector, radius: F64) -> F64 {
+  if radius == 0.0 { return 0.0 }
+
+  var by_count = 0.0, by_weight = 0.0, total_weight = 0.0
+  for point in points {
+    share = (point.position - center).length_squared() / (radius * radius)
+    power = (share * share) * (share * share)
+    by_count += power
+    by_weight += power * point.weight
+    total_weight += point.weight
+  }
+
+  // With no strength at all, the second is 0 / 0.
+  mean = (by_count / F64(points.size)).max_ignoring_nan(by_weight / total_weight)
+  radius * max(mean.sqrt().sqrt().sqrt(), least_spread)
+}
+
+// A cell's spread is at least this share of its radius.
+const least_spread = 0.6
 
 // Returns where to cut one side of a box. A short side is cut at its end, which leaves it whole,
 // so that cells stay close to cubes.

@@ -29,11 +29,9 @@ pub fn rates(particles: [Particle], core: F64, tuning: Tuning) -> List<Rate> {
   // scale is a power of two, which rounds nothing.
   (scaled_core, exponent) = core.frexp()
   scale = F64(1.0).ldexp(-exponent)
-  positions = parallel.map(particles, particle => particle.position * scale)
-  tree = octree.build(positions, tuning.leaf_size, least_radius_in_cores * scaled_core)
-  sorted = parallel.map(tree.order, index => {
-    Particle { position: positions[index], strength: particles[index].strength }
-  })
+  scaled = parallel.map(particles, each => Particle { ..each, position: each.position * scale })
+  tree = octree.build(scaled, tuning.leaf_size, least_radius_in_cores * scaled_core)
+  sorted = parallel.map(tree.order, index => scaled[index])
 
   lists = plan.build(tree, plan.Criterion {
     opening: tuning.opening,

@@ -10,7 +10,7 @@ test "with nothing far, the passes are direct summation" (shape: Shape, count: u
 // The error is far below any one pair's share, so a pair that's missed or doubled would show.
 test "through many levels of expansions, each particle gets every other's influence" {
   set_time_limit(120s)
-  tuning = Tuning { series: Series.new(8), opening: 0.2, leaf_size: 2, few_pairs: 0 }
+  tuning = Tuning { series: Series.new(8), opening: 0.15, leaf_size: 2, few_pairs: 0 }
   expect_agreement(each(Shape.all).particles(100, 1), tuning, 1e-5)
 }
 

@@ -11,7 +11,7 @@ pub data Interactions { far: List<u32> = [], near: List<u32> = [] }
 
 // Says when two cells are far enough apart for an expansion.
 pub data Criterion {
-  // The largest ratio of two cells' summed radii to their distance.
+  // The largest ratio of two cells' summed spreads to their distance.
   opening: F64,
   core: F64,
   // A leaf sums a source directly if they have no more pairs than this, since that's cheaper.
@@ -20,9 +20,10 @@ pub data Criterion {
 
 // The core counts toward the distance, because the smoothed kernel's series converges within
 // sqrt(distance² + core²). So a crowd inside one core is even far from itself, and stays cheap.
+// Only half of the core is counted, since velocities inside one are small beside their errors.
 fn Criterion.is_far(self, target: Cell, source: Cell) -> Bool {
-  reach = target.radius + source.radius
-  squared = (target.center - source.center).length_squared() + @core * @core
+  reach = target.spread + source.spread
+  squared = (target.center - source.center).length_squared() + @core * @core / 4.0
   reach * reach < @opening * @opening * squared and not is_nested(target, source)
 }
 
@@ -90,7 +91,7 @@ fn choose(target: Cell, source: Cell, criterion: Criterion) -> Choice {
     return if source.is_leaf() { :near } else { :open }
   }
 
-  if not source.is_leaf() and source.radius > clearly_larger * target.radius {
+  if not source.is_leaf() and source.spread > clearly_larger * target.spread {
     :open
   } else {
     :defer

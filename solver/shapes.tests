@@ -14,15 +14,16 @@ pub type Shape =
   | stray
   | piles
   | one_vortex
+  | beads
 
 // Returns particles that span about one unit of length, apart from a stray.
 pub fn Shape.particles(self, count: Size, seed: Int) -> List<Particle> {
   var rng = random.new(seed), particles = List<Particle>()
-  for index in 0..count { particles.push(@particle(index, count, edit rng)) }
+  for index in 0..count { particles.push(@particle(index, count, seed, edit rng)) }
   particles
 }
 
-fn Shape.particle(self, index: Size, count: Size, edit rng: random.Rng) -> Particle {
+fn Shape.particle(self, index: Size, count: Size, seed: Int, edit rng: random.Rng) -> Particle {
   spot = vec3(rng.float(), rng.float(), rng.float())
   strength = vec3(rng.normal(), rng.normal(), rng.normal())
   corner = vec3(F64(index % 2), F64(index / 2 % 2), F64(index / 4 % 2))
@@ -43,6 +44,11 @@ fn Shape.particle(self, index: Size, count: Size, edit rng: random.Rng) -> Parti
     :cascade => Particle { position: spot * F64(0.5).powi(index % 40), strength }
     :stray => Particle { position: if index == 0 { spot * 1e9 } else { spot }, strength }
     :piles => Particle { position: if index % 3 == 0 { spot } else { corner }, strength }
+    // Two pairs of piles in a line, so that every particle is at the very edge of its pair's cell.
+    :beads => {
+      along = corner.x + corner.y * (2.01 + F64(seed.floor_mod(10)) / 5.0)
+      Particle { position: vec3(along / 4.0, 0.0, 0.0), strength: vec3(0.0, 0.0, 1.0) }
+    }
     :one_vortex => Particle { position: spot, strength: strength * F64(Int(index == 0)) }
   }
 }
