@@ -3,6 +3,7 @@
 //
 //     solver = smokering.Solver.new(core: 0.1)
 //     rates = solver.rates(particles)
+//     solver.step(edit particles, 0.01)
 
 pub module
 
@@ -48,12 +49,13 @@ fn Accuracy.tuning(self) -> passes.Tuning {
 pub const max_extent_in_cores = 1e16
 
 // A number in a case is the index of the first particle that's at fault.
-pub type Problem = bad_core | not_finite(Size) | too_far(Size) | overflow(Size)
+pub type Problem = bad_core | bad_time_step | not_finite(Size) | too_far(Size) | overflow(Size)
 
 pub Problem is Shown {
   fn text(self) -> Text {
     match self {
       :bad_core => "the core must be a finite number above zero"
+      :bad_time_step => "the time step must be a finite number"
       :not_finite(index) => "particle {index} has a position or a strength that isn't finite"
       :too_far(index) => "particle {index} is more than {max_extent_in_cores} cores from the origin"
       :overflow(index) => "the result for particle {index} is too large for a float"
@@ -92,9 +94,61 @@ pub fn Solver.direct_rates(self, particles: [Particle], indexes: [Size]) -> List
   found
 }
 
+// Moves the particles on by one step of the classical Runge-Kutta method, which takes four
+// evaluations. A negative step goes back in time.
+pub fn Solver.step(self, edit particles: [Particle], time_step: F64) fails Problem {
+  // A flow that blows up leaves its last good state, and never a state with a NaN or an infinity.
+  claim if fails { identical(particles, old particles) }
+  claim if succeeds { particles.all(each => each.is_finite()) }
+
+  if not time_step.is_finite() { fail :bad_time_step }
+  first = @rates(particles)
+  second = @rates(advanced(particles, first, time_step / 2.0))
+  third = @rates(advanced(particles, second, time_step / 2.0))
+  fourth = @rates(advanced(particles, third, time_step))
+  mean = parallel.filled_by(particles.size, index => {
+    (first[index] + fourth[index] + (second[index] + third[index]) * 2.0) / 6.0
+  })
+
+  next = advanced(particles, mean, time_step)
+  @check(next)
+  particles.copy_from(next)
+}
+
+fn advanced(particles: [Particle], rates: [Rate], time: F64) -> List<Particle> fails Problem {
+  require rates.size == particles.size
+
+  parallel.filled_by(particles.size, index => {
+    moved = Particle {
+      position: particles[index].position + rates[index].velocity * time,
+      strength: particles[index].strength + rates[index].stretching * time,
+    }
+
+    if not moved.is_finite() { fail Problem.overflow(index) }
+    moved
+  })
+}
+
 fn Solver.check(self, particles: [Particle]) fails Problem {
   for index, each in particles {
     if not each.is_finite() { fail :not_finite(index) }
     if each.position.max_abs_component() / @core > max_extent_in_cores { fail :too_far(index) }
   }
+}
+
+// Returns a hash of every bit of the particles, in order, to tell whether two runs are the same.
+// It's for catching accidents, and not forgeries.
+pub fn fingerprint(particles: [Particle]) -> u64 {
+  var hash = u64(particles.size)
+  for each in particles {
+    for vector in [each.position, each.strength] {
+      for number in [vector.x, vector.y, vector.z] {
+        // Each of these steps can be undone, so a change to any one number changes the hash.
+        hash = (hash ^ number.bits()) *% 0x9e37_79b9_7f4a_7c15
+        hash ^= hash >> 29
+      }
+    }
+  }
+
+  hash
 }

@@ -1,3 +1,4 @@
+import math { pi }
 import vectors { vec3 }
 import ./solver/shapes { Shape }
 
@@ -91,4 +92,73 @@ test "a rate that's too large for a float is refused" {
 test "any floats give finite rates or a problem" (particles: List<Particle>, core: F64) {
   rates = Solver.new(core).rates(particles) catch _ { return }
   expect rates.size == particles.size and rates.all(rate => rate.is_finite())
+}
+
+fn after(solver: Solver, start: [Particle], time: F64, steps: Int) -> List<Particle> {
+  var particles = copy start
+  for _ in 0..steps { solver.step(edit particles, time / F64(steps)) }
+  particles
+}
+
+fn distance(a: [Particle], b: [Particle]) -> F64 {
+  var total = 0.0
+  for index, each in a {
+    total += (each.position - b[index].position).length_squared()
+    total += (each.strength - b[index].strength).length_squared()
+  }
+
+  total.sqrt()
+}
+
+test "two parallel vortices circle each other at the expected rate" {
+  // They're 3 apart with a core of 4, so each moves at 3 / 125 around a circle of radius 1.5.
+  strength = vec3(0.0, 0.0, 4.0 * pi)
+  start = [
+    Particle { position: vec3(1.5, 0.0, 0.0), strength },
+    Particle { position: vec3(-1.5, 0.0, 0.0), strength },
+  ]
+  turned = [
+    Particle { position: vec3(0.0, 1.5, 0.0), strength },
+    Particle { position: vec3(0.0, -1.5, 0.0), strength },
+  ]
+  quarter_turn = pi / 2.0 * 1.5 * 125.0 / 3.0
+  expect distance(after(Solver.new(4.0), start, quarter_turn, 100), turned) < 1e-8
+}
+
+test "half the time step gives a sixteenth of the error" {
+  solver = Solver.new(0.5)
+  start = Shape.cloud.particles(10, 1)
+  exact = after(solver, start, 0.5, 256)
+  ratio =
+    distance(after(solver, start, 0.5, 16), exact) / distance(after(solver, start, 0.5, 32), exact)
+  expect 14.0 < ratio < 18.0
+}
+
+test "the strengths change, but their sum doesn't" {
+  start = Shape.cloud.particles(40, 1)
+  end = after(Solver.new(0.3), start, 0.1, 10)
+  var change = Vector.zero()
+  for index, each in end { change += each.strength - start[index].strength }
+  expect (end[0].strength - start[0].strength).length() > 0.01
+  expect change.length() < 1e-12
+}
+
+test "a step that fails changes nothing" {
+  start = Shape.cloud.particles(20, 1)
+  var particles = copy start
+  solver = Solver.new(0.1)
+  expect solver.step(edit particles, F64.nan()) fails :bad_time_step
+  expect solver.step(edit particles, 1e30) fails :too_far(0)
+  expect solver.step(edit particles, 1e308) fails :overflow(_)
+  expect particles == start
+}
+
+test "a fingerprint notices a last bit, a zero's sign and the order" {
+  var particles = Shape.sheet.particles(3, 1)
+  var seen = Set.of([fingerprint(particles), fingerprint(particles.reversed())])
+  particles[1].position.z = -0.0
+  seen.add(fingerprint(particles))
+  particles[2].strength.y = F64(1.0).nextafter(2.0)
+  seen.add(fingerprint(particles))
+  expect seen.size == 4
 }
