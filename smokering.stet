@@ -7,7 +7,11 @@
 
 pub module
 
+part ring
+
+import math { tau }
 import parallel
+import vectors { Vec2, vec2 }
 import ./solver/direct
 import ./solver/particle
 import ./solver/passes
@@ -49,12 +53,20 @@ fn Accuracy.tuning(self) -> passes.Tuning {
 pub const max_extent_in_cores = 1e16
 
 // A number in a case is the index of the first particle that's at fault.
-pub type Problem = bad_core | bad_time_step | not_finite(Size) | too_far(Size) | overflow(Size)
+pub type Problem =
+  | bad_core
+  | bad_ring
+  | bad_time_step
+  | not_finite(Size)
+  | too_far(Size)
+  | overflow(Size)
 
 pub Problem is Shown {
   fn text(self) -> Text {
     match self {
       :bad_core => "the core must be a finite number above zero"
+      :bad_ring =>
+        "a ring needs finite numbers, an axis, and a thickness from zero up to its radius"
       :bad_time_step => "the time step must be a finite number"
       :not_finite(index) => "particle {index} has a position or a strength that isn't finite"
       :too_far(index) => "particle {index} is more than {max_extent_in_cores} cores from the origin"

@@ -162,3 +162,42 @@ test "a fingerprint notices a last bit, a zero's sign and the order" {
   seen.add(fingerprint(particles))
   expect seen.size == 4
 }
+
+const thin_ring = Ring {
+  center: vec3(1.0, 2.0, 3.0),
+  axis: vec3(0.0, 3.0, 4.0),
+  radius: 2.0,
+  circulation: 1.5,
+  stations: 1000,
+}
+
+test "a thin ring travels along its axis at the speed that theory gives" {
+  // This is Kelvin's formula, with the constant for Rosenhead and Moore's kernel.
+  core = 0.02
+  speed = 1.5 / (4.0 * pi * 2.0) * (F64(8.0 * 2.0 / core).ln() - 1.0)
+  for rate in Solver.new(core, :fine).rates(thin_ring.particles()) {
+    expect (rate.velocity - vec3(0.0, 0.6, 0.8) * speed).length() < 1e-4 * speed
+  }
+}
+
+test "a thick ring fills its tube, and keeps its circulation" {
+  particles = Ring { ..thin_ring, stations: 10, layers: 2, thickness: 0.5 }.particles()
+  expect particles.size == 190
+  var circulation = 0.0, farthest = 0.0
+  for each in particles {
+    offset = each.position - thin_ring.center
+    ahead = offset.dot(vec3(0.0, 0.6, 0.8))
+    radius = (offset.length_squared() - ahead * ahead).sqrt()
+    circulation += each.strength.length() / (tau * radius)
+    farthest = max(farthest, ahead.hypot(radius - 2.0))
+  }
+
+  expect circulation.is_near(1.5, 1e-12) and farthest.is_near(0.4, 1e-12)
+}
+
+test "a ring that has no shape is refused" {
+  expect Ring { ..thin_ring, axis: Vector.zero() }.particles() fails :bad_ring
+  expect Ring { ..thin_ring, radius: each(0.0, -1.0, F64.infinity()) }.particles() fails :bad_ring
+  expect Ring { ..thin_ring, thickness: each(-0.1, 2.0) }.particles() fails :bad_ring
+  expect Ring { ..thin_ring, circulation: F64.nan() }.particles() fails :bad_ring
+}
