@@ -104,8 +104,11 @@ simd fn add_products(
       }
     }
 
-    for axis in 0..3 {
-      for k in 0..lanes { sums[number][axis][k] += sum[axis][k] }
+    edit total = sums[number]
+    for k in 0..lanes {
+      total[0][k] += sum[0][k]
+      total[1][k] += sum[1][k]
+      total[2][k] += sum[2][k]
     }
   }
 }
