@@ -1,0 +1,48 @@
+#!/usr/bin/env python3
+"""The built programs give the same bits on any number of threads, and with narrower vectors."""
+import os
+import subprocess
+import tempfile
+import time
+
+CPUS = len(os.sched_getaffinity(0))
+
+# The first three are also in examples/bench.tests, which uses no threads and no vectors.
+RECORDED = [
+    ("bench", ["3000", "modest"], "946dac4716bd0c2f"),
+    ("bench", ["3000", "fine"], "f8db359ddc057fd0"),
+    ("bench", ["3000", "finest"], "968d1889553d9db7"),
+    ("bench", ["30000", "modest"], "efeb8e3cddb3fca2"),
+    ("bench", ["30000", "fine"], "bd3bf717f46b90eb"),
+    ("leapfrog", ["rings.svg", "2"], "f46f194db2b71abd"),
+]
+
+
+def run(command, threads, folder):
+    """Returns the last word that the command prints, and the most threads that it was seen with."""
+    env = dict(os.environ, STET_CORES=str(threads))
+    child = subprocess.Popen(command, env=env, cwd=folder, stdout=subprocess.PIPE, text=True)
+    seen = 0
+    while child.poll() is None:
+        seen = max(seen, len(os.listdir(f"/proc/{child.pid}/task")))
+        time.sleep(0.005)
+    assert child.returncode == 0, command
+    return child.stdout.read().split()[-1], seen
+
+
+with tempfile.TemporaryDirectory() as folder:
+    # The runtime starts no more threads than there are CPUs.
+    for flags, counts in [([], sorted({1, 2, 3, 4, CPUS})), (["--no-avx512"], [CPUS])]:
+        for name in ["bench", "leapfrog"]:
+            build = ["stet", "build", f"examples/{name}.stet", "-o", f"{folder}/{name}"]
+            subprocess.run(build + flags, check=True)
+
+        for threads in counts:
+            most = 0
+            for name, args, expected in RECORDED:
+                bits, seen = run([f"{folder}/{name}"] + args, threads, folder)
+                assert bits == expected, f"{name} {args} {flags} on {threads} threads gave {bits}"
+                most = max(most, seen)
+
+            # Without this, a solver that never used a second thread would pass.
+            assert (most > 1) == (min(threads, CPUS) > 1), f"asked for {threads} threads, saw {most}"
