@@ -2,7 +2,6 @@
 //
 // A term stands for x^i y^j z^k / (i! j! k!). Terms are numbered by rising degree, so a shorter
 // series is a prefix of a longer one, and the first four are 1, x, y and z.
-import arrays
 import ./particle { Vector }
 
 // The highest total degree in a series. Stretching takes two derivatives, so it's at least 2.
@@ -42,11 +41,8 @@ pub fn Series.new(order: Order) -> Series {
       exponents,
       one_less: [number(i - 1, j, k), number(i, j - 1, k), number(i, j, k - 1)],
       two_less: [number(i - 2, j, k), number(i, j - 2, k), number(i, j, k - 2)],
-      one_less_factors: arrays.map(exponents, power => over((1 - 2 * degree) * power, degree)),
-      two_less_factors: arrays.map(
-        exponents,
-        power => over((1 - degree) * power * (power - 1), degree),
-      ),
+      one_less_factors: per_axis(exponents, power => (1 - 2 * degree) * power),
+      two_less_factors: per_axis(exponents, power => (1 - degree) * power * (power - 1)),
       products: all[..terms_below(order + 1 - degree)].map(other => {
         number(i + other[0], j + other[1], k + other[2])
       }),
@@ -74,9 +70,14 @@ pub fn Series.evaluate_terms(self, offset: Vector, edit values: [F64]) {
   }
 }
 
-// The constant term has no earlier terms, so its factors are 0.
-fn over(numerator: Int, degree: Int) -> F64 {
-  if degree == 0 { 0.0 } else { F64(numerator) / F64(degree) }
+// Returns each exponent's numerator over the degree. The constant term has no earlier terms, so its
+// factors are 0.
+fn per_axis(exponents: [Int; 3], numerator: fn(Int) -> Int) -> [F64; 3] {
+  var factors = [0.0; 3]
+  degree = exponents.sum()
+  if degree == 0 { return factors }
+  for axis, power in exponents { factors[axis] = F64(numerator(power)) / F64(degree) }
+  factors
 }
 
 fn terms_below(degree: Int) -> Int { degree * (degree + 1) * (degree + 2) / 6 }
