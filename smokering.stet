@@ -125,6 +125,7 @@ pub fn Solver.step(self, edit particles: [Particle], time_step: F64) fails Probl
   next = advanced(particles, mean, time_step)
   @check(next)
   particles.copy_from(next)
+  prove identical(particles, next[..])
 }
 
 fn advanced(particles: [Particle], rates: [Rate], time: F64) -> List<Particle> fails Problem {
@@ -142,6 +143,8 @@ fn advanced(particles: [Particle], rates: [Rate], time: F64) -> List<Particle> f
 }
 
 fn Solver.check(self, particles: [Particle]) fails Problem {
+  claim if succeeds { particles.all(each => each.is_finite()) }
+
   for index, each in particles {
     if not each.is_finite() { fail :not_finite(index) }
     if each.position.max_abs_component() / @core > max_extent_in_cores { fail :too_far(index) }

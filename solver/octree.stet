@@ -30,6 +30,20 @@ pub type Octree {
   pub readonly level_bounds: List<Size>,
   // The index of the point that's at each place.
   pub readonly order: List<Size>,
+} where is_shared_out(cells)
+
+// Whether each cell's children hold just its places, with no gap and no overlap.
+pub fn is_shared_out(cells: [Cell]) -> Bool {
+  cells.all(cell => cell.is_leaf() or is_shared_by_children(cells, cell))
+}
+
+fn is_shared_by_children(cells: [Cell], cell: Cell) -> Bool {
+  (first, end) = (cell.first_child, cell.child_end)
+  first < end <= cells.size
+    and cells[first].start == cell.start
+    and cells[end - 1].end == cell.end
+    and (every child in first..end { cells[child].start <= cells[child].end })
+    and (every child in first + 1..end { cells[child - 1].end == cells[child].start })
 }
 
 pub fn Octree.depth(self) -> Int { @level_bounds.size - 1 }

@@ -59,20 +59,81 @@ pub fn build(tree: Octree, criterion: Criterion) -> List<Interactions> {
 
 data Sorted { far: List<u32> = [], near: List<u32> = [], deferred: List<u32> = [] }
 
+spec fn holds(cells: [Cell], index: Int, spot: Int) -> Bool {
+  0 <= index < cells.size and cells[index].start <= spot < cells[index].end
+}
+
+// How many of the listed cells hold the particle at one place.
+spec fn times(cells: [Cell], list: [u32], spot: Int) -> Int {
+  list.count(index => holds(cells, index, spot))
+}
+
+spec fn Sorted.times_listed(self, cells: [Cell], spot: Int) -> Int {
+  times(cells, @far, spot) + times(cells, @near, spot) + times(cells, @deferred, spot)
+}
+
 fn sort_out(cells: [Cell], target: Cell, sources: [u32], criterion: Criterion) -> Sorted {
+  proved require octree.is_shared_out(cells)
+
+  // No particle is lost or doubled.
+  claim every spot: Int {
+    result.times_listed(cells, spot) == times(cells, sources, spot)
+  }
+
+  // Nor is one put where it would never be read: a leaf has no children to defer to, and only
+  // leaves sum their near lists.
+  claim if target.is_leaf() { result.deferred.is_empty() } else { result.near.is_empty() }
+
   var lists = Sorted {}
-  for source in sources { place(cells, target, source, criterion, edit lists) }
+  for at, source in sources {
+    invariant every spot: Int {
+      lists.times_listed(cells, spot) == times(cells, sources[..at], spot)
+    }
+
+    invariant if target.is_leaf() { lists.deferred.is_empty() } else { lists.near.is_empty() }
+
+    place(cells, target, source, criterion, edit lists)
+  }
+
   lists
 }
 
 // Puts a source in one of the target's lists, or else does that for each of its children.
 fn place(cells: [Cell], target: Cell, index: u32, criterion: Criterion, edit lists: Sorted) {
+  proved require octree.is_shared_out(cells)
+  claim every spot: Int {
+    lists.times_listed(cells, spot)
+      == (old lists).times_listed(cells, spot) + Int(holds(cells, index, spot))
+  }
+
+  claim if target.is_leaf() {
+    lists.deferred == old lists.deferred
+  } else {
+    lists.near == old lists.near
+  }
+
   source = cells[index]
   match choose(target, source, criterion) {
     :far => lists.far.push(index)
     :near => lists.near.push(index)
     :defer => lists.deferred.push(index)
     :open => for child in source.first_child..source.child_end {
+      spec reached = if child == source.first_child { source.start } else { cells[child - 1].end }
+
+      invariant source.start <= reached
+      invariant every spot: Int {
+        lists.times_listed(cells, spot)
+          == (old lists).times_listed(cells, spot) + Int(source.start <= spot < reached)
+      }
+
+      invariant if target.is_leaf() {
+        lists.deferred == old lists.deferred
+      } else {
+        lists.near == old lists.near
+      }
+
+      // allow(may-not-terminate): children come after their parent, and the limits on a flow's extent
+      // and a cell's least radius keep the tree under 200 levels.
       place(cells, target, u32(child), criterion, edit lists)
     }
   }
