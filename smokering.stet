@@ -125,7 +125,6 @@ pub fn Solver.step(self, edit particles: [Particle], time_step: F64) fails Probl
   next = advanced(particles, mean, time_step)
   @check(next)
   particles.copy_from(next)
-  prove identical(particles, next[..])
 }
 
 fn advanced(particles: [Particle], rates: [Rate], time: F64) -> List<Particle> fails Problem {

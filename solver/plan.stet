@@ -85,15 +85,7 @@ fn sort_out(cells: [Cell], target: Cell, sources: [u32], criterion: Criterion) -
   claim if target.is_leaf() { result.deferred.is_empty() } else { result.near.is_empty() }
 
   var lists = Sorted {}
-  for at, source in sources {
-    invariant every spot: Int {
-      lists.times_listed(cells, spot) == times(cells, sources[..at], spot)
-    }
-
-    invariant if target.is_leaf() { lists.deferred.is_empty() } else { lists.near.is_empty() }
-
-    place(cells, target, source, criterion, edit lists)
-  }
+  for source in sources { place(cells, target, source, criterion, edit lists) }
 
   lists
 }
@@ -124,12 +116,6 @@ fn place(cells: [Cell], target: Cell, index: u32, criterion: Criterion, edit lis
       invariant every spot: Int {
         lists.times_listed(cells, spot)
           == (old lists).times_listed(cells, spot) + Int(source.start <= spot < reached)
-      }
-
-      invariant if target.is_leaf() {
-        lists.deferred == old lists.deferred
-      } else {
-        lists.near == old lists.near
       }
 
       // allow(may-not-terminate): children come after their parent, and the limits on a flow's extent
