@@ -201,3 +201,9 @@ test "a ring that has no shape is refused" {
   expect Ring { ..thin_ring, thickness: each(-0.1, 2.0) }.particles() fails :bad_ring
   expect Ring { ..thin_ring, circulation: F64.nan() }.particles() fails :bad_ring
 }
+
+test "a lone vortex among tracers doesn't move itself" (seed: u8, core: u8) {
+  solver = Solver.new(F64(0.97).powi(core) * 4.0)
+  rates = solver.rates(Shape.one_vortex.particles(500, seed))
+  expect rates[0].velocity.length() < 1e-12 * rates.sum(rate => rate.velocity.length())
+}
