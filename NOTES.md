@@ -12,4 +12,18 @@
 2. Every particle acts on every other exactly once, whether near or far.
 3. My velocities agree with direct summation within the stated tolerance.
 4. Twice the particles cost about twice the time and memory, however they're arranged.
-5. I'm told when my numbers are unusable or the flow blows up, and I keep the last good state.
+5. I'm told when my numbers are unusable or overflow, and a step that fails changes nothing.
+
+## Other rules that a user would notice
+- The order of the particles is part of the input. The same particles in another order needn't give
+  the same bits.
+- The particles are the whole state of a run, so one that's resumed from their exact bits, with the
+  same core, accuracy and time steps, continues identically.
+- A change to the tuning, or to the order of any sum, stops recorded runs from replaying. The tests
+  pin fingerprints so that this can't happen unnoticed.
+- A last bit that moves a particle to another cell changes the rates by about the method's error,
+  and not by a last bit. So nearby runs can part sooner than the flow alone would make them.
+- All particles share one core, which doesn't change during a run.
+- A coordinate more than 1e16 cores from the origin is refused, since floats can't resolve a core
+  there. A run that blows up usually ends with that problem, some steps after it stopped making sense.
+- A time step may be zero or negative.

@@ -109,7 +109,7 @@ pub fn Solver.direct_rates(self, particles: [Particle], indexes: [Size]) -> List
 // Moves the particles on by one step of the classical Runge-Kutta method, which takes four
 // evaluations. A negative step goes back in time.
 pub fn Solver.step(self, edit particles: [Particle], time_step: F64) fails Problem {
-  // A flow that blows up leaves its last good state, and never a state with a NaN or an infinity.
+  // A flow that blows up keeps the state before that step, and never gets a NaN or an infinity.
   claim if fails { identical(particles, old particles) }
   claim if succeeds { particles.all(each => each.is_finite()) }
 
