@@ -1,4 +1,5 @@
 import ./direct
+import ./plain
 import ./shapes { Shape }
 
 test "with nothing far, the passes are direct summation" (shape: Shape, count: u8, leaf: u8) {
@@ -31,4 +32,35 @@ fn expect_agreement(particles: [Particle], tuning: Tuning, tolerance: F64) {
     expect error.velocity.length() <= tolerance * speeds
     expect error.stretching.length() <= 10.0 * tolerance * slopes * target.strength.length()
   }
+}
+
+fn expect_plain_bits(particles: [Particle], core: F64, settings: plain.Settings) {
+  plain.Settings { order, opening, leaf_size, few_pairs } = settings
+  tuning = Tuning { series: Series.new(order), opening, leaf_size, few_pairs }
+  expect plain.is_same(rates(particles, core, tuning), plain.rates(particles, core, settings))
+}
+
+test "generated flows get the plain version's bits" (shape: Shape, count: u8, core: u8, seed: u8) {
+  settings = plain.Settings {
+    order: 2 + seed % 4,
+    opening: 0.5,
+    leaf_size: 1 + seed % 37,
+    few_pairs: seed,
+  }
+
+  expect_plain_bits(shape.particles(count, seed), F64(0.95).powi(core) * 4.0, settings)
+}
+
+test "each order gets the plain version's bits" {
+  set_time_limit(120s)
+  settings = plain.Settings { order: each(2..13), opening: 0.6, leaf_size: 9, few_pairs: 4 }
+  expect_plain_bits(each(Shape.cloud, :clusters).particles(120, 1), 0.01, settings)
+}
+
+test "so do strengths whose products underflow, and zeros of either sign" {
+  unit = each(0.0, -0.0, 1e-160, 1e-310, 5e-324)
+  particles = each(Shape.cloud, :lattice, :one_vortex).particles(200, 1)
+  settings = plain.Settings { order: 4, opening: 0.6, leaf_size: 30, few_pairs: 4 }
+  weak = particles.map(each => Particle { ..each, strength: each.strength * unit })
+  expect_plain_bits(weak, each(0.01, 1.0), settings)
 }
