@@ -1,15 +1,26 @@
 // Sums close neighbors directly.
 //
 // Each lane of a vector holds one target, which takes its sources one at a time, in the order of
-// its list. So no sum depends on the width of the processor's vectors.
-import vectors { vec3 }
+// its list. With r the offset from a source of strength a to a target of strength b, and
+// ρ² = r² + core²,
+//   velocity = Σ (a × r) / ρ³
+//   stretching = b × (Σ a / ρ³) - 3 Σ r (b · (a × r)) / ρ⁵
 import ./octree { Cell }
 import ./particle { Particle, Rate, Vector }
+import ./roots
+import ./rows { Row, Rows, lane, lanes, set_lane, zero_row, zero_rows }
 
-const lanes = 8
+// Some of a leaf's particles, and their three sums so far.
+data Targets {
+  position: Rows = zero_rows,
+  strength: Rows = zero_rows,
+  velocity: Rows = zero_rows,
+  spin: Rows = zero_rows,
+  strain: Rows = zero_rows,
+}
 
-// A Vector in each lane.
-type Rows = [[F64; lanes]; 3]
+// Sources are copied side by side, up to this many at once, so that one long loop runs over them.
+const run_size = 2048
 
 // Returns 4π times the rate that the `near` cells give to each of a leaf's particles. `particles`
 // is in the tree's order.
@@ -20,79 +31,185 @@ pub fn rates(
   near: [u32],
   core: F64,
 ) -> List<Rate> {
-  var out = List<Rate>()
-  for first in leaf.start..leaf.end by lanes {
-    add_row(particles, cells, first, min(lanes, leaf.end - first), near, core, edit out)
+  var all = rows_of(particles[leaf.start..leaf.end])
+  var run = List<Particle>()
+  run.reserve(min(run_size, near.sum(index => cells[index].count())))
+
+  // Where the leaf's own particles start, counting from the start of the run.
+  var own = own_position(cells, leaf, near)
+  for index in near {
+    var rest = particles[cells[index].start..cells[index].end]
+    while run.size + rest.size > run_size {
+      room = run_size - run.size
+      run.extend(rest[..room])
+      for row, edit targets in all { add_run(edit targets, run, own + row * lanes, core * core) }
+      run.clear()
+      own -= run_size
+      rest = rest[room..]
+    }
+
+    run.extend(rest)
   }
 
-  out
+  for row, edit targets in all { add_run(edit targets, run, own + row * lanes, core * core) }
+  List.filled_by(leaf.count(), at => all[at / lanes].rate(at % lanes))
 }
 
-// Pushes the rates of the `count` particles that start at place `first`.
-//
-// With r the offset from a source of strength a to a target of strength b, and ρ² = r² + core²,
-//   velocity = Σ (a × r) / ρ³
-//   stretching = b × (Σ a / ρ³) - 3 Σ r (b · (a × r)) / ρ⁵
-simd fn add_row(
-  particles: [Particle],
-  cells: [Cell],
-  first: Size,
-  count: Size,
-  near: [u32],
-  core: F64,
-  edit out: List<Rate>,
-) {
-  require 1 <= count <= lanes
-
-  // Spare lanes repeat the last target, and are dropped at the end.
-  var places = [0; lanes], position = [[0.0; lanes]; 3], strength = [[0.0; lanes]; 3]
-  for k in 0..lanes {
-    places[k] = first + min(k, count - 1)
-    set_lane(edit position, k, particles[places[k]].position)
-    set_lane(edit strength, k, particles[places[k]].strength)
-  }
-
-  core_squared = core * core
-  var velocity = [[0.0; lanes]; 3], spin = [[0.0; lanes]; 3], strain = [[0.0; lanes]; 3]
-  for cell in near {
-    start = cells[cell].start
-    for at, source in particles[start..cells[cell].end] {
-      a = source.strength
-      for k in 0..lanes {
-        x = position[0][k] - source.position.x
-        y = position[1][k] - source.position.y
-        z = position[2][k] - source.position.z
-        inverse = 1.0 / x.mul_add(x, y.mul_add(y, z.mul_add(z, core_squared))).sqrt()
-        inverse_squared = inverse * inverse
-
-        // A particle's own term would cancel, but with a small core it would first swamp `spin`.
-        weight = if places[k] == start + at { 0.0 } else { inverse_squared * inverse }
-        turn_x = a.y.mul_add(z, -(a.z * y))
-        turn_y = a.z.mul_add(x, -(a.x * z))
-        turn_z = a.x.mul_add(y, -(a.y * x))
-        along =
-          strength[0][k].mul_add(turn_x, strength[1][k].mul_add(turn_y, strength[2][k] * turn_z))
-        add_scaled(edit velocity, k, turn_x, turn_y, turn_z, weight)
-        add_scaled(edit spin, k, a.x, a.y, a.z, weight)
-        add_scaled(edit strain, k, x, y, z, along * (weight * inverse_squared))
-      }
+// Spare lanes repeat the last particle.
+fn rows_of(particles: [Particle]) -> List<Targets> {
+  var all = List.filled(particles.size.ceil_div(lanes), Targets {})
+  for row, edit targets in all {
+    for k in 0..lanes {
+      each = particles[min(row * lanes + k, particles.size - 1)]
+      set_lane(edit targets.position, k, each.position)
+      set_lane(edit targets.strength, k, each.strength)
     }
   }
 
-  for k in 0..count {
-    stretching = lane(strength, k).cross(lane(spin, k)) - lane(strain, k) * 3.0
-    out.push(Rate { velocity: lane(velocity, k), stretching })
+  all
+}
+
+// Returns how many sources come before the leaf's own particles. That's all of them, if the leaf
+// isn't near itself.
+fn own_position(cells: [Cell], leaf: Cell, near: [u32]) -> Int {
+  var before = 0
+  for index in near {
+    cell = cells[index]
+    if cell.start <= leaf.start < cell.end { return before + leaf.start - cell.start }
+    before += cell.count()
+  }
+
+  before
+}
+
+fn Targets.rate(self, k: Size) -> Rate {
+  stretching = lane(@strength, k).cross(lane(@spin, k)) - lane(@strain, k) * 3.0
+  Rate { velocity: lane(@velocity, k), stretching }
+}
+
+// One source's pairs with a row of targets, on their way through `add_run`. A guess fills half of
+// its row, and the other half keeps the rows aligned.
+data Pairs {
+  offset: Rows = zero_rows,
+  squared: Row = zero_row,
+  inverse: Row = zero_row,
+  guess: [F32; 2 * lanes] = [0.0; 2 * lanes],
+}
+
+const group_size = 4
+
+// Adds some sources to the sums. Source `own + k`, if there is one, is the target in lane k.
+//
+// A pair's work is one long chain, which a processor can't overlap with enough of the next ones. So
+// each pass of the loop takes four groups of sources through a different stage each. The first
+// source of a group gets its 1 / ρ from the divider, and the others by multiplying, which keeps
+// both kinds of unit busy.
+simd fn add_run(edit targets: Targets, sources: [Particle], own: Int, core_squared: F64) {
+  var now = Targets {}, ring = [[Pairs {}; group_size]; 4]
+  copy_rows(targets, edit now)
+  groups = sources.size / group_size
+  for pass in 0..groups + 3 {
+    if 1 <= pass <= groups {
+      edit group = ring[(pass - 1) & 3]
+      for k in 0..lanes { group[0].inverse[k] = group[0].squared[k].sqrt() }
+      for j in 1..group_size {
+        for k in 0..lanes { group[j].guess[k] = roots.guess(group[j].squared[k]) }
+      }
+    }
+
+    if pass < groups {
+      next = sources[pass * group_size..][..group_size]
+      for j in 0..group_size {
+        measure(now, next[j].position, core_squared, edit ring[pass & 3][j])
+      }
+    }
+
+    if 2 <= pass < groups + 2 {
+      edit group = ring[(pass - 2) & 3]
+      for k in 0..lanes { group[0].inverse[k] = 1.0 / group[0].inverse[k] }
+      var improved = [[0.0; lanes]; group_size]
+      for j in 1..group_size {
+        for k in 0..lanes {
+          improved[j][k] = roots.improve(group[j].squared[k], group[j].guess[k])
+        }
+      }
+
+      for j in 1..group_size {
+        for k in 0..lanes {
+          group[j].inverse[k] = roots.finish(group[j].squared[k], improved[j][k])
+        }
+      }
+    }
+
+    if pass >= 3 {
+      first = (pass - 3) * group_size
+      edit group = ring[(pass - 3) & 3]
+      if own - group_size < first < own + lanes {
+        for j in 0..group_size { leave_out(first + j - own, edit group[j]) }
+      }
+
+      last = sources[first..][..group_size]
+      for j in 0..group_size { add_pairs(edit now, last[j].strength, group[j]) }
+    }
+  }
+
+  for at in groups * group_size..sources.size {
+    edit pairs = ring[0][0]
+    measure(now, sources[at].position, core_squared, edit pairs)
+    for k in 0..lanes { pairs.inverse[k] = 1.0 / pairs.squared[k].sqrt() }
+    leave_out(at - own, edit pairs)
+    add_pairs(edit now, sources[at].strength, pairs)
+  }
+
+  copy_rows(now, edit targets)
+}
+
+// Copying a lane at a time lets `now` stay in registers.
+inline fn copy_rows(from: Targets, edit to: Targets) {
+  for axis in 0..3 {
+    for k in 0..lanes {
+      to.position[axis][k] = from.position[axis][k]
+      to.strength[axis][k] = from.strength[axis][k]
+      to.velocity[axis][k] = from.velocity[axis][k]
+      to.spin[axis][k] = from.spin[axis][k]
+      to.strain[axis][k] = from.strain[axis][k]
+    }
   }
 }
 
-inline fn lane(rows: Rows, k: Size) -> Vector { vec3(rows[0][k], rows[1][k], rows[2][k]) }
-
-inline fn set_lane(edit rows: Rows, k: Size, value: Vector) {
-  (rows[0][k], rows[1][k], rows[2][k]) = (value.x, value.y, value.z)
+inline fn measure(targets: Targets, source: Vector, core_squared: F64, edit pairs: Pairs) {
+  for k in 0..lanes {
+    x = targets.position[0][k] - source.x
+    y = targets.position[1][k] - source.y
+    z = targets.position[2][k] - source.z
+    (pairs.offset[0][k], pairs.offset[1][k], pairs.offset[2][k]) = (x, y, z)
+    pairs.squared[k] = x.mul_add(x, y.mul_add(y, z.mul_add(z, core_squared)))
+  }
 }
 
-inline fn add_scaled(edit rows: Rows, k: Size, x: F64, y: F64, z: F64, scale: F64) {
-  rows[0][k] = x.mul_add(scale, rows[0][k])
-  rows[1][k] = y.mul_add(scale, rows[1][k])
-  rows[2][k] = z.mul_add(scale, rows[2][k])
+// A particle's own term would cancel, but with a small core it would first swamp `spin`.
+inline fn leave_out(k: Int, edit pairs: Pairs) {
+  if 0 <= k < lanes { pairs.inverse[k] = 0.0 }
+}
+
+inline fn add_pairs(edit targets: Targets, a: Vector, pairs: Pairs) {
+  for k in 0..lanes {
+    (x, y, z) = (pairs.offset[0][k], pairs.offset[1][k], pairs.offset[2][k])
+    inverse_squared = pairs.inverse[k] * pairs.inverse[k]
+    weight = inverse_squared * pairs.inverse[k]
+    turn_x = a.y.mul_add(z, -(a.z * y))
+    turn_y = a.z.mul_add(x, -(a.x * z))
+    turn_z = a.x.mul_add(y, -(a.y * x))
+    b = lane(targets.strength, k)
+    along = b.x.mul_add(turn_x, b.y.mul_add(turn_y, b.z * turn_z))
+    add_scaled(edit targets.velocity, k, turn_x, turn_y, turn_z, weight)
+    add_scaled(edit targets.spin, k, a.x, a.y, a.z, weight)
+    add_scaled(edit targets.strain, k, x, y, z, along * (weight * inverse_squared))
+  }
+}
+
+inline fn add_scaled(edit sums: Rows, k: Size, x: F64, y: F64, z: F64, scale: F64) {
+  sums[0][k] = x.mul_add(scale, sums[0][k])
+  sums[1][k] = y.mul_add(scale, sums[1][k])
+  sums[2][k] = z.mul_add(scale, sums[2][k])
 }

@@ -1,5 +1,6 @@
 import math { pi }
 import ./direct
+import ./plain
 import ./shapes { Shape }
 
 fn cell_of(start: Size, end: Size) -> Cell {
@@ -18,4 +19,15 @@ test "a leaf of any size agrees with direct summation, to rounding" {
     expect (rate.velocity - exact.velocity).length() <= 1e-13 * exact.velocity.length()
     expect (rate.stretching - exact.stretching).length() <= 1e-13 * exact.stretching.length()
   }
+}
+
+test "a list that takes several runs gives the same bits, wherever the leaf is in it" {
+  particles = Shape.cloud.particles(2 * run_size + 7, 1)
+  start = each(0, run_size - 5, run_size, 2 * run_size - 4)
+  cells = [cell_of(0, start), cell_of(start, start + 11), cell_of(start + 11, particles.size)]
+  found = rates(particles, cells, cells[1], [0, 1, 2], 1e-3)
+  expect plain.is_same(
+    found,
+    List.filled_by(11, at => plain.near_rate(particles, start + at, 1e-3)),
+  )
 }

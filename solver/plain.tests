@@ -95,7 +95,10 @@ fn Run.empty(self) -> List<Vector> { List.filled(@terms.size, Vector.zero()) }
 fn Run.add_node(edit self, indexes: [Int], start: Int) -> Int {
   members = indexes.map(index => @particles[index])
   var low = members[0].position, high = low
-  for each in members { (low, high) = (low.min(each.position), high.max(each.position)) }
+  for each in members {
+    (low, high) = (low.min(each.position), high.max(each.position))
+  }
+
   center = (low + high) / 2.0
   radius = (members.map(each => (each.position - center).length_squared()).max() else 0.0).sqrt()
   spread = spread_of(members, center, radius)
@@ -185,7 +188,7 @@ fn Run.descend(self, index: Int, sources: [Int], parent: Int, above: [Vector], e
   for target in node.members {
     Particle { position, strength } = @particles[target]
     psi = @shifted(local, position - node.center, 10)
-    out[target] = @near_rate(target, neighbors) + Rate {
+    out[target] = sum_near(@particles, target, neighbors, @core) + Rate {
       velocity: curl(psi[1], psi[2], psi[3]),
       stretching: vec3(
         strength.dot(curl(psi[4], psi[5], psi[6])),
@@ -257,13 +260,18 @@ fn Run.shifted(self, local: [Vector], offset: Vector, count: Size) -> List<Vecto
   })
 }
 
-fn Run.near_rate(self, target: Int, neighbors: [Int]) -> Rate {
-  b = @particles[target].strength
+// Returns 4π times the rate that the particles give to the one at `own`.
+pub fn near_rate(particles: [Particle], own: Size, core: F64) -> Rate {
+  sum_near(particles, own, List.filled_by(particles.size, index => index), core)
+}
+
+fn sum_near(particles: [Particle], target: Int, neighbors: [Int], core: F64) -> Rate {
+  b = particles[target].strength
   var velocity = Vector.zero(), spin = Vector.zero(), strain = Vector.zero()
   for source in neighbors {
-    a = @particles[source].strength
-    r = @particles[target].position - @particles[source].position
-    inverse = 1.0 / r.x.mul_add(r.x, r.y.mul_add(r.y, r.z.mul_add(r.z, @core * @core))).sqrt()
+    a = particles[source].strength
+    r = particles[target].position - particles[source].position
+    inverse = 1.0 / r.x.mul_add(r.x, r.y.mul_add(r.y, r.z.mul_add(r.z, core * core))).sqrt()
     weight = if source == target { 0.0 } else { inverse * inverse * inverse }
     turn = vec3(
       a.y.mul_add(r.z, -(a.z * r.y)),
