@@ -3,17 +3,15 @@
 // Neighboring cells have nearly the same lists, so several are done at once, one in each lane of a
 // vector. Lanes never mix, and each takes its own list in order.
 import vectors { vec3 }
+import ./expansion { Multipole }
 import ./octree { Cell }
 import ./particle { Vector }
 import ./plan { Interactions }
+import ./rows { Row, Rows, lanes }
 import ./series { Series }
 
-pub const lanes = 8
-
-type Row = [F64; lanes]
-
 // What there is to gather from: each cell of the tree, and its multipole.
-pub data Sources { cells: [Cell], multipoles: [List<Vector>], core: F64 }
+pub data Sources { cells: [Cell], multipoles: [Multipole], core: F64 }
 
 // Returns the local of each target. Its constant term is left at zero, since no rate depends on it.
 pub fn gather(
@@ -84,19 +82,13 @@ simd fn differentiate(series: Series, offsets: [Row; 3], weights: Row, edit deri
 }
 
 // Adds Σ derivatives(n + m) * multipole(m), over every m that the series has room for, to sums(n).
-simd fn add_products(
-  series: Series,
-  derivatives: [Row],
-  multipole: [Vector],
-  edit sums: [[Row; 3]],
-) {
+simd fn add_products(series: Series, derivatives: [Row], multipole: [Rows], edit sums: [[Row; 3]]) {
   for number in 1..series.size() {
     products = series.terms[number].products[..]
-    moments = multipole[..products.size]
     var sum = [[0.0; lanes]; 3]
     for other, product in products {
       derivative = derivatives[product]
-      moment = moments[other]
+      moment = expansion.moment(multipole, other)
       for k in 0..lanes {
         sum[0][k] = derivative[k].mul_add(moment.x, sum[0][k])
         sum[1][k] = derivative[k].mul_add(moment.y, sum[1][k])

@@ -11,7 +11,7 @@ fn cell_at(center: Vector) -> Cell {
 }
 
 test "one pair's error shrinks with the order as Taylor's remainder does" {
-  order = each(2..15)
+  order = each(2..13)
   core = each(0.001, 1.0, 10.0)
   series = Series.new(order)
   (from, to) = (vec3(0.0, 0.0, 0.0), vec3(2.0, -1.0, 2.0))

@@ -8,7 +8,7 @@
 import ./octree { Cell }
 import ./particle { Particle, Rate, Vector }
 import ./roots
-import ./rows { Row, Rows, lane, lanes, set_lane, zero_row, zero_rows }
+import ./rows { Row, Rows, lane, lanes, rows_of, zero_row, zero_rows }
 
 // Some of a leaf's particles, and their three sums so far.
 data Targets {
@@ -31,7 +31,13 @@ pub fn rates(
   near: [u32],
   core: F64,
 ) -> List<Rate> {
-  var all = rows_of(particles[leaf.start..leaf.end])
+  var all = particles[leaf.start..leaf.end].chunks(lanes).map(row => {
+    Targets {
+      position: rows_of(row, each => each.position),
+      strength: rows_of(row, each => each.strength),
+    }
+  })
+
   var run = List<Particle>()
   run.reserve(min(run_size, near.sum(index => cells[index].count())))
 
@@ -53,20 +59,6 @@ pub fn rates(
 
   for row, edit targets in all { add_run(edit targets, run, own + row * lanes, core * core) }
   List.filled_by(leaf.count(), at => all[at / lanes].rate(at % lanes))
-}
-
-// Spare lanes repeat the last particle.
-fn rows_of(particles: [Particle]) -> List<Targets> {
-  var all = List.filled(particles.size.ceil_div(lanes), Targets {})
-  for row, edit targets in all {
-    for k in 0..lanes {
-      each = particles[min(row * lanes + k, particles.size - 1)]
-      set_lane(edit targets.position, k, each.position)
-      set_lane(edit targets.strength, k, each.strength)
-    }
-  }
-
-  all
 }
 
 // Returns how many sources come before the leaf's own particles. That's all of them, if the leaf

@@ -6,12 +6,13 @@
 // can't change a bit of the result, so don't replace one with a reduction or a shared sum.
 import math { pi }
 import parallel
-import ./expansion
+import ./expansion { Multipole }
 import ./far
 import ./near
 import ./octree { Octree }
 import ./particle { Particle, Rate, Vector }
 import ./plan { Interactions }
+import ./rows { lanes }
 import ./series { Series }
 
 // Trades time against error.
@@ -64,8 +65,8 @@ pub fn rates(particles: [Particle], core: F64, tuning: Tuning) -> List<Rate> {
 }
 
 // Returns each cell's multipole, working from the deepest level to the root.
-fn upward(series: Series, tree: Octree, sorted: [Particle]) -> List<List<Vector>> {
-  var multipoles = List.filled(tree.cells.size, List<Vector>())
+fn upward(series: Series, tree: Octree, sorted: [Particle]) -> List<Multipole> {
+  var multipoles = List.filled(tree.cells.size, Multipole())
   for level in reverse 0..tree.depth() {
     first = tree.level_bounds[level]
     found = parallel.map(tree.cells[first..tree.level_bounds[level + 1]], cell => {
@@ -73,17 +74,8 @@ fn upward(series: Series, tree: Octree, sorted: [Particle]) -> List<List<Vector>
         return expansion.multipole_of(series, sorted[cell.start..cell.end], cell.center)
       }
 
-      var multipole = expansion.empty(series)
-      for child in cell.first_child..cell.child_end {
-        expansion.pass_up(
-          series,
-          multipoles[child],
-          tree.cells[child].center - cell.center,
-          edit multipole,
-        )
-      }
-
-      multipole
+      children = tree.cells[cell.first_child..cell.child_end]
+      expansion.pass_up(series, cell, children, multipoles[cell.first_child..cell.child_end])
     })
 
     for at, multipole in take found { multipoles[first + at] = multipole }
@@ -98,31 +90,44 @@ fn downward(
   series: Series,
   tree: Octree,
   lists: [Interactions],
-  multipoles: [List<Vector>],
+  multipoles: [Multipole],
   core: F64,
 ) -> List<List<Vector>> {
   sources = far.Sources { cells: tree.cells, multipoles, core }
   var locals = List<List<Vector>>()
   for level in 0..tree.depth() {
     (level_start, level_end) = (tree.level_bounds[level], tree.level_bounds[level + 1])
-    groups = parallel.filled_by((level_end - level_start).ceil_div(far.lanes), group => {
-      first = level_start + group * far.lanes
-      end = min(first + far.lanes, level_end)
-      var found = far.gather(series, sources, tree.cells[first..end], lists[first..end])
-      if level == 0 { return found }
-
-      for at, cell in tree.cells[first..end] {
-        offset = cell.center - tree.cells[cell.parent].center
-        expansion.pass_down(series, locals[cell.parent], offset, edit found[at])
-      }
-
-      found
+    groups = parallel.filled_by((level_end - level_start).ceil_div(lanes), group => {
+      first = level_start + group * lanes
+      end = min(first + lanes, level_end)
+      far.gather(series, sources, tree.cells[first..end], lists[first..end])
     })
 
     for group in take groups { locals.append(group) }
+    if level > 0 {
+      pass_down(series, tree, level - 1, locals[..level_start], edit locals[level_start..])
+    }
   }
 
   locals
+}
+
+// Adds the locals of one level's cells to those of their children, which start `below`.
+fn pass_down(
+  series: Series,
+  tree: Octree,
+  level: Size,
+  above: [List<Vector>],
+  edit below: [List<Vector>],
+) {
+  (first, end) = (tree.level_bounds[level], tree.level_bounds[level + 1])
+  bounds = tree.cells[first..end].map(cell => cell.first_child - end) + [below.size]
+  parallel.parts(edit below, bounds, (at, edit locals) => {
+    cell = tree.cells[first + at]
+    if cell.is_leaf() { return }
+    children = tree.cells[cell.first_child..cell.child_end]
+    expansion.pass_down(series, cell, above[first + at], children, edit locals)
+  })
 }
 
 // The scale is applied a factor at a time, since its cube may be out of range when the rate isn't.

@@ -20,3 +20,15 @@ pub inline fn lane(rows: Rows, k: Size) -> Vector { vec3(rows[0][k], rows[1][k],
 pub inline fn set_lane(edit rows: Rows, k: Size, value: Vector) {
   (rows[0][k], rows[1][k], rows[2][k]) = (value.x, value.y, value.z)
 }
+
+// Returns a vector for each item in the lanes of a row. Spare lanes repeat the last.
+pub inline fn rows_of<T: Any>(items: [T], vector: fn(T) -> Vector) -> Rows {
+  require items.size > 0
+
+  var rows = zero_rows
+  for k in 0..lanes {
+    set_lane(edit rows, k, vector(items[min(k, items.size - 1)]))
+  }
+
+  rows
+}

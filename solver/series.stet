@@ -2,10 +2,19 @@
 //
 // A term stands for x^i y^j z^k / (i! j! k!). Terms are numbered by rising degree, so a shorter
 // series is a prefix of a longer one, and the first four are 1, x, y and z.
-import ./particle { Vector }
+import ./rows { Row, Rows, lanes }
+
+pub const max_order = 12
 
 // The highest total degree in a series. Stretching takes two derivatives, so it's at least 2.
-pub type Order = Int where 2 <= it <= 14
+pub type Order = Int where 2 <= it <= max_order
+
+// Room for the terms below the highest degree, in whole rows.
+pub const max_moments =
+  (max_order * (max_order + 1) * (max_order + 2) / 6 + lanes - 1) / lanes * lanes
+
+// A value for each of those terms, in each lane.
+pub type Values = [Row; max_moments]
 
 pub data Term {
   exponents: [Int; 3],
@@ -21,10 +30,10 @@ pub data Term {
 
 pub fn Term.degree(self) -> Int { @exponents.sum() }
 
-pub type Series { pub readonly terms: List<Term>, steps: List<Step> }
+pub type Series { pub readonly order: Order, pub readonly terms: List<Term>, steps: List<Step> }
 
 // A term's value is an earlier term's, times one coordinate and a factor.
-data Step { earlier: u16, axis: u8, factor: F64 }
+data Step { earlier: Int where 0 <= it < max_moments, axis: Int where 0 <= it < 3, factor: F64 }
 
 pub fn Series.new(order: Order) -> Series {
   var all = List<[Int; 3]>()
@@ -49,24 +58,30 @@ pub fn Series.new(order: Order) -> Series {
     }
   })
 
-  steps = terms[1..].map(term => {
+  steps = terms[1..terms_below(order)].map(term => {
     axis = term.exponents.find_where(power => power > 0) else panic("only term 0 is constant")
     Step { earlier: term.one_less[axis], axis: u8(axis), factor: 1.0 / F64(term.exponents[axis]) }
   })
 
-  Series { terms, steps }
+  Series { order, terms, steps }
 }
 
 pub fn Series.size(self) -> Size { @terms.size }
 
-// Sets each of `values` to that term's value at an offset.
-pub fn Series.evaluate_terms(self, offset: Vector, edit values: [F64]) {
-  require values.size == @size()
+// Every rate takes at least one derivative, so the terms of the highest degree are needed only in a
+// local. Moments and values stop short of them.
+pub fn Series.moment_count(self) -> Size { terms_below(@order) }
 
-  coordinates = [offset.x, offset.y, offset.z]
-  values[0] = 1.0
+// Sets the first `moment_count()` values to those terms' values, at the offset in each lane.
+pub inline fn Series.evaluate_terms(self, offsets: Rows, edit values: Values) {
+  for k in 0..lanes { values[0][k] = 1.0 }
   for at, step in @steps {
-    values[at + 1] = values[step.earlier] * (coordinates[step.axis] * step.factor)
+    var value = [0.0; lanes]
+    for k in 0..lanes {
+      value[k] = values[step.earlier][k] * (offsets[step.axis][k] * step.factor)
+    }
+
+    for k in 0..lanes { values[at + 1][k] = value[k] }
   }
 }
 
@@ -80,7 +95,7 @@ fn per_axis(exponents: [Int; 3], numerator: fn(Int) -> Int) -> [F64; 3] {
   factors
 }
 
-fn terms_below(degree: Int) -> Int { degree * (degree + 1) * (degree + 2) / 6 }
+pub fn terms_below(degree: Int) -> Int { degree * (degree + 1) * (degree + 2) / 6 }
 
 // Returns the number of x^i y^j z^k, or 0 if an exponent is negative.
 fn number(i: Int, j: Int, k: Int) -> u16 {

@@ -1,4 +1,5 @@
 import vectors { vec3 }
+import ./rows
 
 test "the first terms are 1, x, y and z" {
   exponents = Series.new(2).terms.map(term => term.exponents)
@@ -7,7 +8,7 @@ test "the first terms are 1, x, y and z" {
 }
 
 test "a term lists all its products that are in the series" {
-  order = each(2..15)
+  order = each(2..max_order + 1)
   terms = Series.new(order).terms
   for term in terms {
     expect term.products.size == terms.count(other => term.degree() + other.degree() <= order)
@@ -20,8 +21,8 @@ test "a term lists all its products that are in the series" {
 }
 
 test "the terms add up to the exponential of x + y + z" {
-  series = Series.new(14)
-  var values = List.filled(series.size(), 0.0)
-  series.evaluate_terms(vec3(0.1, -0.2, 0.4), edit values)
-  expect values.sum().is_near(F64(0.3).exp(), 1e-14)
+  var values: Values = [rows.zero_row; max_moments], offsets = rows.zero_rows
+  rows.set_lane(edit offsets, 5, vec3(0.1, -0.2, 0.4))
+  Series.new(12).evaluate_terms(offsets, edit values)
+  expect values.sum(row => row[5]).is_near(F64(0.3).exp(), 1e-14)
 }
