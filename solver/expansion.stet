@@ -23,7 +23,7 @@ pub inline fn moment(multipole: [Rows], term: Size) -> Vector {
   lane(multipole[term / lanes], term % lanes)
 }
 
-fn zero_multipole(series: Series) -> Multipole {
+pub fn zero_multipole(series: Series) -> Multipole {
   List.filled(series.moment_count().ceil_div(lanes), zero_rows)
 }
 

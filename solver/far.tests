@@ -1,4 +1,5 @@
 import math { pi }
+import vectors { vec3 }
 import ./direct
 import ./expansion
 import ./octree
@@ -20,7 +21,7 @@ test "one pair's error shrinks with the order as Taylor's remainder does" {
 
   multipoles = [expansion.multipole_of(series, [source], from)]
   sources = Sources { cells: [cell_at(from)], multipoles, core }
-  locals = gather(series, sources, [cell_at(to)], [Interactions { far: [0] }])
+  locals = gather(series, sources, [Target { center: to, far: [0] }])
   var rates = [Rate.zero()]
   expansion.add_rates(series, locals[0], to, [target], edit rates)
   error = rates[0] - direct.rate_of([source, target], 1, core) * (4.0 * pi)
@@ -43,11 +44,16 @@ test "a cell's local doesn't depend on the cells that share its vector" {
   })
 
   sources = Sources { cells: tree.cells, multipoles, core: 0.01 }
+  var targets = List<Target>()
+  for index, cell in tree.cells {
+    targets.push(Target { center: cell.center, far: lists[index].far })
+  }
+
   for first in 0..tree.cells.size by lanes {
     end = min(first + lanes, tree.cells.size)
-    together = gather(series, sources, tree.cells[first..end], lists[first..end])
+    together = gather(series, sources, targets[first..end])
     for cell in first..end {
-      alone = gather(series, sources, tree.cells[cell..cell + 1], lists[cell..cell + 1])
+      alone = gather(series, sources, targets[cell..cell + 1])
       expect alone[0] == together[cell - first]
     }
   }

@@ -100,7 +100,12 @@ fn downward(
     groups = parallel.filled_by((level_end - level_start).ceil_div(lanes), group => {
       first = level_start + group * lanes
       end = min(first + lanes, level_end)
-      far.gather(series, sources, tree.cells[first..end], lists[first..end])
+      var targets = List<far.Target>()
+      for index in first..end {
+        targets.push(far.Target { center: tree.cells[index].center, far: lists[index].far })
+      }
+
+      far.gather(series, sources, targets)
     })
 
     for group in take groups { locals.append(group) }

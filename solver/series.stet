@@ -18,12 +18,6 @@ pub type Values = [Row; max_moments]
 
 pub data Term {
   exponents: [Int; 3],
-  // The terms with one less, and with two less, of each exponent. They're 0 where there are none.
-  one_less: [u16; 3],
-  two_less: [u16; 3],
-  // Their factors in the recurrence for the kernel's derivatives, which far.stet gives.
-  one_less_factors: [F64; 3],
-  two_less_factors: [F64; 3],
   // The products of this term with terms 0, 1, 2 and so on, for as long as they're in the series.
   products: List<u16>,
 }
@@ -48,10 +42,6 @@ pub fn Series.new(order: Order) -> Series {
     degree = i + j + k
     Term {
       exponents,
-      one_less: [number(i - 1, j, k), number(i, j - 1, k), number(i, j, k - 1)],
-      two_less: [number(i - 2, j, k), number(i, j - 2, k), number(i, j, k - 2)],
-      one_less_factors: per_axis(exponents, power => (1 - 2 * degree) * power),
-      two_less_factors: per_axis(exponents, power => (1 - degree) * power * (power - 1)),
       products: all[..terms_below(order + 1 - degree)].map(other => {
         number(i + other[0], j + other[1], k + other[2])
       }),
@@ -60,7 +50,9 @@ pub fn Series.new(order: Order) -> Series {
 
   steps = terms[1..terms_below(order)].map(term => {
     axis = term.exponents.find_where(power => power > 0) else panic("only term 0 is constant")
-    Step { earlier: term.one_less[axis], axis: u8(axis), factor: 1.0 / F64(term.exponents[axis]) }
+    [i, j, k] = term.exponents
+    earlier = number(i - Int(axis == 0), j - Int(axis == 1), k - Int(axis == 2))
+    Step { earlier, axis, factor: 1.0 / F64(term.exponents[axis]) }
   })
 
   Series { order, terms, steps }
@@ -85,20 +77,9 @@ pub inline fn Series.evaluate_terms(self, offsets: Rows, edit values: Values) {
   }
 }
 
-// Returns each exponent's numerator over the degree. The constant term has no earlier terms, so its
-// factors are 0.
-fn per_axis(exponents: [Int; 3], numerator: fn(Int) -> Int) -> [F64; 3] {
-  var factors = [0.0; 3]
-  degree = exponents.sum()
-  if degree == 0 { return factors }
-  for axis, power in exponents { factors[axis] = F64(numerator(power)) / F64(degree) }
-  factors
-}
+pub inline fn terms_below(degree: Int) -> Int { degree * (degree + 1) * (degree + 2) / 6 }
 
-pub fn terms_below(degree: Int) -> Int { degree * (degree + 1) * (degree + 2) / 6 }
-
-// Returns the number of x^i y^j z^k, or 0 if an exponent is negative.
+// Returns the number of x^i y^j z^k.
 fn number(i: Int, j: Int, k: Int) -> u16 {
-  if i < 0 or j < 0 or k < 0 { return 0 }
   u16(terms_below(i + j + k) + (j + k) * (j + k + 1) / 2 + k)
 }
