@@ -3,7 +3,7 @@ import vectors { vec3 }
 import ./direct
 import ./expansion
 import ./octree
-import ./particle { Particle, Rate }
+import ./particle { Flow, Particle, Rate }
 import ./plan
 import ./shapes { Shape }
 
@@ -36,7 +36,7 @@ test "one pair's error shrinks with the order as Taylor's remainder does" {
 test "a cell's local doesn't depend on the cells that share its vector" {
   series = Series.new(3)
   particles = each(Shape.all).particles(600, 1)
-  tree = octree.build(particles, 8, 0.0)
+  tree = octree.build(Flow { particles }, 8, 0.0)
   lists = plan.build(tree, plan.Criterion { opening: 0.4, core: 0.01, few_pairs: 0 })
   multipoles = tree.cells.map(cell => {
     members = tree.order[cell.start..cell.end].map(index => particles[index])

@@ -4,7 +4,7 @@
 // a distant stray doesn't crowd the other points into one cell, and every cut makes progress.
 import parallel
 import vectors { vec3 }
-import ./particle { Particle, Vector }
+import ./particle { Flow, Particle, Vector }
 
 // A cell holds the places `start..end` of the sorted order, which lie around `center` as
 // `spread_of` measures. Its children are the cells `first_child..child_end`, and share out those
@@ -48,87 +48,96 @@ fn is_shared_by_children(cells: [Cell], cell: Cell) -> Bool {
 
 pub fn Octree.depth(self) -> Int { @level_bounds.size - 1 }
 
-data Point { position: Vector, weight: F64, index: Size }
-
-// The points of a cell that hasn't been examined yet.
-data Pending { points: List<Point>, start: Size, parent: Size }
-
-// A cell's shape, and its children's points. A leaf has no parts.
-data Division { center: Vector, spread: F64, parts: List<List<Point>> }
+// A cell's shape, and how many points are in each of its octants. A leaf has none in any.
+data Division { center: Vector, spread: F64, counts: [Size; 8] = [0; 8] }
 
 // Builds the tree of some finite particles. A cell is a leaf if it has at most `leaf_size` points,
 // or its radius is at most `least_radius`.
-pub fn build(particles: [Particle], leaf_size: Size, least_radius: F64) -> Octree {
-  require particles.size > 0, leaf_size > 0
+pub fn build(flow: Flow, leaf_size: Size, least_radius: F64) -> Octree {
+  require flow.size() > 0, leaf_size > 0
 
-  var cells = List<Cell>(), level_bounds: List<Size> = [0]
-  var order = List<Size>.filled(particles.size, 0)
-  points = parallel.filled_by(particles.size, index => {
-    Particle { position, strength } = particles[index]
-    Point { position, weight: strength.max_abs_component(), index }
-  })
-
-  var level: List<Pending> = [Pending { points, start: 0, parent: 0 }]
-
-  while not level.is_empty() {
-    level_end = cells.size + level.size
-    divisions = parallel.map(level, pending => divide(pending.points, leaf_size, least_radius))
-    var next_level = List<Pending>()
-    for at, division in take divisions {
-      Division { center, spread, parts } = take division
-      Pending { start, parent, .. } = level[at]
-      if parts.is_empty() {
-        for offset, point in level[at].points { order[start + offset] = point.index }
-      }
-
-      first_child = level_end + next_level.size
-      var end = start
-      for part in take parts {
-        size = part.size
-        next_level.push(Pending { points: part, start: end, parent: cells.size })
-        end += size
-      }
-
-      child_end = level_end + next_level.size
-      end = start + level[at].points.size
-      cells.push(Cell { start, end, center, spread, parent, first_child, child_end })
-    }
-
+  var order = List<Size>.filled_by(flow.size(), index => index)
+  var cells: List<Cell> = [undivided(0, flow.size(), 0)], level_bounds: List<Size> = [0], first = 0
+  while first < cells.size {
     level_bounds.push(cells.size)
-    level = next_level
+
+    // Between this level's cells are the places of earlier leaves, which are the odd parts.
+    var bounds = List<Int>()
+    for cell in cells[first..] { bounds.extend([cell.start, cell.end]) }
+    divisions = parallel.map_parts(edit order, bounds, (part, edit indexes) => {
+      if part % 2 == 1 { none } else { some(divide(flow, edit indexes, leaf_size, least_radius)) }
+    })
+
+    for found in divisions {
+      Division { center, spread, counts } = found else continue
+      first_child = cells.size
+      var start = cells[first].start
+      for count in counts {
+        if count > 0 { cells.push(undivided(start, start + count, first)) }
+        start += count
+      }
+
+      cells[first] = Cell { ..cells[first], center, spread, first_child, child_end: cells.size }
+      first += 1
+    }
   }
 
   Octree { cells, level_bounds, order }
 }
 
-fn divide(points: [Point], leaf_size: Size, least_radius: F64) -> Division {
-  var low = points[0].position, high = low
-  for point in points {
-    (low, high) = (low.min(point.position), high.max(point.position))
+fn undivided(start: Size, end: Size, parent: Size) -> Cell {
+  Cell { start, end, center: Vector.zero(), spread: 0.0, parent, first_child: 0, child_end: 0 }
+}
+
+// Measures a cell. Unless it's a leaf, sorts its indexes by octant, keeping their order within
+// each.
+fn divide(flow: Flow, edit indexes: [Size], leaf_size: Size, least_radius: F64) -> Division {
+  var low = flow.at(indexes[0]).position, high = low
+  for index in indexes {
+    position = flow.at(index).position
+    low = vec3(lesser(position.x, low.x), lesser(position.y, low.y), lesser(position.z, low.z))
+    high =
+      vec3(greater(position.x, high.x), greater(position.y, high.y), greater(position.z, high.z))
   }
 
   center = (low + high) / 2.0
-  var farthest = 0.0
-  for point in points {
-    farthest = max(farthest, (point.position - center).length_squared())
+  longest = (high - low).max_abs_component()
+  cuts = vec3(cut(low.x, high.x, longest), cut(low.y, high.y, longest), cut(low.z, high.z, longest))
+  var farthest = 0.0, octants = List.filled(indexes.size, u8(0))
+  for at, index in indexes {
+    position = flow.at(index).position
+    farthest = greater((position - center).length_squared(), farthest)
+    octants[at] = u8(octant(position, cuts))
   }
 
   radius = farthest.sqrt()
-  spread = spread_of(points, center, radius)
-  if points.size <= leaf_size or radius <= least_radius {
-    return Division { center, spread, parts: [] }
+  spread = spread_of(flow, indexes, center, radius)
+  if indexes.size <= leaf_size or radius <= least_radius { return Division { center, spread } }
+  Division { center, spread, counts: sort_by_octant(edit indexes, octants) }
+}
+
+// These take one instruction each, since they needn't look out for a NaN as `min` and `max` do.
+inline fn lesser(a: F64, b: F64) -> F64 {
+  if a < b { a } else { b }
+}
+
+inline fn greater(a: F64, b: F64) -> F64 {
+  if a > b { a } else { b }
+}
+
+// Returns how many indexes are in each octant.
+fn sort_by_octant(edit indexes: [Size], octants: [u8]) -> [Size; 8] {
+  require octants.size == indexes.size
+
+  var counts: [Size; 8] = [0; 8], next = [0; 8]
+  for each in octants { counts[each] += 1 }
+  for k in 1..8 { next[k] = next[k - 1] + counts[k - 1] }
+  for at, index in copy indexes {
+    indexes[next[octants[at]]] = index
+    next[octants[at]] += 1
   }
 
-  longest = (high - low).max_abs_component()
-  cuts = vec3(cut(low.x, high.x, longest), cut(low.y, high.y, longest), cut(low.z, high.z, longest))
-  var counts = [0; 8]
-  for point in points { counts[octant(point.position, cuts)] += 1 }
-
-  var parts = List.filled(8, List<Point>())
-  for k, count in counts { parts[k].reserve(count) }
-  for point in points { parts[octant(point.position, cuts)].push(point) }
-  parts.retain(part => not part.is_empty())
-  Division { center, spread, parts }
+  counts
 }
 
 // Returns the radius that an expansion's error goes by. That error grows as a high power of each
@@ -136,20 +145,22 @@ fn divide(points: [Point], leaf_size: Size, least_radius: F64) -> Division {
 // radius for an even cube, and all of it for clumps at the edge. It's taken both by count, as
 // matters for a target, and by strength, as matters for a source. The floor keeps a few outlying
 // points well inside the range where the series converges.
-fn spread_of(points: [Point], center: Vector, radius: F64) -> F64 {
+fn spread_of(flow: Flow, indexes: [Size], center: Vector, radius: F64) -> F64 {
   if radius == 0.0 { return 0.0 }
 
   var by_count = 0.0, by_weight = 0.0, total_weight = 0.0
-  for point in points {
-    share = (point.position - center).length_squared() / (radius * radius)
+  for index in indexes {
+    Particle { position, strength } = flow.at(index)
+    weight = greater(greater(strength.x.abs(), strength.y.abs()), strength.z.abs())
+    share = (position - center).length_squared() / (radius * radius)
     power = (share * share) * (share * share)
     by_count += power
-    by_weight += power * point.weight
-    total_weight += point.weight
+    by_weight += power * weight
+    total_weight += weight
   }
 
   // With no strength at all, the second is 0 / 0.
-  mean = (by_count / F64(points.size)).max_ignoring_nan(by_weight / total_weight)
+  mean = (by_count / F64(indexes.size)).max_ignoring_nan(by_weight / total_weight)
   radius * max(mean.sqrt().sqrt().sqrt(), least_spread)
 }
 

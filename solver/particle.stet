@@ -17,3 +17,13 @@ pub fn Particle.is_finite(self) -> Bool { @position.is_finite() and @strength.is
 pub fn Rate.zero() -> Rate { Rate { velocity: Vector.zero(), stretching: Vector.zero() } }
 
 pub fn Rate.is_finite(self) -> Bool { @velocity.is_finite() and @stretching.is_finite() }
+
+// The particles of one evaluation. Each is worked out as it's read, so that they're never copied.
+// Their positions are multiplied by `scale`.
+pub data Flow { particles: [Particle], scale: F64 = 1.0 }
+
+pub fn Flow.size(self) -> Size { @particles.size }
+
+pub inline fn Flow.at(self, index: Size) -> Particle {
+  Particle { ..@particles[index], position: @particles[index].position * @scale }
+}

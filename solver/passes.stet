@@ -10,7 +10,7 @@ import ./expansion { Multipole }
 import ./far
 import ./near
 import ./octree { Octree }
-import ./particle { Particle, Rate, Vector }
+import ./particle { Flow, Particle, Rate, Vector }
 import ./plan { Interactions }
 import ./rows { lanes }
 import ./series { Series }
@@ -30,9 +30,9 @@ pub fn rates(particles: [Particle], core: F64, tuning: Tuning) -> List<Rate> {
   // scale is a power of two, which rounds nothing.
   (scaled_core, exponent) = core.frexp()
   scale = F64(1.0).ldexp(-exponent)
-  scaled = parallel.map(particles, each => Particle { ..each, position: each.position * scale })
-  tree = octree.build(scaled, tuning.leaf_size, least_radius_in_cores * scaled_core)
-  sorted = parallel.map(tree.order, index => scaled[index])
+  flow = Flow { particles, scale }
+  tree = octree.build(flow, tuning.leaf_size, least_radius_in_cores * scaled_core)
+  sorted = parallel.map(tree.order, index => flow.at(index))
 
   lists = plan.build(tree, plan.Criterion {
     opening: tuning.opening,

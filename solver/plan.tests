@@ -1,7 +1,8 @@
+import ./particle { Flow }
 import ./shapes { Shape }
 
 fn tree_of(shape: Shape, count: Size, leaf_size: Size, seed: Int) -> Octree {
-  octree.build(shape.particles(count, seed), leaf_size, 0.0)
+  octree.build(Flow { particles: shape.particles(count, seed) }, leaf_size, 0.0)
 }
 
 // Counts how often each particle reaches each leaf, by any route.
