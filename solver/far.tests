@@ -1,5 +1,6 @@
 import math { pi }
 import vectors { vec3 }
+import ./branch
 import ./direct
 import ./expansion
 import ./octree
@@ -37,7 +38,8 @@ test "a cell's local doesn't depend on the cells that share its vector" {
   series = Series.new(3)
   particles = each(Shape.all).particles(600, 1)
   tree = octree.build(Flow { particles }, 8, 0.0)
-  lists = plan.build(tree, plan.Criterion { opening: 0.4, core: 0.01, few_pairs: 0 })
+  lists =
+    plan.build(tree, branch.whole(tree), plan.Criterion { opening: 0.4, core: 0.01, few_pairs: 0 })
   multipoles = tree.cells.map(cell => {
     members = tree.order[cell.start..cell.end].map(index => particles[index])
     expansion.multipole_of(series, members, cell.center)

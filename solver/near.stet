@@ -22,16 +22,13 @@ data Targets {
 // Sources are copied side by side, up to this many at once, so that one long loop runs over them.
 const run_size = 2048
 
-// Returns 4π times the rate that the `near` cells give to each of a leaf's particles. `particles`
-// is in the tree's order.
-pub fn rates(
-  particles: [Particle],
-  cells: [Cell],
-  leaf: Cell,
-  near: [u32],
-  core: F64,
-) -> List<Rate> {
-  var all = particles[leaf.start..leaf.end].chunks(lanes).map(row => {
+// What there is to sum: each cell of the tree, and the particles of those that are near.
+pub data Sources { cells: [Cell], particles: [List<Particle>], core: F64 }
+
+// Returns 4π times the rate that the `near` cells give to each of a leaf's `particles`.
+pub fn rates(sources: Sources, leaf: Cell, particles: [Particle], near: [u32]) -> List<Rate> {
+  Sources { cells, core, .. } = sources
+  var all = particles.chunks(lanes).map(row => {
     Targets {
       position: rows_of(row, each => each.position),
       strength: rows_of(row, each => each.strength),
@@ -44,7 +41,7 @@ pub fn rates(
   // Where the leaf's own particles start, counting from the start of the run.
   var own = own_position(cells, leaf, near)
   for index in near {
-    var rest = particles[cells[index].start..cells[index].end]
+    var rest = sources.particles[index][..cells[index].count()]
     while run.size + rest.size > run_size {
       room = run_size - run.size
       run.extend(rest[..room])

@@ -1,26 +1,41 @@
-// The fast multipole method: sorts the particles, passes expansions up, across and down, and then
-// adds the close neighbors.
+// The fast multipole method: sorts the particles, passes expansions up, across and down, and adds
+// the close neighbors.
 //
-// Every parallel loop here is a map, whose passes each own the cells that they return. A pass reads
-// only what earlier loops finished, and nothing is ever added up across passes. That's why threads
-// can't change a bit of the result, so don't replace one with a reduction or a shared sum.
+// Each pass of a parallel loop here owns the cells that it returns or edits. It reads only what
+// earlier loops finished, and no float is ever added up across passes. That's why threads can't
+// change a bit of the result, so don't replace one with a reduction or a shared sum.
 import math { pi }
 import parallel
-import ./expansion { Multipole }
+import ./branch { Branch }
+import ./expansion { Local, Multipole }
 import ./far
 import ./near
 import ./octree { Octree }
-import ./particle { Flow, Particle, Rate, Vector }
+import ./particle { Flow, Particle, Rate }
 import ./plan { Interactions }
 import ./rows { lanes }
 import ./series { Series }
+import ./stock
 
 // Trades time against error.
-pub data Tuning { series: Series, opening: F64, leaf_size: Size where it > 0, few_pairs: Size }
+pub data Tuning {
+  series: Series,
+  opening: F64,
+  leaf_size: Size where it > 0,
+  few_pairs: Size,
+  // The fewest particles to take at once. This trades time against memory, and changes no result.
+  branch_size: Size where it > 0 = 65_536,
+}
+
+// Each branch takes a pass over the whole tree, so this keeps the work linear.
+const most_branches = 32
 
 // A cell this much smaller than the core is far from itself and its like, so cutting it gains
 // nothing. Stopping there also bounds the tree's depth.
 const least_radius_in_cores = 0.001
+
+// What all the branches of one evaluation share.
+data Job { flow: Flow, tree: read Octree, series: read Series, core: F64 }
 
 // Returns the rate of each particle, in the order that they were given.
 pub fn rates(particles: [Particle], core: F64, tuning: Tuning) -> List<Rate> {
@@ -29,109 +44,135 @@ pub fn rates(particles: [Particle], core: F64, tuning: Tuning) -> List<Rate> {
   // Lengths are raised to high powers, so they're first put in units near the core's size. The
   // scale is a power of two, which rounds nothing.
   (scaled_core, exponent) = core.frexp()
-  scale = F64(1.0).ldexp(-exponent)
-  flow = Flow { particles, scale }
+  flow = Flow { particles, scale: F64(1.0).ldexp(-exponent) }
   tree = octree.build(flow, tuning.leaf_size, least_radius_in_cores * scaled_core)
-  sorted = parallel.map(tree.order, index => flow.at(index))
-
-  lists = plan.build(tree, plan.Criterion {
+  job = Job { flow, tree, series: tuning.series, core: scaled_core }
+  criterion = plan.Criterion {
     opening: tuning.opening,
     core: scaled_core,
     few_pairs: tuning.few_pairs,
-  })
+  }
 
-  multipoles = upward(tuning.series, tree, sorted)
-  locals = downward(tuning.series, tree, lists, multipoles, scaled_core)
-  by_cell = parallel.filled_by(tree.cells.size, index => {
-    cell = tree.cells[index]
-    if not cell.is_leaf() { return List<Rate>() }
-    var found = near.rates(sorted, tree.cells, cell, lists[index].near, scaled_core)
-    expansion.add_rates(
-      tuning.series,
-      locals[index],
-      cell.center,
-      sorted[cell.start..cell.end],
-      edit found,
-    )
-    found.map(rate => in_callers_units(rate, scale))
-  })
-
-  var out = List.filled(particles.size, Rate.zero())
-  for index, found in by_cell {
-    for at, rate in found { out[tree.order[tree.cells[index].start + at]] = rate }
+  var out = parallel.filled_by(particles.size, _ => Rate.zero())
+  var copies = List.filled(tree.cells.size, List<Particle>())
+  var multipoles = List.filled(tree.cells.size, Multipole())
+  size = max(tuning.branch_size, flow.size().ceil_div(most_branches))
+  for start in 0..flow.size() by size {
+    part = branch.of(tree, start, start + size) else continue
+    lists = plan.build(tree, part, criterion)
+    for index, found in job.rates_by_cell(part, lists, edit copies, edit multipoles) {
+      for at, rate in found { out[tree.order[part.cells[index].start + at]] = rate }
+    }
   }
 
   out
 }
 
-// Returns each cell's multipole, working from the deepest level to the root.
-fn upward(series: Series, tree: Octree, sorted: [Particle]) -> List<Multipole> {
-  var multipoles = List.filled(tree.cells.size, Multipole())
-  for level in reverse 0..tree.depth() {
-    first = tree.level_bounds[level]
-    found = parallel.map(tree.cells[first..tree.level_bounds[level + 1]], cell => {
-      if cell.is_leaf() {
-        return expansion.multipole_of(series, sorted[cell.start..cell.end], cell.center)
-      }
+// Returns the rates of each leaf's particles, and none for the branch's other cells.
+fn Job.rates_by_cell(
+  self,
+  part: Branch,
+  lists: [Interactions],
+  edit copies: [List<Particle>],
+  edit multipoles: [Multipole],
+) -> List<List<Rate>> {
+  needs = stock.needs_of(@tree, lists)
 
-      children = tree.cells[cell.first_child..cell.child_end]
-      expansion.pass_up(series, cell, children, multipoles[cell.first_child..cell.child_end])
-    })
+  // Near and far run side by side, so that each fills the gaps between the other's loops.
+  var (locals, by_cell) = parallel.both_complete(
+    () => {
+      stock.keep_multipoles(@flow, @tree, @series, needs.far, edit multipoles)
+      var locals = @pass_across(part, lists, multipoles)
+      @pass_down(part, edit locals)
+      locals
+    },
+    () => {
+      stock.keep_particles(@flow, @tree, needs.near, edit copies)
+      @sum_near(part, lists, copies)
+    },
+  )
 
-    for at, multipole in take found { multipoles[first + at] = multipole }
-  }
+  by_cell.parallel_each((index, edit found) => {
+    cell = part.cells[index]
+    if not cell.is_leaf() { return }
+    own = stock.particles_of(@flow, @tree, cell)
+    expansion.add_rates(@series, locals[index], cell.center, own, edit found)
+    for edit rate in found { rate = in_callers_units(rate, @flow.scale) }
+  })
 
-  multipoles
+  by_cell
 }
 
-// Returns each cell's local, working from the root to the deepest level. A cell takes its far list
-// first, and then its parent's local.
-fn downward(
-  series: Series,
-  tree: Octree,
+fn Job.sum_near(
+  self,
+  part: Branch,
+  lists: [Interactions],
+  copies: [List<Particle>],
+) -> List<List<Rate>> {
+  sources = near.Sources { cells: @tree.cells, particles: copies, core: @core }
+  parallel.filled_by(part.cells.size, index => {
+    cell = part.cells[index]
+    if not cell.is_leaf() { return List<Rate>() }
+    near.rates(sources, cell, stock.particles_of(@flow, @tree, cell), lists[index].near)
+  })
+}
+
+// Returns what each cell's far list gives to its local.
+fn Job.pass_across(
+  self,
+  part: Branch,
   lists: [Interactions],
   multipoles: [Multipole],
-  core: F64,
-) -> List<List<Vector>> {
-  sources = far.Sources { cells: tree.cells, multipoles, core }
-  var locals = List<List<Vector>>()
-  for level in 0..tree.depth() {
-    (level_start, level_end) = (tree.level_bounds[level], tree.level_bounds[level + 1])
-    groups = parallel.filled_by((level_end - level_start).ceil_div(lanes), group => {
-      first = level_start + group * lanes
-      end = min(first + lanes, level_end)
-      var targets = List<far.Target>()
-      for index in first..end {
-        targets.push(far.Target { center: tree.cells[index].center, far: lists[index].far })
-      }
+) -> List<Local> {
+  sources = far.Sources { cells: @tree.cells, multipoles, core: @core }
 
-      far.gather(series, sources, targets)
-    })
+  // A row of cells takes as long as its longest list, so lists of like length go together. But only
+  // neighbors are sorted, since they read the same multipoles.
+  var queue = List<Size>
+    .filled_by(lists.size, index => index)
+    .filter(index => not lists[index].far.is_empty())
+  for first in 0..queue.size by neighborhood {
+    queue[first..min(first + neighborhood, queue.size)].sort_by(index => -lists[index].far.size)
+  }
 
-    for group in take groups { locals.append(group) }
-    if level > 0 {
-      pass_down(series, tree, level - 1, locals[..level_start], edit locals[level_start..])
+  groups = parallel.map(queue.chunks(lanes).list(), group => {
+    var targets = List<far.Target>()
+    for index in group {
+      targets.push(far.Target { center: part.cells[index].center, far: lists[index].far })
     }
+
+    far.gather(@series, sources, targets)
+  })
+
+  var locals = List.filled(lists.size, Local())
+  for row, group in take groups {
+    for k, local in take group { locals[queue[row * lanes + k]] = local }
   }
 
   locals
 }
 
-// Adds the locals of one level's cells to those of their children, which start `below`.
-fn pass_down(
-  series: Series,
-  tree: Octree,
-  level: Size,
-  above: [List<Vector>],
-  edit below: [List<Vector>],
-) {
-  (first, end) = (tree.level_bounds[level], tree.level_bounds[level + 1])
-  bounds = tree.cells[first..end].map(cell => cell.first_child - end) + [below.size]
+const neighborhood = 64
+
+// Adds each cell's local to its children's, from the root to the deepest level.
+fn Job.pass_down(self, part: Branch, edit locals: [Local]) {
+  for level in 0..part.depth() - 1 {
+    (first, end) = (part.level_bounds[level], part.level_bounds[level + 1])
+    @pass_down_level(part, first, locals[first..end], edit locals[end..])
+  }
+}
+
+// `parents` are the locals of the level that starts at cell `first`, and `below` all the later
+// ones.
+fn Job.pass_down_level(self, part: Branch, first: Size, parents: [Local], edit below: [Local]) {
+  end = first + parents.size
+  bounds = part.cells[first..end].map(cell => cell.first_child - end)
+    + [part.cells[end - 1].child_end - end]
   parallel.parts(edit below, bounds, (at, edit locals) => {
-    cell = tree.cells[first + at]
+    cell = part.cells[first + at]
     if cell.is_leaf() { return }
-    children = tree.cells[cell.first_child..cell.child_end]
-    expansion.pass_down(series, cell, above[first + at], children, edit locals)
+    children = part.cells[cell.first_child..cell.child_end]
+    expansion.pass_down(@series, cell, parents[at], children, edit locals)
   })
 }
 

@@ -36,8 +36,11 @@ fn expect_agreement(particles: [Particle], tuning: Tuning, tolerance: F64) {
 
 fn expect_plain_bits(particles: [Particle], core: F64, settings: plain.Settings) {
   plain.Settings { order, opening, leaf_size, few_pairs } = settings
-  tuning = Tuning { series: Series.new(order), opening, leaf_size, few_pairs }
-  expect plain.is_same(rates(particles, core, tuning), plain.rates(particles, core, settings))
+  expected = plain.rates(particles, core, settings)
+  for branch_size in [1, 50, 1000] {
+    tuning = Tuning { series: Series.new(order), opening, leaf_size, few_pairs, branch_size }
+    expect plain.is_same(rates(particles, core, tuning), expected)
+  }
 }
 
 test "generated flows get the plain version's bits" (shape: Shape, count: u8, core: u8, seed: u8) {

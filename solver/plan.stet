@@ -3,6 +3,7 @@
 // A cell's lists depend only on the tree, and are in the order of their sources' places. That's
 // the canonical order in which the cell's contributions are added up.
 import parallel
+import ./branch { Branch }
 import ./octree { Cell, Octree }
 
 // The indexes of the cells that act on one cell. A particle feels the far cells of its leaf and of
@@ -33,15 +34,15 @@ fn is_nested(a: Cell, b: Cell) -> Bool {
   a.start < b.end and b.start < a.end and a.count() != b.count()
 }
 
-// Returns the interactions of each cell.
-pub fn build(tree: Octree, criterion: Criterion) -> List<Interactions> {
+// Returns the interactions of each cell of a branch. Their sources are cells of the whole tree.
+pub fn build(tree: Octree, part: Branch, criterion: Criterion) -> List<Interactions> {
   var plan = List<Interactions>()
 
   // What each cell of the level above left to its children. The root inherits itself.
   var inherited: List<List<u32>> = [[0]], above = 0
-  for level in 0..tree.depth() {
-    first = tree.level_bounds[level]
-    sorted = parallel.map(tree.cells[first..tree.level_bounds[level + 1]], cell => {
+  for level in 0..part.depth() {
+    first = part.level_bounds[level]
+    sorted = parallel.map(part.cells[first..part.level_bounds[level + 1]], cell => {
       sort_out(tree.cells, cell, inherited[cell.parent - above], criterion)
     })
 

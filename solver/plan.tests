@@ -5,6 +5,10 @@ fn tree_of(shape: Shape, count: Size, leaf_size: Size, seed: Int) -> Octree {
   octree.build(Flow { particles: shape.particles(count, seed) }, leaf_size, 0.0)
 }
 
+fn plan_of(tree: Octree, criterion: Criterion) -> List<Interactions> {
+  build(tree, branch.whole(tree), criterion)
+}
+
 // Counts how often each particle reaches each leaf, by any route.
 fn expect_each_pair_once(tree: Octree, plan: [Interactions]) {
   for leaf, cell in tree.cells {
@@ -33,24 +37,24 @@ fn expect_each_pair_once(tree: Octree, plan: [Interactions]) {
 test "every pair is counted once" (shape: Shape, extra: u8, leaf: u8, core: u8, few_pairs: u8) {
   tree = tree_of(shape, 1 + Int(extra), 1 + leaf % 8, core)
   criterion = Criterion { opening: 0.4, core: F64(core) / 100.0, few_pairs }
-  expect_each_pair_once(tree, build(tree, criterion))
+  expect_each_pair_once(tree, plan_of(tree, criterion))
 }
 
 test "every pair is counted once in a deep tree" {
   tree = tree_of(each(Shape.all), 1000, 4, 1)
-  expect_each_pair_once(tree, build(tree, Criterion { opening: 0.4, core: 1e-9, few_pairs: 2 }))
+  expect_each_pair_once(tree, plan_of(tree, Criterion { opening: 0.4, core: 1e-9, few_pairs: 2 }))
 }
 
 test "each list is in the order of its sources' places" {
   tree = tree_of(each(Shape.all), 500, 4, 2)
-  for lists in build(tree, Criterion { opening: 0.4, core: 0.01, few_pairs: 4 }) {
+  for lists in plan_of(tree, Criterion { opening: 0.4, core: 0.01, few_pairs: 4 }) {
     expect lists.far.map(source => tree.cells[source].start).is_sorted()
     expect lists.near.map(source => tree.cells[source].start).is_sorted()
   }
 }
 
 test "a crowd inside one core takes a single expansion" {
-  plan = build(tree_of(:cloud, 500, 4, 3), Criterion { opening: 0.4, core: 10.0, few_pairs: 0 })
+  plan = plan_of(tree_of(:cloud, 500, 4, 3), Criterion { opening: 0.4, core: 10.0, few_pairs: 0 })
   expect plan[0].far == [0]
   expect plan.sum(lists => lists.far.size + lists.near.size) == 1
 }
@@ -59,7 +63,7 @@ test "a crowd inside one core takes a single expansion" {
 fn work_each(shape: Shape, count: Size) -> F64 {
   tree = tree_of(shape, count, 4, 4)
   var work = 0
-  for target, lists in build(tree, Criterion { opening: 0.55, core: 1e-4, few_pairs: 0 }) {
+  for target, lists in plan_of(tree, Criterion { opening: 0.55, core: 1e-4, few_pairs: 0 }) {
     work += lists.far.size
     work += tree.cells[target].count() * lists.near.sum(source => tree.cells[source].count())
   }
