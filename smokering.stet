@@ -13,7 +13,7 @@ import math { tau }
 import parallel
 import vectors { Vec2, vec2 }
 import ./solver/direct
-import ./solver/particle
+import ./solver/particle { Flow }
 import ./solver/passes
 import ./solver/series { Series }
 
@@ -89,9 +89,17 @@ pub fn Solver.new(core: F64, accuracy: Accuracy = :modest) -> Solver fails Probl
 // at its position and moves nothing.
 pub fn Solver.rates(self, particles: [Particle]) -> List<Rate> fails Problem {
   @check(particles)
-  found = passes.rates(particles, @core, @tuning)
-  if found.find_where(rate => not rate.is_finite()) is some(index) { fail :overflow(index) }
-  found
+  @rates_of(Flow { particles })
+}
+
+fn Solver.rates_of(self, flow: Flow) -> List<Rate> fails Problem {
+  var totals = passes.blank_totals(flow.size())
+  @add_rates(flow, edit totals)
+  totals
+}
+
+fn Solver.add_rates(self, flow: Flow, edit totals: [Rate]) fails Problem {
+  if passes.add_rates(flow, @core, @tuning, edit totals) is some(index) { fail :overflow(index) }
 }
 
 // Returns the rates of the particles at `indexes` by direct summation, to check the error on your
@@ -114,40 +122,62 @@ pub fn Solver.step(self, edit particles: [Particle], time_step: F64) fails Probl
   claim if succeeds { particles.all(each => each.is_finite()) }
 
   if not time_step.is_finite() { fail :bad_time_step }
-  first = @rates(particles)
-  second = @rates(advanced(particles, first, time_step / 2.0))
-  third = @rates(advanced(particles, second, time_step / 2.0))
-  fourth = @rates(advanced(particles, third, time_step))
-  mean = parallel.filled_by(particles.size, index => {
-    (first[index] + fourth[index] + (second[index] + third[index]) * 2.0) / 6.0
-  })
-
-  next = advanced(particles, mean, time_step)
-  @check(next)
-  particles.copy_from(next)
+  mean = @mean_rates(particles, time_step)
+  next = @moved(particles, mean, time_step)
+  found = parallel.filled_by(particles.size, index => next.at(index))
+  @check(found)
+  particles.copy_from(found)
 }
 
-fn advanced(particles: [Particle], rates: [Rate], time: F64) -> List<Particle> fails Problem {
+// Returns the weighted mean of a step's four rates. Only three lists of them are ever alive.
+fn Solver.mean_rates(self, particles: [Particle], time_step: F64) -> List<Rate> fails Problem {
+  var ends = @rates(particles)
+  second = @rates_of(@moved(particles, ends, time_step / 2.0))
+  third = @rates_of(@moved(particles, second, time_step / 2.0))
+  @add_rates(@moved(particles, third, time_step), edit ends)
+  ends.parallel_each((index, edit sum) => {
+    sum = (sum + (second[index] + third[index]) * 2.0) / 6.0
+  })
+
+  ends
+}
+
+// How many particles a thread checks at a time.
+const check_size = 1024
+
+// Returns the particles as they'd be after some time at these rates, if they're still usable then.
+fn Solver.moved(self, particles: [Particle], rates: [Rate], time: F64) -> Flow fails Problem {
   require rates.size == particles.size
 
-  parallel.filled_by(particles.size, index => {
-    moved = Particle {
-      position: particles[index].position + rates[index].velocity * time,
-      strength: particles[index].strength + rates[index].stretching * time,
+  flow = Flow { particles, rates, time }
+  are_usable = parallel.filled_by(flow.size().ceil_div(check_size), chunk => {
+    for index in chunk * check_size..min((chunk + 1) * check_size, flow.size()) {
+      if not @is_usable(flow.at(index)) { return false }
     }
 
-    if not moved.is_finite() { fail Problem.overflow(index) }
-    moved
+    true
   })
+
+  // An overflow anywhere is reported ahead of a particle that's too far.
+  if are_usable.has(false) {
+    all = List.filled_by(flow.size(), index => flow.at(index))
+    if all.find_where(each => not each.is_finite()) is some(index) { fail :overflow(index) }
+    @check(all)
+  }
+
+  flow
 }
 
 fn Solver.check(self, particles: [Particle]) fails Problem {
   claim if succeeds { particles.all(each => each.is_finite()) }
 
-  for index, each in particles {
-    if not each.is_finite() { fail :not_finite(index) }
-    if each.position.max_abs_component() / @core > max_extent_in_cores { fail :too_far(index) }
+  if parallel.find_where(particles, each => not @is_usable(each)) is some(index) {
+    fail if particles[index].is_finite() { :too_far(index) } else { :not_finite(index) }
   }
+}
+
+inline fn Solver.is_usable(self, each: Particle) -> Bool {
+  each.is_finite() and each.position.max_abs_component() / @core <= max_extent_in_cores
 }
 
 // Returns a hash of every bit of the particles, in order, to tell whether two runs are the same.

@@ -1,5 +1,6 @@
 import math { pi }
 import vectors { vec3 }
+import ./solver/plain
 import ./solver/shapes { Shape }
 
 // Returns the root-mean-square error of one part of the rates, as a share of its size, at about a
@@ -206,4 +207,65 @@ test "a lone vortex among tracers doesn't move itself" (seed: u8, core: u8) {
   solver = Solver.new(F64(0.97).powi(core) * 4.0)
   rates = solver.rates(Shape.one_vortex.particles(500, seed))
   expect rates[0].velocity.length() < 1e-12 * rates.sum(rate => rate.velocity.length())
+}
+
+fn plain_rates(solver: Solver, particles: [Particle]) -> List<Rate> fails Problem {
+  for index, each in particles {
+    if not each.is_finite() { fail :not_finite(index) }
+    if each.position.max_abs_component() / solver.core > 1e16 { fail :too_far(index) }
+  }
+
+  passes.Tuning { series, opening, leaf_size, few_pairs, .. } = solver.tuning
+  settings = plain.Settings { order: series.order, opening, leaf_size, few_pairs }
+  found = plain.rates(particles, solver.core, settings)
+  if found.find_where(rate => not rate.is_finite()) is some(index) { fail :overflow(index) }
+  found
+}
+
+fn plain_advanced(particles: [Particle], rates: [Rate], time: F64) -> List<Particle> fails Problem {
+  moved = List.filled_by(particles.size, index => {
+    Particle {
+      position: particles[index].position + rates[index].velocity * time,
+      strength: particles[index].strength + rates[index].stretching * time,
+    }
+  })
+
+  if moved.find_where(each => not each.is_finite()) is some(index) { fail :overflow(index) }
+  moved
+}
+
+fn plain_step(solver: Solver, particles: [Particle], time: F64) -> List<Particle> fails Problem {
+  if not time.is_finite() { fail :bad_time_step }
+  first = plain_rates(solver, particles)
+  second = plain_rates(solver, plain_advanced(particles, first, time / 2.0))
+  third = plain_rates(solver, plain_advanced(particles, second, time / 2.0))
+  fourth = plain_rates(solver, plain_advanced(particles, third, time))
+  mean = List.filled_by(particles.size, index => {
+    (first[index] + fourth[index] + (second[index] + third[index]) * 2.0) / 6.0
+  })
+
+  next = plain_advanced(particles, mean, time)
+  solver.check(next)
+  next
+}
+
+fn expect_plain_step(solver: Solver, start: [Particle], time_step: F64) {
+  expected = "{fingerprint(plain_step(solver, start, time_step))}" catch e { "{e}" }
+  expect ("{fingerprint(after(solver, start, time_step, 1))}" catch e { "{e}" }) == expected
+}
+
+test "a step gives the plain version's bits, or its problem" (shape: Shape, seed: u8, power: u8) {
+  time_step = if power < 128 { 1e-3 } else { F64(1.2).powi(Int(power) - 128).powi(1 + seed % 30) }
+  expect_plain_step(Solver.new(0.1), shape.particles(seed % 90, seed), time_step)
+}
+
+test "so does a step of any floats" (particles: List<Particle>, time_step: F64) {
+  expect_plain_step(Solver.new(0.1), particles, time_step)
+}
+
+test "so does a step of two thick rings" {
+  set_time_limit(120s)
+  ring = Ring { ..thin_ring, stations: 40, layers: 1, thickness: 0.1 }
+  particles = ring.particles() + Ring { ..ring, center: vec3(1.0, 2.4, 3.6) }.particles()
+  expect_plain_step(Solver.new(0.15, each(Accuracy.all)), particles, 0.05)
 }

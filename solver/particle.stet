@@ -18,12 +18,26 @@ pub fn Rate.zero() -> Rate { Rate { velocity: Vector.zero(), stretching: Vector.
 
 pub fn Rate.is_finite(self) -> Bool { @velocity.is_finite() and @stretching.is_finite() }
 
+pub inline fn Particle.moved(self, rate: Rate, time: F64) -> Particle {
+  Particle {
+    position: @position + rate.velocity * time,
+    strength: @strength + rate.stretching * time,
+  }
+}
+
 // The particles of one evaluation. Each is worked out as it's read, so that they're never copied.
-// Their positions are multiplied by `scale`.
-pub data Flow { particles: [Particle], scale: F64 = 1.0 }
+// If there are `rates`, each particle is moved at its own for `time`. Then its position is
+// multiplied by `scale`.
+pub data Flow { particles: [Particle], rates: [Rate] = [], time: F64 = 0.0, scale: F64 = 1.0 }
 
 pub fn Flow.size(self) -> Size { @particles.size }
 
 pub inline fn Flow.at(self, index: Size) -> Particle {
-  Particle { ..@particles[index], position: @particles[index].position * @scale }
+  each = if @rates.is_empty() {
+    @particles[index]
+  } else {
+    @particles[index].moved(@rates[index], @time)
+  }
+
+  Particle { ..each, position: each.position * @scale }
 }

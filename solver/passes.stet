@@ -37,14 +37,21 @@ const least_radius_in_cores = 0.001
 // What all the branches of one evaluation share.
 data Job { flow: Flow, tree: read Octree, series: read Series, core: F64 }
 
-// Returns the rate of each particle, in the order that they were given.
-pub fn rates(particles: [Particle], core: F64, tuning: Tuning) -> List<Rate> {
-  if particles.is_empty() { return [] }
+// Returns totals to add rates to. They're minus zero, the one float that changes no bit of a sum.
+pub fn blank_totals(count: Size) -> List<Rate> {
+  parallel.filled_by(count, _ => Rate.zero() * -1.0)
+}
+
+// Adds each particle's rate to its total. Returns the first one whose rate isn't finite, if any.
+pub fn add_rates(given: Flow, core: F64, tuning: Tuning, edit totals: [Rate]) -> Size? {
+  require totals.size == given.size()
+
+  if totals.is_empty() { return none }
 
   // Lengths are raised to high powers, so they're first put in units near the core's size. The
   // scale is a power of two, which rounds nothing.
   (scaled_core, exponent) = core.frexp()
-  flow = Flow { particles, scale: F64(1.0).ldexp(-exponent) }
+  flow = Flow { ..given, scale: F64(1.0).ldexp(-exponent) }
   tree = octree.build(flow, tuning.leaf_size, least_radius_in_cores * scaled_core)
   job = Job { flow, tree, series: tuning.series, core: scaled_core }
   criterion = plan.Criterion {
@@ -53,7 +60,7 @@ pub fn rates(particles: [Particle], core: F64, tuning: Tuning) -> List<Rate> {
     few_pairs: tuning.few_pairs,
   }
 
-  var out = parallel.filled_by(particles.size, _ => Rate.zero())
+  var first_bad = totals.size
   var copies = List.filled(tree.cells.size, List<Particle>())
   var multipoles = List.filled(tree.cells.size, Multipole())
   size = max(tuning.branch_size, flow.size().ceil_div(most_branches))
@@ -61,11 +68,16 @@ pub fn rates(particles: [Particle], core: F64, tuning: Tuning) -> List<Rate> {
     part = branch.of(tree, start, start + size) else continue
     lists = plan.build(tree, part, criterion)
     for index, found in job.rates_by_cell(part, lists, edit copies, edit multipoles) {
-      for at, rate in found { out[tree.order[part.cells[index].start + at]] = rate }
+      for at, rate in found {
+        place = part.cells[index].start + at
+        totals.prefetch(tree.order.get(place + 16) else 0)
+        totals[tree.order[place]] += rate
+        if not rate.is_finite() { first_bad = min(first_bad, tree.order[place]) }
+      }
     }
   }
 
-  out
+  if first_bad < totals.size { first_bad } else { none }
 }
 
 // Returns the rates of each leaf's particles, and none for the branch's other cells.

@@ -2,6 +2,12 @@ import ./direct
 import ./plain
 import ./shapes { Shape }
 
+fn rates(particles: [Particle], core: F64, tuning: Tuning) -> List<Rate> {
+  var totals = blank_totals(particles.size)
+  expect add_rates(Flow { particles }, core, tuning, edit totals) is none
+  totals
+}
+
 test "with nothing far, the passes are direct summation" (shape: Shape, count: u8, leaf: u8) {
   particles = shape.particles(count, leaf)
   tuning = Tuning { series: Series.new(2), opening: 0.0, leaf_size: 1 + leaf % 16, few_pairs: 0 }
