@@ -20,7 +20,7 @@ data Targets {
 }
 
 // Sources are copied side by side, up to this many at once, so that one long loop runs over them.
-const run_size = 2048
+const run_size = 4608
 
 // What there is to sum: each cell of the tree, and the particles of those that are near.
 pub data Sources { cells: [Cell], particles: [List<Particle>], core: F64 }
@@ -45,7 +45,7 @@ pub fn rates(sources: Sources, leaf: Cell, particles: [Particle], near: [u32]) -
     while run.size + rest.size > run_size {
       room = run_size - run.size
       run.extend(rest[..room])
-      for row, edit targets in all { add_run(edit targets, run, own + row * lanes, core * core) }
+      add_run(edit all, run, own, core * core)
       run.clear()
       own -= run_size
       rest = rest[room..]
@@ -54,7 +54,7 @@ pub fn rates(sources: Sources, leaf: Cell, particles: [Particle], near: [u32]) -
     run.extend(rest)
   }
 
-  for row, edit targets in all { add_run(edit targets, run, own + row * lanes, core * core) }
+  add_run(edit all, run, own, core * core)
   List.filled_by(leaf.count(), at => all[at / lanes].rate(at % lanes))
 }
 
@@ -85,72 +85,98 @@ data Pairs {
   guess: [F32; 2 * lanes] = [0.0; 2 * lanes],
 }
 
-const group_size = 4
-
-// Adds some sources to the sums. Source `own + k`, if there is one, is the target in lane k.
-//
 // A pair's work is one long chain, which a processor can't overlap with enough of the next ones. So
-// each pass of the loop takes four groups of sources through a different stage each. The first
-// source of a group gets its 1 / ρ from the divider, and the others by multiplying, which keeps
-// both kinds of unit busy.
-simd fn add_run(edit targets: Targets, sources: [Particle], own: Int, core_squared: F64) {
-  var now = Targets {}, ring = [[Pairs {}; group_size]; 4]
-  copy_rows(targets, edit now)
+// sources come in groups, and each pass of a loop takes five groups through a different stage each:
+// measure, guess, improve, finish and add.
+const group_size = 3
+const lead = 4
+
+// Group n is at n % 8.
+type Pipeline = [[Pairs; group_size]; 8]
+
+// Adds some sources to the sums. Source `own + k`, if there is one, is target k.
+simd fn add_run(edit all: [Targets], sources: [Particle], own: Int, core_squared: F64) {
+  var pipeline: Pipeline = [[Pairs {}; group_size]; 8]
+  for row, edit targets in all {
+    var now = Targets {}
+    copy_rows(targets, edit now)
+    add_to_row(edit now, sources, own + row * lanes, core_squared, edit pipeline)
+    copy_rows(now, edit targets)
+  }
+}
+
+inline fn add_to_row(
+  edit targets: Targets,
+  sources: [Particle],
+  own: Int,
+  core_squared: F64,
+  edit pipeline: Pipeline,
+) {
+  // Stages that are before the first group or past the last do work that nothing reads.
   groups = sources.size / group_size
-  for pass in 0..groups + 3 {
-    if 1 <= pass <= groups {
-      edit group = ring[(pass - 1) & 3]
-      for k in 0..lanes { group[0].inverse[k] = group[0].squared[k].sqrt() }
-      for j in 1..group_size {
-        for k in 0..lanes { group[j].guess[k] = roots.guess(group[j].squared[k]) }
-      }
+  for pass in 0..(if groups == 0 { 0 } else { lead }) {
+    next = sources[min(pass, groups - 1) * group_size..][..group_size]
+    for j in 0..group_size {
+      prepare(targets, next[j].position, core_squared, pass, j, edit pipeline)
+    }
+  }
+
+  for done in 0..groups {
+    first = done * group_size
+    if own - group_size < first < own + lanes {
+      for j in 0..group_size { leave_out(first + j - own, edit pipeline[done & 7][j]) }
     }
 
-    if pass < groups {
-      next = sources[pass * group_size..][..group_size]
-      for j in 0..group_size {
-        measure(now, next[j].position, core_squared, edit ring[pass & 3][j])
-      }
-    }
-
-    if 2 <= pass < groups + 2 {
-      edit group = ring[(pass - 2) & 3]
-      for k in 0..lanes { group[0].inverse[k] = 1.0 / group[0].inverse[k] }
-      var improved = [[0.0; lanes]; group_size]
-      for j in 1..group_size {
-        for k in 0..lanes {
-          improved[j][k] = roots.improve(group[j].squared[k], group[j].guess[k])
-        }
-      }
-
-      for j in 1..group_size {
-        for k in 0..lanes {
-          group[j].inverse[k] = roots.finish(group[j].squared[k], improved[j][k])
-        }
-      }
-    }
-
-    if pass >= 3 {
-      first = (pass - 3) * group_size
-      edit group = ring[(pass - 3) & 3]
-      if own - group_size < first < own + lanes {
-        for j in 0..group_size { leave_out(first + j - own, edit group[j]) }
-      }
-
-      last = sources[first..][..group_size]
-      for j in 0..group_size { add_pairs(edit now, last[j].strength, group[j]) }
+    next = sources[min(done + lead, groups - 1) * group_size..][..group_size]
+    last = sources[first..][..group_size]
+    for j in 0..group_size {
+      prepare(targets, next[j].position, core_squared, done + lead, j, edit pipeline)
+      add_pairs(edit targets, last[j].strength, pipeline[done & 7][j])
     }
   }
 
   for at in groups * group_size..sources.size {
-    edit pairs = ring[0][0]
-    measure(now, sources[at].position, core_squared, edit pairs)
+    edit pairs = pipeline[0][0]
+    measure(targets, sources[at].position, core_squared, edit pairs)
     for k in 0..lanes { pairs.inverse[k] = 1.0 / pairs.squared[k].sqrt() }
     leave_out(at - own, edit pairs)
-    add_pairs(edit now, sources[at].strength, pairs)
+    add_pairs(edit targets, sources[at].strength, pairs)
+  }
+}
+
+// Takes one source of each of four groups through a stage, where `newest` is being measured.
+//
+// The first source of a group gets its 1 / ρ from the divider, and the others by multiplying, which
+// keeps both kinds of unit busy. The divider's two slow steps are kept apart for the same reason.
+inline fn prepare(
+  targets: Targets,
+  source: Vector,
+  core_squared: F64,
+  newest: Int,
+  j: Int,
+  edit pipeline: Pipeline,
+) {
+  measure(targets, source, core_squared, edit pipeline[newest & 7][j])
+
+  edit measured = pipeline[(newest - 1) & 7][j]
+  if j == 0 {
+    for k in 0..lanes { measured.inverse[k] = measured.squared[k].sqrt() }
+  } else {
+    for k in 0..lanes { measured.guess[k] = roots.guess(measured.squared[k]) }
+    edit guessed = pipeline[(newest - 2) & 7][j]
+    for k in 0..lanes {
+      guessed.inverse[k] = roots.improve(guessed.squared[k], guessed.guess[k])
+    }
   }
 
-  copy_rows(now, edit targets)
+  edit improved = pipeline[(newest - 3) & 7][(j + 2) % group_size]
+  if j == 1 {
+    for k in 0..lanes { improved.inverse[k] = 1.0 / improved.inverse[k] }
+  } else {
+    for k in 0..lanes {
+      improved.inverse[k] = roots.finish(improved.squared[k], improved.inverse[k])
+    }
+  }
 }
 
 // Copying a lane at a time lets `now` stay in registers.
