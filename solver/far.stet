@@ -50,8 +50,15 @@ simd fn gather_within<most>(series: Series, sources: Sources, targets: [Target])
       chosen[k] = sources.multipoles[source][..]
     }
 
-    turn(chosen, edit moments)
     for k in 0..lanes { derivatives[0][k] = weights[k].sqrt() }
+    turn(chosen, edit moments)
+    for target in targets {
+      if target.far.get(step + 1) is some(next) {
+        sources.cells.prefetch(next)
+        sources.multipoles[next].prefetch(0)
+      }
+    }
+
     differentiate<1>(series.order, offsets, weights, edit derivatives)
     add_products<1, 3>(series.order, derivatives, moments, edit totals)
   }
