@@ -5,6 +5,7 @@
 import parallel
 import vectors { vec3 }
 import ./particle { Flow, Particle, Vector }
+import ./rows { Row, Rows, lane, lanes, set_lane, zero_row, zero_rows }
 
 // A cell holds the places `start..end` of the sorted order, which lie around `center` as
 // `spread_of` measures. Its children are the cells `first_child..child_end`, and share out those
@@ -89,31 +90,88 @@ fn undivided(start: Size, end: Size, parent: Size) -> Cell {
   Cell { start, end, center: Vector.zero(), spread: 0.0, parent, first_child: 0, child_end: 0 }
 }
 
+// Some of a cell's points, with the size of each one's strength. Spare lanes repeat the last.
+data Points { position: Rows, weight: Row }
+
+// A cell with more rows than this has them read on several threads.
+const many_rows = 256
+
 // Measures a cell. Unless it's a leaf, sorts its indexes by octant, keeping their order within
 // each.
 fn divide(flow: Flow, edit indexes: [Size], leaf_size: Size, least_radius: F64) -> Division {
-  var low = flow.at(indexes[0]).position, high = low
-  for index in indexes {
-    position = flow.at(index).position
-    low = vec3(lesser(position.x, low.x), lesser(position.y, low.y), lesser(position.z, low.z))
-    high =
-      vec3(greater(position.x, high.x), greater(position.y, high.y), greater(position.z, high.z))
+  size = indexes.size.ceil_div(lanes)
+  points = if size > many_rows {
+    parallel.filled_by(size, row => read_points(flow, indexes[row * lanes..]))
+  } else {
+    List.filled_by(size, row => read_points(flow, indexes[row * lanes..]))
   }
 
+  (low, high) = bounds_of(points)
   center = (low + high) / 2.0
+  radius = radius_of(points, center)
+  spread = spread_of(points, indexes.size, center, radius)
+  if indexes.size <= leaf_size or radius <= least_radius { return Division { center, spread } }
+
   longest = (high - low).max_abs_component()
   cuts = vec3(cut(low.x, high.x, longest), cut(low.y, high.y, longest), cut(low.z, high.z, longest))
-  var farthest = 0.0, octants = List.filled(indexes.size, u8(0))
-  for at, index in indexes {
-    position = flow.at(index).position
-    farthest = greater((position - center).length_squared(), farthest)
-    octants[at] = u8(octant(position, cuts))
+  octants = octants_of(points, cuts)
+  Division { center, spread, counts: sort_by_octant(edit indexes, octants[..indexes.size]) }
+}
+
+inline fn read_points(flow: Flow, indexes: [Size]) -> Points {
+  var points = Points { position: zero_rows, weight: zero_row }
+  for k in 0..lanes {
+    Particle { position, strength } = flow.at(indexes[min(k, indexes.size - 1)])
+    set_lane(edit points.position, k, position)
+    points.weight[k] = greater(greater(strength.x.abs(), strength.y.abs()), strength.z.abs())
   }
 
-  radius = farthest.sqrt()
-  spread = spread_of(flow, indexes, center, radius)
-  if indexes.size <= leaf_size or radius <= least_radius { return Division { center, spread } }
-  Division { center, spread, counts: sort_by_octant(edit indexes, octants) }
+  points
+}
+
+// Returns the lowest and the highest corner of the points' bounding box.
+simd fn bounds_of(points: [Points]) -> (Vector, Vector) {
+  var lows = [[F64.infinity(); lanes]; 3], highs = [[-F64.infinity(); lanes]; 3]
+  for row in points {
+    for axis in 0..3 {
+      for k in 0..lanes {
+        lows[axis][k] = lesser(row.position[axis][k], lows[axis][k])
+        highs[axis][k] = greater(row.position[axis][k], highs[axis][k])
+      }
+    }
+  }
+
+  var low = [F64.infinity(); 3], high = [-F64.infinity(); 3]
+  for axis in 0..3 {
+    for k in 0..lanes {
+      (low[axis], high[axis]) =
+        (lesser(lows[axis][k], low[axis]), greater(highs[axis][k], high[axis]))
+    }
+  }
+
+  (vec3(low[0], low[1], low[2]), vec3(high[0], high[1], high[2]))
+}
+
+simd fn radius_of(points: [Points], center: Vector) -> F64 {
+  var squares = [0.0; lanes], farthest = 0.0
+  for row in points {
+    for k in 0..lanes {
+      squares[k] = greater((lane(row.position, k) - center).length_squared(), squares[k])
+    }
+  }
+
+  for k in 0..lanes { farthest = greater(squares[k], farthest) }
+  farthest.sqrt()
+}
+
+simd fn octants_of(points: [Points], cuts: Vector) -> List<u8> {
+  var octants = List.filled(points.size * lanes, u8(0))
+  for at, row in points {
+    edit found = octants[at * lanes..][..lanes]
+    for k in 0..lanes { found[k] = u8(octant(lane(row.position, k), cuts)) }
+  }
+
+  octants
 }
 
 // These take one instruction each, since they needn't look out for a NaN as `min` and `max` do.
@@ -145,22 +203,27 @@ fn sort_by_octant(edit indexes: [Size], octants: [u8]) -> [Size; 8] {
 // radius for an even cube, and all of it for clumps at the edge. It's taken both by count, as
 // matters for a target, and by strength, as matters for a source. The floor keeps a few outlying
 // points well inside the range where the series converges.
-fn spread_of(flow: Flow, indexes: [Size], center: Vector, radius: F64) -> F64 {
+simd fn spread_of(points: [Points], count: Size, center: Vector, radius: F64) -> F64 {
   if radius == 0.0 { return 0.0 }
 
   var by_count = 0.0, by_weight = 0.0, total_weight = 0.0
-  for index in indexes {
-    Particle { position, strength } = flow.at(index)
-    weight = greater(greater(strength.x.abs(), strength.y.abs()), strength.z.abs())
-    share = (position - center).length_squared() / (radius * radius)
-    power = (share * share) * (share * share)
-    by_count += power
-    by_weight += power * weight
-    total_weight += weight
+  for at, row in points {
+    var powers = [0.0; lanes]
+    for k in 0..lanes {
+      share = (lane(row.position, k) - center).length_squared() / (radius * radius)
+      powers[k] = (share * share) * (share * share)
+    }
+
+    // The points are added up one at a time, in order.
+    for k in 0..min(lanes, count - at * lanes) {
+      by_count += powers[k]
+      by_weight += powers[k] * row.weight[k]
+      total_weight += row.weight[k]
+    }
   }
 
   // With no strength at all, the second is 0 / 0.
-  mean = (by_count / F64(indexes.size)).max_ignoring_nan(by_weight / total_weight)
+  mean = (by_count / F64(count)).max_ignoring_nan(by_weight / total_weight)
   radius * max(mean.sqrt().sqrt().sqrt(), least_spread)
 }
 
@@ -177,6 +240,6 @@ fn cut(low: F64, high: F64, longest: F64) -> F64 {
   if middle < high { middle } else { low }
 }
 
-fn octant(position: Vector, cuts: Vector) -> Int {
+inline fn octant(position: Vector, cuts: Vector) -> Int {
   Int(position.x > cuts.x) + 2 * Int(position.y > cuts.y) + 4 * Int(position.z > cuts.z)
 }
