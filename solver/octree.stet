@@ -29,7 +29,7 @@ pub type Octree {
   pub readonly cells: List<Cell>,
   // Level k is the cells `level_bounds[k]..level_bounds[k + 1]`.
   pub readonly level_bounds: List<Size>,
-  // The index of the point that's at each place.
+  // The index of the point that's at each place. They rise within each leaf.
   pub readonly order: List<Size>,
 } where is_shared_out(cells)
 

@@ -20,6 +20,7 @@ fn expect_sound(positions: [Vector], leaf_size: Size) {
       }
 
       expect cell.is_leaf() == (cell.count() <= leaf_size or cell.spread == 0.0)
+      expect tree.order[cell.start..cell.end].is_sorted() or not cell.is_leaf()
       if cell.is_leaf() { continue }
 
       expect 2 <= cell.child_end - cell.first_child <= 8

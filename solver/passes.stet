@@ -24,7 +24,7 @@ pub data Tuning {
   leaf_size: Size where it > 0,
   few_pairs: Size,
   // The fewest particles to take at once. This trades time against memory, and changes no result.
-  branch_size: Size where it > 0 = 65_536,
+  branch_size: Size where it > 0 = 32_768,
 }
 
 // Each branch takes a pass over the whole tree, so this keeps the work linear.
@@ -66,32 +66,29 @@ pub fn add_rates(given: Flow, core: F64, tuning: Tuning, edit totals: [Rate]) ->
   size = max(tuning.branch_size, flow.size().ceil_div(most_branches))
   for start in 0..flow.size() by size {
     part = branch.of(tree, start, start + size) else continue
-    lists = plan.build(tree, part, criterion)
-    for index, found in job.rates_by_cell(part, lists, edit copies, edit multipoles) {
-      for at, rate in found {
-        place = part.cells[index].start + at
-        totals.prefetch(tree.order.get(place + 16) else 0)
-        totals[tree.order[place]] += rate
-        if not rate.is_finite() { first_bad = min(first_bad, tree.order[place]) }
-      }
-    }
+    leaves = job.leaves_of(part, plan.build(tree, part, criterion), edit copies, edit multipoles)
+    first_bad = min(first_bad, deliver(tree.order, leaves, edit totals))
   }
 
   if first_bad < totals.size { first_bad } else { none }
 }
 
-// Returns the rates of each leaf's particles, and none for the branch's other cells.
-fn Job.rates_by_cell(
+// A leaf's particles, from the place `start` on, and their rates. `index` is its cell in the
+// branch.
+data Leaf { index: Size, start: Size, particles: List<Particle>, rates: List<Rate> }
+
+// Returns the branch's leaves, with their finished rates.
+fn Job.leaves_of(
   self,
   part: Branch,
   lists: [Interactions],
   edit copies: [List<Particle>],
   edit multipoles: [Multipole],
-) -> List<List<Rate>> {
+) -> List<Leaf> {
   needs = stock.needs_of(@tree, lists)
 
   // Near and far run side by side, so that each fills the gaps between the other's loops.
-  var (locals, by_cell) = parallel.both_complete(
+  var (locals, leaves) = parallel.both_complete(
     () => {
       stock.keep_multipoles(@flow, @tree, @series, needs.far, edit multipoles)
       var locals = @pass_across(part, lists, multipoles)
@@ -104,29 +101,55 @@ fn Job.rates_by_cell(
     },
   )
 
-  by_cell.parallel_each((index, edit found) => {
-    cell = part.cells[index]
-    if not cell.is_leaf() { return }
-    own = stock.particles_of(@flow, @tree, cell)
-    expansion.add_rates(@series, locals[index], cell.center, own, edit found)
-    for edit rate in found { rate = in_callers_units(rate, @flow.scale) }
+  leaves.parallel_each((_, edit leaf) => {
+    center = part.cells[leaf.index].center
+    expansion.add_rates(@series, locals[leaf.index], center, leaf.particles, edit leaf.rates)
+    for edit rate in leaf.rates { rate = in_callers_units(rate, @flow.scale) }
   })
 
-  by_cell
+  leaves
 }
 
-fn Job.sum_near(
-  self,
-  part: Branch,
-  lists: [Interactions],
-  copies: [List<Particle>],
-) -> List<List<Rate>> {
+fn Job.sum_near(self, part: Branch, lists: [Interactions], copies: [List<Particle>]) -> List<Leaf> {
   sources = near.Sources { cells: @tree.cells, particles: copies, core: @core }
-  parallel.filled_by(part.cells.size, index => {
+  parallel.map(indexes_where(part.cells, cell => cell.is_leaf()), index => {
     cell = part.cells[index]
-    if not cell.is_leaf() { return List<Rate>() }
-    near.rates(sources, cell, stock.particles_of(@flow, @tree, cell), lists[index].near)
+    particles = stock.particles_of(@flow, @tree, cell)
+    rates = near.rates(sources, cell, particles, lists[index].near)
+    Leaf { index, start: cell.start, particles, rates }
   })
+}
+
+fn indexes_where<T: Any>(items: [T], test: fn(T) -> Bool) -> List<Size> {
+  var found = List<Size>()
+  for index, item in items {
+    if test(item) { found.push(index) }
+  }
+
+  found
+}
+
+// Adds the leaves' rates to their particles' totals. Returns the index of the first particle whose
+// rate isn't finite, or else the number of particles.
+//
+// Each thread takes a stretch of the totals. A leaf's indexes rise, so those in a stretch are easy
+// to find.
+fn deliver(order: [Size], leaves: [Leaf], edit totals: [Rate]) -> Size {
+  size = max(totals.size.ceil_div(4), 1024)
+  var first_bad = List<Size>.filled(totals.size.ceil_div(size), totals.size)
+  parallel.each_index(first_bad.size, k => {
+    edit stretch = totals.chunk_up_to(k, size)
+    for leaf in leaves {
+      indexes = order[leaf.start..][..leaf.rates.size]
+      for at in indexes.partition_point(index => index < k * size)..indexes.size {
+        if indexes[at] >= (k + 1) * size { break }
+        stretch[indexes[at] - k * size] += leaf.rates[at]
+        if not leaf.rates[at].is_finite() { first_bad[k] = min(first_bad[k], indexes[at]) }
+      }
+    }
+  })
+
+  first_bad.min() else totals.size
 }
 
 // Returns what each cell's far list gives to its local.

@@ -73,3 +73,29 @@ test "so do strengths whose products underflow, and zeros of either sign" {
   weak = particles.map(each => Particle { ..each, strength: each.strength * unit })
   expect_plain_bits(weak, each(0.01, 1.0), settings)
 }
+
+test "a flow that's read and delivered in several stretches gets them too" {
+  set_time_limit(120s)
+  settings = plain.Settings { order: 2, opening: 0.9, leaf_size: 12, few_pairs: 0 }
+  expect_plain_bits(each(Shape.cloud, :loop_of_line).particles(2500, 1), 0.01, settings)
+}
+
+test "the first rate that overflows is named, whichever branch has it" {
+  var particles = Shape.cloud.particles(2500, 1)
+    .map(each => Particle { ..each, strength: each.strength * 1e-200 })
+
+  // Only these three stretch each other enough, and they wouldn't if they were parallel.
+  particles[2400].strength.x = 1e200
+  particles[1500].strength.y = 1e200
+  particles[1700].strength.z = 1e200
+  tuning = Tuning {
+    series: Series.new(2),
+    opening: 0.9,
+    leaf_size: 12,
+    few_pairs: 0,
+    branch_size: 100,
+  }
+
+  var totals = blank_totals(particles.size)
+  expect add_rates(Flow { particles }, 0.01, tuning, edit totals) == 1500
+}
