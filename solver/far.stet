@@ -5,7 +5,6 @@
 //
 // The loops over terms are unrolled when the program is built, by functions that call themselves
 // with the next size. A term x^i y^j z^k is then a fixed offset in a cube of derivatives.
-import hint
 import ./expansion { Local, Multipole }
 import ./octree { Cell }
 import ./particle { Vector }
@@ -32,7 +31,6 @@ pub fn gather(series: Series, sources: Sources, targets: [Target]) -> List<Local
 }
 
 simd fn gather_within<most>(series: Series, sources: Sources, targets: [Target]) -> List<Local> {
-  hint.no_inline()
   var derivatives = [[0.0; lanes]; most * side * side + 1]
   var moments =
     [[[0.0; lanes]; 3]; (most * (most + 1) * (most + 2) / 6 + lanes - 1) / lanes * lanes]
