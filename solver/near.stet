@@ -45,7 +45,7 @@ pub fn rates(sources: Sources, leaf: Cell, particles: [Particle], near: [u32]) -
     while run.size + rest.size > run_size {
       room = run_size - run.size
       run.extend(rest[..room])
-      add_run(edit all, run, own, core * core)
+      add_run(edit all, particles.size, run, own, core * core)
       run.clear()
       own -= run_size
       rest = rest[room..]
@@ -54,7 +54,7 @@ pub fn rates(sources: Sources, leaf: Cell, particles: [Particle], near: [u32]) -
     run.extend(rest)
   }
 
-  add_run(edit all, run, own, core * core)
+  add_run(edit all, particles.size, run, own, core * core)
   List.filled_by(leaf.count(), at => all[at / lanes].rate(at % lanes))
 }
 
@@ -94,16 +94,33 @@ const lead = 4
 // Group n is at n % 8.
 type Pipeline = [[Pairs; group_size]; 8]
 
-// Adds some sources to the sums. Source `own + k`, if there is one, is target k.
-simd fn add_run(edit all: [Targets], sources: [Particle], own: Int, core_squared: F64) {
+// Adds some sources to the sums of `count` targets. Source `own + k`, if there is one, is target k.
+simd fn add_run(
+  edit all: [Targets],
+  count: Size,
+  sources: [Particle],
+  own: Int,
+  core_squared: F64,
+) {
   var pipeline: Pipeline = [[Pairs {}; group_size]; 8]
   for row, edit targets in all {
-    var now = Targets {}
-    copy_rows(targets, edit now)
-    add_to_row(edit now, sources, own + row * lanes, core_squared, edit pipeline)
-    copy_rows(now, edit targets)
+    first = row * lanes
+    if count - first > half_row {
+      var now = Targets {}
+      copy_lanes<lanes>(targets, edit now)
+      add_to_row(edit now, sources, own + first, core_squared, edit pipeline)
+      copy_lanes<lanes>(now, edit targets)
+    } else {
+      var now = Targets {}
+      copy_lanes<half_row>(targets, edit now)
+      add_plainly<half_row>(edit now, sources, own + first, core_squared, edit pipeline[0][0])
+      copy_lanes<half_row>(now, edit targets)
+    }
   }
 }
+
+// A last row with no more targets than this takes narrower vectors, and the divider keeps up.
+const half_row = lanes / 2
 
 inline fn add_to_row(
   edit targets: Targets,
@@ -131,16 +148,30 @@ inline fn add_to_row(
     last = sources[first..][..group_size]
     for j in 0..group_size {
       prepare(targets, next[j].position, core_squared, done + lead, j, edit pipeline)
-      add_pairs(edit targets, last[j].strength, pipeline[done & 7][j])
+      add_pairs<lanes>(edit targets, last[j].strength, pipeline[done & 7][j])
     }
   }
 
-  for at in groups * group_size..sources.size {
-    edit pairs = pipeline[0][0]
-    measure(targets, sources[at].position, core_squared, edit pairs)
-    for k in 0..lanes { pairs.inverse[k] = 1.0 / pairs.squared[k].sqrt() }
-    leave_out(at - own, edit pairs)
-    add_pairs(edit targets, sources[at].strength, pairs)
+  rest = groups * group_size
+  add_plainly<lanes>(edit targets, sources[rest..], own - rest, core_squared, edit pipeline[0][0])
+}
+
+// Adds one source at a time to the first n lanes. A lane is left out by its number, which can only
+// be done in memory, so just that goes through `spare`.
+inline fn add_plainly<n>(
+  edit targets: Targets,
+  sources: [Particle],
+  own: Int,
+  core_squared: F64,
+  edit spare: Pairs,
+) {
+  for at, source in sources {
+    var pairs = Pairs {}
+    measure<n>(targets, source.position, core_squared, edit pairs)
+    for k in 0..n { spare.inverse[k] = 1.0 / pairs.squared[k].sqrt() }
+    leave_out(at - own, edit spare)
+    for k in 0..n { pairs.inverse[k] = spare.inverse[k] }
+    add_pairs<n>(edit targets, source.strength, pairs)
   }
 }
 
@@ -156,7 +187,7 @@ inline fn prepare(
   j: Int,
   edit pipeline: Pipeline,
 ) {
-  measure(targets, source, core_squared, edit pipeline[newest & 7][j])
+  measure<lanes>(targets, source, core_squared, edit pipeline[newest & 7][j])
 
   edit measured = pipeline[(newest - 1) & 7][j]
   if j == 0 {
@@ -180,9 +211,9 @@ inline fn prepare(
 }
 
 // Copying a lane at a time lets `now` stay in registers.
-inline fn copy_rows(from: Targets, edit to: Targets) {
+inline fn copy_lanes<n>(from: Targets, edit to: Targets) {
   for axis in 0..3 {
-    for k in 0..lanes {
+    for k in 0..n {
       to.position[axis][k] = from.position[axis][k]
       to.strength[axis][k] = from.strength[axis][k]
       to.velocity[axis][k] = from.velocity[axis][k]
@@ -192,8 +223,8 @@ inline fn copy_rows(from: Targets, edit to: Targets) {
   }
 }
 
-inline fn measure(targets: Targets, source: Vector, core_squared: F64, edit pairs: Pairs) {
-  for k in 0..lanes {
+inline fn measure<n>(targets: Targets, source: Vector, core_squared: F64, edit pairs: Pairs) {
+  for k in 0..n {
     x = targets.position[0][k] - source.x
     y = targets.position[1][k] - source.y
     z = targets.position[2][k] - source.z
@@ -207,8 +238,8 @@ inline fn leave_out(k: Int, edit pairs: Pairs) {
   if 0 <= k < lanes { pairs.inverse[k] = 0.0 }
 }
 
-inline fn add_pairs(edit targets: Targets, a: Vector, pairs: Pairs) {
-  for k in 0..lanes {
+inline fn add_pairs<n>(edit targets: Targets, a: Vector, pairs: Pairs) {
+  for k in 0..n {
     (x, y, z) = (pairs.offset[0][k], pairs.offset[1][k], pairs.offset[2][k])
     inverse_squared = pairs.inverse[k] * pairs.inverse[k]
     weight = inverse_squared * pairs.inverse[k]

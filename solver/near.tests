@@ -28,12 +28,13 @@ test "a leaf of any size agrees with direct summation, to rounding" {
 }
 
 test "a list that takes several runs gives the same bits, wherever the leaf is in it" {
-  particles = Shape.cloud.particles(2 * run_size + 7, 1)
+  particles = Shape.cloud.particles(2 * run_size + 10, 1)
   start = each(0, run_size - 5, run_size, 2 * run_size - 4)
-  cells = [cell_of(0, start), cell_of(start, start + 11), cell_of(start + 11, particles.size)]
+  count = each(11, 14)  // One ends in a half row, and one doesn't.
+  cells = [cell_of(0, start), cell_of(start, start + count), cell_of(start + count, particles.size)]
   found = middle_rates(particles, cells, 1e-3)
   expect plain.is_same(
     found,
-    List.filled_by(11, at => plain.near_rate(particles, start + at, 1e-3)),
+    List.filled_by(count, at => plain.near_rate(particles, start + at, 1e-3)),
   )
 }
