@@ -58,7 +58,10 @@ simd fn gather_within<most>(series: Series, sources: Sources, targets: [Target])
     }
 
     differentiate<1>(series.order, offsets, weights, edit derivatives)
-    add_products<1, 3>(series.order, derivatives, moments, edit totals)
+    add_lowest(series.order, derivatives, moments, edit totals)
+    if series.order >= 3 {
+      add_products<3, 10>(series.order, derivatives, moments, edit totals)
+    }
   }
 
   List.filled_by(targets.size, k => {
@@ -183,20 +186,46 @@ simd fn add_products<n, left>(
   }
 }
 
+// Does that for degrees 1 and 2 together. Apart, they'd have too few sums to keep the processor
+// busy.
+simd fn add_lowest(order: Order, derivatives: [Row], moments: [Rows], edit totals: [Rows]) {
+  var first = [[[0.0; lanes]; 3]; 3], second = [[[0.0; lanes]; 3]; 6]
+  for other in 0..terms_below(order - 1) {
+    add_moment<1, 0, 3>(derivatives[slots[other]..], moments[other], edit first)
+    add_moment<2, 0, 6>(derivatives[slots[other]..], moments[other], edit second)
+  }
+
+  for other in terms_below(order - 1)..terms_below(order) {
+    add_moment<1, 0, 3>(derivatives[slots[other]..], moments[other], edit first)
+  }
+
+  add_sums<1, 0, 3>(first, edit totals[1..4])
+  add_sums<2, 0, 6>(second, edit totals[4..10])
+}
+
 inline fn add_block<n, first, width>(derivatives: [Row], moments: [Rows], edit totals: [Rows]) {
   var sums = [[[0.0; lanes]; 3]; width]
   for other, start in slots[..moments.size] {
-    window = derivatives[start..][..slot(n, 0, 0) + 1]
-    for j in 0..width {
-      at = slots[terms_below(n) + first + j]
-      for axis in 0..3 {
-        for k in 0..lanes {
-          sums[j][axis][k] = window[at][k].mul_add(moments[other][axis][k], sums[j][axis][k])
-        }
+    add_moment<n, first, width>(derivatives[start..], moments[other], edit sums)
+  }
+
+  add_sums<n, first, width>(sums, edit totals)
+}
+
+// `derivatives` starts at the moment's own slot.
+inline fn add_moment<n, first, width>(derivatives: [Row], moment: Rows, edit sums: [Rows; width]) {
+  window = derivatives[..slot(n, 0, 0) + 1]
+  for j in 0..width {
+    at = slots[terms_below(n) + first + j]
+    for axis in 0..3 {
+      for k in 0..lanes {
+        sums[j][axis][k] = window[at][k].mul_add(moment[axis][k], sums[j][axis][k])
       }
     }
   }
+}
 
+inline fn add_sums<n, first, width>(sums: [Rows; width], edit totals: [Rows]) {
   for j in 0..width {
     for axis in 0..3 {
       if is_along(axis, n, first + j) { continue }
