@@ -1,4 +1,4 @@
-// Sorts particles into an octree, a level at a time.
+// Sorts particles into an octree.
 //
 // Each cell is cut through the middle of its own points' bounding box, and not on a fixed grid. So
 // a distant stray doesn't crowd the other points into one cell, and every cut makes progress.
@@ -49,88 +49,217 @@ fn is_shared_by_children(cells: [Cell], cell: Cell) -> Bool {
 
 pub fn Octree.depth(self) -> Int { @level_bounds.size - 1 }
 
-// A cell's shape, and how many points are in each of its octants. A leaf has none in any.
-data Division { center: Vector, spread: F64, counts: [Size; 8] = [0; 8] }
+// A cell is a leaf if it has at most `leaf_size` points, or its radius is at most `least_radius`.
+// The points of a cell with more than `most_held` are never all in memory. That changes no result.
+data Limits { leaf_size: Size, least_radius: F64, most_held: Size }
 
-// Builds the tree of some finite particles. A cell is a leaf if it has at most `leaf_size` points,
-// or its radius is at most `least_radius`.
-pub fn build(flow: Flow, leaf_size: Size, least_radius: F64) -> Octree {
-  require flow.size() > 0, leaf_size > 0
+fn Limits.is_leaf(self, count: Size, radius: F64) -> Bool {
+  count <= @leaf_size or radius <= @least_radius
+}
+
+// A cell and all those below it, before they're numbered.
+data Node { count: Size, center: Vector, spread: F64, children: List<Node> = [] }
+
+// Builds the tree of some finite particles, within some `Limits`.
+pub fn build(flow: Flow, leaf_size: Size, least_radius: F64, most_held: Size = 65_536) -> Octree {
+  require flow.size() > 0, leaf_size > 0, most_held > 0
 
   var order = List<Size>.filled_by(flow.size(), index => index)
-  var cells: List<Cell> = [undivided(0, flow.size(), 0)], level_bounds: List<Size> = [0], first = 0
-  while first < cells.size {
+  var level: List<Node> = [grow(flow, edit order, Limits { leaf_size, least_radius, most_held })]
+  var cells: List<Cell> = [level[0].cell(0, 0)], level_bounds: List<Size> = [0], parent = 0
+  while not level.is_empty() {
     level_bounds.push(cells.size)
-
-    // Between this level's cells are the places of earlier leaves, which are the odd parts.
-    var bounds = List<Int>()
-    for cell in cells[first..] { bounds.extend([cell.start, cell.end]) }
-    divisions = parallel.map_parts(edit order, bounds, (part, edit indexes) => {
-      if part % 2 == 1 { none } else { some(divide(flow, edit indexes, leaf_size, least_radius)) }
-    })
-
-    for found in divisions {
-      Division { center, spread, counts } = found else continue
+    for node in take replace(edit level, []) {
       first_child = cells.size
-      var start = cells[first].start
-      for count in counts {
-        if count > 0 { cells.push(undivided(start, start + count, first)) }
-        start += count
+      var start = cells[parent].start
+      for child in node.children {
+        cells.push(child.cell(start, parent))
+        start += child.count
       }
 
-      cells[first] = Cell { ..cells[first], center, spread, first_child, child_end: cells.size }
-      first += 1
+      cells[parent] = Cell { ..cells[parent], first_child, child_end: cells.size }
+      level.append(take node.children)
+      parent += 1
     }
   }
 
   Octree { cells, level_bounds, order }
 }
 
-fn undivided(start: Size, end: Size, parent: Size) -> Cell {
-  Cell { start, end, center: Vector.zero(), spread: 0.0, parent, first_child: 0, child_end: 0 }
+fn Node.cell(self, start: Size, parent: Size) -> Cell {
+  Cell {
+    start,
+    end: start + @count,
+    center: @center,
+    spread: @spread,
+    parent,
+    first_child: 0,
+    child_end: 0,
+  }
 }
 
 // Some of a cell's points, with the size of each one's strength. Spare lanes repeat the last.
-data Points { position: Rows, weight: Row }
+data Points { position: Rows = zero_rows, weight: Row = zero_row }
 
-// A cell with more rows than this has them read on several threads.
-const many_rows = 256
+// A cell that's too large to hold is read in batches, this many at a time.
+const batches_held = 64
 
-// Measures a cell. Unless it's a leaf, sorts its indexes by octant, keeping their order within
-// each.
-fn divide(flow: Flow, edit indexes: [Size], leaf_size: Size, least_radius: F64) -> Division {
-  size = indexes.size.ceil_div(lanes)
-  points = if size > many_rows {
-    parallel.filled_by(size, row => read_points(flow, indexes[row * lanes..]))
-  } else {
-    List.filled_by(size, row => read_points(flow, indexes[row * lanes..]))
+// Returns the cell of some points, and sorts their indexes into the tree's order.
+fn grow(flow: Flow, edit indexes: [Size], limits: Limits) -> Node {
+  if indexes.size <= limits.most_held {
+    return grow_held(flow, read_points(flow, indexes), edit indexes, limits)
   }
 
-  (low, high) = bounds_of(points)
-  center = (low + high) / 2.0
+  var (node, sorted) = measure_in_batches(flow, indexes, limits)
+  if sorted.is_empty() { return node }
+  bounds = join_batches(sorted, edit indexes)
+  node.children = grow_each(flow, edit indexes, bounds, limits)
+  node
+}
+
+fn grow_each(flow: Flow, edit indexes: [Size], bounds: [Int], limits: Limits) -> List<Node> {
+  // allow(may-not-terminate): each cut parts some points from the others.
+  parallel.map_parts(edit indexes, bounds, (_, edit part) => grow(flow, edit part, limits))
+}
+
+// Some of a cell's indexes, sorted by octant, and how many are in each.
+data Batch { indexes: List<Size>, counts: [Size; 8] }
+
+// Returns a cell without its children, and its batches unless it's a leaf. Each of the three
+// passes needs what the last one found, so the points are read three times.
+fn measure_in_batches(flow: Flow, indexes: [Size], limits: Limits) -> (Node, List<Batch>) {
+  batches = indexes.chunks(limits.most_held.ceil_div(batches_held)).list()
+  boxes = parallel.map(batches, batch => bounds_of(read_points(flow, batch)))
+  var box = boxes[0]
+  for other in boxes {
+    box = Bounds { low: box.low.min(other.low), high: box.high.max(other.high) }
+  }
+
+  center = box.center()
+  var radius = 0.0, sorted = List<Batch>()
+  measured = parallel.map(batches, batch => {
+    points = read_points(flow, batch)
+    var own = copy batch
+    counts = sort_by_octant(edit own, octants_of(points, box.cuts())[..batch.size])
+    (radius_of(points, center), Batch { indexes: own, counts })
+  })
+
+  for (farthest, batch) in take measured {
+    radius = max(radius, farthest)
+    sorted.push(batch)
+  }
+
+  var powers = Powers {}
+  for held in batches.chunks(batches_held) {
+    for at, points in parallel.map(held, batch => read_points(flow, batch)) {
+      add_powers(edit powers, points, held[at].size, center, radius)
+    }
+  }
+
+  if limits.is_leaf(indexes.size, radius) { sorted = [] }
+  (Node { count: indexes.size, center, spread: spread_of(powers, indexes.size, radius) }, sorted)
+}
+
+// Lays out the batches' indexes by octant, and returns the bounds of the octants that have any.
+fn join_batches(take batches: List<Batch>, edit indexes: [Size]) -> List<Int> {
+  var bounds: List<Int> = [0], end = 0
+  for k in 0..8 {
+    for batch in batches {
+      part = batch.indexes[batch.counts[..k].sum()..][..batch.counts[k]]
+      indexes[end..][..part.size].copy_from(part)
+      end += part.size
+    }
+
+    if bounds.last() != end { bounds.push(end) }
+  }
+
+  bounds
+}
+
+// A cell with no more points than this is finished by one thread.
+const few_points = 1500
+
+// Does what `grow` does, for a cell whose points have been read.
+fn grow_held(flow: Flow, take points: List<Points>, edit indexes: [Size], limits: Limits) -> Node {
+  count = indexes.size
+  box = bounds_of(points)
+  center = box.center()
   radius = radius_of(points, center)
-  spread = spread_of(points, indexes.size, center, radius)
-  if indexes.size <= leaf_size or radius <= least_radius { return Division { center, spread } }
+  var powers = Powers {}
+  add_powers(edit powers, points, count, center, radius)
+  var node = Node { count, center, spread: spread_of(powers, count, radius) }
+  if limits.is_leaf(count, radius) { return node }
 
-  longest = (high - low).max_abs_component()
-  cuts = vec3(cut(low.x, high.x, longest), cut(low.y, high.y, longest), cut(low.z, high.z, longest))
-  octants = octants_of(points, cuts)
-  Division { center, spread, counts: sort_by_octant(edit indexes, octants[..indexes.size]) }
-}
-
-inline fn read_points(flow: Flow, indexes: [Size]) -> Points {
-  var points = Points { position: zero_rows, weight: zero_row }
-  for k in 0..lanes {
-    Particle { position, strength } = flow.at(indexes[min(k, indexes.size - 1)])
-    set_lane(edit points.position, k, position)
-    points.weight[k] = greater(greater(strength.x.abs(), strength.y.abs()), strength.z.abs())
+  // Where each point was before the sort.
+  var origins = List<Size>.filled_by(count, at => at), bounds: List<Int> = [0]
+  counts = sort_by_octant(edit origins, octants_of(points, box.cuts())[..count])
+  for size in counts {
+    if size > 0 { bounds.push(bounds[bounds.size - 1] + size) }
   }
 
-  points
+  indexes.copy_from(origins.map(at => indexes[at]))
+  if counts.any(size => 4 * size > 3 * count) {
+    // A chain of such cells would hold nearly the same points at every level.
+    (points, origins) = ([], [])
+    node.children = grow_each(flow, edit indexes, bounds, limits)
+  } else if count > few_points {
+    node.children = parallel.map_parts(edit indexes, bounds, (k, edit part) => {
+      // allow(may-not-terminate): each cut parts some points from the others.
+      grow_held(flow, pick(points, origins[bounds[k]..bounds[k + 1]]), edit part, limits)
+    })
+  } else {
+    for k in 0..bounds.size - 1 {
+      (start, end) = (bounds[k], bounds[k + 1])
+
+      // allow(may-not-terminate): as above.
+      node.children.push(
+        grow_held(flow, pick(points, origins[start..end]), edit indexes[start..end], limits)
+      )
+    }
+  }
+
+  node
 }
 
-// Returns the lowest and the highest corner of the points' bounding box.
-simd fn bounds_of(points: [Points]) -> (Vector, Vector) {
+fn read_points(flow: Flow, indexes: [Size]) -> List<Points> {
+  points_of(indexes, index => {
+    Particle { position, strength } = flow.at(index)
+    (position, greater(greater(strength.x.abs(), strength.y.abs()), strength.z.abs()))
+  })
+}
+
+fn pick(points: [Points], chosen: [Size]) -> List<Points> {
+  points_of(
+    chosen,
+    at => (lane(points[at / lanes].position, at % lanes), points[at / lanes].weight[at % lanes]),
+  )
+}
+
+inline fn points_of(indexes: [Size], point: fn(Size) -> (Vector, F64)) -> List<Points> {
+  var all = List.filled(indexes.size.ceil_div(lanes), Points {})
+  for row, edit points in all {
+    for k in 0..lanes {
+      (position, weight) = point(indexes[min(row * lanes + k, indexes.size - 1)])
+      set_lane(edit points.position, k, position)
+      points.weight[k] = weight
+    }
+  }
+
+  all
+}
+
+// The lowest and the highest corner of a bounding box.
+data Bounds { low: Vector, high: Vector }
+
+fn Bounds.center(self) -> Vector { (@low + @high) / 2.0 }
+
+fn Bounds.cuts(self) -> Vector {
+  Bounds { low, high } = self
+  longest = (high - low).max_abs_component()
+  vec3(cut(low.x, high.x, longest), cut(low.y, high.y, longest), cut(low.z, high.z, longest))
+}
+
+simd fn bounds_of(points: [Points]) -> Bounds {
   var lows = [[F64.infinity(); lanes]; 3], highs = [[-F64.infinity(); lanes]; 3]
   for row in points {
     for axis in 0..3 {
@@ -149,7 +278,7 @@ simd fn bounds_of(points: [Points]) -> (Vector, Vector) {
     }
   }
 
-  (vec3(low[0], low[1], low[2]), vec3(high[0], high[1], high[2]))
+  Bounds { low: vec3(low[0], low[1], low[2]), high: vec3(high[0], high[1], high[2]) }
 }
 
 simd fn radius_of(points: [Points], center: Vector) -> F64 {
@@ -203,10 +332,19 @@ fn sort_by_octant(edit indexes: [Size], octants: [u8]) -> [Size; 8] {
 // radius for an even cube, and all of it for clumps at the edge. It's taken both by count, as
 // matters for a target, and by strength, as matters for a source. The floor keeps a few outlying
 // points well inside the range where the series converges.
-simd fn spread_of(points: [Points], count: Size, center: Vector, radius: F64) -> F64 {
+fn spread_of(powers: Powers, count: Size, radius: F64) -> F64 {
   if radius == 0.0 { return 0.0 }
 
-  var by_count = 0.0, by_weight = 0.0, total_weight = 0.0
+  // With no strength at all, the second is 0 / 0.
+  mean = (powers.by_count / F64(count)).max_ignoring_nan(powers.by_weight / powers.total_weight)
+  radius * max(mean.sqrt().sqrt().sqrt(), least_spread)
+}
+
+// Sums of the eighth powers of points' distances from a center, in units of the radius.
+data Powers { by_count: F64 = 0.0, by_weight: F64 = 0.0, total_weight: F64 = 0.0 }
+
+simd fn add_powers(edit sums: Powers, points: [Points], count: Size, center: Vector, radius: F64) {
+  var (by_count, by_weight, total_weight) = (sums.by_count, sums.by_weight, sums.total_weight)
   for at, row in points {
     var powers = [0.0; lanes]
     for k in 0..lanes {
@@ -222,9 +360,7 @@ simd fn spread_of(points: [Points], count: Size, center: Vector, radius: F64) ->
     }
   }
 
-  // With no strength at all, the second is 0 / 0.
-  mean = (by_count / F64(count)).max_ignoring_nan(by_weight / total_weight)
-  radius * max(mean.sqrt().sqrt().sqrt(), least_spread)
+  sums = Powers { by_count, by_weight, total_weight }
 }
 
 // A cell's spread is at least this share of its radius.

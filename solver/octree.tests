@@ -1,3 +1,5 @@
+import ./shapes { Shape }
+
 fn tracers(positions: [Vector]) -> List<Particle> {
   positions.map(position => Particle { position, strength: Vector.zero() })
 }
@@ -69,4 +71,10 @@ test "a cell is spread widest when its points or its strength are at its edge" {
   expect tree_of([line[0], line[1000]], 2000, 0.0).cells[0].spread == 500.0
   line[0].strength.z = -1.0
   expect tree_of(line, 2000, 0.0).cells[0].spread == 500.0
+}
+
+test "a tree is the same however few points are held" (shape: Shape, extra: u8, held: u8) {
+  flow = Flow { particles: shape.particles(1 + 2 * Int(extra), held) }
+  (whole, batched) = (build(flow, 5, 1e-6), build(flow, 5, 1e-6, 1 + Int(held)))
+  expect batched.cells == whole.cells and batched.order == whole.order
 }
