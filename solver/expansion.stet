@@ -6,12 +6,15 @@
 // - A multipole holds the moments Σ strength * term(center - position) of a cell's particles.
 // - A local holds the derivatives of ψ at a cell's center.
 //
+// A function whose name ends in `_in` has scratch space on the stack, with `room` for so many
+// terms.
+//
 // Products here are rounded before they're added. Fusing the two would change the bits of a run.
 import vectors { vec3 }
 import ./octree { Cell }
 import ./particle { Particle, Rate, Vector }
-import ./rows { Rows, lane, lanes, rows_of, set_lane, zero_row, zero_rows }
-import ./series { Series, Values, max_moments, terms_below }
+import ./rows { Row, Rows, lane, lanes, rows_of, set_lane, zero_row, zero_rows }
+import ./series { Series, few_moments, max_moments, terms_below }
 
 // The moments, with a term in each lane.
 pub type Multipole = List<Rows>
@@ -27,8 +30,16 @@ pub fn zero_multipole(series: Series) -> Multipole {
   List.filled(series.moment_count().ceil_div(lanes), zero_rows)
 }
 
-pub simd fn multipole_of(series: Series, particles: [Particle], center: Vector) -> Multipole {
-  var multipole = zero_multipole(series), values: Values = [zero_row; max_moments]
+pub fn multipole_of(series: Series, particles: [Particle], center: Vector) -> Multipole {
+  if series.is_short() {
+    multipole_of_in<few_moments>(series, particles, center)
+  } else {
+    multipole_of_in<max_moments>(series, particles, center)
+  }
+}
+
+simd fn multipole_of_in<room>(series: Series, particles: [Particle], center: Vector) -> Multipole {
+  var multipole = zero_multipole(series), values = [zero_row; room]
   for row in particles.chunks(lanes) {
     series.evaluate_terms(rows_of(row, each => center - each.position), edit values)
 
@@ -68,7 +79,7 @@ pub simd fn pass_up(
 ) -> Multipole {
   require 1 <= children.size <= lanes, multipoles.size == children.size
 
-  var values: Values = [zero_row; max_moments]
+  var values = [zero_row; max_moments]
   series.evaluate_terms(rows_of(children, child => -(child.center - parent.center)), edit values)
 
   // Each sum runs through all the children in turn, so here the lanes are x, y, z and a spare.
@@ -94,7 +105,21 @@ pub simd fn pass_up(
 
 // Adds a cell's local to those of its children, which get a lane each. The constant term is left
 // out, since no rate depends on it.
-pub simd fn pass_down(
+pub fn pass_down(
+  series: Series,
+  parent: Cell,
+  local: [Vector],
+  children: [Cell],
+  edit locals: [Local],
+) {
+  if series.is_short() {
+    pass_down_in<few_moments>(series, parent, local, children, edit locals)
+  } else {
+    pass_down_in<max_moments>(series, parent, local, children, edit locals)
+  }
+}
+
+simd fn pass_down_in<room>(
   series: Series,
   parent: Cell,
   local: [Vector],
@@ -104,11 +129,12 @@ pub simd fn pass_down(
   require 1 <= children.size <= lanes, locals.size == children.size
 
   if local.is_empty() { return }
-  var values: Values = [zero_row; max_moments]
+  var values = [zero_row; room]
   series.evaluate_terms(rows_of(children, child => child.center - parent.center), edit values)
   for edit each in locals { each.grow_to(series.size(), Vector.zero()) }
+  var shifted = zero_rows
   for number in 1..series.size() {
-    var sums = [[0.0; lanes]; 3], shifted = zero_rows
+    var sums = [[0.0; lanes]; 3]
     for other, product in series.terms[number].products {
       derivative = local[product]
       for k in 0..lanes { add_times(edit sums, k, derivative, values[other][k]) }
@@ -120,7 +146,21 @@ pub simd fn pass_down(
 }
 
 // Adds what a local contributes to the rate of each particle.
-pub simd fn add_rates(
+pub fn add_rates(
+  series: Series,
+  local: [Vector],
+  center: Vector,
+  particles: [Particle],
+  edit rates: [Rate],
+) {
+  if series.is_short() {
+    add_rates_in<few_moments>(series, local, center, particles, edit rates)
+  } else {
+    add_rates_in<max_moments>(series, local, center, particles, edit rates)
+  }
+}
+
+simd fn add_rates_in<room>(
   series: Series,
   local: [Vector],
   center: Vector,
@@ -129,7 +169,7 @@ pub simd fn add_rates(
 ) {
   require rates.size == particles.size
 
-  var values: Values = [zero_row; max_moments]
+  var values = [zero_row; room]
   for first in 0..particles.size by lanes {
     row = particles[first..min(first + lanes, particles.size)]
 
@@ -153,34 +193,43 @@ pub simd fn add_rates(
   }
 }
 
-inline fn find_curls(series: Series, local: [Vector], values: Values, edit curls: [Rows; 4]) {
-  // Terms 1 to 3 are x, y and z.
-  var first = [[[0.0; lanes]; 3]; 3]
-  add_derivatives(series, local, values, 1, terms_below(series.order), edit first)
-  set_curl(edit curls[0], first[0], first[1], first[2])
+inline fn find_curls(series: Series, local: [Vector], values: [Row], edit curls: [Rows; 4]) {
+  // These are the derivatives of ψ by x, y and z, and then by xx, xy, xz, yy, yz and zz.
+  var sums = [[[0.0; lanes]; 3]; 9]
+  lower = terms_below(series.order - 1)
+  for other, term in series.terms[..lower] {
+    products = term.products[..10]
+    add_derivatives<1, 1>(local, products, values[other], edit sums)
+    add_derivatives<2, 2>(local, products, values[other], edit sums)
+    add_derivatives<4, 1>(local, products, values[other], edit sums)
+    add_derivatives<5, 2>(local, products, values[other], edit sums)
+    add_derivatives<7, 3>(local, products, values[other], edit sums)
+  }
 
-  // Terms 4 to 9 are xx, xy, xz, yy, yz and zz.
-  var second = [[[0.0; lanes]; 3]; 6]
-  add_derivatives(series, local, values, 4, terms_below(series.order - 1), edit second)
-  set_curl(edit curls[1], second[0], second[1], second[2])
-  set_curl(edit curls[2], second[1], second[3], second[4])
-  set_curl(edit curls[3], second[2], second[4], second[5])
+  for other in lower..series.moment_count() {
+    products = series.terms[other].products[..4]
+    add_derivatives<1, 1>(local, products, values[other], edit sums)
+    add_derivatives<2, 2>(local, products, values[other], edit sums)
+  }
+
+  set_curl(edit curls[0], sums[0], sums[1], sums[2])
+  set_curl(edit curls[1], sums[3], sums[4], sums[5])
+  set_curl(edit curls[2], sums[4], sums[6], sums[7])
+  set_curl(edit curls[3], sums[5], sums[7], sums[8])
 }
 
-// Works out n derivatives of ψ, from term `start` on, where the first `count` terms have `values`.
-inline fn add_derivatives<n>(
-  series: Series,
+// Adds what one term, with its `products` and `value`, gives to the derivatives by n terms from
+// `start` on. Those have to share a degree and a power of x, so that the products are adjacent.
+inline fn add_derivatives<start, n>(
   local: [Vector],
-  values: Values,
-  start: Size,
-  count: Size,
-  edit sums: [Rows; n],
+  products: [u16],
+  value: Row,
+  edit sums: [Rows; 9],
 ) {
-  for other, term in series.terms[..count] {
-    products = term.products[start..start + n]
-    for j in 0..n {
-      derivative = local[products[j]]
-      for k in 0..lanes { add_times(edit sums[j], k, derivative, values[other][k]) }
+  derivatives = local[products[start]..Int(products[start]) + n]
+  for j in 0..n {
+    for k in 0..lanes {
+      add_times(edit sums[start - 1 + j], k, derivatives[j], value[k])
     }
   }
 }

@@ -13,8 +13,8 @@ pub type Order = Int where 2 <= it <= max_order
 pub const max_moments =
   (max_order * (max_order + 1) * (max_order + 2) / 6 + lanes - 1) / lanes * lanes
 
-// A value for each of those terms, in each lane.
-pub type Values = [Row; max_moments]
+// The same for a series of order 6 or less, which would spend much of its time clearing more.
+pub const few_moments = 56
 
 pub data Term {
   exponents: [Int; 3],
@@ -64,8 +64,10 @@ pub fn Series.size(self) -> Size { @terms.size }
 // local. Moments and values stop short of them.
 pub fn Series.moment_count(self) -> Size { terms_below(@order) }
 
+pub fn Series.is_short(self) -> Bool { @moment_count() <= few_moments }
+
 // Sets the first `moment_count()` values to those terms' values, at the offset in each lane.
-pub inline fn Series.evaluate_terms(self, offsets: Rows, edit values: Values) {
+pub inline fn Series.evaluate_terms<room>(self, offsets: Rows, edit values: [Row; room]) {
   for k in 0..lanes { values[0][k] = 1.0 }
   for at, step in @steps {
     var value = [0.0; lanes]

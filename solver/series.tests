@@ -21,7 +21,7 @@ test "a term lists all its products that are in the series" {
 }
 
 test "the terms add up to the exponential of x + y + z" {
-  var values: Values = [rows.zero_row; max_moments], offsets = rows.zero_rows
+  var values = [rows.zero_row; max_moments], offsets = rows.zero_rows
   rows.set_lane(edit offsets, 5, vec3(0.1, -0.2, 0.4))
   Series.new(12).evaluate_terms(offsets, edit values)
   expect values.sum(row => row[5]).is_near(F64(0.3).exp(), 1e-14)
