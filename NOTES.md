@@ -6,6 +6,9 @@
   particle's relative error can't be bounded, since its true velocity may be zero.
 - **Do strengths change?** The spec wants them repeatable, so they're taken to change, by vortex
   stretching. It mentions no viscosity, walls or remeshing, and there are none.
+- **Must a run replay on a later version?** The spec names only thread counts. It's taken that it
+  must, so speed is never bought with a changed bit. That rules out single precision, other
+  expansions, and looser settings that would still be within the tolerance.
 
 ## Rules that must always hold
 1. My run gives the same positions and strengths, bit for bit, on any number of threads.

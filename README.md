@@ -42,20 +42,26 @@ Unusable numbers fail with a `Problem` that says what's wrong.
 ## Demos
     stet build examples/leapfrog.stet -o tmp/leapfrog && tmp/leapfrog tmp/rings.svg
     stet build examples/bench.stet -o tmp/bench && tmp/bench 1000000
+    stet build examples/loads.stet -o tmp/loads && tmp/loads thick modest
 
 The first takes a few seconds to draw two leapfrogging rings of 2,240 particles in all, above a twin
-run that starts one bit away and ends as a different flow. The second times one evaluation.
+run that starts one bit away and ends as a different flow. The second times one evaluation, and the
+third one of the jobs that the package is tuned for.
 
 ## Accuracy and speed
 The error is the root-mean-square difference from direct summation, over the root-mean-square
 velocity. The times are for one evaluation of a million random particles on four cores of a 2.1 GHz
-Xeon. At `:modest`, one core takes 12 s, and ten million particles take 36 s and 3 GB on four.
+Xeon with AVX-512, shared with other work. When it was quieter they were about a third less. The
+memory includes 92 MB for the particles and their rates.
 
 | Accuracy | Tolerance | Error on that cloud | Time | Memory |
 |-|-|-|-|-|
-| `:modest` | 1e-2 | 5e-4 | 3.3 s | 350 MB |
-| `:fine` | 1e-4 | 1e-6 | 18 s | 800 MB |
-| `:finest` | 1e-6 | 9e-9 | 39 s | 450 MB |
+| `:modest` | 1e-2 | 5e-4 | 2.9 s | 150 MB |
+| `:fine` | 1e-4 | 1e-6 | 14 s | 225 MB |
+| `:finest` | 1e-6 | 9e-9 | 45 s | 210 MB |
+
+At `:modest`, one core takes 11 s, ten million particles take 37 s and 1.2 GB on four, and one step
+of two thick rings of a million particles takes 12 s and 250 MB.
 
 The tolerance is tested, and isn't a proved bound. A single particle can be further off, and so can
 a flow whose velocities nearly all cancel.
@@ -68,6 +74,8 @@ viscosity or remeshing, so a flow that has broken into turbulence soon blows up.
 In solver/, `octree` sorts the particles, `plan` gives each cell its far and near lists, and
 `passes` runs Cartesian Taylor expansions up, across and down, a level at a time. One thread owns
 each cell and adds up its lists in order. Nothing is summed across threads or across vector lanes.
+To save memory, a large tree is evaluated one `branch` at a time, and `stock` keeps the sources that
+it needs. solver/plain.tests has the same method with no threads or vectors, so read that first.
 
 ## What's proved, and what isn't
 **Proved**
@@ -82,7 +90,9 @@ each cell and adds up its lists in order. Nothing is summed across threads or ac
 **Only tested**
 - The same bits come out on one to four threads (and on all CPUs, where there are more), with and
   without AVX-512, and in unoptimized scalar code. Other kinds of processor haven't been tried.
-- Across the whole tree, every pair is counted exactly once.
+- The fast code gives the plain version's bits. That includes the near field's own square roots and
+  reciprocals, which are tried on the numbers that are hardest to round.
+- Across the whole tree and its branches, every pair is counted exactly once.
 - Velocities are within the tolerance on ten arrangements, such as clouds, sheets, a ring, piles and
   a distant stray, with cores from 1e-4 to 4 times the flow's size. So is stretching, on four.
 - A thin ring moves at the speed that theory gives, and steps converge at fourth order.
