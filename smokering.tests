@@ -1,7 +1,7 @@
 import math { pi }
 import vectors { vec3 }
 import ./solver/plain
-import ./solver/shapes { Shape }
+import ./trials/shapes { Shape }
 
 // Returns the root-mean-square error of one part of the rates, as a share of its size, at about a
 // hundred particles.

@@ -1,5 +1,5 @@
 import ./particle { Flow }
-import ./shapes { Shape }
+import ../trials/shapes { Shape }
 
 test "the whole branch is the tree" (shape: Shape, extra: u8) {
   tree = octree.build(Flow { particles: shape.particles(1 + Int(extra), 1) }, 3, 0.0)

@@ -6,7 +6,7 @@ import ./expansion
 import ./octree
 import ./particle { Flow, Particle, Rate }
 import ./plan
-import ./shapes { Shape }
+import ../trials/shapes { Shape }
 
 fn cell_at(center: Vector) -> Cell {
   Cell { start: 0, end: 1, center, spread: 1.0, parent: 0, first_child: 0, child_end: 0 }

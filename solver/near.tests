@@ -1,7 +1,7 @@
 import math { pi }
 import ./direct
 import ./plain
-import ./shapes { Shape }
+import ../trials/shapes { Shape }
 
 fn cell_of(start: Size, end: Size) -> Cell {
   Cell { start, end, center: Vector.zero(), spread: 1.0, parent: 0, first_child: 0, child_end: 0 }

@@ -1,4 +1,4 @@
-import ./shapes { Shape }
+import ../trials/shapes { Shape }
 
 fn tracers(positions: [Vector]) -> List<Particle> {
   positions.map(position => Particle { position, strength: Vector.zero() })

@@ -1,6 +1,6 @@
 import ./direct
 import ./plain
-import ./shapes { Shape }
+import ../trials/shapes { Shape }
 
 fn rates(particles: [Particle], core: F64, tuning: Tuning) -> List<Rate> {
   var totals = blank_totals(particles.size)

@@ -1,5 +1,5 @@
 import ./particle { Flow }
-import ./shapes { Shape }
+import ../trials/shapes { Shape }
 
 fn tree_of(shape: Shape, count: Size, leaf_size: Size, seed: Int) -> Octree {
   octree.build(Flow { particles: shape.particles(count, seed) }, leaf_size, 0.0)

@@ -2,7 +2,7 @@
 import math { tau }
 import random
 import vectors { vec3 }
-import ./particle { Particle, Vector }
+import ../solver/particle { Particle, Vector }
 
 pub type Shape =
   | cloud

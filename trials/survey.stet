@@ -1,0 +1,50 @@
+// Evaluates one of the tests' arrangements, for the scripts in test/, at sizes that take too long
+// without optimizing.
+import smokering { Accuracy, Particle, Rate, Solver, Vector }
+import ./shapes { Shape }
+
+fn main() -> u8 {
+  if Env.args() is [job, shape_name, count_text, core_text, accuracy_name]
+      and (job == "rates" or job == "step")
+      and Shape.from_name(shape_name) is some(shape)
+      and count_text.to_int() is some(count)
+      and count >= 2
+      and core_text.to_float() is some(core)
+      and Accuracy.from_name(accuracy_name) is some(accuracy) {
+    (solver, particles) = (Solver.new(core, accuracy), shape.particles(count, 7))
+    if job == "rates" { report_rates(solver, particles) } else { report_step(solver, particles) }
+    return 0
+  }
+
+  Log.line("usage: survey rates|step SHAPE COUNT CORE modest|fine|finest")
+  2
+}
+
+// The stride is a prime, so that it doesn't keep step with a shape's own pattern.
+const stride = 401
+
+fn report_rates(solver: Solver, particles: [Particle]) {
+  rates = solver.rates(particles)
+  indexes = List<Size>.filled_by(particles.size.ceil_div(stride), at => at * stride)
+  (found, exact) = (indexes.map(index => rates[index]), solver.direct_rates(particles, indexes))
+  all_bits = rates.map(rate => Particle { position: rate.velocity, strength: rate.stretching })
+  Console.print("velocity {error_of(found, exact, rate => rate.velocity)}")
+  Console.print("stretching {error_of(found, exact, rate => rate.stretching)}")
+  Console.print("fingerprint {smokering.fingerprint(all_bits).hex(16)}")
+}
+
+fn report_step(solver: Solver, take particles: List<Particle>) {
+  solver.step(edit particles, 1e-6)
+  Console.print("fingerprint {smokering.fingerprint(particles).hex(16)}")
+}
+
+// Returns the root-mean-square error of one part of the rates, as a share of its size.
+fn error_of(found: [Rate], exact: [Rate], part: fn(Rate) -> Vector) -> F64 {
+  var error = 0.0, size = 0.0
+  for at, rate in exact {
+    error += part(found[at] - rate).length_squared()
+    size += part(rate).length_squared()
+  }
+
+  (error / size).sqrt()
+}
