@@ -15,7 +15,17 @@ RECORDED = [
     ("bench", ["30000", "modest"], "efeb8e3cddb3fca2"),
     ("bench", ["30000", "fine"], "bd3bf717f46b90eb"),
     ("leapfrog", ["rings.svg", "2"], "f46f194db2b71abd"),
+    # These are over `branch_size` and `most_held`, so they're taken in branches and batches. The
+    # stray and the cascade also have cells below the root that are too large to hold.
+    ("survey", ["rates", "cloud", "140000", "0.02", "modest"], "0c914d44ba2b4d58"),
+    ("survey", ["rates", "cascade", "140000", "1e-9", "modest"], "35bf270e9797a93f"),
+    ("survey", ["rates", "piles", "140000", "0.001", "modest"], "ad736d9dc792a10a"),
+    ("survey", ["rates", "clusters", "140000", "0.05", "fine"], "106c36f541a5957a"),
+    ("survey", ["rates", "sheet", "140000", "0.01", "finest"], "2af821254c01c745"),
+    ("survey", ["step", "stray", "70000", "0.02", "modest"], "f5342b53687dc5d0"),
 ]
+
+SOURCES = {"bench": "examples", "leapfrog": "examples", "survey": "trials"}
 
 
 def run(command, threads, folder):
@@ -33,8 +43,8 @@ def run(command, threads, folder):
 with tempfile.TemporaryDirectory() as folder:
     # The runtime starts no more threads than there are CPUs.
     for flags, counts in [([], sorted({1, 2, 3, 4, CPUS})), (["--no-avx512"], [CPUS])]:
-        for name in ["bench", "leapfrog"]:
-            build = ["stet", "build", f"examples/{name}.stet", "-o", f"{folder}/{name}"]
+        for name, source in SOURCES.items():
+            build = ["stet", "build", f"{source}/{name}.stet", "-o", f"{folder}/{name}"]
             subprocess.run(build + flags, check=True)
 
         for threads in counts:
