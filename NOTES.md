@@ -1,6 +1,10 @@
 # Notes
 
 ## Open questions about the spec
+- **Should `:modest` be tightened for wavy filaments?** On a straight filament with a short wave,
+  its error is 2.6e-2 of the velocity, since 93% of the pairs' velocities cancel. Tighter settings
+  would bring that under 1e-2, but would slow every run and stop recorded ones from replaying, and a
+  flow that cancels more would still be over. So they're kept, and rule 3 says what holds there.
 - **What is the tolerance measured on?** The spec leaves it to be stated. Here it's the
   root-mean-square error of all the velocities, divided by their root-mean-square size. A single
   particle's relative error can't be bounded, since its true velocity may be zero.
@@ -13,7 +17,9 @@
 ## Rules that must always hold
 1. My run gives the same positions and strengths, bit for bit, on any number of threads.
 2. Every particle acts on every other exactly once, whether near or far.
-3. My velocities agree with direct summation within the stated tolerance.
+3. My velocities agree with direct summation within the stated tolerance. Where more than half of
+   the pairs' velocities cancel, that's a share of half their summed speeds, as README.md says. The
+   arrangements in trials/shapes.stet are held to a share of their velocity, however much cancels.
 4. Twice the particles cost about twice the time and memory, however they're arranged.
 5. I'm told when my numbers are unusable or overflow, and a step that fails changes nothing.
 

@@ -63,8 +63,17 @@ memory includes 92 MB for the particles and their rates.
 At `:modest`, one core takes 11 s, ten million particles take 37 s and 1.2 GB on four, and one step
 of two thick rings of a million particles takes 12 s and 250 MB.
 
-The tolerance is tested, and isn't a proved bound. A single particle can be further off, and so can
-a flow whose velocities nearly all cancel.
+The tolerance is tested, and isn't a proved bound. A single particle can be further off.
+
+**If velocities cancel.** A particle's *gross speed* is the sum of the speeds that the others give
+it, one by one. The error doesn't shrink when those cancel. So the tolerance is a share of the
+velocity or of half the gross speed, whichever is larger, each as a root mean square. Rounding adds
+up to 1e-14 of the gross speed that there would be if each strength were square to its offset.
+
+Many flows that cancel far more than half are still within the tolerance of their velocity, as
+random clouds are. Nearly straight filaments are the worst that we know. One with a wave five cores
+long keeps 7% of its gross speed, and at `:modest` its error is 2.6e-2 of its velocity. Use `:fine`
+for such a flow, and measure your own with `direct_rates`.
 
 ## The method
 A source of strength a gives a point at offset r the velocity a × r / (4π (r² + core²)^(3/2)), which

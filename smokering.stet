@@ -27,7 +27,8 @@ pub type Particle = particle.Particle
 pub type Rate = particle.Rate
 
 // The tolerance limits the root-mean-square error of the velocities, against direct summation, as
-// a share of their root-mean-square size. It's found by tests, and isn't a proved bound.
+// a share of their root-mean-square size. If more than half of what the particles give each other
+// cancels, it's a share of half those speeds' sum. It's found by tests, and isn't a proved bound.
 pub table Accuracy | tolerance: F64 {
   modest           | 1e-2
   fine             | 1e-4

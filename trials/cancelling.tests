@@ -1,0 +1,115 @@
+// The tolerance on flows whose velocities mostly cancel.
+//
+// An expansion's error goes by what its sources give, whether or not others take that away again.
+// So the error can't go on shrinking with the net velocity, and these tests say where it stops.
+import arrays
+import math { pi }
+import smokering { Accuracy, Particle, Solver }
+import vectors { vec3 }
+
+// Root-mean-square sizes, over some of a flow's particles.
+data Sizes {
+  error: F64,
+  velocity: F64,
+  // The sum of the speeds that the other particles give, one by one.
+  gross_speed: F64,
+  // What that would be if each strength were square to its offset. Rounding goes by this.
+  top_speed: F64,
+}
+
+fn sizes_of(solver: Solver, particles: [Particle]) -> Sizes {
+  stride = (particles.size / 100) | 1
+  indexes = List<Size>.filled_by(particles.size.ceil_div(stride), at => at * stride)
+  found = solver.rates(particles)
+  var squares = [0.0; 4]
+  for at, exact in solver.direct_rates(particles, indexes) {
+    var gross = 0.0, top = 0.0
+    for source in particles {
+      offset = particles[indexes[at]].position - source.position
+      weight = 1.0 / (4.0 * pi * offset.length().hypot(solver.core).powi(3))
+      gross += source.strength.cross(offset).length() * weight
+      top += source.strength.length() * offset.length() * weight
+    }
+
+    error = (found[indexes[at]].velocity - exact.velocity).length()
+    for k, size in [error, exact.velocity.length(), gross, top] { squares[k] += size * size }
+  }
+
+  [error, velocity, gross_speed, top_speed] =
+    arrays.map(squares, sum => (sum / F64(indexes.size)).sqrt())
+  Sizes { error, velocity, gross_speed, top_speed }
+}
+
+// This is the tolerance as README.md states it.
+fn Sizes.is_within(self, accuracy: Accuracy) -> Bool {
+  @error <= accuracy.tolerance * max(@velocity, @gross_speed / 2.0) + 1e-14 * @top_speed
+}
+
+// Returns a straight filament of unit length, with a sine wave along it.
+fn filament(count: Size, wavenumber: F64, height: F64) -> List<Particle> {
+  List.filled_by(count, index => {
+    along = F64(index) / F64(count)
+    phase = wavenumber * along
+    Particle {
+      position: vec3(along, height * phase.sin(), 0.0),
+      strength: vec3(1.0, height * wavenumber * phase.cos(), 0.0) / F64(count),
+    }
+  })
+}
+
+test "at :modest, a short wave is within the tolerance of its gross speed, but not of its velocity" {
+  sizes = sizes_of(Solver.new(0.02), filament(4000, 60.0, 0.001))
+  expect sizes.is_within(:modest)
+  expect 0.06 < sizes.velocity / sizes.gross_speed < 0.09
+  expect 0.02 < sizes.error / sizes.velocity < 0.03
+}
+
+test "at :fine and :finest, it's within the tolerance of its velocity" {
+  accuracy = each(Accuracy.fine, :finest)
+  sizes = sizes_of(Solver.new(0.02, accuracy), filament(4000, 60.0, 0.001))
+  expect sizes.error <= accuracy.tolerance * sizes.velocity
+}
+
+test "a wave of any length is within the tolerance" {
+  set_time_limit(120s)
+  accuracy = each(Accuracy.all)
+  solver = Solver.new(each(0.003, 0.02, 0.1), accuracy)
+  expect sizes_of(solver, filament(4000, each(3.0, 20.0, 60.0, 200.0), 1e-6)).is_within(accuracy)
+}
+
+test "so are generated waves, at any slant" (wave: u8, height: u8, core: u8, slant: u8) {
+  (cos, sin) = (F64(slant).cos(), F64(slant).sin())
+  (x, y) = (vec3(cos, sin * cos, sin * sin), vec3(-sin, cos * cos, cos * sin))
+  particles = filament(1500, F64(1.025).powi(wave), 0.1 * F64(0.95).powi(height)).map(each => {
+    Particle {
+      position: x * each.position.x + y * each.position.y,
+      strength: x * each.strength.x + y * each.strength.y,
+    }
+  })
+
+  expect sizes_of(Solver.new(F64(0.97).powi(core)), particles).is_within(:modest)
+}
+
+test "so is a sphere of strengths that point outward, which cancel almost entirely" {
+  particles = List.filled_by(2000, index => {
+    (z, angle) = (1.0 - F64(2 * index + 1) / 2000.0, pi * (3.0 - F64(5.0).sqrt()) * F64(index))
+    outward = vec3(angle.cos(), angle.sin(), 0.0) * (1.0 - z * z).sqrt() + vec3(0.0, 0.0, z)
+    Particle { position: outward / 2.0, strength: outward }
+  })
+
+  accuracy = each(Accuracy.all)
+  sizes = sizes_of(Solver.new(each(0.1, 0.6), accuracy), particles)
+  expect sizes.velocity < 1e-3 * sizes.gross_speed
+  expect sizes.error <= accuracy.tolerance * sizes.gross_speed / 100.0
+}
+
+// Its positions are rounded, so even direct summation gives it a little velocity.
+test "a straight filament at a slant is off only by rounding" {
+  along = vec3(0.3, 0.5, 0.7)
+  particles = List.filled_by(2000, index => {
+    Particle { position: along * (F64(index) / 2000.0), strength: along }
+  })
+
+  sizes = sizes_of(Solver.new(each(1e-4, 0.1, 4.0), each(Accuracy.all)), particles)
+  expect sizes.error <= 1e-14 * sizes.top_speed
+}
