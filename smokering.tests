@@ -1,6 +1,8 @@
 import math { pi }
 import vectors { vec3 }
+import ./solver/branch
 import ./solver/plain
+import ./solver/plan
 import ./trials/shapes { Shape }
 
 // Returns the root-mean-square error of one part of the rates, as a share of its size, at about a
@@ -268,4 +270,32 @@ test "so does a step of two thick rings" {
   ring = Ring { ..thin_ring, stations: 40, layers: 1, thickness: 0.1 }
   particles = ring.particles() + Ring { ..ring, center: vec3(1.0, 2.4, 3.6) }.particles()
   expect_plain_step(Solver.new(0.15, each(Accuracy.all)), particles, 0.05)
+}
+
+// Returns the work for each particle, with the settings that a solver really has. It's counted in
+// direct pairs, and an expansion is worth the `few_pairs` that would be summed in its place.
+fn work_each(accuracy: Accuracy, particles: [Particle], core: F64) -> F64 {
+  tuning = accuracy.tuning()
+  tree = tuning.tree_of(Flow { particles }, core)
+  var work = 0
+  for target, lists in plan.build(tree, branch.whole(tree), tuning.criterion(core)) {
+    work += lists.far.size * tuning.few_pairs
+    work += tree.cells[target].count() * lists.near.sum(source => tree.cells[source].count())
+  }
+
+  F64(work) / F64(particles.size)
+}
+
+// The work for each still rises at these sizes, as fewer of the leaves are near the flow's edge.
+// The ceilings are a tenth over what an even cloud takes, so no arrangement is much worse than
+// that.
+test "with each accuracy's own tuning, the work for each particle stays bounded" {
+  set_time_limit(120s)
+  (accuracy, ceiling) =
+    each((Accuracy.modest, 3700.0), (Accuracy.fine, 19_300.0), (Accuracy.finest, 47_400.0))
+  shape = each(Shape.all)
+  count = 256 * accuracy.tuning().leaf_size
+  work = work_each(accuracy, shape.particles(8 * count, 4), 1e-4)
+  expect work < ceiling
+  expect work < 3.0 * work_each(accuracy, shape.particles(count, 4), 1e-4)
 }

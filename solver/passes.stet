@@ -34,6 +34,14 @@ const most_branches = 32
 // nothing. Stopping there also bounds the tree's depth.
 const least_radius_in_cores = 0.001
 
+pub fn Tuning.tree_of(self, flow: Flow, core: F64) -> Octree {
+  octree.build(flow, @leaf_size, least_radius_in_cores * core)
+}
+
+pub fn Tuning.criterion(self, core: F64) -> plan.Criterion {
+  plan.Criterion { opening: @opening, core, few_pairs: @few_pairs }
+}
+
 // What all the branches of one evaluation share.
 data Job { flow: Flow, tree: read Octree, series: read Series, core: F64 }
 
@@ -52,13 +60,9 @@ pub fn add_rates(given: Flow, core: F64, tuning: Tuning, edit totals: [Rate]) ->
   // scale is a power of two, which rounds nothing.
   (scaled_core, exponent) = core.frexp()
   flow = Flow { ..given, scale: F64(1.0).ldexp(-exponent) }
-  tree = octree.build(flow, tuning.leaf_size, least_radius_in_cores * scaled_core)
+  tree = tuning.tree_of(flow, scaled_core)
   job = Job { flow, tree, series: tuning.series, core: scaled_core }
-  criterion = plan.Criterion {
-    opening: tuning.opening,
-    core: scaled_core,
-    few_pairs: tuning.few_pairs,
-  }
+  criterion = tuning.criterion(scaled_core)
 
   var first_bad = totals.size
   var copies = List.filled(tree.cells.size, List<Particle>())
