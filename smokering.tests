@@ -65,6 +65,20 @@ test "particles may be as far out as the limit" {
   expect error_of(Solver.new(1.0, accuracy), particles, rate => rate.velocity) <= accuracy.tolerance
 }
 
+test "the deepest flow that's accepted is evaluated" {
+  // Each cut parts few of these from the rest, all the way from the limit to well inside a core.
+  particles = List.filled_by(3000, index => {
+    axis = [vec3(1.0, 0.0, 0.0), vec3(0.0, 1.0, 0.0)][index % 2]
+    Particle {
+      position: axis * max_extent_in_cores * F64(0.699).powi(index % 140),
+      strength: vec3(0.0, 0.0, 1.0),
+    }
+  })
+
+  expect 115 < Accuracy.modest.tuning().tree_of(Flow { particles }, 1.0).depth() < 130
+  expect error_of(Solver.new(1.0), particles, rate => rate.velocity) <= Accuracy.modest.tolerance
+}
+
 test "no particles, or one, have nothing to move them" {
   expect Solver.new(0.1).rates([]).is_empty()
   expect Solver.new(0.1).rates(Shape.cloud.particles(1, 1)) == [Rate.zero()]

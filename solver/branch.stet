@@ -9,13 +9,29 @@ pub fn Branch.depth(self) -> Int { @level_bounds.size - 1 }
 
 // Returns the branch of the leaves that start in the places `start..end`, if there are any.
 pub fn of(tree: Octree, start: Size, end: Size) -> Branch? {
+  claim terminates
+
   (low, high) = (next_leaf_start(tree.cells, start), next_leaf_start(tree.cells, end))
   if low >= high { return none }
 
   var cells: List<Cell> = [tree.cells[0]], level_bounds: List<Size> = [0], parent = 0
   while parent < cells.size {
-    level_bounds.push(cells.size)
-    for _ in parent..cells.size {
+    // Children come after their parent, so no tree has more levels than cells.
+    decreases tree.cells.size + 1 - level_bounds.size
+    invariant parent == cells.size or level_bounds.size <= tree.cells.size
+    invariant every at in parent..cells.size {
+      cells[at].is_leaf() or cells[at].first_child >= level_bounds.size
+    }
+
+    level_end = cells.size
+    level_bounds.push(level_end)
+    while parent < level_end {
+      invariant parent <= level_end <= cells.size
+      invariant level_end == cells.size or level_bounds.size <= tree.cells.size
+      invariant every at in parent..cells.size {
+        cells[at].is_leaf() or cells[at].first_child >= level_bounds.size - Int(at < level_end)
+      }
+
       (cell, first_child) = (cells[parent], cells.size)
       for child in tree.cells[cell.first_child..cell.child_end] {
         if child.start < high and low < child.end { cells.push(Cell { ..child, parent }) }
@@ -35,11 +51,18 @@ pub fn whole(tree: Octree) -> Branch {
 
 // Returns the first place, from `place` on, where a leaf starts or the tree ends.
 fn next_leaf_start(cells: [Cell], place: Size) -> Size {
-  var cell = cells[0]
-  while cell.start < place < cell.end and not cell.is_leaf() {
-    cell = cells[cell.first_child..cell.child_end].first_where(child => place < child.end)
+  proved require octree.is_shared_out(cells)
+  claim terminates
+
+  var index = 0
+  while cells[index].start < place < cells[index].end and not cells[index].is_leaf() {
+    decreases cells.size - index
+
+    Cell { first_child, child_end, .. } = cells[index]
+    at = cells[first_child..child_end].find_where(child => place < child.end)
       else panic("children share out their parent")
+    index = first_child + at
   }
 
-  if place <= cell.start { cell.start } else { cell.end }
+  if place <= cells[index].start { cells[index].start } else { cells[index].end }
 }

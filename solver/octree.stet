@@ -33,9 +33,11 @@ pub type Octree {
   pub readonly order: List<Size>,
 } where is_shared_out(cells)
 
-// Whether each cell's children hold just its places, with no gap and no overlap.
+// Whether each cell's children come after it, and hold just its places, with no gap and no overlap.
 pub fn is_shared_out(cells: [Cell]) -> Bool {
-  cells.all(cell => cell.is_leaf() or is_shared_by_children(cells, cell))
+  every index, cell in cells {
+    cell.is_leaf() or (index < cell.first_child and is_shared_by_children(cells, cell))
+  }
 }
 
 fn is_shared_by_children(cells: [Cell], cell: Cell) -> Bool {
@@ -57,19 +59,44 @@ fn Limits.is_leaf(self, count: Size, radius: F64) -> Bool {
   count <= @leaf_size or radius <= @least_radius
 }
 
+// Each cut leaves a box's longest side at most 0.7 as long. So about 125 levels get from the widest
+// flow that a solver accepts down to its least radius, and only a bug could run out of these.
+const most_levels = 200
+
+fn too_deep() -> never { panic("each cut shrinks a box") }
+
 // A cell and all those below it, before they're numbered.
 data Node { count: Size, center: Vector, spread: F64, children: List<Node> = [] }
+
+spec fn node_count(nodes: [Node]) -> Int {
+  claim result >= 0
+
+  nodes.sum(node => node.size())
+}
+
+spec fn Node.size(self) -> Int {
+  claim result > 0
+
+  1 + @children.sum(child => child.size())
+}
 
 // Builds the tree of some finite particles, within some `Limits`.
 pub fn build(flow: Flow, leaf_size: Size, least_radius: F64, most_held: Size = 65_536) -> Octree {
   require flow.size() > 0, leaf_size > 0, most_held > 0
+  claim result.order.size == flow.size()
 
   var order = List<Size>.filled_by(flow.size(), index => index)
-  var level: List<Node> = [grow(flow, edit order, Limits { leaf_size, least_radius, most_held })]
+  limits = Limits { leaf_size, least_radius, most_held }
+  var level: List<Node> = [grow(flow, edit order, limits) catch _ { too_deep() }]
   var cells: List<Cell> = [level[0].cell(0, 0)], level_bounds: List<Size> = [0], parent = 0
   while not level.is_empty() {
+    decreases node_count(level)
+
     level_bounds.push(cells.size)
-    for node in take replace(edit level, []) {
+    spec nodes = level
+    for at, node in take replace(edit level, []) {
+      invariant node_count(level) + at == node_count(nodes[..at])
+
       first_child = cells.size
       var start = cells[parent].start
       for child in node.children {
@@ -105,8 +132,11 @@ data Points { position: Rows = zero_rows, weight: Row = zero_row }
 const batches_held = 64
 
 // Returns the cell of some points, and sorts their indexes into the tree's order.
-fn grow(flow: Flow, edit indexes: [Size], limits: Limits) -> Node {
+fn grow(flow: Flow, edit indexes: [Size], limits: Limits) -> Node fails TooDeep {
+  max_depth most_levels
+
   if indexes.size <= limits.most_held {
+    // allow(deep-input): a level takes few real calls, and the tests build the deepest tree.
     return grow_held(flow, read_points(flow, indexes), edit indexes, limits)
   }
 
@@ -118,8 +148,9 @@ fn grow(flow: Flow, edit indexes: [Size], limits: Limits) -> Node {
 }
 
 fn grow_each(flow: Flow, edit indexes: [Size], bounds: [Int], limits: Limits) -> List<Node> {
-  // allow(may-not-terminate): each cut parts some points from the others.
-  parallel.map_parts(edit indexes, bounds, (_, edit part) => grow(flow, edit part, limits))
+  parallel.map_parts(edit indexes, bounds, (_, edit part) => grow(flow, edit part, limits) catch _ {
+    too_deep()
+  })
 }
 
 // Some of a cell's indexes, sorted by octant, and how many are in each.
@@ -180,7 +211,10 @@ fn join_batches(take batches: List<Batch>, edit indexes: [Size]) -> List<Int> {
 const few_points = 1500
 
 // Does what `grow` does, for a cell whose points have been read.
-fn grow_held(flow: Flow, take points: List<Points>, edit indexes: [Size], limits: Limits) -> Node {
+fn grow_held(flow: Flow, take points: List<Points>, edit indexes: [Size], limits: Limits) -> Node
+    fails TooDeep {
+  max_depth most_levels
+
   count = indexes.size
   box = bounds_of(points)
   center = box.center()
@@ -204,14 +238,13 @@ fn grow_held(flow: Flow, take points: List<Points>, edit indexes: [Size], limits
     node.children = grow_each(flow, edit indexes, bounds, limits)
   } else if count > few_points {
     node.children = parallel.map_parts(edit indexes, bounds, (k, edit part) => {
-      // allow(may-not-terminate): each cut parts some points from the others.
-      grow_held(flow, pick(points, origins[bounds[k]..bounds[k + 1]]), edit part, limits)
+      grow_held(flow, pick(points, origins[bounds[k]..bounds[k + 1]]), edit part, limits) catch _ {
+        too_deep()
+      }
     })
   } else {
     for k in 0..bounds.size - 1 {
       (start, end) = (bounds[k], bounds[k + 1])
-
-      // allow(may-not-terminate): as above.
       node.children.push(
         grow_held(flow, pick(points, origins[start..end]), edit indexes[start..end], limits)
       )

@@ -93,12 +93,14 @@ fn sort_out(cells: [Cell], target: Cell, sources: [u32], criterion: Criterion) -
 
 // Puts a source in one of the target's lists, or else does that for each of its children.
 fn place(cells: [Cell], target: Cell, index: u32, criterion: Criterion, edit lists: Sorted) {
+  decreases cells.size - index
   proved require octree.is_shared_out(cells)
   claim every spot: Int {
     lists.times_listed(cells, spot)
       == (old lists).times_listed(cells, spot) + Int(holds(cells, index, spot))
   }
 
+  claim terminates
   claim if target.is_leaf() {
     lists.deferred == old lists.deferred
   } else {
@@ -119,8 +121,7 @@ fn place(cells: [Cell], target: Cell, index: u32, criterion: Criterion, edit lis
           == (old lists).times_listed(cells, spot) + Int(source.start <= spot < reached)
       }
 
-      // allow(may-not-terminate): children come after their parent, and the limits on a flow's extent
-      // and a cell's least radius keep the tree under 200 levels.
+      // allow(deep-input): a flow's extent and a cell's least radius keep the tree under 200 levels.
       place(cells, target, u32(child), criterion, edit lists)
     }
   }

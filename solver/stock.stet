@@ -83,6 +83,7 @@ pub fn keep_multipoles(
   }
 }
 
+// Each of the cell's children has to be a leaf, or else known.
 fn multipole_of(
   flow: Flow,
   tree: Octree,
@@ -90,18 +91,20 @@ fn multipole_of(
   index: Size,
   known: [Multipole],
 ) -> Multipole {
-  if not known[index].is_empty() { return known[index] }
-
   cell = tree.cells[index]
-  if cell.is_leaf() {
-    return expansion.multipole_of(series, particles_of(flow, tree, cell), cell.center)
-  }
+  if cell.is_leaf() { return leaf_multipole(flow, tree, series, cell) }
 
   children = tree.cells[cell.first_child..cell.child_end]
   multipoles = List.filled_by(children.size, at => {
-    // allow(may-not-terminate): a child is either a leaf or already known.
-    multipole_of(flow, tree, series, cell.first_child + at, known)
+    if not known[cell.first_child + at].is_empty() { return known[cell.first_child + at] }
+    leaf_multipole(flow, tree, series, children[at])
   })
 
   expansion.pass_up(series, cell, children, multipoles)
+}
+
+fn leaf_multipole(flow: Flow, tree: Octree, series: Series, leaf: Cell) -> Multipole {
+  require leaf.is_leaf()
+
+  expansion.multipole_of(series, particles_of(flow, tree, leaf), leaf.center)
 }
