@@ -2,6 +2,8 @@
 //
 // Each cell is cut through the middle of its own points' bounding box, and not on a fixed grid. So
 // a distant stray doesn't crowd the other points into one cell, and every cut makes progress.
+part proofs/octree
+
 import parallel
 import vectors { vec3 }
 import ./particle { Flow, Particle, Vector }
@@ -32,6 +34,8 @@ pub type Octree {
   // The index of the point that's at each place. They rise within each leaf.
   pub readonly order: List<Size>,
 } where is_shared_out(cells)
+  // The order holds each particle once, and nothing else.
+  claim every index: Size { @order.count_of(index) == Int(index < @order.size) }
 
 // Whether each cell's children come after it, and hold just its places, with no gap and no overlap.
 pub fn is_shared_out(cells: [Cell]) -> Bool {
@@ -86,6 +90,7 @@ pub fn build(flow: Flow, leaf_size: Size, least_radius: F64, most_held: Size = 6
   claim result.order.size == flow.size()
 
   var order = List<Size>.filled_by(flow.size(), index => index)
+  proof counts_in_order(order)
   limits = Limits { leaf_size, least_radius, most_held }
   var level: List<Node> = [grow(flow, edit order, limits) catch _ { too_deep() }]
   var cells: List<Cell> = [level[0].cell(0, 0)], level_bounds: List<Size> = [0], parent = 0
@@ -134,6 +139,7 @@ const batches_held = 64
 // Returns the cell of some points, and sorts their indexes into the tree's order.
 fn grow(flow: Flow, edit indexes: [Size], limits: Limits) -> Node fails TooDeep {
   max_depth most_levels
+  claim if succeeds { is_permutation(indexes, old indexes) }
 
   if indexes.size <= limits.most_held {
     // allow(deep-input): a level takes few real calls, and the tests build the deepest tree.
@@ -148,18 +154,37 @@ fn grow(flow: Flow, edit indexes: [Size], limits: Limits) -> Node fails TooDeep 
 }
 
 fn grow_each(flow: Flow, edit indexes: [Size], bounds: [Int], limits: Limits) -> List<Node> {
-  parallel.map_parts(edit indexes, bounds, (_, edit part) => grow(flow, edit part, limits) catch _ {
-    too_deep()
+  claim is_permutation(indexes, old indexes)
+
+  parallel.map_parts(edit indexes, bounds, (_, edit part) => {
+    invariant is_permutation(indexes, old indexes)
+
+    grow(flow, edit part, limits) catch _ { too_deep() }
   })
 }
 
 // Some of a cell's indexes, sorted by octant, and how many are in each.
-data Batch { indexes: List<Size>, counts: [Size; 8] }
+type Batch { indexes: List<Size>, counts: [Size; 8] }
+  claim @counts.sum() == @indexes.size
+
+// How often some batches hold an index, in the octants below k.
+spec fn times_below(batches: [Batch], k: Int, index: Int) -> Int {
+  batches.sum(batch => batch.below(k).count_of(index))
+}
+
+spec fn Batch.below(self, k: Int) -> [Int] {
+  @indexes[..@counts[..k.clamp(0, 8)].sum().clamp(0, @indexes.size)]
+}
 
 // Returns a cell without its children, and its batches unless it's a leaf. Each of the three
 // passes needs what the last one found, so the points are read three times.
 fn measure_in_batches(flow: Flow, indexes: [Size], limits: Limits) -> (Node, List<Batch>) {
+  claim result.1.is_empty() or every index: Size {
+    result.1.sum(batch => batch.indexes.count_of(index)) == indexes.count_of(index)
+  }
+
   batches = indexes.chunks(limits.most_held.ceil_div(batches_held)).list()
+  prove batches.flat_map(batch => batch) == indexes
   boxes = parallel.map(batches, batch => bounds_of(read_points(flow, batch)))
   var box = boxes[0]
   for other in boxes {
@@ -175,9 +200,19 @@ fn measure_in_batches(flow: Flow, indexes: [Size], limits: Limits) -> (Node, Lis
     (radius_of(points, center), Batch { indexes: own, counts })
   })
 
-  for (farthest, batch) in take measured {
+  spec made = measured
+  prove every at, each in made { is_permutation(each.1.indexes, batches[at]) }
+  for at, (farthest, batch) in take measured {
+    invariant sorted.size == at and every k in 0..at { sorted[k].indexes == made[k].1.indexes }
+
     radius = max(radius, farthest)
     sorted.push(batch)
+  }
+
+  prove every index: Size {
+    sorted.sum(batch => batch.indexes.count_of(index)) == indexes.count_of(index)
+  } by {
+    batches_hold_all(batches, sorted, index)
   }
 
   var powers = Powers {}
@@ -193,15 +228,41 @@ fn measure_in_batches(flow: Flow, indexes: [Size], limits: Limits) -> (Node, Lis
 
 // Lays out the batches' indexes by octant, and returns the bounds of the octants that have any.
 fn join_batches(take batches: List<Batch>, edit indexes: [Size]) -> List<Int> {
+  claim every index: Size {
+    indexes.count_of(index) == (old batches).sum(batch => batch.indexes.count_of(index))
+  }
+
   var bounds: List<Int> = [0], end = 0
   for k in 0..8 {
-    for batch in batches {
+    invariant 0 <= end <= indexes.size
+    invariant every index: Size {
+      indexes[..end].count_of(index) == times_below(batches, k, index)
+    }
+
+    for at, batch in batches {
+      invariant 0 <= end <= indexes.size
+      invariant every index: Size {
+        indexes[..end].count_of(index)
+          == times_below(batches[..at], k + 1, index) + times_below(batches[at..], k, index)
+      }
+
       part = batch.indexes[batch.counts[..k].sum()..][..batch.counts[k]]
+      prove batch.below(k + 1) == batch.below(k) + part
+      spec done = indexes[..end]
       indexes[end..][..part.size].copy_from(part)
+      prove indexes[..end + part.size] == done + part
       end += part.size
     }
 
     if bounds.last() != end { bounds.push(end) }
+  }
+
+  if end != indexes.size { panic("the batches hold as many indexes as their cell") }
+  prove indexes[..end] == indexes
+  prove every index: Size {
+    times_below(batches, 8, index) == batches.sum(batch => batch.indexes.count_of(index))
+  } by {
+    all_are_below_eight(batches, index)
   }
 
   bounds
@@ -214,6 +275,7 @@ const few_points = 1500
 fn grow_held(flow: Flow, take points: List<Points>, edit indexes: [Size], limits: Limits) -> Node
     fails TooDeep {
   max_depth most_levels
+  claim if succeeds { is_permutation(indexes, old indexes) }
 
   count = indexes.size
   box = bounds_of(points)
@@ -226,24 +288,31 @@ fn grow_held(flow: Flow, take points: List<Points>, edit indexes: [Size], limits
 
   // Where each point was before the sort.
   var origins = List<Size>.filled_by(count, at => at), bounds: List<Int> = [0]
+  spec unsorted = origins
   counts = sort_by_octant(edit origins, octants_of(points, box.cuts())[..count])
   for size in counts {
     if size > 0 { bounds.push(bounds[bounds.size - 1] + size) }
   }
 
-  indexes.copy_from(origins.map(at => indexes[at]))
+  sorted = origins.map(at => indexes[at])
+  proof picks_each_once(indexes, unsorted, origins, sorted)
+  indexes.copy_from(sorted)
   if counts.any(size => 4 * size > 3 * count) {
     // A chain of such cells would hold nearly the same points at every level.
     (points, origins) = ([], [])
     node.children = grow_each(flow, edit indexes, bounds, limits)
   } else if count > few_points {
     node.children = parallel.map_parts(edit indexes, bounds, (k, edit part) => {
+      invariant is_permutation(indexes, old indexes)
+
       grow_held(flow, pick(points, origins[bounds[k]..bounds[k + 1]]), edit part, limits) catch _ {
         too_deep()
       }
     })
   } else {
     for k in 0..bounds.size - 1 {
+      invariant is_permutation(indexes, old indexes)
+
       (start, end) = (bounds[k], bounds[k + 1])
       node.children.push(
         grow_held(flow, pick(points, origins[start..end]), edit indexes[start..end], limits)
@@ -348,15 +417,59 @@ inline fn greater(a: F64, b: F64) -> F64 {
 // Returns how many indexes are in each octant.
 fn sort_by_octant(edit indexes: [Size], octants: [u8]) -> [Size; 8] {
   require octants.size == indexes.size
+  claim is_permutation(indexes, old indexes)
+  claim result.sum() == indexes.size
 
   var counts: [Size; 8] = [0; 8], next = [0; 8]
-  for each in octants { counts[each] += 1 }
-  for k in 1..8 { next[k] = next[k - 1] + counts[k - 1] }
-  for at, index in copy indexes {
-    indexes[next[octants[at]]] = index
-    next[octants[at]] += 1
+  for at, each in octants {
+    invariant counts.sum() == at
+    invariant every k in 0..8 { counts[k] == octants[..at].count(other => other == k) }
+
+    counts[each] += 1
   }
 
+  for k in 1..8 {
+    invariant next[0] == 0 and every j in 1..k { next[j] == next[j - 1] + counts[j - 1] }
+
+    next[k] = next[k - 1] + counts[k - 1]
+  }
+
+  spec starts = next
+  prove starts[7] + counts[7] == indexes.size
+  prove every k in 0..8 { 0 <= starts[k] and starts[k] + counts[k] <= indexes.size }
+  prove every k in 0..8 {
+    every j in 0..k { starts[j] + counts[j] <= starts[k] }
+  }
+
+  // This is `indexes`, with -1 in each place that hasn't been written yet.
+  spec var written = range_list(0, indexes.size).map(_ => -1)
+  for at, index in copy indexes {
+    invariant every k in 0..8 {
+      next[k] == starts[k] + octants[..at].count(other => other == k)
+    }
+
+    invariant written.size == indexes.size and written.count_of(-1) == indexes.size - at
+    invariant every spot, each in written { each == -1 or each == indexes[spot] }
+    invariant every k in 0..8 {
+      every spot, each in written { each == -1 or not (next[k] <= spot < starts[k] + counts[k]) }
+    }
+
+    invariant every other: Size {
+      written.count_of(other) == (old indexes)[..at].count_of(other)
+    }
+
+    own = octants[at]
+    place = next[own]
+    prove starts[own] <= place < starts[own] + counts[own]
+    indexes[place] = index
+    prove written[place] == -1
+    spec written = written.with_item_at(place, index)
+    next[own] = place + 1
+  }
+
+  prove written == indexes
+  prove every index: Size { indexes.count_of(index) == (old indexes).count_of(index) }
+  proof same_counts(indexes, old indexes)
   counts
 }
 

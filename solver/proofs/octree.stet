@@ -1,0 +1,51 @@
+// Lemmas for the proof that an octree's order holds each particle once.
+part of octree
+
+// The list 0, 1, 2 and so on holds each of its indexes once.
+proof fn counts_in_order(order: [Size]) {
+  require every at, index in order { index == at }
+  decreases order.size
+  claim every index: Size { order.count_of(index) == Int(index < order.size) }
+
+  if order.size > 0 { counts_in_order(order[..order.size - 1]) }
+}
+
+// Reading a list at each of its positions once, in any order, loses and repeats nothing.
+proof fn picks_each_once(items: [Size], in_order: [Size], origins: [Size], picked: [Size]) {
+  require in_order.size == items.size, every at, each in in_order { each == at }
+  require is_permutation(origins, in_order), picked.size == origins.size
+  require every at, origin in origins { origin < items.size and picked[at] == items[origin] }
+  claim is_permutation(picked, items)
+
+  permutation_map(origins, in_order, at => items.get(at) else 0)
+  prove origins.map(at => items.get(at) else 0) == picked
+  prove in_order.map(at => items.get(at) else 0) == items
+}
+
+// If each batch is a chunk in another order, then together they hold what the chunks do.
+proof fn batches_hold_all(chunks: [[Size]], batches: [Batch], index: Size) {
+  require chunks.size == batches.size
+  require every at, batch in batches { is_permutation(batch.indexes, chunks[at]) }
+  decreases chunks.size
+  claim batches.sum(batch => batch.indexes.count_of(index))
+    == chunks.flat_map(chunk => chunk).count_of(index)
+
+  if chunks.size > 0 {
+    last = chunks.size - 1
+    batches_hold_all(chunks[..last], batches[..last], index)
+    permutation_count_of(batches[last].indexes, chunks[last], index)
+  }
+}
+
+proof fn all_are_below_eight(batches: [Batch], index: Size) {
+  claim times_below(batches, 8, index) == batches.sum(batch => batch.indexes.count_of(index))
+
+  prove every batch in batches { batch.below(8) == batch.indexes }
+
+  sum_same(batches, batch => batch.below(8).count_of(index), batch => batch.indexes.count_of(index))
+}
+
+proof fn same_counts(a: [Size], b: [Size]) {
+  require every index: Size { a.count_of(index) == b.count_of(index) }
+  claim is_permutation(a, b)
+}
