@@ -26,6 +26,8 @@ pub fn Cell.is_leaf(self) -> Bool { @first_child == @child_end }
 
 pub fn Cell.count(self) -> Int { @end - @start }
 
+pub spec fn Cell.holds(self, spot: Int) -> Bool { @start <= spot < @end }
+
 pub type Octree {
   // The root comes first, and then each level in turn.
   pub readonly cells: List<Cell>,
@@ -33,9 +35,26 @@ pub type Octree {
   pub readonly level_bounds: List<Size>,
   // The index of the point that's at each place. They rise within each leaf.
   pub readonly order: List<Size>,
-} where is_shared_out(cells)
+} where has_root(cells, order.size), is_shared_out(cells), leaves_rise(cells, order)
   // The order holds each particle once, and nothing else.
   claim every index: Size { @order.count_of(index) == Int(index < @order.size) }
+
+fn has_root(cells: [Cell], count: Size) -> Bool {
+  count > 0
+    and cells.size > 0
+    and cells[0].start == 0
+    and cells[0].end == count
+    and cells[0].parent == 0
+}
+
+fn leaves_rise(cells: [Cell], order: [Size]) -> Bool {
+  cells.all(cell => not cell.is_leaf() or rises(order, cell.start, cell.end))
+}
+
+// Whether the indexes at the places `start..end` are in order.
+pub fn rises(order: [Size], start: Size, end: Size) -> Bool {
+  start <= end <= order.size and every place in start + 1..end { order[place - 1] < order[place] }
+}
 
 // Whether each cell's children come after it, and hold just its places, with no gap and no overlap.
 pub fn is_shared_out(cells: [Cell]) -> Bool {
@@ -44,7 +63,7 @@ pub fn is_shared_out(cells: [Cell]) -> Bool {
   }
 }
 
-fn is_shared_by_children(cells: [Cell], cell: Cell) -> Bool {
+pub fn is_shared_by_children(cells: [Cell], cell: Cell) -> Bool {
   (first, end) = (cell.first_child, cell.child_end)
   first < end <= cells.size
     and cells[first].start == cell.start

@@ -68,8 +68,9 @@ pub fn add_rates(given: Flow, core: F64, tuning: Tuning, edit totals: [Rate]) ->
   var copies = List.filled(tree.cells.size, List<Particle>())
   var multipoles = List.filled(tree.cells.size, Multipole())
   size = max(tuning.branch_size, flow.size().ceil_div(most_branches))
-  for start in 0..flow.size() by size {
-    part = branch.of(tree, start, start + size) else continue
+  cuts = branch.cuts_of(tree, size)
+  for k in 1..cuts.size {
+    part = branch.of(tree, cuts[k - 1], cuts[k])
     leaves = job.leaves_of(part, plan.build(tree, part, criterion), edit copies, edit multipoles)
     first_bad = min(first_bad, deliver(tree.order, leaves, edit totals))
   }
