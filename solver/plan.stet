@@ -2,6 +2,8 @@
 //
 // A cell's lists depend only on the tree, and are in the order of their sources' places. That's
 // the canonical order in which the cell's contributions are added up.
+part proofs/plan
+
 import parallel
 import ./branch { Branch }
 import ./octree { Cell, Octree }
@@ -36,26 +38,83 @@ fn is_nested(a: Cell, b: Cell) -> Bool {
 
 // Returns the interactions of each cell of a branch. Their sources are cells of the whole tree.
 pub fn build(tree: Octree, part: Branch, criterion: Criterion) -> List<Interactions> {
+  // Every particle of the tree reaches each of the branch's leaves exactly once, near or far.
+  claim result.size == part.cells.size
+  claim every leaf, cell in part.cells {
+    every spot in 0..tree.order.size {
+      if cell.is_leaf() {
+        times(tree.cells, result[leaf].near, spot) + times_far(tree.cells, part, result, leaf, spot)
+          == 1
+      }
+    }
+  }
+
   var plan = List<Interactions>()
+  spec var all = List<Sorted>()
 
   // What each cell of the level above left to its children. The root inherits itself.
   var inherited: List<List<u32>> = [[0]], above = 0
   for level in 0..part.depth() {
+    invariant plan.size == part.level_bounds[level] and is_plan_of(all, plan)
+    invariant above == if level == 0 { 0 } else { part.level_bounds[level - 1] }
+    invariant if level == 0 { inherited == [[0]] } else { is_left_by(all, above, inherited) }
+    invariant every index in 0..all.size { keeps_its_share(tree.cells, part, all, index) }
+
     first = part.level_bounds[level]
-    sorted = parallel.map(part.cells[first..part.level_bounds[level + 1]], cell => {
-      sort_out(tree.cells, cell, inherited[cell.parent - above], criterion)
-    })
+    targets = part.cells[first..part.level_bounds[level + 1]]
+    sorted = sort_level(tree.cells, targets, inherited, above, criterion)
+    spec next = all + sorted
+    prove every index in 0..next.size { keeps_its_share(tree.cells, part, next, index) } by {
+      level_keeps_its_share(tree.cells, part, level, all, inherited, above, sorted, index)
+    }
 
     inherited = []
     above = first
-    for lists in take sorted {
+    for at, lists in take sorted {
+      invariant is_plan_of(next[..first + at], plan)
+      invariant is_left_by(next[..first + at], first, inherited)
+
       Sorted { far, near, deferred } = take lists
       plan.push(Interactions { far, near })
       inherited.push(deferred)
     }
+
+    spec all = next
   }
 
+  proof leaves_hear_once(tree.cells, part, all, plan)
   plan
+}
+
+// How many cells hold the particle at one place, on the far lists of a cell and of its ancestors.
+spec fn times_far(cells: [Cell], part: Branch, plan: [Interactions], index: Int, spot: Int) -> Int {
+  decreases index
+
+  if not (0 <= index < min(plan.size, part.cells.size)) { return 0 }
+  parent = part.cells[index].parent
+  times(cells, plan[index].far, spot)
+    + if parent < index { times_far(cells, part, plan, parent, spot) } else { 0 }
+}
+
+// `inherited` has a list for each cell of the level above, which starts at the cell `above`.
+fn sort_level(
+  cells: [Cell],
+  targets: [Cell],
+  inherited: [List<u32>],
+  above: Int,
+  criterion: Criterion,
+) -> List<Sorted> {
+  proved require octree.is_shared_out(cells)
+  proved require every target in targets { 0 <= target.parent - above < inherited.size }
+  claim result.size == targets.size
+  claim every at, target in targets {
+    result[at].sorts_out(cells, target, inherited[target.parent - above])
+  }
+
+  parallel.map(
+    targets,
+    target => sort_out(cells, target, inherited[target.parent - above], criterion),
+  )
 }
 
 data Sorted { far: List<u32> = [], near: List<u32> = [], deferred: List<u32> = [] }
@@ -73,17 +132,16 @@ spec fn Sorted.times_listed(self, cells: [Cell], spot: Int) -> Int {
   times(cells, @far, spot) + times(cells, @near, spot) + times(cells, @deferred, spot)
 }
 
+// Whether no particle of the sources is lost or doubled, or put where it would never be read: a
+// leaf has no children to defer to, and only leaves sum their near lists.
+spec fn Sorted.sorts_out(self, cells: [Cell], target: Cell, sources: [u32]) -> Bool {
+  (every spot: Int { @times_listed(cells, spot) == times(cells, sources, spot) })
+    and if target.is_leaf() { @deferred.is_empty() } else { @near.is_empty() }
+}
+
 fn sort_out(cells: [Cell], target: Cell, sources: [u32], criterion: Criterion) -> Sorted {
   proved require octree.is_shared_out(cells)
-
-  // No particle is lost or doubled.
-  claim every spot: Int {
-    result.times_listed(cells, spot) == times(cells, sources, spot)
-  }
-
-  // Nor is one put where it would never be read: a leaf has no children to defer to, and only
-  // leaves sum their near lists.
-  claim if target.is_leaf() { result.deferred.is_empty() } else { result.near.is_empty() }
+  claim result.sorts_out(cells, target, sources)
 
   var lists = Sorted {}
   for source in sources { place(cells, target, source, criterion, edit lists) }

@@ -10,8 +10,8 @@ fn plan_of(tree: Octree, criterion: Criterion) -> List<Interactions> {
 }
 
 // Counts how often each particle reaches each leaf, by any route.
-fn expect_each_pair_once(tree: Octree, plan: [Interactions]) {
-  for leaf, cell in tree.cells {
+fn expect_each_source_once(tree: Octree, part: Branch, plan: [Interactions]) {
+  for leaf, cell in part.cells {
     if not cell.is_leaf() {
       expect plan[leaf].near.is_empty()
       continue
@@ -19,7 +19,7 @@ fn expect_each_pair_once(tree: Octree, plan: [Interactions]) {
 
     var sources = plan[leaf].near + plan[leaf].far, ancestor = leaf
     while ancestor != 0 {
-      ancestor = tree.cells[ancestor].parent
+      ancestor = part.cells[ancestor].parent
       sources.extend(plan[ancestor].far)
     }
 
@@ -34,15 +34,32 @@ fn expect_each_pair_once(tree: Octree, plan: [Interactions]) {
   }
 }
 
+// Does that for the whole tree and for branches of several sizes, and counts each target too.
+fn expect_each_pair_once(tree: Octree, criterion: Criterion) {
+  for size in [1, 37, tree.order.size] {
+    cuts = branch.cuts_of(tree, size)
+    var targets = List<Size>()
+    for k in 1..cuts.size {
+      part = branch.of(tree, cuts[k - 1], cuts[k])
+      expect_each_source_once(tree, part, build(tree, part, criterion))
+      for leaf in part.cells.filter(Cell.is_leaf) {
+        targets.extend(tree.order[leaf.start..leaf.end])
+      }
+    }
+
+    expect targets.sorted() == List.filled_by(tree.order.size, index => index)
+  }
+}
+
 test "every pair is counted once" (shape: Shape, extra: u8, leaf: u8, core: u8, few_pairs: u8) {
   tree = tree_of(shape, 1 + Int(extra), 1 + leaf % 8, core)
   criterion = Criterion { opening: 0.4, core: F64(core) / 100.0, few_pairs }
-  expect_each_pair_once(tree, plan_of(tree, criterion))
+  expect_each_pair_once(tree, criterion)
 }
 
 test "every pair is counted once in a deep tree" {
   tree = tree_of(each(Shape.all), 1000, 4, 1)
-  expect_each_pair_once(tree, plan_of(tree, Criterion { opening: 0.4, core: 1e-9, few_pairs: 2 }))
+  expect_each_pair_once(tree, Criterion { opening: 0.4, core: 1e-9, few_pairs: 2 })
 }
 
 test "each list is in the order of its sources' places" {
