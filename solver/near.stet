@@ -27,6 +27,8 @@ pub data Sources { cells: [Cell], particles: [List<Particle>], core: F64 }
 
 // Returns 4π times the rate that the `near` cells give to each of a leaf's `particles`.
 pub fn rates(sources: Sources, leaf: Cell, particles: [Particle], near: [u32]) -> List<Rate> {
+  claim result.size == leaf.count()
+
   Sources { cells, core, .. } = sources
   var all = particles.chunks(lanes).map(row => {
     Targets {

@@ -39,6 +39,12 @@ pub type Octree {
   // The order holds each particle once, and nothing else.
   claim every index: Size { @order.count_of(index) == Int(index < @order.size) }
 
+pub spec fn has_no_repeats(order: [Size]) -> Bool {
+  every a, first in order {
+    every b, second in order { a == b or first != second }
+  }
+}
+
 fn has_root(cells: [Cell], count: Size) -> Bool {
   count > 0
     and cells.size > 0

@@ -4,13 +4,16 @@
 // Each pass of a parallel loop here owns the cells that it returns or edits. It reads only what
 // earlier loops finished, and no float is ever added up across passes. That's why threads can't
 // change a bit of the result, so don't replace one with a reduction or a shared sum.
+part proofs/passes
+
 import math { pi }
 import parallel
 import ./branch { Branch }
+import ./delivery { Leaf }
 import ./expansion { Local, Multipole }
 import ./far
 import ./near
-import ./octree { Octree }
+import ./octree { Cell, Octree }
 import ./particle { Flow, Particle, Rate }
 import ./plan { Interactions }
 import ./rows { lanes }
@@ -53,6 +56,7 @@ pub fn blank_totals(count: Size) -> List<Rate> {
 // Adds each particle's rate to its total. Returns the first one whose rate isn't finite, if any.
 pub fn add_rates(given: Flow, core: F64, tuning: Tuning, edit totals: [Rate]) -> Size? {
   require totals.size == given.size()
+  claim if result is some(index) { index < totals.size }
 
   if totals.is_empty() { return none }
 
@@ -62,25 +66,55 @@ pub fn add_rates(given: Flow, core: F64, tuning: Tuning, edit totals: [Rate]) ->
   flow = Flow { ..given, scale: F64(1.0).ldexp(-exponent) }
   tree = tuning.tree_of(flow, scaled_core)
   job = Job { flow, tree, series: tuning.series, core: scaled_core }
-  criterion = tuning.criterion(scaled_core)
-
-  var first_bad = totals.size
-  var copies = List.filled(tree.cells.size, List<Particle>())
-  var multipoles = List.filled(tree.cells.size, Multipole())
   size = max(tuning.branch_size, flow.size().ceil_div(most_branches))
-  cuts = branch.cuts_of(tree, size)
-  for k in 1..cuts.size {
-    part = branch.of(tree, cuts[k - 1], cuts[k])
-    leaves = job.leaves_of(part, plan.build(tree, part, criterion), edit copies, edit multipoles)
-    first_bad = min(first_bad, deliver(tree.order, leaves, edit totals))
-  }
-
+  (first_bad, _) = job.add_branches(size, tuning.criterion(scaled_core), edit totals)
   if first_bad < totals.size { first_bad } else { none }
 }
 
-// A leaf's particles, from the place `start` on, and their rates. `index` is its cell in the
-// branch.
-data Leaf { index: Size, start: Size, particles: List<Particle>, rates: List<Rate> }
+// Evaluates the tree in branches of about `size` particles. Returns what `deliver` does, and for
+// proofs, all the leaves that were delivered.
+fn Job.add_branches(
+  self,
+  size: Size,
+  criterion: plan.Criterion,
+  edit totals: [Rate],
+) -> (Size, ProofOnly<List<Leaf>>) {
+  proved require totals.size == @tree.order.size
+
+  // Each particle is in exactly one of those leaves, and its total gains just its rate from there.
+  claim every place in 0..totals.size { delivery.times_held(result.1, place) == 1 }
+  claim delivery.is_delivered(@tree.order, result.1, 0, old totals, totals)
+
+  var first_bad = totals.size
+  var copies = List.filled(@tree.cells.size, List<Particle>())
+  var multipoles = List.filled(@tree.cells.size, Multipole())
+  spec var delivered = List<Leaf>()
+  proof octree.order_has_no_repeats(@tree)
+  cuts = branch.cuts_of(@tree, size)
+  for k in 1..cuts.size {
+    invariant every place: Size {
+      delivery.times_held(delivered, place) == Int(place < cuts[k - 1])
+    }
+
+    invariant delivery.is_delivered(@tree.order, delivered, 0, old totals, totals)
+
+    part = branch.of(@tree, cuts[k - 1], cuts[k])
+    leaves = @leaves_of(part, plan.build(@tree, part, criterion), edit copies, edit multipoles)
+    spec before = totals
+    first_bad = min(first_bad, delivery.deliver(@tree.order, leaves, edit totals))
+    proof delivery.deliveries_add_up(@tree.order, delivered, leaves, 0, old totals, before, totals)
+    spec delivered = delivered + leaves
+  }
+
+  (first_bad, proof_only(delivered))
+}
+
+// Whether some leaves have one rate for each place of a branch, and are fit to deliver.
+spec fn are_leaves_of(tree: Octree, part: Branch, leaves: [Leaf]) -> Bool {
+  (every place: Size {
+    delivery.times_held(leaves, place) == Int(part.start <= place < part.end)
+  }) and every leaf in leaves { leaf.rises(tree.order) }
+}
 
 // Returns the branch's leaves, with their finished rates.
 fn Job.leaves_of(
@@ -90,7 +124,14 @@ fn Job.leaves_of(
   edit copies: [List<Particle>],
   edit multipoles: [Multipole],
 ) -> List<Leaf> {
+  proved require every cell in part.cells {
+    if cell.is_leaf() { octree.rises(@tree.order, cell.start, cell.end) }
+  }
+
+  claim are_leaves_of(@tree, part, result)
+
   needs = stock.needs_of(@tree, lists)
+  indexes = leaf_indexes(part.cells)
 
   // Near and far run side by side, so that each fills the gaps between the other's loops.
   var (locals, leaves) = parallel.both_complete(
@@ -102,22 +143,33 @@ fn Job.leaves_of(
     },
     () => {
       stock.keep_particles(@flow, @tree, needs.near, edit copies)
-      @sum_near(part, lists, copies)
+      @sum_near(part, indexes, lists, copies)
     },
   )
 
   leaves.parallel_each((_, edit leaf) => {
+    invariant have_places_of(part.cells, indexes, leaves)
+
     center = part.cells[leaf.index].center
     expansion.add_rates(@series, locals[leaf.index], center, leaf.particles, edit leaf.rates)
     for edit rate in leaf.rates { rate = in_callers_units(rate, @flow.scale) }
   })
 
+  proof leaves_cover_branch(@tree, part, indexes, leaves)
   leaves
 }
 
-fn Job.sum_near(self, part: Branch, lists: [Interactions], copies: [List<Particle>]) -> List<Leaf> {
+fn Job.sum_near(
+  self,
+  part: Branch,
+  indexes: [Size],
+  lists: [Interactions],
+  copies: [List<Particle>],
+) -> List<Leaf> {
+  claim have_places_of(part.cells, indexes, result)
+
   sources = near.Sources { cells: @tree.cells, particles: copies, core: @core }
-  parallel.map(indexes_where(part.cells, cell => cell.is_leaf()), index => {
+  parallel.map(indexes, index => {
     cell = part.cells[index]
     particles = stock.particles_of(@flow, @tree, cell)
     rates = near.rates(sources, cell, particles, lists[index].near)
@@ -125,36 +177,17 @@ fn Job.sum_near(self, part: Branch, lists: [Interactions], copies: [List<Particl
   })
 }
 
-fn indexes_where<T: Any>(items: [T], test: fn(T) -> Bool) -> List<Size> {
+fn leaf_indexes(cells: [Cell]) -> List<Size> {
+  claim lists_leaves(cells, result, cells.size)
+
   var found = List<Size>()
-  for index, item in items {
-    if test(item) { found.push(index) }
+  for index, cell in cells {
+    invariant lists_leaves(cells, found, index)
+
+    if cell.is_leaf() { found.push(index) }
   }
 
   found
-}
-
-// Adds the leaves' rates to their particles' totals. Returns the index of the first particle whose
-// rate isn't finite, or else the number of particles.
-//
-// Each thread takes a stretch of the totals. A leaf's indexes rise, so those in a stretch are easy
-// to find.
-fn deliver(order: [Size], leaves: [Leaf], edit totals: [Rate]) -> Size {
-  size = max(totals.size.ceil_div(4), 1024)
-  var first_bad = List<Size>.filled(totals.size.ceil_div(size), totals.size)
-  parallel.each_index(first_bad.size, k => {
-    edit stretch = totals.chunk_up_to(k, size)
-    for leaf in leaves {
-      indexes = order[leaf.start..][..leaf.rates.size]
-      for at in indexes.partition_point(index => index < k * size)..indexes.size {
-        if indexes[at] >= (k + 1) * size { break }
-        stretch[indexes[at] - k * size] += leaf.rates[at]
-        if not leaf.rates[at].is_finite() { first_bad[k] = min(first_bad[k], indexes[at]) }
-      }
-    }
-  })
-
-  first_bad.min() else totals.size
 }
 
 // Returns what each cell's far list gives to its local.

@@ -49,3 +49,15 @@ proof fn same_counts(a: [Size], b: [Size]) {
   require every index: Size { a.count_of(index) == b.count_of(index) }
   claim is_permutation(a, b)
 }
+
+pub proof fn order_has_no_repeats(tree: Octree) {
+  claim has_no_repeats(tree.order)
+
+  order = tree.order
+  prove every b in 0..order.size {
+    every a in 0..b { order[a] != order[b] }
+  } by {
+    prove order.count_of(order[a]) == order[..b].count_of(order[a]) + order[b..].count_of(order[a])
+    prove order[..b].count_of(order[a]) > 0 and order[b..].count_of(order[b]) > 0
+  }
+}

@@ -1,0 +1,124 @@
+// Takes rates from the tree's order back to the caller's.
+part proofs/delivery
+
+import parallel
+import ./octree
+import ./particle { Particle, Rate }
+
+// A leaf's particles, from the place `start` on, and their rates. `index` is its cell in the
+// branch.
+pub data Leaf { index: Size, start: Size, particles: List<Particle>, rates: List<Rate> }
+
+pub spec fn Leaf.end(self) -> Int { @start + @rates.size }
+
+pub spec fn Leaf.rises(self, order: [Size]) -> Bool {
+  @end() <= order.size and every place in @start + 1..@end() { order[place - 1] < order[place] }
+}
+
+// How many of the leaves have a rate for one place.
+pub spec fn times_held(leaves: [Leaf], place: Int) -> Int {
+  leaves.count(leaf => leaf.start <= place < leaf.end())
+}
+
+// A total, after each of those rates has been added to it.
+pub spec fn with_rates(total: Rate, leaves: [Leaf], place: Int) -> Rate {
+  leaf = leaves.last() else return total
+  before = with_rates(total, leaves[..leaves.size - 1], place)
+  if leaf.start <= place < leaf.end() { before + leaf.rates[place - leaf.start] } else { before }
+}
+
+// Whether each of the totals, which start at the particle `low`, has gained just its own rates.
+pub spec fn is_delivered(
+  order: [Size],
+  leaves: [Leaf],
+  low: Int,
+  before: [Rate],
+  after: [Rate],
+) -> Bool {
+  after.size == before.size and every place, index in order {
+    if low <= index < low + after.size {
+      identical(after[index - low], with_rates(before[index - low], leaves, place))
+    }
+  }
+}
+
+// Adds the leaves' rates to their particles' totals. Returns the index of the first particle whose
+// rate isn't finite, or else the number of particles. Each thread takes a stretch of the totals.
+pub fn deliver(order: [Size], leaves: [Leaf], edit totals: [Rate]) -> Size {
+  proved require octree.has_no_repeats(order) and every leaf in leaves { leaf.rises(order) }
+  claim is_delivered(order, leaves, 0, old totals, totals)
+
+  size = max(totals.size.ceil_div(4), 1024)
+  var first_bad = List<Size>.filled(totals.size.ceil_div(size), totals.size)
+  prove first_bad.size * size >= totals.size
+  parallel.each_index(first_bad.size, k => {
+    invariant every index, total in totals {
+      if index >= k * size { identical(total, (old totals)[index]) }
+    }
+
+    invariant every place, index in order {
+      if index < min(k * size, totals.size) {
+        identical(totals[index], with_rates((old totals)[index], leaves, place))
+      }
+    }
+
+    deliver_stretch(order, leaves, k * size, edit totals.chunk_up_to(k, size), edit first_bad[k])
+  })
+
+  first_bad.min() else totals.size
+}
+
+fn deliver_stretch(
+  order: [Size],
+  leaves: [Leaf],
+  low: Size,
+  edit stretch: [Rate],
+  edit first_bad: Size,
+) {
+  proved require octree.has_no_repeats(order) and every leaf in leaves { leaf.rises(order) }
+  claim is_delivered(order, leaves, low, old stretch, stretch)
+
+  for at, leaf in leaves {
+    invariant is_delivered(order, leaves[..at], low, old stretch, stretch)
+
+    spec before = stretch
+    deliver_leaf(order, leaf, low, edit stretch, edit first_bad)
+    proof deliveries_add_up(order, leaves[..at], [leaf], low, old stretch, before, stretch)
+    prove identical(leaves[..at] + [leaf], leaves[..at + 1])
+  }
+}
+
+// A leaf's indexes rise, so those in a stretch are easy to find.
+fn deliver_leaf(order: [Size], leaf: Leaf, low: Size, edit stretch: [Rate], edit first_bad: Size) {
+  proved require octree.has_no_repeats(order) and leaf.rises(order)
+  claim is_delivered(order, [leaf], low, old stretch, stretch)
+
+  end = leaf.start + leaf.rates.size
+  prove every b in leaf.start..end {
+    every a in leaf.start..b { order[a] < order[b] }
+  } by {
+    rises_between(order, leaf, a, b)
+  }
+
+  var place = leaf.start + order[leaf.start..end].partition_point(index => index < low)
+  prove every other in leaf.start..end { (order[other] < low) == (other < place) }
+  while place < end and order[place] < low + stretch.size {
+    invariant leaf.start <= place <= end
+    invariant every other, index in order {
+      if low <= index < low + stretch.size {
+        total = (old stretch)[index - low]
+        identical(
+          stretch[index - low],
+          if leaf.start <= other < place { total + leaf.rates[other - leaf.start] } else { total },
+        )
+      }
+    }
+
+    rate = leaf.rates[place - leaf.start]
+    stretch[order[place] - low] += rate
+    if not rate.is_finite() { first_bad = min(first_bad, order[place]) }
+    place += 1
+  }
+
+  prove every other in place..end { order[other] >= low + stretch.size }
+}
