@@ -15,6 +15,7 @@ import math { tau }
 import parallel
 import vectors { Vec2, vec2 }
 import ./solver/direct
+import ./solver/near
 import ./solver/particle { Flow }
 import ./solver/passes
 import ./solver/series { Series }
@@ -54,6 +55,15 @@ fn Accuracy.tuning(self) -> passes.Tuning {
 // The farthest that a coordinate may be from zero, in cores. Around there, one float is a core away
 // from the next. Far beyond it, an expansion's terms would silently underflow.
 pub const max_extent_in_cores = 1e16
+
+// In units that make the core between a half and one, a coordinate within that limit is one that
+// the near field accepts. The prover can't follow cores beyond these, so a test tries every
+// exponent.
+pub proof fn extent_is_in_reach(coordinate: F64, core: F64, scale: F64) {
+  require 1e-12 <= core <= 1e12, 1e-13 <= scale <= 1e13, 0.5 <= core * scale <= 1.0
+  require coordinate.abs() <= 1e30, coordinate.abs() / core <= max_extent_in_cores
+  claim (coordinate * scale).abs() <= near.max_length
+}
 
 // A number in a case is the index of the first particle that's at fault.
 pub type Problem =

@@ -286,6 +286,28 @@ test "so does a step of two thick rings" {
   expect_plain_step(Solver.new(0.15, each(Accuracy.all)), particles, 0.05)
 }
 
+test "neighbors at opposite corners of the limit get the plain version's bits, for any core" {
+  fraction = each(0.5, F64(1.0).nextafter(0.0))
+  for exponent in -1021..=1024 {
+    solver = Solver.new(fraction.ldexp(exponent))
+    limit = min(solver.core * max_extent_in_cores, F64.max_value()).nextafter(0.0)
+
+    // These are parallel, so that nothing stretches, and strong enough for their rates to show.
+    strength = vec3(0.0, 0.0, (solver.core * solver.core).clamp(1e-200, 1e100))
+    particles = List.filled_by(9, index => {
+      Particle { position: vec3(limit, limit, limit) * (F64(index - 4) / 4.0), strength }
+    })
+
+    expected = plain_rates(solver, particles) catch problem {
+      expect problem is :overflow(_)
+      expect solver.rates(particles) fails :overflow(_)
+      continue
+    }
+
+    expect plain.is_same(solver.rates(particles), expected)
+  }
+}
+
 // Returns the work for each particle, with the settings that a solver really has. It's counted in
 // direct pairs, and an expansion is worth the `few_pairs` that would be summed in its place.
 fn work_each(accuracy: Accuracy, particles: [Particle], core: F64) -> F64 {

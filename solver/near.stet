@@ -22,11 +22,24 @@ data Targets {
 // Sources are copied side by side, up to this many at once, so that one long loop runs over them.
 const run_size = 4608
 
+// Coordinates and the core may be this large, and the core as small as its reciprocal. That keeps
+// ρ² where `roots` is exact.
+pub const max_length = 1e18
+
+pub inline fn is_in_reach(position: Vector) -> Bool {
+  position.x.abs() <= max_length
+    and position.y.abs() <= max_length
+    and position.z.abs() <= max_length
+}
+
 // What there is to sum: each cell of the tree, and the particles of those that are near.
 pub data Sources { cells: [Cell], particles: [List<Particle>], core: F64 }
 
 // Returns 4π times the rate that the `near` cells give to each of a leaf's `particles`.
 pub fn rates(sources: Sources, leaf: Cell, particles: [Particle], near: [u32]) -> List<Rate> {
+  // Each source is some leaf's own particle, so this checks them all.
+  require 1.0 / max_length <= sources.core <= max_length
+  require particles.all(each => is_in_reach(each.position))
   claim result.size == leaf.count()
 
   Sources { cells, core, .. } = sources
@@ -104,6 +117,8 @@ simd fn add_run(
   own: Int,
   core_squared: F64,
 ) {
+  proved require is_a_cores_square(core_squared)
+
   var pipeline: Pipeline = [[Pairs {}; group_size]; 8]
   for row, edit targets in all {
     first = row * lanes
@@ -225,13 +240,38 @@ inline fn copy_lanes<n>(from: Targets, edit to: Targets) {
   }
 }
 
+// Whether a lane's ρ² is in the range of `roots`, if its lengths are ones that `rates` accepts.
+spec fn keeps_range(
+  targets: Targets,
+  source: Vector,
+  core_squared: F64,
+  pairs: Pairs,
+  k: Int,
+) -> Bool {
+  0 <= k < lanes
+    and if is_in_reach(lane(targets.position, k))
+        and is_in_reach(source)
+        and is_a_cores_square(core_squared) {
+          roots.is_in_range(pairs.squared[k])
+        }
+}
+
+spec fn is_a_cores_square(x: F64) -> Bool {
+  roots.least * 2.0 <= x <= 2.0 * max_length * max_length
+}
+
 inline fn measure<n>(targets: Targets, source: Vector, core_squared: F64, edit pairs: Pairs) {
+  claim every k in 0..n { keeps_range(targets, source, core_squared, pairs, k) }
+
   for k in 0..n {
+    invariant every done in 0..k { keeps_range(targets, source, core_squared, pairs, done) }
+
     x = targets.position[0][k] - source.x
     y = targets.position[1][k] - source.y
     z = targets.position[2][k] - source.z
     (pairs.offset[0][k], pairs.offset[1][k], pairs.offset[2][k]) = (x, y, z)
     pairs.squared[k] = x.mul_add(x, y.mul_add(y, z.mul_add(z, core_squared)))
+    prove keeps_range(targets, source, core_squared, pairs, k)
   }
 }
 

@@ -3,8 +3,18 @@
 // That one slow unit would otherwise set the pace of the near field. So it only makes a guess in
 // single precision, and multiplications do the rest.
 
+// Between these, a number is a normal F32, so its guess is good enough for `finish` to be exact.
+pub const least = 1.2e-38
+pub const most = 3.4e38
+
+pub spec fn is_in_range(x: F64) -> Bool { least <= x <= most }
+
 // Returns 1 / √x to 22 bits.
-pub inline fn guess(x: F64) -> F32 { 1.0 / F32(x).sqrt() }
+pub inline fn guess(x: F64) -> F32 {
+  claim if is_in_range(x) { (F64(result) * x.sqrt() - 1.0).abs() <= 2.3e-7 }
+
+  1.0 / F32(x).sqrt()
+}
 
 // Takes a guess to within about half a unit of the last place, by Halley's method.
 pub inline fn improve(x: F64, guessed: F32) -> F64 {
@@ -13,8 +23,8 @@ pub inline fn improve(x: F64, guessed: F32) -> F64 {
   error.mul_add(0.375, 0.5).mul_add(y * error, y)
 }
 
-// Given an improved guess, returns `1.0 / x.sqrt()` with both of its roundings. x has to be in the
-// range of a normal F32.
+// Given an improved guess, returns `1.0 / x.sqrt()` with both of its roundings. x has to be in
+// range.
 //
 // The root and then its reciprocal each take one Newton step, which is good to over 100 bits before
 // it's rounded. So it could only round the wrong way if the true value were as close as that to the

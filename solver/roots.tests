@@ -2,7 +2,7 @@ import random
 
 // A power of four scales every step exactly, so the numbers from 1 to 4 stand for all the others.
 fn expect_exact(number: F64) {
-  for exponent in [-60, -2, 0, 2, 112] {
+  for exponent in [-124, -60, -2, 0, 2, 112, 124] {
     x = number.ldexp(exponent)
     expect finish(x, improve(x, guess(x))) == 1.0 / x.sqrt()
   }
@@ -15,6 +15,11 @@ fn expect_exact_around(number: F64) {
 test "random numbers come out exactly" (seed: u32) {
   var rng = random.new(seed)
   for _ in 0..100 { expect_exact(1.0 + 3.0 * rng.float()) }
+}
+
+test "so do the ends of the range" {
+  x = each(least, most)
+  expect finish(x, improve(x, guess(x))) == 1.0 / x.sqrt()
 }
 
 // The middle of two floats is an odd k over 2^53. It's nearly a float's root if k² is within some
