@@ -101,8 +101,25 @@ pub fn Solver.new(core: F64, accuracy: Accuracy = :modest) -> Solver fails Probl
 // Returns each particle's rate. A particle with no strength is a tracer, which reads the velocity
 // at its position and moves nothing.
 pub fn Solver.rates(self, particles: [Particle]) -> List<Rate> fails Problem {
+  // An unusable particle is always refused, and a usable one is never blamed for being unusable.
+  claim if succeeds {
+    result.size == particles.size and particles.all(each => @is_usable(each))
+  }
+
+  claim if fails :not_finite(index) {
+    @is_first_unusable(particles, index) and not particles[index].is_finite()
+  }
+
+  claim if fails :too_far(index) {
+    @is_first_unusable(particles, index) and particles[index].is_finite()
+  }
+
   @check(particles)
   @rates_of(Flow { particles })
+}
+
+spec fn Solver.is_first_unusable(self, particles: [Particle], index: Int) -> Bool {
+  particles.find_where(each => not @is_usable(each)) == index
 }
 
 fn Solver.rates_of(self, flow: Flow) -> List<Rate> fails Problem {

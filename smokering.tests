@@ -100,6 +100,35 @@ test "an unusable particle is named" {
   expect solver.direct_rates(particles, [0]) fails :not_finite(2)
 }
 
+test "each of a particle's six numbers is checked, right up to the limit" {
+  (solver, axis, sign) = (Solver.new(0.25), each(0..3), each(1.0, -1.0))
+  limit = sign * 0.25e16
+  zero = Vector.zero()
+  expect solver.rates([Particle { position: along(axis, limit), strength: zero }]) succeeds
+  beyond = along(axis, limit.nextafter(2.0 * limit))
+  expect solver.rates([Particle { position: beyond, strength: zero }]) fails :too_far(0)
+  bad = along(axis, each(F64.nan(), sign * F64.infinity()))
+  expect solver.rates([Particle { position: bad, strength: zero }]) fails :not_finite(0)
+  expect solver.rates([Particle { position: zero, strength: bad }]) fails :not_finite(0)
+}
+
+fn along(axis: Size, length: F64) -> Vector {
+  var parts = [0.0; 3]
+  parts[axis] = length
+  vec3(parts[0], parts[1], parts[2])
+}
+
+test "a particle that's thrown too far partway through a step is named, in any chunk" {
+  // Tracers on the vortex's axis stay still. The one beside it is beyond the limit at the last
+  // stage, though the mean of the four rates would leave it within.
+  thrown = each(1, check_size - 1, check_size, 2 * check_size)
+  var particles =
+    List.filled(2 * check_size + 1, Particle { position: Vector.zero(), strength: Vector.zero() })
+  particles[0].strength.z = 4.0 * pi * F64(8.0).sqrt()
+  particles[thrown].position.x = 1.0
+  expect Solver.new(1.0).step(edit particles, 1.5e16) fails :too_far(index) and index == thrown
+}
+
 test "a rate that's too large for a float is refused" {
   particles = Shape.cloud.particles(5, 1).map(p => Particle { ..p, strength: p.strength * 1e200 })
   expect Solver.new(0.1).rates(particles) fails :overflow(0)
