@@ -1,5 +1,5 @@
 // Cuts an octree into branches, which can be evaluated one after another in little memory.
-part proofs/branch
+part lemmas/branch
 
 import ./octree { Cell, Octree }
 
@@ -84,7 +84,7 @@ pub fn cuts_of(tree: Octree, size: Size) -> List<Size> {
 }
 
 // Returns the branch between two cuts.
-pub fn of(tree: Octree, start: Size, end: Size) -> Branch {
+internal fn of(tree: Octree, start: Size, end: Size) -> Branch {
   proved require start < end <= tree.order.size
   proved require is_cut(tree.cells, 0, start) and is_cut(tree.cells, 0, end)
   claim result.start == start and result.end == end

@@ -1,5 +1,5 @@
 // Takes rates from the tree's order back to the caller's.
-part proofs/delivery
+part lemmas/delivery
 
 import parallel
 import ./octree
@@ -44,7 +44,7 @@ pub spec fn is_delivered(
 
 // Adds the leaves' rates to their particles' totals. Returns the index of the first particle whose
 // rate isn't finite, or else the number of particles. Each thread takes a stretch of the totals.
-pub fn deliver(order: [Size], leaves: [Leaf], edit totals: [Rate]) -> Size {
+internal fn deliver(order: [Size], leaves: [Leaf], edit totals: [Rate]) -> Size {
   proved require octree.has_no_repeats(order) and every leaf in leaves { leaf.rises(order) }
   claim is_delivered(order, leaves, 0, old totals, totals)
 

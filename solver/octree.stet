@@ -2,7 +2,7 @@
 //
 // Each cell is cut through the middle of its own points' bounding box, and not on a fixed grid. So
 // a distant stray doesn't crowd the other points into one cell, and every cut makes progress.
-part proofs/octree
+part lemmas/octree
 
 import parallel
 import vectors { vec3 }
@@ -37,7 +37,11 @@ pub type Octree {
   pub readonly order: List<Size>,
 } where has_root(cells, order.size), is_shared_out(cells), leaves_rise(cells, order)
   // The order holds each particle once, and nothing else.
-  claim every index: Size { @order.count_of(index) == Int(index < @order.size) }
+  claim has_each_once(@order)
+
+spec fn has_each_once(order: [Size]) -> Bool {
+  every index: Size { order.count_of(index) == Int(index < order.size) }
+}
 
 pub spec fn has_no_repeats(order: [Size]) -> Bool {
   every a, first in order {
@@ -114,10 +118,8 @@ pub fn build(flow: Flow, leaf_size: Size, least_radius: F64, most_held: Size = 6
   require flow.size() > 0, leaf_size > 0, most_held > 0
   claim result.order.size == flow.size()
 
-  var order = List<Size>.filled_by(flow.size(), index => index)
-  proof counts_in_order(order)
-  limits = Limits { leaf_size, least_radius, most_held }
-  var level: List<Node> = [grow(flow, edit order, limits) catch _ { too_deep() }]
+  (root, order) = grow_root(flow, Limits { leaf_size, least_radius, most_held })
+  var level: List<Node> = [root]
   var cells: List<Cell> = [level[0].cell(0, 0)], level_bounds: List<Size> = [0], parent = 0
   while not level.is_empty() {
     decreases node_count(level)
@@ -141,6 +143,17 @@ pub fn build(flow: Flow, leaf_size: Size, least_radius: F64, most_held: Size = 6
   }
 
   Octree { cells, level_bounds, order }
+}
+
+// Returns the cell of all the particles, and their indexes in the tree's order.
+fn grow_root(flow: Flow, limits: Limits) -> (Node, List<Size>) {
+  claim result.1.size == flow.size() and has_each_once(result.1)
+
+  var order = List<Size>.filled_by(flow.size(), index => index)
+  spec unsorted = order
+  root = grow(flow, edit order, limits) catch _ { too_deep() }
+  proof holds_each_once(unsorted, order)
+  (root, order)
 }
 
 fn Node.cell(self, start: Size, parent: Size) -> Cell {

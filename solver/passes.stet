@@ -4,7 +4,7 @@
 // Each pass of a parallel loop here owns the cells that it returns or edits. It reads only what
 // earlier loops finished, and no float is ever added up across passes. That's why threads can't
 // change a bit of the result, so don't replace one with a reduction or a shared sum.
-part proofs/passes
+part lemmas/passes
 
 import math { pi }
 import parallel

@@ -2,7 +2,7 @@
 //
 // A cell's lists depend only on the tree, and are in the order of their sources' places. That's
 // the canonical order in which the cell's contributions are added up.
-part proofs/plan
+part lemmas/plan
 
 import parallel
 import ./branch { Branch }
@@ -62,7 +62,7 @@ pub fn build(tree: Octree, part: Branch, criterion: Criterion) -> List<Interacti
 
     first = part.level_bounds[level]
     targets = part.cells[first..part.level_bounds[level + 1]]
-    sorted = sort_level(tree.cells, targets, inherited, above, criterion)
+    sorted = sort_level(tree, targets, inherited, above, criterion)
     spec next = all + sorted
     prove every index in 0..next.size { keeps_its_share(tree.cells, part, next, index) } by {
       level_keeps_its_share(tree.cells, part, level, all, inherited, above, sorted, index)
@@ -98,22 +98,21 @@ spec fn times_far(cells: [Cell], part: Branch, plan: [Interactions], index: Int,
 
 // `inherited` has a list for each cell of the level above, which starts at the cell `above`.
 fn sort_level(
-  cells: [Cell],
+  tree: Octree,
   targets: [Cell],
   inherited: [List<u32>],
   above: Int,
   criterion: Criterion,
 ) -> List<Sorted> {
-  proved require octree.is_shared_out(cells)
   proved require every target in targets { 0 <= target.parent - above < inherited.size }
   claim result.size == targets.size
   claim every at, target in targets {
-    result[at].sorts_out(cells, target, inherited[target.parent - above])
+    result[at].sorts_out(tree.cells, target, inherited[target.parent - above])
   }
 
   parallel.map(
     targets,
-    target => sort_out(cells, target, inherited[target.parent - above], criterion),
+    target => sort_out(tree, target, inherited[target.parent - above], criterion),
   )
 }
 
@@ -139,23 +138,21 @@ spec fn Sorted.sorts_out(self, cells: [Cell], target: Cell, sources: [u32]) -> B
     and if target.is_leaf() { @deferred.is_empty() } else { @near.is_empty() }
 }
 
-fn sort_out(cells: [Cell], target: Cell, sources: [u32], criterion: Criterion) -> Sorted {
-  proved require octree.is_shared_out(cells)
-  claim result.sorts_out(cells, target, sources)
+fn sort_out(tree: Octree, target: Cell, sources: [u32], criterion: Criterion) -> Sorted {
+  claim result.sorts_out(tree.cells, target, sources)
 
   var lists = Sorted {}
-  for source in sources { place(cells, target, source, criterion, edit lists) }
+  for source in sources { place(tree, target, source, criterion, edit lists) }
 
   lists
 }
 
 // Puts a source in one of the target's lists, or else does that for each of its children.
-fn place(cells: [Cell], target: Cell, index: u32, criterion: Criterion, edit lists: Sorted) {
-  decreases cells.size - index
-  proved require octree.is_shared_out(cells)
+fn place(tree: Octree, target: Cell, index: u32, criterion: Criterion, edit lists: Sorted) {
+  decreases tree.cells.size - index
   claim every spot: Int {
-    lists.times_listed(cells, spot)
-      == (old lists).times_listed(cells, spot) + Int(holds(cells, index, spot))
+    lists.times_listed(tree.cells, spot)
+      == (old lists).times_listed(tree.cells, spot) + Int(holds(tree.cells, index, spot))
   }
 
   claim terminates
@@ -165,22 +162,26 @@ fn place(cells: [Cell], target: Cell, index: u32, criterion: Criterion, edit lis
     lists.near == old lists.near
   }
 
-  source = cells[index]
+  source = tree.cells[index]
   match choose(target, source, criterion) {
     :far => lists.far.push(index)
     :near => lists.near.push(index)
     :defer => lists.deferred.push(index)
     :open => for child in source.first_child..source.child_end {
-      spec reached = if child == source.first_child { source.start } else { cells[child - 1].end }
+      spec reached = if child == source.first_child {
+        source.start
+      } else {
+        tree.cells[child - 1].end
+      }
 
       invariant source.start <= reached
       invariant every spot: Int {
-        lists.times_listed(cells, spot)
-          == (old lists).times_listed(cells, spot) + Int(source.start <= spot < reached)
+        lists.times_listed(tree.cells, spot)
+          == (old lists).times_listed(tree.cells, spot) + Int(source.start <= spot < reached)
       }
 
-      // allow(deep-input): a flow's extent and a cell's least radius keep the tree under 200 levels.
-      place(cells, target, u32(child), criterion, edit lists)
+      // allow(deep-input): it follows the tree, whose depth is limited as it grows.
+      place(tree, target, u32(child), criterion, edit lists)
     }
   }
 }

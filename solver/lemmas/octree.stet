@@ -10,6 +10,16 @@ proof fn counts_in_order(order: [Size]) {
   if order.size > 0 { counts_in_order(order[..order.size - 1]) }
 }
 
+// So does that list in any other order.
+proof fn holds_each_once(unsorted: [Size], order: [Size]) {
+  require is_permutation(order, unsorted), every at, index in unsorted { index == at }
+  claim every index: Size { order.count_of(index) == Int(index < order.size) } by {
+    counts_in_order(unsorted)
+    permutation_size(order, unsorted)
+    permutation_count_of(order, unsorted, index)
+  }
+}
+
 // Reading a list at each of its positions once, in any order, loses and repeats nothing.
 proof fn picks_each_once(items: [Size], in_order: [Size], origins: [Size], picked: [Size]) {
   require in_order.size == items.size, every at, each in in_order { each == at }

@@ -1,0 +1,22 @@
+#!/usr/bin/env python3
+"""A program that adds the package can be proved. A `proved require` on a `pub fn` would be its job."""
+import os
+import pathlib
+import subprocess
+import tempfile
+
+MAIN = """import lab/smokering { Particle, Solver }
+
+fn main() {
+  var particles = List<Particle>()
+  Solver.new(0.1).step(edit particles, 0.01)
+}
+"""
+
+with tempfile.TemporaryDirectory() as folder:
+    app = pathlib.Path(folder, "app")
+    subprocess.run(["stet", "new", "app", "tool", "empty"], cwd=folder, check=True)
+    subprocess.run(["stet", "add", os.getcwd(), "lab/smokering"], cwd=app, check=True)
+    (app / "src/main.stet").write_text(MAIN)
+    (app / "src/main.tests").unlink(missing_ok=True)
+    subprocess.run(["stet", "prove"], cwd=app, check=True)
