@@ -85,25 +85,53 @@ In solver/, `octree` sorts the particles, `plan` gives each cell its far and nea
 each cell and adds up its lists in order. Nothing is summed across threads or across vector lanes.
 To save memory, a large tree is evaluated one `branch` at a time, and `stock` keeps the sources that
 it needs. solver/plain.tests has the same method with no threads or vectors, so read that first.
+solver/lemmas/ has the proofs' working, and trials/ the tests' flows.
 
 ## What's proved, and what isn't
-**Proved**
-- When a cell sorts the sources that it inherits into far, near and left to its children, no
-  particle is lost or doubled, or put in a list that such a cell never reads.
-- A step that fails leaves the particles as they were.
+**Proved.** These are about calls that don't panic, and take it that a parallel loop gives a plain
+loop's result.
+- Every pair is *listed* exactly once, for any flow and any size of branch:
+  - The tree's order holds each particle once (`Octree`).
+  - The branches share out the leaves, with no gap or overlap (`Branch`, `branch.cuts_of`).
+  - For each leaf, every particle is in just one cell of that leaf's near list, its far list or its
+    ancestors' far lists (`plan.build`).
+  - Each particle's total gains exactly one rate, the one that its leaf holds for it
+    (`Job.add_branches`).
 
-**Checked on every call**
-- Each cell's children share out exactly its particles, which the first proof relies on.
+  Working out that rate from the lists is only tested. That's the near sums, which leave out the
+  particle itself, the expansions' passes up, across and down, and the sources that `stock` keeps.
+- Every loop and recursion ends, though that doesn't say how soon. `stet build` uses no proofs, so
+  it still warns of three loops.
+- `rates` refuses every particle that isn't finite or is too far out. When it gives one of those
+  reasons, it names the first such particle. The test for one particle is only tested.
+- A step that fails leaves the particles as they were.
+- Coordinates and a core within the near field's limits give a squared distance in the range of a
+  normal F32, where its first guess at a root is good to 22 bits. For cores from 1e-12 to 1e12,
+  `max_extent_in_cores` is within those limits, if the core is scaled to between a half and one.
+  That scaling is only tested, at every exponent.
+
+**Checked on every call.** Only a bug could fail the first three, which panic.
+- The root holds all the particles, each cell's children come after it and share out exactly its
+  particles, and each leaf's indexes rise. The proofs about pairs rely on these.
+- The recursion that grows the tree has a limited depth, which is how it's known to end. The
+  deepest flow that's accepted has about 125 levels, and 200 are allowed.
+- The scaled core and each scaled coordinate are within the near field's limits.
 - No rate that's returned, and no state that a step leaves, holds a NaN or an infinity.
 
 **Only tested**
 - The same bits come out on one to four threads (and on all CPUs, where there are more), with and
-  without AVX-512, and in unoptimized scalar code. Other kinds of processor haven't been tried.
+  without AVX-512. That's on up to 140,000 particles, enough to take branches and batches. On 3,000,
+  unoptimized scalar code gives them too. Other kinds of processor haven't been tried.
 - The fast code gives the plain version's bits. That includes the near field's own square roots and
   reciprocals, which are tried on the numbers that are hardest to round.
-- Across the whole tree and its branches, every pair is counted exactly once.
-- Velocities are within the tolerance on ten arrangements, such as clouds, sheets, a ring, piles and
-  a distant stray, with cores from 1e-4 to 4 times the flow's size. So is stretching, on four.
+- Velocities are within the tolerance of their own size on ten arrangements, such as clouds, sheets,
+  a ring, piles and a distant stray. That's at each accuracy, on samples from 1,500 particles with
+  cores from 1e-4 to 4 times the flow's size, and from 70,000 with two cores. So is stretching, on
+  those that stretch.
+- The tolerance for velocities that cancel holds on wavy and straight filaments, and on a sphere of
+  outward strengths.
 - A thin ring moves at the speed that theory gives, and steps converge at fourth order.
-- Work grows about in line with the particle count on those arrangements. So do time and memory on
-  a cloud of up to a million.
+- With each accuracy's own tuning, none of the ten arrangements takes much more work than an even
+  cloud, on 130,000 to 520,000 particles. The work for each particle is under three times what it
+  is with an eighth as many. Time and memory grow about in line with the count on a cloud of up to a
+  million, at `:modest`.
