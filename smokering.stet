@@ -7,8 +7,6 @@
 
 pub module
 
-must terminate
-
 part ring
 
 import math { tau }

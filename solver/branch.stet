@@ -63,6 +63,7 @@ pub spec fn is_cut(cells: [Cell], index: Int, place: Int) -> Bool {
 // Returns where to cut a tree into branches of about `size` places each.
 pub fn cuts_of(tree: Octree, size: Size) -> List<Size> {
   require size > 0
+  claim terminates
 
   // They run from the first place to the last with no gap or overlap, and cut no leaf in two.
   claim result.size > 0 and result[0] == 0 and result[result.size - 1] == tree.order.size
@@ -87,6 +88,7 @@ pub fn cuts_of(tree: Octree, size: Size) -> List<Size> {
 internal fn of(tree: Octree, start: Size, end: Size) -> Branch {
   proved require start < end <= tree.order.size
   proved require is_cut(tree.cells, 0, start) and is_cut(tree.cells, 0, end)
+  claim terminates
   claim result.start == start and result.end == end
   claim every cell in result.cells {
     if cell.is_leaf() { octree.rises(tree.order, cell.start, cell.end) }

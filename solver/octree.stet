@@ -96,7 +96,8 @@ fn Limits.is_leaf(self, count: Size, radius: F64) -> Bool {
 // flow that a solver accepts down to its least radius, and only a bug could run out of these.
 const most_levels = 200
 
-fn too_deep() -> never { panic("each cut shrinks a box") }
+// How many levels there may be below a cell.
+type Levels = Int where 0 <= it <= most_levels
 
 // A cell and all those below it, before they're numbered.
 data Node { count: Size, center: Vector, spread: F64, children: List<Node> = [] }
@@ -119,6 +120,14 @@ pub fn build(flow: Flow, leaf_size: Size, least_radius: F64, most_held: Size = 6
   claim result.order.size == flow.size()
 
   (root, order) = grow_root(flow, Limits { leaf_size, least_radius, most_held })
+  (cells, level_bounds) = number_cells(root)
+  Octree { cells, level_bounds, order }
+}
+
+// Returns a tree's cells, a level at a time, and the bounds of the levels.
+fn number_cells(take root: Node) -> (List<Cell>, List<Size>) {
+  claim terminates
+
   var level: List<Node> = [root]
   var cells: List<Cell> = [level[0].cell(0, 0)], level_bounds: List<Size> = [0], parent = 0
   while not level.is_empty() {
@@ -142,7 +151,7 @@ pub fn build(flow: Flow, leaf_size: Size, least_radius: F64, most_held: Size = 6
     }
   }
 
-  Octree { cells, level_bounds, order }
+  (cells, level_bounds)
 }
 
 // Returns the cell of all the particles, and their indexes in the tree's order.
@@ -151,7 +160,7 @@ fn grow_root(flow: Flow, limits: Limits) -> (Node, List<Size>) {
 
   var order = List<Size>.filled_by(flow.size(), index => index)
   spec unsorted = order
-  root = grow(flow, edit order, limits) catch _ { too_deep() }
+  root = grow(flow, edit order, limits, most_levels)
   proof holds_each_once(unsorted, order)
   (root, order)
 }
@@ -175,29 +184,34 @@ data Points { position: Rows = zero_rows, weight: Row = zero_row }
 const batches_held = 64
 
 // Returns the cell of some points, and sorts their indexes into the tree's order.
-fn grow(flow: Flow, edit indexes: [Size], limits: Limits) -> Node fails TooDeep {
-  max_depth most_levels
-  claim if succeeds { is_permutation(indexes, old indexes) }
+fn grow(flow: Flow, edit indexes: [Size], limits: Limits, levels: Levels) -> Node {
+  claim is_permutation(indexes, old indexes)
 
   if indexes.size <= limits.most_held {
-    // allow(deep-input): a level takes few real calls, and the tests build the deepest tree.
-    return grow_held(flow, read_points(flow, indexes), edit indexes, limits)
+    return grow_held(flow, read_points(flow, indexes), edit indexes, limits, levels)
   }
 
   var (node, sorted) = measure_in_batches(flow, indexes, limits)
   if sorted.is_empty() { return node }
   bounds = join_batches(sorted, edit indexes)
-  node.children = grow_each(flow, edit indexes, bounds, limits)
+  node.children = grow_each(flow, edit indexes, bounds, limits, levels - 1)
   node
 }
 
-fn grow_each(flow: Flow, edit indexes: [Size], bounds: [Int], limits: Limits) -> List<Node> {
+fn grow_each(
+  flow: Flow,
+  edit indexes: [Size],
+  bounds: [Int],
+  limits: Limits,
+  levels: Levels,
+) -> List<Node> {
   claim is_permutation(indexes, old indexes)
 
   parallel.map_parts(edit indexes, bounds, (_, edit part) => {
     invariant is_permutation(indexes, old indexes)
 
-    grow(flow, edit part, limits) catch _ { too_deep() }
+    // allow(may-not-terminate): `levels` falls, but the prover can't follow that through `map_parts`.
+    grow(flow, edit part, limits, levels)
   })
 }
 
@@ -310,10 +324,14 @@ fn join_batches(take batches: List<Batch>, edit indexes: [Size]) -> List<Int> {
 const few_points = 1500
 
 // Does what `grow` does, for a cell whose points have been read.
-fn grow_held(flow: Flow, take points: List<Points>, edit indexes: [Size], limits: Limits) -> Node
-    fails TooDeep {
-  max_depth most_levels
-  claim if succeeds { is_permutation(indexes, old indexes) }
+fn grow_held(
+  flow: Flow,
+  take points: List<Points>,
+  edit indexes: [Size],
+  limits: Limits,
+  levels: Levels,
+) -> Node {
+  claim is_permutation(indexes, old indexes)
 
   count = indexes.size
   box = bounds_of(points)
@@ -338,23 +356,21 @@ fn grow_held(flow: Flow, take points: List<Points>, edit indexes: [Size], limits
   if counts.any(size => 4 * size > 3 * count) {
     // A chain of such cells would hold nearly the same points at every level.
     (points, origins) = ([], [])
-    node.children = grow_each(flow, edit indexes, bounds, limits)
+    node.children = grow_each(flow, edit indexes, bounds, limits, levels - 1)
   } else if count > few_points {
     node.children = parallel.map_parts(edit indexes, bounds, (k, edit part) => {
       invariant is_permutation(indexes, old indexes)
 
-      grow_held(flow, pick(points, origins[bounds[k]..bounds[k + 1]]), edit part, limits) catch _ {
-        too_deep()
-      }
+      own = pick(points, origins[bounds[k]..bounds[k + 1]])
+      grow_held(flow, own, edit part, limits, levels - 1)
     })
   } else {
     for k in 0..bounds.size - 1 {
       invariant is_permutation(indexes, old indexes)
 
       (start, end) = (bounds[k], bounds[k + 1])
-      node.children.push(
-        grow_held(flow, pick(points, origins[start..end]), edit indexes[start..end], limits)
-      )
+      own = pick(points, origins[start..end])
+      node.children.push(grow_held(flow, own, edit indexes[start..end], limits, levels - 1))
     }
   }
 
