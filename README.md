@@ -101,9 +101,9 @@ loop's result.
   Working out that rate from the lists is only tested. That's the near sums, which leave out the
   particle itself, the expansions' passes up, across and down, and the sources that `stock` keeps.
 - Every loop and recursion ends, though that doesn't say how soon. `stet build` uses no proofs, so
-  it still warns of three loops.
+  it still warns of some loops.
 - `rates` refuses every particle that isn't finite or is too far out. When it gives one of those
-  reasons, it names the first such particle. The test for one particle is only tested.
+  reasons, it names the first such particle. How it judges one particle is only tested.
 - A step that fails leaves the particles as they were.
 - Coordinates and a core within the near field's limits give a squared distance in the range of a
   normal F32, where its first guess at a root is good to 22 bits. For cores from 1e-12 to 1e12,
@@ -113,8 +113,8 @@ loop's result.
 **Checked on every call.** Only a bug could fail the first three, which panic.
 - The root holds all the particles, each cell's children come after it and share out exactly its
   particles, and each leaf's indexes rise. The proofs about pairs rely on these.
-- The recursion that grows the tree has a limited depth, which is how it's known to end. The
-  deepest flow that's accepted has about 125 levels, and 200 are allowed.
+- The tree has at most 200 levels below its root, which is how growing it is known to end. The
+  deepest flow that's accepted has about 125.
 - The scaled core and each scaled coordinate are within the near field's limits.
 - No rate that's returned, and no state that a step leaves, holds a NaN or an infinity.
 

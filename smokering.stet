@@ -7,6 +7,8 @@
 
 pub module
 
+must terminate
+
 part ring
 
 import math { tau }

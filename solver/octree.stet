@@ -99,6 +99,9 @@ const most_levels = 200
 // How many levels there may be below a cell.
 type Levels = Int where 0 <= it <= most_levels
 
+// The room that a `decreases` leaves for the calls between a cell and its child.
+const calls_in_level = 19
+
 // A cell and all those below it, before they're numbered.
 data Node { count: Size, center: Vector, spread: F64, children: List<Node> = [] }
 
@@ -185,6 +188,7 @@ const batches_held = 64
 
 // Returns the cell of some points, and sorts their indexes into the tree's order.
 fn grow(flow: Flow, edit indexes: [Size], limits: Limits, levels: Levels) -> Node {
+  decreases calls_in_level * levels + 1
   claim is_permutation(indexes, old indexes)
 
   if indexes.size <= limits.most_held {
@@ -194,25 +198,59 @@ fn grow(flow: Flow, edit indexes: [Size], limits: Limits, levels: Levels) -> Nod
   var (node, sorted) = measure_in_batches(flow, indexes, limits)
   if sorted.is_empty() { return node }
   bounds = join_batches(sorted, edit indexes)
-  node.children = grow_each(flow, edit indexes, bounds, limits, levels - 1)
+  node.children = grow_each(flow, Held {}, edit indexes, bounds, limits, levels - 1)
   node
 }
 
+// A cell's points, and where each was before the sort. With none, its children read their own.
+data Held { points: [Points] = [], origins: [Size] = [] }
+
+// Grows a child between each two bounds, on several threads. `indexes` starts at the first bound.
+// The prover can't see that a recursion through `parallel.map_parts` ends, so this does the
+// halving.
 fn grow_each(
   flow: Flow,
+  held: Held,
   edit indexes: [Size],
   bounds: [Int],
   limits: Limits,
   levels: Levels,
 ) -> List<Node> {
+  require 2 <= bounds.size <= 9
+  decreases calls_in_level * levels + 2 * bounds.size
   claim is_permutation(indexes, old indexes)
 
-  parallel.map_parts(edit indexes, bounds, (_, edit part) => {
-    invariant is_permutation(indexes, old indexes)
+  if bounds.size > 2 {
+    middle = bounds[bounds.size / 2] - bounds[0]
+    grow_halves(flow, held, edit indexes[..middle], edit indexes[middle..], bounds, limits, levels)
+  } else if held.points.is_empty() {
+    [grow(flow, edit indexes, limits, levels)]
+  } else {
+    own = pick(held.points, held.origins[bounds[0]..bounds[1]])
+    [grow_held(flow, own, edit indexes, limits, levels)]
+  }
+}
 
-    // allow(may-not-terminate): `levels` falls, but the prover can't follow that through `map_parts`.
-    grow(flow, edit part, limits, levels)
-  })
+fn grow_halves(
+  flow: Flow,
+  held: Held,
+  edit low: [Size],
+  edit high: [Size],
+  bounds: [Int],
+  limits: Limits,
+  levels: Levels,
+) -> List<Node> {
+  require 3 <= bounds.size <= 9
+  decreases calls_in_level * levels + 2 * bounds.size - 1
+  claim is_permutation(low, old low) and is_permutation(high, old high)
+
+  half = bounds.size / 2
+  var (nodes, later) = parallel.both_complete(
+    () => grow_each(flow, held, edit low, bounds[..half + 1], limits, levels),
+    () => grow_each(flow, held, edit high, bounds[half..], limits, levels),
+  )
+  nodes.append(later)
+  nodes
 }
 
 // Some of a cell's indexes, sorted by octant, and how many are in each.
@@ -331,6 +369,7 @@ fn grow_held(
   limits: Limits,
   levels: Levels,
 ) -> Node {
+  decreases calls_in_level * levels
   claim is_permutation(indexes, old indexes)
 
   count = indexes.size
@@ -356,14 +395,10 @@ fn grow_held(
   if counts.any(size => 4 * size > 3 * count) {
     // A chain of such cells would hold nearly the same points at every level.
     (points, origins) = ([], [])
-    node.children = grow_each(flow, edit indexes, bounds, limits, levels - 1)
+    node.children = grow_each(flow, Held {}, edit indexes, bounds, limits, levels - 1)
   } else if count > few_points {
-    node.children = parallel.map_parts(edit indexes, bounds, (k, edit part) => {
-      invariant is_permutation(indexes, old indexes)
-
-      own = pick(points, origins[bounds[k]..bounds[k + 1]])
-      grow_held(flow, own, edit part, limits, levels - 1)
-    })
+    node.children =
+      grow_each(flow, Held { points, origins }, edit indexes, bounds, limits, levels - 1)
   } else {
     for k in 0..bounds.size - 1 {
       invariant is_permutation(indexes, old indexes)

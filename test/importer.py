@@ -1,5 +1,5 @@
 #!/usr/bin/env python3
-"""A program that adds the package can be proved. A `proved require` on a `pub fn` would be its job."""
+"""A program that adds the package can prove its own claim about a step."""
 import os
 import pathlib
 import subprocess
@@ -7,9 +7,15 @@ import tempfile
 
 MAIN = """import lab/smokering { Particle, Solver }
 
+fn advance(edit particles: [Particle]) {
+  claim if fails { identical(particles, old particles) }
+
+  Solver.new(0.1).step(edit particles, 0.01)
+}
+
 fn main() {
   var particles = List<Particle>()
-  Solver.new(0.1).step(edit particles, 0.01)
+  advance(edit particles)
 }
 """
 
