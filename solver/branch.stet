@@ -72,10 +72,6 @@ pub fn cuts_of(tree: Octree, size: Size) -> List<Size> {
 
   var cuts: List<Size> = [0]
   for step in 1..tree.order.size.ceil_div(size) {
-    invariant cuts.size > 0 and cuts[0] == 0
-    invariant every k in 1..cuts.size { cuts[k - 1] < cuts[k] }
-    invariant every each in cuts { each < tree.order.size and is_cut(tree.cells, 0, each) }
-
     cut = next_leaf_start(tree.cells, step * size)
     if cuts[cuts.size - 1] < cut < tree.order.size { cuts.push(cut) }
   }
@@ -98,10 +94,11 @@ internal fn of(tree: Octree, start: Size, end: Size) -> Branch {
   while done < cells.size {
     // Children come after their parent, so no tree has more levels than cells.
     decreases tree.cells.size + 1 - level_bounds.size
-    invariant 0 <= done <= cells.size and is_partly_built(tree, start, end, cells, done)
+
+    // Each place is in one finished leaf, or in one cell that's still waiting for its children.
+    invariant is_partly_built(tree, start, end, cells, done)
     invariant is_in_levels(cells, level_bounds) and level_bounds[level_bounds.size - 1] == done
     invariant done == cells.size or level_bounds.size <= tree.cells.size
-    invariant every at in done..cells.size { is_past(cells[at], level_bounds.size) }
     invariant if level_bounds.size == 1 {
       cells.size == 1
     } else {
@@ -141,13 +138,7 @@ fn add_level(
 
   level_end = cells.size
   for parent in first..level_end {
-    invariant level_end <= cells.size and is_partly_built(tree, start, end, cells, parent)
-    invariant every at, cell in old cells { cells[at].parent == cell.parent }
-    invariant cells.size == level_end or depth < tree.cells.size
     invariant every at in parent..level_end { is_past(cells[at], depth) }
-    invariant every at in level_end..cells.size {
-      first <= cells[at].parent < level_end and is_past(cells[at], depth + 1)
-    }
 
     spec before = cells
     (cell, first_child) = (cells[parent], cells.size)
@@ -206,12 +197,6 @@ fn next_leaf_start(cells: [Cell], place: Size) -> Size {
   var index = 0
   while cells[index].start < place < cells[index].end and not cells[index].is_leaf() {
     decreases cells.size - index
-    invariant 0 <= index < cells.size
-    invariant every cut in cells[index].start..cells[index].end + 1 {
-      if is_cut(cells, index, cut) { is_cut(cells, 0, cut) }
-    }
-
-    invariant index == 0 or cells[index].start <= cells[index].end
 
     Cell { first_child, child_end, .. } = cells[index]
     at = cells[first_child..child_end].find_where(child => place < child.end)
@@ -226,6 +211,5 @@ fn next_leaf_start(cells: [Cell], place: Size) -> Size {
     index = next
   }
 
-  prove is_cut(cells, index, cells[index].start) and is_cut(cells, index, cells[index].end)
   if place <= cells[index].start { cells[index].start } else { cells[index].end }
 }

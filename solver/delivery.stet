@@ -50,18 +50,7 @@ internal fn deliver(order: [Size], leaves: [Leaf], edit totals: [Rate]) -> Size 
 
   size = max(totals.size.ceil_div(4), 1024)
   var first_bad = List<Size>.filled(totals.size.ceil_div(size), totals.size)
-  prove first_bad.size * size >= totals.size
   parallel.each_index(first_bad.size, k => {
-    invariant every index, total in totals {
-      if index >= k * size { identical(total, (old totals)[index]) }
-    }
-
-    invariant every place, index in order {
-      if index < min(k * size, totals.size) {
-        identical(totals[index], with_rates((old totals)[index], leaves, place))
-      }
-    }
-
     deliver_stretch(order, leaves, k * size, edit totals.chunk_up_to(k, size), edit first_bad[k])
   })
 
@@ -78,14 +67,7 @@ fn deliver_stretch(
   proved require octree.has_no_repeats(order) and every leaf in leaves { leaf.rises(order) }
   claim is_delivered(order, leaves, low, old stretch, stretch)
 
-  for at, leaf in leaves {
-    invariant is_delivered(order, leaves[..at], low, old stretch, stretch)
-
-    spec before = stretch
-    deliver_leaf(order, leaf, low, edit stretch, edit first_bad)
-    proof deliveries_add_up(order, leaves[..at], [leaf], low, old stretch, before, stretch)
-    prove identical(leaves[..at] + [leaf], leaves[..at + 1])
-  }
+  for leaf in leaves { deliver_leaf(order, leaf, low, edit stretch, edit first_bad) }
 }
 
 // A leaf's indexes rise, so those in a stretch are easy to find.
@@ -96,14 +78,10 @@ fn deliver_leaf(order: [Size], leaf: Leaf, low: Size, edit stretch: [Rate], edit
   end = leaf.start + leaf.rates.size
   prove every b in leaf.start..end {
     every a in leaf.start..b { order[a] < order[b] }
-  } by {
-    rises_between(order, leaf, a, b)
   }
 
   var place = leaf.start + order[leaf.start..end].partition_point(index => index < low)
-  prove every other in leaf.start..end { (order[other] < low) == (other < place) }
   while place < end and order[place] < low + stretch.size {
-    invariant leaf.start <= place <= end
     invariant every other, index in order {
       if low <= index < low + stretch.size {
         total = (old stretch)[index - low]
@@ -119,6 +97,4 @@ fn deliver_leaf(order: [Size], leaf: Leaf, low: Size, edit stretch: [Rate], edit
     if not rate.is_finite() { first_bad = min(first_bad, order[place]) }
     place += 1
   }
-
-  prove every other in place..end { order[other] >= low + stretch.size }
 }

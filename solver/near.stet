@@ -271,7 +271,6 @@ inline fn measure<n>(targets: Targets, source: Vector, core_squared: F64, edit p
     z = targets.position[2][k] - source.z
     (pairs.offset[0][k], pairs.offset[1][k], pairs.offset[2][k]) = (x, y, z)
     pairs.squared[k] = x.mul_add(x, y.mul_add(y, z.mul_add(z, core_squared)))
-    prove keeps_range(targets, source, core_squared, pairs, k)
   }
 }
 

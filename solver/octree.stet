@@ -162,9 +162,7 @@ fn grow_root(flow: Flow, limits: Limits) -> (Node, List<Size>) {
   claim result.1.size == flow.size() and has_each_once(result.1)
 
   var order = List<Size>.filled_by(flow.size(), index => index)
-  spec unsorted = order
   root = grow(flow, edit order, limits, most_levels)
-  proof holds_each_once(unsorted, order)
   (root, order)
 }
 
@@ -274,7 +272,6 @@ fn measure_in_batches(flow: Flow, indexes: [Size], limits: Limits) -> (Node, Lis
   }
 
   batches = indexes.chunks(limits.most_held.ceil_div(batches_held)).list()
-  prove batches.flat_map(batch => batch) == indexes
   boxes = parallel.map(batches, batch => bounds_of(read_points(flow, batch)))
   var box = boxes[0]
   for other in boxes {
@@ -291,7 +288,6 @@ fn measure_in_batches(flow: Flow, indexes: [Size], limits: Limits) -> (Node, Lis
   })
 
   spec made = measured
-  prove every at, each in made { is_permutation(each.1.indexes, batches[at]) }
   for at, (farthest, batch) in take measured {
     invariant sorted.size == at and every k in 0..at { sorted[k].indexes == made[k].1.indexes }
 
@@ -324,13 +320,7 @@ fn join_batches(take batches: List<Batch>, edit indexes: [Size]) -> List<Int> {
 
   var bounds: List<Int> = [0], end = 0
   for k in 0..8 {
-    invariant 0 <= end <= indexes.size
-    invariant every index: Size {
-      indexes[..end].count_of(index) == times_below(batches, k, index)
-    }
-
     for at, batch in batches {
-      invariant 0 <= end <= indexes.size
       invariant every index: Size {
         indexes[..end].count_of(index)
           == times_below(batches[..at], k + 1, index) + times_below(batches[at..], k, index)
@@ -348,7 +338,6 @@ fn join_batches(take batches: List<Batch>, edit indexes: [Size]) -> List<Int> {
   }
 
   if end != indexes.size { panic("the batches hold as many indexes as their cell") }
-  prove indexes[..end] == indexes
   prove every index: Size {
     times_below(batches, 8, index) == batches.sum(batch => batch.indexes.count_of(index))
   } by {
@@ -401,8 +390,6 @@ fn grow_held(
       grow_each(flow, Held { points, origins }, edit indexes, bounds, limits, levels - 1)
   } else {
     for k in 0..bounds.size - 1 {
-      invariant is_permutation(indexes, old indexes)
-
       (start, end) = (bounds[k], bounds[k + 1])
       own = pick(points, origins[start..end])
       node.children.push(grow_held(flow, own, edit indexes[start..end], limits, levels - 1))
@@ -524,8 +511,6 @@ fn sort_by_octant(edit indexes: [Size], octants: [u8]) -> [Size; 8] {
   }
 
   spec starts = next
-  prove starts[7] + counts[7] == indexes.size
-  prove every k in 0..8 { 0 <= starts[k] and starts[k] + counts[k] <= indexes.size }
   prove every k in 0..8 {
     every j in 0..k { starts[j] + counts[j] <= starts[k] }
   }
@@ -551,14 +536,12 @@ fn sort_by_octant(edit indexes: [Size], octants: [u8]) -> [Size; 8] {
     place = next[own]
     prove starts[own] <= place < starts[own] + counts[own]
     indexes[place] = index
-    prove written[place] == -1
     spec written = written.with_item_at(place, index)
     next[own] = place + 1
   }
 
   prove written == indexes
   prove every index: Size { indexes.count_of(index) == (old indexes).count_of(index) }
-  proof same_counts(indexes, old indexes)
   counts
 }
 

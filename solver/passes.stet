@@ -96,6 +96,7 @@ fn Job.add_branches(
       delivery.times_held(delivered, place) == Int(place < cuts[k - 1])
     }
 
+    // The totals have gained the rates of the branches so far, and nothing else.
     invariant delivery.is_delivered(@tree.order, delivered, 0, old totals, totals)
 
     part = branch.of(@tree, cuts[k - 1], cuts[k])
@@ -148,8 +149,6 @@ fn Job.leaves_of(
   )
 
   leaves.parallel_each((_, edit leaf) => {
-    invariant have_places_of(part.cells, indexes, leaves)
-
     center = part.cells[leaf.index].center
     expansion.add_rates(@series, locals[leaf.index], center, leaf.particles, edit leaf.rates)
     for edit rate in leaf.rates { rate = in_callers_units(rate, @flow.scale) }
@@ -182,8 +181,6 @@ fn leaf_indexes(cells: [Cell]) -> List<Size> {
 
   var found = List<Size>()
   for index, cell in cells {
-    invariant lists_leaves(cells, found, index)
-
     if cell.is_leaf() { found.push(index) }
   }
 

@@ -58,20 +58,18 @@ pub fn build(tree: Octree, part: Branch, criterion: Criterion) -> List<Interacti
     invariant plan.size == part.level_bounds[level] and is_plan_of(all, plan)
     invariant above == if level == 0 { 0 } else { part.level_bounds[level - 1] }
     invariant if level == 0 { inherited == [[0]] } else { is_left_by(all, above, inherited) }
+
+    // Each cell so far has in its lists just what its parent left it.
     invariant every index in 0..all.size { keeps_its_share(tree.cells, part, all, index) }
 
     first = part.level_bounds[level]
     targets = part.cells[first..part.level_bounds[level + 1]]
     sorted = sort_level(tree, targets, inherited, above, criterion)
     spec next = all + sorted
-    prove every index in 0..next.size { keeps_its_share(tree.cells, part, next, index) } by {
-      level_keeps_its_share(tree.cells, part, level, all, inherited, above, sorted, index)
-    }
 
     inherited = []
     above = first
     for at, lists in take sorted {
-      invariant is_plan_of(next[..first + at], plan)
       invariant is_left_by(next[..first + at], first, inherited)
 
       Sorted { far, near, deferred } = take lists

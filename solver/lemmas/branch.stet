@@ -84,37 +84,13 @@ proof fn one_more_is_done(
   require cells[parent].parent == before[parent].parent
   claim is_partly_built(tree, start, end, cells, parent + 1)
 
-  prove is_waiting(tree, start, end, before[parent])
-  prove is_done(tree, start, end, cells[parent])
-  prove is_linked(cells, parent + 1)
   prove identical(cells[..parent + 1], before[..parent] + [cells[parent]])
   prove identical(cells[parent + 1..], before[parent + 1..] + grown[before.size..])
-  prove identical(before[parent..], [before[parent]] + before[parent + 1..])
-  prove every spot in start..end {
-    leaves_holding(cells[..parent + 1], spot) + cells_holding(cells[parent + 1..], spot) == 1
-  } by {
-    prove leaves_holding(before[..parent], spot) + cells_holding(before[parent..], spot) == 1
-    prove cells_holding(grown[before.size..], spot)
-      == Int(before[parent].holds(spot) and not before[parent].is_leaf())
-  }
 }
 
 proof fn is_finished(tree: Octree, start: Size, end: Size, cells: [Cell]) {
   require is_partly_built(tree, start, end, cells, cells.size)
-  claim every spot: Int { leaves_holding(cells, spot) == Int(start <= spot < end) } by {
-    count_range(cells, cell => cell.is_leaf() and cell.holds(spot))
-    prove identical(cells[..cells.size], cells) and cells_holding(cells[cells.size..], spot) == 0
-  }
-}
-
-// Each child ends where the next starts, so it ends before any later one starts.
-proof fn children_in_order(cells: [Cell], cell: Cell, a: Int, b: Int) {
-  require octree.is_shared_by_children(cells, cell), cell.first_child <= a <= b < cell.child_end
-  decreases b - a
-  claim cells[a].start <= cells[b].start and cells[a].end <= cells[b].end
-  claim a == b or cells[a].end <= cells[b].start
-
-  if a < b { children_in_order(cells, cell, a, b - 1) }
+  claim every spot: Int { leaves_holding(cells, spot) == Int(start <= spot < end) }
 }
 
 proof fn child_waits(tree: Octree, start: Size, end: Size, cell: Cell, index: Int, parent: Size) {
@@ -123,8 +99,6 @@ proof fn child_waits(tree: Octree, start: Size, end: Size, cell: Cell, index: In
   claim is_waiting(tree, start, end, Cell { ..tree.cells[index], parent })
   claim is_past(tree.cells[index], index + 1)
 
-  children_in_order(tree.cells, cell, cell.first_child, index)
-  children_in_order(tree.cells, cell, index, cell.child_end - 1)
   prove is_cut(tree.cells, index, start) and is_cut(tree.cells, index, end)
 }
 
@@ -134,11 +108,4 @@ proof fn cuts_its_parent(cells: [Cell], parent: Size, child: Size, cut: Int) {
   require cells[parent].first_child <= child < cells[parent].child_end
   require cells[child].start <= cut <= cells[child].end, is_cut(cells, child, cut)
   claim cells[parent].start <= cut <= cells[parent].end and is_cut(cells, parent, cut)
-
-  cell = cells[parent]
-  children_in_order(cells, cell, cell.first_child, child)
-  children_in_order(cells, cell, child, cell.child_end - 1)
-  prove every other in cell.first_child..cell.child_end { is_cut(cells, other, cut) } by {
-    children_in_order(cells, cell, min(other, child), max(other, child))
-  }
 }

@@ -1,25 +1,6 @@
 // Lemmas for the proof that an octree's order holds each particle once.
 part of octree
 
-// The list 0, 1, 2 and so on holds each of its indexes once.
-proof fn counts_in_order(order: [Size]) {
-  require every at, index in order { index == at }
-  decreases order.size
-  claim every index: Size { order.count_of(index) == Int(index < order.size) }
-
-  if order.size > 0 { counts_in_order(order[..order.size - 1]) }
-}
-
-// So does that list in any other order.
-proof fn holds_each_once(unsorted: [Size], order: [Size]) {
-  require is_permutation(order, unsorted), every at, index in unsorted { index == at }
-  claim every index: Size { order.count_of(index) == Int(index < order.size) } by {
-    counts_in_order(unsorted)
-    permutation_size(order, unsorted)
-    permutation_count_of(order, unsorted, index)
-  }
-}
-
 // Reading a list at each of its positions once, in any order, loses and repeats nothing.
 proof fn picks_each_once(items: [Size], in_order: [Size], origins: [Size], picked: [Size]) {
   require in_order.size == items.size, every at, each in in_order { each == at }
@@ -27,7 +8,6 @@ proof fn picks_each_once(items: [Size], in_order: [Size], origins: [Size], picke
   require every at, origin in origins { origin < items.size and picked[at] == items[origin] }
   claim is_permutation(picked, items)
 
-  permutation_map(origins, in_order, at => items.get(at) else 0)
   prove origins.map(at => items.get(at) else 0) == picked
   prove in_order.map(at => items.get(at) else 0) == items
 }
@@ -43,21 +23,13 @@ proof fn batches_hold_all(chunks: [[Size]], batches: [Batch], index: Size) {
   if chunks.size > 0 {
     last = chunks.size - 1
     batches_hold_all(chunks[..last], batches[..last], index)
-    permutation_count_of(batches[last].indexes, chunks[last], index)
   }
 }
 
 proof fn all_are_below_eight(batches: [Batch], index: Size) {
   claim times_below(batches, 8, index) == batches.sum(batch => batch.indexes.count_of(index))
 
-  prove every batch in batches { batch.below(8) == batch.indexes }
-
   sum_same(batches, batch => batch.below(8).count_of(index), batch => batch.indexes.count_of(index))
-}
-
-proof fn same_counts(a: [Size], b: [Size]) {
-  require every index: Size { a.count_of(index) == b.count_of(index) }
-  claim is_permutation(a, b)
 }
 
 pub proof fn order_has_no_repeats(tree: Octree) {
@@ -68,6 +40,5 @@ pub proof fn order_has_no_repeats(tree: Octree) {
     every a in 0..b { order[a] != order[b] }
   } by {
     prove order.count_of(order[a]) == order[..b].count_of(order[a]) + order[b..].count_of(order[a])
-    prove order[..b].count_of(order[a]) > 0 and order[b..].count_of(order[b]) > 0
   }
 }

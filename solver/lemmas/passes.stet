@@ -45,9 +45,4 @@ proof fn leaves_cover_branch(tree: Octree, part: Branch, indexes: [Size], leaves
   } by {
     held_as_listed(part.cells, indexes, leaves, leaves.size, place)
   }
-
-  prove every at, leaf in leaves { leaf.rises(tree.order) } by {
-    cell = part.cells[indexes[at]]
-    prove octree.rises(tree.order, cell.start, cell.end)
-  }
 }

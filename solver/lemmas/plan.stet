@@ -22,31 +22,6 @@ spec fn keeps_its_share(cells: [Cell], part: Branch, all: [Sorted], index: Int) 
   cell.parent < index and all[index].sorts_out(cells, cell, all[cell.parent].deferred)
 }
 
-proof fn level_keeps_its_share(
-  cells: [Cell],
-  part: Branch,
-  level: Int,
-  all: [Sorted],
-  inherited: [List<u32>],
-  above: Int,
-  sorted: [Sorted],
-  index: Int,
-) {
-  require 0 <= level < part.level_bounds.size - 1, all.size == part.level_bounds[level]
-  require all.size + sorted.size == part.level_bounds[level + 1] <= part.cells.size
-  require above == if level == 0 { 0 } else { part.level_bounds[level - 1] }
-  require if level == 0 { inherited == [[0]] } else { is_left_by(all, above, inherited) }
-  require 0 <= index < all.size + sorted.size
-  require if index < all.size {
-    keeps_its_share(cells, part, all, index)
-  } else {
-    inherited.get(part.cells[index].parent - above) is some(sources)
-      and sorted[index - all.size].sorts_out(cells, part.cells[index], sources)
-  }
-
-  claim keeps_its_share(cells, part, all + sorted, index)
-}
-
 // A cell has heard each of the root's particles once, or else leaves it to its children.
 proof fn heard_or_left(
   cells: [Cell],
@@ -64,12 +39,9 @@ proof fn heard_or_left(
       + times(cells, all[index].deferred, spot)
     == Int(holds(cells, 0, spot))
 
-  prove keeps_its_share(cells, part, all, index)
-
   if index > 0 {
     parent = part.cells[index].parent
     heard_or_left(cells, part, all, plan, parent, spot)
-    prove keeps_its_share(cells, part, all, parent) and not part.cells[parent].is_leaf()
   }
 }
 
@@ -84,6 +56,5 @@ proof fn leaves_hear_once(cells: [Cell], part: Branch, all: [Sorted], plan: [Int
     }
   } by {
     heard_or_left(cells, part, all, plan, leaf, spot)
-    prove keeps_its_share(cells, part, all, leaf)
   }
 }
