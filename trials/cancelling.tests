@@ -2,7 +2,6 @@
 //
 // An expansion's error goes by what its sources give, whether or not others take that away again.
 // So the error can't go on shrinking with the net velocity, and these tests say where it stops.
-import arrays
 import math { pi }
 import smokering { Accuracy, Particle, Solver }
 import vectors { vec3 }
@@ -35,9 +34,8 @@ fn sizes_of(solver: Solver, particles: [Particle]) -> Sizes {
     for k, size in [error, exact.velocity.length(), gross, top] { squares[k] += size * size }
   }
 
-  [error, velocity, gross_speed, top_speed] =
-    arrays.map(squares, sum => (sum / F64(indexes.size)).sqrt())
-  Sizes { error, velocity, gross_speed, top_speed }
+  roots = squares.map(sum => (sum / F64(indexes.size)).sqrt())
+  Sizes { error: roots[0], velocity: roots[1], gross_speed: roots[2], top_speed: roots[3] }
 }
 
 // This is the tolerance as README.md states it.
