@@ -241,6 +241,13 @@ test "a thick ring fills its tube, and keeps its circulation" {
   expect circulation.is_near(1.5, 1e-12) and farthest.is_near(0.4, 1e-12)
 }
 
+test "a ring with a very short or very long axis keeps its radius" {
+  axis = vec3(0.0, 0.75, 1.0) * each(1e-161, 1e-200, 1e160)
+  for each in Ring { ..thin_ring, axis, stations: 4 }.particles() {
+    expect (each.position - thin_ring.center).length().is_near(2.0, 1e-12)
+  }
+}
+
 test "a ring that has no shape is refused" {
   expect Ring { ..thin_ring, axis: Vector.zero() }.particles() fails :bad_ring
   expect Ring { ..thin_ring, radius: each(0.0, -1.0, F64.infinity()) }.particles() fails :bad_ring
