@@ -248,6 +248,14 @@ test "a ring with a very short or very long axis keeps its radius" {
   }
 }
 
+test "only the direction of a ring's axis matters" (x: i8, y: i8, z: i8) {
+  ring = Ring { ..thin_ring, axis: vec3(F64(x), F64(y), F64(z) + 0.5), stations: 3 }
+  expected = ring.particles()
+  for exponent in -1073..=1016 by 29 {
+    expect Ring { ..ring, axis: ring.axis * F64(1.0).ldexp(exponent) }.particles() == expected
+  }
+}
+
 test "a ring that has no shape is refused" {
   expect Ring { ..thin_ring, axis: Vector.zero() }.particles() fails :bad_ring
   expect Ring { ..thin_ring, radius: each(0.0, -1.0, F64.infinity()) }.particles() fails :bad_ring
