@@ -17,7 +17,9 @@ pub data Ring {
 
 // Returns the ring's particles, a filament at a time. Join several rings' lists with `+`.
 pub fn Ring.particles(self) -> List<Particle> fails Problem {
-  forward = @axis.normalize() else fail :bad_ring
+  // `normalize` squares the length, so that's first brought near one, by a factor that's exact.
+  (_, exponent) = @axis.max_abs_component().frexp()
+  forward = @axis.map(part => part.ldexp(-exponent)).normalize() else fail :bad_ring
   if not (0.0 <= @thickness < @radius) { fail :bad_ring }
   right = forward.unit_perpendicular() else panic("a unit vector has a perpendicular")
   up = forward.cross(right)
