@@ -59,6 +59,29 @@ test "the unit of length doesn't matter" {
   expect Solver.new(0.05 * unit).rates(scaled) == expected
 }
 
+// Returns the particles with their lengths and strengths multiplied by powers of two.
+fn in_units(particles: [Particle], length: Int, strength: Int) -> List<Particle> {
+  particles.map(p => Particle {
+    position: p.position.map(x => x.ldexp(length)),
+    strength: p.strength.map(x => x.ldexp(strength)),
+  })
+}
+
+test "a tiny flow still stretches" {
+  particles = in_units(Shape.cloud.particles(5, 1), -300, -600)
+  expect Solver.new(F64(0.05).ldexp(-300)).rates(particles)[0].stretching != Vector.zero()
+}
+
+test "a huge flow still moves, by direct summation" {
+  particles = in_units(Shape.cloud.particles(5, 1), 350, 350)
+  expect Solver.new(F64(0.05).ldexp(350)).direct_rates(particles, [0])[0].velocity != Vector.zero()
+}
+
+test "a rate that fits in a float isn't called too large" {
+  particles = in_units(Shape.cloud.particles(5, 1), 300, 600)
+  expect Solver.new(F64(0.05).ldexp(300)).rates(particles) succeeds
+}
+
 test "particles may be as far out as the limit" {
   accuracy = each(Accuracy.all)
   particles = Shape.beads.particles(1200, 9).map(p => Particle { ..p, position: p.position * 8e15 })
