@@ -67,6 +67,37 @@ fn in_units(particles: [Particle], length: Int, strength: Int) -> List<Particle>
   })
 }
 
+// Expects a flow in any units to get its rates in those units, unless one is too large for a float.
+fn expect_any_units(rates_by: fn(Solver, [Particle]) -> List<Rate> fails Problem) {
+  particles = Shape.stray.particles(70, 1)
+  usual = rates_by(Solver.new(0.05), particles)
+  for length in -950..=950 by 190 {
+    for strength in -1000..=1000 by 125 {
+      expected = usual.map(rate => Rate {
+        velocity: rate.velocity.map(x => x.ldexp(strength - 2 * length)),
+        stretching: rate.stretching.map(x => x.ldexp(2 * strength - 3 * length)),
+      })
+
+      (solver, scaled) =
+        (Solver.new(F64(0.05).ldexp(length)), in_units(particles, length, strength))
+      if expected.find_where(rate => not rate.is_finite()) is some(first) {
+        expect rates_by(solver, scaled) fails :overflow(index) and index == first
+      } else {
+        expect rates_by(solver, scaled) == expected
+      }
+    }
+  }
+}
+
+test "rates are right in any units of length and strength" {
+  expect_any_units((solver, particles) => solver.rates(particles))
+}
+
+test "so are direct rates" {
+  all = List<Size>.filled_by(70, index => index)
+  expect_any_units((solver, particles) => solver.direct_rates(particles, all))
+}
+
 test "a tiny flow still stretches" {
   particles = in_units(Shape.cloud.particles(5, 1), -300, -600)
   expect Solver.new(F64(0.05).ldexp(-300)).rates(particles)[0].stretching != Vector.zero()
