@@ -35,4 +35,6 @@
 - All particles share one core, which doesn't change during a run.
 - A coordinate more than 1e16 cores from the origin is refused, since floats can't resolve a core
   there. A run that blows up usually ends with that problem, some steps after it stopped making sense.
+- Lengths and strengths may be in any units. Only a particle that's dozens of orders of magnitude
+  weaker than the strongest can lose its effect to underflow.
 - A time step may be zero or negative.

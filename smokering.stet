@@ -19,6 +19,7 @@ import ./solver/near
 import ./solver/particle { Flow }
 import ./solver/passes
 import ./solver/series { Series }
+import ./solver/units { Units }
 
 // This is `vectors.Vec3<F64>`, which `vectors.vec3(x, y, z)` makes.
 pub type Vector = particle.Vector
@@ -139,7 +140,11 @@ pub fn Solver.direct_rates(self, particles: [Particle], indexes: [Size]) -> List
   require indexes.all(index => index < particles.size)
 
   @check(particles)
-  found = parallel.map(indexes, index => direct.rate_of(particles, index, @core))
+  units = Units.of(Flow { particles }, @core)
+  flow = units.convert(Flow { particles })
+  converted = List.filled_by(flow.size(), index => flow.at(index))
+  found =
+    parallel.map(indexes, index => units.restore(direct.rate_of(converted, index, units.core)))
   if found.find_where(rate => not rate.is_finite()) is some(at) { fail :overflow(indexes[at]) }
   found
 }

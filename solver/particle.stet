@@ -26,9 +26,15 @@ pub inline fn Particle.moved(self, rate: Rate, time: F64) -> Particle {
 }
 
 // The particles of one evaluation. Each is worked out as it's read, so that they're never copied.
-// If there are `rates`, each particle is moved at its own for `time`. Then its position is
-// multiplied by `scale`.
-pub data Flow { particles: [Particle], rates: [Rate] = [], time: F64 = 0.0, scale: F64 = 1.0 }
+// If there are `rates`, each particle is moved at its own for `time`. Then its position and its
+// strength are multiplied by their scales.
+pub data Flow {
+  particles: [Particle],
+  rates: [Rate] = [],
+  time: F64 = 0.0,
+  length_scale: F64 = 1.0,
+  strength_scale: F64 = 1.0,
+}
 
 pub fn Flow.size(self) -> Size { @particles.size }
 
@@ -39,5 +45,5 @@ pub inline fn Flow.at(self, index: Size) -> Particle {
     @particles[index].moved(@rates[index], @time)
   }
 
-  Particle { ..each, position: each.position * @scale }
+  Particle { position: each.position * @length_scale, strength: each.strength * @strength_scale }
 }

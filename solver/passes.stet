@@ -19,6 +19,7 @@ import ./plan { Interactions }
 import ./rows { lanes }
 import ./series { Series }
 import ./stock
+import ./units { Units }
 
 // Trades time against error.
 pub data Tuning {
@@ -45,8 +46,8 @@ pub fn Tuning.criterion(self, core: F64) -> plan.Criterion {
   plan.Criterion { opening: @opening, core, few_pairs: @few_pairs }
 }
 
-// What all the branches of one evaluation share.
-data Job { flow: Flow, tree: read Octree, series: read Series, core: F64 }
+// What all the branches of one evaluation share. The flow and the tree are in its units.
+data Job { flow: Flow, tree: read Octree, series: read Series, units: Units }
 
 // Returns totals to add rates to. They're minus zero, the one float that changes no bit of a sum.
 pub fn blank_totals(count: Size) -> List<Rate> {
@@ -60,14 +61,12 @@ pub fn add_rates(given: Flow, core: F64, tuning: Tuning, edit totals: [Rate]) ->
 
   if totals.is_empty() { return none }
 
-  // Lengths are raised to high powers, so they're first put in units near the core's size. The
-  // scale is a power of two, which rounds nothing.
-  (scaled_core, exponent) = core.frexp()
-  flow = Flow { ..given, scale: F64(1.0).ldexp(-exponent) }
-  tree = tuning.tree_of(flow, scaled_core)
-  job = Job { flow, tree, series: tuning.series, core: scaled_core }
+  units = Units.of(given, core)
+  flow = units.convert(given)
+  tree = tuning.tree_of(flow, units.core)
+  job = Job { flow, tree, series: tuning.series, units }
   size = max(tuning.branch_size, flow.size().ceil_div(most_branches))
-  (first_bad, _) = job.add_branches(size, tuning.criterion(scaled_core), edit totals)
+  (first_bad, _) = job.add_branches(size, tuning.criterion(units.core), edit totals)
   if first_bad < totals.size { first_bad } else { none }
 }
 
@@ -151,7 +150,7 @@ fn Job.leaves_of(
   leaves.parallel_each((_, edit leaf) => {
     center = part.cells[leaf.index].center
     expansion.add_rates(@series, locals[leaf.index], center, leaf.particles, edit leaf.rates)
-    for edit rate in leaf.rates { rate = in_callers_units(rate, @flow.scale) }
+    for edit rate in leaf.rates { rate = @units.restore(rate * (1.0 / (4.0 * pi))) }
   })
 
   proof leaves_cover_branch(@tree, part, indexes, leaves)
@@ -167,7 +166,7 @@ fn Job.sum_near(
 ) -> List<Leaf> {
   claim have_places_of(part.cells, indexes, result)
 
-  sources = near.Sources { cells: @tree.cells, particles: copies, core: @core }
+  sources = near.Sources { cells: @tree.cells, particles: copies, core: @units.core }
   parallel.map(indexes, index => {
     cell = part.cells[index]
     particles = stock.particles_of(@flow, @tree, cell)
@@ -194,7 +193,7 @@ fn Job.pass_across(
   lists: [Interactions],
   multipoles: [Multipole],
 ) -> List<Local> {
-  sources = far.Sources { cells: @tree.cells, multipoles, core: @core }
+  sources = far.Sources { cells: @tree.cells, multipoles, core: @units.core }
 
   // A row of cells takes as long as its longest list, so lists of like length go together. But only
   // neighbors are sorted, since they read the same multipoles.
@@ -244,10 +243,4 @@ fn Job.pass_down_level(self, part: Branch, first: Size, parents: [Local], edit b
     children = part.cells[cell.first_child..cell.child_end]
     expansion.pass_down(@series, cell, parents[at], children, edit locals)
   })
-}
-
-// The scale is applied a factor at a time, since its cube may be out of range when the rate isn't.
-fn in_callers_units(rate: Rate, scale: F64) -> Rate {
-  plain = rate * (1.0 / (4.0 * pi)) * scale * scale
-  Rate { ..plain, stretching: plain.stretching * scale }
 }

@@ -70,7 +70,10 @@ test "so do strengths whose products underflow, and zeros of either sign" {
   unit = each(0.0, -0.0, 1e-160, 1e-310, 5e-324)
   particles = each(Shape.cloud, :lattice, :one_vortex).particles(200, 1)
   settings = plain.Settings { order: 4, opening: 0.6, leaf_size: 30, few_pairs: 4 }
-  weak = particles.map(each => Particle { ..each, strength: each.strength * unit })
+  var weak = particles.map(each => Particle { ..each, strength: each.strength * unit })
+
+  // One ordinary strength keeps the others from being scaled up.
+  if each(false, true) { weak[0] = particles[0] }
   expect_plain_bits(weak, each(0.01, 1.0), settings)
 }
 

@@ -10,10 +10,15 @@ pub fn rates(particles: [Particle], core: F64, settings: Settings) -> List<Rate>
   var out = List.filled(particles.size, Rate.zero())
   if particles.is_empty() { return out }
 
-  (scaled_core, exponent) = core.frexp()
-  scale = F64(1.0).ldexp(-exponent)
+  // The units of length and of strength are these powers of two.
+  (scaled_core, length) = core.frexp()
+  (_, largest) = (particles.map(each => each.strength.max_abs_component()).max() else 0.0).frexp()
+  strength = max(largest - 200, 0) + min(largest + 200, 0)
   var run = Run {
-    particles: particles.map(each => Particle { ..each, position: each.position * scale }),
+    particles: particles.map(each => Particle {
+      position: each.position.map(x => x.ldexp(-length)),
+      strength: each.strength.map(x => x.ldexp(-strength)),
+    }),
     core: scaled_core,
     settings,
     terms: terms_of(settings.order),
@@ -22,8 +27,11 @@ pub fn rates(particles: [Particle], core: F64, settings: Settings) -> List<Rate>
   root = run.add_node(List.filled_by(particles.size, index => index), 0)
   run.descend(root, [root], root, run.empty(), edit out)
   out.map(rate => {
-    plain = rate * (1.0 / (4.0 * pi)) * scale * scale
-    Rate { ..plain, stretching: plain.stretching * scale }
+    Rate { velocity, stretching } = rate * (1.0 / (4.0 * pi))
+    Rate {
+      velocity: velocity.map(x => x.ldexp(strength - 2 * length)),
+      stretching: stretching.map(x => x.ldexp(2 * strength - 3 * length)),
+    }
   })
 }
 
