@@ -55,16 +55,10 @@ fn filament(count: Size, wavenumber: F64, height: F64) -> List<Particle> {
   })
 }
 
-test "at :modest, a short wave is within the tolerance of its gross speed, but not of its velocity" {
-  sizes = sizes_of(Solver.new(0.02), filament(4000, 60.0, 0.001))
-  expect sizes.is_within(:modest)
-  expect 0.06 < sizes.velocity / sizes.gross_speed < 0.09
-  expect 0.02 < sizes.error / sizes.velocity < 0.03
-}
-
-test "at :fine and :finest, it's within the tolerance of its velocity" {
-  accuracy = each(Accuracy.fine, :finest)
+test "a short wave is within the tolerance of its velocity, though nine tenths of that cancel" {
+  accuracy = each(Accuracy.all)
   sizes = sizes_of(Solver.new(0.02, accuracy), filament(4000, 60.0, 0.001))
+  expect 0.06 < sizes.velocity / sizes.gross_speed < 0.09
   expect sizes.error <= accuracy.tolerance * sizes.velocity
 }
 
