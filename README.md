@@ -63,17 +63,22 @@ memory includes 92 MB for the particles and their rates.
 At `:modest`, one core takes 11 s, ten million particles take 37 s and 1.2 GB on four, and one step
 of two thick rings of a million particles takes 12 s and 250 MB.
 
+Each evaluation estimates its error, by summing 32 particles directly. If that's over half the
+tolerance, it tries again with closer expansions, at most twice. Clouds and rings need just one try.
+Tracers beside a lone vortex, or a wavy filament, may need more. All three tries can take up to
+about twelve times as long as one.
+
 The tolerance is tested, and isn't a proved bound. A single particle can be further off.
 
-**If velocities cancel.** A particle's *gross speed* is the sum of the speeds that the others give
-it, one by one. The error doesn't shrink when those cancel. So the tolerance is a share of the
-velocity or of half the gross speed, whichever is larger, each as a root mean square. Rounding adds
-up to 1e-14 of the gross speed that there would be if each strength were square to its offset.
+**A flow that hardly moves can miss it,** with no warning. A particle's *top speed* is what it would
+have if every strength were square to its offset, and nothing cancelled. The only misses that we've
+found move at under 2% of that, such as a straight filament, or tracers along a vortex's axis. Their
+error was within the tolerance of a tenth of the top speed.
 
-Many flows that cancel far more than half are still within the tolerance of their velocity, as
-random clouds are. Nearly straight filaments are the worst that we know. One with a wave five cores
-long keeps 7% of its gross speed, and at `:modest` its error is 2.6e-2 of its velocity. Use `:fine`
-for such a flow, and measure your own with `direct_rates`.
+**Stretching has no tolerance of its own.** Where there's little of it, its error can be much
+larger. For two thin rings a diameter apart, it's 20% at `:modest` and 2e-5 at `:fine`.
+
+For either case, measure your own flow with `direct_rates`.
 
 ## The method
 A source of strength a gives a point at offset r the velocity a × r / (4π (r² + core²)^(3/2)), which
@@ -84,13 +89,14 @@ In solver/, `octree` sorts the particles, `plan` gives each cell its far and nea
 `passes` runs Cartesian Taylor expansions up, across and down, a level at a time. One thread owns
 each cell and adds up its lists in order. Nothing is summed across threads or across vector lanes.
 To save memory, a large tree is evaluated one `branch` at a time, and `stock` keeps the sources that
-it needs. solver/plain.tests has the same method with no threads or vectors, so read that first.
-solver/lemmas/ has the proofs' working, and trials/ the tests' flows.
+it needs. `units` scales the flow, and `audit` estimates the error. solver/plain.tests has one try
+of the same method with no threads or vectors, so read that first. solver/lemmas/ has the proofs'
+working, and trials/ the tests' flows.
 
 ## What's proved, and what isn't
 **Proved.** These are about calls that don't panic, and take it that a parallel loop gives a plain
 loop's result.
-- Every pair is *listed* exactly once, for any flow and any size of branch:
+- In each try, every pair is *listed* exactly once, for any flow and any size of branch:
   - The tree's order holds each particle once (`Octree`).
   - The branches share out the leaves, with no gap or overlap (`Branch`, `branch.cuts_of`).
   - For each leaf, every particle is in just one cell of that leaf's near list, its far list or its
@@ -100,6 +106,7 @@ loop's result.
 
   Working out that rate from the lists is only tested. That's the near sums, which leave out the
   particle itself, the expansions' passes up, across and down, and the sources that `stock` keeps.
+  So is discarding a try that was too rough.
 - Every loop and recursion ends, though that doesn't say how soon. `stet build` uses no proofs, so
   it still warns of some loops.
 - `rates` refuses every particle that isn't finite or is too far out. When it gives one of those
@@ -128,10 +135,15 @@ loop's result.
   a ring, piles and a distant stray. That's at each accuracy, on samples from 1,500 particles with
   cores from 1e-4 to 4 times the flow's size, and from 70,000 with two cores. So is stretching, on
   those that stretch.
-- The tolerance for velocities that cancel holds on wavy and straight filaments, and on a sphere of
-  outward strengths.
+- So are velocities on a wavy filament, and on 5,000 flows of tracers beside a few vortices, where
+  every particle is compared. The estimate of the error is within a factor of two on the ten
+  arrangements.
+- Flows that hardly move keep to the bound above: straight and nearly straight filaments, a sphere
+  of outward strengths, and tracers along a vortex's axis.
+- Rates are right in any units of length and strength, and overflow only if they're too large for a
+  float.
 - A thin ring moves at the speed that theory gives, and steps converge at fourth order.
-- With each accuracy's own tuning, none of the ten arrangements takes much more work than an even
+- In a first try at each accuracy, none of the ten arrangements takes much more work than an even
   cloud, on 130,000 to 520,000 particles. The work for each particle is under three times what it
   is with an eighth as many. Time and memory grow about in line with the count on a cloud of up to a
   million, at `:modest`.

@@ -31,8 +31,8 @@ pub type Particle = particle.Particle
 pub type Rate = particle.Rate
 
 // The tolerance limits the root-mean-square error of the velocities, against direct summation, as
-// a share of their root-mean-square size. If more than half of what the particles give each other
-// cancels, it's a share of half those speeds' sum. It's found by tests, and isn't a proved bound.
+// a share of their root-mean-square size. Each evaluation estimates that error, and is done again
+// more closely if it has to be. It isn't a proved bound, and a flow that hardly moves can miss it.
 pub table Accuracy | tolerance: F64 {
   modest           | 1e-2
   fine             | 1e-4
@@ -123,14 +123,27 @@ spec fn Solver.is_first_unusable(self, particles: [Particle], index: Int) -> Boo
   particles.find_where(each => not @is_usable(each)) == index
 }
 
+// The shares of its opening that an evaluation tries in turn, until it's accurate enough. They're
+// few, so that the work stays linear even for velocities that cancel to nothing.
+const tries = [1.0, 0.7, 0.5]
+
 fn Solver.rates_of(self, flow: Flow) -> List<Rate> fails Problem {
   var totals = passes.blank_totals(flow.size())
-  @add_rates(flow, edit totals)
+  for number, share in tries {
+    if number > 0 { totals.fill(passes.blank_total) }
+    if @add_rates(flow, share, edit totals) { break }
+  }
+
   totals
 }
 
-fn Solver.add_rates(self, flow: Flow, edit totals: [Rate]) fails Problem {
-  if passes.add_rates(flow, @core, @tuning, edit totals) is some(index) { fail :overflow(index) }
+// Returns whether the rates were accurate enough. The error is only an estimate, so it has to be
+// within half of the tolerance.
+fn Solver.add_rates(self, flow: Flow, share: F64, edit totals: [Rate]) -> Bool fails Problem {
+  match passes.add_rates(flow, @core, @tuning, edit totals, share) {
+    :finished(error) => error <= @accuracy.tolerance / 2.0
+    :overflow(index) => fail :overflow(index)
+  }
 }
 
 // Returns the rates of the particles at `indexes` by direct summation, to check the error on your
@@ -164,12 +177,20 @@ pub fn Solver.step(self, edit particles: [Particle], time_step: F64) fails Probl
   particles.copy_from(found)
 }
 
-// Returns the weighted mean of a step's four rates. Only three lists of them are ever alive.
+// Returns the weighted mean of a step's four rates. Only three lists of them are alive at once,
+// unless the last stage needs another try.
 fn Solver.mean_rates(self, particles: [Particle], time_step: F64) -> List<Rate> fails Problem {
   var ends = @rates(particles)
   second = @rates_of(@moved(particles, ends, time_step / 2.0))
   third = @rates_of(@moved(particles, second, time_step / 2.0))
-  @add_rates(@moved(particles, third, time_step), edit ends)
+  last = @moved(particles, third, time_step)
+  if not @add_rates(last, tries[0], edit ends) {
+    // The rough rates can't be taken out of the sum, so both of its parts are worked out again.
+    ends = @rates(particles)
+    fourth = @rates_of(last)
+    ends.parallel_each((index, edit sum) => { sum += fourth[index] })
+  }
+
   ends.parallel_each((index, edit sum) => {
     sum = (sum + (second[index] + third[index]) * 2.0) / 6.0
   })

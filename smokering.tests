@@ -323,6 +323,17 @@ test "a lone vortex among tracers doesn't move itself" (seed: u8, core: u8) {
   expect rates[0].velocity.length() < 1e-12 * rates.sum(rate => rate.velocity.length())
 }
 
+// The plain version has no audit, so it's told which try to make.
+fn tries_taken(solver: Solver, particles: [Particle]) -> Int {
+  for number, share in tries {
+    var totals = passes.blank_totals(particles.size)
+    is_done = solver.add_rates(Flow { particles }, share, edit totals) catch _ { true }
+    if is_done { return number + 1 }
+  }
+
+  tries.size
+}
+
 fn plain_rates(solver: Solver, particles: [Particle]) -> List<Rate> fails Problem {
   for index, each in particles {
     if not each.is_finite() { fail :not_finite(index) }
@@ -330,7 +341,8 @@ fn plain_rates(solver: Solver, particles: [Particle]) -> List<Rate> fails Proble
   }
 
   passes.Tuning { series, opening, leaf_size, few_pairs, .. } = solver.tuning
-  settings = plain.Settings { order: series.order, opening, leaf_size, few_pairs }
+  share = tries[tries_taken(solver, particles) - 1]
+  settings = plain.Settings { order: series.order, opening: opening * share, leaf_size, few_pairs }
   found = plain.rates(particles, solver.core, settings)
   if found.find_where(rate => not rate.is_finite()) is some(index) { fail :overflow(index) }
   found
@@ -382,6 +394,22 @@ test "so does a step of two thick rings" {
   ring = Ring { ..thin_ring, stations: 40, layers: 1, thickness: 0.1 }
   particles = ring.particles() + Ring { ..ring, center: vec3(1.0, 2.4, 3.6) }.particles()
   expect_plain_step(Solver.new(0.15, each(Accuracy.all)), particles, 0.05)
+}
+
+test "so does a step whose stages take more than one try" {
+  // A clump of tracers lies on the vortex's axis, and just one beside it moves.
+  (distance_away, expected) = each((1.5, 2), (2.0, 3))
+  tracers = List.filled(100, Vector.zero()) + [vec3(0.0, 1.0, 0.0)]
+  particles = [Particle { position: vec3(-distance_away, 0.0, 0.0), strength: vec3(1.0, 0.0, 0.0) }]
+    + tracers.map(position => Particle { position, strength: Vector.zero() })
+  solver = Solver.new(0.01)
+  expect tries_taken(solver, particles) == expected
+  expect_plain_step(solver, particles, 0.01)
+}
+
+test "the arrangements that are well within the tolerance take just one try" {
+  shape = each(Shape.all.filter(shape => shape != :beads))
+  expect tries_taken(Solver.new(each(1e-4, 0.05, 0.6)), shape.particles(1000, 7)) == 1
 }
 
 test "neighbors at opposite corners of the limit get the plain version's bits, for any core" {

@@ -73,6 +73,17 @@ pub fn rates(sources: Sources, leaf: Cell, particles: [Particle], near: [u32]) -
   List.filled_by(leaf.count(), at => all[at / lanes].rate(at % lanes))
 }
 
+// Returns 4π times the velocity that the sources give at each position. A particle gives itself
+// none, so it needn't be left out.
+pub fn velocities(sources: [Particle], positions: [Vector], core: F64) -> List<Vector> {
+  require 1.0 / max_length <= core <= max_length
+  require sources.all(each => is_in_reach(each.position)), positions.all(each => is_in_reach(each))
+
+  var all = positions.chunks(lanes).map(row => Targets { position: rows_of(row, each => each) })
+  add_run(edit all, positions.size, sources, sources.size, core * core)
+  List.filled_by(positions.size, at => lane(all[at / lanes].velocity, at % lanes))
+}
+
 // Returns how many sources come before the leaf's own particles. That's all of them, if the leaf
 // isn't near itself.
 fn own_position(cells: [Cell], leaf: Cell, near: [u32]) -> Int {

@@ -17,7 +17,8 @@ pub data Cell {
   end: Size,
   center: Vector,
   spread: F64,
-  parent: Size,  // The root is its own parent.
+  weight: F64 = 0.0,  // The sum of the sizes of its strengths.
+  parent: Size,       // The root is its own parent.
   first_child: Size,
   child_end: Size,
 }
@@ -103,7 +104,7 @@ type Levels = Int where 0 <= it <= most_levels
 const calls_in_level = 19
 
 // A cell and all those below it, before they're numbered.
-data Node { count: Size, center: Vector, spread: F64, children: List<Node> = [] }
+data Node { count: Size, center: Vector, spread: F64, weight: F64, children: List<Node> = [] }
 
 spec fn node_count(nodes: [Node]) -> Int {
   claim result >= 0
@@ -166,12 +167,17 @@ fn grow_root(flow: Flow, limits: Limits) -> (Node, List<Size>) {
   (root, order)
 }
 
+fn node_of(count: Size, center: Vector, radius: F64, powers: Powers) -> Node {
+  Node { count, center, spread: spread_of(powers, count, radius), weight: powers.total_weight }
+}
+
 fn Node.cell(self, start: Size, parent: Size) -> Cell {
   Cell {
     start,
     end: start + @count,
     center: @center,
     spread: @spread,
+    weight: @weight,
     parent,
     first_child: 0,
     child_end: 0,
@@ -309,7 +315,7 @@ fn measure_in_batches(flow: Flow, indexes: [Size], limits: Limits) -> (Node, Lis
   }
 
   if limits.is_leaf(indexes.size, radius) { sorted = [] }
-  (Node { count: indexes.size, center, spread: spread_of(powers, indexes.size, radius) }, sorted)
+  (node_of(indexes.size, center, radius, powers), sorted)
 }
 
 // Lays out the batches' indexes by octant, and returns the bounds of the octants that have any.
@@ -367,7 +373,7 @@ fn grow_held(
   radius = radius_of(points, center)
   var powers = Powers {}
   add_powers(edit powers, points, count, center, radius)
-  var node = Node { count, center, spread: spread_of(powers, count, radius) }
+  var node = node_of(count, center, radius, powers)
   if limits.is_leaf(count, radius) { return node }
 
   // Where each point was before the sort.

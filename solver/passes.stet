@@ -8,6 +8,7 @@ part lemmas/passes
 
 import math { pi }
 import parallel
+import ./audit { Audit }
 import ./branch { Branch }
 import ./delivery { Leaf }
 import ./expansion { Local, Multipole }
@@ -42,32 +43,44 @@ pub fn Tuning.tree_of(self, flow: Flow, core: F64) -> Octree {
   octree.build(flow, @leaf_size, least_radius_in_cores * core)
 }
 
-pub fn Tuning.criterion(self, core: F64) -> plan.Criterion {
-  plan.Criterion { opening: @opening, core, few_pairs: @few_pairs }
+pub fn Tuning.criterion(self, core: F64, share: F64 = 1.0) -> plan.Criterion {
+  plan.Criterion { opening: @opening * share, core, few_pairs: @few_pairs }
 }
 
 // What all the branches of one evaluation share. The flow and the tree are in its units.
 data Job { flow: Flow, tree: read Octree, series: read Series, units: Units }
 
-// Returns totals to add rates to. They're minus zero, the one float that changes no bit of a sum.
-pub fn blank_totals(count: Size) -> List<Rate> {
-  parallel.filled_by(count, _ => Rate.zero() * -1.0)
-}
+// A total to add rates to. It's minus zero, the one float that changes no bit of a sum.
+pub const blank_total = Rate.zero() * -1.0
 
-// Adds each particle's rate to its total. Returns the first one whose rate isn't finite, if any.
-pub fn add_rates(given: Flow, core: F64, tuning: Tuning, edit totals: [Rate]) -> Size? {
+pub fn blank_totals(count: Size) -> List<Rate> { parallel.filled_by(count, _ => blank_total) }
+
+// An evaluation finishes with an estimate of its relative error, or else names the first particle
+// whose rate isn't finite.
+pub type Outcome = finished(F64) | overflow(Size)
+
+// Adds each particle's rate to its total, using a `share` of the tuning's opening.
+pub fn add_rates(
+  given: Flow,
+  core: F64,
+  tuning: Tuning,
+  edit totals: [Rate],
+  share: F64 = 1.0,
+) -> Outcome {
   require totals.size == given.size()
-  claim if result is some(index) { index < totals.size }
+  claim if result is :overflow(index) { index < totals.size }
 
-  if totals.is_empty() { return none }
+  if totals.is_empty() { return :finished(0.0) }
 
   units = Units.of(given, core)
   flow = units.convert(given)
   tree = tuning.tree_of(flow, units.core)
   job = Job { flow, tree, series: tuning.series, units }
   size = max(tuning.branch_size, flow.size().ceil_div(most_branches))
-  (first_bad, _) = job.add_branches(size, tuning.criterion(units.core), edit totals)
-  if first_bad < totals.size { first_bad } else { none }
+  var audit = Audit.new(units.core, tuning.series.order)
+  (first_bad, _) =
+    job.add_branches(size, tuning.criterion(units.core, share), edit audit, edit totals)
+  if first_bad < totals.size { :overflow(first_bad) } else { :finished(audit.error(flow)) }
 }
 
 // Evaluates the tree in branches of about `size` particles. Returns what `deliver` does, and for
@@ -76,6 +89,7 @@ fn Job.add_branches(
   self,
   size: Size,
   criterion: plan.Criterion,
+  edit audit: Audit,
   edit totals: [Rate],
 ) -> (Size, ProofOnly<List<Leaf>>) {
   proved require totals.size == @tree.order.size
@@ -99,7 +113,8 @@ fn Job.add_branches(
     invariant delivery.is_delivered(@tree.order, delivered, 0, old totals, totals)
 
     part = branch.of(@tree, cuts[k - 1], cuts[k])
-    leaves = @leaves_of(part, plan.build(@tree, part, criterion), edit copies, edit multipoles)
+    lists = plan.build(@tree, part, criterion)
+    leaves = @leaves_of(part, lists, edit copies, edit multipoles, edit audit)
     spec before = totals
     first_bad = min(first_bad, delivery.deliver(@tree.order, leaves, edit totals))
     proof delivery.deliveries_add_up(@tree.order, delivered, leaves, 0, old totals, before, totals)
@@ -116,13 +131,14 @@ spec fn are_leaves_of(tree: Octree, part: Branch, leaves: [Leaf]) -> Bool {
   }) and every leaf in leaves { leaf.rises(tree.order) }
 }
 
-// Returns the branch's leaves, with their finished rates.
+// Returns the branch's leaves, with their finished rates, which the audit has seen.
 fn Job.leaves_of(
   self,
   part: Branch,
   lists: [Interactions],
   edit copies: [List<Particle>],
   edit multipoles: [Multipole],
+  edit audit: Audit,
 ) -> List<Leaf> {
   proved require every cell in part.cells {
     if cell.is_leaf() { octree.rises(@tree.order, cell.start, cell.end) }
@@ -150,6 +166,10 @@ fn Job.leaves_of(
   leaves.parallel_each((_, edit leaf) => {
     center = part.cells[leaf.index].center
     expansion.add_rates(@series, locals[leaf.index], center, leaf.particles, edit leaf.rates)
+  })
+
+  audit.add(@tree.cells, part, lists, leaves)
+  leaves.parallel_each((_, edit leaf) => {
     for edit rate in leaf.rates { rate = @units.restore(rate * (1.0 / (4.0 * pi))) }
   })
 

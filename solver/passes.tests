@@ -1,10 +1,11 @@
+import vectors { vec3 }
 import ./direct
 import ./plain
 import ../trials/shapes { Shape }
 
 fn rates(particles: [Particle], core: F64, tuning: Tuning) -> List<Rate> {
   var totals = blank_totals(particles.size)
-  expect add_rates(Flow { particles }, core, tuning, edit totals) is none
+  expect add_rates(Flow { particles }, core, tuning, edit totals) is :finished(_)
   totals
 }
 
@@ -83,6 +84,46 @@ test "a flow that's read and delivered in several stretches gets them too" {
   expect_plain_bits(each(Shape.cloud, :loop_of_line).particles(2500, 1), 0.01, settings)
 }
 
+// Returns the audit's estimate of the error, and the real one over all of the particles.
+fn errors_of(particles: [Particle], opening: F64, branch_size: Size = 1000) -> (F64, F64) {
+  tuning = Tuning { series: Series.new(4), opening, leaf_size: 8, few_pairs: 0, branch_size }
+  var totals = blank_totals(particles.size), error = 0.0, size = 0.0
+  :finished(estimate) = add_rates(Flow { particles }, 0.01, tuning, edit totals)
+    else panic("these flows don't overflow")
+  for index, rate in totals {
+    exact = direct.rate_of(particles, index, 0.01).velocity
+    error += (rate.velocity - exact).length_squared()
+    size += exact.length_squared()
+  }
+
+  (estimate, (error / size).sqrt())
+}
+
+test "the audit's estimate is within a factor of two of the error" {
+  (estimate, error) = errors_of(each(Shape.all).particles(300, each(1, 2)), 0.5)
+  expect error / 2.0 <= estimate <= error * 2.0
+}
+
+test "the size of a branch doesn't change it" {
+  particles = each(Shape.cloud, :clusters, :one_vortex).particles(300, 1)
+  expect errors_of(particles, 0.5, each(1, 50)).0 == errors_of(particles, 0.5).0
+}
+
+test "with nothing far, it's zero" { expect errors_of(Shape.cloud.particles(50, 1), 0.0).0 == 0.0 }
+
+test "particles whose risks underflow don't spoil it" {
+  // One particle is a leaf by itself, and all that's far from it is a weak clump.
+  for exponent in -520..-440 {
+    var particles = Shape.cloud.particles(10, 1).map(each => Particle {
+      position: each.position * 1e-3,
+      strength: each.strength * F64(1.0).ldexp(exponent),
+    })
+
+    particles.push(Particle { position: vec3(1.0, 1.0, 1.0), strength: vec3(0.0, 0.0, 1.0) })
+    expect errors_of(particles, 0.5).0 < 1e-6
+  }
+}
+
 test "the first rate that overflows is named, whichever branch has it" {
   var particles = Shape.cloud.particles(2500, 1)
     .map(each => Particle { ..each, strength: each.strength * 1e-200 })
@@ -100,5 +141,5 @@ test "the first rate that overflows is named, whichever branch has it" {
   }
 
   var totals = blank_totals(particles.size)
-  expect add_rates(Flow { particles }, 0.01, tuning, edit totals) == 1500
+  expect add_rates(Flow { particles }, 0.01, tuning, edit totals) == :overflow(1500)
 }

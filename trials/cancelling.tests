@@ -38,9 +38,10 @@ fn sizes_of(solver: Solver, particles: [Particle]) -> Sizes {
   Sizes { error: roots[0], velocity: roots[1], gross_speed: roots[2], top_speed: roots[3] }
 }
 
-// This is the tolerance as README.md states it.
+// The first is the tolerance as README.md states it. On filaments, the second holds as well.
 fn Sizes.is_within(self, accuracy: Accuracy) -> Bool {
-  @error <= accuracy.tolerance * max(@velocity, @gross_speed / 2.0) + 1e-14 * @top_speed
+  @error <= accuracy.tolerance * max(@velocity, @top_speed / 10.0)
+    and @error <= accuracy.tolerance * max(@velocity, @gross_speed / 2.0) + 1e-14 * @top_speed
 }
 
 // Returns a straight filament of unit length, with a sine wave along it.
@@ -104,4 +105,21 @@ test "a straight filament at a slant is off only by rounding" {
 
   sizes = sizes_of(Solver.new(each(1e-4, 0.1, 4.0), each(Accuracy.all)), particles)
   expect sizes.error <= 1e-14 * sizes.top_speed
+}
+
+// Nothing cancels here, but the vortex moves only one of the tracers, and its error reaches them
+// all.
+test "tracers along a vortex's axis are within the tolerance of a tenth of their top speed" {
+  set_time_limit(120s)
+  accuracy = each(Accuracy.all)
+  tracers =
+    [vec3(0.0, 0.5, 0.0)] + List.filled_by(1000, at => vec3(F64(at) / 500.0 - 1.0, 0.0, 0.0))
+  particles = tracers.map(position => Particle { position, strength: vec3(0.0, 0.0, 0.0) }) + [
+    Particle {
+      position: vec3(each(-1.7, -2.9, -3.1, -4.15), 0.0, 0.0),
+      strength: vec3(1.0, 0.0, 0.0),
+    },
+  ]
+  sizes = sizes_of(Solver.new(0.01, accuracy), particles)
+  expect sizes.error <= accuracy.tolerance * sizes.top_speed / 10.0
 }
