@@ -5,6 +5,7 @@
 import math { pi }
 import smokering { Accuracy, Particle, Solver }
 import vectors { vec3 }
+import ./shapes
 
 // Root-mean-square sizes, over some of a flow's particles.
 data Sizes {
@@ -112,14 +113,7 @@ test "a straight filament at a slant is off only by rounding" {
 test "tracers along a vortex's axis are within the tolerance of a tenth of their top speed" {
   set_time_limit(120s)
   accuracy = each(Accuracy.all)
-  tracers =
-    [vec3(0.0, 0.5, 0.0)] + List.filled_by(1000, at => vec3(F64(at) / 500.0 - 1.0, 0.0, 0.0))
-  particles = tracers.map(position => Particle { position, strength: vec3(0.0, 0.0, 0.0) }) + [
-    Particle {
-      position: vec3(each(-1.7, -2.9, -3.1, -4.15), 0.0, 0.0),
-      strength: vec3(1.0, 0.0, 0.0),
-    },
-  ]
+  particles = shapes.on_axis(each(-1.7, -2.9, -3.1, -4.15), 1000)
   sizes = sizes_of(Solver.new(0.01, accuracy), particles)
   expect sizes.error <= accuracy.tolerance * sizes.top_speed / 10.0
 }

@@ -52,3 +52,12 @@ fn Shape.particle(self, index: Size, count: Size, seed: Int, edit rng: random.Rn
     :one_vortex => Particle { position: spot, strength: strength * F64(Int(index == 0)) }
   }
 }
+
+// Returns a tracer off the x axis, a line of `count` tracers along it from -1, and last a vortex on
+// it at `x` that points along it. Only the first tracer really moves.
+pub fn on_axis(x: F64, count: Size) -> List<Particle> {
+  tracers =
+    [vec3(0.0, 0.5, 0.0)] + List.filled_by(count, at => vec3(F64(at) / 500.0 - 1.0, 0.0, 0.0))
+  tracers.map(position => Particle { position, strength: Vector.zero() })
+    + [Particle { position: vec3(x, 0.0, 0.0), strength: vec3(1.0, 0.0, 0.0) }]
+}
