@@ -334,7 +334,8 @@ fn tries_taken(solver: Solver, particles: [Particle]) -> Int {
   tries.size
 }
 
-fn plain_rates(solver: Solver, particles: [Particle]) -> List<Rate> fails Problem {
+// Returns the plain version's rates, and what the audit estimates for that try.
+fn plain_rates(solver: Solver, particles: [Particle]) -> (List<Rate>, F64) fails Problem {
   for index, each in particles {
     if not each.is_finite() { fail :not_finite(index) }
     if each.position.max_abs_component() / solver.core > 1e16 { fail :too_far(index) }
@@ -345,7 +346,10 @@ fn plain_rates(solver: Solver, particles: [Particle]) -> List<Rate> fails Proble
   settings = plain.Settings { order: series.order, opening: opening * share, leaf_size, few_pairs }
   found = plain.rates(particles, solver.core, settings)
   if found.find_where(rate => not rate.is_finite()) is some(index) { fail :overflow(index) }
-  found
+  var totals = passes.blank_totals(particles.size)
+  outcome = passes.add_rates(Flow { particles }, solver.core, solver.tuning, edit totals, share)
+  :finished(error) = outcome else panic("the plain version didn't overflow")
+  (found, error)
 }
 
 fn plain_advanced(particles: [Particle], rates: [Rate], time: F64) -> List<Particle> fails Problem {
@@ -360,23 +364,25 @@ fn plain_advanced(particles: [Particle], rates: [Rate], time: F64) -> List<Parti
   moved
 }
 
-fn plain_step(solver: Solver, particles: [Particle], time: F64) -> List<Particle> fails Problem {
+// Returns the next state, and the estimated error of each evaluation.
+fn plain_step(solver: Solver, particles: [Particle], time: F64) -> (List<Particle>, [F64; 4])
+    fails Problem {
   if not time.is_finite() { fail :bad_time_step }
-  first = plain_rates(solver, particles)
-  second = plain_rates(solver, plain_advanced(particles, first, time / 2.0))
-  third = plain_rates(solver, plain_advanced(particles, second, time / 2.0))
-  fourth = plain_rates(solver, plain_advanced(particles, third, time))
+  (first, first_error) = plain_rates(solver, particles)
+  (second, second_error) = plain_rates(solver, plain_advanced(particles, first, time / 2.0))
+  (third, third_error) = plain_rates(solver, plain_advanced(particles, second, time / 2.0))
+  (fourth, fourth_error) = plain_rates(solver, plain_advanced(particles, third, time))
   mean = List.filled_by(particles.size, index => {
     (first[index] + fourth[index] + (second[index] + third[index]) * 2.0) / 6.0
   })
 
   next = plain_advanced(particles, mean, time)
   solver.check(next)
-  next
+  (next, [first_error, second_error, third_error, fourth_error])
 }
 
 fn expect_plain_step(solver: Solver, start: [Particle], time_step: F64) {
-  expected = "{fingerprint(plain_step(solver, start, time_step))}" catch e { "{e}" }
+  expected = "{fingerprint(plain_step(solver, start, time_step).0)}" catch e { "{e}" }
   expect ("{fingerprint(after(solver, start, time_step, 1))}" catch e { "{e}" }) == expected
 }
 
@@ -396,15 +402,30 @@ test "so does a step of two thick rings" {
   expect_plain_step(Solver.new(0.15, each(Accuracy.all)), particles, 0.05)
 }
 
-test "so does a step whose stages take more than one try" {
-  // A clump of tracers lies on the vortex's axis, and just one beside it moves.
-  (distance_away, expected) = each((1.5, 2), (2.0, 3))
+// Returns a vortex, a clump of tracers on its axis, and one tracer beside the clump.
+fn clump_on_axis(distance_away: F64) -> List<Particle> {
   tracers = List.filled(100, Vector.zero()) + [vec3(0.0, 1.0, 0.0)]
-  particles = [Particle { position: vec3(-distance_away, 0.0, 0.0), strength: vec3(1.0, 0.0, 0.0) }]
+  [Particle { position: vec3(-distance_away, 0.0, 0.0), strength: vec3(1.0, 0.0, 0.0) }]
     + tracers.map(position => Particle { position, strength: Vector.zero() })
+}
+
+test "so does a step whose stages take more than one try" {
+  (distance_away, expected) = each((1.5, 2), (2.0, 3))
+  particles = clump_on_axis(distance_away)
   solver = Solver.new(0.01)
   expect tries_taken(solver, particles) == expected
   expect_plain_step(solver, particles, 0.01)
+}
+
+test "a call says so just when it kept a try that's over the tolerance" (away: u8, time: i8) {
+  set_time_limit(120s)
+  (solver, particles) = (Solver.new(0.01), shapes.on_axis(-3.0 - F64(away) / 200.0, 300))
+  (_, errors) = plain_step(solver, particles, 30.0 * F64(time))
+
+  // No call has a way to say it yet.
+  (rates_are_over, step_is_over) = (false, false)
+  expect rates_are_over == (errors[0] > solver.accuracy.tolerance)
+  expect step_is_over == errors.any(error => error > solver.accuracy.tolerance)
 }
 
 test "the arrangements that are well within the tolerance take just one try" {
@@ -424,7 +445,7 @@ test "neighbors at opposite corners of the limit get the plain version's bits, f
       Particle { position: vec3(limit, limit, limit) * (F64(index - 4) / 4.0), strength }
     })
 
-    expected = plain_rates(solver, particles) catch problem {
+    (expected, _) = plain_rates(solver, particles) catch problem {
       expect problem is :overflow(_)
       expect solver.rates(particles) fails :overflow(_)
       continue
