@@ -34,6 +34,8 @@ fn main() {
 | `Solver.new(core, accuracy)` | Chooses the smoothing radius, and `:modest` (the default), `:fine` or `:finest`. |
 | `solver.rates(particles)` | Returns each particle's `velocity` and `stretching`. |
 | `solver.step(edit particles, time_step)` | Takes one fourth-order Runge-Kutta step, of four evaluations. |
+| `solver.rates_with_estimate(particles)` | Returns the same rates, and an `Estimate { error, is_over_tolerance }` of their velocities. |
+| `solver.step_with_estimate(edit particles, time_step)` | Takes the same step, and returns the largest of its four evaluations' estimates. |
 | `solver.direct_rates(particles, indexes)` | Sums some particles' rates directly, to measure the error on your own flow. |
 | `fingerprint(particles)` | Hashes every bit of a state, to compare runs. |
 
@@ -68,9 +70,17 @@ tolerance, it tries again with closer expansions, at most twice. Clouds and ring
 Tracers beside a lone vortex, or a wavy filament, may need more. All three tries can take up to
 about twelve times as long as one.
 
+The third try is kept even if it's over the tolerance. `rates_with_estimate` and
+`step_with_estimate` tell you that, at no extra cost, and `rates` and `step` don't. Their `error` is
+the estimate for the try that was kept. It's never NaN, and is zero for no particles.
+
+**The estimate can be too low,** since it comes from a sample. Take a vortex at (-1.7, 0, 0) that
+points along x, 1,000 tracers on its axis from -1 to 0.998, and one at (0, 0.5, 0). With core 0.01,
+`:finest` is 1.9e-6 off, but the estimate is zero, so nothing is reported.
+
 The tolerance is tested, and isn't a proved bound. A single particle can be further off.
 
-**A flow that hardly moves can miss it,** with no warning. A particle's *top speed* is what it would
+**A flow that hardly moves can miss it.** A particle's *top speed* is what it would
 have if every strength were square to its offset, and nothing cancelled. The only misses that we've
 found move at under 2% of that, such as a straight filament, or tracers along a vortex's axis. Their
 error was within the tolerance of a tenth of the top speed.

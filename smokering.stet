@@ -14,6 +14,7 @@ part ring
 import math { tau }
 import parallel
 import vectors { Vec2, vec2 }
+import ./solver/audit { RelativeError }
 import ./solver/direct
 import ./solver/near
 import ./solver/particle { Flow }
@@ -32,11 +33,20 @@ pub type Rate = particle.Rate
 
 // The tolerance limits the root-mean-square error of the velocities, against direct summation, as
 // a share of their root-mean-square size. Each evaluation estimates that error, and is done again
-// more closely if it has to be. It isn't a proved bound, and a flow that hardly moves can miss it.
+// more closely if it has to be. It isn't a proved bound, and README.md names the kinds of flow that
+// can miss it.
 pub table Accuracy | tolerance: F64 {
   modest           | 1e-2
   fine             | 1e-4
   finest           | 1e-6
+}
+
+// The error of the velocities that a call gave or stepped with, measured as the tolerance is. It
+// comes from a sample, so it can be too low.
+pub data Estimate { error: F64, is_over_tolerance: Bool }
+
+fn Accuracy.judge(self, error: RelativeError) -> Estimate {
+  Estimate { error, is_over_tolerance: error > @tolerance }
 }
 
 // Changing any of these changes the bits of every run, so that old runs no longer replay.
@@ -115,8 +125,17 @@ pub fn Solver.rates(self, particles: [Particle]) -> List<Rate> fails Problem {
     @is_first_unusable(particles, index) and particles[index].is_finite()
   }
 
+  @rates_with_estimate(particles).0
+}
+
+// Does what `rates` does, and also returns the estimated error of the velocities.
+pub fn Solver.rates_with_estimate(self, particles: [Particle]) -> (List<Rate>, Estimate)
+    fails Problem {
+  claim if succeeds { result.0.size == particles.size }
+
   @check(particles)
-  @rates_of(Flow { particles })
+  (rates, error) = @rates_of(Flow { particles })
+  (rates, @accuracy.judge(error))
 }
 
 spec fn Solver.is_first_unusable(self, particles: [Particle], index: Int) -> Bool {
@@ -127,21 +146,28 @@ spec fn Solver.is_first_unusable(self, particles: [Particle], index: Int) -> Boo
 // few, so that the work stays linear even for velocities that cancel to nothing.
 const tries = [1.0, 0.7, 0.5]
 
-fn Solver.rates_of(self, flow: Flow) -> List<Rate> fails Problem {
-  var totals = passes.blank_totals(flow.size())
+// Returns the rates of the try that was kept, and their estimated error.
+fn Solver.rates_of(self, flow: Flow) -> (List<Rate>, RelativeError) fails Problem {
+  var totals = passes.blank_totals(flow.size()), error: RelativeError = 0.0
   for number, share in tries {
     if number > 0 { totals.fill(passes.blank_total) }
-    if @add_rates(flow, share, edit totals) { break }
+    error = @add_rates(flow, share, edit totals)
+    if @is_accurate_enough(error) { break }
   }
 
-  totals
+  (totals, error)
 }
 
-// Returns whether the rates were accurate enough. The error is only an estimate, so it has to be
-// within half of the tolerance.
-fn Solver.add_rates(self, flow: Flow, share: F64, edit totals: [Rate]) -> Bool fails Problem {
+// The error is only an estimate, so it has to be within half of the tolerance.
+fn Solver.is_accurate_enough(self, error: RelativeError) -> Bool {
+  error <= @accuracy.tolerance / 2.0
+}
+
+// Makes one try, and returns its estimated error.
+fn Solver.add_rates(self, flow: Flow, share: F64, edit totals: [Rate]) -> RelativeError
+    fails Problem {
   match passes.add_rates(flow, @core, @tuning, edit totals, share) {
-    :finished(error) => error <= @accuracy.tolerance / 2.0
+    :finished(error) => error
     :overflow(index) => fail :overflow(index)
   }
 }
@@ -169,33 +195,47 @@ pub fn Solver.step(self, edit particles: [Particle], time_step: F64) fails Probl
   claim if fails { identical(particles, old particles) }
   claim if succeeds { particles.all(each => each.is_finite()) }
 
+  _ = @step_with_estimate(edit particles, time_step)
+}
+
+// Does what `step` does, and returns the largest estimated error of its four evaluations.
+pub fn Solver.step_with_estimate(self, edit particles: [Particle], time_step: F64) -> Estimate
+    fails Problem {
+  claim if fails { identical(particles, old particles) }
+  claim if succeeds { particles.all(each => each.is_finite()) }
+
   if not time_step.is_finite() { fail :bad_time_step }
-  mean = @mean_rates(particles, time_step)
+  (mean, error) = @mean_rates(particles, time_step)
   next = @moved(particles, mean, time_step)
   found = parallel.filled_by(particles.size, index => next.at(index))
   @check(found)
   particles.copy_from(found)
+  @accuracy.judge(error)
 }
 
-// Returns the weighted mean of a step's four rates. Only three lists of them are alive at once,
-// unless the last stage needs another try.
-fn Solver.mean_rates(self, particles: [Particle], time_step: F64) -> List<Rate> fails Problem {
-  var ends = @rates(particles)
-  second = @rates_of(@moved(particles, ends, time_step / 2.0))
-  third = @rates_of(@moved(particles, second, time_step / 2.0))
+// Returns the weighted mean of a step's four rates, and the largest of their estimated errors. Only
+// three lists of them are alive at once, unless the last stage needs another try.
+fn Solver.mean_rates(self, particles: [Particle], time_step: F64) -> (List<Rate>, RelativeError)
+    fails Problem {
+  @check(particles)
+  var (ends, first_error) = @rates_of(Flow { particles })
+  (second, second_error) = @rates_of(@moved(particles, ends, time_step / 2.0))
+  (third, third_error) = @rates_of(@moved(particles, second, time_step / 2.0))
   last = @moved(particles, third, time_step)
-  if not @add_rates(last, tries[0], edit ends) {
+  var last_error = @add_rates(last, tries[0], edit ends)
+  if not @is_accurate_enough(last_error) {
     // The rough rates can't be taken out of the sum, so both of its parts are worked out again.
     ends = @rates(particles)
-    fourth = @rates_of(last)
+    (fourth, fourth_error) = @rates_of(last)
     ends.parallel_each((index, edit sum) => { sum += fourth[index] })
+    last_error = fourth_error
   }
 
   ends.parallel_each((index, edit sum) => {
     sum = (sum + (second[index] + third[index]) * 2.0) / 6.0
   })
 
-  ends
+  (ends, max(max(first_error, second_error), max(third_error, last_error)))
 }
 
 // How many particles a thread checks at a time.

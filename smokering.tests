@@ -194,6 +194,21 @@ test "any floats give finite rates or a problem" (particles: List<Particle>, cor
   expect rates.size == particles.size and rates.all(rate => rate.is_finite())
 }
 
+test "the estimate is never NaN, however faint or crowded the flow" (
+  shape: Shape,
+  length: i16,
+  strength: i16,
+) {
+  // The rest underflow long before one strength, which may be left as it was.
+  var particles = in_units(
+    shape.particles(150, length),
+    -(Int(length).floor_mod(1080)),
+    -(Int(strength).floor_mod(1080)),
+  )
+  if strength < 0 { particles[0].strength.x = 1.0 }
+  expect not Solver.new(each(1e-6, 4.0)).rates_with_estimate(particles).1.error.is_nan()
+}
+
 fn after(solver: Solver, start: [Particle], time: F64, steps: Int) -> List<Particle> {
   var particles = copy start
   for _ in 0..steps { solver.step(edit particles, time / F64(steps)) }
@@ -327,8 +342,8 @@ test "a lone vortex among tracers doesn't move itself" (seed: u8, core: u8) {
 fn tries_taken(solver: Solver, particles: [Particle]) -> Int {
   for number, share in tries {
     var totals = passes.blank_totals(particles.size)
-    is_done = solver.add_rates(Flow { particles }, share, edit totals) catch _ { true }
-    if is_done { return number + 1 }
+    error = solver.add_rates(Flow { particles }, share, edit totals) catch _ { return number + 1 }
+    if solver.is_accurate_enough(error) { return number + 1 }
   }
 
   tries.size
@@ -417,15 +432,36 @@ test "so does a step whose stages take more than one try" {
   expect_plain_step(solver, particles, 0.01)
 }
 
+// Expects both calls that give an estimate to agree with the plain version, and returns its four.
+fn expect_plain_estimates(start: [Particle], time_step: F64) -> [F64; 4] {
+  solver = Solver.new(0.01)
+  (expected, errors) = plain_step(solver, start, time_step)
+  (rates, estimate) = solver.rates_with_estimate(start)
+  expect plain.is_same(rates, plain_rates(solver, start).0)
+  expect estimate == Estimate { error: errors[0], is_over_tolerance: errors[0] > 1e-2 }
+
+  var particles = copy start
+  Estimate { error, is_over_tolerance } = solver.step_with_estimate(edit particles, time_step)
+  expect fingerprint(particles) == fingerprint(expected)
+  expect error == errors.max() and is_over_tolerance == errors.any(each => each > 1e-2)
+  errors
+}
+
 test "a call says so just when it kept a try that's over the tolerance" (away: u8, time: i8) {
   set_time_limit(120s)
-  (solver, particles) = (Solver.new(0.01), shapes.on_axis(-3.0 - F64(away) / 200.0, 300))
-  (_, errors) = plain_step(solver, particles, 30.0 * F64(time))
+  _ = expect_plain_estimates(shapes.on_axis(-3.0 - F64(away) / 200.0, 300), 30.0 * F64(time))
+}
 
-  // No call has a way to say it yet.
-  (rates_are_over, step_is_over) = (false, false)
-  expect rates_are_over == (errors[0] > solver.accuracy.tolerance)
-  expect step_is_over == errors.any(error => error > solver.accuracy.tolerance)
+test "a step's estimate is the largest of its four, whichever that is" {
+  (particles, time_step, largest) = each(
+    (shapes.on_axis(-3.0, 300), 1500.0, 0),
+    (clump_on_axis(3.0), 500.0, 1),
+    (shapes.on_axis(-3.0, 300), 500.0, 2),
+    // The fourth is kept at its first try in one of these, and at a later try in the other.
+    (shapes.on_axis(-6.0, 300), 4000.0, 3),
+    (shapes.on_axis(-6.0, 1001), 4000.0, 3),
+  )
+  expect expect_plain_estimates(particles, time_step).find_max_by(error => error) == largest
 }
 
 test "the arrangements that are well within the tolerance take just one try" {

@@ -119,8 +119,11 @@ fn Audit.risks_of(self, leaf: Leaf, part: Branch, hazards: [Hazard?]) -> List<F6
 // How many sources a thread takes at a time. Their sums are added in order afterward.
 const chunk_size = 1024
 
-// Returns an estimate of the velocities' root-mean-square error, as a share of their size.
-pub fn Audit.error(self, flow: Flow) -> F64 {
+// The velocities' root-mean-square error, as a share of their size. It's never NaN, though it's
+// infinite if they're all zero and direct summation's aren't.
+pub type RelativeError = F64 where it >= 0.0
+
+pub fn Audit.error(self, flow: Flow) -> RelativeError {
   sample = @picks.first_items(sample_size)
   if sample.is_empty() { return 0.0 }
 

@@ -8,7 +8,7 @@ part lemmas/passes
 
 import math { pi }
 import parallel
-import ./audit { Audit }
+import ./audit { Audit, RelativeError }
 import ./branch { Branch }
 import ./delivery { Leaf }
 import ./expansion { Local, Multipole }
@@ -57,7 +57,7 @@ pub fn blank_totals(count: Size) -> List<Rate> { parallel.filled_by(count, _ => 
 
 // An evaluation finishes with an estimate of its relative error, or else names the first particle
 // whose rate isn't finite.
-pub type Outcome = finished(F64) | overflow(Size)
+pub type Outcome = finished(RelativeError) | overflow(Size)
 
 // Adds each particle's rate to its total, using a `share` of the tuning's opening.
 pub fn add_rates(
