@@ -122,17 +122,23 @@ loop's result.
 - `rates` refuses every particle that isn't finite or is too far out. When it gives one of those
   reasons, it names the first such particle. How it judges one particle is only tested.
 - A step that fails leaves the particles as they were.
+- An evaluation makes at most three tries, and only stops sooner if its estimate is within half the
+  tolerance. For a step's fourth evaluation, that's only tested.
+- `rates_with_estimate` returns its last try's estimate, and a step's is at least that of each of
+  its four evaluations. `is_over_tolerance` is true just when `error` is over the tolerance. Working
+  out a try's estimate is only tested, and so is that a step's is no more than the largest.
 - Coordinates and a core within the near field's limits give a squared distance in the range of a
   normal F32, where its first guess at a root is good to 22 bits. For cores from 1e-12 to 1e12,
   `max_extent_in_cores` is within those limits, if the core is scaled to between a half and one.
   That scaling is only tested, at every exponent.
 
-**Checked on every call.** Only a bug could fail the first three, which panic.
+**Checked on every call.** Only a bug could fail the first four, which panic.
 - The root holds all the particles, each cell's children come after it and share out exactly its
   particles, and each leaf's indexes rise. The proofs about pairs rely on these.
 - The tree has at most 200 levels below its root, which is how growing it is known to end. The
   deepest flow that's accepted has about 125.
 - The scaled core and each scaled coordinate are within the near field's limits.
+- No estimate is NaN or negative.
 - No rate that's returned, and no state that a step leaves, holds a NaN or an infinity.
 
 **Only tested**

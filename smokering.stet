@@ -133,6 +133,15 @@ pub fn Solver.rates_with_estimate(self, particles: [Particle]) -> (List<Rate>, E
     fails Problem {
   claim if succeeds { result.0.size == particles.size }
 
+  // The estimate is the last try's, and it's never over the tolerance without saying so.
+  claim if succeeds {
+    last passes.add_rates returned :finished(error) and result.1.error == error
+  }
+
+  claim if succeeds {
+    result.1.is_over_tolerance == (result.1.error > @accuracy.tolerance)
+  }
+
   @check(particles)
   (rates, error) = @rates_of(Flow { particles })
   (rates, @accuracy.judge(error))
@@ -148,6 +157,16 @@ const tries = [1.0, 0.7, 0.5]
 
 // Returns the rates of the try that was kept, and their estimated error.
 fn Solver.rates_of(self, flow: Flow) -> (List<Rate>, RelativeError) fails Problem {
+  // However large the flow, rough rates are only kept once the tries have run out.
+  claim passes.add_rates.calls.size <= 3
+  claim if succeeds {
+    result.1 <= @accuracy.tolerance / 2.0 or passes.add_rates.calls.size == 3
+  }
+
+  claim if succeeds {
+    last passes.add_rates returned :finished(error) and result.1 == error
+  }
+
   var totals = passes.blank_totals(flow.size()), error: RelativeError = 0.0
   for number, share in tries {
     if number > 0 { totals.fill(passes.blank_total) }
@@ -203,6 +222,19 @@ pub fn Solver.step_with_estimate(self, edit particles: [Particle], time_step: F6
     fails Problem {
   claim if fails { identical(particles, old particles) }
   claim if succeeds { particles.all(each => each.is_finite()) }
+
+  // No evaluation that went into the step is rougher than it says.
+  claim if succeeds {
+    every Solver.rates_of(_) returned kept { kept.1 <= result.error }
+  }
+
+  claim if succeeds {
+    last passes.add_rates returned :finished(error) and error <= result.error
+  }
+
+  claim if succeeds {
+    result.is_over_tolerance == (result.error > @accuracy.tolerance)
+  }
 
   if not time_step.is_finite() { fail :bad_time_step }
   (mean, error) = @mean_rates(particles, time_step)
