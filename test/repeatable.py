@@ -23,13 +23,16 @@ RECORDED = [
     ("survey", ["rates", "clusters", "140000", "0.05", "fine"], "106c36f541a5957a"),
     ("survey", ["rates", "sheet", "140000", "0.01", "finest"], "2af821254c01c745"),
     ("survey", ["step", "stray", "70000", "0.02", "modest"], "f5342b53687dc5d0"),
+    # Each of these evaluations takes two tries.
+    ("survey", ["rates", "wavy", "140000", "0.02", "modest"], "1ca41a063026e819"),
+    ("survey", ["step", "wavy", "140000", "0.02", "modest"], "ba557818893975f2"),
 ]
 
 SOURCES = {"bench": "examples", "leapfrog": "examples", "survey": "trials"}
 
 
 def run(command, threads, folder):
-    """Returns the last word that the command prints, and the most threads that it was seen with."""
+    """Returns the words that the command prints, and the most threads that it was seen with."""
     env = dict(os.environ, STET_CORES=str(threads))
     child = subprocess.Popen(command, env=env, cwd=folder, stdout=subprocess.PIPE, text=True)
     seen = 0
@@ -37,10 +40,12 @@ def run(command, threads, folder):
         seen = max(seen, len(os.listdir(f"/proc/{child.pid}/task")))
         time.sleep(0.005)
     assert child.returncode == 0, command
-    return child.stdout.read().split()[-1], seen
+    return child.stdout.read().split(), seen
 
 
 with tempfile.TemporaryDirectory() as folder:
+    estimates = {}
+
     # The runtime starts no more threads than there are CPUs.
     for flags, counts in [([], sorted({1, 2, 3, 4, CPUS})), (["--no-avx512"], [CPUS])]:
         for name, source in SOURCES.items():
@@ -50,8 +55,12 @@ with tempfile.TemporaryDirectory() as folder:
         for threads in counts:
             most = 0
             for name, args, expected in RECORDED:
-                bits, seen = run([f"{folder}/{name}"] + args, threads, folder)
-                assert bits == expected, f"{name} {args} {flags} on {threads} threads gave {bits}"
+                words, seen = run([f"{folder}/{name}"] + args, threads, folder)
+                message = f"{name} {args} {flags} on {threads} threads gave {words}"
+                assert words[-1] == expected, message
+                if name == "survey":
+                    estimate = words[words.index("estimate") + 1]
+                    assert estimate == estimates.setdefault(tuple(args), estimate), message
                 most = max(most, seen)
 
             # Without this, a solver that never used a second thread would pass.

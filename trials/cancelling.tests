@@ -5,7 +5,7 @@
 import math { pi }
 import smokering { Accuracy, Particle, Solver }
 import vectors { vec3 }
-import ./shapes
+import ./shapes { filament }
 
 // Root-mean-square sizes, over some of a flow's particles.
 data Sizes {
@@ -43,18 +43,6 @@ fn sizes_of(solver: Solver, particles: [Particle]) -> Sizes {
 fn Sizes.is_within(self, accuracy: Accuracy) -> Bool {
   @error <= accuracy.tolerance * max(@velocity, @top_speed / 10.0)
     and @error <= accuracy.tolerance * max(@velocity, @gross_speed / 2.0) + 1e-14 * @top_speed
-}
-
-// Returns a straight filament of unit length, with a sine wave along it.
-fn filament(count: Size, wavenumber: F64, height: F64) -> List<Particle> {
-  List.filled_by(count, index => {
-    along = F64(index) / F64(count)
-    phase = wavenumber * along
-    Particle {
-      position: vec3(along, height * phase.sin(), 0.0),
-      strength: vec3(1.0, height * wavenumber * phase.cos(), 0.0) / F64(count),
-    }
-  })
 }
 
 test "a short wave is within the tolerance of its velocity, though nine tenths of that cancel" {

@@ -61,3 +61,15 @@ pub fn on_axis(x: F64, count: Size) -> List<Particle> {
   tracers.map(position => Particle { position, strength: Vector.zero() })
     + [Particle { position: vec3(x, 0.0, 0.0), strength: vec3(1.0, 0.0, 0.0) }]
 }
+
+// Returns a straight filament of unit length, with a sine wave along it.
+pub fn filament(count: Size, wavenumber: F64, height: F64) -> List<Particle> {
+  List.filled_by(count, index => {
+    along = F64(index) / F64(count)
+    phase = wavenumber * along
+    Particle {
+      position: vec3(along, height * phase.sin(), 0.0),
+      strength: vec3(1.0, height * wavenumber * phase.cos(), 0.0) / F64(count),
+    }
+  })
+}

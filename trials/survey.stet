@@ -1,30 +1,38 @@
 // Evaluates one of the tests' arrangements, for the scripts in test/, at sizes that take too long
 // without optimizing.
-import smokering { Accuracy, Particle, Rate, Solver, Vector }
+import smokering { Accuracy, Estimate, Particle, Rate, Solver, Vector }
 import ./shapes { Shape }
 
 fn main() -> u8 {
   if Env.args() is [job, shape_name, count_text, core_text, accuracy_name]
       and (job == "rates" or job == "step")
-      and Shape.from_name(shape_name) is some(shape)
       and count_text.to_int() is some(count)
       and count >= 2
       and core_text.to_float() is some(core)
-      and Accuracy.from_name(accuracy_name) is some(accuracy) {
-    (solver, particles) = (Solver.new(core, accuracy), shape.particles(count, 7))
+      and Accuracy.from_name(accuracy_name) is some(accuracy)
+      and particles_of(shape_name, count) is some(particles) {
+    solver = Solver.new(core, accuracy)
     if job == "rates" { report_rates(solver, particles) } else { report_step(solver, particles) }
     return 0
   }
 
-  Log.line("usage: survey rates|step SHAPE COUNT CORE modest|fine|finest")
+  Log.line("usage: survey rates|step SHAPE|wavy COUNT CORE modest|fine|finest")
   2
+}
+
+fn particles_of(name: Str, count: Size) -> List<Particle>? {
+  match name {
+    "wavy" => shapes.filament(count, 60.0, 0.001)
+    else => Shape.from_name(name).map(shape => shape.particles(count, 7))
+  }
 }
 
 // The stride is a prime, so that it doesn't keep step with a shape's own pattern.
 const stride = 401
 
 fn report_rates(solver: Solver, particles: [Particle]) {
-  rates = solver.rates(particles)
+  (rates, estimate) = solver.rates_with_estimate(particles)
+  report_estimate(estimate)
   indexes = List<Size>.filled_by(particles.size.ceil_div(stride), at => at * stride)
   (found, exact) = (indexes.map(index => rates[index]), solver.direct_rates(particles, indexes))
   all_bits = rates.map(rate => Particle { position: rate.velocity, strength: rate.stretching })
@@ -34,8 +42,14 @@ fn report_rates(solver: Solver, particles: [Particle]) {
 }
 
 fn report_step(solver: Solver, take particles: List<Particle>) {
-  solver.step(edit particles, 1e-6)
+  report_estimate(solver.step_with_estimate(edit particles, 1e-6))
   Console.print("fingerprint {smokering.fingerprint(particles).hex(16)}")
+}
+
+// A float is printed with enough digits to tell it from any other.
+fn report_estimate(estimate: Estimate) {
+  Console.print("estimate {estimate.error}")
+  Console.print("is_over {estimate.is_over_tolerance}")
 }
 
 // Returns the root-mean-square error of one part of the rates, as a share of its size.
