@@ -491,13 +491,13 @@ test "neighbors at opposite corners of the limit get the plain version's bits, f
   }
 }
 
-// Returns the work for each particle, with the settings that a solver really has. It's counted in
-// direct pairs, and an expansion is worth the `few_pairs` that would be summed in its place.
-fn work_each(accuracy: Accuracy, particles: [Particle], core: F64) -> F64 {
+// Returns a try's work for each particle, with the settings that a solver really has. It's counted
+// in direct pairs, and an expansion is worth the `few_pairs` that would be summed in its place.
+fn work_each(accuracy: Accuracy, particles: [Particle], core: F64, share: F64) -> F64 {
   tuning = accuracy.tuning()
   tree = tuning.tree_of(Flow { particles }, core)
   var work = 0
-  for target, lists in plan.build(tree, branch.whole(tree), tuning.criterion(core)) {
+  for target, lists in plan.build(tree, branch.whole(tree), tuning.criterion(core, share)) {
     work += lists.far.size * tuning.few_pairs
     work += tree.cells[target].count() * lists.near.sum(source => tree.cells[source].count())
   }
@@ -514,7 +514,31 @@ test "with each accuracy's own tuning, the work for each particle stays bounded"
     each((Accuracy.modest, 3700.0), (Accuracy.fine, 19_300.0), (Accuracy.finest, 47_400.0))
   shape = each(Shape.all)
   count = 256 * accuracy.tuning().leaf_size
-  work = work_each(accuracy, shape.particles(8 * count, 4), 1e-4)
+  work = work_each(accuracy, shape.particles(8 * count, 4), 1e-4, tries[0])
   expect work < ceiling
-  expect work < 3.0 * work_each(accuracy, shape.particles(count, 4), 1e-4)
+  expect work < 3.0 * work_each(accuracy, shape.particles(count, 4), 1e-4, tries[0])
+}
+
+// These reach further, so a flow has to be larger before its work for each particle levels off.
+// The ceilings are a tenth over what an even cloud takes.
+test "so it does on the later tries" {
+  set_time_limit(120s)
+  (accuracy, ceilings) = each(
+    (Accuracy.modest, [9800.0, 22_600.0]),
+    (Accuracy.fine, [47_000.0, 101_300.0]),
+    (Accuracy.finest, [112_400.0, 232_000.0]),
+  )
+  particles = each(Shape.all).particles(2048 * accuracy.tuning().leaf_size, 4)
+  for number, share in tries[1..] {
+    expect work_each(accuracy, particles, 1e-4, share) < ceilings[number]
+  }
+}
+
+test "a filament that takes all three tries has work in line with its count, on each" {
+  set_time_limit(120s)
+  (small, large) = (shapes.slanted_filament(25_000), shapes.slanted_filament(200_000))
+  expect tries_taken(Solver.new(0.02), small) == 3
+  for share in tries {
+    expect work_each(:modest, large, 0.02, share) < 3.0 * work_each(:modest, small, 0.02, share)
+  }
 }

@@ -26,6 +26,8 @@ RECORDED = [
     # Each of these evaluations takes two tries.
     ("survey", ["rates", "wavy", "140000", "0.02", "modest"], "1ca41a063026e819"),
     ("survey", ["step", "wavy", "140000", "0.02", "modest"], "ba557818893975f2"),
+    # And this takes three.
+    ("survey", ["rates", "slanted", "200000", "0.02", "modest"], "8c0b4e619ce8b6ce"),
 ]
 
 SOURCES = {"bench": "examples", "leapfrog": "examples", "survey": "trials"}

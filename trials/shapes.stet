@@ -73,3 +73,11 @@ pub fn filament(count: Size, wavenumber: F64, height: F64) -> List<Particle> {
     }
   })
 }
+
+// Returns a straight filament at a slant. Its velocity is only rounding, so it takes every try.
+pub fn slanted_filament(count: Size) -> List<Particle> {
+  along = vec3(0.6, 0.48, 0.64)
+  List.filled_by(count, index => {
+    Particle { position: along * (F64(index) / F64(count)), strength: along / F64(count) }
+  })
+}

@@ -16,13 +16,14 @@ fn main() -> u8 {
     return 0
   }
 
-  Log.line("usage: survey rates|step SHAPE|wavy COUNT CORE modest|fine|finest")
+  Log.line("usage: survey rates|step SHAPE|wavy|slanted COUNT CORE modest|fine|finest")
   2
 }
 
 fn particles_of(name: Str, count: Size) -> List<Particle>? {
   match name {
     "wavy" => shapes.filament(count, 60.0, 0.001)
+    "slanted" => shapes.slanted_filament(count)
     else => Shape.from_name(name).map(shape => shape.particles(count, 7))
   }
 }
