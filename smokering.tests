@@ -103,6 +103,30 @@ test "a tiny flow still stretches" {
   expect Solver.new(F64(0.05).ldexp(-300)).rates(particles)[0].stretching != Vector.zero()
 }
 
+test "so do tiny rings that are followed by thousands of tracers" {
+  set_time_limit(120s)
+  behind = Ring {
+    center: Vector.zero(),
+    axis: vec3(1.0, 0.0, 0.0),
+    radius: 1.0,
+    circulation: 1.0,
+    stations: 500,
+  }
+
+  tracers = List.filled_by(10_000, at => {
+    Particle { position: vec3(F64(at) / 10_000.0, 2.0, 0.0), strength: Vector.zero() }
+  })
+
+  particles =
+    behind.particles() + Ring { ..behind, center: vec3(0.7, 0.0, 0.0) }.particles() + tracers
+  (usual, estimate) = Solver.new(0.15).rates_with_estimate(particles)
+  expected = usual.map(rate => Rate { ..rate, stretching: rate.stretching.map(x => x.ldexp(-300)) })
+  expect expected[0].stretching != Vector.zero()
+  (tiny, tiny_estimate) =
+    Solver.new(F64(0.15).ldexp(-300)).rates_with_estimate(in_units(particles, -300, -600))
+  expect tiny == expected and tiny_estimate == estimate
+}
+
 test "a huge flow still moves, by direct summation" {
   particles = in_units(Shape.cloud.particles(5, 1), 350, 350)
   expect Solver.new(F64(0.05).ldexp(350)).direct_rates(particles, [0])[0].velocity != Vector.zero()
