@@ -3,9 +3,9 @@
 ## Open questions about the spec
 - **Is a lattice of alternating strengths a "cloud", or a hair-thin tube a "tube"?** They're taken
   not to be, and README.md names them among the exceptions to rule 3. A checkerboard of 1,000 with a
-  core of four times its size is 1.7 tolerances off at `:modest`, and a tube whose radius is 1e-9 of
-  its length can be 1.4 off at `:finest`. Both were reported as over. Mending them would change
-  their bits, which rule 1 forbids.
+  core of four times its size can be about twice the tolerance at `:modest`, and a straight tube
+  whose radius is 1e-9 of its length 1.4 times at `:finest`. Both were reported as over. Mending
+  them would change their bits, which rule 1 forbids.
 
 ## Rules that must always hold
 1. Every rate and state of my run has the same bits on any number of threads and on every later

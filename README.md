@@ -65,9 +65,23 @@ memory includes 92 MB for the particles and their rates.
 At `:modest`, one core takes 11 s, ten million particles take 37 s and 1.2 GB on four, and one step
 of two thick rings of a million particles takes 12 s and 250 MB.
 
+**Clouds, rings, sheets and tubes are within the tolerance of their own velocity,** at any count,
+with cores up to four times the flow's size. That's tested, and isn't a proved bound. A single
+particle can be further off.
+
+**These kinds of flow are exceptions,** since they have almost no velocity to measure against:
+- A straight or nearly straight filament. That includes a straight tube whose radius is under about
+  1e-8 of its length.
+- Tracers on a vortex's axis.
+- Strengths that point outward from a center, on a sphere or through a ball.
+- A lattice of strengths that alternate like a checkerboard.
+
+They're within the tolerance of a tenth of their *top speed*, which is what a particle would have
+if every strength were square to its offset, and nothing cancelled.
+
 Each evaluation estimates its error, by summing 32 particles directly. If that's over half the
-tolerance, it tries again with closer expansions, at most twice. Clouds and rings need just one try.
-Tracers beside a lone vortex, or a wavy filament, may need more. All three tries can take up to
+tolerance, it tries again with closer expansions, at most twice. Clouds and rings seldom need to.
+Tracers beside a lone vortex, or a wavy filament, often do. All three tries can take up to
 about twelve times as long as one.
 
 The third try is kept even if it's over the tolerance. `rates_with_estimate` and
@@ -78,17 +92,10 @@ the estimate for the try that was kept. It's never NaN, and is zero for no parti
 points along x, 1,000 tracers on its axis from -1 to 0.998, and one at (0, 0.5, 0). With core 0.01,
 `:finest` is 1.9e-6 off, but the estimate is zero, so nothing is reported.
 
-The tolerance is tested, and isn't a proved bound. A single particle can be further off.
-
-**A flow that hardly moves can miss it.** A particle's *top speed* is what it would
-have if every strength were square to its offset, and nothing cancelled. The only misses that we've
-found move at under 2% of that, such as a straight filament, or tracers along a vortex's axis. Their
-error was within the tolerance of a tenth of the top speed.
-
 **Stretching has no tolerance of its own.** Where there's little of it, its error can be much
 larger. For two thin rings a diameter apart, it's 20% at `:modest` and 2e-5 at `:fine`.
 
-For either case, measure your own flow with `direct_rates`.
+To be sure of either error, measure your own flow with `direct_rates`.
 
 ## The method
 A source of strength a gives a point at offset r the velocity a × r / (4π (r² + core²)^(3/2)), which
@@ -142,24 +149,27 @@ loop's result.
 - No rate that's returned, and no state that a step leaves, holds a NaN or an infinity.
 
 **Only tested**
-- The same bits come out on one to four threads (and on all CPUs, where there are more), with and
-  without AVX-512. That's on up to 140,000 particles, enough to take branches and batches. On 3,000,
-  unoptimized scalar code gives them too. Other kinds of processor haven't been tried.
+- The same bits of rates, states and estimates come out on one to four threads (and on all CPUs,
+  where there are more), with and without AVX-512. That's on up to 200,000 particles, enough to take
+  branches and batches, and with one, two or three tries. On 3,000, unoptimized scalar code gives
+  the same rates. Other kinds of processor haven't been tried.
 - The fast code gives the plain version's bits. That includes the near field's own square roots and
   reciprocals, which are tried on the numbers that are hardest to round.
 - Velocities are within the tolerance of their own size on ten arrangements, such as clouds, sheets,
   a ring, piles and a distant stray. That's at each accuracy, on samples from 1,500 particles with
   cores from 1e-4 to 4 times the flow's size, and from 70,000 with two cores. So is stretching, on
   those that stretch.
-- So are velocities on a wavy filament, and on 5,000 flows of tracers beside a few vortices, where
-  every particle is compared. The estimate of the error is within a factor of two on the ten
-  arrangements.
-- Flows that hardly move keep to the bound above: straight and nearly straight filaments, a sphere
-  of outward strengths, and tracers along a vortex's axis.
+- So are velocities on 2,856 drawn clouds, rings, sheets and tubes, of 2 to 200,000 particles, with
+  cores up to four times their size. None is reported as over the tolerance.
+- So are velocities on a wavy filament of 4,000 or 140,000, and on 5,000 flows of tracers beside a
+  few vortices, where every particle is compared. The estimate of the error is within a factor of
+  two on the ten arrangements.
+- Each kind of exception keeps to the looser bound above.
 - Rates are right in any units of length and strength, and overflow only if they're too large for a
   float.
 - A thin ring moves at the speed that theory gives, and steps converge at fourth order.
-- In a first try at each accuracy, none of the ten arrangements takes much more work than an even
-  cloud, on 130,000 to 520,000 particles. The work for each particle is under three times what it
-  is with an eighth as many. Time and memory grow about in line with the count on a cloud of up to a
-  million, at `:modest`.
+- In each try at each accuracy, none of the ten arrangements takes much more work than an even
+  cloud, on 130,000 to 520,000 particles. In a first try, the work for each particle is under three
+  times what it is with an eighth as many. So it is in all three tries of a straight filament of
+  200,000. Time and memory grow about in line with the count on a cloud of up to a million, at
+  `:modest`.

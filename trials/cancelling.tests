@@ -1,9 +1,9 @@
-// The tolerance on flows whose velocities mostly cancel.
+// The tolerance on flows whose velocities mostly cancel, which README.md names as exceptions.
 //
 // An expansion's error goes by what its sources give, whether or not others take that away again.
 // So the error can't go on shrinking with the net velocity, and these tests say where it stops.
 import math { pi }
-import smokering { Accuracy, Particle, Solver }
+import smokering { Accuracy, Particle, Solver, Vector }
 import vectors { vec3 }
 import ./shapes { filament }
 
@@ -39,7 +39,7 @@ fn sizes_of(solver: Solver, particles: [Particle]) -> Sizes {
   Sizes { error: roots[0], velocity: roots[1], gross_speed: roots[2], top_speed: roots[3] }
 }
 
-// The first is the tolerance as README.md states it. On filaments, the second holds as well.
+// The first is the looser bound that README.md states. On filaments, the second holds as well.
 fn Sizes.is_within(self, accuracy: Accuracy) -> Bool {
   @error <= accuracy.tolerance * max(@velocity, @top_speed / 10.0)
     and @error <= accuracy.tolerance * max(@velocity, @gross_speed / 2.0) + 1e-14 * @top_speed
@@ -59,9 +59,14 @@ test "a wave of any length is within the tolerance" {
   expect sizes_of(solver, filament(4000, each(3.0, 20.0, 60.0, 200.0), 1e-6)).is_within(accuracy)
 }
 
+// Returns two perpendicular unit vectors.
+fn axes_at(slant: F64) -> (Vector, Vector) {
+  (cos, sin) = (slant.cos(), slant.sin())
+  (vec3(cos, sin * cos, sin * sin), vec3(-sin, cos * cos, cos * sin))
+}
+
 test "so are generated waves, at any slant" (wave: u8, height: u8, core: u8, slant: u8) {
-  (cos, sin) = (F64(slant).cos(), F64(slant).sin())
-  (x, y) = (vec3(cos, sin * cos, sin * sin), vec3(-sin, cos * cos, cos * sin))
+  (x, y) = axes_at(F64(slant))
   particles = filament(1500, F64(1.025).powi(wave), 0.1 * F64(0.95).powi(height)).map(each => {
     Particle {
       position: x * each.position.x + y * each.position.y,
@@ -83,6 +88,48 @@ test "so is a sphere of strengths that point outward, which cancel almost entire
   sizes = sizes_of(Solver.new(each(0.1, 0.6), accuracy), particles)
   expect sizes.velocity < 1e-3 * sizes.gross_speed
   expect sizes.error <= accuracy.tolerance * sizes.gross_speed / 100.0
+}
+
+test "so is a ball of them, by the looser bound" {
+  particles = List.filled_by(1000, at => {
+    offset = vec3(F64(at % 10), F64(at / 10 % 10), F64(at / 100)).map(node => (node - 4.5) / 10.0)
+    Particle { position: offset, strength: offset * (-30.0 * offset.length_squared()).exp() }
+  })
+
+  accuracy = each(Accuracy.all)
+  sizes = sizes_of(Solver.new(each(0.1, 4.0), accuracy), particles)
+  expect sizes.error <= accuracy.tolerance * sizes.top_speed / 10.0
+}
+
+test "a slanted checkerboard of strengths misses the tolerance, but keeps the looser bound" {
+  (x, y) = axes_at(7.0)
+  z = x.cross(y)
+  particles = List.filled_by(1000, at => {
+    (i, j, k) = (at % 10, at / 10 % 10, at / 100)
+    Particle {
+      position: (x * F64(i) + y * F64(j) + z * F64(k)) / 10.0,
+      strength: z * F64((i + j + k) % 2 * 2 - 1),
+    }
+  })
+
+  expect_reported_miss(Solver.new(4.0), particles)
+}
+
+test "so does a tube that's as thin as a filament" {
+  along = vec3(0.6, 0.48, 0.64)
+  across = along.cross(vec3(1.0, 0.0, 0.0)) * 1e-11
+  particles = List.filled_by(2000, index => {
+    offset = across * F64(index).cos() + along.cross(across) * F64(index).sin()
+    Particle { position: along * (F64(index) / 2000.0) + offset, strength: along }
+  })
+
+  expect_reported_miss(Solver.new(2.0, :finest), particles)
+}
+
+fn expect_reported_miss(solver: Solver, particles: [Particle]) {
+  (sizes, tolerance) = (sizes_of(solver, particles), solver.accuracy.tolerance)
+  expect tolerance * sizes.velocity < sizes.error <= tolerance * sizes.top_speed / 10.0
+  expect solver.rates_with_estimate(particles).1.is_over_tolerance
 }
 
 // Its positions are rounded, so even direct summation gives it a little velocity.

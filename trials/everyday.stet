@@ -1,0 +1,98 @@
+// Draws clouds, rings, sheets and tubes, for test/everyday.py. These are promised the tolerance of
+// their own velocity, however little of their top speed that is.
+import math { tau }
+import random
+import smokering { Accuracy, Particle, Ring, Solver }
+import vectors { vec3 }
+import ./shapes { Shape }
+
+fn main() -> u8 {
+  if Env.args() is [flows_text, least_text, most_text]
+      and flows_text.to_int() is some(flows)
+      and least_text.to_float() is some(least)
+      and most_text.to_float() is some(most) {
+    for seed in 0..flows { report(seed, least, most) }
+    return 0
+  }
+
+  Log.line("usage: everyday FLOWS LEAST_COUNT MOST_COUNT")
+  2
+}
+
+// A larger flow is compared at this many particles.
+const sample_size = 400
+
+// Prints a line for each accuracy, which ends with its error in tolerances, and whether it was
+// reported as over.
+fn report(seed: Int, least: F64, most: F64) {
+  var rng = random.new(seed)
+  kind = Kind.all[seed % Kind.all.size]
+  count = Int(least * (most / least).pow(rng.float()))
+  particles = slanted(kind.particles(count, edit rng), edit rng)
+
+  // Half of the cores are near the limit, where most of the velocity cancels.
+  core = 4.0 * F64(10.0).pow(-[0.0, 1.0, 4.0, 4.0][rng.below(4)] * rng.float())
+  indexes = List<Size>.filled_by(min(particles.size, sample_size), at => {
+    if particles.size <= sample_size { at } else { rng.below(particles.size) }
+  })
+
+  exact = Solver.new(core).direct_rates(particles, indexes)
+  size = exact.sum(rate => rate.velocity.length_squared())
+  for accuracy in Accuracy.all {
+    (rates, estimate) = Solver.new(core, accuracy).rates_with_estimate(particles)
+    var error = 0.0
+    for at, index in indexes {
+      error += (rates[index].velocity - exact[at].velocity).length_squared()
+    }
+
+    tolerances = (error / size).sqrt() / accuracy.tolerance
+    Console.print(
+      "{seed} {kind} {particles.size} {core} {accuracy} {tolerances} {estimate.is_over_tolerance}"
+    )
+  }
+}
+
+type Kind = cloud | thin_ring | thick_ring | flat_sheet | rolled_sheet | tube | hollow_tube
+
+// Returns about `count` particles, which span about one unit of length.
+fn Kind.particles(self, count: Size, edit rng: random.Rng) -> List<Particle> {
+  // Radii go down to 1e-8, where a tube becomes a filament, though most are much wider.
+  (along, radius) = (vec3(1.0, 0.0, 0.0), 0.4 * F64(2.5e-8).pow(rng.float().powi(2)))
+  ring = Ring { center: along, axis: along, radius: 0.5, circulation: 1.0, stations: max(3, count) }
+  match self {
+    :cloud => Shape.cloud.particles(count, rng.below(1000))
+    :thin_ring => ring.particles()
+    :thick_ring =>
+      Ring { ..ring, stations: max(3, count / 19), layers: 2, thickness: radius }.particles()
+    :flat_sheet => Shape.sheet.particles(count, rng.below(1000))
+    :rolled_sheet => List.filled_by(count, _ => {
+      out = rng.float() / 2.0
+      around(40.0 * out, out, rng.float())
+    })
+    :tube => List.filled_by(
+      count,
+      _ => around(tau * rng.float(), radius * rng.float().sqrt(), rng.float()),
+    )
+    :hollow_tube => List.filled_by(count, _ => around(tau * rng.float(), radius, rng.float()))
+  }
+}
+
+// Returns a particle that's beside the x axis, and points along it.
+fn around(angle: F64, distance: F64, x: F64) -> Particle {
+  Particle {
+    position: vec3(x, distance * angle.cos(), distance * angle.sin()),
+    strength: vec3(1.0, 0.0, 0.0),
+  }
+}
+
+// Turns half of the flows, so that they don't line up with the octree's cuts.
+fn slanted(particles: [Particle], edit rng: random.Rng) -> List<Particle> {
+  if rng.below(2) == 0 { return copy particles }
+  x = vec3(rng.normal(), rng.normal(), rng.normal()).normalize_or_zero()
+  y = x.unit_perpendicular() else panic("three normal draws are never all zero")
+  z = x.cross(y)
+  particles.map(each => Particle {
+    position: x * each.position.x + y * each.position.y + z * each.position.z,
+    strength: x * each.strength.x + y * each.strength.y + z * each.strength.z,
+  })
+}
