@@ -20,9 +20,14 @@ fn main() {
 
   var particles = behind.particles() + Ring { ..behind, center: vec3(0.7, 0.0, 0.0) }.particles()
   solver = Solver.new(core: 0.15, accuracy: :fine)
-  for _ in 0..100 { solver.step(edit particles, 0.05) }
+  for number in 1..=100 {
+    estimate = solver.step_with_estimate(edit particles, 0.05)
+    if estimate.is_over_tolerance {
+      Log.line("step {number} is over the tolerance, with an error of about {estimate.error}")
+    }
+  }
 
-  // This prints the same line whatever STET_CORES, the number of threads, is set to.
+  // This prints 839f19b75b80fe6d, whatever STET_CORES, the number of threads, is set to.
   Console.print(smokering.fingerprint(particles).hex(16))
 }
 ```
@@ -85,8 +90,9 @@ Tracers beside a lone vortex, or a wavy filament, often do. All three tries can 
 about twelve times as long as one.
 
 The third try is kept even if it's over the tolerance. `rates_with_estimate` and
-`step_with_estimate` tell you that, at no extra cost, and `rates` and `step` don't. Their `error` is
-the estimate for the try that was kept. It's never NaN, and is zero for no particles.
+`step_with_estimate` tell you that at no extra cost, so watch a run as the example at the top does.
+Their `error` is the estimate for the try that was kept. It's never NaN, and is zero for no
+particles. It's infinite if every velocity came out as zero, and direct summation's didn't.
 
 **The estimate can be too low,** since it comes from a sample. Take a vortex at (-1.7, 0, 0) that
 points along x, 1,000 tracers on its axis from -1 to 0.998, and one at (0, 0.5, 0). With core 0.01,
