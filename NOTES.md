@@ -18,7 +18,8 @@
    try. There are at most three.
 5. I'm told when my numbers are unusable or overflow, and a step that fails changes nothing.
 6. Whenever the package estimates that velocities it gave me, or stepped with, are over the
-   tolerance, I can learn it from that same call. Such a flow isn't refused.
+   tolerance, I can learn it from that same call, in its `_with_estimate` form. Such a flow isn't
+   refused.
 
 ## Other rules that a user would notice
 - The tolerance is on the root-mean-square error of all the velocities, as a share of their

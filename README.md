@@ -136,7 +136,8 @@ loop's result.
   reasons, it names the first such particle. How it judges one particle is only tested.
 - A step that fails leaves the particles as they were.
 - An evaluation makes at most three tries, and only stops sooner if its estimate is within half the
-  tolerance. For a step's fourth evaluation, that's only tested.
+  tolerance. That leaves out a shortcut, which is only tested: a step first adds one try of its
+  fourth evaluation straight to its sum, and if that's too rough, does the first and fourth afresh.
 - `rates_with_estimate` returns its last try's estimate, and a step's is at least that of each of
   its four evaluations. `is_over_tolerance` is true just when `error` is over the tolerance. Working
   out a try's estimate is only tested, and so is that a step's is no more than the largest.
@@ -167,9 +168,9 @@ loop's result.
   those that stretch.
 - So are velocities on 2,856 drawn clouds, rings, sheets and tubes, of 2 to 200,000 particles, with
   cores up to four times their size. None is reported as over the tolerance.
-- So are velocities on a wavy filament of 4,000 or 140,000, and on 5,000 flows of tracers beside a
-  few vortices, where every particle is compared. The estimate of the error is within a factor of
-  two on the ten arrangements.
+- So are velocities on samples from a wavy filament of 4,000 or 140,000, and on every particle of
+  5,000 flows of tracers beside a few vortices. The estimate of the error is within a factor of two
+  on the ten arrangements.
 - Each kind of exception keeps to the looser bound above.
 - Rates are right in any units of length and strength, and overflow only if they're too large for a
   float.
