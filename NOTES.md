@@ -1,31 +1,45 @@
 # Notes
 
 ## Open questions about the spec
-- **Is a lattice of alternating strengths a "cloud", or a hair-thin tube a "tube"?** They're taken
-  not to be, and README.md names them among the exceptions to rule 3. A checkerboard of 1,000 with a
-  core of four times its size can be about twice the tolerance at `:modest`, and a straight tube
-  whose radius is 1e-9 of its length 1.4 times at `:finest`. Both were reported as over. Mending
-  them would change their bits, which rule 1 forbids.
+None.
 
 ## Rules that must always hold
 1. Every rate and state of my run has the same bits on any number of threads and on every later
-   version, whether or not I ask for the estimate. The record is the version of 2027-01-07.
+   version, whether or not I ask for the estimate. So do remeshed particles, reports and totals. The
+   record is the version of 2027-01-07.
 2. Every particle acts on every other exactly once, whether near or far.
 3. Velocities of clouds, rings, sheets and tubes agree with direct summation within the tolerance of
-   their own size, at any count, with cores up to four times the flow's size. Only the kinds of flow
-   that README.md names as exceptions get its looser bound.
+   their own size, at any count, with cores up to four times the flow's size. That includes
+   remeshed rings. Only the kinds of flow that README.md names as exceptions get its looser bound,
+   and a checkerboard and a hair-thin tube are among them.
 4. Twice the particles cost about twice the time and memory, however they're arranged, on every
-   try. There are at most three.
+   try. There are at most three. That goes for a remesh too, where empty space costs nothing.
 5. I'm told when my numbers are unusable or overflow, and a step that fails changes nothing.
 6. Whenever the package estimates that velocities it gave me, or stepped with, are over the
    tolerance, I can learn it from that same call, in its `_with_estimate` form. Such a flow isn't
    refused.
+7. Remeshing loses nothing that it doesn't report. The total strength and impulse before it equal
+   those after it plus those dropped, to within rounding.
+8. A remesh that fails changes nothing, and one that succeeds keeps every tracer and makes no new
+   one.
 
 ## Other rules that a user would notice
 - The tolerance is on the root-mean-square error of all the velocities, as a share of their
   root-mean-square size.
 - Stretching has no tolerance, and README.md has to keep its warning about that.
-- Strengths change by stretching. There's no viscosity, remeshing or walls.
+- In a step, strengths change only by stretching. A step never remeshes, and viscosity only acts in
+  a remesh. There are no walls.
+- On several cores, remeshing a million particles that are about a spacing apart takes no longer
+  than one evaluation of them at `:modest`.
+- Remeshing and totals have a failure type of their own, since a new case of `Problem` would stop a
+  program that matches on it from building.
+- A remesh names the first fault in this order: the spacing, the viscosity, the time, the cutoff, a
+  share over 1/6, a particle, an overflow. Only what's returned can overflow, and not a sum on the
+  way to it.
+- A lattice point is the float nearest to its multiple of the spacing, and distances are measured
+  from there. So with no viscosity or cutoff, remeshing twice gives the same as remeshing once.
+- A point whose strength is too small for a float has none. It vanishes, and isn't counted as
+  dropped.
 - The estimate is that of the try that was kept, and a step's is the largest of its four
   evaluations'. It's never NaN, it's zero for no particles, and it has the same bits on any number
   of threads. Asking for it takes no further evaluation, and changes no failure.
