@@ -9,7 +9,7 @@ pub module
 
 must terminate
 
-part ring
+part remesh, ring
 
 import math { tau }
 import parallel
@@ -20,6 +20,7 @@ import ./solver/near
 import ./solver/particle { Flow }
 import ./solver/passes
 import ./solver/series { Series }
+import ./solver/tally
 import ./solver/units { Units }
 
 // This is `vectors.Vec3<F64>`, which `vectors.vec3(x, y, z)` makes.

@@ -3,7 +3,7 @@ import vectors { vec3 }
 import ./solver/branch
 import ./solver/plain
 import ./solver/plan
-import ./trials/shapes { Shape }
+import ./trials/shapes { Shape, in_units }
 
 // Returns the root-mean-square error of one part of the rates, as a share of its size, at about a
 // hundred particles.
@@ -57,14 +57,6 @@ test "the unit of length doesn't matter" {
     .rates(particles)
     .map(rate => Rate { ..rate, stretching: rate.stretching * unit })
   expect Solver.new(0.05 * unit).rates(scaled) == expected
-}
-
-// Returns the particles with their lengths and strengths multiplied by powers of two.
-fn in_units(particles: [Particle], length: Int, strength: Int) -> List<Particle> {
-  particles.map(p => Particle {
-    position: p.position.map(x => x.ldexp(length)),
-    strength: p.strength.map(x => x.ldexp(strength)),
-  })
 }
 
 // Expects a flow in any units to get its rates in those units, unless one is too large for a float.

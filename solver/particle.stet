@@ -14,6 +14,8 @@ pub Rate is vector
 
 pub fn Particle.is_finite(self) -> Bool { @position.is_finite() and @strength.is_finite() }
 
+pub fn Particle.is_tracer(self) -> Bool { @strength == Vector.zero() }
+
 pub fn Rate.zero() -> Rate { Rate { velocity: Vector.zero(), stretching: Vector.zero() } }
 
 pub fn Rate.is_finite(self) -> Bool { @velocity.is_finite() and @stretching.is_finite() }

@@ -81,3 +81,11 @@ pub fn slanted_filament(count: Size) -> List<Particle> {
     Particle { position: along * (F64(index) / F64(count)), strength: along / F64(count) }
   })
 }
+
+// Returns the particles with their lengths and strengths multiplied by powers of two.
+pub fn in_units(particles: [Particle], length: Int, strength: Int) -> List<Particle> {
+  particles.map(p => Particle {
+    position: p.position.map(x => x.ldexp(length)),
+    strength: p.strength.map(x => x.ldexp(strength)),
+  })
+}

@@ -1,0 +1,49 @@
+// Sums and lengths that hold up at any count, and in any units.
+import vectors { vec3 }
+import ./particle { Vector }
+
+// A sum that keeps what each addition rounds away, so that a million terms are as accurate as two.
+pub type Sum { rounded: F64 = 0.0, error: F64 = 0.0 }
+
+pub fn Sum.zero() -> Sum { Sum {} }
+
+// This is Knuth's two-sum, which finds the error exactly.
+pub inline fn Sum.add(edit self, term: F64) {
+  next = @rounded + term
+  added = next - @rounded
+  @error += (@rounded - (next - added)) + (term - added)
+  @rounded = next
+}
+
+pub fn Sum.value(self) -> F64 { @rounded + @error }
+
+pub data VectorSum { x: Sum = Sum.zero(), y: Sum = Sum.zero(), z: Sum = Sum.zero() }
+
+pub inline fn VectorSum.add(edit self, term: Vector) {
+  @x.add(term.x)
+  @y.add(term.y)
+  @z.add(term.z)
+}
+
+pub fn VectorSum.value(self) -> Vector { vec3(@x.value(), @y.value(), @z.value()) }
+
+// Returns a vector times 2^exponent, which needn't be a float itself.
+pub inline fn scaled(vector: Vector, exponent: Int) -> Vector {
+  vector.map(part => part.ldexp(exponent))
+}
+
+// Returns the exponent of a vector's largest part.
+pub fn exponent_of(vector: Vector) -> Int { vector.max_abs_component().frexp().1 }
+
+// The largest term of a sum is brought to this power of two. That leaves room above it for any
+// count of terms times any place on a lattice, and nearly all of a float's range below it.
+pub const top_exponent = 900
+
+// Returns a length whose square needn't fit in a float. The parts are added from the smallest up,
+// so vectors whose parts are the same but for their order are just as long.
+pub fn length_of(vector: Vector) -> F64 {
+  exponent = exponent_of(vector)
+  Vector { x, y, z } = scaled(vector, -exponent).map(part => part * part)
+  (low, high) = (min(x, y), max(x, y))
+  (low + min(high, z) + max(high, z)).sqrt().ldexp(exponent)
+}
