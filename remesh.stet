@@ -5,14 +5,20 @@ part of smokering
 // sum of position × strength, and the sum of the strengths' lengths.
 pub type Totals = tally.Totals
 
+// The farthest that a particle with strength may be from zero on any axis, in spacings.
+pub const max_extent_in_spacings = 1e15
+
 // These aren't cases of `Problem`, since a program that matches on that would no longer build. A
 // number in a case is the index of the first particle that's at fault.
-pub type RemeshProblem = not_finite(Size) | overflow
+pub type RemeshProblem = bad_spacing | not_finite(Size) | too_far(Size) | overflow
 
 pub RemeshProblem is Shown {
   fn text(self) -> Text {
     match self {
+      :bad_spacing => "the spacing must be a finite number above zero"
       :not_finite(index) => Problem.not_finite(index).text()
+      :too_far(index) =>
+        "particle {index} is more than {max_extent_in_spacings} spacings from the origin"
       :overflow => "a result is too large for a float"
     }
   }
@@ -24,4 +30,29 @@ pub fn totals_of(particles: [Particle]) -> Totals fails RemeshProblem {
   found = tally.totals_of(particles)
   if not found.is_finite() { fail :overflow }
   found
+}
+
+// Replaces the particles that have strength with new ones, at whole multiples of `spacing`. The
+// tracers come first, as they were, and then the new ones in rising order of x, then y, then z.
+pub fn remesh(edit particles: List<Particle>, spacing: F64) fails RemeshProblem {
+  if not (0.0 < spacing <= F64.max_value()) { fail :bad_spacing }
+  if parallel.find_where(particles, each => not can_remesh(each, spacing)) is some(index) {
+    fail if particles[index].is_finite() { :too_far(index) } else { :not_finite(index) }
+  }
+
+  lattice = Lattice.of(particles, spacing)
+  kept = parallel.map(lattice.spread(particles), plane => {
+    plane.points
+      .map(point => lattice.restore(lattice.particle_at(plane.x, point)))
+      .filter(each => not each.is_tracer())
+  })
+
+  if kept.any(plane => not plane.all(each => each.is_finite())) { fail :overflow }
+  particles.retain(each => each.is_tracer())
+  for plane in take kept { particles.append(plane) }
+}
+
+fn can_remesh(each: Particle, spacing: F64) -> Bool {
+  each.is_finite()
+    and (each.is_tracer() or each.position.max_abs_component() / spacing <= max_extent_in_spacings)
 }

@@ -16,6 +16,7 @@ import parallel
 import vectors { Vec2, vec2 }
 import ./solver/audit { RelativeError }
 import ./solver/direct
+import ./solver/lattice { Lattice }
 import ./solver/near
 import ./solver/particle { Flow }
 import ./solver/passes

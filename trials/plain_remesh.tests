@@ -1,0 +1,49 @@
+// Remeshing in the ticket's own words, with a Map of points. It shares no arithmetic with the real
+// thing, and takes no care over units or rounding.
+import smokering { Particle, Vector }
+import vectors { vec3 }
+
+type Points = Map<(Int, Int, Int), Vector>
+
+pub fn remeshed(particles: [Particle], spacing: F64) -> List<Particle> {
+  points = shared_out(particles, spacing)
+  var found = particles.filter(each => each.strength == Vector.zero())
+  for (x, y, z) in points.keys().sorted() {
+    strength = points[(x, y, z)]
+    if strength == Vector.zero() { continue }
+    found.push(Particle { position: vec3(F64(x), F64(y), F64(z)) * spacing, strength })
+  }
+
+  found
+}
+
+fn shared_out(particles: [Particle], spacing: F64) -> Points {
+  var points = Points()
+  for each in particles {
+    for (x, x_weight) in nearest_four(each.position.x / spacing) {
+      for (y, y_weight) in nearest_four(each.position.y / spacing) {
+        for (z, z_weight) in nearest_four(each.position.z / spacing) {
+          share = each.strength * (x_weight * y_weight * z_weight)
+          points.get_or_insert((x, y, z), Vector.zero()) += share
+        }
+      }
+    }
+  }
+
+  points
+}
+
+fn nearest_four(place: F64) -> List<(Int, F64)> {
+  List.filled_by(4, k => {
+    point = Int(place.floor()) - 1 + k
+    (point, weight((place - F64(point)).abs()))
+  })
+}
+
+fn weight(d: F64) -> F64 {
+  if d < 1.0 {
+    1.0 - 5.0 * d * d / 2.0 + 3.0 * d * d * d / 2.0
+  } else {
+    (2.0 - d) * (2.0 - d) * (1.0 - d) / 2.0
+  }
+}

@@ -1,0 +1,186 @@
+// Remeshing, as a user of the package sees it. The numbered cases are the owner's.
+import smokering { Particle, RemeshProblem, Vector, fingerprint, remesh, totals_of }
+import vectors { vec3 }
+import ./plain_remesh
+import ./shapes { Shape, in_units }
+
+const zero = Vector.zero()
+
+fn on_x_axis(x: F64, strength: Vector) -> Particle {
+  Particle { position: vec3(x, 0.0, 0.0), strength }
+}
+
+fn along_z(x: F64, strength: F64) -> Particle { on_x_axis(x, vec3(0.0, 0.0, strength)) }
+
+fn remeshed(start: [Particle], spacing: F64 = 1.0) -> List<Particle> fails RemeshProblem {
+  var particles = copy start
+  remesh(edit particles, spacing)
+  particles
+}
+
+test "case 1: a particle between two points becomes four" {
+  start = [along_z(0.5, 16.0)]
+  found = remeshed(start)
+  expect found == [along_z(-1.0, -1.0), along_z(0.0, 9.0), along_z(1.0, 9.0), along_z(2.0, -1.0)]
+  expect totals_of(found) == smokering.Totals { ..totals_of(start), sum_of_lengths: 20.0 }
+}
+
+const off_lattice = Particle { position: vec3(0.25, 0.25, 0.25), strength: vec3(8.0, 0.0, 0.0) }
+
+test "case 2: a particle that's off the lattice on every axis becomes 64" {
+  expect remeshed([off_lattice]).size == 64
+}
+
+const mixed = [
+  on_x_axis(0.3, zero),
+  on_x_axis(2.0, vec3(0.0, 1.0, 0.0)),
+  on_x_axis(-7.1, zero),
+  on_x_axis(2.0, vec3(0.0, -1.0, 0.0)),
+  on_x_axis(-1.0, vec3(1.0, 0.0, 0.0)),
+]
+
+test "case 3: tracers come first, and strengths that cancel vanish" {
+  expect fingerprint(remeshed(mixed)) == fingerprint([mixed[0], mixed[2], mixed[4]])
+  expect remeshed([]).is_empty()
+}
+
+test "a tracer keeps even the signs of its zeros" {
+  tracer = Particle { position: vec3(-0.0, 1e-320, 1e308), strength: vec3(-0.0, 0.0, -0.0) }
+  expect fingerprint(remeshed([off_lattice, tracer], 1e-3)[..1]) == fingerprint([tracer])
+}
+
+// Returns the problem of a remesh that has to be refused, and to change nothing.
+fn refusal(start: [Particle], spacing: F64 = 1.0) -> RemeshProblem? {
+  var particles = copy start
+  remesh(edit particles, spacing) catch problem {
+    expect fingerprint(particles) == fingerprint(start)
+    return problem
+  }
+
+  none
+}
+
+test "case 4: unusable settings are refused" {
+  expect refusal(mixed, each(0.0, -1.0, F64.nan(), F64.infinity())) == :bad_spacing
+}
+
+test "case 4: a particle that's too far out is refused, and a tracer isn't" {
+  expect refusal(mixed[..4] + [on_x_axis(2e15, mixed[4].strength)]) == :too_far(4)
+  expect remeshed([on_x_axis(2e15, zero)] + mixed[1..])
+    == [on_x_axis(2e15, zero), mixed[2], mixed[4]]
+}
+
+test "case 4: a strength that's too large for a float is refused" {
+  expect refusal(List.filled(2, on_x_axis(0.0, vec3(1e308, 0.0, 0.0)))) == :overflow
+}
+
+test "the first unusable particle is named, whatever is wrong with it" {
+  (far, bad) = (along_z(-2e15, 1.0), on_x_axis(F64.nan(), zero))
+  expect refusal(mixed + [far, bad]) == :too_far(5)
+  expect refusal(mixed + [bad, far]) == :not_finite(5)
+  expect refusal([along_z(2e15, F64.infinity())]) == :not_finite(0)
+}
+
+test "a particle may be right at the limit, on any axis" {
+  axis = each(vec3(1.0, 0.0, 0.0), vec3(0.0, 1.0, 0.0), vec3(0.0, 0.0, 1.0)) * each(1.0, -1.0)
+  at_limit = Particle { ..off_lattice, position: axis * 0.25e15 }
+  expect remeshed([at_limit], 0.25) == [at_limit]
+  beyond = Particle { ..at_limit, position: axis * F64(0.25e15).nextafter(1e15) }
+  expect refusal([beyond], 0.25) == :too_far(0)
+}
+
+test "only a result can overflow, and not a sum on the way to it" {
+  (up, down) = (along_z(0.0, 1.5e308), along_z(0.0, -1.5e308))
+  expect remeshed([up, up, down]) == [up]
+  expect refusal([along_z(1.5e308, 1.0)], 1e308) == :overflow
+}
+
+test "a share that's too small for a float doesn't become a tracer" {
+  least = F64(0.0).nextafter(1.0)
+  expect remeshed([along_z(0.5, 2.0 * least)]) == [along_z(0.0, least), along_z(1.0, least)]
+}
+
+test "a particle that's far weaker than another still gets its points" {
+  start = [along_z(0.0, 1e250), along_z(9.0, 1e-250)]
+  expect remeshed(start) == start
+}
+
+test "remeshing twice gives the same as remeshing once" (shape: Shape, seed: u8) {
+  spacing = 0.01 + F64(seed) / 700.0
+  once = remeshed(shape.particles(5, seed), spacing)
+  expect fingerprint(remeshed(once, spacing)) == fingerprint(once)
+}
+
+// A particle whose shares are all exact, so that every way of working them out gives the same.
+data Coarse { position: [i8; 3], strength: [i8; 3] }
+
+fn Coarse.particle(self) -> Particle {
+  (p, s) = (@position.map(x => F64(x % 24) / 8.0), @strength.map(x => F64(x % 2)))
+  Particle { position: vec3(p[0], p[1], p[2]), strength: vec3(s[0], s[1], s[2]) }
+}
+
+test "where nothing rounds, a remesh gives just what the plain version does" (all: List<Coarse>) {
+  particles = all.map(each => each.particle())
+  expect remeshed(particles, 0.5) == plain_remesh.remeshed(particles, 0.5)
+}
+
+test "a cloud gets the plain version's points, and its strengths to within rounding" (seed: u8) {
+  (particles, spacing) = (Shape.cloud.particles(seed % 20, seed), 0.01 + F64(seed) / 300.0)
+  (found, expected) = (remeshed(particles, spacing), plain_remesh.remeshed(particles, spacing))
+  expect found.map(each => each.position) == expected.map(each => each.position)
+  for index, each in found {
+    expect (each.strength - expected[index].strength).length() < 1e-12
+  }
+}
+
+// Expects a remesh to keep the total strength and impulse, to within a few roundings.
+fn expect_balance(start: [Particle], spacing: F64) {
+  (before, after) = (totals_of(start), totals_of(remeshed(start, spacing)))
+  moments = start.sum(each => (each.position.length() + spacing) * each.strength.length())
+  expect (after.strength - before.strength).length() <= 2e-15 * before.sum_of_lengths
+  expect (after.impulse - before.impulse).length() <= 2e-15 * moments
+}
+
+test "nothing is lost, for any arrangement and spacing" (shape: Shape, seed: u8, power: u8) {
+  expect_balance(shape.particles(seed % 20, seed), 100.0 * F64(0.93).powi(power))
+}
+
+test "nothing is lost from a large pile" {
+  pile = List.filled(50_000, Particle {
+    position: vec3(0.13, 0.27, -0.31),
+    strength: vec3(0.1, 0.2, 0.3),
+  })
+
+  expect_balance(pile, 0.1)
+}
+
+test "nothing is lost near the limit, where floats are a tenth of a spacing apart" (seed: u8) {
+  cloud = Shape.cloud.particles(3, seed)
+  expect_balance(cloud.map(each => Particle { ..each, position: each.position - 0.99e14 }), 0.1)
+}
+
+test "a remesh is the same in any units" {
+  start = Shape.cloud.particles(2, 1)
+  usual = remeshed(start, 0.3)
+  for length in -1000..=1000 by 250 {
+    for strength in -1000..=1000 by 250 {
+      found = remeshed(in_units(start, length, strength), F64(0.3).ldexp(length))
+      expect found == in_units(usual, length, strength)
+    }
+  }
+}
+
+test "so it is with the smallest spacing that there is" {
+  start = [along_z(-3.0, 1.0), along_z(5.0, 2.0)]
+  expect remeshed(in_units(start, -1074, 0), F64(1.0).ldexp(-1074)) == in_units(start, -1074, 0)
+}
+
+test "any floats give finite particles with the same tracers, or a problem" (
+  start: List<Particle>,
+  spacing: F64,
+) {
+  if refusal(start, spacing) is not none { return }
+  (found, tracers) = (remeshed(start, spacing), start.filter(each => each.strength == zero))
+  expect fingerprint(found[..tracers.size]) == fingerprint(tracers)
+  expect found[tracers.size..].all(each => each.is_finite() and each.strength != zero)
+}
