@@ -10,12 +10,22 @@ pub const max_extent_in_spacings = 1e15
 
 // These aren't cases of `Problem`, since a program that matches on that would no longer build. A
 // number in a case is the index of the first particle that's at fault.
-pub type RemeshProblem = bad_spacing | not_finite(Size) | too_far(Size) | overflow
+pub type RemeshProblem =
+  | bad_spacing
+  | bad_viscosity
+  | bad_time
+  | too_much_diffusion
+  | not_finite(Size)
+  | too_far(Size)
+  | overflow
 
 pub RemeshProblem is Shown {
   fn text(self) -> Text {
     match self {
       :bad_spacing => "the spacing must be a finite number above zero"
+      :bad_viscosity => "the viscosity must be a finite number, and not negative"
+      :bad_time => "the time must be a finite number, and not negative"
+      :too_much_diffusion => "viscosity × time / spacing² is over 1/6, so remesh more often"
       :not_finite(index) => Problem.not_finite(index).text()
       :too_far(index) =>
         "particle {index} is more than {max_extent_in_spacings} spacings from the origin"
@@ -32,16 +42,24 @@ pub fn totals_of(particles: [Particle]) -> Totals fails RemeshProblem {
   found
 }
 
-// Replaces the particles that have strength with new ones, at whole multiples of `spacing`. The
-// tracers come first, as they were, and then the new ones in rising order of x, then y, then z.
-pub fn remesh(edit particles: List<Particle>, spacing: F64) fails RemeshProblem {
+// Replaces the particles that have strength with new ones, at whole multiples of `spacing`, and
+// lets `viscosity` act on them for `time`. The tracers come first, as they were, and then the new
+// particles in rising order of x, then y, then z.
+pub fn remesh(edit particles: List<Particle>, spacing: F64, viscosity: F64 = 0.0, time: F64 = 0.0)
+    fails RemeshProblem {
   if not (0.0 < spacing <= F64.max_value()) { fail :bad_spacing }
+  if not (0.0 <= viscosity <= F64.max_value()) { fail :bad_viscosity }
+  if not (0.0 <= time <= F64.max_value()) { fail :bad_time }
+  share = diffusion.share_of(viscosity, time, spacing)
+  if share > 1.0 / 6.0 { fail :too_much_diffusion }
   if parallel.find_where(particles, each => not can_remesh(each, spacing)) is some(index) {
     fail if particles[index].is_finite() { :too_far(index) } else { :not_finite(index) }
   }
 
   lattice = Lattice.of(particles, spacing)
-  kept = parallel.map(lattice.spread(particles), plane => {
+  var planes = lattice.spread(particles)
+  if share > 0.0 { planes = diffusion.diffuse(planes, share) }
+  kept = parallel.map(planes, plane => {
     plane.points
       .map(point => lattice.restore(lattice.particle_at(plane.x, point)))
       .filter(each => not each.is_tracer())

@@ -84,9 +84,7 @@ pub fn Lattice.spread(self, particles: [Particle]) -> List<Plane> {
   }
 
   parallel.sort_by_int(edit sources, source => source.first_x)
-  var windows = List<Window>()
-  sweep(sources, width, source => source.first_x, window => { windows.push(window) })
-  parallel.map(windows, window => {
+  parallel.map(windows_of(sources, width, source => source.first_x), window => {
     @spread_plane(particles, window.place, sources[window.start..window.end])
   })
 }
@@ -149,7 +147,7 @@ pub data Window { place: Int, start: Size, end: Size }
 
 // Visits each place that any item reaches, in rising order. An item reaches `count` places from its
 // `first`, and the items are sorted by that.
-pub inline fn sweep<T: Any>(items: [T], count: Size, first: fn(T) -> Int, visit: fn(Window)) {
+inline fn sweep<T: Any>(items: [T], count: Size, first: fn(T) -> Int, visit: fn(Window)) {
   var start = 0
   for at, item in items {
     // The places from the next item's first on are left for that.
@@ -160,4 +158,11 @@ pub inline fn sweep<T: Any>(items: [T], count: Size, first: fn(T) -> Int, visit:
       visit(Window { place, start, end: at + 1 })
     }
   }
+}
+
+// Returns what `sweep` visits.
+pub fn windows_of<T: Any>(items: [T], count: Size, first: fn(T) -> Int) -> List<Window> {
+  var windows = List<Window>()
+  sweep(items, count, first, window => { windows.push(window) })
+  windows
 }

@@ -5,8 +5,8 @@ import vectors { vec3 }
 
 type Points = Map<(Int, Int, Int), Vector>
 
-pub fn remeshed(particles: [Particle], spacing: F64) -> List<Particle> {
-  points = shared_out(particles, spacing)
+pub fn remeshed(particles: [Particle], spacing: F64, share: F64) -> List<Particle> {
+  points = diffused(shared_out(particles, spacing), share)
   var found = particles.filter(each => each.strength == Vector.zero())
   for (x, y, z) in points.keys().sorted() {
     strength = points[(x, y, z)]
@@ -31,6 +31,20 @@ fn shared_out(particles: [Particle], spacing: F64) -> Points {
   }
 
   points
+}
+
+fn diffused(before: Points, share: F64) -> Points {
+  var after = copy before
+  for (x, y, z), strength in before {
+    for d in [-1, 1] {
+      for neighbor in [(x + d, y, z), (x, y + d, z), (x, y, z + d)] {
+        after[(x, y, z)] -= strength * share
+        after.get_or_insert(neighbor, Vector.zero()) += strength * share
+      }
+    }
+  }
+
+  after
 }
 
 fn nearest_four(place: F64) -> List<(Int, F64)> {

@@ -12,9 +12,14 @@ fn on_x_axis(x: F64, strength: Vector) -> Particle {
 
 fn along_z(x: F64, strength: F64) -> Particle { on_x_axis(x, vec3(0.0, 0.0, strength)) }
 
-fn remeshed(start: [Particle], spacing: F64 = 1.0) -> List<Particle> fails RemeshProblem {
+fn remeshed(
+  start: [Particle],
+  spacing: F64 = 1.0,
+  viscosity: F64 = 0.0,
+  time: F64 = 0.0,
+) -> List<Particle> fails RemeshProblem {
   var particles = copy start
-  remesh(edit particles, spacing)
+  remesh(edit particles, spacing, viscosity, time)
   particles
 }
 
@@ -27,8 +32,38 @@ test "case 1: a particle between two points becomes four" {
 
 const off_lattice = Particle { position: vec3(0.25, 0.25, 0.25), strength: vec3(8.0, 0.0, 0.0) }
 
-test "case 2: a particle that's off the lattice on every axis becomes 64" {
+test "case 2: a particle that's off the lattice on every axis becomes 64, or 160" {
   expect remeshed([off_lattice]).size == 64
+  expect remeshed([off_lattice], viscosity: 0.1, time: 1.0).size == 160
+}
+
+const on_lattice = Particle { position: vec3(-1.0, 0.5, 0.0), strength: vec3(8.0, 0.0, 0.0) }
+
+test "case 2: viscosity gives a share to each of six neighbors" {
+  found = remeshed([on_lattice], 0.5, 0.125, 0.25)
+  expect found.map(each => each.position) == [
+    vec3(-1.5, 0.5, 0.0),
+    vec3(-1.0, 0.0, 0.0),
+    vec3(-1.0, 0.5, -0.5),
+    vec3(-1.0, 0.5, 0.0),
+    vec3(-1.0, 0.5, 0.5),
+    vec3(-1.0, 1.0, 0.0),
+    vec3(-0.5, 0.5, 0.0),
+  ]
+  expect found.map(each => each.strength)
+    == [1.0, 1.0, 1.0, 2.0, 1.0, 1.0, 1.0].map(x => vec3(x, 0.0, 0.0))
+  expect refusal([on_lattice], 0.5, 0.125, 0.5) == :too_much_diffusion
+  expect RemeshProblem.too_much_diffusion.text().ends_with("remesh more often")
+}
+
+test "a share of just 1/6 is accepted, and leaves a lone point nothing" {
+  expect remeshed([along_z(0.0, 6.0)], 1.0, 1.0 / 6.0, 1.0).map(each => each.strength.z) == [1.0; 6]
+  expect refusal([], 1.0, F64(1.0 / 6.0).nextafter(1.0), 1.0) == :too_much_diffusion
+}
+
+test "viscosity with no time does nothing, and nor does time with no viscosity" {
+  (viscosity, time) = each((1e308, 0.0), (0.0, 1e308))
+  expect remeshed([off_lattice], 1e-10, viscosity, time) == remeshed([off_lattice], 1e-10)
 }
 
 const mixed = [
@@ -50,9 +85,14 @@ test "a tracer keeps even the signs of its zeros" {
 }
 
 // Returns the problem of a remesh that has to be refused, and to change nothing.
-fn refusal(start: [Particle], spacing: F64 = 1.0) -> RemeshProblem? {
+fn refusal(
+  start: [Particle],
+  spacing: F64 = 1.0,
+  viscosity: F64 = 0.0,
+  time: F64 = 0.0,
+) -> RemeshProblem? {
   var particles = copy start
-  remesh(edit particles, spacing) catch problem {
+  remesh(edit particles, spacing, viscosity, time) catch problem {
     expect fingerprint(particles) == fingerprint(start)
     return problem
   }
@@ -62,6 +102,9 @@ fn refusal(start: [Particle], spacing: F64 = 1.0) -> RemeshProblem? {
 
 test "case 4: unusable settings are refused" {
   expect refusal(mixed, each(0.0, -1.0, F64.nan(), F64.infinity())) == :bad_spacing
+  bad = each(-1.0, -1e-320, F64.nan(), F64.infinity())
+  expect refusal(mixed, viscosity: bad) == :bad_viscosity
+  expect refusal(mixed, time: bad) == :bad_time
 }
 
 test "case 4: a particle that's too far out is refused, and a tracer isn't" {
@@ -92,6 +135,7 @@ test "a particle may be right at the limit, on any axis" {
 test "only a result can overflow, and not a sum on the way to it" {
   (up, down) = (along_z(0.0, 1.5e308), along_z(0.0, -1.5e308))
   expect remeshed([up, up, down]) == [up]
+  expect remeshed([up, up], 1.0, 0.125, 1.0)[3] == along_z(0.0, 0.75e308)
   expect refusal([along_z(1.5e308, 1.0)], 1e308) == :overflow
 }
 
@@ -121,12 +165,15 @@ fn Coarse.particle(self) -> Particle {
 
 test "where nothing rounds, a remesh gives just what the plain version does" (all: List<Coarse>) {
   particles = all.map(each => each.particle())
-  expect remeshed(particles, 0.5) == plain_remesh.remeshed(particles, 0.5)
+  share = each(0.0, 0.125)
+  expect remeshed(particles, 0.5, share, 0.25) == plain_remesh.remeshed(particles, 0.5, share)
 }
 
 test "a cloud gets the plain version's points, and its strengths to within rounding" (seed: u8) {
   (particles, spacing) = (Shape.cloud.particles(seed % 20, seed), 0.01 + F64(seed) / 300.0)
-  (found, expected) = (remeshed(particles, spacing), plain_remesh.remeshed(particles, spacing))
+  share = F64(seed % 3) * 0.07
+  found = remeshed(particles, spacing, share * spacing, spacing)
+  expected = plain_remesh.remeshed(particles, spacing, share)
   expect found.map(each => each.position) == expected.map(each => each.position)
   for index, each in found {
     expect (each.strength - expected[index].strength).length() < 1e-12
@@ -135,7 +182,8 @@ test "a cloud gets the plain version's points, and its strengths to within round
 
 // Expects a remesh to keep the total strength and impulse, to within a few roundings.
 fn expect_balance(start: [Particle], spacing: F64) {
-  (before, after) = (totals_of(start), totals_of(remeshed(start, spacing)))
+  found = remeshed(start, spacing, each(0.0, 0.15) * spacing, spacing)
+  (before, after) = (totals_of(start), totals_of(found))
   moments = start.sum(each => (each.position.length() + spacing) * each.strength.length())
   expect (after.strength - before.strength).length() <= 2e-15 * before.sum_of_lengths
   expect (after.impulse - before.impulse).length() <= 2e-15 * moments
@@ -161,10 +209,11 @@ test "nothing is lost near the limit, where floats are a tenth of a spacing apar
 
 test "a remesh is the same in any units" {
   start = Shape.cloud.particles(2, 1)
-  usual = remeshed(start, 0.3)
+  usual = remeshed(start, 0.3, 0.02, 0.7)
   for length in -1000..=1000 by 250 {
-    for strength in -1000..=1000 by 250 {
-      found = remeshed(in_units(start, length, strength), F64(0.3).ldexp(length))
+    for strength in -960..=960 by 240 {
+      unit = F64(1.0).ldexp(length)
+      found = remeshed(in_units(start, length, strength), 0.3 * unit, 0.02 * unit, 0.7 * unit)
       expect found == in_units(usual, length, strength)
     }
   }
@@ -178,9 +227,20 @@ test "so it is with the smallest spacing that there is" {
 test "any floats give finite particles with the same tracers, or a problem" (
   start: List<Particle>,
   spacing: F64,
+  viscosity: F64,
 ) {
-  if refusal(start, spacing) is not none { return }
-  (found, tracers) = (remeshed(start, spacing), start.filter(each => each.strength == zero))
+  time = each(0.0, 1e-3)
+  if refusal(start, spacing, viscosity, time) is not none { return }
+  found = remeshed(start, spacing, viscosity, time)
+  tracers = start.filter(each => each.strength == zero)
   expect fingerprint(found[..tracers.size]) == fingerprint(tracers)
   expect found[tracers.size..].all(each => each.is_finite() and each.strength != zero)
+}
+
+test "viscosity spreads a blob as the heat equation does" {
+  // Its mean squared distance from the center grows by 6 × viscosity × time.
+  var particles: List<Particle> = [along_z(0.0, 1.0)]
+  for _ in 0..8 { remesh(edit particles, 0.1, 0.0025, 0.25) }
+  spread = particles.sum(each => each.position.length_squared() * each.strength.z)
+  expect spread.is_near(6.0 * 0.0025 * 2.0, 1e-15)
 }
