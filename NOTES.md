@@ -38,8 +38,8 @@ None.
   way to it.
 - A lattice point is the float nearest to its multiple of the spacing, and distances are measured
   from there. So with no viscosity or cutoff, remeshing twice gives the same as remeshing once.
-- A point whose strength is too small for a float has none. It vanishes, and isn't counted as
-  dropped.
+- A point that isn't under the cutoff, but whose strength is too small for a float, vanishes and
+  isn't counted as dropped. It never becomes a tracer.
 - The estimate is that of the try that was kept, and a step's is the largest of its four
   evaluations'. It's never NaN, it's zero for no particles, and it has the same bits on any number
   of threads. Asking for it takes no further evaluation, and changes no failure.

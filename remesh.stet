@@ -5,6 +5,9 @@ part of smokering
 // sum of position × strength, and the sum of the strengths' lengths.
 pub type Totals = tally.Totals
 
+// `Dropped { count, totals }`: how many points a remesh dropped, and their totals.
+pub type Dropped = cutoff.Dropped
+
 // The farthest that a particle with strength may be from zero on any axis, in spacings.
 pub const max_extent_in_spacings = 1e15
 
@@ -14,6 +17,7 @@ pub type RemeshProblem =
   | bad_spacing
   | bad_viscosity
   | bad_time
+  | bad_cutoff
   | too_much_diffusion
   | not_finite(Size)
   | too_far(Size)
@@ -25,6 +29,7 @@ pub RemeshProblem is Shown {
       :bad_spacing => "the spacing must be a finite number above zero"
       :bad_viscosity => "the viscosity must be a finite number, and not negative"
       :bad_time => "the time must be a finite number, and not negative"
+      :bad_cutoff => "the cutoff must be from 0 to 1"
       :too_much_diffusion => "viscosity × time / spacing² is over 1/6, so remesh more often"
       :not_finite(index) => Problem.not_finite(index).text()
       :too_far(index) =>
@@ -43,13 +48,20 @@ pub fn totals_of(particles: [Particle]) -> Totals fails RemeshProblem {
 }
 
 // Replaces the particles that have strength with new ones, at whole multiples of `spacing`, and
-// lets `viscosity` act on them for `time`. The tracers come first, as they were, and then the new
-// particles in rising order of x, then y, then z.
-pub fn remesh(edit particles: List<Particle>, spacing: F64, viscosity: F64 = 0.0, time: F64 = 0.0)
-    fails RemeshProblem {
+// lets `viscosity` act on them for `time`. Those that are weaker than `cutoff` times the strongest
+// are dropped. The tracers come first, as they were, and then the new particles in rising order of
+// x, then y, then z.
+pub fn remesh(
+  edit particles: List<Particle>,
+  spacing: F64,
+  viscosity: F64 = 0.0,
+  time: F64 = 0.0,
+  cutoff: F64 = 0.0,
+) -> Dropped fails RemeshProblem {
   if not (0.0 < spacing <= F64.max_value()) { fail :bad_spacing }
   if not (0.0 <= viscosity <= F64.max_value()) { fail :bad_viscosity }
   if not (0.0 <= time <= F64.max_value()) { fail :bad_time }
+  if not (0.0 <= cutoff <= 1.0) { fail :bad_cutoff }
   share = diffusion.share_of(viscosity, time, spacing)
   if share > 1.0 / 6.0 { fail :too_much_diffusion }
   if parallel.find_where(particles, each => not can_remesh(each, spacing)) is some(index) {
@@ -59,6 +71,8 @@ pub fn remesh(edit particles: List<Particle>, spacing: F64, viscosity: F64 = 0.0
   lattice = Lattice.of(particles, spacing)
   var planes = lattice.spread(particles)
   if share > 0.0 { planes = diffusion.diffuse(planes, share) }
+  dropped = drop_weak(lattice, edit planes, cutoff)
+  if not dropped.totals.is_finite() { fail :overflow }
   kept = parallel.map(planes, plane => {
     plane.points
       .map(point => lattice.restore(lattice.particle_at(plane.x, point)))
@@ -68,6 +82,7 @@ pub fn remesh(edit particles: List<Particle>, spacing: F64, viscosity: F64 = 0.0
   if kept.any(plane => not plane.all(each => each.is_finite())) { fail :overflow }
   particles.retain(each => each.is_tracer())
   for plane in take kept { particles.append(plane) }
+  dropped
 }
 
 fn can_remesh(each: Particle, spacing: F64) -> Bool {

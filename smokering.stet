@@ -15,6 +15,7 @@ import math { tau }
 import parallel
 import vectors { Vec2, vec2 }
 import ./solver/audit { RelativeError }
+import ./solver/cutoff { drop_weak }
 import ./solver/diffusion
 import ./solver/direct
 import ./solver/lattice { Lattice }

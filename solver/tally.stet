@@ -23,6 +23,12 @@ pub fn Tally.add(edit self, strength: Vector, moment: Vector) {
   @lengths.add(length_of(strength))
 }
 
+pub fn Tally.join(edit self, later: Tally) {
+  @strength.add(later.strength.value())
+  @moment.add(later.moment.value())
+  @lengths.add(later.lengths.value())
+}
+
 // Returns the totals, given that the units were these powers of two.
 pub fn Tally.totals(self, strength_unit: Int, moment_unit: Int) -> Totals {
   Totals {

@@ -5,16 +5,24 @@ import vectors { vec3 }
 
 type Points = Map<(Int, Int, Int), Vector>
 
-pub fn remeshed(particles: [Particle], spacing: F64, share: F64) -> List<Particle> {
+// Returns the new particles, and the dropped ones.
+pub fn remeshed(
+  particles: [Particle],
+  spacing: F64,
+  share: F64,
+  cutoff: F64,
+) -> (List<Particle>, List<Particle>) {
   points = diffused(shared_out(particles, spacing), share)
-  var found = particles.filter(each => each.strength == Vector.zero())
+  strongest = points.values().map(strength => strength.length()).max() else 0.0
+  var kept = particles.filter(each => each.strength == Vector.zero()), dropped = List<Particle>()
   for (x, y, z) in points.keys().sorted() {
     strength = points[(x, y, z)]
     if strength == Vector.zero() { continue }
-    found.push(Particle { position: vec3(F64(x), F64(y), F64(z)) * spacing, strength })
+    each = Particle { position: vec3(F64(x), F64(y), F64(z)) * spacing, strength }
+    if strength.length() < cutoff * strongest { dropped.push(each) } else { kept.push(each) }
   }
 
-  found
+  (kept, dropped)
 }
 
 fn shared_out(particles: [Particle], spacing: F64) -> Points {

@@ -1,5 +1,7 @@
 // Remeshing, as a user of the package sees it. The numbered cases are the owner's.
-import smokering { Particle, RemeshProblem, Vector, fingerprint, remesh, totals_of }
+import smokering {
+  Dropped, Particle, RemeshProblem, Totals, Vector, fingerprint, remesh, totals_of,
+}
 import vectors { vec3 }
 import ./plain_remesh
 import ./shapes { Shape, in_units }
@@ -12,6 +14,24 @@ fn on_x_axis(x: F64, strength: Vector) -> Particle {
 
 fn along_z(x: F64, strength: F64) -> Particle { on_x_axis(x, vec3(0.0, 0.0, strength)) }
 
+const nothing_dropped = Dropped {
+  count: 0,
+  totals: Totals { strength: zero, impulse: zero, sum_of_lengths: 0.0 },
+}
+
+fn with_cutoff(
+  start: [Particle],
+  cutoff: F64,
+  spacing: F64 = 1.0,
+  viscosity: F64 = 0.0,
+  time: F64 = 0.0,
+) -> (List<Particle>, Dropped) fails RemeshProblem {
+  var particles = copy start
+  dropped = remesh(edit particles, spacing, viscosity, time, cutoff)
+  (particles, dropped)
+}
+
+// Returns the new particles of a remesh with no cutoff, which has to drop nothing.
 fn remeshed(
   start: [Particle],
   spacing: F64 = 1.0,
@@ -19,7 +39,8 @@ fn remeshed(
   time: F64 = 0.0,
 ) -> List<Particle> fails RemeshProblem {
   var particles = copy start
-  remesh(edit particles, spacing, viscosity, time)
+  dropped = remesh(edit particles, spacing, viscosity, time)
+  expect dropped == nothing_dropped
   particles
 }
 
@@ -27,7 +48,40 @@ test "case 1: a particle between two points becomes four" {
   start = [along_z(0.5, 16.0)]
   found = remeshed(start)
   expect found == [along_z(-1.0, -1.0), along_z(0.0, 9.0), along_z(1.0, 9.0), along_z(2.0, -1.0)]
-  expect totals_of(found) == smokering.Totals { ..totals_of(start), sum_of_lengths: 20.0 }
+  expect totals_of(found) == Totals { ..totals_of(start), sum_of_lengths: 20.0 }
+}
+
+test "case 1: a cutoff drops the weak two, and keeps a tie" {
+  (kept, dropped) = with_cutoff([along_z(0.5, 16.0)], each(0.2, 1.0))
+  expect kept == [along_z(0.0, 9.0), along_z(1.0, 9.0)]
+  totals = Totals {
+    strength: vec3(0.0, 0.0, -2.0),
+    impulse: vec3(0.0, 0.5, 0.0),
+    sum_of_lengths: 2.0,
+  }
+
+  expect dropped == Dropped { count: 2, totals }
+}
+
+test "the cutoff goes by lengths, and a point that's a last bit under it is dropped" {
+  (strong, tied) = (on_x_axis(0.0, vec3(0.0, 12.0, -16.0)), on_x_axis(1.0, vec3(3.0, 4.0, 0.0)))
+  under = along_z(2.0, F64(5.0).nextafter(0.0))
+  (kept, dropped) = with_cutoff([strong, tied, under], 0.25)
+  expect kept == [strong, tied] and dropped == Dropped { count: 1, totals: totals_of([under]) }
+}
+
+test "strengths whose parts are in another order are tied" (seed: u8) {
+  Vector { x, y, z } = Shape.cloud.particles(1, seed)[0].strength
+  start = [
+    on_x_axis(0.0, vec3(x, y, z)),
+    on_x_axis(1.0, vec3(-z, x, y)),
+    on_x_axis(2.0, vec3(y, z, x)),
+  ]
+  expect with_cutoff(start, 1.0) == (start, nothing_dropped)
+}
+
+test "the cutoff goes by the strongest point after viscosity has acted" {
+  expect with_cutoff([along_z(0.0, 8.0)], 0.5, 1.0, 0.125, 1.0).0.size == 7
 }
 
 const off_lattice = Particle { position: vec3(0.25, 0.25, 0.25), strength: vec3(8.0, 0.0, 0.0) }
@@ -79,6 +133,11 @@ test "case 3: tracers come first, and strengths that cancel vanish" {
   expect remeshed([]).is_empty()
 }
 
+test "no cutoff drops a tracer, or counts a point that vanished" {
+  expect with_cutoff(mixed, 1.0) == ([mixed[0], mixed[2], mixed[4]], nothing_dropped)
+  expect with_cutoff(mixed[..4], 1.0) == ([mixed[0], mixed[2]], nothing_dropped)
+}
+
 test "a tracer keeps even the signs of its zeros" {
   tracer = Particle { position: vec3(-0.0, 1e-320, 1e308), strength: vec3(-0.0, 0.0, -0.0) }
   expect fingerprint(remeshed([off_lattice, tracer], 1e-3)[..1]) == fingerprint([tracer])
@@ -90,9 +149,10 @@ fn refusal(
   spacing: F64 = 1.0,
   viscosity: F64 = 0.0,
   time: F64 = 0.0,
+  cutoff: F64 = 0.0,
 ) -> RemeshProblem? {
   var particles = copy start
-  remesh(edit particles, spacing, viscosity, time) catch problem {
+  _ = remesh(edit particles, spacing, viscosity, time, cutoff) catch problem {
     expect fingerprint(particles) == fingerprint(start)
     return problem
   }
@@ -105,6 +165,8 @@ test "case 4: unusable settings are refused" {
   bad = each(-1.0, -1e-320, F64.nan(), F64.infinity())
   expect refusal(mixed, viscosity: bad) == :bad_viscosity
   expect refusal(mixed, time: bad) == :bad_time
+  expect refusal(mixed, cutoff: bad) == :bad_cutoff
+  expect refusal(mixed, cutoff: each(1.5, F64(1.0).nextafter(2.0))) == :bad_cutoff
 }
 
 test "case 4: a particle that's too far out is refused, and a tracer isn't" {
@@ -139,6 +201,13 @@ test "only a result can overflow, and not a sum on the way to it" {
   expect refusal([along_z(1.5e308, 1.0)], 1e308) == :overflow
 }
 
+test "a report that's too large for a float is refused, and a length that is isn't" {
+  strongest = on_x_axis(0.0, vec3(1.5e308, 1.5e308, 1.5e308))
+  expect with_cutoff([strongest], 1.0) == ([strongest], nothing_dropped)
+  expect refusal([strongest, along_z(4.0, 1e308)], cutoff: 1.0) == :overflow
+  expect refusal([strongest, along_z(1.0, 1e308), along_z(-1.0, -1e308)], cutoff: 1.0) == :overflow
+}
+
 test "a share that's too small for a float doesn't become a tracer" {
   least = F64(0.0).nextafter(1.0)
   expect remeshed([along_z(0.5, 2.0 * least)]) == [along_z(0.0, least), along_z(1.0, least)]
@@ -165,28 +234,35 @@ fn Coarse.particle(self) -> Particle {
 
 test "where nothing rounds, a remesh gives just what the plain version does" (all: List<Coarse>) {
   particles = all.map(each => each.particle())
-  share = each(0.0, 0.125)
-  expect remeshed(particles, 0.5, share, 0.25) == plain_remesh.remeshed(particles, 0.5, share)
+  (share, cutoff) = each((0.0, 0.0), (0.125, 0.0), (0.125, 0.03))
+  (kept, dropped) = with_cutoff(particles, cutoff, 0.5, share, 0.25)
+  (expected, lost) = plain_remesh.remeshed(particles, 0.5, share, cutoff)
+  expect kept == expected and dropped.count == lost.size
+  totals = totals_of(lost)
+  expect dropped.totals.strength == totals.strength and dropped.totals.impulse == totals.impulse
+  expect dropped.totals.sum_of_lengths.is_near(totals.sum_of_lengths, 1e-15 * totals.sum_of_lengths)
 }
 
 test "a cloud gets the plain version's points, and its strengths to within rounding" (seed: u8) {
   (particles, spacing) = (Shape.cloud.particles(seed % 20, seed), 0.01 + F64(seed) / 300.0)
   share = F64(seed % 3) * 0.07
   found = remeshed(particles, spacing, share * spacing, spacing)
-  expected = plain_remesh.remeshed(particles, spacing, share)
+  (expected, _) = plain_remesh.remeshed(particles, spacing, share, 0.0)
   expect found.map(each => each.position) == expected.map(each => each.position)
   for index, each in found {
     expect (each.strength - expected[index].strength).length() < 1e-12
   }
 }
 
-// Expects a remesh to keep the total strength and impulse, to within a few roundings.
+// Expects a remesh to keep or report all of the strength and impulse, to within a few roundings.
 fn expect_balance(start: [Particle], spacing: F64) {
-  found = remeshed(start, spacing, each(0.0, 0.15) * spacing, spacing)
-  (before, after) = (totals_of(start), totals_of(found))
+  (share, cutoff) = each((0.0, 0.0), (0.15, 0.0), (0.15, 0.1))
+  (kept, dropped) = with_cutoff(start, cutoff, spacing, share * spacing, spacing)
+  (before, after, lost) = (totals_of(start), totals_of(kept), dropped.totals)
   moments = start.sum(each => (each.position.length() + spacing) * each.strength.length())
-  expect (after.strength - before.strength).length() <= 2e-15 * before.sum_of_lengths
-  expect (after.impulse - before.impulse).length() <= 2e-15 * moments
+  expect (after.strength + lost.strength - before.strength).length()
+    <= 2e-15 * before.sum_of_lengths
+  expect (after.impulse + lost.impulse - before.impulse).length() <= 2e-15 * moments
 }
 
 test "nothing is lost, for any arrangement and spacing" (shape: Shape, seed: u8, power: u8) {
@@ -207,14 +283,40 @@ test "nothing is lost near the limit, where floats are a tenth of a spacing apar
   expect_balance(cloud.map(each => Particle { ..each, position: each.position - 0.99e14 }), 0.1)
 }
 
-test "a remesh is the same in any units" {
+fn totals_in_units(totals: Totals, length: Int, strength: Int) -> Totals {
+  Totals {
+    strength: totals.strength.map(x => x.ldexp(strength)),
+    impulse: totals.impulse.map(x => x.ldexp(length + strength)),
+    sum_of_lengths: totals.sum_of_lengths.ldexp(strength),
+  }
+}
+
+test "case 5: a tiny flow keeps and drops the same points" {
+  (start, cutoff, spacing, viscosity, time) =
+    each(([along_z(0.5, 16.0)], 0.2, 1.0, 0.0, 0.0), ([on_lattice], 0.0, 0.5, 0.125, 0.25))
+  (usual, lost) = with_cutoff(start, cutoff, spacing, viscosity, time)
+  unit = F64(1.0).ldexp(-300)
+  (kept, dropped) =
+    with_cutoff(in_units(start, -300, -600), cutoff, spacing * unit, viscosity * unit, time * unit)
+  expect kept == in_units(usual, -300, -600)
+  expect totals_of(kept) == totals_in_units(totals_of(usual), -300, -600)
+  expect dropped == Dropped { ..lost, totals: totals_in_units(lost.totals, -300, -600) }
+}
+
+test "a remesh is the same in any units, unless its report is too large for a float" {
   start = Shape.cloud.particles(2, 1)
-  usual = remeshed(start, 0.3, 0.02, 0.7)
-  for length in -1000..=1000 by 250 {
-    for strength in -960..=960 by 240 {
-      unit = F64(1.0).ldexp(length)
-      found = remeshed(in_units(start, length, strength), 0.3 * unit, 0.02 * unit, 0.7 * unit)
-      expect found == in_units(usual, length, strength)
+  (usual, lost) = with_cutoff(start, 0.01, 0.3, 0.02, 0.7)
+  for length in -960..=960 by 240 {
+    for strength in -1000..=1000 by 250 {
+      (scaled, unit) = (in_units(start, length, strength), F64(1.0).ldexp(length))
+      (spacing, viscosity, time) = (0.3 * unit, 0.02 * unit, 0.7 * unit)
+      totals = totals_in_units(lost.totals, length, strength)
+      if totals.impulse.is_finite() {
+        expect with_cutoff(scaled, 0.01, spacing, viscosity, time)
+          == (in_units(usual, length, strength), Dropped { ..lost, totals })
+      } else {
+        expect refusal(scaled, spacing, viscosity, time, 0.01) == :overflow
+      }
     }
   }
 }
@@ -229,9 +331,9 @@ test "any floats give finite particles with the same tracers, or a problem" (
   spacing: F64,
   viscosity: F64,
 ) {
-  time = each(0.0, 1e-3)
-  if refusal(start, spacing, viscosity, time) is not none { return }
-  found = remeshed(start, spacing, viscosity, time)
+  (time, cutoff) = each((0.0, 0.0), (1e-3, 0.0), (1e-3, 0.5))
+  if refusal(start, spacing, viscosity, time, cutoff) is not none { return }
+  (found, _) = with_cutoff(start, cutoff, spacing, viscosity, time)
   tracers = start.filter(each => each.strength == zero)
   expect fingerprint(found[..tracers.size]) == fingerprint(tracers)
   expect found[tracers.size..].all(each => each.is_finite() and each.strength != zero)
@@ -240,7 +342,7 @@ test "any floats give finite particles with the same tracers, or a problem" (
 test "viscosity spreads a blob as the heat equation does" {
   // Its mean squared distance from the center grows by 6 × viscosity × time.
   var particles: List<Particle> = [along_z(0.0, 1.0)]
-  for _ in 0..8 { remesh(edit particles, 0.1, 0.0025, 0.25) }
+  for _ in 0..8 { _ = remesh(edit particles, 0.1, 0.0025, 0.25) }
   spread = particles.sum(each => each.position.length_squared() * each.strength.z)
   expect spread.is_near(6.0 * 0.0025 * 2.0, 1e-15)
 }
