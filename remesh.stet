@@ -73,16 +73,19 @@ pub fn remesh(
   if share > 0.0 { planes = diffusion.diffuse(planes, share) }
   dropped = drop_weak(lattice, edit planes, cutoff)
   if not dropped.totals.is_finite() { fail :overflow }
-  kept = parallel.map(planes, plane => {
-    plane.points
-      .map(point => lattice.restore(lattice.particle_at(plane.x, point)))
-      .filter(each => not each.is_tracer())
-  })
-
-  if kept.any(plane => not plane.all(each => each.is_finite())) { fail :overflow }
-  particles.retain(each => each.is_tracer())
-  for plane in take kept { particles.append(plane) }
+  tracers = particles.filter(each => each.is_tracer())
+  particles = without_zeros(lattice.particles_of(tracers, planes), tracers.size)
   dropped
+}
+
+// In the caller's units a new particle can overflow, or its strength can round to zero, which would
+// make it a tracer. The new ones are those from `first` on.
+fn without_zeros(take all: List<Particle>, first: Size) -> List<Particle> fails RemeshProblem {
+  require first <= all.size
+
+  if parallel.find_where(all[first..], each => not each.is_finite()) is not none { fail :overflow }
+  if parallel.find_where(all[first..], each => each.is_tracer()) is none { return all }
+  all[..first] + all[first..].filter(each => not each.is_tracer())
 }
 
 fn can_remesh(each: Particle, spacing: F64) -> Bool {

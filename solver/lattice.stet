@@ -6,7 +6,7 @@
 import parallel
 import vectors { vec3 }
 import ./particle { Particle, Vector }
-import ./sums { VectorSum, exponent_of, scaled, top_exponent }
+import ./sums { VectorSum, scaled, top_exponent }
 
 // Lengths and strengths are worked out in units that are these powers of two, which round nothing.
 // In them, `spacing` is from a half to one.
@@ -31,12 +31,23 @@ pub fn Lattice.particle_at(self, x: Int, point: Point) -> Particle {
   }
 }
 
-// Returns a particle in the caller's units.
-pub fn Lattice.restore(self, each: Particle) -> Particle {
-  Particle {
-    position: scaled(each.position, @length_unit),
-    strength: scaled(each.strength, @strength_unit),
-  }
+// Returns the tracers, and then the planes' points as particles in the caller's units.
+pub fn Lattice.particles_of(self, tracers: [Particle], planes: [Plane]) -> List<Particle> {
+  var bounds: List<Int> = [0]
+  for plane in planes { bounds.push(bounds[bounds.size - 1] + plane.points.size) }
+  blank = Particle { position: Vector.zero(), strength: Vector.zero() }
+  var all = parallel.filled_by(tracers.size + bounds[planes.size], at => tracers.get(at) else blank)
+  parallel.parts(edit all[tracers.size..], bounds, (k, edit part) => {
+    for at, point in planes[k].points {
+      Particle { position, strength } = @particle_at(planes[k].x, point)
+      part[at] = Particle {
+        position: scaled(position, @length_unit),
+        strength: scaled(strength, @strength_unit),
+      }
+    }
+  })
+
+  all
 }
 
 // How many points a particle reaches on each axis.
@@ -91,6 +102,7 @@ pub fn Lattice.spread(self, particles: [Particle]) -> List<Plane> {
 
 fn Lattice.spread_plane(self, particles: [Particle], x: Int, sources: [Source]) -> Plane {
   var shares = List<PlaneShare>()
+  shares.reserve(sources.size)
   for source in sources {
     Particle { position, strength } = particles[source.index]
     weight = @reach_of(position.x).weight_at(x)

@@ -7,7 +7,7 @@ part lemmas/octree
 import parallel
 import vectors { vec3 }
 import ./particle { Flow, Particle, Vector }
-import ./rows { Row, Rows, lane, lanes, set_lane, zero_row, zero_rows }
+import ./rows { Row, Rows, greater, lane, lanes, lesser, set_lane, zero_row, zero_rows }
 
 // A cell holds the places `start..end` of the sorted order, which lie around `center` as
 // `spread_of` measures. Its children are the cells `first_child..child_end`, and share out those
@@ -485,15 +485,6 @@ simd fn octants_of(points: [Points], cuts: Vector) -> List<u8> {
   }
 
   octants
-}
-
-// These take one instruction each, since they needn't look out for a NaN as `min` and `max` do.
-inline fn lesser(a: F64, b: F64) -> F64 {
-  if a < b { a } else { b }
-}
-
-inline fn greater(a: F64, b: F64) -> F64 {
-  if a > b { a } else { b }
 }
 
 // Returns how many indexes are in each octant.

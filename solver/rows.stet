@@ -32,3 +32,12 @@ pub inline fn rows_of<T: Any>(items: [T], vector: fn(T) -> Vector) -> Rows {
 
   rows
 }
+
+// These take one instruction each, since they needn't look out for a NaN as `min` and `max` do.
+pub inline fn lesser(a: F64, b: F64) -> F64 {
+  if a < b { a } else { b }
+}
+
+pub inline fn greater(a: F64, b: F64) -> F64 {
+  if a > b { a } else { b }
+}

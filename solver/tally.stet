@@ -1,7 +1,7 @@
 // Adds up particles' strengths and impulses, in order and on one thread.
 import vectors { vec3 }
 import ./particle { Particle, Vector }
-import ./sums { Sum, VectorSum, exponent_of, length_of, scaled, top_exponent }
+import ./sums { Sum, VectorSum, length_of, scaled, top_exponent }
 
 // The impulse is half the sum of position × strength.
 pub data Totals { strength: Vector, impulse: Vector, sum_of_lengths: F64 }
@@ -58,6 +58,9 @@ pub fn totals_of(particles: [Particle]) -> Totals {
 
   tally.totals(strength_unit, moment_unit)
 }
+
+// Returns the exponent of a vector's largest part.
+fn exponent_of(vector: Vector) -> Int { vector.max_abs_component().frexp().1 }
 
 // A weak particle that's far out can matter as much as a strong one that's close in, so no one pair
 // of units would suit every particle. It's each product that's scaled.
