@@ -3,8 +3,14 @@
 import subprocess
 import tempfile
 
-# How many flows to draw, and the least and the most particles in one.
-BATCHES = [(2800, 2, 3000), (56, 3000, 200_000)]
+# How many flows to draw, and the least and the most particles in one. For rings that are then
+# remeshed, those are stations.
+BATCHES = [
+    ("drawn", 2800, 2, 3000),
+    ("drawn", 56, 3000, 200_000),
+    ("remeshed", 300, 4, 100),
+    ("remeshed", 12, 100, 1000),
+]
 
 with tempfile.TemporaryDirectory() as folder:
     everyday = f"{folder}/everyday"
@@ -12,7 +18,7 @@ with tempfile.TemporaryDirectory() as folder:
     for batch in BATCHES:
         output = subprocess.check_output([everyday, *map(str, batch)], text=True)
         rows = [line.split() for line in output.splitlines()]
-        assert len(rows) == 3 * batch[0]
+        assert len(rows) == 3 * batch[1]
         print("worst:", *max(rows, key=lambda row: float(row[-2])))
         over = [row for row in rows if not (float(row[-2]) <= 1 and row[-1] == "false")]
         assert not over, over

@@ -7,29 +7,66 @@ import vectors { vec3 }
 import ./shapes { Shape }
 
 fn main() -> u8 {
-  if Env.args() is [flows_text, least_text, most_text]
+  if Env.args() is [job, flows_text, least_text, most_text]
+      and (job == "drawn" or job == "remeshed")
       and flows_text.to_int() is some(flows)
       and least_text.to_float() is some(least)
       and most_text.to_float() is some(most) {
-    for seed in 0..flows { report(seed, least, most) }
+    for seed in 0..flows {
+      if job == "drawn" {
+        report_drawn(seed, least, most)
+      } else {
+        report_remeshed(seed, least, most)
+      }
+    }
+
     return 0
   }
 
-  Log.line("usage: everyday FLOWS LEAST_COUNT MOST_COUNT")
+  Log.line("usage: everyday drawn|remeshed FLOWS LEAST_COUNT MOST_COUNT")
   2
 }
 
 // A larger flow is compared at this many particles.
 const sample_size = 400
 
-// Prints a line for each accuracy, which ends with its error in tolerances, and whether it was
-// reported as over.
-fn report(seed: Int, least: F64, most: F64) {
+fn report_drawn(seed: Int, least: F64, most: F64) {
   var rng = random.new(seed)
   kind = Kind.all[seed % Kind.all.size]
   count = Int(least * (most / least).pow(rng.float()))
-  particles = slanted(kind.particles(count, edit rng), edit rng)
+  report("{seed} {kind}", slanted(kind.particles(count, edit rng), edit rng), edit rng)
+}
 
+// Remeshes a ring, or two side by side, up to three times. The spacing is about the stations'.
+fn report_remeshed(seed: Int, least: F64, most: F64) {
+  var rng = random.new(seed)
+  stations = Int(least * (most / least).pow(rng.float()))
+  spacing = tau / 2.0 / F64(stations) * F64(2.0).pow(2.0 * rng.float() - 1.0)
+  ring = Ring {
+    center: vec3(0.0, 0.0, 0.0),
+    axis: vec3(1.0, 0.0, 0.0),
+    radius: 0.5,
+    circulation: 1.0,
+    stations,
+    layers: rng.below(3),
+    thickness: min(2.0 * spacing, 0.4) * rng.float(),
+  }
+
+  other = Ring { ..ring, center: vec3(0.0, 1.0, 0.0), axis: vec3(1.0, -rng.float(), 0.0) }
+  var particles = ring.particles()
+  if rng.below(2) == 0 { particles += other.particles() }
+  particles = slanted(particles, edit rng)
+  (share, cutoff) = ([0.0, 0.0625, 0.16][rng.below(3)], [0.0, 1e-4, 0.05][rng.below(3)])
+  for _ in 0..1 + rng.below(3) {
+    _ = smokering.remesh(edit particles, spacing, share * spacing, spacing, cutoff)
+  }
+
+  report("{seed} remeshed", particles, edit rng)
+}
+
+// Prints a line for each accuracy, which ends with its error in tolerances, and whether it was
+// reported as over.
+fn report(name: Str, particles: [Particle], edit rng: random.Rng) {
   // Half of the cores are near the limit, where most of the velocity cancels.
   core = 4.0 * F64(10.0).pow(-[0.0, 1.0, 4.0, 4.0][rng.below(4)] * rng.float())
   indexes = List<Size>.filled_by(min(particles.size, sample_size), at => {
@@ -47,7 +84,7 @@ fn report(seed: Int, least: F64, most: F64) {
 
     tolerances = (error / size).sqrt() / accuracy.tolerance
     Console.print(
-      "{seed} {kind} {particles.size} {core} {accuracy} {tolerances} {estimate.is_over_tolerance}"
+      "{name} {particles.size} {core} {accuracy} {tolerances} {estimate.is_over_tolerance}"
     )
   }
 }
