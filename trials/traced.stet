@@ -1,0 +1,25 @@
+// The owner's case 7, for test/collision.py: the first 20 steps of the collision, with 100 tracers
+// mixed in for just the last remesh.
+import smokering { Particle, Solver, Vector, fingerprint }
+import vectors { vec3 }
+import ../examples/collision
+
+fn main() {
+  solver = Solver.new(core: 0.15)
+  var particles = collision.two_rings()
+  tracers = List.filled_by(100, at => {
+    Particle { position: vec3(0.3, F64(at) / 20.0 - 2.5, 0.01), strength: Vector.zero() }
+  })
+
+  for round in 1..=4 {
+    for _ in 0..5 { solver.step(edit particles, 0.05) }
+    if round == 4 {
+      for at, tracer in tracers { particles.insert(60 * at, tracer) }
+    }
+
+    _ = smokering.remesh(edit particles, 0.1, viscosity: 0.0025, time: 0.25, cutoff: 1e-4)
+  }
+
+  Console.print("{fingerprint(particles[..100]) == fingerprint(tracers)}")
+  Console.print(fingerprint(particles[100..]).hex(16))
+}
