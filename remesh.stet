@@ -41,6 +41,12 @@ pub RemeshProblem is Shown {
 
 // Returns the totals of any particles. Tracers add nothing to them.
 pub fn totals_of(particles: [Particle]) -> Totals fails RemeshProblem {
+  claim if succeeds {
+    result.is_finite() and particles.all(each => each.is_finite())
+  }
+
+  claim if fails :not_finite(index) { particles.find_where(each => not each.is_finite()) == index }
+
   if particles.find_where(each => not each.is_finite()) is some(index) { fail :not_finite(index) }
   found = tally.totals_of(particles)
   if not found.is_finite() { fail :overflow }
@@ -58,6 +64,45 @@ pub fn remesh(
   time: F64 = 0.0,
   cutoff: F64 = 0.0,
 ) -> Dropped fails RemeshProblem {
+  spec given = old particles
+  spec old_tracers = given.filter(each => not has_strength(each))
+
+  claim if fails { identical(particles, given) }
+
+  // Every tracer is kept as it was, and no other particle is one.
+  claim if succeeds {
+    old_tracers.size <= particles.size and identical(particles[..old_tracers.size], old_tracers)
+  }
+
+  claim if succeeds {
+    particles[old_tracers.size..].all(each => has_strength(each) and each.is_finite())
+  }
+
+  claim if succeeds { result.totals.is_finite() }
+
+  // Nothing unusable gets through, and a particle is only blamed if it's the first unusable one.
+  claim if succeeds {
+    spacing.is_finite()
+      and spacing > 0.0
+      and 0.0 <= cutoff <= 1.0
+      and viscosity.is_finite()
+      and viscosity >= 0.0
+      and time.is_finite()
+      and time >= 0.0
+  }
+
+  claim if succeeds { given.all(each => can_remesh(each, spacing)) }
+  claim if fails :not_finite(index) {
+    given.find_where(each => not can_remesh(each, spacing)) == index
+      and not given[index].is_finite()
+  }
+
+  claim if fails :too_far(index) {
+    given.find_where(each => not can_remesh(each, spacing)) == index
+      and given[index].is_finite()
+      and has_strength(given[index])
+  }
+
   if not (0.0 < spacing <= F64.max_value()) { fail :bad_spacing }
   if not (0.0 <= viscosity <= F64.max_value()) { fail :bad_viscosity }
   if not (0.0 <= time <= F64.max_value()) { fail :bad_time }
@@ -76,6 +121,10 @@ pub fn remesh(
   tracers = particles.filter(each => each.is_tracer())
   particles = without_zeros(lattice.particles_of(tracers, planes), tracers.size)
   dropped
+}
+
+spec fn has_strength(each: Particle) -> Bool {
+  each.strength.x != 0.0 or each.strength.y != 0.0 or each.strength.z != 0.0
 }
 
 // In the caller's units a new particle can overflow, or its strength can round to zero, which would

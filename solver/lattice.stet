@@ -33,6 +33,8 @@ pub fn Lattice.particle_at(self, x: Int, point: Point) -> Particle {
 
 // Returns the tracers, and then the planes' points as particles in the caller's units.
 pub fn Lattice.particles_of(self, tracers: [Particle], planes: [Plane]) -> List<Particle> {
+  claim tracers.size <= result.size and identical(result[..tracers.size], tracers)
+
   var bounds: List<Int> = [0]
   for plane in planes { bounds.push(bounds[bounds.size - 1] + plane.points.size) }
   blank = Particle { position: Vector.zero(), strength: Vector.zero() }
