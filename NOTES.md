@@ -1,7 +1,9 @@
 # Notes
 
 ## Open questions about the spec
-None.
+- **Does the limit on a remesh's time cover a thin filament?** It's taken not to. A million particles
+  that are a spacing apart along one line reach 32 million points, and take about three times as
+  long to remesh as to evaluate. Those that fill a volume or a sheet are within the limit.
 
 ## Rules that must always hold
 1. Every rate and state of my run has the same bits on any number of threads and on every later
@@ -29,8 +31,8 @@ None.
 - Stretching has no tolerance, and README.md has to keep its warning about that.
 - In a step, strengths change only by stretching. A step never remeshes, and viscosity only acts in
   a remesh. There are no walls.
-- On several cores, remeshing a million particles that are about a spacing apart takes no longer
-  than one evaluation of them at `:modest`.
+- On several cores, remeshing a million particles that are about a spacing apart, in a volume or a
+  sheet, takes no longer than one evaluation of them at `:modest`.
 - Remeshing and totals have a failure type of their own, since a new case of `Problem` would stop a
   program that matches on it from building.
 - A remesh names the first fault in this order: the spacing, the viscosity, the time, the cutoff, a

@@ -42,18 +42,107 @@ fn main() {
 | `solver.rates_with_estimate(particles)` | Returns the same rates, and an `Estimate { error, is_over_tolerance }` of their velocities. |
 | `solver.step_with_estimate(edit particles, time_step)` | Takes the same step, and returns the largest of its four evaluations' estimates. |
 | `solver.direct_rates(particles, indexes)` | Sums some particles' rates directly, to measure the error on your own flow. |
+| `remesh(edit particles, spacing, viscosity, time, cutoff)` | Moves the strengths onto a lattice, and returns what was `Dropped { count, totals }`. The last three are zero by default. |
+| `totals_of(particles)` | Returns their `Totals { strength, impulse, sum_of_lengths }`. The impulse is half the sum of position × strength. |
 | `fingerprint(particles)` | Hashes every bit of a state, to compare runs. |
 
-Unusable numbers fail with a `Problem` that says what's wrong.
+Unusable numbers fail with a `Problem` that says what's wrong, or a `RemeshProblem` from `remesh`
+and `totals_of`.
+
+## Remeshing
+When rings collide, their particles are pulled apart and the run turns to nonsense, though no step
+is over the tolerance. The impulse shows it, since that should stay the same. So remesh every few
+steps, with some viscosity, and watch the impulse. Steps never remesh by themselves.
+
+```stet
+import lab/smokering { Ring, Solver, remesh, totals_of }
+import vectors { vec3 }
+
+fn main() {
+  left = Ring {
+    center: vec3(0.0, 1.35, 0.0),
+    axis: vec3(11.0, -4.0, 0.0),
+    radius: 1.0,
+    circulation: 1.0,
+    stations: 160,
+    layers: 1,
+    thickness: 0.1,
+  }
+
+  right = Ring { ..left, center: vec3(0.0, -1.35, 0.0), axis: vec3(11.0, 4.0, 0.0) }
+  var particles = left.particles() + right.particles()
+  start = totals_of(particles).impulse
+  solver = Solver.new(core: 0.15)
+  for number in 1..=20 {
+    estimate = solver.step_with_estimate(edit particles, 0.05)
+    if estimate.is_over_tolerance { Log.line("step {number} is over the tolerance") }
+    if number % 5 != 0 { continue }
+
+    // The time is that of the five steps since the last remesh.
+    dropped = remesh(edit particles, spacing: 0.1, viscosity: 0.0025, time: 0.25, cutoff: 1e-4)
+    impulse = totals_of(particles).impulse
+    Console.print("impulse {impulse.x.to_fixed(3)}, with {dropped.count} points dropped")
+    if (impulse - start).length() > 0.015 * start.length() { Log.line("the impulse has drifted") }
+  }
+
+  // This prints d56f0755130fc9c9, on any number of threads.
+  Console.print(smokering.fingerprint(particles).hex(16))
+}
+```
+
+The lattice's points lie at whole multiples of the spacing. A remesh does three things:
+1. Each particle shares its strength among the nearest 4 × 4 × 4 points, by Monaghan's M4' weights.
+2. Each point gives the share viscosity × time / spacing² of its strength to each of its six
+   neighbours. A share over 1/6 is refused, so then remesh more often.
+3. Points with no strength vanish, and those that are weaker than the cutoff times the strongest are
+   dropped. The total strength and impulse before equal those after plus those dropped, to within
+   rounding.
+
+Tracers take no part. They come first, as they were, and then the points in rising order of x, then
+y, then z, so a particle's index doesn't last. A particle with strength has to be within 1e15
+spacings of zero on each axis. A remesh that fails changes nothing.
+
+**One particle can become 160,** or 64 with no viscosity. That happens to particles that are many
+spacings apart, so too small a spacing can fill your memory, and the cutoff comes too late to help.
+A million scattered particles take 9 GB to remesh, and a million along a thin filament take 2 GB.
+
+**Choose a spacing** of about two thirds of the core, and no more than the core. Your particles
+should start no more than about a spacing apart. Half the spacing gives up to eight times the
+particles, and allows a quarter of the time between remeshes.
+
+**Choose a cutoff** by starting at 1e-4, and adding up `dropped.totals.impulse` over the run. Lower
+it if that's more than you can afford to lose. With none, every remesh adds a skin of faint
+particles. It goes by the strongest point of all, so a much weaker ring can be dropped whole.
+
+Here is the run above at time 12, with one setting changed at a time. It starts with 2,240
+particles, and an impulse of 5.916. Too coarse a lattice can keep the impulse well, so also check
+that your answer holds on a finer one.
+
+| Setting | Particles | Impulse | Impulse dropped | Sum of lengths |
+|-|-|-|-|-|
+| As above | 34,913 | 5.878 | -0.004 | 11.63 |
+| Cutoff 1e-5 | 46,013 | 5.875 | 0.000 | 11.63 |
+| Cutoff 1e-3 | 25,205 | 5.906 | -0.031 | 11.67 |
+| Cutoff 1e-2 | 14,526 | 5.278 | 0.629 | 10.45 |
+| Spacing 0.15 | 14,294 | 5.891 | 0.001 | 11.98 |
+| Spacing 0.2 | 7,854 | 5.921 | -0.006 | 12.68 |
+| No viscosity | 32,216 | 6.879 | -0.015 | 21.79 |
+
+On four cores, a million particles that are a spacing apart take about a fifth as long to remesh as
+to evaluate at `:modest` if they fill a volume, and 0.6 to 0.9 times as long in a sheet. Along a
+thin filament, where they reach 32 million points, they take three times as long.
 
 ## Demos
     stet build examples/leapfrog.stet -o tmp/leapfrog && tmp/leapfrog tmp/rings.svg
     stet build examples/bench.stet -o tmp/bench && tmp/bench 1000000
     stet build examples/loads.stet -o tmp/loads && tmp/loads thick modest
+    stet build examples/collision.stet -o tmp/collision && tmp/collision tmp/collision.svg
 
 The first takes a few seconds to draw two leapfrogging rings of 2,240 particles in all, above a twin
 run that starts one bit away and ends as a different flow. The second times one evaluation, and the
-third one of the jobs that the package is tuned for.
+third one of the jobs that the package is tuned for. The fourth takes up to a minute to carry the
+run above to time 12. It prints the count, impulse and fingerprint as it goes, and draws the rings
+before, during and after they meet.
 
 ## Accuracy and speed
 The error is the root-mean-square difference from direct summation, over the root-mean-square
@@ -71,8 +160,8 @@ At `:modest`, one core takes 11 s, ten million particles take 37 s and 1.2 GB on
 of two thick rings of a million particles takes 12 s and 250 MB.
 
 **Clouds, rings, sheets and tubes are within the tolerance of their own velocity,** at any count,
-with cores up to four times the flow's size. That's tested, and isn't a proved bound. A single
-particle can be further off.
+with cores up to four times the flow's size, and so are remeshed rings. That's tested, and isn't a
+proved bound. A single particle can be further off.
 
 **These kinds of flow are exceptions,** since they have almost no velocity to measure against:
 - A straight or nearly straight filament. That includes a straight tube whose radius is under about
@@ -105,8 +194,8 @@ To be sure of either error, measure your own flow with `direct_rates`.
 
 ## The method
 A source of strength a gives a point at offset r the velocity a × r / (4π (r² + core²)^(3/2)), which
-is Rosenhead and Moore's kernel. Strengths change by stretching, in the transposed form. There's no
-viscosity or remeshing, so a flow that has broken into turbulence soon blows up.
+is Rosenhead and Moore's kernel. Strengths change by stretching, in the transposed form. A step has no
+viscosity, so a flow that has broken into turbulence soon blows up unless you remesh it.
 
 In solver/, `octree` sorts the particles, `plan` gives each cell its far and near lists, and
 `passes` runs Cartesian Taylor expansions up, across and down, a level at a time. One thread owns
@@ -115,6 +204,9 @@ To save memory, a large tree is evaluated one `branch` at a time, and `stock` ke
 it needs. `units` scales the flow, and `audit` estimates the error. solver/plain.tests has one try
 of the same method with no threads or vectors, so read that first. solver/lemmas/ has the proofs'
 working, and trials/ the tests' flows.
+
+A remesh goes through `lattice`, `diffusion` and `cutoff`, in which one thread owns each plane of
+points. `tally` adds up totals. trials/plain_remesh.tests has the plain version.
 
 ## What's proved, and what isn't
 **Proved.** These are about calls that don't panic, and take it that a parallel loop gives a plain
@@ -135,6 +227,11 @@ loop's result.
 - `rates` refuses every particle that isn't finite or is too far out. When it gives one of those
   reasons, it names the first such particle. How it judges one particle is only tested.
 - A step that fails leaves the particles as they were.
+- So does a remesh that fails. One that succeeds puts every tracer first, with the same bits and in
+  the same order, and every particle after those has strength.
+- A remesh only succeeds if its spacing, viscosity, time and cutoff are in range, and every particle
+  is usable. When it blames a particle, or `totals_of` does, it names the first unusable one. How it
+  judges one particle is only tested, and so are the limit of 1/6, and that good input is accepted.
 - An evaluation makes at most three tries, and only stops sooner if its estimate is within half the
   tolerance. That leaves out a shortcut, which is only tested: a step first adds one try of its
   fourth evaluation straight to its sum, and if that's too rough, does the first and fourth afresh.
@@ -153,7 +250,8 @@ loop's result.
   deepest flow that's accepted has about 125.
 - The scaled core and each scaled coordinate are within the near field's limits.
 - No estimate is NaN or negative.
-- No rate that's returned, and no state that a step leaves, holds a NaN or an infinity.
+- No rate that's returned, and no state that a step leaves, holds a NaN or an infinity. Nor do
+  remeshed particles, reports or totals.
 
 **Only tested**
 - The same bits of rates, states and estimates come out on one to four threads (and on all CPUs,
@@ -180,3 +278,18 @@ loop's result.
   times what it is with an eighth as many. So it is in all three tries of a straight filament of
   200,000. Time and memory grow about in line with the count on a cloud of up to a million, at
   `:modest`.
+- A remesh gives the plain version's points and report: exactly where nothing rounds, apart from the
+  sum of lengths, and its strengths to within rounding on small clouds. Its total strength and
+  impulse balance on the ten arrangements, on piles, near the limit of 1e15 spacings, and on a
+  million particles.
+- Remeshing and totals are right in any units, and overflow only if a result is too large for a
+  float.
+- Remeshed particles, reports and totals have the same bits on one to four threads, with and without
+  AVX-512, on a million particles in a cloud, in two distant halves, in a sheet and in a pile.
+- A remesh's time and memory grow about in line with the count for a cloud, a pile, a filament and a
+  scatter. On one thread, a cloud of a million takes less time to remesh than to evaluate. The times
+  on four cores were measured by hand.
+- Velocities are within the tolerance on 312 drawn rings and pairs of rings, after one to three
+  remeshes.
+- The colliding rings keep their impulse to within 1.5% after every remesh up to time 12, and no
+  step is over the tolerance.

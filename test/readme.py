@@ -1,12 +1,21 @@
 #!/usr/bin/env python3
-"""README.md's example is never over the tolerance, and has the same bits with or without asking."""
+"""README.md's examples raise no alarm and print their bits, the first with or without asking."""
 import os
 import pathlib
 import re
 import subprocess
 import tempfile
 
-asking = pathlib.Path("README.md").read_text().split("```stet\n")[1].split("```")[0]
+BITS = "839f19b75b80fe6d\n"
+REMESHED = """\
+impulse 5.916, with 2642 points dropped
+impulse 5.915, with 10517 points dropped
+impulse 5.914, with 11865 points dropped
+impulse 5.913, with 12795 points dropped
+d56f0755130fc9c9
+"""
+
+asking, remeshing = re.findall(r"```stet\n(.*?)```", pathlib.Path("README.md").read_text(), re.S)
 assert "step_with_estimate" in asking
 
 # This is the example as it was before any call gave an estimate.
@@ -19,8 +28,8 @@ with tempfile.TemporaryDirectory() as folder:
     subprocess.run(["stet", "new", "app", "tool", "empty"], cwd=folder, check=True)
     subprocess.run(["stet", "add", os.getcwd(), "lab/smokering"], cwd=app, check=True)
     (app / "src/main.tests").unlink(missing_ok=True)
-    for source in [asking, plain]:
+    for source, printed in [(asking, BITS), (plain, BITS), (remeshing, REMESHED)]:
         (app / "src/main.stet").write_text(source)
         subprocess.run(["stet", "build", "-o", "example"], cwd=app, check=True)
         done = subprocess.run([app / "example"], capture_output=True, text=True, check=True)
-        assert (done.stdout, done.stderr) == ("839f19b75b80fe6d\n", ""), done
+        assert (done.stdout, done.stderr) == (printed, ""), done
