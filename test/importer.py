@@ -1,11 +1,11 @@
 #!/usr/bin/env python3
-"""A program that adds the package can prove its own claim about a step."""
+"""A program that adds the package can prove its own claim about a step, and name every problem."""
 import os
 import pathlib
 import subprocess
 import tempfile
 
-MAIN = """import lab/smokering { Particle, Solver }
+MAIN = """import lab/smokering { Particle, Problem, Solver }
 
 fn advance(edit particles: [Particle]) {
   claim if fails { identical(particles, old particles) }
@@ -13,9 +13,17 @@ fn advance(edit particles: [Particle]) {
   Solver.new(0.1).step(edit particles, 0.01)
 }
 
+// A new case of Problem would stop this from building.
+fn is_in_settings(problem: Problem) -> Bool {
+  match problem {
+    :bad_core | :bad_ring | :bad_time_step => true
+    :not_finite(_) | :too_far(_) | :overflow(_) => false
+  }
+}
+
 fn main() {
   var particles = List<Particle>()
-  advance(edit particles)
+  advance(edit particles) catch problem { Log.line("{is_in_settings(problem)}") }
 }
 """
 
