@@ -1,21 +1,20 @@
 # Notes
 
 ## Open questions about the spec
-- **Does the limit on a remesh's time cover a thin filament?** It's taken not to. A million particles
-  that are a spacing apart along one line reach 32 million points, and take about three times as
-  long to remesh as to evaluate. Those that fill a volume or a sheet are within the limit.
+None.
 
 ## Rules that must always hold
 1. Every rate and state of my run has the same bits on any number of threads and on every later
-   version, whether or not I ask for the estimate. So do remeshed particles, reports and totals. The
-   record is the version of 2027-01-07.
-2. Every particle acts on every other exactly once, whether near or far.
+   version, whether or not I ask for the estimate. So do remeshed particles, reports and totals, and
+   the velocities at my points. The record is the version of 2027-01-07.
+2. Every particle acts on every other, and on each of my points, exactly once, whether near or far.
 3. Velocities of clouds, rings, sheets and tubes agree with direct summation within the tolerance of
    their own size, at any count, with cores up to four times the flow's size. That includes
-   remeshed rings. Only the kinds of flow that README.md names as exceptions get its looser bound,
-   and a checkerboard and a hair-thin tube are among them.
+   remeshed rings, and the velocities at my points. Only the kinds of flow that README.md names as
+   exceptions get its looser bound, and a checkerboard and a hair-thin tube are among them.
 4. Twice the particles cost about twice the time and memory, however they're arranged, on every
-   try. There are at most three. That goes for a remesh too, where empty space costs nothing.
+   try. There are at most three. That goes for a remesh too, where empty space costs nothing, and for
+   reading velocities with twice the particles and twice the points.
 5. I'm told when my numbers are unusable or overflow, and a step that fails changes nothing.
 6. Whenever the package estimates that velocities it gave me, or stepped with, are over the
    tolerance, I can learn it from that same call, in its `_with_estimate` form. Such a flow isn't
@@ -24,6 +23,7 @@
    those after it plus those dropped, to within rounding.
 8. A remesh that fails changes nothing, and one that succeeds keeps every tracer and makes no new
    one.
+9. Reading velocities changes nothing in my run.
 
 ## Other rules that a user would notice
 - The tolerance is on the root-mean-square error of all the velocities, as a share of their
@@ -32,9 +32,16 @@
 - In a step, strengths change only by stretching. A step never remeshes, and viscosity only acts in
   a remesh. There are no walls.
 - On several cores, remeshing a million particles that are about a spacing apart, in a volume or a
-  sheet, takes no longer than one evaluation of them at `:modest`.
-- Remeshing and totals have a failure type of their own, since a new case of `Problem` would stop a
-  program that matches on it from building.
+  sheet, takes no longer than one evaluation of them at `:modest`. That limit doesn't cover a thin
+  filament.
+- Remeshing and totals have a failure type of their own, and so do points, since a new case of
+  `Problem` would stop a program that matches on it from building.
+- The velocity at a point is the one that a tracer would have there, though not to the bit. The
+  tolerance and the estimate go by the points' velocities alone, and not by the particles'.
+- Reading velocities names the first fault in this order: an unusable particle, even with no points,
+  an unusable point, and a point whose velocity is too large for a float. A particle whose own rate
+  would be too large doesn't stop it.
+- The whole list of points is part of the input. A point needn't get the same bits in another list.
 - A remesh names the first fault in this order: the spacing, the viscosity, the time, the cutoff, a
   share over 1/6, a particle, an overflow. Only what's returned can overflow, and not a sum on the
   way to it.
