@@ -33,7 +33,7 @@ pub type Audit {
 
 pub fn Audit.new(core: F64, order: Int) -> Audit { Audit { core, order } }
 
-// Takes in a branch's leaves. `sources` are the cells of the whole tree.
+// Takes in a branch's leaves. `sources` are the cells that their lists name.
 pub fn Audit.add(edit self, sources: [Cell], part: Branch, lists: [Interactions], leaves: [Leaf]) {
   hazards = parallel.filled_by(part.cells.size, index => {
     @hazard_of(part.cells[index], lists[index].far, sources)

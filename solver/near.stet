@@ -33,13 +33,22 @@ pub inline fn is_in_reach(position: Vector) -> Bool {
 }
 
 // What there is to sum: each cell of the tree, and the particles of those that are near.
-pub data Sources { cells: [Cell], particles: [List<Particle>], core: F64 }
+pub data Sources {
+  cells: [Cell],
+  particles: [List<Particle>],
+  core: F64,
+  // Whether the targets are in this tree too, so that each has to leave itself out.
+  has_targets: Bool = true,
+}
 
 // Returns 4π times the rate that the `near` cells give to each of a leaf's `particles`.
 pub fn rates(sources: Sources, leaf: Cell, particles: [Particle], near: [u32]) -> List<Rate> {
-  // Each source is some leaf's own particle, so this checks them all.
   require 1.0 / max_length <= sources.core <= max_length
   require particles.all(each => is_in_reach(each.position))
+
+  // In one tree, each source is some leaf's own particle, and is checked there.
+  require sources.has_targets
+    or near.all(index => sources.particles[index].all(each => is_in_reach(each.position)))
   claim result.size == leaf.count()
 
   Sources { cells, core, .. } = sources
@@ -51,10 +60,11 @@ pub fn rates(sources: Sources, leaf: Cell, particles: [Particle], near: [u32]) -
   })
 
   var run = List<Particle>()
-  run.reserve(min(run_size, near.sum(index => cells[index].count())))
+  count = near.sum(index => cells[index].count())
+  run.reserve(min(run_size, count))
 
   // Where the leaf's own particles start, counting from the start of the run.
-  var own = own_position(cells, leaf, near)
+  var own = if sources.has_targets { own_position(cells, leaf, near) } else { count }
   for index in near {
     var rest = sources.particles[index][..cells[index].count()]
     while run.size + rest.size > run_size {

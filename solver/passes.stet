@@ -15,7 +15,7 @@ import ./expansion { Local, Multipole }
 import ./far
 import ./near
 import ./octree { Cell, Octree }
-import ./particle { Flow, Particle, Rate }
+import ./particle { Flow, Particle, Rate, Vector }
 import ./plan { Interactions }
 import ./rows { lanes }
 import ./series { Series }
@@ -47,44 +47,78 @@ pub fn Tuning.criterion(self, core: F64, share: F64 = 1.0) -> plan.Criterion {
   plan.Criterion { opening: @opening * share, core, few_pairs: @few_pairs }
 }
 
-// What all the branches of one evaluation share. The flow and the tree are in its units.
-data Job { flow: Flow, tree: read Octree, series: read Series, units: Units }
+// What an evaluation finds the rates of: the flow's own particles, or a tracer at each of some
+// points. Points get a tree of their own, so no work goes into the particles' rates, and those can
+// neither overflow nor hide the points' error from the audit.
+pub type Targets = particles | points([Vector])
+
+pub fn Targets.count(self, flow: Flow) -> Size {
+  match self {
+    :particles => flow.size()
+    :points(points) => points.size
+  }
+}
+
+// A flow and its tree, in the units of an evaluation.
+data Side { flow: Flow, tree: read Octree }
+
+// What all the branches of one evaluation share.
+data Job { sources: Side, targets: Side, is_one_tree: Bool, series: read Series, units: Units }
 
 // A total to add rates to. It's minus zero, the one float that changes no bit of a sum.
 pub const blank_total = Rate.zero() * -1.0
 
 pub fn blank_totals(count: Size) -> List<Rate> { parallel.filled_by(count, _ => blank_total) }
 
-// An evaluation finishes with an estimate of its relative error, or else names the first particle
+// An evaluation finishes with an estimate of its relative error, or else names the first target
 // whose rate isn't finite.
 pub type Outcome = finished(RelativeError) | overflow(Size)
 
-// Adds each particle's rate to its total, using a `share` of the tuning's opening.
+// Adds each target's rate to its total, using a `share` of the tuning's opening.
 pub fn add_rates(
   given: Flow,
   core: F64,
   tuning: Tuning,
   edit totals: [Rate],
   share: F64 = 1.0,
+  targets: Targets = :particles,
 ) -> Outcome {
-  require totals.size == given.size()
+  require totals.size == targets.count(given)
   claim if result is :overflow(index) { index < totals.size }
 
-  if totals.is_empty() { return :finished(0.0) }
+  if totals.is_empty() or given.size() == 0 { return :finished(0.0) }
 
   units = Units.of(given, core)
   flow = units.convert(given)
   tree = tuning.tree_of(flow, units.core)
-  job = Job { flow, tree, series: tuning.series, units }
-  size = max(tuning.branch_size, flow.size().ceil_div(most_branches))
-  var audit = Audit.new(units.core, tuning.series.order)
-  (first_bad, _) =
-    job.add_branches(size, tuning.criterion(units.core, share), edit audit, edit totals)
-  if first_bad < totals.size { :overflow(first_bad) } else { :finished(audit.error(flow)) }
+  sources = Side { flow, tree }
+  job = Job { sources, targets: sources, is_one_tree: true, series: tuning.series, units }
+  :points(points) = targets else return job.add_rates(tuning, share, edit totals)
+
+  tracers = parallel.map(points, position => Particle { position, strength: Vector.zero() })
+  traced = units.convert(Flow { particles: tracers })
+  traced_tree = tuning.tree_of(traced, units.core)
+  Job { ..job, targets: Side { flow: traced, tree: traced_tree }, is_one_tree: false }.add_rates(
+    tuning,
+    share,
+    edit totals,
+  )
 }
 
-// Evaluates the tree in branches of about `size` particles. Returns what `deliver` does, and for
-// proofs, all the leaves that were delivered.
+fn Job.add_rates(self, tuning: Tuning, share: F64, edit totals: [Rate]) -> Outcome {
+  proved require totals.size == @targets.tree.order.size
+  claim if result is :overflow(index) { index < totals.size }
+
+  size = max(tuning.branch_size, totals.size.ceil_div(most_branches))
+  criterion = plan.Criterion { ..tuning.criterion(@units.core, share), is_one_tree: @is_one_tree }
+  var audit = Audit.new(@units.core, @series.order)
+  (first_bad, _) = @add_branches(size, criterion, edit audit, edit totals)
+  if first_bad < totals.size { return :overflow(first_bad) }
+  :finished(audit.error(@sources.flow))
+}
+
+// Evaluates the targets' tree in branches of about `size` places. Returns what `deliver` does, and
+// for proofs, all the leaves that were delivered.
 fn Job.add_branches(
   self,
   size: Size,
@@ -92,32 +126,40 @@ fn Job.add_branches(
   edit audit: Audit,
   edit totals: [Rate],
 ) -> (Size, ProofOnly<List<Leaf>>) {
-  proved require totals.size == @tree.order.size
+  proved require totals.size == @targets.tree.order.size
 
-  // Each particle is in exactly one of those leaves, and its total gains just its rate from there.
+  // Each target is in exactly one of those leaves, and its total gains just its rate from there.
   claim every place in 0..totals.size { delivery.times_held(result.1, place) == 1 }
-  claim delivery.is_delivered(@tree.order, result.1, 0, old totals, totals)
+  claim delivery.is_delivered(@targets.tree.order, result.1, 0, old totals, totals)
 
   var first_bad = totals.size
-  var copies = List.filled(@tree.cells.size, List<Particle>())
-  var multipoles = List.filled(@tree.cells.size, Multipole())
+  var copies = List.filled(@sources.tree.cells.size, List<Particle>())
+  var multipoles = List.filled(@sources.tree.cells.size, Multipole())
   spec var delivered = List<Leaf>()
-  proof octree.order_has_no_repeats(@tree)
-  cuts = branch.cuts_of(@tree, size)
+  proof octree.order_has_no_repeats(@targets.tree)
+  cuts = branch.cuts_of(@targets.tree, size)
   for k in 1..cuts.size {
     invariant every place: Size {
       delivery.times_held(delivered, place) == Int(place < cuts[k - 1])
     }
 
     // The totals have gained the rates of the branches so far, and nothing else.
-    invariant delivery.is_delivered(@tree.order, delivered, 0, old totals, totals)
+    invariant delivery.is_delivered(@targets.tree.order, delivered, 0, old totals, totals)
 
-    part = branch.of(@tree, cuts[k - 1], cuts[k])
-    lists = plan.build(@tree, part, criterion)
+    part = branch.of(@targets.tree, cuts[k - 1], cuts[k])
+    lists = plan.build(@sources.tree, part, criterion)
     leaves = @leaves_of(part, lists, edit copies, edit multipoles, edit audit)
     spec before = totals
-    first_bad = min(first_bad, delivery.deliver(@tree.order, leaves, edit totals))
-    proof delivery.deliveries_add_up(@tree.order, delivered, leaves, 0, old totals, before, totals)
+    first_bad = min(first_bad, delivery.deliver(@targets.tree.order, leaves, edit totals))
+    proof delivery.deliveries_add_up(
+      @targets.tree.order,
+      delivered,
+      leaves,
+      0,
+      old totals,
+      before,
+      totals,
+    )
     spec delivered = delivered + leaves
   }
 
@@ -141,24 +183,24 @@ fn Job.leaves_of(
   edit audit: Audit,
 ) -> List<Leaf> {
   proved require every cell in part.cells {
-    if cell.is_leaf() { octree.rises(@tree.order, cell.start, cell.end) }
+    if cell.is_leaf() { octree.rises(@targets.tree.order, cell.start, cell.end) }
   }
 
-  claim are_leaves_of(@tree, part, result)
+  claim are_leaves_of(@targets.tree, part, result)
 
-  needs = stock.needs_of(@tree, lists)
+  needs = stock.needs_of(@sources.tree, lists)
   indexes = leaf_indexes(part.cells)
 
   // Near and far run side by side, so that each fills the gaps between the other's loops.
   var (locals, leaves) = parallel.both_complete(
     () => {
-      stock.keep_multipoles(@flow, @tree, @series, needs.far, edit multipoles)
+      stock.keep_multipoles(@sources.flow, @sources.tree, @series, needs.far, edit multipoles)
       var locals = @pass_across(part, lists, multipoles)
       @pass_down(part, edit locals)
       locals
     },
     () => {
-      stock.keep_particles(@flow, @tree, needs.near, edit copies)
+      stock.keep_particles(@sources.flow, @sources.tree, needs.near, edit copies)
       @sum_near(part, indexes, lists, copies)
     },
   )
@@ -168,12 +210,12 @@ fn Job.leaves_of(
     expansion.add_rates(@series, locals[leaf.index], center, leaf.particles, edit leaf.rates)
   })
 
-  audit.add(@tree.cells, part, lists, leaves)
+  audit.add(@sources.tree.cells, part, lists, leaves)
   leaves.parallel_each((_, edit leaf) => {
     for edit rate in leaf.rates { rate = @units.restore(rate * (1.0 / (4.0 * pi))) }
   })
 
-  proof leaves_cover_branch(@tree, part, indexes, leaves)
+  proof leaves_cover_branch(@targets.tree, part, indexes, leaves)
   leaves
 }
 
@@ -186,10 +228,16 @@ fn Job.sum_near(
 ) -> List<Leaf> {
   claim have_places_of(part.cells, indexes, result)
 
-  sources = near.Sources { cells: @tree.cells, particles: copies, core: @units.core }
+  sources = near.Sources {
+    cells: @sources.tree.cells,
+    particles: copies,
+    core: @units.core,
+    has_targets: @is_one_tree,
+  }
+
   parallel.map(indexes, index => {
     cell = part.cells[index]
-    particles = stock.particles_of(@flow, @tree, cell)
+    particles = stock.particles_of(@targets.flow, @targets.tree, cell)
     rates = near.rates(sources, cell, particles, lists[index].near)
     Leaf { index, start: cell.start, particles, rates }
   })
@@ -213,7 +261,7 @@ fn Job.pass_across(
   lists: [Interactions],
   multipoles: [Multipole],
 ) -> List<Local> {
-  sources = far.Sources { cells: @tree.cells, multipoles, core: @units.core }
+  sources = far.Sources { cells: @sources.tree.cells, multipoles, core: @units.core }
 
   // A row of cells takes as long as its longest list, so lists of like length go together. But only
   // neighbors are sorted, since they read the same multipoles.

@@ -84,6 +84,85 @@ test "a flow that's read and delivered in several stretches gets them too" {
   expect_plain_bits(each(Shape.cloud, :loop_of_line).particles(2500, 1), 0.01, settings)
 }
 
+// Returns the rates at some points, and the audit's estimate of their error.
+fn rates_at(
+  particles: [Particle],
+  points: [Vector],
+  core: F64,
+  tuning: Tuning,
+) -> (List<Rate>, F64) {
+  var totals = blank_totals(points.size)
+  :finished(estimate) = add_rates(
+    Flow { particles },
+    core,
+    tuning,
+    edit totals,
+    targets: :points(points),
+  ) else panic("these flows don't overflow")
+  (totals, estimate)
+}
+
+fn direct_velocity(particles: [Particle], position: Vector, core: F64) -> Vector {
+  direct.rate_of(
+    particles + [Particle { position, strength: Vector.zero() }],
+    particles.size,
+    core,
+  ).velocity
+}
+
+// As above, a pair that's missed or doubled would show. So would a point that left out the particle
+// with its own place or index.
+test "each point gets every particle's influence, near or far" {
+  set_time_limit(120s)
+  (opening, tolerance) = each((0.0, 1e-12), (0.15, 1e-5))
+  tuning = Tuning { series: Series.new(8), opening, leaf_size: 2, few_pairs: 0 }
+  particles = each(Shape.all).particles(60, 1)
+  points = each(Shape.cloud, :piles).points(50, 2)
+  for at, rate in rates_at(particles, points, 0.05, tuning).0 {
+    speeds = particles.sum(source => {
+      source.strength.length()
+        / (4.0 * pi * ((points[at] - source.position).length_squared() + 0.05 * 0.05))
+    })
+
+    expect (rate.velocity - direct_velocity(particles, points[at], 0.05)).length()
+      <= tolerance * speeds
+  }
+}
+
+test "generated points get the plain version's bits" (
+  flow: (Shape, u8),
+  layout: (Shape, u8),
+  core_power: u8,
+  seed: u8,
+) {
+  (particles, points) =
+    (flow.0.particles(1 + Int(flow.1), seed), layout.0.points(layout.1, core_power))
+  (order, opening, leaf_size, few_pairs) = (2 + seed % 4, 0.5, 1 + seed % 37, seed)
+  core = F64(0.95).powi(core_power) * 4.0
+  expected =
+    plain.rates_at(particles, points, core, plain.Settings { order, opening, leaf_size, few_pairs })
+  for branch_size in [1, 50, 1000] {
+    tuning = Tuning { series: Series.new(order), opening, leaf_size, few_pairs, branch_size }
+    expect plain.is_same(rates_at(particles, points, core, tuning).0, expected)
+  }
+}
+
+test "the estimate for distant points goes by their own small velocities" {
+  particles = each(Shape.cloud, :loop_of_line, :one_vortex).particles(300, 1)
+  points =
+    each(Shape.cloud, :sheet).points(200, 2).map(point => (point + vec3(1.0, 0.0, 0.0)) * 50.0)
+  tuning = Tuning { series: Series.new(4), opening: 0.5, leaf_size: 8, few_pairs: 0 }
+  (found, estimate) = rates_at(particles, points, 0.01, tuning)
+  var error = 0.0, size = 0.0
+  for at, rate in found {
+    exact = direct_velocity(particles, points[at], 0.01)
+    error += (rate.velocity - exact).length_squared()
+    size += exact.length_squared()
+  }
+
+  expect 0.5 <= estimate / (error / size).sqrt() <= 2.0
+}
+
 // Returns the audit's estimate of the error, and the real one over all of the particles.
 fn errors_of(particles: [Particle], opening: F64, branch_size: Size = 1000) -> (F64, F64) {
   tuning = Tuning { series: Series.new(4), opening, leaf_size: 8, few_pairs: 0, branch_size }

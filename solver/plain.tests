@@ -7,15 +7,31 @@ import ./particle { Particle, Rate, Vector }
 pub data Settings { order: Int, opening: F64, leaf_size: Size, few_pairs: Size }
 
 pub fn rates(particles: [Particle], core: F64, settings: Settings) -> List<Rate> {
-  var out = List.filled(particles.size, Rate.zero())
-  if particles.is_empty() { return out }
+  evaluate(particles, none, core, settings)
+}
+
+// Returns the rate of a tracer at each point.
+pub fn rates_at(
+  particles: [Particle],
+  points: [Vector],
+  core: F64,
+  settings: Settings,
+) -> List<Rate> {
+  evaluate(particles, points, core, settings)
+}
+
+fn evaluate(particles: [Particle], points: [Vector]?, core: F64, settings: Settings) -> List<Rate> {
+  tracers = (points else []).map(position => Particle { position, strength: Vector.zero() })
+  var out = List.filled(particles.size + tracers.size, Rate.zero())
+  first = if points is none { 0 } else { particles.size }
+  if particles.is_empty() or first == out.size { return copy out[first..] }
 
   // The units of length and of strength are these powers of two.
   (scaled_core, length) = core.frexp()
   (_, largest) = (particles.map(each => each.strength.max_abs_component()).max() else 0.0).frexp()
   strength = max(largest - 200, 0) + min(largest + 200, 0)
   var run = Run {
-    particles: particles.map(each => Particle {
+    particles: (particles + tracers).map(each => Particle {
       position: each.position.map(x => x.ldexp(-length)),
       strength: each.strength.map(x => x.ldexp(-strength)),
     }),
@@ -25,8 +41,16 @@ pub fn rates(particles: [Particle], core: F64, settings: Settings) -> List<Rate>
   }
 
   root = run.add_node(List.filled_by(particles.size, index => index), 0)
-  run.descend(root, [root], root, run.empty(), edit out)
-  out.map(rate => {
+
+  // Points have a tree of their own, whose places come after the particles'.
+  top = if points is none {
+    root
+  } else {
+    run.add_node(List.filled_by(tracers.size, at => first + at), first)
+  }
+
+  run.descend(top, [root], top, run.empty(), edit out)
+  out[first..].map(rate => {
     Rate { velocity, stretching } = rate * (1.0 / (4.0 * pi))
     Rate {
       velocity: velocity.map(x => x.ldexp(strength - 2 * length)),

@@ -19,6 +19,8 @@ pub data Criterion {
   core: F64,
   // A leaf sums a source directly if they have no more pairs than this, since that's cheaper.
   few_pairs: Size,
+  // Whether the targets are cells of the sources' own tree. If not, their places are unrelated.
+  is_one_tree: Bool = true,
 }
 
 // The core counts toward the distance, because the smoothed kernel's series converges within
@@ -27,7 +29,7 @@ pub data Criterion {
 fn Criterion.is_far(self, target: Cell, source: Cell) -> Bool {
   reach = target.spread + source.spread
   squared = (target.center - source.center).length_squared() + @core * @core / 4.0
-  reach * reach < @opening * @opening * squared and not is_nested(target, source)
+  reach * reach < @opening * @opening * squared and not (@is_one_tree and is_nested(target, source))
 }
 
 // Between a cell and its own part, an expansion's error would make a particle act on itself.
@@ -36,7 +38,8 @@ fn is_nested(a: Cell, b: Cell) -> Bool {
   a.start < b.end and b.start < a.end and a.count() != b.count()
 }
 
-// Returns the interactions of each cell of a branch. Their sources are cells of the whole tree.
+// Returns the interactions of each cell of a branch. Their sources are cells of the whole `tree`,
+// which needn't be the one that the branch is from.
 pub fn build(tree: Octree, part: Branch, criterion: Criterion) -> List<Interactions> {
   // Every particle of the tree reaches each of the branch's leaves exactly once, near or far.
   claim result.size == part.cells.size

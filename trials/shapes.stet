@@ -23,6 +23,11 @@ pub fn Shape.particles(self, count: Size, seed: Int) -> List<Particle> {
   particles
 }
 
+// Returns just their positions.
+pub fn Shape.points(self, count: Size, seed: Int) -> List<Vector> {
+  @particles(count, seed).map(each => each.position)
+}
+
 fn Shape.particle(self, index: Size, count: Size, seed: Int, edit rng: random.Rng) -> Particle {
   spot = vec3(rng.float(), rng.float(), rng.float())
   strength = vec3(rng.normal(), rng.normal(), rng.normal())
