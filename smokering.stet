@@ -9,7 +9,7 @@ pub module
 
 must terminate
 
-part remesh, ring
+part points, remesh, ring
 
 import math { tau }
 import parallel
@@ -21,7 +21,7 @@ import ./solver/direct
 import ./solver/lattice { Lattice }
 import ./solver/near
 import ./solver/particle { Flow }
-import ./solver/passes
+import ./solver/passes { Targets }
 import ./solver/series { Series }
 import ./solver/tally
 import ./solver/units { Units }
@@ -160,7 +160,8 @@ spec fn Solver.is_first_unusable(self, particles: [Particle], index: Int) -> Boo
 const tries = [1.0, 0.7, 0.5]
 
 // Returns the rates of the try that was kept, and their estimated error.
-fn Solver.rates_of(self, flow: Flow) -> (List<Rate>, RelativeError) fails Problem {
+fn Solver.rates_of(self, flow: Flow, targets: Targets = :particles) -> (List<Rate>, RelativeError)
+    fails Problem {
   // However large the flow, rough rates are only kept once the tries have run out.
   claim passes.add_rates.calls.size <= 3
   claim if succeeds {
@@ -171,10 +172,10 @@ fn Solver.rates_of(self, flow: Flow) -> (List<Rate>, RelativeError) fails Proble
     last passes.add_rates returned :finished(error) and result.1 == error
   }
 
-  var totals = passes.blank_totals(flow.size()), error: RelativeError = 0.0
+  var totals = passes.blank_totals(targets.count(flow)), error: RelativeError = 0.0
   for number, share in tries {
     if number > 0 { totals.fill(passes.blank_total) }
-    error = @add_rates(flow, share, edit totals)
+    error = @add_rates(flow, share, edit totals, targets)
     if @is_accurate_enough(error) { break }
   }
 
@@ -187,9 +188,14 @@ fn Solver.is_accurate_enough(self, error: RelativeError) -> Bool {
 }
 
 // Makes one try, and returns its estimated error.
-fn Solver.add_rates(self, flow: Flow, share: F64, edit totals: [Rate]) -> RelativeError
-    fails Problem {
-  match passes.add_rates(flow, @core, @tuning, edit totals, share) {
+fn Solver.add_rates(
+  self,
+  flow: Flow,
+  share: F64,
+  edit totals: [Rate],
+  targets: Targets = :particles,
+) -> RelativeError fails Problem {
+  match passes.add_rates(flow, @core, @tuning, edit totals, share, targets) {
     :finished(error) => error
     :overflow(index) => fail :overflow(index)
   }
