@@ -4,12 +4,14 @@ import subprocess
 import tempfile
 
 # How many flows to draw, and the least and the most particles in one. For rings that are then
-# remeshed, those are stations.
+# remeshed, those are stations. A flow that's read at points has from one to that most of them.
 BATCHES = [
     ("drawn", 2800, 2, 3000),
     ("drawn", 56, 3000, 200_000),
     ("remeshed", 300, 4, 100),
     ("remeshed", 12, 100, 1000),
+    ("points", 3500, 2, 3000),
+    ("points", 70, 3000, 200_000),
 ]
 
 with tempfile.TemporaryDirectory() as folder:

@@ -2,10 +2,10 @@
 //
 // An expansion's error goes by what its sources give, whether or not others take that away again.
 // So the error can't go on shrinking with the net velocity, and these tests say where it stops.
-import math { pi }
-import smokering { Accuracy, Particle, Solver, Vector }
+import math { pi, tau }
+import smokering { Accuracy, Estimate, Particle, Ring, Solver, Vector }
 import vectors { vec3 }
-import ./shapes { filament }
+import ./shapes { Shape, filament }
 
 // Root-mean-square sizes, over some of a flow's particles.
 data Sizes {
@@ -151,4 +151,56 @@ test "tracers along a vortex's axis are within the tolerance of a tenth of their
   particles = shapes.on_axis(each(-1.7, -2.9, -3.1, -4.15), 1000)
   sizes = sizes_of(Solver.new(0.01, accuracy), particles)
   expect sizes.error <= accuracy.tolerance * sizes.top_speed / 10.0
+}
+
+// Expects the points' velocities to miss the tolerance but keep the looser bound, and returns their
+// estimate.
+fn expect_miss_at(solver: Solver, particles: [Particle], points: [Vector]) -> Estimate {
+  (found, estimate) = solver.velocities_at_with_estimate(particles, points)
+  indexes = List<Size>.filled_by(points.size, at => particles.size + at)
+  var error = 0.0, size = 0.0, top = 0.0
+  for at, exact in solver.direct_rates(particles + shapes.tracers_at(points), indexes) {
+    error += (found[at] - exact.velocity).length_squared()
+    size += exact.velocity.length_squared()
+    top += particles
+      .sum(source => {
+        distance = (points[at] - source.position).length()
+        source.strength.length() * distance / (4.0 * pi * distance.hypot(solver.core).powi(3))
+      })
+      .powi(2)
+  }
+
+  tolerance = solver.accuracy.tolerance
+  expect tolerance * size.sqrt() < error.sqrt() <= tolerance * top.sqrt() / 10.0
+  estimate
+}
+
+fn rings_head_on() -> List<Particle> {
+  along = vec3(1.0, 0.0, 0.0)
+  ring = Ring { center: along * -0.7, axis: along, radius: 1.0, circulation: 1.0, stations: 1000 }
+  ring.particles() + Ring { ..ring, center: along * 0.7, axis: -along }.particles()
+}
+
+test "points at the still spot between two rings keep the looser bound, and report their miss" {
+  points = Shape.cloud.points(300, 1).map(point => point * 1e-9)
+  expect expect_miss_at(Solver.new(0.15), rings_head_on(), points).is_over_tolerance
+}
+
+test "so do points near the axis of a hollow tube" {
+  particles = List.filled_by(20_000, at => {
+    angle = tau * F64(at % 40) / 40.0
+    Particle {
+      position: vec3(F64(at / 40) / 50.0 - 5.0, 0.3 * angle.cos(), 0.3 * angle.sin()),
+      strength: vec3(1.0, 0.0, 0.0),
+    }
+  })
+
+  points = Shape.cloud.points(2000, 3).map(point => point.map(x => (x - 0.5) * 0.01))
+  expect expect_miss_at(Solver.new(0.02), particles, points).is_over_tolerance
+}
+
+// Direct summation is no better, so the estimate can't be relied on to notice.
+test "points so far away that their velocity is lost in rounding keep it too" {
+  points = Shape.cloud.points(300, 1).map(point => point * 1e10)
+  _ = expect_miss_at(Solver.new(0.15, each(Accuracy.all)), rings_head_on(), points)
 }

@@ -2,33 +2,36 @@
 // their own velocity, however little of their top speed that is.
 import math { tau }
 import random
-import smokering { Accuracy, Particle, Ring, Solver }
+import smokering { Accuracy, Particle, Ring, Solver, Vector }
 import vectors { vec3 }
 import ./shapes { Shape }
 
 fn main() -> u8 {
   if Env.args() is [job, flows_text, least_text, most_text]
-      and (job == "drawn" or job == "remeshed")
+      and (job == "drawn" or job == "remeshed" or job == "points")
       and flows_text.to_int() is some(flows)
       and least_text.to_float() is some(least)
       and most_text.to_float() is some(most) {
     for seed in 0..flows {
-      if job == "drawn" {
-        report_drawn(seed, least, most)
-      } else {
-        report_remeshed(seed, least, most)
+      match job {
+        "drawn" => report_drawn(seed, least, most)
+        "remeshed" => report_remeshed(seed, least, most)
+        else => report_points(seed, least, most)
       }
     }
 
     return 0
   }
 
-  Log.line("usage: everyday drawn|remeshed FLOWS LEAST_COUNT MOST_COUNT")
+  Log.line("usage: everyday drawn|remeshed|points FLOWS LEAST_COUNT MOST_COUNT")
   2
 }
 
 // A larger flow is compared at this many particles.
 const sample_size = 400
+
+// A few points can have most of the error, so a sample of 400 has overstated it nearly twofold.
+const points_sample_size = 3000
 
 fn report_drawn(seed: Int, least: F64, most: F64) {
   var rng = random.new(seed)
@@ -67,12 +70,8 @@ fn report_remeshed(seed: Int, least: F64, most: F64) {
 // Prints a line for each accuracy, which ends with its error in tolerances, and whether it was
 // reported as over.
 fn report(name: Str, particles: [Particle], edit rng: random.Rng) {
-  // Half of the cores are near the limit, where most of the velocity cancels.
-  core = 4.0 * F64(10.0).pow(-[0.0, 1.0, 4.0, 4.0][rng.below(4)] * rng.float())
-  indexes = List<Size>.filled_by(min(particles.size, sample_size), at => {
-    if particles.size <= sample_size { at } else { rng.below(particles.size) }
-  })
-
+  core = draw_core(edit rng)
+  indexes = draw_sample(particles.size, sample_size, edit rng)
   exact = Solver.new(core).direct_rates(particles, indexes)
   size = exact.sum(rate => rate.velocity.length_squared())
   for accuracy in Accuracy.all {
@@ -87,6 +86,70 @@ fn report(name: Str, particles: [Particle], edit rng: random.Rng) {
       "{name} {particles.size} {core} {accuracy} {tolerances} {estimate.is_over_tolerance}"
     )
   }
+}
+
+// Half of the cores are near the limit, where most of the velocity cancels.
+fn draw_core(edit rng: random.Rng) -> F64 {
+  4.0 * F64(10.0).pow(-[0.0, 1.0, 4.0, 4.0][rng.below(4)] * rng.float())
+}
+
+fn draw_sample(count: Size, most: Size, edit rng: random.Rng) -> List<Size> {
+  List<Size>.filled_by(min(count, most), at => {
+    if count <= most { at } else { rng.below(count) }
+  })
+}
+
+// Does what `report` does, for the velocities at some points in or around a drawn flow.
+fn report_points(seed: Int, least: F64, most: F64) {
+  var rng = random.new(seed)
+  (kind, layout) =
+    (Kind.all[seed % Kind.all.size], Layout.all[seed / Kind.all.size % Layout.all.size])
+  particles =
+    slanted(kind.particles(Int(least * (most / least).pow(rng.float())), edit rng), edit rng)
+  points = layout.points(Int(most.pow(rng.float())), particles, edit rng)
+  core = draw_core(edit rng)
+  sample = draw_sample(points.size, points_sample_size, edit rng)
+  exact = Solver.new(core).direct_rates(
+    particles + shapes.tracers_at(sample.map(index => points[index])),
+    List<Size>.filled_by(sample.size, at => particles.size + at),
+  )
+  size = exact.sum(rate => rate.velocity.length_squared())
+  for accuracy in Accuracy.all {
+    (found, estimate) = Solver.new(core, accuracy).velocities_at_with_estimate(particles, points)
+    var error = 0.0
+    for at, index in sample {
+      error += (found[index] - exact[at].velocity).length_squared()
+    }
+
+    tolerances = (error / size).sqrt() / accuracy.tolerance
+    Console.print(
+      "{seed} {kind} {particles.size} {layout} {points.size} {core} {accuracy} {tolerances} {estimate.is_over_tolerance}"
+    )
+  }
+}
+
+type Layout = grid | circle | line | box | on_particles
+
+// Returns points that span from a thousandth of the flow's size to thirty times it. They're around
+// one of its particles, or up to a thousand sizes away.
+fn Layout.points(self, count: Size, particles: [Particle], edit rng: random.Rng) -> List<Vector> {
+  span = 30.0 * F64(3e4).pow(-rng.float())
+  away = [0.0, 1.0, F64(1000.0).pow(rng.float())][rng.below(3)]
+  (x, y, z) = draw_axes(edit rng)
+  center = particles[rng.below(particles.size)].position + draw_axes(edit rng).0 * away
+  side = count.isqrt() + 1
+  List.filled_by(count, at => {
+    along = F64(at) / F64(count)
+    offset = match self {
+      :grid => x * (F64(at % side) / F64(side) - 0.5) + y * (F64(at / side) / F64(side) - 0.5)
+      :circle => (x * (tau * along).cos() + y * (tau * along).sin()) / 2.0
+      :line => x * (along - 0.5)
+      :box => x * (rng.float() - 0.5) + y * (rng.float() - 0.5) + z * (rng.float() - 0.5)
+      :on_particles => return particles[rng.below(particles.size)].position
+    }
+
+    center + offset * span
+  })
 }
 
 type Kind = cloud | thin_ring | thick_ring | flat_sheet | rolled_sheet | tube | hollow_tube
@@ -125,11 +188,15 @@ fn around(angle: F64, distance: F64, x: F64) -> Particle {
 // Turns half of the flows, so that they don't line up with the octree's cuts.
 fn slanted(particles: [Particle], edit rng: random.Rng) -> List<Particle> {
   if rng.below(2) == 0 { return copy particles }
-  x = vec3(rng.normal(), rng.normal(), rng.normal()).normalize_or_zero()
-  y = x.unit_perpendicular() else panic("three normal draws are never all zero")
-  z = x.cross(y)
+  (x, y, z) = draw_axes(edit rng)
   particles.map(each => Particle {
     position: x * each.position.x + y * each.position.y + z * each.position.z,
     strength: x * each.strength.x + y * each.strength.y + z * each.strength.z,
   })
+}
+
+fn draw_axes(edit rng: random.Rng) -> (Vector, Vector, Vector) {
+  x = vec3(rng.normal(), rng.normal(), rng.normal()).normalize_or_zero()
+  y = x.unit_perpendicular() else panic("three normal draws are never all zero")
+  (x, y, x.cross(y))
 }

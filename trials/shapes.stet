@@ -94,3 +94,7 @@ pub fn in_units(particles: [Particle], length: Int, strength: Int) -> List<Parti
     strength: p.strength.map(x => x.ldexp(strength)),
   })
 }
+
+pub fn tracers_at(points: [Vector]) -> List<Particle> {
+  points.map(position => Particle { position, strength: Vector.zero() })
+}
