@@ -355,10 +355,13 @@ test "a lone vortex among tracers doesn't move itself" (seed: u8, core: u8) {
 }
 
 // The plain version has no audit, so it's told which try to make.
-fn tries_taken(solver: Solver, particles: [Particle]) -> Int {
+fn tries_taken(solver: Solver, particles: [Particle], targets: Targets = :particles) -> Int {
   for number, share in tries {
-    var totals = passes.blank_totals(particles.size)
-    error = solver.add_rates(Flow { particles }, share, edit totals) catch _ { return number + 1 }
+    var totals = passes.blank_totals(targets.count(Flow { particles }))
+    error = solver.add_rates(Flow { particles }, share, edit totals, targets) catch _ {
+      return number + 1
+    }
+
     if solver.is_accurate_enough(error) { return number + 1 }
   }
 
@@ -478,6 +481,30 @@ test "a step's estimate is the largest of its four, whichever that is" {
     (shapes.on_axis(-6.0, 1001), 4000.0, 3),
   )
   expect expect_plain_estimates(particles, time_step).find_max_by(error => error) == largest
+}
+
+test "points get the plain version's bits for the try that's kept, and that try's estimate" {
+  clump = clump_on_axis(1.5)
+  (particles, points, expected, is_over) = each(
+    (Shape.cloud.particles(400, 1), Shape.sheet.points(300, 2), 1, false),
+    (copy clump[..1], clump[1..].map(p => p.position), 2, false),
+    (shapes.slanted_filament(600), shapes.slanted_filament(500).map(p => p.position), 3, false),
+    (shapes.slanted_filament(2000), shapes.slanted_filament(1500).map(p => p.position), 3, true),
+  )
+  solver = Solver.new(0.02)
+  expect tries_taken(solver, particles, :points(points)) == expected
+
+  passes.Tuning { series, opening, leaf_size, few_pairs, .. } = solver.tuning
+  share = tries[expected - 1]
+  settings = plain.Settings { order: series.order, opening: opening * share, leaf_size, few_pairs }
+  (found, estimate) = solver.velocities_at_with_estimate(particles, points)
+  rates = found.map(velocity => Rate { velocity, stretching: Vector.zero() })
+  expect plain.is_same(rates, plain.rates_at(particles, points, 0.02, settings))
+  expect solver.velocities_at(particles, points) == found
+
+  var totals = passes.blank_totals(points.size)
+  error = solver.add_rates(Flow { particles }, share, edit totals, :points(points))
+  expect estimate == Estimate { error, is_over_tolerance: is_over }
 }
 
 test "the arrangements that are well within the tolerance take just one try" {

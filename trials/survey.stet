@@ -20,7 +20,7 @@ fn main() -> u8 {
   2
 }
 
-fn particles_of(name: Str, count: Size) -> List<Particle>? {
+pub fn particles_of(name: Str, count: Size) -> List<Particle>? {
   match name {
     "wavy" => shapes.filament(count, 60.0, 0.001)
     "slanted" => shapes.slanted_filament(count)

@@ -1,0 +1,63 @@
+// The owner's cases 6 and 7, for test/circulation.py: the collision, read on a grid after each of
+// its first 20 steps, and round a loop at its end.
+import smokering { Particle, Solver, Vector, fingerprint }
+import vectors { vec3 }
+import ../examples/collision
+import ./shapes
+
+const spacing = 0.1
+
+fn main() -> u8 {
+  match Env.args() {
+    [job] if job == "grid" => report_grid()
+    [job] if job == "loop" => report_loop()
+    else => {
+      Log.line("usage: probed grid|loop")
+      return 2
+    }
+  }
+
+  0
+}
+
+// Takes step `number`, counting from 1, and remeshes after every fifth.
+fn advance(solver: Solver, edit particles: List<Particle>, number: Int) {
+  solver.step(edit particles, 0.05)
+  if number % 5 == 0 {
+    _ = smokering.remesh(edit particles, spacing, viscosity: 0.0025, time: 0.25, cutoff: 1e-4)
+  }
+}
+
+fn report_grid() {
+  solver = Solver.new(core: 0.15)
+  grid = List.filled_by(101 * 101, at => {
+    vec3(F64(at % 101) * 0.06 - 3.0, F64(at / 101) * 0.06 - 3.0, 0.0)
+  })
+
+  var particles = collision.two_rings(), readings = List<Vector>()
+  for number in 1..=20 {
+    advance(solver, edit particles, number)
+    readings += solver.velocities_at(particles, grid)
+  }
+
+  Console.print("run {fingerprint(particles).hex(16)}")
+  Console.print("velocities {fingerprint(shapes.tracers_at(readings)).hex(16)}")
+}
+
+fn report_loop() {
+  solver = Solver.new(core: 0.15)
+  var particles = collision.two_rings()
+  for number in 1..=240 { advance(solver, edit particles, number) }
+
+  corners = [vec3(-3.0, 0.0, 0.0), vec3(7.0, 0.0, 0.0), vec3(7.0, 0.0, 5.0), vec3(-3.0, 0.0, 5.0)]
+  pieces = List.filled_by(4, side => (corners[(side + 1) % 4] - corners[side]) / 200.0)
+  middles = List.filled_by(800, at => corners[at / 200] + pieces[at / 200] * (F64(at % 200) + 0.5))
+  var circulation = 0.0
+  for at, velocity in solver.velocities_at(particles, middles) {
+    circulation += velocity.dot(pieces[at / 200])
+  }
+
+  crossing = particles.filter(each => each.position.y == 0.0 and each.position.z > 0.0)
+  Console.print("circulation {circulation}")
+  Console.print("strengths {crossing.sum(each => each.strength.y) / spacing}")
+}
