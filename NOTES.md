@@ -1,7 +1,10 @@
 # Notes
 
 ## Open questions about the spec
-None.
+- **Do points get the tolerance of their own velocity where the flow is almost still?** They're
+  taken not to, like tracers on a vortex's axis, since no fixed number of tries could promise it.
+  Points that all lie at a stagnation point, near a hollow tube's axis, or so far away that rounding
+  hides their velocity, get README.md's looser bound.
 
 ## Rules that must always hold
 1. Every rate and state of my run has the same bits on any number of threads and on every later
@@ -13,8 +16,8 @@ None.
    remeshed rings, and the velocities at my points. Only the kinds of flow that README.md names as
    exceptions get its looser bound, and a checkerboard and a hair-thin tube are among them.
 4. Twice the particles cost about twice the time and memory, however they're arranged, on every
-   try. There are at most three. That goes for a remesh too, where empty space costs nothing, and for
-   reading velocities with twice the particles and twice the points.
+   try. There are at most three. That goes for a remesh too, where empty space costs nothing, and
+   for reading velocities with twice the particles and twice the points.
 5. I'm told when my numbers are unusable or overflow, and a step that fails changes nothing.
 6. Whenever the package estimates that velocities it gave me, or stepped with, are over the
    tolerance, I can learn it from that same call, in its `_with_estimate` form. Such a flow isn't

@@ -41,13 +41,15 @@ fn main() {
 | `solver.step(edit particles, time_step)` | Takes one fourth-order Runge-Kutta step, of four evaluations. |
 | `solver.rates_with_estimate(particles)` | Returns the same rates, and an `Estimate { error, is_over_tolerance }` of their velocities. |
 | `solver.step_with_estimate(edit particles, time_step)` | Takes the same step, and returns the largest of its four evaluations' estimates. |
+| `solver.velocities_at(particles, points)` | Returns the velocity at each of any points, in their order. |
+| `solver.velocities_at_with_estimate(particles, points)` | Returns the same velocities, and their `Estimate`. |
 | `solver.direct_rates(particles, indexes)` | Sums some particles' rates directly, to measure the error on your own flow. |
 | `remesh(edit particles, spacing, viscosity, time, cutoff)` | Moves the strengths onto a lattice, and returns what was `Dropped { count, totals }`. The last three are zero by default. |
 | `totals_of(particles)` | Returns their `Totals { strength, impulse, sum_of_lengths }`. The impulse is half the sum of position × strength. |
 | `fingerprint(particles)` | Hashes every bit of a state, to compare runs. |
 
 Unusable numbers fail with a `Problem` that says what's wrong, or a `RemeshProblem` from `remesh`
-and `totals_of`.
+and `totals_of`. A point that's at fault fails with a `PointProblem`.
 
 ## Remeshing
 When rings collide, their particles are pulled apart and the run turns to nonsense, though no step
@@ -132,6 +134,61 @@ On four cores, a million particles that are a spacing apart take about a fifth a
 to evaluate at `:modest` if they fill a volume, and 0.6 to 0.9 times as long in a sheet. Along a
 thin filament, where they reach 32 million points, they take three times as long.
 
+## Reading velocities, and measuring a circulation
+`velocities_at` gives each point the velocity that a tracer would have there, though not to the bit,
+and changes nothing in your run. Use it for a grid to plot, or round a loop. The circulation is the
+sum of each velocity's dot product with its piece of the loop.
+
+```stet
+import lab/smokering { Particle, Ring, Solver, Vector }
+import vectors { vec3 }
+
+// Cuts each side of a loop into 200 pieces, and reads the velocity at their middles.
+fn circulation(solver: Solver, particles: [Particle], corners: [Vector]) -> F64 {
+  var middles = List<Vector>(), pieces = List<Vector>(), total = 0.0
+  for side, corner in corners {
+    piece = (corners[(side + 1) % corners.size] - corner) / 200.0
+    for k in 0..200 {
+      middles.push(corner + piece * (F64(k) + 0.5))
+      pieces.push(piece)
+    }
+  }
+
+  (velocities, estimate) = solver.velocities_at_with_estimate(particles, middles)
+  if estimate.is_over_tolerance { Log.line("the velocities are over the tolerance") }
+  for at, velocity in velocities { total += velocity.dot(pieces[at]) }
+  total
+}
+
+fn main() {
+  ring = Ring {
+    center: vec3(0.0, 0.0, 0.0),
+    axis: vec3(1.0, 0.0, 0.0),
+    radius: 1.0,
+    circulation: 1.0,
+    stations: 500,
+  }
+
+  // The loop goes through the ring and back round the outside. This prints 0.98, since smoothing
+  // spreads a little of the vorticity beyond it.
+  corners = [vec3(-3.0, 0.0, 0.0), vec3(7.0, 0.0, 0.0), vec3(7.0, 0.0, 5.0), vec3(-3.0, 0.0, 5.0)]
+  Console.print(circulation(Solver.new(core: 0.15), ring.particles(), corners).to_fixed(2))
+}
+```
+
+**After a collision, the strengths are only a rough guide to the vorticity,** so measure with
+velocities. Take the colliding rings at time 12. That same loop, in their mirror plane, gives a
+circulation of 0.93. The strengths that cross the plane there, over the spacing, show only 0.64.
+
+A point may be anywhere that a particle may, and may repeat. With no particles, every velocity is
+zero. Unusable particles fail with a `Problem`, as they do for `rates`, even with no points. After
+that, a `PointProblem` names the first point that isn't finite or is over 1e16 cores from zero on an
+axis, or else the first whose velocity is too large for a float.
+
+Read all of your points in one call, since each call sorts the particles. At `:modest` on four
+cores, a million particles take about a sixth of an evaluation's time to read at a thousand points,
+and about one evaluation's at a million.
+
 ## Demos
     stet build examples/leapfrog.stet -o tmp/leapfrog && tmp/leapfrog tmp/rings.svg
     stet build examples/bench.stet -o tmp/bench && tmp/bench 1000000
@@ -161,7 +218,8 @@ of two thick rings of a million particles takes 12 s and 250 MB.
 
 **Clouds, rings, sheets and tubes are within the tolerance of their own velocity,** at any count,
 with cores up to four times the flow's size, and so are remeshed rings. That's tested, and isn't a
-proved bound. A single particle can be further off.
+proved bound. A single particle can be further off. The same goes for the velocities at your points,
+which are measured against their own size, and not the particles'.
 
 **These kinds of flow are exceptions,** since they have almost no velocity to measure against:
 - A straight or nearly straight filament. That includes a straight tube whose radius is under about
@@ -169,6 +227,9 @@ proved bound. A single particle can be further off.
 - Tracers on a vortex's axis.
 - Strengths that point outward from a center, on a sphere or through a ball.
 - A lattice of strengths that alternate like a checkerboard.
+- Points that are all where the flow is almost still, such as right at a stagnation point or near
+  the axis of a hollow tube. That includes points so far from some rings that their velocity is lost
+  in rounding, which can start at about 100,000 radii. The estimate may not see rounding.
 
 They're within the tolerance of a tenth of their *top speed*, which is what a particle would have
 if every strength were square to its offset, and nothing cancelled.
@@ -178,10 +239,10 @@ tolerance, it tries again with closer expansions, at most twice. Clouds and ring
 Tracers beside a lone vortex, or a wavy filament, often do. All three tries can take up to
 about twelve times as long as one.
 
-The third try is kept even if it's over the tolerance. `rates_with_estimate` and
-`step_with_estimate` tell you that at no extra cost, so watch a run as the example at the top does.
-Their `error` is the estimate for the try that was kept. It's never NaN, and is zero for no
-particles. It's infinite if every velocity came out as zero, and direct summation's didn't.
+The third try is kept even if it's over the tolerance. Each `_with_estimate` call tells you that at
+no extra cost, so watch a run as the example at the top does. Its `error` is the estimate for the
+try that was kept. It's never NaN, and is zero for no particles or no points. It's infinite if every
+velocity came out as zero, and direct summation's didn't.
 
 **The estimate can be too low,** since it comes from a sample. Take a vortex at (-1.7, 0, 0) that
 points along x, 1,000 tracers on its axis from -1 to 0.998, and one at (0, 0.5, 0). With core 0.01,
@@ -205,6 +266,9 @@ it needs. `units` scales the flow, and `audit` estimates the error. solver/plain
 of the same method with no threads or vectors, so read that first. solver/lemmas/ has the proofs'
 working, and trials/ the tests' flows.
 
+Points go through the same passes. They're sorted into an octree of their own, whose cells hear from
+the particles' cells, and the audit samples just the points.
+
 A remesh goes through `lattice`, `diffusion` and `cutoff`, in which one thread owns each plane of
 points. `tally` adds up totals. trials/plain_remesh.tests has the plain version.
 
@@ -219,6 +283,7 @@ loop's result.
   - Each particle's total gains exactly one rate, the one that its leaf holds for it
     (`Job.add_branches`).
 
+  The same holds between particles and your points, where the leaves and totals are the points'.
   Working out that rate from the lists is only tested. That's the near sums, which leave out the
   particle itself, the expansions' passes up, across and down, and the sources that `stock` keeps.
   So is discarding a try that was too rough.
@@ -226,6 +291,11 @@ loop's result.
   it still warns of some loops.
 - `rates` refuses every particle that isn't finite or is too far out. When it gives one of those
   reasons, it names the first such particle. How it judges one particle is only tested.
+- `velocities_at` returns as many velocities as there are points, and only succeeds if every
+  particle and point is usable. When it calls one unusable, it names the first, and it only blames a
+  point if all the particles are usable. It never fails because a particle's own rate is too large.
+  How it judges one point is only tested, and so are that good input is accepted, that each velocity
+  is its own point's, and which point it names for an overflow.
 - A step that fails leaves the particles as they were.
 - So does a remesh that fails. One that succeeds puts every tracer first, with the same bits and in
   the same order, and every particle after those has strength.
@@ -235,9 +305,10 @@ loop's result.
 - An evaluation makes at most three tries, and only stops sooner if its estimate is within half the
   tolerance. That leaves out a shortcut, which is only tested: a step first adds one try of its
   fourth evaluation straight to its sum, and if that's too rough, does the first and fourth afresh.
-- `rates_with_estimate` returns its last try's estimate, and a step's is at least that of each of
-  its four evaluations. `is_over_tolerance` is true just when `error` is over the tolerance. Working
-  out a try's estimate is only tested, and so is that a step's is no more than the largest.
+- `rates_with_estimate` and `velocities_at_with_estimate` return their last try's estimate, and a
+  step's is at least that of each of its four evaluations. `is_over_tolerance` is true just when
+  `error` is over the tolerance. Working out a try's estimate is only tested, and so is that a
+  step's is no more than the largest.
 - Coordinates and a core within the near field's limits give a squared distance in the range of a
   normal F32, where its first guess at a root is good to 22 bits. For cores from 1e-12 to 1e12,
   `max_extent_in_cores` is within those limits, if the core is scaled to between a half and one.
@@ -251,7 +322,7 @@ loop's result.
 - The scaled core and each scaled coordinate are within the near field's limits.
 - No estimate is NaN or negative.
 - No rate that's returned, and no state that a step leaves, holds a NaN or an infinity. Nor do
-  remeshed particles, reports or totals.
+  remeshed particles, reports, totals or the velocities at points.
 
 **Only tested**
 - The same bits of rates, states and estimates come out on one to four threads (and on all CPUs,
@@ -292,4 +363,12 @@ loop's result.
 - Velocities are within the tolerance on 312 drawn rings and pairs of rings, after one to three
   remeshes.
 - The colliding rings keep their impulse to within 1.5% after every remesh up to time 12, and no
-  step is over the tolerance.
+  step is over the tolerance. The loop above then shows a circulation of 0.93.
+- The velocities at points have the plain version's bits, and are right in any units. They and their
+  estimates have the same bits on one to four threads, with and without AVX-512, on up to 140,000
+  points. Reading a grid after each of 20 steps leaves a run's fingerprint as it was.
+- They're within the tolerance on 3,570 drawn clouds, rings, sheets and tubes, at up to 200,000
+  points in grids, circles, lines and boxes, or on the particles. Those are up to a thousand times
+  the flow's size away.
+- A reading's time and memory grow about in line with the counts, for four pairs of arrangements of
+  up to a million particles and a million points, at `:modest`.

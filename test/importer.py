@@ -5,7 +5,7 @@ import pathlib
 import subprocess
 import tempfile
 
-MAIN = """import lab/smokering { Particle, Problem, Solver }
+MAIN = """import lab/smokering { Particle, PointProblem, Problem, Solver }
 
 fn advance(edit particles: [Particle]) {
   claim if fails { identical(particles, old particles) }
@@ -21,9 +21,18 @@ fn is_in_settings(problem: Problem) -> Bool {
   }
 }
 
+fn blames_a_point(solver: Solver, particles: [Particle]) -> Bool {
+  _ = solver.velocities_at(particles, particles.map(each => each.position)) catch problem {
+    return match problem { Problem(_) => false; PointProblem(_) => true }
+  }
+
+  false
+}
+
 fn main() {
   var particles = List<Particle>()
   advance(edit particles) catch problem { Log.line("{is_in_settings(problem)}") }
+  Log.line("{blames_a_point(Solver.new(0.1), particles)}")
 }
 """
 

@@ -15,7 +15,8 @@ impulse 5.913, with 12795 points dropped
 d56f0755130fc9c9
 """
 
-asking, remeshing = re.findall(r"```stet\n(.*?)```", pathlib.Path("README.md").read_text(), re.S)
+README = pathlib.Path("README.md").read_text()
+asking, remeshing, measuring = re.findall(r"```stet\n(.*?)```", README, re.S)
 assert "step_with_estimate" in asking
 
 # This is the example as it was before any call gave an estimate.
@@ -28,7 +29,8 @@ with tempfile.TemporaryDirectory() as folder:
     subprocess.run(["stet", "new", "app", "tool", "empty"], cwd=folder, check=True)
     subprocess.run(["stet", "add", os.getcwd(), "lab/smokering"], cwd=app, check=True)
     (app / "src/main.tests").unlink(missing_ok=True)
-    for source, printed in [(asking, BITS), (plain, BITS), (remeshing, REMESHED)]:
+    cases = [(asking, BITS), (plain, BITS), (remeshing, REMESHED), (measuring, "0.98\n")]
+    for source, printed in cases:
         (app / "src/main.stet").write_text(source)
         subprocess.run(["stet", "build", "-o", "example"], cwd=app, check=True)
         done = subprocess.run([app / "example"], capture_output=True, text=True, check=True)
