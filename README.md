@@ -274,45 +274,52 @@ points. `tally` adds up totals. trials/plain_remesh.tests has the plain version.
 
 ## What's proved, and what isn't
 **Proved.** These are about calls that don't panic, and take it that a parallel loop gives a plain
-loop's result.
-- In each try, every pair is *listed* exactly once, for any flow and any size of branch:
-  - The tree's order holds each particle once (`Octree`).
-  - The branches share out the leaves, with no gap or overlap (`Branch`, `branch.cuts_of`).
-  - For each leaf, every particle is in just one cell of that leaf's near list, its far list or its
-    ancestors' far lists (`plan.build`).
-  - Each particle's total gains exactly one rate, the one that its leaf holds for it
-    (`Job.add_branches`).
+loop's result. None says that a velocity is right, or that its bits repeat. Those are only tested.
 
-  The same holds between particles and your points, where the leaves and totals are the points'.
-  Working out that rate from the lists is only tested. That's the near sums, which leave out the
-  particle itself, the expansions' passes up, across and down, and the sources that `stock` keeps.
-  So is discarding a try that was too rough.
+*Every pair counts once.* These parts of a try are proved, for any flow, and for your points too:
+- Sorting into a tree loses no particle and repeats none (`Octree`).
+- Cutting a tree into branches loses no leaf and repeats none (`Branch`, `branch.cuts_of`).
+- The lists of what acts on a leaf, near or far, hold every particle exactly once (`plan.build`).
+- Each particle or point is given exactly one rate, the one that its leaf holds for it
+  (`Job.add_branches`).
+
+What joins those parts is only tested: making the lists from the right tree, working out the rates
+from the lists, and discarding a try that was too rough.
+
+*Unusable input is refused.*
+- `rates`, `velocities_at` and `remesh` refuse any particle that isn't finite or is too far out.
+  When they or `totals_of` call a particle unusable, they name the first that is.
+- `velocities_at` does the same for points, and only blames a point if all the particles are usable.
+- `remesh` refuses a spacing, viscosity, time or cutoff that's out of range.
+
+It's only tested that good input is accepted, and that each particle or point is judged rightly. So
+are the limit of 1/6, and when an overflow is reported and which particle or point it names. That
+includes the rule that a particle whose own rate is too large doesn't stop `velocities_at`.
+
+*Nothing goes missing.*
+- A step or a remesh that fails leaves the particles as they were.
+- A remesh that succeeds puts every tracer first, with the same bits and in the same order, and
+  makes no new tracer. That it keeps the total strength and impulse is only tested.
+- `velocities_at` returns as many velocities as there are points. That they're in the points' order
+  is only tested.
+
+*You're told of an estimate that's over the tolerance.*
+- An evaluation makes at most three tries, and only stops sooner if its estimate is within half the
+  tolerance. For the last of a step's four evaluations, that's only tested.
+- `rates_with_estimate` and `velocities_at_with_estimate` return their last try's estimate. A step's
+  is at least that of each of its evaluations, and it's only tested that it's no more than the
+  largest.
+- `is_over_tolerance` is true just when the estimated `error` is over the tolerance.
+
+Nothing is proved about how close an estimate is to the real error, which can be much larger.
+
+*Inside the solver.*
 - Every loop and recursion ends, though that doesn't say how soon. `stet build` uses no proofs, so
   it still warns of some loops.
-- `rates` refuses every particle that isn't finite or is too far out. When it gives one of those
-  reasons, it names the first such particle. How it judges one particle is only tested.
-- `velocities_at` returns as many velocities as there are points, and only succeeds if every
-  particle and point is usable. When it calls one unusable, it names the first, and it only blames a
-  point if all the particles are usable. It never fails because a particle's own rate is too large.
-  How it judges one point is only tested, and so are that good input is accepted, that each velocity
-  is its own point's, and which point it names for an overflow.
-- A step that fails leaves the particles as they were.
-- So does a remesh that fails. One that succeeds puts every tracer first, with the same bits and in
-  the same order, and every particle after those has strength.
-- A remesh only succeeds if its spacing, viscosity, time and cutoff are in range, and every particle
-  is usable. When it blames a particle, or `totals_of` does, it names the first unusable one. How it
-  judges one particle is only tested, and so are the limit of 1/6, and that good input is accepted.
-- An evaluation makes at most three tries, and only stops sooner if its estimate is within half the
-  tolerance. That leaves out a shortcut, which is only tested: a step first adds one try of its
-  fourth evaluation straight to its sum, and if that's too rough, does the first and fourth afresh.
-- `rates_with_estimate` and `velocities_at_with_estimate` return their last try's estimate, and a
-  step's is at least that of each of its four evaluations. `is_over_tolerance` is true just when
-  `error` is over the tolerance. Working out a try's estimate is only tested, and so is that a
-  step's is no more than the largest.
-- Coordinates and a core within the near field's limits give a squared distance in the range of a
-  normal F32, where its first guess at a root is good to 22 bits. For cores from 1e-12 to 1e12,
-  `max_extent_in_cores` is within those limits, if the core is scaled to between a half and one.
-  That scaling is only tested, at every exponent.
+- The fast square root for close neighbours starts from a guess that's good to 22 bits, if the
+  coordinates and the core are within that code's limits. For cores from 1e-12 to 1e12, any
+  coordinate that's accepted is within them, once the core is scaled to between a half and one. That
+  scaling is only tested, at every exponent.
 
 **Checked on every call.** Only a bug could fail the first four, which panic.
 - The root holds all the particles, each cell's children come after it and share out exactly its
