@@ -65,3 +65,62 @@ README.md names each of these, and each could hurt a user.
 - **The advised cutoff can drop a whole ring.** Beside a ring of circulation 1, one of 1e-5 vanishes
   in one remesh with a cutoff of 1e-4, and one of 1e-4 is left as a single particle. The loss is
   reported, but it's too small to show in the impulse that README.md says to watch.
+
+## 2027-01-07, a second review, at d1c89bc
+I looked where the first review didn't, from a program that imports the package:
+- The particles' own velocities, against direct summation: 2,170 regular flows, such as jets, tubes
+  and Taylor-Green lattices, and 248,000 draws of rings, alone, in groups and with tracers.
+- 6,000 layouts of up to 69,000 points that crowd round one spot, read as points and as tracers.
+- Steps in large units, and the leapfrog demo run on until it blows up.
+- One ring for 2,000 steps and a leapfrogging pair for 800, against steps by direct summation.
+  Stretching's error did no harm there.
+- A remesh's time limit, on a million particles in slanted, curved and shuffled sheets.
+- Time for a dense clump in a halo of up to 50 octaves, rings with odd axes, the same run inside
+  tasks, and the demos' arguments.
+
+The last three showed nothing wrong.
+
+### Bugs, worst first
+These go on from the first review's three, which still stand. Each ring has axis (1, 0, 0), radius 1
+and circulation 1 unless it says otherwise. `i / 21` rounds down.
+
+**4. `rates` and `step` miss the tolerance too, by up to 11 times, and sometimes unreported.** Bug 1
+is only about points. These rings and this tube should be within 1e-2 at `:modest`, by NOTES.md's
+rule 3. Each core is under four times the flow's size, and none is one of README.md's exceptions.
+
+| | Particles, in order | Core | Error | Estimate | Reported as over |
+|-|-|-|-|-|-|
+| a | Rings of 50 stations at the origin and, with circulation -1, at (0.05, 0, 0). Then 441 tracers at (15 cos t, 22.5 + 15 sin t, 0), with t = 2πi / 441 | 5 | 7.7e-2 | 3.7e-3 | No |
+| b | Rings of 100 stations at the origin and, with circulation -1, at (0.1, 0, 0). Then 441 tracers at (1.5 (i % 21) - 7.5, 1.5 (i / 21) - 15, 7.5) | 6 | 3.0e-2 | 2.8e-3 | No |
+| c | Six rings of 500 stations, at 0.2 and -0.2 along x, y and z, each with its axis toward the origin | 8 | 3.1e-2 | 3.3e-2 | Yes |
+| d | A tube along u = (2, 3, 6) / 7, with 30 stations at ((i + 0.5) / 30 - 0.5) u. Each has 100 particles of strength u, evenly round it at radius 0.001. Then one of -100 u at each station | 1 | 1.1e-1 | 9.1e-2 | Yes |
+
+- In a, particle 125 should get (3.20e-8, 1.5e-10, 0), and gets (-3.20e-6, -1.19e-6, 0). That's a
+  hundred times too fast, and backward. A step of 0.05 moves it that way, and reports nothing.
+- `:fine` is within its tolerance on all four, so it isn't rounding.
+- It took velocities that mostly cancel, and I never saw it with one ring or a leapfrogging pair.
+  Close head-on rings with tracers and a wide core missed 15 times in about 150,000 draws.
+
+**5. One point among many can be a third off, with an estimate 700 times too low.** This is bug 1's
+promise again, but on a layout that its cases don't cover, so a cure should be tried on both. Take a
+ring at (1.7, 0, 0), with axis (0, 0, 1), radius 0.02 and 50 stations, and core 0.15. Read it at
+`:modest` at the 41³ points (i % 41 - 20, i / 41 % 41 - 20, i / 1681 - 20) / 200, and then at
+(-1, 0, 0) and (1, 0, 0). The last point should get (0, 0, -2.37e-4), and gets (0, 0, -1.60e-4),
+though it's the nearest to the ring and the fastest. The error over all the points is 1.5e-2. The
+estimate is 2.0e-5, so nothing is reported.
+
+**6. In very large units of strength, a step is refused though its result fits.** This is bug 2's
+other end. Take its rings, with every strength multiplied by 2^516 and the time step by 2^-516. It's
+the same flow, so particle 0 should end at (0.4180, 0.8333, 0), by "Lengths and strengths may be in
+any units". The first step fails with "the result for particle 0 is too large for a float", though
+the strengths are only about 3e153. Few users will have such units, and at 2^514 the run is right.
+
+### Known gaps, for the owner to decide
+README.md or NOTES.md names each of these, and each could hurt a user.
+- **A run can blow up while every step succeeds and is within the tolerance.** The leapfrog demo's
+  twin starts with an impulse of 6.3. After 720 steps that's 1e18, and a particle is 770,000 radii
+  out. No step is reported as over, and the first to fail is step 761. Only a user who watches the
+  impulse finds out sooner. `leapfrog OUT.svg 40` ends with that failure, and saves no picture.
+- **A remesh has no limit on the particles that it makes.** 250,000 scattered particles made 40
+  million points and took 2.3 GB, though the cutoff then dropped over nine tenths of them. So a
+  spacing in the wrong units could use up the memory and lose the run, where a refusal wouldn't.
