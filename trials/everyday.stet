@@ -89,7 +89,7 @@ fn report(name: Str, particles: [Particle], edit rng: random.Rng) {
 }
 
 // Half of the cores are near the limit, where most of the velocity cancels.
-fn draw_core(edit rng: random.Rng) -> F64 {
+pub fn draw_core(edit rng: random.Rng) -> F64 {
   4.0 * F64(10.0).pow(-[0.0, 1.0, 4.0, 4.0][rng.below(4)] * rng.float())
 }
 
@@ -152,10 +152,10 @@ fn Layout.points(self, count: Size, particles: [Particle], edit rng: random.Rng)
   })
 }
 
-type Kind = cloud | thin_ring | thick_ring | flat_sheet | rolled_sheet | tube | hollow_tube
+pub type Kind = cloud | thin_ring | thick_ring | flat_sheet | rolled_sheet | tube | hollow_tube
 
 // Returns about `count` particles, which span about one unit of length.
-fn Kind.particles(self, count: Size, edit rng: random.Rng) -> List<Particle> {
+pub fn Kind.particles(self, count: Size, edit rng: random.Rng) -> List<Particle> {
   // Radii go down to 1e-8, where a tube becomes a filament, though most are much wider.
   (along, radius) = (vec3(1.0, 0.0, 0.0), 0.4 * F64(2.5e-8).pow(rng.float().powi(2)))
   ring = Ring { center: along, axis: along, radius: 0.5, circulation: 1.0, stations: max(3, count) }
@@ -186,7 +186,7 @@ fn around(angle: F64, distance: F64, x: F64) -> Particle {
 }
 
 // Turns half of the flows, so that they don't line up with the octree's cuts.
-fn slanted(particles: [Particle], edit rng: random.Rng) -> List<Particle> {
+pub fn slanted(particles: [Particle], edit rng: random.Rng) -> List<Particle> {
   if rng.below(2) == 0 { return copy particles }
   (x, y, z) = draw_axes(edit rng)
   particles.map(each => Particle {
@@ -195,7 +195,7 @@ fn slanted(particles: [Particle], edit rng: random.Rng) -> List<Particle> {
   })
 }
 
-fn draw_axes(edit rng: random.Rng) -> (Vector, Vector, Vector) {
+pub fn draw_axes(edit rng: random.Rng) -> (Vector, Vector, Vector) {
   x = vec3(rng.normal(), rng.normal(), rng.normal()).normalize_or_zero()
   y = x.unit_perpendicular() else panic("three normal draws are never all zero")
   (x, y, x.cross(y))

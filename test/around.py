@@ -1,0 +1,30 @@
+#!/usr/bin/env python3
+"""Velocities at points are within the tolerance and say so, however the points are laid out."""
+import subprocess
+import tempfile
+
+# What the points are around, how many flows to draw, and the most particles and points in one.
+READINGS = [
+    ("rings", 6000, 600, 6000),
+    ("rings", 200, 200, 300_000),
+    ("rings", 16, 20_000, 20_000),
+    ("others", 2000, 600, 6000),
+]
+
+
+def rows_of(around, batch):
+    """Returns the error in tolerances of each flow at each accuracy, if it's reported, and its line."""
+    lines = subprocess.check_output([around, *map(str, batch)], text=True).splitlines()
+    assert len(lines) == 3 * batch[1]
+    return [(float(line.split()[-2]), line.endswith("true"), line) for line in lines]
+
+
+with tempfile.TemporaryDirectory() as folder:
+    around, wrong = f"{folder}/around", []
+    subprocess.run(["stet", "build", "trials/around.stet", "-o", around], check=True)
+    for batch in READINGS:
+        rows = rows_of(around, batch)
+        print(batch, "worst:", max(rows)[-1])
+        wrong += [line for error, is_reported, line in rows if is_reported or not error <= 1]
+
+assert not wrong, f"{len(wrong)} are wrong: {wrong}"
