@@ -65,7 +65,7 @@ pub fn Solver.velocities_at_with_estimate(
 
   // The estimate is the last try's, and it's never over the tolerance without saying so.
   claim if succeeds {
-    last passes.add_rates returned :finished(error) and result.1.error == error
+    last passes.add_rates returned :finished(found) and result.1.error == found.error
   }
 
   claim if succeeds {

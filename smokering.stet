@@ -14,7 +14,7 @@ part points, remesh, ring
 import math { tau }
 import parallel
 import vectors { Vec2, vec2 }
-import ./solver/audit { RelativeError }
+import ./solver/audit { Findings, RelativeError }
 import ./solver/cutoff { drop_weak }
 import ./solver/diffusion
 import ./solver/direct
@@ -139,7 +139,7 @@ pub fn Solver.rates_with_estimate(self, particles: [Particle]) -> (List<Rate>, E
 
   // The estimate is the last try's, and it's never over the tolerance without saying so.
   claim if succeeds {
-    last passes.add_rates returned :finished(error) and result.1.error == error
+    last passes.add_rates returned :finished(found) and result.1.error == found.error
   }
 
   claim if succeeds {
@@ -165,38 +165,39 @@ fn Solver.rates_of(self, flow: Flow, targets: Targets = :particles) -> (List<Rat
   // However large the flow, rough rates are only kept once the tries have run out.
   claim passes.add_rates.calls.size <= 3
   claim if succeeds {
-    result.1 <= @accuracy.tolerance / 2.0 or passes.add_rates.calls.size == 3
+    last passes.add_rates returned :finished(found)
+      and (found.roughness <= @accuracy.tolerance / 2.0 or passes.add_rates.calls.size == 3)
   }
 
   claim if succeeds {
-    last passes.add_rates returned :finished(error) and result.1 == error
+    last passes.add_rates returned :finished(found) and result.1 == found.error
   }
 
-  var totals = passes.blank_totals(targets.count(flow)), error: RelativeError = 0.0
+  var totals = passes.blank_totals(targets.count(flow)), found = Findings {}
   for number, share in tries {
     if number > 0 { totals.fill(passes.blank_total) }
-    error = @add_rates(flow, share, edit totals, targets)
-    if @is_accurate_enough(error) { break }
+    found = @add_rates(flow, share, edit totals, targets)
+    if @is_accurate_enough(found) { break }
   }
 
-  (totals, error)
+  (totals, found.error)
 }
 
-// The error is only an estimate, so it has to be within half of the tolerance.
-fn Solver.is_accurate_enough(self, error: RelativeError) -> Bool {
-  error <= @accuracy.tolerance / 2.0
+// The roughness is only an estimate, so it has to be within half of the tolerance.
+fn Solver.is_accurate_enough(self, found: Findings) -> Bool {
+  found.roughness <= @accuracy.tolerance / 2.0
 }
 
-// Makes one try, and returns its estimated error.
+// Makes one try, and returns what its audit found.
 fn Solver.add_rates(
   self,
   flow: Flow,
   share: F64,
   edit totals: [Rate],
   targets: Targets = :particles,
-) -> RelativeError fails Problem {
+) -> Findings fails Problem {
   match passes.add_rates(flow, @core, @tuning, edit totals, share, targets) {
-    :finished(error) => error
+    :finished(found) => found
     :overflow(index) => fail :overflow(index)
   }
 }
@@ -239,7 +240,7 @@ pub fn Solver.step_with_estimate(self, edit particles: [Particle], time_step: F6
   }
 
   claim if succeeds {
-    last passes.add_rates returned :finished(error) and error <= result.error
+    last passes.add_rates returned :finished(found) and found.error <= result.error
   }
 
   claim if succeeds {
@@ -264,8 +265,9 @@ fn Solver.mean_rates(self, particles: [Particle], time_step: F64) -> (List<Rate>
   (second, second_error) = @rates_of(@moved(particles, ends, time_step / 2.0))
   (third, third_error) = @rates_of(@moved(particles, second, time_step / 2.0))
   last = @moved(particles, third, time_step)
-  var last_error = @add_rates(last, tries[0], edit ends)
-  if not @is_accurate_enough(last_error) {
+  found = @add_rates(last, tries[0], edit ends)
+  var last_error = found.error
+  if not @is_accurate_enough(found) {
     // The rough rates can't be taken out of the sum, so both of its parts are worked out again.
     ends = @rates(particles)
     (fourth, fourth_error) = @rates_of(last)

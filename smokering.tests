@@ -358,11 +358,11 @@ test "a lone vortex among tracers doesn't move itself" (seed: u8, core: u8) {
 fn tries_taken(solver: Solver, particles: [Particle], targets: Targets = :particles) -> Int {
   for number, share in tries {
     var totals = passes.blank_totals(targets.count(Flow { particles }))
-    error = solver.add_rates(Flow { particles }, share, edit totals, targets) catch _ {
+    found = solver.add_rates(Flow { particles }, share, edit totals, targets) catch _ {
       return number + 1
     }
 
-    if solver.is_accurate_enough(error) { return number + 1 }
+    if solver.is_accurate_enough(found) { return number + 1 }
   }
 
   tries.size
@@ -382,8 +382,8 @@ fn plain_rates(solver: Solver, particles: [Particle]) -> (List<Rate>, F64) fails
   if found.find_where(rate => not rate.is_finite()) is some(index) { fail :overflow(index) }
   var totals = passes.blank_totals(particles.size)
   outcome = passes.add_rates(Flow { particles }, solver.core, solver.tuning, edit totals, share)
-  :finished(error) = outcome else panic("the plain version didn't overflow")
-  (found, error)
+  :finished(findings) = outcome else panic("the plain version didn't overflow")
+  (found, findings.error)
 }
 
 fn plain_advanced(particles: [Particle], rates: [Rate], time: F64) -> List<Particle> fails Problem {
@@ -503,7 +503,7 @@ test "points get the plain version's bits for the try that's kept, and that try'
   expect solver.velocities_at(particles, points) == found
 
   var totals = passes.blank_totals(points.size)
-  error = solver.add_rates(Flow { particles }, share, edit totals, :points(points))
+  error = solver.add_rates(Flow { particles }, share, edit totals, :points(points)).error
   expect estimate == Estimate { error, is_over_tolerance: is_over }
 }
 

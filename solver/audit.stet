@@ -1,5 +1,8 @@
 // Estimates an evaluation's error, by summing the velocities of a sample of its targets directly.
 //
+// Points are picked by their `truncation`. Particles are picked by a rougher guess, their *hazard*.
+// That decides their tries, so it can't change without changing the bits of some runs.
+//
 // The picks depend only on the flow, and every sum is in a fixed order, so the estimate has the
 // same bits on any number of threads. It never goes into a rate.
 import parallel
@@ -9,6 +12,7 @@ import ./octree { Cell }
 import ./particle { Flow }
 import ./plan { Interactions }
 import ./sample { Sample }
+import ./truncation { Truncation }
 
 const sample_size = 32
 
@@ -16,28 +20,46 @@ const sample_size = 32
 pub type Audit {
   core: F64,
   order: Int,
+  is_of_points: Bool,
   sample: Sample = Sample.new(sample_size),
-  // The sum of all the squared velocities so far.
+  // These are sums over all the targets so far.
   squared_speed: F64 = 0.0,
+  total_risk: F64 = 0.0,
 }
 
-pub fn Audit.new(core: F64, order: Int) -> Audit { Audit { core, order } }
+pub fn Audit.new(core: F64, order: Int, is_of_points: Bool) -> Audit {
+  Audit { core, order, is_of_points }
+}
 
 // Takes in a branch's leaves. `sources` are the cells that their lists name.
-pub fn Audit.add(edit self, sources: [Cell], part: Branch, lists: [Interactions], leaves: [Leaf]) {
-  hazards = parallel.filled_by(part.cells.size, index => {
+pub fn Audit.add(
+  edit self,
+  sources: [Cell],
+  part: Branch,
+  lists: [Interactions],
+  truncation: Truncation,
+  leaves: [Leaf],
+) {
+  hazards = parallel.filled_by(if @is_of_points { 0 } else { part.cells.size }, index => {
     @hazard_of(part.cells[index], lists[index].far, sources)
   })
 
   found = parallel.map(leaves, leaf => {
-    (leaf.rates.sum(rate => rate.velocity.length_squared()), @risks_of(leaf, part, hazards))
+    risks = if @is_of_points {
+      truncation.risks_of(leaf, part)
+    } else {
+      @risks_of(leaf, part, hazards)
+    }
+
+    (leaf.rates.sum(rate => rate.velocity.length_squared()), risks.sum(), risks)
   })
 
   // In the order of their places, so that the size of a branch changes nothing.
   for at in List<Size>.filled_by(leaves.size, at => at).sorted_by(at => leaves[at].start) {
-    (leaf, (squared_speed, risks)) = (leaves[at], found[at])
+    (squared_speed, total_risk, risks) = found[at]
     @squared_speed += squared_speed
-    @sample.offer(leaf, risks)
+    @total_risk += total_risk
+    @sample.offer(leaves[at], risks)
   }
 }
 
@@ -88,7 +110,19 @@ fn Audit.risks_of(self, leaf: Leaf, part: Branch, hazards: [Hazard?]) -> List<F6
 // infinite if they're all zero and direct summation's aren't.
 pub type RelativeError = F64 where it >= 0.0
 
-pub fn Audit.error(self, flow: Flow) -> RelativeError {
-  squared_error = @sample.squared_error(flow, @core)
+// `error` is the estimate, and `roughness` decides whether there's another try.
+pub data Findings { error: RelativeError = 0.0, roughness: RelativeError = 0.0 }
+
+// A sample could miss a few points that have nearly all of the error. So it's only believed down to
+// this share of the error that their truncation could give.
+const least_believed = 0.25
+
+pub fn Audit.findings(self, flow: Flow) -> Findings {
+  error = @relative(@sample.squared_error(flow, @core))
+  if not @is_of_points or @sample.is_complete() { return Findings { error, roughness: error } }
+  Findings { error, roughness: max(error, least_believed * @relative(@total_risk)) }
+}
+
+fn Audit.relative(self, squared_error: F64) -> RelativeError {
   if squared_error == 0.0 { 0.0 } else { (squared_error / @squared_speed).sqrt() }
 }

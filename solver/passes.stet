@@ -8,7 +8,7 @@ part lemmas/passes
 
 import math { pi }
 import parallel
-import ./audit { Audit, RelativeError }
+import ./audit { Audit, Findings }
 import ./branch { Branch }
 import ./delivery { Leaf }
 import ./expansion { Local, Multipole }
@@ -20,6 +20,7 @@ import ./plan { Interactions }
 import ./rows { lanes }
 import ./series { Series }
 import ./stock
+import ./truncation { Truncation }
 import ./units { Units }
 
 // Trades time against error.
@@ -70,9 +71,9 @@ pub const blank_total = Rate.zero() * -1.0
 
 pub fn blank_totals(count: Size) -> List<Rate> { parallel.filled_by(count, _ => blank_total) }
 
-// An evaluation finishes with an estimate of its relative error, or else names the first target
-// whose rate isn't finite.
-pub type Outcome = finished(RelativeError) | overflow(Size)
+// An evaluation finishes with its audit's findings, or else names the first target whose rate isn't
+// finite.
+pub type Outcome = finished(Findings) | overflow(Size)
 
 // Adds each target's rate to its total, using a `share` of the tuning's opening.
 pub fn add_rates(
@@ -86,7 +87,7 @@ pub fn add_rates(
   require totals.size == targets.count(given)
   claim if result is :overflow(index) { index < totals.size }
 
-  if totals.is_empty() or given.size() == 0 { return :finished(0.0) }
+  if totals.is_empty() or given.size() == 0 { return :finished(Findings {}) }
 
   units = Units.of(given, core)
   flow = units.convert(given)
@@ -111,10 +112,10 @@ fn Job.add_rates(self, tuning: Tuning, share: F64, edit totals: [Rate]) -> Outco
 
   size = max(tuning.branch_size, totals.size.ceil_div(most_branches))
   criterion = plan.Criterion { ..tuning.criterion(@units.core, share), is_one_tree: @is_one_tree }
-  var audit = Audit.new(@units.core, @series.order)
+  var audit = Audit.new(@units.core, @series.order, is_of_points: not @is_one_tree)
   (first_bad, _) = @add_branches(size, criterion, edit audit, edit totals)
   if first_bad < totals.size { return :overflow(first_bad) }
-  :finished(audit.error(@sources.flow))
+  :finished(audit.findings(@sources.flow))
 }
 
 // Evaluates the targets' tree in branches of about `size` places. Returns what `deliver` does, and
@@ -192,12 +193,13 @@ fn Job.leaves_of(
   indexes = leaf_indexes(part.cells)
 
   // Near and far run side by side, so that each fills the gaps between the other's loops.
-  var (locals, leaves) = parallel.both_complete(
+  var ((locals, truncation), leaves) = parallel.both_complete(
     () => {
       stock.keep_multipoles(@sources.flow, @sources.tree, @series, needs.far, edit multipoles)
-      var locals = @pass_across(part, lists, multipoles)
+      sources = far.Sources { cells: @sources.tree.cells, multipoles, core: @units.core }
+      var locals = @pass_across(part, lists, sources)
       @pass_down(part, edit locals)
-      locals
+      (locals, Truncation.of(@series.order, sources, needs.far, part, lists))
     },
     () => {
       stock.keep_particles(@sources.flow, @sources.tree, needs.near, edit copies)
@@ -210,7 +212,7 @@ fn Job.leaves_of(
     expansion.add_rates(@series, locals[leaf.index], center, leaf.particles, edit leaf.rates)
   })
 
-  audit.add(@sources.tree.cells, part, lists, leaves)
+  audit.add(@sources.tree.cells, part, lists, truncation, leaves)
   leaves.parallel_each((_, edit leaf) => {
     for edit rate in leaf.rates { rate = @units.restore(rate * (1.0 / (4.0 * pi))) }
   })
@@ -255,14 +257,7 @@ fn leaf_indexes(cells: [Cell]) -> List<Size> {
 }
 
 // Returns what each cell's far list gives to its local.
-fn Job.pass_across(
-  self,
-  part: Branch,
-  lists: [Interactions],
-  multipoles: [Multipole],
-) -> List<Local> {
-  sources = far.Sources { cells: @sources.tree.cells, multipoles, core: @units.core }
-
+fn Job.pass_across(self, part: Branch, lists: [Interactions], sources: far.Sources) -> List<Local> {
   // A row of cells takes as long as its longest list, so lists of like length go together. But only
   // neighbors are sorted, since they read the same multipoles.
   var queue = List<Size>

@@ -92,14 +92,14 @@ fn rates_at(
   tuning: Tuning,
 ) -> (List<Rate>, F64) {
   var totals = blank_totals(points.size)
-  :finished(estimate) = add_rates(
+  :finished(found) = add_rates(
     Flow { particles },
     core,
     tuning,
     edit totals,
     targets: :points(points),
   ) else panic("these flows don't overflow")
-  (totals, estimate)
+  (totals, found.error)
 }
 
 fn direct_velocity(particles: [Particle], position: Vector, core: F64) -> Vector {
@@ -167,7 +167,7 @@ test "the estimate for distant points goes by their own small velocities" {
 fn errors_of(particles: [Particle], opening: F64, branch_size: Size = 1000) -> (F64, F64) {
   tuning = Tuning { series: Series.new(4), opening, leaf_size: 8, few_pairs: 0, branch_size }
   var totals = blank_totals(particles.size), error = 0.0, size = 0.0
-  :finished(estimate) = add_rates(Flow { particles }, 0.01, tuning, edit totals)
+  :finished(found) = add_rates(Flow { particles }, 0.01, tuning, edit totals)
     else panic("these flows don't overflow")
   for index, rate in totals {
     exact = direct.rate_of(particles, index, 0.01).velocity
@@ -175,7 +175,7 @@ fn errors_of(particles: [Particle], opening: F64, branch_size: Size = 1000) -> (
     size += exact.length_squared()
   }
 
-  (estimate, (error / size).sqrt())
+  (found.error, (error / size).sqrt())
 }
 
 test "the audit's estimate is within a factor of two of the error" {

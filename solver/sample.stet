@@ -37,9 +37,12 @@ pub fn Sample.offer(edit self, leaf: Leaf, risks: [F64]) {
   }
 }
 
+// Whether every target that has any risk was picked, so that nothing is left to chance.
+pub fn Sample.is_complete(self) -> Bool { @picks.size <= @size }
+
 // The priority that a target has to beat. One with no risk hears nothing through an expansion.
 fn Sample.threshold(self) -> F64 {
-  if @picks.size > @size { @picks[@size].priority } else { 0.0 }
+  if @is_complete() { 0.0 } else { @picks[@size].priority }
 }
 
 // Returns a number above 0 and up to 1. Those of any run of places are spread evenly.

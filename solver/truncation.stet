@@ -1,0 +1,147 @@
+// Works out how large each target's error could be, from the terms that its expansions leave out.
+//
+// Take a series of order p, a source at distance ρ whose moments of degree m have the size P(m),
+// and a target that's x from its cell's center. The first terms that are left out give it at most
+//   (p + 1) Σ C(p, m) P(m) x^(p - m) / ρ^(p + 2),
+// with m from 0 to p, much as in Dehnen's "A fast multipole method for stellar dynamics". So this
+// sees strengths that cancel within a source, and a lone target at the edge of a crowded cell.
+//
+// Terms and sources are added up as squares, as if their directions were unrelated. That isn't a
+// strict bound. It's typically four times the real error, and very seldom under half of it.
+import parallel
+import ./branch { Branch }
+import ./delivery { Leaf }
+import ./expansion { Multipole }
+import ./far
+import ./octree { Cell }
+import ./plan { Interactions }
+import ./rows { lane, lanes, rows_of }
+import ./series { Order, Series, max_order, terms_below }
+
+// A number for each m, in whole rows.
+const degrees = (max_order + lanes) / lanes * lanes
+
+type ByDegree = [F64; degrees]
+
+// For each cell of a branch, the squared terms of its own far list, where x is its `unit_of`.
+pub type Truncation { order: Order, core: F64, squares: List<ByDegree?> }
+
+// Lengths in a cell are measured in this, so that their high powers fit in a float.
+fn unit_of(cell: Cell, core: F64) -> F64 { cell.spread + core }
+
+// `is_far` says which of the sources' cells are on any of the branch's far lists.
+pub fn Truncation.of(
+  order: Order,
+  sources: far.Sources,
+  is_far: [Bool],
+  part: Branch,
+  lists: [Interactions],
+) -> Truncation {
+  sizes = parallel.filled_by(is_far.size, index => {
+    if is_far[index] { sizes_of(order, sources, index) } else { [0.0; degrees] }
+  })
+
+  squares: List<ByDegree?> = parallel.filled_by(part.cells.size, index => {
+    if lists[index].far.is_empty() { return none }
+    squares_of(order, sources, sizes, part.cells[index], lists[index].far)
+  })
+
+  Truncation { order, core: sources.core, squares }
+}
+
+// What each squared moment counts for in P(m)². For one particle, that makes P(m) its strength's
+// length times the mth power of its distance from the center.
+const weights: List<F64> = Series.new(max_order).terms.map(term => {
+  [i, j, k] = term.exponents
+  factorial(i + j + k) * factorial(i) * factorial(j) * factorial(k)
+})
+
+fn factorial(n: Int) -> F64 {
+  var product = 1.0
+  for k in 2..=n { product *= F64(k) }
+  product
+}
+
+// Returns a source's P(m).
+fn sizes_of(order: Order, sources: far.Sources, index: Size) -> ByDegree {
+  (cell, multipole) = (sources.cells[index], sources.multipoles[index])
+  var sizes = [0.0; degrees], scale = 1.0
+  for degree in 0..order {
+    var sum = 0.0
+    for term in terms_below(degree)..terms_below(degree + 1) {
+      sum += (expansion.moment(multipole, term) * scale).length_squared() * weights[term]
+    }
+
+    sizes[degree] = sum.sqrt() / scale
+    scale /= unit_of(cell, sources.core)
+  }
+
+  // A multipole stops short of degree p, so that's guessed from the last two. Symmetry can clear
+  // either of them, or even both.
+  guess = max(sizes[order - 1], sizes[order - 2] * cell.spread) * cell.spread
+  sizes[order] = max(guess, least_share * cell.weight * cell.spread.powi(order))
+  sizes
+}
+
+// P(p) is taken to be at least this share of what it would be if nothing cancelled.
+const least_share = 1e-3
+
+simd fn squares_of(
+  order: Order,
+  sources: far.Sources,
+  sizes: [ByDegree],
+  target: Cell,
+  list: [u32],
+) -> ByDegree {
+  // These are (p + 1) C(p, m) x^(p - m).
+  var factors = [0.0; degrees], squares = [0.0; degrees]
+  factors[order] = F64(order + 1)
+  for m in reverse 0..order {
+    factors[m] = factors[m + 1] * (unit_of(target, sources.core) * F64(m + 1) / F64(order - m))
+  }
+
+  for index in list {
+    offset = target.center - sources.cells[index].center
+    falloff = (1.0 / (offset.length_squared() + sources.core * sources.core).sqrt()).powi(order + 2)
+    for m in 0..degrees {
+      term = sizes[index][m] * falloff * factors[m]
+      squares[m] += term * term
+    }
+  }
+
+  squares
+}
+
+// Returns the squared error that each of a leaf's targets could have, from its own far list and its
+// ancestors'.
+pub simd fn Truncation.risks_of(self, leaf: Leaf, part: Branch) -> List<F64> {
+  positions = leaf.particles.chunks(lanes).map(row => rows_of(row, each => each.position))
+  var risks = List.filled(positions.size * lanes, 0.0), index = leaf.index
+  loop {
+    decreases index
+
+    cell = part.cells[index]
+    if @squares[index] is some(squares) {
+      scale = 1.0 / unit_of(cell, @core).powi(2)
+      for at, row in positions {
+        var ratios = [0.0; lanes], sums = [0.0; lanes]
+        for k in 0..lanes {
+          ratios[k] = (lane(row, k) - cell.center).length_squared() * scale
+        }
+
+        for square in squares[..@order + 1] {
+          for k in 0..lanes { sums[k] = sums[k] * ratios[k] + square }
+        }
+
+        edit totals = risks[at * lanes..][..lanes]
+        for k in 0..lanes { totals[k] += sums[k] }
+      }
+    }
+
+    if index == 0 { break }
+    index = cell.parent
+  }
+
+  risks.truncate(leaf.particles.size)
+  risks
+}
