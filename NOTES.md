@@ -1,20 +1,19 @@
 # Notes
 
 ## Open questions about the spec
-- **Do points get the tolerance of their own velocity where the flow is almost still?** They're
-  taken not to, like tracers on a vortex's axis, since no fixed number of tries could promise it.
-  Points that all lie at a stagnation point, near a hollow tube's axis, or so far away that rounding
-  hides their velocity, get README.md's looser bound.
+None.
 
 ## Rules that must always hold
 1. Every rate and state of my run has the same bits on any number of threads and on every later
    version, whether or not I ask for the estimate. So do remeshed particles, reports and totals, and
-   the velocities at my points. The record is the version of 2027-01-07.
+   the velocities at my points. The record is the version of 2027-01-07. For points, it's the one
+   that carried out "Wrong velocities around rings, and steps that depend on my units".
 2. Every particle acts on every other, and on each of my points, exactly once, whether near or far.
 3. Velocities of clouds, rings, sheets and tubes agree with direct summation within the tolerance of
    their own size, at any count, with cores up to four times the flow's size. That includes
-   remeshed rings, and the velocities at my points. Only the kinds of flow that README.md names as
-   exceptions get its looser bound, and a checkerboard and a hair-thin tube are among them.
+   remeshed rings, and the velocities at my points, however I lay them out. Only the kinds of flow
+   that README.md names as exceptions get its looser bound, and a checkerboard and a hair-thin tube
+   are among them. Grids, circles and lines around one ring or a pair aren't to become one.
 4. Twice the particles cost about twice the time and memory, however they're arranged, on every
    try. There are at most three. That goes for a remesh too, where empty space costs nothing, and
    for reading velocities with twice the particles and twice the points.

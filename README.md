@@ -219,7 +219,7 @@ of two thick rings of a million particles takes 12 s and 250 MB.
 **Clouds, rings, sheets and tubes are within the tolerance of their own velocity,** at any count,
 with cores up to four times the flow's size, and so are remeshed rings. That's tested, and isn't a
 proved bound. A single particle can be further off. The same goes for the velocities at your points,
-which are measured against their own size, and not the particles'.
+however you lay them out. Those are measured against their own size, and not the particles'.
 
 **These kinds of flow are exceptions,** since they have almost no velocity to measure against:
 - A straight or nearly straight filament. That includes a straight tube whose radius is under about
@@ -228,16 +228,22 @@ which are measured against their own size, and not the particles'.
 - Strengths that point outward from a center, on a sphere or through a ball.
 - A lattice of strengths that alternate like a checkerboard.
 - Points that are all where the flow is almost still, such as right at a stagnation point or near
-  the axis of a hollow tube. That includes points so far from some rings that their velocity is lost
-  in rounding, which can start at about 100,000 radii. The estimate may not see rounding.
+  the axis of a hollow tube. Outside a flow that nearly cancels, such as a Taylor-Green box, that
+  can begin a few sizes away. Around one ring or a pair, it only begins where their velocity is lost
+  in rounding, which can be at about 100,000 radii. The estimate may not see rounding.
 
 They're within the tolerance of a tenth of their *top speed*, which is what a particle would have
 if every strength were square to its offset, and nothing cancelled.
 
-Each evaluation estimates its error, by summing 32 particles directly. If that's over half the
-tolerance, it tries again with closer expansions, at most twice. Clouds and rings seldom need to.
-Tracers beside a lone vortex, or a wavy filament, often do. All three tries can take up to
-about twelve times as long as one.
+Each evaluation estimates its error, by summing 32 particles or points directly. If that's over half
+the tolerance, it tries again with closer expansions, at most twice. Clouds and rings seldom need
+to. Tracers beside a lone vortex, or a wavy filament, often do. All three tries can take up to about
+twelve times as long as one.
+
+A reading doesn't rely on its sample alone. It also works out how large the error could be at every
+point, from the terms that the expansions leave out, and tries again if those come to over three
+tolerances. Its third try is far closer than the others, and can take about forty times as long as
+the first. Points that are all well away from some rings are the likeliest to need it.
 
 The third try is kept even if it's over the tolerance. Each `_with_estimate` call tells you that at
 no extra cost, so watch a run as the example at the top does. Its `error` is the estimate for the
@@ -262,9 +268,9 @@ In solver/, `octree` sorts the particles, `plan` gives each cell its far and nea
 `passes` runs Cartesian Taylor expansions up, across and down, a level at a time. One thread owns
 each cell and adds up its lists in order. Nothing is summed across threads or across vector lanes.
 To save memory, a large tree is evaluated one `branch` at a time, and `stock` keeps the sources that
-it needs. `units` scales the flow, and `audit` estimates the error. solver/plain.tests has one try
-of the same method with no threads or vectors, so read that first. solver/lemmas/ has the proofs'
-working, and trials/ the tests' flows.
+it needs. `units` scales the flow. `audit` estimates the error from a `sample`, and `truncation`
+says where it could be large. solver/plain.tests has one try of the same method with no threads or
+vectors, so read that first. solver/lemmas/ has the proofs' working, and trials/ the tests' flows.
 
 Points go through the same passes. They're sorted into an octree of their own, whose cells hear from
 the particles' cells, and the audit samples just the points.
@@ -377,5 +383,8 @@ Nothing is proved about how close an estimate is to the real error, which can be
 - They're within the tolerance on 3,570 drawn clouds, rings, sheets and tubes, at up to 200,000
   points in grids, circles, lines and boxes, or on the particles. Those are up to a thousand times
   the flow's size away.
-- A reading's time and memory grow about in line with the counts, for four pairs of arrangements of
-  up to a million particles and a million points, at `:modest`.
+- So they are over every point of 8,216 drawn layouts, most of them around one ring or a pair. Those
+  are grids, circles, lines, boxes, spheres, clumps, nested scales and crowds with strays, of up to
+  300,000 points, and up to thousands of radii away. None is reported as over the tolerance.
+- A reading's time and memory grow about in line with the counts, for five pairs of arrangements of
+  up to a million particles and a million points, at `:modest`. One of those takes all three tries.

@@ -67,6 +67,18 @@ fn Accuracy.tuning(self) -> passes.Tuning {
   }
 }
 
+// A reading's last try. Far from some rings, the terms that matter start two or three degrees up
+// their series, so a smaller opening alone can't make up for a short one.
+fn Accuracy.closest_tuning(self) -> passes.Tuning {
+  opening = match self {
+    :modest => 0.25
+    :fine => 0.175
+    :finest => 0.125
+  }
+
+  passes.Tuning { ..Accuracy.finest.tuning(), opening, is_wary: true }
+}
+
 // The farthest that a coordinate may be from zero, in cores. Around there, one float is a core away
 // from the next. Far beyond it, an expansion's terms would silently underflow.
 pub const max_extent_in_cores = 1e16
@@ -156,7 +168,8 @@ spec fn Solver.is_first_unusable(self, particles: [Particle], index: Int) -> Boo
 }
 
 // The shares of its opening that an evaluation tries in turn, until it's accurate enough. They're
-// few, so that the work stays linear even for velocities that cancel to nothing.
+// few, so that the work stays linear even for velocities that cancel to nothing. Points get the
+// `closest_tuning` in place of the last.
 const tries = [1.0, 0.7, 0.5]
 
 // Returns the rates of the try that was kept, and their estimated error.
@@ -174,9 +187,9 @@ fn Solver.rates_of(self, flow: Flow, targets: Targets = :particles) -> (List<Rat
   }
 
   var totals = passes.blank_totals(targets.count(flow)), found = Findings {}
-  for number, share in tries {
+  for number in 0..tries.size {
     if number > 0 { totals.fill(passes.blank_total) }
-    found = @add_rates(flow, share, edit totals, targets)
+    found = @add_rates(flow, number, edit totals, targets)
     if @is_accurate_enough(found) { break }
   }
 
@@ -188,15 +201,21 @@ fn Solver.is_accurate_enough(self, found: Findings) -> Bool {
   found.roughness <= @accuracy.tolerance / 2.0
 }
 
-// Makes one try, and returns what its audit found.
+// Makes one try, counting from 0, and returns what its audit found.
 fn Solver.add_rates(
   self,
   flow: Flow,
-  share: F64,
+  number: Size,
   edit totals: [Rate],
   targets: Targets = :particles,
 ) -> Findings fails Problem {
-  match passes.add_rates(flow, @core, @tuning, edit totals, share, targets) {
+  outcome = if targets is :points(_) and number == tries.size - 1 {
+    passes.add_rates(flow, @core, @accuracy.closest_tuning(), edit totals, targets: targets)
+  } else {
+    passes.add_rates(flow, @core, @tuning, edit totals, tries[number], targets)
+  }
+
+  match outcome {
     :finished(found) => found
     :overflow(index) => fail :overflow(index)
   }
@@ -265,7 +284,7 @@ fn Solver.mean_rates(self, particles: [Particle], time_step: F64) -> (List<Rate>
   (second, second_error) = @rates_of(@moved(particles, ends, time_step / 2.0))
   (third, third_error) = @rates_of(@moved(particles, second, time_step / 2.0))
   last = @moved(particles, third, time_step)
-  found = @add_rates(last, tries[0], edit ends)
+  found = @add_rates(last, 0, edit ends)
   var last_error = found.error
   if not @is_accurate_enough(found) {
     // The rough rates can't be taken out of the sum, so both of its parts are worked out again.

@@ -356,9 +356,9 @@ test "a lone vortex among tracers doesn't move itself" (seed: u8, core: u8) {
 
 // The plain version has no audit, so it's told which try to make.
 fn tries_taken(solver: Solver, particles: [Particle], targets: Targets = :particles) -> Int {
-  for number, share in tries {
+  for number in 0..tries.size {
     var totals = passes.blank_totals(targets.count(Flow { particles }))
-    found = solver.add_rates(Flow { particles }, share, edit totals, targets) catch _ {
+    found = solver.add_rates(Flow { particles }, number, edit totals, targets) catch _ {
       return number + 1
     }
 
@@ -489,21 +489,24 @@ test "points get the plain version's bits for the try that's kept, and that try'
     (Shape.cloud.particles(400, 1), Shape.sheet.points(300, 2), 1, false),
     (copy clump[..1], clump[1..].map(p => p.position), 2, false),
     (shapes.slanted_filament(600), shapes.slanted_filament(500).map(p => p.position), 3, false),
-    (shapes.slanted_filament(2000), shapes.slanted_filament(1500).map(p => p.position), 3, true),
+    (shapes.slanted_filament(2000), shapes.slanted_filament(1500).map(p => p.position), 3, false),
+    (shapes.slanted_filament(4000), shapes.slanted_filament(3000).map(p => p.position), 3, true),
   )
   solver = Solver.new(0.02)
   expect tries_taken(solver, particles, :points(points)) == expected
 
-  passes.Tuning { series, opening, leaf_size, few_pairs, .. } = solver.tuning
-  share = tries[expected - 1]
-  settings = plain.Settings { order: series.order, opening: opening * share, leaf_size, few_pairs }
+  settings = [
+    plain.Settings { order: 6, opening: 0.38, leaf_size: 64, few_pairs: 64 },
+    plain.Settings { order: 6, opening: 0.38 * 0.7, leaf_size: 64, few_pairs: 64 },
+    plain.Settings { order: 12, opening: 0.25, leaf_size: 256, few_pairs: 1024, is_wary: true },
+  ][expected - 1]
   (found, estimate) = solver.velocities_at_with_estimate(particles, points)
   rates = found.map(velocity => Rate { velocity, stretching: Vector.zero() })
   expect plain.is_same(rates, plain.rates_at(particles, points, 0.02, settings))
   expect solver.velocities_at(particles, points) == found
 
   var totals = passes.blank_totals(points.size)
-  error = solver.add_rates(Flow { particles }, share, edit totals, :points(points)).error
+  error = solver.add_rates(Flow { particles }, expected - 1, edit totals, :points(points)).error
   expect estimate == Estimate { error, is_over_tolerance: is_over }
 }
 

@@ -115,7 +115,7 @@ pub data Findings { error: RelativeError = 0.0, roughness: RelativeError = 0.0 }
 
 // A sample could miss a few points that have nearly all of the error. So it's only believed down to
 // this share of the error that their truncation could give.
-const least_believed = 0.25
+const least_believed = 1.0 / 6.0
 
 pub fn Audit.findings(self, flow: Flow) -> Findings {
   error = @relative(@sample.squared_error(flow, @core))

@@ -579,7 +579,7 @@ simd fn add_powers(edit sums: Powers, points: [Points], count: Size, center: Vec
 }
 
 // A cell's spread is at least this share of its radius.
-const least_spread = 0.6
+pub const least_spread = 0.6
 
 // Returns where to cut one side of a box. A short side is cut at its end, which leaves it whole,
 // so that cells stay close to cubes.

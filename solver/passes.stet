@@ -29,6 +29,7 @@ pub data Tuning {
   opening: F64,
   leaf_size: Size where it > 0,
   few_pairs: Size,
+  is_wary: Bool = false,
   // The fewest particles to take at once. This trades time against memory, and changes no result.
   branch_size: Size where it > 0 = 32_768,
 }
@@ -45,7 +46,7 @@ pub fn Tuning.tree_of(self, flow: Flow, core: F64) -> Octree {
 }
 
 pub fn Tuning.criterion(self, core: F64, share: F64 = 1.0) -> plan.Criterion {
-  plan.Criterion { opening: @opening * share, core, few_pairs: @few_pairs }
+  plan.Criterion { opening: @opening * share, core, few_pairs: @few_pairs, is_wary: @is_wary }
 }
 
 // What an evaluation finds the rates of: the flow's own particles, or a tracer at each of some

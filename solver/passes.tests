@@ -42,7 +42,7 @@ fn expect_agreement(particles: [Particle], tuning: Tuning, tolerance: F64) {
 }
 
 fn expect_plain_bits(particles: [Particle], core: F64, settings: plain.Settings) {
-  plain.Settings { order, opening, leaf_size, few_pairs } = settings
+  plain.Settings { order, opening, leaf_size, few_pairs, is_wary: _ } = settings
   expected = plain.rates(particles, core, settings)
   for branch_size in [1, 50, 1000] {
     tuning = Tuning { series: Series.new(order), opening, leaf_size, few_pairs, branch_size }
@@ -115,7 +115,14 @@ fn direct_velocity(particles: [Particle], position: Vector, core: F64) -> Vector
 test "each point gets every particle's influence, near or far" {
   set_time_limit(120s)
   (opening, tolerance) = each((0.0, 1e-12), (0.15, 1e-5))
-  tuning = Tuning { series: Series.new(8), opening, leaf_size: 2, few_pairs: 0 }
+  tuning = Tuning {
+    series: Series.new(8),
+    opening,
+    leaf_size: 2,
+    few_pairs: 0,
+    is_wary: each(false, true),
+  }
+
   particles = each(Shape.all).particles(60, 1)
   points = each(Shape.cloud, :piles).points(50, 2)
   for at, rate in rates_at(particles, points, 0.05, tuning).0 {
@@ -134,15 +141,24 @@ test "generated points get the plain version's bits" (
   layout: (Shape, u8),
   core_power: u8,
   seed: u8,
+  is_wary: Bool,
 ) {
   (particles, points) =
     (flow.0.particles(1 + Int(flow.1), seed), layout.0.points(layout.1, core_power))
   (order, opening, leaf_size, few_pairs) = (2 + seed % 4, 0.5, 1 + seed % 37, seed)
   core = F64(0.95).powi(core_power) * 4.0
-  expected =
-    plain.rates_at(particles, points, core, plain.Settings { order, opening, leaf_size, few_pairs })
+  settings = plain.Settings { order, opening, leaf_size, few_pairs, is_wary }
+  expected = plain.rates_at(particles, points, core, settings)
   for branch_size in [1, 50, 1000] {
-    tuning = Tuning { series: Series.new(order), opening, leaf_size, few_pairs, branch_size }
+    tuning = Tuning {
+      series: Series.new(order),
+      opening,
+      leaf_size,
+      few_pairs,
+      is_wary,
+      branch_size,
+    }
+
     expect plain.is_same(rates_at(particles, points, core, tuning).0, expected)
   }
 }

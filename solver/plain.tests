@@ -4,7 +4,13 @@ import math { pi }
 import vectors { vec3 }
 import ./particle { Particle, Rate, Vector }
 
-pub data Settings { order: Int, opening: F64, leaf_size: Size, few_pairs: Size }
+pub data Settings {
+  order: Int,
+  opening: F64,
+  leaf_size: Size,
+  few_pairs: Size,
+  is_wary: Bool = false,
+}
 
 pub fn rates(particles: [Particle], core: F64, settings: Settings) -> List<Rate> {
   evaluate(particles, none, core, settings)
@@ -107,6 +113,7 @@ data Node {
   start: Int,
   center: Vector,
   spread: F64,
+  parent_spread: F64 = F64.infinity(),
   children: List<Int>,
   multipole: List<Vector>,
 }
@@ -150,6 +157,7 @@ fn Run.add_node(edit self, indexes: [Int], start: Int) -> Int {
 
       child = @add_node(inside, start + node.members.size)
       node.children.push(child)
+      @nodes[child].parent_spread = spread
       node.members.extend(@nodes[child].members)
       values = @values_at(-(@nodes[child].center - center))
       for at, term in @terms {
@@ -239,12 +247,14 @@ fn Run.place(self, target: Node, index: Int, edit lists: Lists) {
   is_nested = target.start < source.start + other_count
     and source.start < target.start + count
     and count != other_count
-  reach = target.spread + source.spread
+  reach = target.spread / (if @settings.is_wary { 0.6 } else { 1.0 }) + source.spread
   squared = (target.center - source.center).length_squared() + @core * @core / 4.0
   is_leaf = target.children.is_empty()
+  is_splinter = @settings.is_wary and is_leaf and source.parent_spread < target.spread
+  is_far = reach * reach < @settings.opening * @settings.opening * squared
   if is_leaf and count * other_count <= @settings.few_pairs {
     lists.near.push(index)
-  } else if reach * reach < @settings.opening * @settings.opening * squared and not is_nested {
+  } else if is_far and not is_nested and not is_splinter {
     lists.far.push(index)
   } else if not source.children.is_empty() and (is_leaf or source.spread > 1.3 * target.spread) {
     for child in source.children { @place(target, child, edit lists) }

@@ -21,13 +21,17 @@ pub data Criterion {
   few_pairs: Size,
   // Whether the targets are cells of the sources' own tree. If not, their places are unrelated.
   is_one_tree: Bool = true,
+  // Whether to allow for strays among the targets, and for sources whose strengths cancel.
+  is_wary: Bool = false,
 }
 
 // The core counts toward the distance, because the smoothed kernel's series converges within
 // sqrt(distance² + core²). So a crowd inside one core is even far from itself, and stays cheap.
 // Only half of the core is counted, since velocities inside one are small beside their errors.
 fn Criterion.is_far(self, target: Cell, source: Cell) -> Bool {
-  reach = target.spread + source.spread
+  // A stray can be well beyond its cell's spread, though never beyond this.
+  reach =
+    (if @is_wary { target.spread / octree.least_spread } else { target.spread }) + source.spread
   squared = (target.center - source.center).length_squared() + @core * @core / 4.0
   reach * reach < @opening * @opening * squared and not (@is_one_tree and is_nested(target, source))
 }
@@ -164,7 +168,7 @@ fn place(tree: Octree, target: Cell, index: u32, criterion: Criterion, edit list
   }
 
   source = tree.cells[index]
-  match choose(target, source, criterion) {
+  match choose(tree.cells, target, index, criterion) {
     :far => lists.far.push(index)
     :near => lists.near.push(index)
     :defer => lists.deferred.push(index)
@@ -193,9 +197,14 @@ type Choice = far | near | defer | open
 // can share vector instructions.
 const clearly_larger = 1.3
 
-fn choose(target: Cell, source: Cell, criterion: Criterion) -> Choice {
+fn choose(cells: [Cell], target: Cell, index: u32, criterion: Criterion) -> Choice {
+  source = cells[index]
   if target.is_leaf() and target.count() * source.count() <= criterion.few_pairs { return :near }
-  if criterion.is_far(target, source) { return :far }
+  if criterion.is_far(target, source)
+      and not (criterion.is_wary and is_splinter(cells, target, index)) {
+    return :far
+  }
+
   if target.is_leaf() {
     return if source.is_leaf() { :near } else { :open }
   }
@@ -205,4 +214,11 @@ fn choose(target: Cell, source: Cell, criterion: Criterion) -> Choice {
   } else {
     :defer
   }
+}
+
+// Whether a source is part of a cell that's smaller than the leaf, and wasn't far from it. Far from
+// a small flow, its parts' velocities can cancel to a millionth or less. If only some of them came
+// through expansions, their errors wouldn't.
+fn is_splinter(cells: [Cell], target: Cell, index: u32) -> Bool {
+  target.is_leaf() and index > 0 and cells[cells[index].parent].spread < target.spread
 }

@@ -93,3 +93,30 @@ test "eight times the particles take far less than eight times the work each" {
   shape = each(Shape.all)
   expect work_each(shape, 32_000) < 2.0 * work_each(shape, 4000)
 }
+
+// Does that for a wary plan, whose targets have a tree of their own.
+fn wary_work_each(flow: Shape, layout: Shape, count: Size) -> F64 {
+  (tree, part) = (tree_of(flow, count, 4, 4), branch.whole(tree_of(layout, count, 4, 5)))
+  criterion = Criterion {
+    opening: 0.8,
+    core: 1e-4,
+    few_pairs: 0,
+    is_one_tree: false,
+    is_wary: true,
+  }
+
+  var work = 0
+  for target, lists in build(tree, part, criterion) {
+    work += lists.far.size
+    work += part.cells[target].count() * lists.near.sum(source => tree.cells[source].count())
+  }
+
+  F64(work) / F64(count)
+}
+
+// At any count, a few more leaves may happen to lie beside a dense clump, and sum all of it.
+test "so do eight times the particles and the points, in a wary plan" {
+  set_time_limit(120s)
+  (flow, layout) = (each(Shape.all), each(Shape.cloud, :clusters, :cascade))
+  expect wary_work_each(flow, layout, 16_000) < 2.0 * wary_work_each(flow, layout, 2000) + 16.0
+}

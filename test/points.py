@@ -17,7 +17,7 @@ RECORDED = {
     "one_vortex 10 lattice 140000 0.01 finest": "80499db9fd358c74",
     "wavy 140000 wavy 50000 0.02 modest": "b4760f597353cc09",
     # This takes all three tries.
-    "slanted 100000 slanted 70000 0.02 modest": "8ced062dd7966661",
+    "slanted 100000 slanted 70000 0.02 modest": "ae3428f7e1188580",
 }
 
 # Pairs of particles and points. Piles of repeated points lie right on the piles of particles.
@@ -56,3 +56,11 @@ with tempfile.TemporaryDirectory() as folder:
         )
         assert large["cpu"] < 24 * small["cpu"] and large["memory"] < 12 * small["memory"]
         assert large["is_over"] == "false"
+
+    # So they do for a reading that takes all three tries, the last of which is much the closest.
+    small, large = (
+        run(reading, f"slanted {count} slanted {count} 0.02 modest", 1)
+        for count in [125_000, 1_000_000]
+    )
+    assert large["cpu"] < 24 * small["cpu"] and large["memory"] < 12 * small["memory"]
+    assert small["is_over"] == large["is_over"] == "true"

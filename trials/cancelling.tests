@@ -5,6 +5,7 @@
 import math { pi, tau }
 import smokering { Accuracy, Estimate, Particle, Ring, Solver, Vector }
 import vectors { vec3 }
+import ./exact
 import ./shapes { Shape, filament }
 
 // Root-mean-square sizes, over some of a flow's particles.
@@ -22,7 +23,7 @@ fn sizes_of(solver: Solver, particles: [Particle]) -> Sizes {
   indexes = List<Size>.filled_by(particles.size.ceil_div(stride), at => at * stride)
   found = solver.rates(particles)
   var squares = [0.0; 4]
-  for at, exact in solver.direct_rates(particles, indexes) {
+  for at, rate in solver.direct_rates(particles, indexes) {
     var gross = 0.0, top = 0.0
     for source in particles {
       offset = particles[indexes[at]].position - source.position
@@ -31,8 +32,8 @@ fn sizes_of(solver: Solver, particles: [Particle]) -> Sizes {
       top += source.strength.length() * offset.length() * weight
     }
 
-    error = (found[indexes[at]].velocity - exact.velocity).length()
-    for k, size in [error, exact.velocity.length(), gross, top] { squares[k] += size * size }
+    error = (found[indexes[at]].velocity - rate.velocity).length()
+    for k, size in [error, rate.velocity.length(), gross, top] { squares[k] += size * size }
   }
 
   roots = squares.map(sum => (sum / F64(indexes.size)).sqrt())
@@ -153,15 +154,14 @@ test "tracers along a vortex's axis are within the tolerance of a tenth of their
   expect sizes.error <= accuracy.tolerance * sizes.top_speed / 10.0
 }
 
-// Expects the points' velocities to miss the tolerance but keep the looser bound, and returns their
-// estimate.
-fn expect_miss_at(solver: Solver, particles: [Particle], points: [Vector]) -> Estimate {
+// These sizes are the roots of sums over all the points, and have no gross speed.
+fn sizes_at(solver: Solver, particles: [Particle], points: [Vector]) -> (Sizes, Estimate) {
   (found, estimate) = solver.velocities_at_with_estimate(particles, points)
   indexes = List<Size>.filled_by(points.size, at => particles.size + at)
   var error = 0.0, size = 0.0, top = 0.0
-  for at, exact in solver.direct_rates(particles + shapes.tracers_at(points), indexes) {
-    error += (found[at] - exact.velocity).length_squared()
-    size += exact.velocity.length_squared()
+  for at, rate in solver.direct_rates(particles + shapes.tracers_at(points), indexes) {
+    error += (found[at] - rate.velocity).length_squared()
+    size += rate.velocity.length_squared()
     top += particles
       .sum(source => {
         distance = (points[at] - source.position).length()
@@ -170,33 +170,77 @@ fn expect_miss_at(solver: Solver, particles: [Particle], points: [Vector]) -> Es
       .powi(2)
   }
 
-  tolerance = solver.accuracy.tolerance
-  expect tolerance * size.sqrt() < error.sqrt() <= tolerance * top.sqrt() / 10.0
+  (
+    Sizes { error: error.sqrt(), velocity: size.sqrt(), gross_speed: 0.0, top_speed: top.sqrt() },
+    estimate,
+  )
+}
+
+// Expects the points' velocities to miss the tolerance but keep the looser bound, and returns their
+// estimate.
+fn expect_miss_at(solver: Solver, particles: [Particle], points: [Vector]) -> Estimate {
+  ((sizes, estimate), tolerance) = (sizes_at(solver, particles, points), solver.accuracy.tolerance)
+  expect tolerance * sizes.velocity < sizes.error <= tolerance * sizes.top_speed / 10.0
   estimate
 }
 
-fn rings_head_on() -> List<Particle> {
+fn rings_head_on(stations: Int = 1000) -> List<Particle> {
   along = vec3(1.0, 0.0, 0.0)
-  ring = Ring { center: along * -0.7, axis: along, radius: 1.0, circulation: 1.0, stations: 1000 }
+  ring = Ring { center: along * -0.7, axis: along, radius: 1.0, circulation: 1.0, stations }
   ring.particles() + Ring { ..ring, center: along * 0.7, axis: -along }.particles()
 }
 
-test "points at the still spot between two rings keep the looser bound, and report their miss" {
-  points = Shape.cloud.points(300, 1).map(point => point * 1e-9)
-  expect expect_miss_at(Solver.new(0.15), rings_head_on(), points).is_over_tolerance
-}
-
-test "so do points near the axis of a hollow tube" {
-  particles = List.filled_by(20_000, at => {
+fn hollow_tube() -> List<Particle> {
+  List.filled_by(20_000, at => {
     angle = tau * F64(at % 40) / 40.0
     Particle {
       position: vec3(F64(at / 40) / 50.0 - 5.0, 0.3 * angle.cos(), 0.3 * angle.sin()),
       strength: vec3(1.0, 0.0, 0.0),
     }
   })
+}
 
-  points = Shape.cloud.points(2000, 3).map(point => point.map(x => (x - 0.5) * 0.01))
-  expect expect_miss_at(Solver.new(0.02), particles, points).is_over_tolerance
+fn near_axis(width: F64) -> List<Vector> {
+  Shape.cloud.points(2000, 3).map(point => point.map(x => (x - 0.5) * width))
+}
+
+test "points at the still spot between two rings keep the looser bound, and report their miss" {
+  points = Shape.cloud.points(300, 1).map(point => point * 1e-15)
+  expect expect_miss_at(Solver.new(0.15), rings_head_on(4000), points).is_over_tolerance
+}
+
+test "so do points near the axis of a hollow tube" {
+  set_time_limit(120s)
+  expect expect_miss_at(Solver.new(0.02), hollow_tube(), near_axis(1e-13)).is_over_tolerance
+}
+
+test "a little further out, the last try brings both within the tolerance" {
+  set_time_limit(120s)
+  (particles, points, core) = each(
+    (rings_head_on(), Shape.cloud.points(300, 1).map(point => point * 1e-9), 0.15),
+    (hollow_tube(), near_axis(0.01), 0.02),
+  )
+  (found, estimate) = Solver.new(core).velocities_at_with_estimate(particles, points)
+  expect exact.error_of(found, exact.velocities_at(particles, points, core)) <= 1e-2
+  expect not estimate.is_over_tolerance
+}
+
+// Returns the vorticity of a Taylor-Green vortex, in a box of unit size around the origin.
+fn taylor_green() -> List<Particle> {
+  List.filled_by(12 * 12 * 12, at => {
+    position = vec3(F64(at % 12), F64(at / 12 % 12), F64(at / 144)).map(node => (node - 5.5) / 12.0)
+    (sin, cos) = (position.map(x => (tau * x).sin()), position.map(x => (tau * x).cos()))
+    strength = vec3(-cos.x * sin.y * sin.z, -sin.x * cos.y * sin.z, 2.0 * sin.x * sin.y * cos.z)
+    Particle { position, strength }
+  })
+}
+
+test "points outside a Taylor-Green box keep the looser bound, from a few sizes away" {
+  set_time_limit(120s)
+  (accuracy, away) = (each(Accuracy.all), each(3.0, 30.0, 3000.0))
+  points = Shape.cloud.points(300, 1).map(point => (point + vec3(1.0, 0.0, 0.0)) * away)
+  (sizes, _) = sizes_at(Solver.new(0.1, accuracy), taylor_green(), points)
+  expect sizes.error <= accuracy.tolerance * sizes.top_speed / 10.0
 }
 
 // Direct summation is no better, so the estimate can't be relied on to notice.
