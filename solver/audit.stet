@@ -8,10 +8,12 @@
 import parallel
 import ./branch { Branch }
 import ./delivery { Leaf }
+import ./far
 import ./octree { Cell }
 import ./particle { Flow }
 import ./plan { Interactions }
 import ./sample { Sample }
+import ./series { Order }
 import ./truncation { Truncation }
 
 const sample_size = 32
@@ -21,32 +23,38 @@ pub type Audit {
   core: F64,
   order: Int,
   is_of_points: Bool,
+  truncation: Truncation,
   sample: Sample = Sample.new(sample_size),
   // These are sums over all the targets so far.
   squared_speed: F64 = 0.0,
   total_risk: F64 = 0.0,
 }
 
-pub fn Audit.new(core: F64, order: Int, is_of_points: Bool) -> Audit {
-  Audit { core, order, is_of_points }
+pub fn Audit.new(core: F64, order: Order, source_count: Size, is_of_points: Bool) -> Audit {
+  Audit { core, order, is_of_points, truncation: Truncation.new(order, core, source_count) }
 }
 
-// Takes in a branch's leaves. `sources` are the cells that their lists name.
+// Takes in a branch's leaves. `is_far` says which of the sources are on its far lists.
 pub fn Audit.add(
   edit self,
-  sources: [Cell],
+  sources: far.Sources,
+  is_far: [Bool],
   part: Branch,
   lists: [Interactions],
-  truncation: Truncation,
   leaves: [Leaf],
 ) {
+  @truncation.measure(sources, is_far)
+  terms = parallel.filled_by(part.cells.size, index => {
+    @truncation.terms_of(part.cells[index], lists[index].far, sources.cells)
+  })
+
   hazards = parallel.filled_by(if @is_of_points { 0 } else { part.cells.size }, index => {
-    @hazard_of(part.cells[index], lists[index].far, sources)
+    @hazard_of(part.cells[index], lists[index].far, sources.cells)
   })
 
   found = parallel.map(leaves, leaf => {
     risks = if @is_of_points {
-      truncation.risks_of(leaf, part)
+      @truncation.risks_of(leaf, part, terms)
     } else {
       @risks_of(leaf, part, hazards)
     }

@@ -20,7 +20,6 @@ import ./plan { Interactions }
 import ./rows { lanes }
 import ./series { Series }
 import ./stock
-import ./truncation { Truncation }
 import ./units { Units }
 
 // Trades time against error.
@@ -113,7 +112,8 @@ fn Job.add_rates(self, tuning: Tuning, share: F64, edit totals: [Rate]) -> Outco
 
   size = max(tuning.branch_size, totals.size.ceil_div(most_branches))
   criterion = plan.Criterion { ..tuning.criterion(@units.core, share), is_one_tree: @is_one_tree }
-  var audit = Audit.new(@units.core, @series.order, is_of_points: not @is_one_tree)
+  var audit =
+    Audit.new(@units.core, @series.order, @sources.tree.cells.size, is_of_points: not @is_one_tree)
   (first_bad, _) = @add_branches(size, criterion, edit audit, edit totals)
   if first_bad < totals.size { return :overflow(first_bad) }
   :finished(audit.findings(@sources.flow))
@@ -194,13 +194,12 @@ fn Job.leaves_of(
   indexes = leaf_indexes(part.cells)
 
   // Near and far run side by side, so that each fills the gaps between the other's loops.
-  var ((locals, truncation), leaves) = parallel.both_complete(
+  var (locals, leaves) = parallel.both_complete(
     () => {
       stock.keep_multipoles(@sources.flow, @sources.tree, @series, needs.far, edit multipoles)
-      sources = far.Sources { cells: @sources.tree.cells, multipoles, core: @units.core }
-      var locals = @pass_across(part, lists, sources)
+      var locals = @pass_across(part, lists, @far_sources(multipoles))
       @pass_down(part, edit locals)
-      (locals, Truncation.of(@series.order, sources, needs.far, part, lists))
+      locals
     },
     () => {
       stock.keep_particles(@sources.flow, @sources.tree, needs.near, edit copies)
@@ -213,7 +212,7 @@ fn Job.leaves_of(
     expansion.add_rates(@series, locals[leaf.index], center, leaf.particles, edit leaf.rates)
   })
 
-  audit.add(@sources.tree.cells, part, lists, truncation, leaves)
+  audit.add(@far_sources(multipoles), needs.far, part, lists, leaves)
   leaves.parallel_each((_, edit leaf) => {
     for edit rate in leaf.rates { rate = @units.restore(rate * (1.0 / (4.0 * pi))) }
   })
@@ -255,6 +254,10 @@ fn leaf_indexes(cells: [Cell]) -> List<Size> {
   }
 
   found
+}
+
+fn Job.far_sources(self, multipoles: [Multipole]) -> far.Sources {
+  far.Sources { cells: @sources.tree.cells, multipoles, core: @units.core }
 }
 
 // Returns what each cell's far list gives to its local.

@@ -8,13 +8,11 @@
 //
 // Terms and sources are added up as squares, as if their directions were unrelated. That isn't a
 // strict bound. It's typically four times the real error, and very seldom under half of it.
-import parallel
 import ./branch { Branch }
 import ./delivery { Leaf }
 import ./expansion { Multipole }
 import ./far
 import ./octree { Cell }
-import ./plan { Interactions }
 import ./rows { lane, lanes, rows_of }
 import ./series { Order, Series, max_order, terms_below }
 
@@ -23,30 +21,22 @@ const degrees = (max_order + lanes) / lanes * lanes
 
 type ByDegree = [F64; degrees]
 
-// For each cell of a branch, the squared terms of its own far list, where x is its `unit_of`.
-pub type Truncation { order: Order, core: F64, squares: List<ByDegree?> }
+// Holds each source's P(m), from when it's first on a far list.
+pub type Truncation { order: Order, core: F64, sizes: List<ByDegree?> }
+
+pub fn Truncation.new(order: Order, core: F64, source_count: Size) -> Truncation {
+  Truncation { order, core, sizes: List.filled(source_count, none) }
+}
 
 // Lengths in a cell are measured in this, so that their high powers fit in a float.
 fn unit_of(cell: Cell, core: F64) -> F64 { cell.spread + core }
 
-// `is_far` says which of the sources' cells are on any of the branch's far lists.
-pub fn Truncation.of(
-  order: Order,
-  sources: far.Sources,
-  is_far: [Bool],
-  part: Branch,
-  lists: [Interactions],
-) -> Truncation {
-  sizes = parallel.filled_by(is_far.size, index => {
-    if is_far[index] { sizes_of(order, sources, index) } else { [0.0; degrees] }
+// Takes in the sources that are on a branch's far lists, while their multipoles are at hand.
+pub fn Truncation.measure(edit self, sources: far.Sources, is_far: [Bool]) {
+  order = @order
+  @sizes.parallel_each((index, edit sizes) => {
+    if is_far[index] and sizes is none { sizes = sizes_of(order, sources, index) }
   })
-
-  squares: List<ByDegree?> = parallel.filled_by(part.cells.size, index => {
-    if lists[index].far.is_empty() { return none }
-    squares_of(order, sources, sizes, part.cells[index], lists[index].far)
-  })
-
-  Truncation { order, core: sources.core, squares }
 }
 
 // What each squared moment counts for in P(m)². For one particle, that makes P(m) its strength's
@@ -86,42 +76,42 @@ fn sizes_of(order: Order, sources: far.Sources, index: Size) -> ByDegree {
 // P(p) is taken to be at least this share of what it would be if nothing cancelled.
 const least_share = 1e-3
 
-simd fn squares_of(
-  order: Order,
-  sources: far.Sources,
-  sizes: [ByDegree],
-  target: Cell,
-  list: [u32],
-) -> ByDegree {
+// The squared terms that one cell's far list leaves out, where x is the cell's unit.
+pub type Terms { squares: ByDegree }
+
+pub simd fn Truncation.terms_of(self, target: Cell, list: [u32], sources: [Cell]) -> Terms? {
+  if list.is_empty() { return none }
+
   // These are (p + 1) C(p, m) x^(p - m).
   var factors = [0.0; degrees], squares = [0.0; degrees]
-  factors[order] = F64(order + 1)
-  for m in reverse 0..order {
-    factors[m] = factors[m + 1] * (unit_of(target, sources.core) * F64(m + 1) / F64(order - m))
+  factors[@order] = F64(@order + 1)
+  for m in reverse 0..@order {
+    factors[m] = factors[m + 1] * (unit_of(target, @core) * F64(m + 1) / F64(@order - m))
   }
 
   for index in list {
-    offset = target.center - sources.cells[index].center
-    falloff = (1.0 / (offset.length_squared() + sources.core * sources.core).sqrt()).powi(order + 2)
+    sizes = @sizes[index] else panic("far sources are measured first")
+    squared = (target.center - sources[index].center).length_squared() + @core * @core
+    falloff = (1.0 / squared.sqrt()).powi(@order + 2)
     for m in 0..degrees {
-      term = sizes[index][m] * falloff * factors[m]
+      term = sizes[m] * falloff * factors[m]
       squares[m] += term * term
     }
   }
 
-  squares
+  Terms { squares }
 }
 
 // Returns the squared error that each of a leaf's targets could have, from its own far list and its
 // ancestors'.
-pub simd fn Truncation.risks_of(self, leaf: Leaf, part: Branch) -> List<F64> {
+pub simd fn Truncation.risks_of(self, leaf: Leaf, part: Branch, terms: [Terms?]) -> List<F64> {
   positions = leaf.particles.chunks(lanes).map(row => rows_of(row, each => each.position))
   var risks = List.filled(positions.size * lanes, 0.0), index = leaf.index
   loop {
     decreases index
 
     cell = part.cells[index]
-    if @squares[index] is some(squares) {
+    if terms[index] is some(own) {
       scale = 1.0 / unit_of(cell, @core).powi(2)
       for at, row in positions {
         var ratios = [0.0; lanes], sums = [0.0; lanes]
@@ -129,7 +119,7 @@ pub simd fn Truncation.risks_of(self, leaf: Leaf, part: Branch) -> List<F64> {
           ratios[k] = (lane(row, k) - cell.center).length_squared() * scale
         }
 
-        for square in squares[..@order + 1] {
+        for square in own.squares[..@order + 1] {
           for k in 0..lanes { sums[k] = sums[k] * ratios[k] + square }
         }
 

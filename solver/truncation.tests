@@ -19,7 +19,10 @@ fn risks_and_errors(particles: [Particle], points: [Vector], order: Order) -> Li
   var multipoles = List.filled(tree.cells.size, Multipole())
   stock.keep_multipoles(flow, tree, tuning.series, is_far, edit multipoles)
   sources = far.Sources { cells: tree.cells, multipoles, core }
-  truncation = Truncation.of(order, sources, is_far, part, lists)
+  var truncation = Truncation.new(order, core, tree.cells.size)
+  truncation.measure(sources, is_far)
+  terms =
+    List.filled_by(lists.size, at => truncation.terms_of(part.cells[at], lists[at].far, tree.cells))
 
   var rates = passes.blank_totals(points.size), found = List<(F64, F64)>()
   _ = passes.add_rates(flow, core, tuning, edit rates, targets: :points(points))
@@ -27,7 +30,7 @@ fn risks_and_errors(particles: [Particle], points: [Vector], order: Order) -> Li
     if not cell.is_leaf() { continue }
     own = targets.order[cell.start..cell.end]
     leaf = Leaf { index, start: cell.start, particles: own.map(at => traced[at]), rates: [] }
-    for k, risk in truncation.risks_of(leaf, part) {
+    for k, risk in truncation.risks_of(leaf, part, terms) {
       exact = direct.rate_of(particles + [traced[own[k]]], particles.size, core)
       found.push((risk / (4.0 * pi).powi(2), (rates[own[k]] - exact).velocity.length_squared()))
     }
