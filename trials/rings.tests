@@ -1,8 +1,9 @@
 // Velocities around rings, where a sample of the errors is easily fooled.
 import math { tau }
-import smokering { Accuracy, Particle, Ring, Solver, Vector }
+import smokering { Accuracy, Estimate, Particle, Ring, Solver, Vector }
 import vectors { vec3 }
 import ./exact
+import ./shapes
 
 fn ring_at(x: F64, circulation: F64 = 1.0, stations: Int = 500) -> List<Particle> {
   along = vec3(1.0, 0.0, 0.0)
@@ -66,4 +67,61 @@ test "so is a crowd of points with two strays, one of them near a small ring" {
   strays = [vec3(-1.0, 0.0, 0.0), vec3(1.0, 0.0, 0.0)]
   found = expect_good_reading(:modest, ring.particles(), crowd + strays)
   expect (found[crowd.size + 1] - vec3(0.0, 0.0, -2.37e-4)).length() < 0.1e-4
+}
+
+// Returns two opposed rings that are close together, and then some tracers.
+fn opposed(gap: F64, stations: Int, tracers: [Vector]) -> List<Particle> {
+  ring_at(0.0, 1.0, stations) + ring_at(gap, -1.0, stations) + shapes.tracers_at(tracers)
+}
+
+// Expects the rates to have their recorded bits, and returns their error and its estimate.
+fn errors_of(solver: Solver, particles: [Particle], bits: Str) -> (F64, Estimate) {
+  (rates, estimate) = solver.rates_with_estimate(particles)
+  all = rates.map(rate => Particle { position: rate.velocity, strength: rate.stretching })
+  expect smokering.fingerprint(all).hex(16) == bits
+  expected = exact.velocities_at(particles, particles.map(each => each.position), solver.core)
+  (exact.error_of(rates.map(rate => rate.velocity), expected), estimate)
+}
+
+// These bits were recorded before an estimate could see these misses.
+test "close opposed rings in a wide core keep their bits, and report their miss" {
+  var particles = opposed(0.05, 50, circle(441, 15.0, 22.5))
+  (error, estimate) = errors_of(Solver.new(5.0), particles, "adbd4ca629af3a2a")
+  expect 7.6e-2 < error < 7.8e-2 and estimate.is_over_tolerance
+
+  (fine_error, fine_estimate) = errors_of(Solver.new(5.0, :fine), particles, "2f216c0633cc0158")
+  expect fine_error <= 1e-4 and not fine_estimate.is_over_tolerance
+
+  expect Solver.new(5.0).step_with_estimate(edit particles, 0.05).is_over_tolerance
+  expect smokering.fingerprint(particles).hex(16) == "8bcacd4f248b6ba0"
+}
+
+test "so they do beside a grid of tracers" {
+  tracers = grid(21, (i, j) => vec3(1.5 * i - 7.5, 1.5 * j - 15.0, 7.5))
+  (error, estimate) = errors_of(Solver.new(6.0), opposed(0.1, 100, tracers), "4696eefe8581b856")
+  expect 2.9e-2 < error < 3.1e-2 and estimate.is_over_tolerance
+}
+
+test "so do six rings that converge" {
+  axes = [vec3(1.0, 0.0, 0.0), vec3(0.0, 1.0, 0.0), vec3(0.0, 0.0, 1.0)]
+  particles = axes.flat_map(axis => [axis, -axis].flat_map(out => {
+    Ring { center: out * 0.2, axis: -out, radius: 1.0, circulation: 1.0, stations: 500 }.particles()
+  }))
+
+  (error, estimate) = errors_of(Solver.new(8.0), particles, "76c2d14bcb7f6e80")
+  expect 3.0e-2 < error < 3.2e-2 and estimate.is_over_tolerance
+}
+
+test "and so does a tube with an opposed line inside it" {
+  along = vec3(2.0, 3.0, 6.0) / 7.0
+  across = vec3(3.0, -2.0, 0.0) * (0.001 / F64(13.0).sqrt())
+  stations = List.filled_by(30, at => along * ((F64(at) + 0.5) / 30.0 - 0.5))
+  tube = stations.flat_map(center => circle(100, 1.0, 0.0).map(turn => Particle {
+    position: center + across * turn.x + along.cross(across) * turn.y,
+    strength: along,
+  }))
+
+  line = stations.map(position => Particle { position, strength: along * -100.0 })
+  (error, estimate) = errors_of(Solver.new(1.0), tube + line, "10ae9d49486a7bf8")
+  expect 1.0e-1 < error < 1.2e-1 and estimate.is_over_tolerance
 }
