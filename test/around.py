@@ -1,5 +1,5 @@
 #!/usr/bin/env python3
-"""Velocities at points are within the tolerance and say so, however the points are laid out."""
+"""Points are within the tolerance however they're laid out, and tracers that aren't are reported."""
 import subprocess
 import tempfile
 
@@ -15,7 +15,7 @@ READINGS = [
 def rows_of(around, batch):
     """Returns the error in tolerances of each flow at each accuracy, if it's reported, and its line."""
     lines = subprocess.check_output([around, *map(str, batch)], text=True).splitlines()
-    assert len(lines) == 3 * batch[1]
+    assert len(lines) == batch[1] * (1 if batch[0] == "opposed" else 3)
     return [(float(line.split()[-2]), line.endswith("true"), line) for line in lines]
 
 
@@ -26,5 +26,12 @@ with tempfile.TemporaryDirectory() as folder:
         rows = rows_of(around, batch)
         print(batch, "worst:", max(rows)[-1])
         wrong += [line for error, is_reported, line in rows if is_reported or not error <= 1]
+
+    # Close opposed rings in a wide core can miss. An estimate is noisy, so it may call an error
+    # that's near the tolerance either way.
+    rows = rows_of(around, ("opposed", 30_000, 300, 2000))
+    assert sum(error > 1.5 for error, _, _ in rows) >= 5
+    wrong += [line for error, is_reported, line in rows if not is_reported and not error <= 1.5]
+    wrong += [line for error, is_reported, line in rows if is_reported and error < 0.7]
 
 assert not wrong, f"{len(wrong)} are wrong: {wrong}"

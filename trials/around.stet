@@ -6,34 +6,59 @@ import smokering { Accuracy, Estimate, Particle, Ring, Solver, Vector }
 import vectors { vec3 }
 import ./everyday { Kind, draw_axes, draw_core, slanted }
 import ./exact
+import ./shapes
+
+type Job = rings | others | opposed
 
 fn main() -> u8 {
-  if Env.args() is [job, flows_text, particles_text, points_text]
-      and (job == "rings" or job == "others")
+  if Env.args() is [job_name, flows_text, particles_text, points_text]
+      and Job.from_name(job_name) is some(job)
       and flows_text.to_int() is some(flows)
       and particles_text.to_float() is some(most_particles)
       and points_text.to_float() is some(most_points) {
-    for seed in 0..flows {
-      var rng = random.new(seed)
-      count = Int(between(most_particles / 30.0, most_particles, edit rng))
-      layout = Layout.all[seed % Layout.all.size]
-      points = layout.points(Int(between(most_points / 100.0, most_points, edit rng)), edit rng)
-      if job == "rings" {
-        group = Group.all[rng.below(Group.all.size)]
-        particles = slanted(group.particles(count, edit rng), edit rng)
-        report_reading("{seed} {group} {layout}", particles, points, between(0.02, 0.3, edit rng))
-      } else {
-        kind = Kind.all[rng.below(Kind.all.size)]
-        particles = slanted(kind.particles(count, edit rng), edit rng)
-        report_reading("{seed} {kind} {layout}", particles, points, draw_core(edit rng))
-      }
-    }
-
+    for seed in 0..flows { job.report(seed, most_particles, most_points) }
     return 0
   }
 
-  Log.line("usage: around rings|others FLOWS MOST_PARTICLES MOST_POINTS")
+  Log.line("usage: around rings|others|opposed FLOWS MOST_PARTICLES MOST_POINTS")
   2
+}
+
+fn Job.report(self, seed: Int, most_particles: F64, most_points: F64) {
+  var rng = random.new(seed)
+  count = Int(between(most_particles / 30.0, most_particles, edit rng))
+  layout = Layout.all[seed % Layout.all.size]
+  points = layout.points(Int(between(most_points / 100.0, most_points, edit rng)), edit rng)
+  match self {
+    :rings => {
+      group = Group.all[rng.below(Group.all.size)]
+      particles = slanted(group.particles(count, edit rng), edit rng)
+      report_reading("{seed} {group} {layout}", particles, points, between(0.02, 0.3, edit rng))
+    }
+    :others => {
+      kind = Kind.all[rng.below(Kind.all.size)]
+      particles = slanted(kind.particles(count, edit rng), edit rng)
+      report_reading("{seed} {kind} {layout}", particles, points, draw_core(edit rng))
+    }
+    :opposed => {
+      (gap, core) = (between(0.01, 0.1, edit rng), between(3.0, 8.0, edit rng))
+      other = Ring { ..ring_of(count), center: along * gap, circulation: -1.0 }
+      rings = ring_of(count).particles() + other.particles()
+
+      // The points are scaled to reach a few cores from the rings.
+      farthest = points.map(each => each.length()).max() else panic("a layout has points")
+      scale = core * between(1.0, 12.0, edit rng) / farthest
+      report_rates("{seed} opposed {layout}", rings, points.map(each => each * scale), core)
+    }
+  }
+}
+
+// The points become tracers. Only :modest misses often enough to be worth the time.
+fn report_rates(name: Str, rings: [Particle], points: [Vector], core: F64) {
+  particles = rings + shapes.tracers_at(points)
+  (rates, estimate) = Solver.new(core).rates_with_estimate(particles)
+  expected = exact.velocities_at(rings, particles.map(each => each.position), core)
+  report(name, :modest, exact.error_of(rates.map(rate => rate.velocity), expected), estimate)
 }
 
 fn report_reading(name: Str, particles: [Particle], points: [Vector], core: F64) {
