@@ -13,14 +13,15 @@ None.
    their own size, at any count, with cores up to four times the flow's size. That includes
    remeshed rings, and the velocities at my points, however I lay them out. Only the kinds of flow
    that README.md names as exceptions get its looser bound, and a checkerboard and a hair-thin tube
-   are among them. Grids, circles and lines around one ring or a pair aren't to become one.
+   are among them. Grids, circles and lines around one ring or a pair aren't to become one, and nor
+   are colliding rings with an ordinary core.
 4. Twice the particles cost about twice the time and memory, however they're arranged, on every
    try. There are at most three. That goes for a remesh too, where empty space costs nothing, and
    for reading velocities with twice the particles and twice the points.
 5. I'm told when my numbers are unusable or overflow, and a step that fails changes nothing.
 6. Whenever the package estimates that velocities it gave me, or stepped with, are over the
    tolerance, I can learn it from that same call, in its `_with_estimate` form. Such a flow isn't
-   refused.
+   refused. A flow that's well within the tolerance isn't reported.
 7. Remeshing loses nothing that it doesn't report. The total strength and impulse before it equal
    those after it plus those dropped, to within rounding.
 8. A remesh that fails changes nothing, and one that succeeds keeps every tracer and makes no new
@@ -59,7 +60,8 @@ None.
 - The particles are the whole state of a run, so one that's resumed from their exact bits, with the
   same core, accuracy and time steps, continues identically.
 - Speed and accuracy are never bought with a changed bit. That rules out a change to the tuning, the
-  tries, the audit or the order of any sum. The tests pin fingerprints, so that none goes unnoticed.
+  tries, the part of the audit that decides them, or the order of any sum. The tests pin
+  fingerprints, so that none goes unnoticed. Estimates may change, if no try does.
 - A last bit that moves a particle to another cell changes the rates by about the method's error,
   and not by a last bit. So nearby runs can part sooner than the flow alone would make them.
 - All particles share one core, which doesn't change during a run.

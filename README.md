@@ -227,6 +227,8 @@ however you lay them out. Those are measured against their own size, and not the
 - Tracers on a vortex's axis.
 - Strengths that point outward from a center, on a sphere or through a ball.
 - A lattice of strengths that alternate like a checkerboard.
+- Opposed rings or tubes whose strengths nearly cancel well inside one core. A finer accuracy helps.
+  Colliding rings with an ordinary core aren't an exception.
 - Points that are all where the flow is almost still, such as right at a stagnation point or near
   the axis of a hollow tube. Outside a flow that nearly cancels, such as a Taylor-Green box, that
   can begin a few sizes away. Around one ring or a pair, it only begins where their velocity is lost
@@ -240,19 +242,24 @@ the tolerance, it tries again with closer expansions, at most twice. Clouds and 
 to. Tracers beside a lone vortex, or a wavy filament, often do. All three tries can take up to about
 twelve times as long as one.
 
-A reading doesn't rely on its sample alone. It also works out how large the error could be at every
-point, from the terms that the expansions leave out, and tries again if those come to over three
-tolerances. Its third try is far closer than the others, and can take about forty times as long as
-the first. Points that are all well away from some rings are the likeliest to need it.
+It doesn't rely on that sample alone. It also works out how large the error could be at every
+particle or point, from the terms that the expansions leave out.
+- If that comes to over three tolerances, a reading tries again. Its third try is far closer than
+  the others, and can take about forty times as long as the first. Points that are all well away
+  from some rings are the likeliest to need it.
+- If it comes to over half a tolerance, rates and steps sum a second sample, and report the larger
+  estimate. That sample grows with the doubt, to every particle of a flow of up to 2,048, or to 256
+  of a large one. It brings no further try, so that your runs keep their bits.
 
-The third try is kept even if it's over the tolerance. Each `_with_estimate` call tells you that at
-no extra cost, so watch a run as the example at the top does. Its `error` is the estimate for the
-try that was kept. It's never NaN, and is zero for no particles or no points. It's infinite if every
-velocity came out as zero, and direct summation's didn't.
+So a try can be kept though it's over the tolerance, and the third always is. Each `_with_estimate`
+call tells you that at no extra cost, so watch a run as the example at the top does. Its `error` is
+the estimate for the try that was kept. It's never NaN, and is zero for no particles or no points.
+It's infinite if every velocity came out as zero, and direct summation's didn't.
 
-**The estimate can be too low,** since it comes from a sample. Take a vortex at (-1.7, 0, 0) that
-points along x, 1,000 tracers on its axis from -1 to 0.998, and one at (0, 0.5, 0). With core 0.01,
-`:finest` is 1.9e-6 off, but the estimate is zero, so nothing is reported.
+**The estimate can be too low,** since it comes from a sample, which can pass over a few particles or
+points that have most of the error. Nor does it see all rounding. Read two rings of 500 stations and
+radius 1 that meet head on, at (600000, 800000, 0). `:finest` is over its tolerance there, but the
+estimate is zero, so nothing is reported.
 
 **Stretching has no tolerance of its own.** Where there's little of it, its error can be much
 larger. For two thin rings a diameter apart, it's 20% at `:modest` and 2e-5 at `:fine`.
@@ -310,8 +317,9 @@ includes the rule that a particle whose own rate is too large doesn't stop `velo
   is only tested.
 
 *You're told of an estimate that's over the tolerance.*
-- An evaluation makes at most three tries, and only stops sooner if its estimate is within half the
-  tolerance. For the last of a step's four evaluations, that's only tested.
+- An evaluation makes at most three tries, and only stops sooner if its audit puts the try's
+  `roughness` within half the tolerance. For the last of a step's four evaluations, that's only
+  tested. So is how the audit works that out.
 - `rates_with_estimate` and `velocities_at_with_estimate` return their last try's estimate. A step's
   is at least that of each of its evaluations, and it's only tested that it's no more than the
   largest.
@@ -353,6 +361,8 @@ Nothing is proved about how close an estimate is to the real error, which can be
 - So are velocities on samples from a wavy filament of 4,000 or 140,000, and on every particle of
   5,000 flows of tracers beside a few vortices. The estimate of the error is within a factor of two
   on the ten arrangements.
+- Of 30,000 drawn pairs of close opposed rings with tracers, at `:modest`, each that's over 1.5
+  tolerances is reported, and none that's under 0.7.
 - Each kind of exception keeps to the looser bound above.
 - Rates are right in any units of length and strength, and overflow only if they're too large for a
   float.

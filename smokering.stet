@@ -55,16 +55,13 @@ fn Accuracy.judge(self, error: RelativeError) -> Estimate {
 
 // Changing any of these changes the bits of every run, so that old runs no longer replay.
 fn Accuracy.tuning(self) -> passes.Tuning {
-  match self {
-    :modest => passes.Tuning { series: Series.new(6), opening: 0.38, leaf_size: 64, few_pairs: 64 }
-    :fine => passes.Tuning { series: Series.new(10), opening: 0.3, leaf_size: 160, few_pairs: 512 }
-    :finest => passes.Tuning {
-      series: Series.new(12),
-      opening: 0.25,
-      leaf_size: 256,
-      few_pairs: 1024,
-    }
+  (order, opening, leaf_size, few_pairs) = match self {
+    :modest => (6, 0.38, 64, 64)
+    :fine => (10, 0.3, 160, 512)
+    :finest => (12, 0.25, 256, 1024)
   }
+
+  passes.Tuning { series: Series.new(order), opening, leaf_size, few_pairs, tolerance: @tolerance }
 }
 
 // A reading's last try. Far from some rings, the terms that matter start two or three degrees up
@@ -76,7 +73,7 @@ fn Accuracy.closest_tuning(self) -> passes.Tuning {
     :finest => 0.125
   }
 
-  passes.Tuning { ..Accuracy.finest.tuning(), opening, is_wary: true }
+  passes.Tuning { ..Accuracy.finest.tuning(), opening, is_wary: true, tolerance: @tolerance }
 }
 
 // The farthest that a coordinate may be from zero, in cores. Around there, one float is a core away

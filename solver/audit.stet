@@ -1,7 +1,9 @@
 // Estimates an evaluation's error, by summing the velocities of a sample of its targets directly.
 //
 // Points are picked by their `truncation`. Particles are picked by a rougher guess, their *hazard*.
-// That decides their tries, so it can't change without changing the bits of some runs.
+// That decides their tries, so it can't change without changing the bits of some runs. So where
+// their truncation says that it could have missed something, a second sample is picked by that.
+// It can raise the estimate, and never brings another try.
 //
 // The picks depend only on the flow, and every sum is in a fixed order, so the estimate has the
 // same bits on any number of threads. It never goes into a rate.
@@ -9,7 +11,7 @@ import parallel
 import ./branch { Branch }
 import ./delivery { Leaf }
 import ./far
-import ./octree { Cell }
+import ./octree { Cell, Octree }
 import ./particle { Flow }
 import ./plan { Interactions }
 import ./sample { Sample }
@@ -18,23 +20,45 @@ import ./truncation { Truncation }
 
 const sample_size = 32
 
+// A second sample may take a few milliseconds, which covers every particle of a small flow. For a
+// large one it has to stay a small part of the work.
+fn largest_sample(particle_count: Size) -> Size { max(256, (1 << 22) / particle_count) }
+
 // Velocities here are 4π times the real ones, in the units of the evaluation.
 pub type Audit {
   core: F64,
   order: Int,
+  tolerance: F64,
   is_of_points: Bool,
   truncation: Truncation,
   sample: Sample = Sample.new(sample_size),
+  second_sample: Sample,
   // These are sums over all the targets so far.
   squared_speed: F64 = 0.0,
   total_risk: F64 = 0.0,
 }
 
-pub fn Audit.new(core: F64, order: Order, source_count: Size, is_of_points: Bool) -> Audit {
-  Audit { core, order, is_of_points, truncation: Truncation.new(order, core, source_count) }
+pub fn Audit.new(
+  core: F64,
+  order: Order,
+  tolerance: F64,
+  sources: Octree,
+  is_of_points: Bool,
+) -> Audit {
+  Audit {
+    core,
+    order,
+    tolerance,
+    is_of_points,
+    truncation: Truncation.new(order, core, sources.cells.size),
+    second_sample: Sample.new(if is_of_points { 0 } else { largest_sample(sources.order.size) }),
+  }
 }
 
-// Takes in a branch's leaves. `is_far` says which of the sources are on its far lists.
+// A leaf's risks by its truncation and by its hazards, and its parts of the audit's sums.
+data Guesses { risks: List<F64>, hazard_risks: List<F64>, total_risk: F64, squared_speed: F64 }
+
+// Takes in each branch's leaves in turn. `is_far` says which of the sources are on its far lists.
 pub fn Audit.add(
   edit self,
   sources: far.Sources,
@@ -52,23 +76,37 @@ pub fn Audit.add(
     @hazard_of(part.cells[index], lists[index].far, sources.cells)
   })
 
-  found = parallel.map(leaves, leaf => {
-    risks = if @is_of_points {
-      @truncation.risks_of(leaf, part, terms)
-    } else {
-      @risks_of(leaf, part, hazards)
+  guesses = parallel.map(leaves, leaf => {
+    risks = @truncation.risks_of(leaf, part, terms)
+    Guesses {
+      total_risk: risks.sum(),
+      risks,
+      hazard_risks: if @is_of_points { [] } else { @risks_of(leaf, part, hazards) },
+      squared_speed: leaf.rates.sum(rate => rate.velocity.length_squared()),
     }
-
-    (leaf.rates.sum(rate => rate.velocity.length_squared()), risks.sum(), risks)
   })
 
   // In the order of their places, so that the size of a branch changes nothing.
-  for at in List<Size>.filled_by(leaves.size, at => at).sorted_by(at => leaves[at].start) {
-    (squared_speed, total_risk, risks) = found[at]
-    @squared_speed += squared_speed
-    @total_risk += total_risk
-    @sample.offer(leaves[at], risks)
+  order = List<Size>.filled_by(leaves.size, at => at).sorted_by(at => leaves[at].start)
+  for at in order {
+    @squared_speed += guesses[at].squared_speed
+    @total_risk += guesses[at].total_risk
   }
+
+  // The last branch settles the second sample's size. Most flows have just one, and so never pick.
+  if part.end == part.cells[0].end and not @is_of_points { @second_sample.shrink(@second_size()) }
+  for at in order {
+    Guesses { risks, hazard_risks, .. } = guesses[at]
+    @sample.offer(leaves[at], if @is_of_points { risks } else { hazard_risks })
+    @second_sample.offer(leaves[at], risks)
+  }
+}
+
+// Up to the largest size, targets that could be a whole tolerance off get about 16 of the picks.
+fn Audit.second_size(self) -> Size {
+  tolerances = @relative(@total_risk) / @tolerance
+  if tolerances <= 0.5 { return 0 }
+  (16.0 * tolerances * tolerances).to_int_clamped(sample_size, @second_sample.size)
 }
 
 // The risk that a cell's far list brings to a particle is `scale * (1 + ratio^order)`. The ratio is
@@ -127,8 +165,15 @@ const least_believed = 1.0 / 6.0
 
 pub fn Audit.findings(self, flow: Flow) -> Findings {
   error = @relative(@sample.squared_error(flow, @core))
-  if not @is_of_points or @sample.is_complete() { return Findings { error, roughness: error } }
-  Findings { error, roughness: max(error, least_believed * @relative(@total_risk)) }
+  if @sample.is_complete() or error > @tolerance { return Findings { error, roughness: error } }
+  if @is_of_points {
+    Findings { error, roughness: max(error, least_believed * @relative(@total_risk)) }
+  } else {
+    Findings {
+      error: max(error, @relative(@second_sample.squared_error(flow, @core))),
+      roughness: error,
+    }
+  }
 }
 
 fn Audit.relative(self, squared_error: F64) -> RelativeError {

@@ -29,6 +29,8 @@ pub data Tuning {
   leaf_size: Size where it > 0,
   few_pairs: Size,
   is_wary: Bool = false,
+  // The audit looks harder at an error that could be near this. It changes no rate.
+  tolerance: F64 = 1.0,
   // The fewest particles to take at once. This trades time against memory, and changes no result.
   branch_size: Size where it > 0 = 32_768,
 }
@@ -112,8 +114,13 @@ fn Job.add_rates(self, tuning: Tuning, share: F64, edit totals: [Rate]) -> Outco
 
   size = max(tuning.branch_size, totals.size.ceil_div(most_branches))
   criterion = plan.Criterion { ..tuning.criterion(@units.core, share), is_one_tree: @is_one_tree }
-  var audit =
-    Audit.new(@units.core, @series.order, @sources.tree.cells.size, is_of_points: not @is_one_tree)
+  var audit = Audit.new(
+    @units.core,
+    @series.order,
+    tuning.tolerance,
+    @sources.tree,
+    is_of_points: not @is_one_tree,
+  )
   (first_bad, _) = @add_branches(size, criterion, edit audit, edit totals)
   if first_bad < totals.size { return :overflow(first_bad) }
   :finished(audit.findings(@sources.flow))

@@ -180,8 +180,21 @@ test "the estimate for distant points goes by their own small velocities" {
 }
 
 // Returns the audit's estimate of the error, and the real one over all of the particles.
-fn errors_of(particles: [Particle], opening: F64, branch_size: Size = 1000) -> (F64, F64) {
-  tuning = Tuning { series: Series.new(4), opening, leaf_size: 8, few_pairs: 0, branch_size }
+fn errors_of(
+  particles: [Particle],
+  opening: F64,
+  branch_size: Size = 1000,
+  tolerance: F64 = 1.0,
+) -> (F64, F64) {
+  tuning = Tuning {
+    series: Series.new(4),
+    opening,
+    leaf_size: 8,
+    few_pairs: 0,
+    tolerance,
+    branch_size,
+  }
+
   var totals = blank_totals(particles.size), error = 0.0, size = 0.0
   :finished(found) = add_rates(Flow { particles }, 0.01, tuning, edit totals)
     else panic("these flows don't overflow")
@@ -202,6 +215,20 @@ test "the audit's estimate is within a factor of two of the error" {
 test "the size of a branch doesn't change it" {
   particles = each(Shape.cloud, :clusters, :one_vortex).particles(300, 1)
   expect errors_of(particles, 0.5, each(1, 50)).0 == errors_of(particles, 0.5).0
+}
+
+test "nor what a second sample finds, for an error that's near the tolerance" {
+  var raised = 0
+  for shape in Shape.all {
+    particles = shape.particles(300, 1)
+    (first, _) = errors_of(particles, 0.5)
+    (estimate, error) = errors_of(particles, 0.5, tolerance: 1.5 * first)
+    expect first <= estimate <= 2.0 * error
+    expect errors_of(particles, 0.5, 50, 1.5 * first).0 == estimate
+    raised += Int(estimate > first)
+  }
+
+  expect raised >= 3
 }
 
 test "with nothing far, it's zero" { expect errors_of(Shape.cloud.particles(50, 1), 0.0).0 == 0.0 }

@@ -12,7 +12,7 @@ import ./particle { Flow, Vector }
 data Pick { position: Vector, velocity: Vector, risk: F64, priority: F64 }
 
 pub type Sample {
-  size: Size,
+  pub readonly size: Size,
   // The targets with the highest priorities so far, from the highest down. The one after the sample
   // is kept just for its priority.
   picks: List<Pick> = [],
@@ -20,8 +20,17 @@ pub type Sample {
 
 pub fn Sample.new(size: Size) -> Sample { Sample { size } }
 
+// Leaves the sample as it would be if it had always been this small.
+pub fn Sample.shrink(edit self, size: Size) {
+  require size <= @size
+
+  @size = size
+  @picks.truncate(size + 1)
+}
+
 // Gives each of a leaf's targets its chance.
 pub fn Sample.offer(edit self, leaf: Leaf, risks: [F64]) {
+  if @size == 0 { return }
   for k, risk in risks {
     priority = risk / draw_for(leaf.start + k)
     if priority <= @threshold() { continue }

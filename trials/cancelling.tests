@@ -243,6 +243,24 @@ test "points outside a Taylor-Green box keep the looser bound, from a few sizes 
   expect sizes.error <= accuracy.tolerance * sizes.top_speed / 10.0
 }
 
+test "close opposed rings in a wide core keep the looser bound, and a finer accuracy helps" {
+  along = vec3(1.0, 0.0, 0.0)
+  ring = Ring { center: Vector.zero(), axis: along, radius: 1.0, circulation: 1.0, stations: 500 }
+  rings = [along, vec3(0.0, 1.0, 0.0), vec3(0.0, 0.0, 1.0)].flat_map(axis => {
+    [axis, -axis].flat_map(out => Ring { ..ring, center: out * 0.2, axis: -out }.particles())
+  })
+
+  expect_reported_miss(Solver.new(8.0), rings)
+  sizes = sizes_of(Solver.new(8.0, :fine), rings)
+  expect sizes.error <= 1e-4 * sizes.velocity
+}
+
+// README.md gives this limit.
+test "the estimate doesn't see that a point's velocity is lost in rounding" {
+  points = [vec3(6e5, 8e5, 0.0)]
+  expect expect_miss_at(Solver.new(0.15, :finest), rings_head_on(500), points).error == 0.0
+}
+
 // Direct summation is no better, so the estimate can't be relied on to notice.
 test "points so far away that their velocity is lost in rounding keep it too" {
   points = Shape.cloud.points(300, 1).map(point => point * 1e10)

@@ -71,10 +71,9 @@ test "no particles have no error" {
   expect solver.step_with_estimate(edit particles, 0.01) == zero
 }
 
-// README.md gives this limit.
-test "the sample can miss the one tracer that has all of the error" {
+test "the one tracer that has all of the error is found, though the first sample misses it" {
   (solver, particles) = (Solver.new(0.01, :finest), shapes.on_axis(-1.7, 1000))
   (rates, estimate) = solver.rates_with_estimate(particles)
   expect 1.8e-6 < error_of(solver, particles, rates) < 2e-6
-  expect estimate.error == 0.0
+  expect 1.8e-6 < estimate.error < 2e-6 and estimate.is_over_tolerance
 }
