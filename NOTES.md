@@ -69,4 +69,7 @@ None.
   there. A run that blows up usually ends with that problem, some steps after it stopped making sense.
 - Lengths and strengths may be in any units. Only a particle that's dozens of orders of magnitude
   weaker than the strongest can lose its effect to underflow.
+- The same flow ends in the same place in any units in which its time step and its particles, at
+  each of a step's stages, fit a float. Its rates needn't, though rates that I ask for are refused
+  if they're too large.
 - A time step may be zero or negative.

@@ -365,7 +365,7 @@ Nothing is proved about how close an estimate is to the real error, which can be
   tolerances is reported, and none that's under 0.7.
 - Each kind of exception keeps to the looser bound above.
 - Rates are right in any units of length and strength, and overflow only if they're too large for a
-  float.
+  float. A step ends the same in any units in which its particles and its time step fit a float.
 - A thin ring moves at the speed that theory gives, and steps converge at fourth order.
 - In each try at each accuracy, none of the ten arrangements takes much more work than an even
   cloud, on 130,000 to 520,000 particles. In a first try, the work for each particle is under three

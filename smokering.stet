@@ -20,7 +20,7 @@ import ./solver/diffusion
 import ./solver/direct
 import ./solver/lattice { Lattice }
 import ./solver/near
-import ./solver/particle { Flow }
+import ./solver/particle { Flow, Pace }
 import ./solver/passes { Targets }
 import ./solver/series { Series }
 import ./solver/tally
@@ -225,11 +225,13 @@ pub fn Solver.direct_rates(self, particles: [Particle], indexes: [Size]) -> List
   require indexes.all(index => index < particles.size)
 
   @check(particles)
-  units = Units.of(Flow { particles }, @core)
-  flow = units.convert(Flow { particles })
+  own_units = Units.of(Flow { particles }, @core)
+  flow = own_units.convert(Flow { particles })
   converted = List.filled_by(flow.size(), index => flow.at(index))
-  found =
-    parallel.map(indexes, index => units.restore(direct.rate_of(converted, index, units.core)))
+  found = parallel.map(
+    indexes,
+    index => own_units.restore(direct.rate_of(converted, index, own_units.core)),
+  )
   if found.find_where(rate => not rate.is_finite()) is some(at) { fail :overflow(indexes[at]) }
   found
 }
@@ -264,8 +266,10 @@ pub fn Solver.step_with_estimate(self, edit particles: [Particle], time_step: F6
   }
 
   if not time_step.is_finite() { fail :bad_time_step }
-  (mean, error) = @mean_rates(particles, time_step)
-  next = @moved(particles, mean, time_step)
+  @check(particles)
+  pace = units.pace_of(particles, @core, time_step)
+  (mean, error) = @mean_rates(particles, pace)
+  next = @moved(particles, mean, pace)
   found = parallel.filled_by(particles.size, index => next.at(index))
   @check(found)
   particles.copy_from(found)
@@ -274,18 +278,17 @@ pub fn Solver.step_with_estimate(self, edit particles: [Particle], time_step: F6
 
 // Returns the weighted mean of a step's four rates, and the largest of their estimated errors. Only
 // three lists of them are alive at once, unless the last stage needs another try.
-fn Solver.mean_rates(self, particles: [Particle], time_step: F64) -> (List<Rate>, RelativeError)
+fn Solver.mean_rates(self, particles: [Particle], pace: Pace) -> (List<Rate>, RelativeError)
     fails Problem {
-  @check(particles)
-  var (ends, first_error) = @rates_of(Flow { particles })
-  (second, second_error) = @rates_of(@moved(particles, ends, time_step / 2.0))
-  (third, third_error) = @rates_of(@moved(particles, second, time_step / 2.0))
-  last = @moved(particles, third, time_step)
+  var (ends, first_error) = @rates_of(Flow { particles, pace })
+  (second, second_error) = @rates_of(@moved(particles, ends, pace.halved()))
+  (third, third_error) = @rates_of(@moved(particles, second, pace.halved()))
+  last = @moved(particles, third, pace)
   found = @add_rates(last, 0, edit ends)
   var last_error = found.error
   if not @is_accurate_enough(found) {
     // The rough rates can't be taken out of the sum, so both of its parts are worked out again.
-    ends = @rates(particles)
+    ends = @rates_of(Flow { particles, pace }).0
     (fourth, fourth_error) = @rates_of(last)
     ends.parallel_each((index, edit sum) => { sum += fourth[index] })
     last_error = fourth_error
@@ -301,11 +304,11 @@ fn Solver.mean_rates(self, particles: [Particle], time_step: F64) -> (List<Rate>
 // How many particles a thread checks at a time.
 const check_size = 1024
 
-// Returns the particles as they'd be after some time at these rates, if they're still usable then.
-fn Solver.moved(self, particles: [Particle], rates: [Rate], time: F64) -> Flow fails Problem {
+// Returns the particles as they'd be after the pace's time at these rates, if they're still usable.
+fn Solver.moved(self, particles: [Particle], rates: [Rate], pace: Pace) -> Flow fails Problem {
   require rates.size == particles.size
 
-  flow = Flow { particles, rates, time }
+  flow = Flow { particles, rates, pace }
   are_usable = parallel.filled_by(flow.size().ceil_div(check_size), chunk => {
     for index in chunk * check_size..min((chunk + 1) * check_size, flow.size()) {
       if not @is_usable(flow.at(index)) { return false }

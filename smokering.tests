@@ -355,10 +355,15 @@ test "a lone vortex among tracers doesn't move itself" (seed: u8, core: u8) {
 }
 
 // The plain version has no audit, so it's told which try to make.
-fn tries_taken(solver: Solver, particles: [Particle], targets: Targets = :particles) -> Int {
+fn tries_taken(
+  solver: Solver,
+  particles: [Particle],
+  targets: Targets = :particles,
+  pace: Pace = Pace {},
+) -> Int {
   for number in 0..tries.size {
     var totals = passes.blank_totals(targets.count(Flow { particles }))
-    found = solver.add_rates(Flow { particles }, number, edit totals, targets) catch _ {
+    found = solver.add_rates(Flow { particles, pace }, number, edit totals, targets) catch _ {
       return number + 1
     }
 
@@ -369,28 +374,35 @@ fn tries_taken(solver: Solver, particles: [Particle], targets: Targets = :partic
 }
 
 // Returns the plain version's rates, and what the audit estimates for that try.
-fn plain_rates(solver: Solver, particles: [Particle]) -> (List<Rate>, F64) fails Problem {
+fn plain_rates(
+  solver: Solver,
+  particles: [Particle],
+  powers: [Int; 2] = [0, 0],
+) -> (List<Rate>, F64) fails Problem {
   for index, each in particles {
     if not each.is_finite() { fail :not_finite(index) }
     if each.position.max_abs_component() / solver.core > 1e16 { fail :too_far(index) }
   }
 
   passes.Tuning { series, opening, leaf_size, few_pairs, .. } = solver.tuning
-  share = tries[tries_taken(solver, particles) - 1]
+  pace = Pace { velocity_power: powers[0], stretching_power: powers[1] }
+  share = tries[tries_taken(solver, particles, pace: pace) - 1]
   settings = plain.Settings { order: series.order, opening: opening * share, leaf_size, few_pairs }
-  found = plain.rates(particles, solver.core, settings)
+  found = plain.rates(particles, solver.core, settings, powers)
   if found.find_where(rate => not rate.is_finite()) is some(index) { fail :overflow(index) }
   var totals = passes.blank_totals(particles.size)
-  outcome = passes.add_rates(Flow { particles }, solver.core, solver.tuning, edit totals, share)
+  outcome =
+    passes.add_rates(Flow { particles, pace }, solver.core, solver.tuning, edit totals, share)
   :finished(findings) = outcome else panic("the plain version didn't overflow")
   (found, findings.error)
 }
 
-fn plain_advanced(particles: [Particle], rates: [Rate], time: F64) -> List<Particle> fails Problem {
+fn plain_advanced(particles: [Particle], rates: [Rate], times: [F64]) -> List<Particle>
+    fails Problem {
   moved = List.filled_by(particles.size, index => {
     Particle {
-      position: particles[index].position + rates[index].velocity * time,
-      strength: particles[index].strength + rates[index].stretching * time,
+      position: particles[index].position + rates[index].velocity * times[0],
+      strength: particles[index].strength + rates[index].stretching * times[1],
     }
   })
 
@@ -402,15 +414,18 @@ fn plain_advanced(particles: [Particle], rates: [Rate], time: F64) -> List<Parti
 fn plain_step(solver: Solver, particles: [Particle], time: F64) -> (List<Particle>, [F64; 4])
     fails Problem {
   if not time.is_finite() { fail :bad_time_step }
-  (first, first_error) = plain_rates(solver, particles)
-  (second, second_error) = plain_rates(solver, plain_advanced(particles, first, time / 2.0))
-  (third, third_error) = plain_rates(solver, plain_advanced(particles, second, time / 2.0))
-  (fourth, fourth_error) = plain_rates(solver, plain_advanced(particles, third, time))
+  powers = plain.step_powers(particles, solver.core, time)
+  whole = powers.map(power => time.ldexp(-power))
+  half = whole.map(each => each / 2.0)
+  (first, first_error) = plain_rates(solver, particles, powers)
+  (second, second_error) = plain_rates(solver, plain_advanced(particles, first, half), powers)
+  (third, third_error) = plain_rates(solver, plain_advanced(particles, second, half), powers)
+  (fourth, fourth_error) = plain_rates(solver, plain_advanced(particles, third, whole), powers)
   mean = List.filled_by(particles.size, index => {
     (first[index] + fourth[index] + (second[index] + third[index]) * 2.0) / 6.0
   })
 
-  next = plain_advanced(particles, mean, time)
+  next = plain_advanced(particles, mean, whole)
   solver.check(next)
   (next, [first_error, second_error, third_error, fourth_error])
 }
@@ -427,6 +442,12 @@ test "a step gives the plain version's bits, or its problem" (shape: Shape, seed
 
 test "so does a step of any floats" (particles: List<Particle>, time_step: F64) {
   expect_plain_step(Solver.new(0.1), particles, time_step)
+}
+
+test "so does a step in any units, however long" (length: i16, strength: i16, time: i16) {
+  particles = in_units(Shape.cloud.particles(5, 1), length % 1000, strength % 1000)
+  solver = Solver.new(F64(0.1).ldexp(length % 1000))
+  expect_plain_step(solver, particles, F64(0.1).ldexp(time % 1070))
 }
 
 test "so does a step of two thick rings" {

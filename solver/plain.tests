@@ -1,5 +1,6 @@
 // The whole method with no threads, vectors or caches. It defines the bits that the fast code has
 // to give, down to the order of each sum, and shares no arithmetic with it.
+import arrays
 import math { pi }
 import vectors { vec3 }
 import ./particle { Particle, Rate, Vector }
@@ -12,8 +13,14 @@ pub data Settings {
   is_wary: Bool = false,
 }
 
-pub fn rates(particles: [Particle], core: F64, settings: Settings) -> List<Rate> {
-  evaluate(particles, none, core, settings)
+// The velocities and the stretchings come multiplied by 2 to these `powers`.
+pub fn rates(
+  particles: [Particle],
+  core: F64,
+  settings: Settings,
+  powers: [Int; 2] = [0, 0],
+) -> List<Rate> {
+  evaluate(particles, none, core, settings, powers)
 }
 
 // Returns the rate of a tracer at each point.
@@ -23,10 +30,31 @@ pub fn rates_at(
   core: F64,
   settings: Settings,
 ) -> List<Rate> {
-  evaluate(particles, points, core, settings)
+  evaluate(particles, points, core, settings, [0, 0])
 }
 
-fn evaluate(particles: [Particle], points: [Vector]?, core: F64, settings: Settings) -> List<Rate> {
+// Returns the power of two that's the unit of strength.
+fn strength_unit(particles: [Particle]) -> Int {
+  (_, largest) = (particles.map(each => each.strength.max_abs_component()).max() else 0.0).frexp()
+  max(largest - 200, 0) + min(largest + 200, 0)
+}
+
+// Returns the `powers` that keep a step's rates and times in a float's range.
+pub fn step_powers(particles: [Particle], core: F64, time: F64) -> [Int; 2] {
+  (length, strength, duration) = (core.frexp().1, strength_unit(particles), time.frexp().1)
+  arrays.map([strength - 2 * length, 2 * strength - 3 * length], unit => {
+    power = max(-unit - 200, 0) + min(200 - unit, 0)
+    if time == 0.0 { power } else { max(duration - 1000, min(power, duration + 1000)) }
+  })
+}
+
+fn evaluate(
+  particles: [Particle],
+  points: [Vector]?,
+  core: F64,
+  settings: Settings,
+  powers: [Int; 2],
+) -> List<Rate> {
   tracers = (points else []).map(position => Particle { position, strength: Vector.zero() })
   var out = List.filled(particles.size + tracers.size, Rate.zero())
   first = if points is none { 0 } else { particles.size }
@@ -34,8 +62,7 @@ fn evaluate(particles: [Particle], points: [Vector]?, core: F64, settings: Setti
 
   // The units of length and of strength are these powers of two.
   (scaled_core, length) = core.frexp()
-  (_, largest) = (particles.map(each => each.strength.max_abs_component()).max() else 0.0).frexp()
-  strength = max(largest - 200, 0) + min(largest + 200, 0)
+  strength = strength_unit(particles)
   var run = Run {
     particles: (particles + tracers).map(each => Particle {
       position: each.position.map(x => x.ldexp(-length)),
@@ -59,8 +86,8 @@ fn evaluate(particles: [Particle], points: [Vector]?, core: F64, settings: Setti
   out[first..].map(rate => {
     Rate { velocity, stretching } = rate * (1.0 / (4.0 * pi))
     Rate {
-      velocity: velocity.map(x => x.ldexp(strength - 2 * length)),
-      stretching: stretching.map(x => x.ldexp(2 * strength - 3 * length)),
+      velocity: velocity.map(x => x.ldexp(strength - 2 * length + powers[0])),
+      stretching: stretching.map(x => x.ldexp(2 * strength - 3 * length + powers[1])),
     }
   })
 }
