@@ -106,6 +106,12 @@ test "a velocity that's too large for a float is refused, naming its point" {
   expect solver.velocities_at([strongest], [beside, beside * 1e20]) fails :point_too_far(1)
 }
 
+test "a point that's on the particle isn't blamed for its neighbors' overflow" {
+  points = List.filled_by(200, at => vec3(5e-6 * F64(at), 0.0, 0.0))
+  solver = Solver.new(0.001, each(Accuracy.all))
+  expect solver.velocities_at([strongest], points) fails :point_overflow(1)
+}
+
 test "particles whose own rates are too large don't stop a point from being read" {
   solver = Solver.new(0.001)
   particles = [
