@@ -44,6 +44,9 @@ None.
 - Reading velocities names the first fault in this order: an unusable particle, even with no points,
   an unusable point, and a point whose velocity is too large for a float. A particle whose own rate
   would be too large doesn't stop it.
+- An overflow is only looked into once a rate or a velocity comes out too large. So one that's too
+  large by less than its error can be returned. A step names the first particle whose own new state
+  comes out too large, and doesn't sum it again.
 - The whole list of points is part of the input. A point needn't get the same bits in another list.
 - A remesh names the first fault in this order: the spacing, the viscosity, the time, the cutoff, a
   share over 1/6, a particle, an overflow. Only what's returned can overflow, and not a sum on the

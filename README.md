@@ -185,6 +185,11 @@ zero. Unusable particles fail with a `Problem`, as they do for `rates`, even wit
 that, a `PointProblem` names the first point that isn't finite or is over 1e16 cores from zero on an
 axis, or else the first whose velocity is too large for a float.
 
+If any velocity comes out too large, the points are summed again directly, so that the right one is
+named. That has a limit when there are over 1,024 points and over 1,024 particles. Then only the
+first 1,024 points that came out over half the largest float are summed again, so the wrong one can
+be named. `rates` names a particle by the same rule.
+
 Read all of your points in one call, since each call sorts the particles. At `:modest` on four
 cores, a million particles take about a sixth of an evaluation's time to read at a thousand points,
 and about one evaluation's at a million.
@@ -376,6 +381,7 @@ Nothing is proved about how close an estimate is to the real error, which can be
   sum of lengths, and its strengths to within rounding on small clouds. Its total strength and
   impulse balance on the ten arrangements, on piles, near the limit of 1e15 spacings, and on a
   million particles.
+- An overflow names the same point or tracer as direct summation does, up to the limit above.
 - Remeshing and totals are right in any units, and overflow only if a result is too large for a
   float.
 - Remeshed particles, reports and totals have the same bits on one to four threads, with and without

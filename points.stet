@@ -65,7 +65,7 @@ pub fn Solver.velocities_at_with_estimate(
 
   // The estimate is the last try's, and it's never over the tolerance without saying so.
   claim if succeeds {
-    last passes.add_rates returned :finished(found) and result.1.error == found.error
+    last passes.add_rates returned found and result.1.error == found.error
   }
 
   claim if succeeds {
@@ -78,7 +78,8 @@ pub fn Solver.velocities_at_with_estimate(
     fail PointProblem.point_not_finite(index)
   }
 
-  (rates, error) = @rates_of(Flow { particles }, :points(points)) catch :overflow(index) {
+  var (rates, error) = @rates_of(Flow { particles }, :points(points))
+  if @find_overflow(particles, :points(points), edit rates) is some(index) {
     fail PointProblem.point_overflow(index)
   }
 

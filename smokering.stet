@@ -144,11 +144,13 @@ pub fn Solver.rates(self, particles: [Particle]) -> List<Rate> fails Problem {
 // Does what `rates` does, and also returns the estimated error of the velocities.
 pub fn Solver.rates_with_estimate(self, particles: [Particle]) -> (List<Rate>, Estimate)
     fails Problem {
-  claim if succeeds { result.0.size == particles.size }
+  claim if succeeds {
+    result.0.size == particles.size and result.0.all(rate => rate.is_finite())
+  }
 
   // The estimate is the last try's, and it's never over the tolerance without saying so.
   claim if succeeds {
-    last passes.add_rates returned :finished(found) and result.1.error == found.error
+    last passes.add_rates returned found and result.1.error == found.error
   }
 
   claim if succeeds {
@@ -156,7 +158,8 @@ pub fn Solver.rates_with_estimate(self, particles: [Particle]) -> (List<Rate>, E
   }
 
   @check(particles)
-  (rates, error) = @rates_of(Flow { particles })
+  var (rates, error) = @rates_of(Flow { particles })
+  if @find_overflow(particles, :particles, edit rates) is some(index) { fail :overflow(index) }
   (rates, @accuracy.judge(error))
 }
 
@@ -170,18 +173,12 @@ spec fn Solver.is_first_unusable(self, particles: [Particle], index: Int) -> Boo
 const tries = [1.0, 0.7, 0.5]
 
 // Returns the rates of the try that was kept, and their estimated error.
-fn Solver.rates_of(self, flow: Flow, targets: Targets = :particles) -> (List<Rate>, RelativeError)
-    fails Problem {
+fn Solver.rates_of(self, flow: Flow, targets: Targets = :particles) -> (List<Rate>, RelativeError) {
   // However large the flow, rough rates are only kept once the tries have run out.
   claim passes.add_rates.calls.size <= 3
-  claim if succeeds {
-    last passes.add_rates returned :finished(found)
-      and (found.roughness <= @accuracy.tolerance / 2.0 or passes.add_rates.calls.size == 3)
-  }
-
-  claim if succeeds {
-    last passes.add_rates returned :finished(found) and result.1 == found.error
-  }
+  claim last passes.add_rates returned found
+    and (found.roughness <= @accuracy.tolerance / 2.0 or passes.add_rates.calls.size == 3)
+  claim last passes.add_rates returned found and result.1 == found.error
 
   var totals = passes.blank_totals(targets.count(flow)), found = Findings {}
   for number in 0..tries.size {
@@ -205,17 +202,39 @@ fn Solver.add_rates(
   number: Size,
   edit totals: [Rate],
   targets: Targets = :particles,
-) -> Findings fails Problem {
-  outcome = if targets is :points(_) and number == tries.size - 1 {
+) -> Findings {
+  if targets is :points(_) and number == tries.size - 1 {
     passes.add_rates(flow, @core, @accuracy.closest_tuning(), edit totals, targets: targets)
   } else {
     passes.add_rates(flow, @core, @tuning, edit totals, tries[number], targets)
   }
+}
 
-  match outcome {
-    :finished(found) => found
-    :overflow(index) => fail :overflow(index)
+// So many direct sums for each particle and point take about as long as an evaluation.
+const most_rechecked = 1024
+
+// Returns the first target whose rate is too large for a float. An expansion's error can be too
+// large where the rate isn't, so if any came out so, the suspects first get their direct sums.
+fn Solver.find_overflow(
+  self,
+  particles: [Particle],
+  targets: Targets,
+  edit rates: [Rate],
+) -> Size? {
+  claim match result {
+    none => rates.all(rate => rate.is_finite())
+    some(index) => index < rates.size
   }
+
+  if parallel.find_where(rates, rate => not rate.is_finite()) is none { return none }
+  var suspects = List<Size>.filled_by(rates.size, index => index)
+  if min(particles.size, rates.size) > most_rechecked {
+    suspects.retain(index => not (rates[index] * 2.0).is_finite())
+    suspects.truncate(most_rechecked)
+  }
+
+  for at, rate in @sum_directly(particles, targets, suspects) { rates[suspects[at]] = rate }
+  rates.find_where(rate => not rate.is_finite())
 }
 
 // Returns the rates of the particles at `indexes` by direct summation, to check the error on your
@@ -225,15 +244,24 @@ pub fn Solver.direct_rates(self, particles: [Particle], indexes: [Size]) -> List
   require indexes.all(index => index < particles.size)
 
   @check(particles)
+  found = @sum_directly(particles, :particles, indexes)
+  if found.find_where(rate => not rate.is_finite()) is some(at) { fail :overflow(indexes[at]) }
+  found
+}
+
+fn Solver.sum_directly(
+  self,
+  particles: [Particle],
+  targets: Targets,
+  indexes: [Size],
+) -> List<Rate> {
   own_units = Units.of(Flow { particles }, @core)
   flow = own_units.convert(Flow { particles })
   converted = List.filled_by(flow.size(), index => flow.at(index))
-  found = parallel.map(
-    indexes,
-    index => own_units.restore(direct.rate_of(converted, index, own_units.core)),
-  )
-  if found.find_where(rate => not rate.is_finite()) is some(at) { fail :overflow(indexes[at]) }
-  found
+  parallel.map(indexes, index => own_units.restore(match targets {
+    :particles => direct.rate_of(converted, index, own_units.core)
+    :points(points) => direct.rate_at(converted, points[index] * flow.length_scale, own_units.core)
+  }))
 }
 
 // Moves the particles on by one step of the classical Runge-Kutta method, which takes four
@@ -258,7 +286,7 @@ pub fn Solver.step_with_estimate(self, edit particles: [Particle], time_step: F6
   }
 
   claim if succeeds {
-    last passes.add_rates returned :finished(found) and found.error <= result.error
+    last passes.add_rates returned found and found.error <= result.error
   }
 
   claim if succeeds {

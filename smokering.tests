@@ -205,6 +205,15 @@ test "a rate that's too large for a float is refused" {
   expect Solver.new(0.1).direct_rates(particles, [3]) fails :overflow(3)
 }
 
+test "the first of several is named, wherever they are among thousands" {
+  var particles = in_units(Shape.cloud.particles(3000, 1), 0, -700)
+  first = each(0, 1023, 1024, 2048, 2997)
+  particles[first].strength.x = 1e200
+  particles[first + 1].strength.y = 1e200
+  particles[2999].strength.z = 1e200
+  expect Solver.new(0.01).rates(particles) fails :overflow(index) and index == first
+}
+
 test "any floats give finite rates or a problem" (particles: List<Particle>, core: F64) {
   rates = Solver.new(core).rates(particles) catch _ { return }
   expect rates.size == particles.size and rates.all(rate => rate.is_finite())
@@ -363,10 +372,7 @@ fn tries_taken(
 ) -> Int {
   for number in 0..tries.size {
     var totals = passes.blank_totals(targets.count(Flow { particles }))
-    found = solver.add_rates(Flow { particles, pace }, number, edit totals, targets) catch _ {
-      return number + 1
-    }
-
+    found = solver.add_rates(Flow { particles, pace }, number, edit totals, targets)
     if solver.is_accurate_enough(found) { return number + 1 }
   }
 
@@ -389,11 +395,9 @@ fn plain_rates(
   share = tries[tries_taken(solver, particles, pace: pace) - 1]
   settings = plain.Settings { order: series.order, opening: opening * share, leaf_size, few_pairs }
   found = plain.rates(particles, solver.core, settings, powers)
-  if found.find_where(rate => not rate.is_finite()) is some(index) { fail :overflow(index) }
   var totals = passes.blank_totals(particles.size)
-  outcome =
+  findings =
     passes.add_rates(Flow { particles, pace }, solver.core, solver.tuning, edit totals, share)
-  :finished(findings) = outcome else panic("the plain version didn't overflow")
   (found, findings.error)
 }
 
@@ -548,9 +552,9 @@ test "neighbors at opposite corners of the limit get the plain version's bits, f
       Particle { position: vec3(limit, limit, limit) * (F64(index - 4) / 4.0), strength }
     })
 
-    (expected, _) = plain_rates(solver, particles) catch problem {
-      expect problem is :overflow(_)
-      expect solver.rates(particles) fails :overflow(_)
+    (expected, _) = plain_rates(solver, particles)
+    if expected.find_where(rate => not rate.is_finite()) is some(first) {
+      expect solver.rates(particles) fails :overflow(index) and index == first
       continue
     }
 

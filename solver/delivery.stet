@@ -42,36 +42,26 @@ pub spec fn is_delivered(
   }
 }
 
-// Adds the leaves' rates to their particles' totals. Returns the index of the first particle whose
-// rate isn't finite, or else the number of particles. Each thread takes a stretch of the totals.
-internal fn deliver(order: [Size], leaves: [Leaf], edit totals: [Rate]) -> Size {
+// Adds the leaves' rates to their particles' totals. Each thread takes a stretch of the totals.
+internal fn deliver(order: [Size], leaves: [Leaf], edit totals: [Rate]) {
   proved require octree.has_no_repeats(order) and every leaf in leaves { leaf.rises(order) }
   claim is_delivered(order, leaves, 0, old totals, totals)
 
   size = max(totals.size.ceil_div(4), 1024)
-  var first_bad = List<Size>.filled(totals.size.ceil_div(size), totals.size)
-  parallel.each_index(first_bad.size, k => {
-    deliver_stretch(order, leaves, k * size, edit totals.chunk_up_to(k, size), edit first_bad[k])
+  parallel.each_index(totals.size.ceil_div(size), k => {
+    deliver_stretch(order, leaves, k * size, edit totals.chunk_up_to(k, size))
   })
-
-  first_bad.min() else totals.size
 }
 
-fn deliver_stretch(
-  order: [Size],
-  leaves: [Leaf],
-  low: Size,
-  edit stretch: [Rate],
-  edit first_bad: Size,
-) {
+fn deliver_stretch(order: [Size], leaves: [Leaf], low: Size, edit stretch: [Rate]) {
   proved require octree.has_no_repeats(order) and every leaf in leaves { leaf.rises(order) }
   claim is_delivered(order, leaves, low, old stretch, stretch)
 
-  for leaf in leaves { deliver_leaf(order, leaf, low, edit stretch, edit first_bad) }
+  for leaf in leaves { deliver_leaf(order, leaf, low, edit stretch) }
 }
 
 // A leaf's indexes rise, so those in a stretch are easy to find.
-fn deliver_leaf(order: [Size], leaf: Leaf, low: Size, edit stretch: [Rate], edit first_bad: Size) {
+fn deliver_leaf(order: [Size], leaf: Leaf, low: Size, edit stretch: [Rate]) {
   proved require octree.has_no_repeats(order) and leaf.rises(order)
   claim is_delivered(order, [leaf], low, old stretch, stretch)
 
@@ -92,9 +82,7 @@ fn deliver_leaf(order: [Size], leaf: Leaf, low: Size, edit stretch: [Rate], edit
       }
     }
 
-    rate = leaf.rates[place - leaf.start]
-    stretch[order[place] - low] += rate
-    if not rate.is_finite() { first_bad = min(first_bad, order[place]) }
+    stretch[order[place] - low] += leaf.rates[place - leaf.start]
     place += 1
   }
 }

@@ -21,17 +21,8 @@ test "only the leaves' own particles gain a rate, on both sides of each stretch'
   count = each(1, 1023, 1024, 1025, 4096, 4099)
   (order, leaves) = deal(count)
   var totals = List.filled(count, rate_of(0.5))
-  expect deliver(order, [leaves[2], leaves[0]], edit totals) == count
+  deliver(order, [leaves[2], leaves[0]], edit totals)
   for index, total in totals {
     expect total == rate_of(if index % 3 == 1 { 0.5 } else { F64(index) + 1.5 })
   }
-}
-
-test "the first rate that isn't finite is named, whichever leaf and stretch it's in" {
-  var (order, leaves) = deal(3000)
-  first = each(0, 1023, 1024, 2048, 2998)
-  leaves[first % 3].rates[first / 3].stretching.y = each(F64.nan(), -F64.infinity())
-  for later in [first + 1, 2999] { leaves[later % 3].rates[later / 3] = rate_of(F64.infinity()) }
-  var totals = List.filled(3000, Rate.zero())
-  expect deliver(order, leaves, edit totals) == first
 }

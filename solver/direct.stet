@@ -5,7 +5,7 @@
 // the velocity a × r / (4π (r² + core²)^(3/2)). Stretching is in the transposed form, the gradient
 // of (target's strength · velocity), which keeps the sum of all strengths constant.
 import math { pi }
-import ./particle { Particle, Rate }
+import ./particle { Particle, Rate, Vector }
 
 // Returns the rate that all the other particles give to one.
 pub fn rate_of(particles: [Particle], target: Size, core: F64) -> Rate {
@@ -14,6 +14,16 @@ pub fn rate_of(particles: [Particle], target: Size, core: F64) -> Rate {
   var total = Rate.zero()
   for index, source in particles {
     if index != target { total += influence(source, particles[target], core) }
+  }
+
+  total
+}
+
+// Returns the rate that the particles give to a tracer.
+pub fn rate_at(particles: [Particle], position: Vector, core: F64) -> Rate {
+  var total = Rate.zero()
+  for source in particles {
+    total += influence(source, Particle { position, strength: Vector.zero() }, core)
   }
 
   total

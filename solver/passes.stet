@@ -73,11 +73,8 @@ pub const blank_total = Rate.zero() * -1.0
 
 pub fn blank_totals(count: Size) -> List<Rate> { parallel.filled_by(count, _ => blank_total) }
 
-// An evaluation finishes with its audit's findings, or else names the first target whose rate isn't
-// finite.
-pub type Outcome = finished(Findings) | overflow(Size)
-
-// Adds each target's rate to its total, using a `share` of the tuning's opening.
+// Adds each target's rate to its total, using a `share` of the tuning's opening. A rate that's too
+// large for a float comes out infinite.
 pub fn add_rates(
   given: Flow,
   core: F64,
@@ -85,11 +82,10 @@ pub fn add_rates(
   edit totals: [Rate],
   share: F64 = 1.0,
   targets: Targets = :particles,
-) -> Outcome {
+) -> Findings {
   require totals.size == targets.count(given)
-  claim if result is :overflow(index) { index < totals.size }
 
-  if totals.is_empty() or given.size() == 0 { return :finished(Findings {}) }
+  if totals.is_empty() or given.size() == 0 { return Findings {} }
 
   units = Units.of(given, core)
   flow = units.convert(given)
@@ -108,9 +104,8 @@ pub fn add_rates(
   )
 }
 
-fn Job.add_rates(self, tuning: Tuning, share: F64, edit totals: [Rate]) -> Outcome {
+fn Job.add_rates(self, tuning: Tuning, share: F64, edit totals: [Rate]) -> Findings {
   proved require totals.size == @targets.tree.order.size
-  claim if result is :overflow(index) { index < totals.size }
 
   size = max(tuning.branch_size, totals.size.ceil_div(most_branches))
   criterion = plan.Criterion { ..tuning.criterion(@units.core, share), is_one_tree: @is_one_tree }
@@ -121,27 +116,25 @@ fn Job.add_rates(self, tuning: Tuning, share: F64, edit totals: [Rate]) -> Outco
     @sources.tree,
     is_of_points: not @is_one_tree,
   )
-  (first_bad, _) = @add_branches(size, criterion, edit audit, edit totals)
-  if first_bad < totals.size { return :overflow(first_bad) }
-  :finished(audit.findings(@sources.flow))
+  _ = @add_branches(size, criterion, edit audit, edit totals)
+  audit.findings(@sources.flow)
 }
 
-// Evaluates the targets' tree in branches of about `size` places. Returns what `deliver` does, and
-// for proofs, all the leaves that were delivered.
+// Evaluates the targets' tree in branches of about `size` places. For proofs, it returns all the
+// leaves that were delivered.
 fn Job.add_branches(
   self,
   size: Size,
   criterion: plan.Criterion,
   edit audit: Audit,
   edit totals: [Rate],
-) -> (Size, ProofOnly<List<Leaf>>) {
+) -> ProofOnly<List<Leaf>> {
   proved require totals.size == @targets.tree.order.size
 
   // Each target is in exactly one of those leaves, and its total gains just its rate from there.
-  claim every place in 0..totals.size { delivery.times_held(result.1, place) == 1 }
-  claim delivery.is_delivered(@targets.tree.order, result.1, 0, old totals, totals)
+  claim every place in 0..totals.size { delivery.times_held(result, place) == 1 }
+  claim delivery.is_delivered(@targets.tree.order, result, 0, old totals, totals)
 
-  var first_bad = totals.size
   var copies = List.filled(@sources.tree.cells.size, List<Particle>())
   var multipoles = List.filled(@sources.tree.cells.size, Multipole())
   spec var delivered = List<Leaf>()
@@ -159,7 +152,7 @@ fn Job.add_branches(
     lists = plan.build(@sources.tree, part, criterion)
     leaves = @leaves_of(part, lists, edit copies, edit multipoles, edit audit)
     spec before = totals
-    first_bad = min(first_bad, delivery.deliver(@targets.tree.order, leaves, edit totals))
+    delivery.deliver(@targets.tree.order, leaves, edit totals)
     proof delivery.deliveries_add_up(
       @targets.tree.order,
       delivered,
@@ -172,7 +165,7 @@ fn Job.add_branches(
     spec delivered = delivered + leaves
   }
 
-  (first_bad, proof_only(delivered))
+  proof_only(delivered)
 }
 
 // Whether some leaves have one rate for each place of a branch, and are fit to deliver.

@@ -5,7 +5,7 @@ import ../trials/shapes { Shape }
 
 fn rates(particles: [Particle], core: F64, tuning: Tuning) -> List<Rate> {
   var totals = blank_totals(particles.size)
-  expect add_rates(Flow { particles }, core, tuning, edit totals) is :finished(_)
+  _ = add_rates(Flow { particles }, core, tuning, edit totals)
   totals
 }
 
@@ -92,13 +92,7 @@ fn rates_at(
   tuning: Tuning,
 ) -> (List<Rate>, F64) {
   var totals = blank_totals(points.size)
-  :finished(found) = add_rates(
-    Flow { particles },
-    core,
-    tuning,
-    edit totals,
-    targets: :points(points),
-  ) else panic("these flows don't overflow")
+  found = add_rates(Flow { particles }, core, tuning, edit totals, targets: :points(points))
   (totals, found.error)
 }
 
@@ -196,8 +190,7 @@ fn errors_of(
   }
 
   var totals = blank_totals(particles.size), error = 0.0, size = 0.0
-  :finished(found) = add_rates(Flow { particles }, 0.01, tuning, edit totals)
-    else panic("these flows don't overflow")
+  found = add_rates(Flow { particles }, 0.01, tuning, edit totals)
   for index, rate in totals {
     exact = direct.rate_of(particles, index, 0.01).velocity
     error += (rate.velocity - exact).length_squared()
@@ -246,7 +239,7 @@ test "particles whose risks underflow don't spoil it" {
   }
 }
 
-test "the first rate that overflows is named, whichever branch has it" {
+test "just the rates that overflow come out infinite, whichever branch has them" {
   var particles = Shape.cloud.particles(2500, 1)
     .map(each => Particle { ..each, strength: each.strength * 1e-200 })
 
@@ -263,5 +256,6 @@ test "the first rate that overflows is named, whichever branch has it" {
   }
 
   var totals = blank_totals(particles.size)
-  expect add_rates(Flow { particles }, 0.01, tuning, edit totals) == :overflow(1500)
+  _ = add_rates(Flow { particles }, 0.01, tuning, edit totals)
+  for index, rate in totals { expect rate.is_finite() != [1500, 1700, 2400].has(index) }
 }

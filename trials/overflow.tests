@@ -74,3 +74,17 @@ test "a velocity that only just fits isn't refused for its error" {
   expect first_too_fast(solver, vortices(1, strength), points) is none
   expect_right_blame(solver, vortices(1, strength), points)
 }
+
+// README.md gives this limit.
+test "with over 1,024 of each, only the first 1,024 suspects are cleared" {
+  set_time_limit(120s)
+
+  // At these speeds, even what's rounded off a still point's velocity is too large.
+  (solver, points) =
+    (Solver.new(F64(1e-3).ldexp(-60)), beside(:cloud, 1100, 100, F64(1e-4).ldexp(-60)))
+  particles = shapes.in_units(vortices(1025, 1e308), -60, 0)
+  expect first_too_fast(solver, particles, points) == 1100
+  expect solver.velocities_at(particles[..1024], points) fails :point_overflow(1100)
+  expect solver.velocities_at(particles, points) fails :point_overflow(index)
+    and 1024 <= index < 1100
+}
