@@ -322,9 +322,10 @@ includes the rule that a particle whose own rate is too large doesn't stop `velo
   is only tested.
 
 *You're told of an estimate that's over the tolerance.*
-- An evaluation makes at most three tries, and only stops sooner if its audit puts the try's
-  `roughness` within half the tolerance. For the last of a step's four evaluations, that's only
-  tested. So is how the audit works that out.
+- An evaluation makes at most three tries. A reading only stops sooner if its estimate is within
+  half the tolerance. Rates and steps only stop sooner if the audit's `roughness` is, and it's only
+  tested that this is their first sample's estimate. For the last of a step's four evaluations, the
+  whole rule is only tested.
 - `rates_with_estimate` and `velocities_at_with_estimate` return their last try's estimate. A step's
   is at least that of each of its evaluations, and it's only tested that it's no more than the
   largest.

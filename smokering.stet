@@ -180,6 +180,11 @@ fn Solver.rates_of(self, flow: Flow, targets: Targets = :particles) -> (List<Rat
     and (found.roughness <= @accuracy.tolerance / 2.0 or passes.add_rates.calls.size == 3)
   claim last passes.add_rates returned found and result.1 == found.error
 
+  // Points have no second sample, so their whole estimate counts toward another try.
+  claim if targets is :points(_) {
+    result.1 <= @accuracy.tolerance / 2.0 or passes.add_rates.calls.size == 3
+  }
+
   var totals = passes.blank_totals(targets.count(flow)), found = Findings {}
   for number in 0..tries.size {
     if number > 0 { totals.fill(passes.blank_total) }

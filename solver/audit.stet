@@ -29,7 +29,7 @@ pub type Audit {
   core: F64,
   order: Int,
   tolerance: F64,
-  is_of_points: Bool,
+  pub readonly is_of_points: Bool,
   truncation: Truncation,
   sample: Sample = Sample.new(sample_size),
   second_sample: Sample,
@@ -93,7 +93,7 @@ pub fn Audit.add(
     @total_risk += guesses[at].total_risk
   }
 
-  // The last branch settles the second sample's size. Most flows have just one, and so never pick.
+  // The sums are whole by the last branch, which can then pick just as many as are wanted.
   if part.end == part.cells[0].end and not @is_of_points { @second_sample.shrink(@second_size()) }
   for at in order {
     Guesses { risks, hazard_risks, .. } = guesses[at]
@@ -164,6 +164,8 @@ pub data Findings { error: RelativeError = 0.0, roughness: RelativeError = 0.0 }
 const least_believed = 1.0 / 6.0
 
 pub fn Audit.findings(self, flow: Flow) -> Findings {
+  claim if @is_of_points { result.error <= result.roughness }
+
   error = @relative(@sample.squared_error(flow, @core))
   if @sample.is_complete() or error > @tolerance { return Findings { error, roughness: error } }
   if @is_of_points {

@@ -84,6 +84,7 @@ pub fn add_rates(
   targets: Targets = :particles,
 ) -> Findings {
   require totals.size == targets.count(given)
+  claim if targets is :points(_) { result.error <= result.roughness }
 
   if totals.is_empty() or given.size() == 0 { return Findings {} }
 
@@ -106,6 +107,7 @@ pub fn add_rates(
 
 fn Job.add_rates(self, tuning: Tuning, share: F64, edit totals: [Rate]) -> Findings {
   proved require totals.size == @targets.tree.order.size
+  claim @is_one_tree or result.error <= result.roughness
 
   size = max(tuning.branch_size, totals.size.ceil_div(most_branches))
   criterion = plan.Criterion { ..tuning.criterion(@units.core, share), is_one_tree: @is_one_tree }
