@@ -231,7 +231,7 @@ fn Solver.find_overflow(
     some(index) => index < rates.size
   }
 
-  if parallel.find_where(rates, rate => not rate.is_finite()) is none { return none }
+  if rates.all(rate => rate.is_finite()) { return none }
   var suspects = List<Size>.filled_by(rates.size, index => index)
   if min(particles.size, rates.size) > most_rechecked {
     suspects.retain(index => not (rates[index] * 2.0).is_finite())

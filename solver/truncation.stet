@@ -33,10 +33,9 @@ fn unit_of(cell: Cell, core: F64) -> F64 { cell.spread + core }
 
 // Takes in the sources that are on a branch's far lists, while their multipoles are at hand.
 pub fn Truncation.measure(edit self, sources: far.Sources, is_far: [Bool]) {
-  order = @order
-  @sizes.parallel_each((index, edit sizes) => {
-    if is_far[index] and sizes is none { sizes = sizes_of(order, sources, index) }
-  })
+  for index, edit sizes in @sizes {
+    if is_far[index] and sizes is none { sizes = sizes_of(@order, sources, index) }
+  }
 }
 
 // What each squared moment counts for in P(m)². For one particle, that makes P(m) its strength's
