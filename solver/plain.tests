@@ -1,6 +1,5 @@
 // The whole method with no threads, vectors or caches. It defines the bits that the fast code has
 // to give, down to the order of each sum, and shares no arithmetic with it.
-import arrays
 import math { pi }
 import vectors { vec3 }
 import ./particle { Particle, Rate, Vector }
@@ -41,11 +40,13 @@ fn strength_unit(particles: [Particle]) -> Int {
 
 // Returns the `powers` that keep a step's rates and times in a float's range.
 pub fn step_powers(particles: [Particle], core: F64, time: F64) -> [Int; 2] {
-  (length, strength, duration) = (core.frexp().1, strength_unit(particles), time.frexp().1)
-  arrays.map([strength - 2 * length, 2 * strength - 3 * length], unit => {
-    power = max(-unit - 200, 0) + min(200 - unit, 0)
-    if time == 0.0 { power } else { max(duration - 1000, min(power, duration + 1000)) }
-  })
+  (length, strength) = (core.frexp().1, strength_unit(particles))
+  [step_power(strength - 2 * length, time), step_power(2 * strength - 3 * length, time)]
+}
+
+fn step_power(unit: Int, time: F64) -> Int {
+  (power, (_, duration)) = (max(-unit - 200, 0) + min(200 - unit, 0), time.frexp())
+  if time == 0.0 { power } else { max(duration - 1000, min(power, duration + 1000)) }
 }
 
 fn evaluate(
