@@ -6,8 +6,9 @@ None.
 ## Rules that must always hold
 1. Every rate and state of my run has the same bits on any number of threads and on every later
    version, whether or not I ask for the estimate. So do remeshed particles, reports and totals, and
-   the velocities at my points. The record is the version of 2027-01-07. For points, it's the one
-   that carried out "Wrong velocities around rings, and steps that depend on my units".
+   the velocities at my points. The record is the version of 2027-01-07. For points, and for steps
+   whose working overflowed or underflowed, it's the one that carried out "Wrong velocities around
+   rings, and steps that depend on my units".
 2. Every particle acts on every other, and on each of my points, exactly once, whether near or far.
 3. Velocities of clouds, rings, sheets and tubes agree with direct summation within the tolerance of
    their own size, at any count, with cores up to four times the flow's size. That includes

@@ -236,35 +236,37 @@ however you lay them out. Those are measured against their own size, and not the
   Colliding rings with an ordinary core aren't an exception.
 - Points that are all where the flow is almost still, such as right at a stagnation point or near
   the axis of a hollow tube. Outside a flow that nearly cancels, such as a Taylor-Green box, that
-  can begin a few sizes away. Around one ring or a pair, it only begins where their velocity is lost
-  in rounding, which can be at about 100,000 radii. The estimate may not see rounding.
+  can begin a few sizes away. Far from one ring or a pair, it only begins where their velocity is
+  lost in rounding, which can be at about 100,000 radii. The estimate may not see rounding.
 
 They're within the tolerance of a tenth of their *top speed*, which is what a particle would have
 if every strength were square to its offset, and nothing cancelled.
 
 Each evaluation estimates its error, by summing 32 particles or points directly. If that's over half
 the tolerance, it tries again with closer expansions, at most twice. Clouds and rings seldom need
-to. Tracers beside a lone vortex, or a wavy filament, often do. All three tries can take up to about
-twelve times as long as one.
+to. Tracers beside a lone vortex, or a wavy filament, often do. For rates and steps, all three tries
+can take up to about twelve times as long as one.
 
 It doesn't rely on that sample alone. It also works out how large the error could be at every
 particle or point, from the terms that the expansions leave out.
 - If that comes to over three tolerances, a reading tries again. Its third try is far closer than
-  the others, and can take about forty times as long as the first. Points that are all well away
-  from some rings are the likeliest to need it.
+  the others, and much slower. Points that are all well away from some rings are the likeliest to
+  need it. A million of them in a box, beside rings of a million particles, took 6 s at `:modest`
+  and 69 s at `:finest`.
 - If it comes to over half a tolerance, rates and steps sum a second sample, and report the larger
   estimate. That sample grows with the doubt, to every particle of a flow of up to 2,048, or to 256
   of a large one. It brings no further try, so that your runs keep their bits.
 
-So a try can be kept though it's over the tolerance, and the third always is. Each `_with_estimate`
-call tells you that at no extra cost, so watch a run as the example at the top does. Its `error` is
-the estimate for the try that was kept. It's never NaN, and is zero for no particles or no points.
-It's infinite if every velocity came out as zero, and direct summation's didn't.
+So a try can be kept even if it's over the tolerance, because it's the third or because only the
+second sample saw that. Each `_with_estimate` call tells you at no extra cost, so watch a run as the
+example at the top does. Its `error` is the estimate for the try that was kept. It's never NaN, and
+is zero for no particles or no points. It's infinite if every velocity came out as zero, and direct
+summation's didn't.
 
-**The estimate can be too low,** since it comes from a sample, which can pass over a few particles or
-points that have most of the error. Nor does it see all rounding. Read two rings of 500 stations and
-radius 1 that meet head on, at (600000, 800000, 0). `:finest` is over its tolerance there, but the
-estimate is zero, so nothing is reported.
+**The estimate can be too low,** since it comes from a sample, which can pass over a few particles
+or points that have most of the error. Nor does it see all rounding. Read two rings of 500 stations
+and radius 1 that meet head on, at (600000, 800000, 0). `:finest` is over its tolerance there, but
+the estimate is zero, so nothing is reported.
 
 **Stretching has no tolerance of its own.** Where there's little of it, its error can be much
 larger. For two thin rings a diameter apart, it's 20% at `:modest` and 2e-5 at `:fine`.

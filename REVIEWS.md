@@ -1,4 +1,8 @@
 # Reviews
+Bugs 1 to 6 below were dealt with by the ticket "Wrong velocities around rings, and steps that
+depend on my units". The flows of bug 4 keep their bits, and are now reported. The known gaps stay,
+as limits that README.md or NOTES.md states, though the vortex with tracers on its axis is now
+reported too.
 
 ## 2027-01-07, at 1d56b01
 I tried the package from a program that imports it, against a direct sum of my own:

@@ -1,5 +1,5 @@
 #!/usr/bin/env python3
-"""Points are within the tolerance however they're laid out, and tracers that aren't are reported."""
+"""Points are within the tolerance however they lie, and tracers that aren't are reported."""
 import subprocess
 import tempfile
 
@@ -13,7 +13,7 @@ READINGS = [
 
 
 def rows_of(around, batch):
-    """Returns the error in tolerances of each flow at each accuracy, if it's reported, and its line."""
+    """Returns each evaluation's error in tolerances, whether it's reported, and its line."""
     lines = subprocess.check_output([around, *map(str, batch)], text=True).splitlines()
     assert len(lines) == batch[1] * (1 if batch[0] == "opposed" else 3)
     return [(float(line.split()[-2]), line.endswith("true"), line) for line in lines]
