@@ -154,6 +154,19 @@ test "no particles, or one, have nothing to move them" {
   expect Solver.new(0.1).rates(Shape.cloud.particles(1, 1)) == [Rate.zero()]
 }
 
+test "direct rates come in the order of their indexes, which may repeat" {
+  vortex = Particle { position: Vector.zero(), strength: vec3(0.0, 0.0, 500.0 * pi) }
+  particles = [vortex] + shapes.tracers_at([vec3(3.0, 0.0, 0.0), vec3(0.0, 3.0, 0.0)])
+  expected = [vec3(-3.0, 0.0, 0.0), Vector.zero(), vec3(-3.0, 0.0, 0.0), vec3(0.0, 3.0, 0.0)]
+  found = Solver.new(4.0).direct_rates(particles, [2, 0, 2, 1])
+  expect found.size == expected.size
+  for at, rate in found {
+    expect (rate.velocity - expected[at]).length() <= 1e-14 and rate.stretching == Vector.zero()
+  }
+
+  expect Solver.new(4.0).direct_rates(particles, []).is_empty()
+}
+
 test "a core that isn't a positive number is refused" {
   expect Solver.new(each(0.0, -1.0, 1e-320, F64.nan(), F64.infinity())) fails :bad_core
 }

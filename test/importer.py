@@ -5,7 +5,7 @@ import pathlib
 import subprocess
 import tempfile
 
-MAIN = """import lab/smokering { Particle, PointProblem, Problem, Solver }
+MAIN = """import lab/smokering { Particle, PointProblem, Problem, Rate, Solver }
 
 fn advance(edit particles: [Particle]) {
   claim if fails { identical(particles, old particles) }
@@ -29,8 +29,13 @@ fn blames_a_point(solver: Solver, particles: [Particle]) -> Bool {
   false
 }
 
+// A particle's methods come with its type, so a program may use them too.
+fn euler_step(each: Particle, rate: Rate) -> Particle {
+  if each.is_finite() and not each.is_tracer() { each.moved(rate, 0.01) } else { each }
+}
+
 fn main() {
-  var particles = List<Particle>()
+  var particles = List<Particle>().map(each => euler_step(each, Rate.zero()))
   advance(edit particles) catch problem { Log.line("{is_in_settings(problem)}") }
   Log.line("{blames_a_point(Solver.new(0.1), particles)}")
 }

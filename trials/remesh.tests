@@ -179,6 +179,22 @@ test "case 4: a strength that's too large for a float is refused" {
   expect refusal(List.filled(2, on_x_axis(0.0, vec3(1e308, 0.0, 0.0)))) == :overflow
 }
 
+test "a remesh with several faults is refused for the first, and changes nothing" {
+  strong = on_x_axis(0.0, vec3(1e308, 0.0, 0.0))
+  start = [strong, strong, on_x_axis(2e15, vec3(1.0, 0.0, 0.0))]
+  (count, [spacing, viscosity, time, cutoff], message) = each(
+    (3, [0.0, -1.0, -1.0, 2.0], "the spacing must be a finite number above zero"),
+    (3, [1.0, -1.0, -1.0, 2.0], "the viscosity must be a finite number, and not negative"),
+    (3, [1.0, 1.0, -1.0, 2.0], "the time must be a finite number, and not negative"),
+    (3, [1.0, 1.0, 1.0, 2.0], "the cutoff must be from 0 to 1"),
+    (3, [1.0, 1.0, 1.0, 0.0], "viscosity × time / spacing² is over 1/6, so remesh more often"),
+    (3, [1.0, 1.0, 0.0, 0.0], "particle 2 is more than 1000000000000000 spacings from the origin"),
+    (2, [1.0, 1.0, 0.0, 0.0], "a result is too large for a float"),
+  )
+  expect refusal(start[..count], spacing, viscosity, time, cutoff) is some(problem)
+    and problem.text() == message
+}
+
 test "the first unusable particle is named, whatever is wrong with it" {
   (far, bad) = (along_z(-2e15, 1.0), on_x_axis(F64.nan(), zero))
   expect refusal(mixed + [far, bad]) == :too_far(5)

@@ -69,6 +69,36 @@ test "so is a crowd of points with two strays, one of them near a small ring" {
   expect (found[crowd.size + 1] - vec3(0.0, 0.0, -2.37e-4)).length() < 0.1e-4
 }
 
+fn expect_recorded(
+  accuracy: Accuracy,
+  particles: [Particle],
+  points: [Vector],
+  bits: Str,
+  error: F64,
+) {
+  (found, estimate) = Solver.new(0.15, accuracy).velocities_at_with_estimate(particles, points)
+  expect smokering.fingerprint(shapes.tracers_at(found)).hex(16) == bits
+  expect estimate == Estimate { error, is_over_tolerance: false }
+}
+
+test "a grid ahead of one ring gets its recorded bits and estimate, at each accuracy" {
+  set_time_limit(120s)
+  (accuracy, bits, error) = each(
+    (Accuracy.modest, "4692693d55ace702", 7.364042093762508e-4),
+    (Accuracy.fine, "1ab7ad2820d0c6a5", 8.019950262221716e-6),
+    (Accuracy.finest, "cd53c9c1df2f9e4e", 1.1075318431237095e-7),
+  )
+  ahead = grid(41, (i, j) => vec3(5.0 + 1.25 * i, -25.0 + 1.25 * j, 0.0))
+  expect_recorded(accuracy, ring_at(0.0), ahead, bits, error)
+}
+
+test "a wide grid far from two rings that meet head on gets the same bits at each accuracy" {
+  set_time_limit(120s)
+  ahead = grid(41, (i, j) => vec3(50.0, 10.0 * i - 200.0, 10.0 * j - 200.0))
+  rings = ring_at(-1.0) + ring_at(1.0, -1.0)
+  expect_recorded(each(Accuracy.all), rings, ahead, "d6f9c73d97183e65", 0.0)
+}
+
 // Returns two opposed rings that are close together, and then some tracers.
 fn opposed(gap: F64, stations: Int, tracers: [Vector]) -> List<Particle> {
   ring_at(0.0, 1.0, stations) + ring_at(gap, -1.0, stations) + shapes.tracers_at(tracers)
@@ -98,8 +128,12 @@ test "close opposed rings in a wide core keep their bits, and report their miss"
 
 test "so they do beside a grid of tracers" {
   tracers = grid(21, (i, j) => vec3(1.5 * i - 7.5, 1.5 * j - 15.0, 7.5))
-  (error, estimate) = errors_of(Solver.new(6.0), opposed(0.1, 100, tracers), "4696eefe8581b856")
-  expect 2.9e-2 < error < 3.1e-2 and estimate.is_over_tolerance
+  var particles = opposed(0.1, 100, tracers)
+  (error, estimate) = errors_of(Solver.new(6.0), particles, "4696eefe8581b856")
+  expect 2.9e-2 < error < 3.1e-2
+  expect estimate == Estimate { error: 0.030156164510694417, is_over_tolerance: true }
+  expect Solver.new(6.0).step_with_estimate(edit particles, 0.05) == estimate
+  expect smokering.fingerprint(particles).hex(16) == "79f903890a410320"
 }
 
 test "so do six rings that converge" {

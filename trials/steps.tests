@@ -1,4 +1,4 @@
-// A step in other units of strength and length.
+// A step in other units of strength and length, and what it's refused for.
 import smokering { Particle, Ring, Solver, Vector }
 import vectors { vec3 }
 import ./shapes { Shape, in_units }
@@ -73,4 +73,16 @@ test "a step needs no rate to fit a float, though rates that I ask for do" {
 test "a lone vortex stays put, however strong it is and however long the step" {
   start = [Particle { position: vec3(1e-300, 0.0, 0.0), strength: vec3(0.0, 0.0, 1e308) }]
   expect after(Solver.new(each(1e-300, 1.0)), start, each(5e-324, 1.0, -1e308), 1) == start
+}
+
+test "a step is refused for its time step first, and then for the first unusable particle" {
+  (distant, unknown) = (vec3(2e16, 0.0, 0.0), vec3(F64.nan(), 0.0, 0.0))
+  (tracers, time_step, message) = each(
+    ([distant, unknown], F64.nan(), "the time step must be a finite number"),
+    ([distant, unknown], 0.1, "particle 1 is more than 10000000000000000 cores from the origin"),
+    ([unknown, distant], 0.1, "particle 1 has a position or a strength that isn't finite"),
+  )
+  vortex = Particle { position: Vector.zero(), strength: vec3(0.0, 0.0, 1.0) }
+  var particles = [vortex] + shapes.tracers_at(tracers)
+  expect Solver.new(1.0).step(edit particles, time_step) fails problem and "{problem}" == message
 }
