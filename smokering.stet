@@ -18,13 +18,14 @@ import ./solver/audit { Findings, RelativeError }
 import ./solver/cutoff { drop_weak }
 import ./solver/diffusion
 import ./solver/direct
+import ./solver/flow { Flow }
 import ./solver/lattice { Lattice }
 import ./solver/near
-import ./solver/particle { Flow, Pace }
+import ./solver/particle
 import ./solver/passes { Targets }
 import ./solver/series { Series }
 import ./solver/tally
-import ./solver/units { Units }
+import ./solver/units { Pace }
 
 // This is `vectors.Vec3<F64>`, which `vectors.vec3(x, y, z)` makes.
 pub type Vector = particle.Vector
@@ -260,8 +261,8 @@ fn Solver.sum_directly(
   targets: Targets,
   indexes: [Size],
 ) -> List<Rate> {
-  own_units = Units.of(Flow { particles }, @core)
-  flow = own_units.convert(Flow { particles })
+  own_units = Flow { particles }.own_units(@core)
+  flow = Flow { particles }.in_units(own_units)
   converted = List.filled_by(flow.size(), index => flow.at(index))
   parallel.map(indexes, index => own_units.restore(match targets {
     :particles => direct.rate_of(converted, index, own_units.core)
@@ -300,7 +301,7 @@ pub fn Solver.step_with_estimate(self, edit particles: [Particle], time_step: F6
 
   if not time_step.is_finite() { fail :bad_time_step }
   @check(particles)
-  pace = units.pace_of(particles, @core, time_step)
+  pace = Pace.new(Flow { particles }.own_units(@core), time_step)
   (mean, error) = @mean_rates(particles, pace)
   next = @moved(particles, mean, pace)
   found = parallel.filled_by(particles.size, index => next.at(index))

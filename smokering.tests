@@ -263,6 +263,13 @@ fn distance(a: [Particle], b: [Particle]) -> F64 {
   total.sqrt()
 }
 
+test "a caller can move a particle by a rate, for a time" {
+  particle = Particle { position: vec3(1.0, 2.0, 3.0), strength: vec3(4.0, 5.0, 6.0) }
+  rate = Rate { velocity: vec3(2.0, 0.0, 0.0), stretching: vec3(0.0, 0.0, -4.0) }
+  expect particle.moved(rate, 0.5)
+    == Particle { position: vec3(2.0, 2.0, 3.0), strength: vec3(4.0, 5.0, 4.0) }
+}
+
 test "two parallel vortices circle each other at the expected rate" {
   // They're 3 apart with a core of 4, so each moves at 3 / 125 around a circle of radius 1.5.
   strength = vec3(0.0, 0.0, 4.0 * pi)
@@ -404,7 +411,7 @@ fn plain_rates(
   }
 
   passes.Tuning { series, opening, leaf_size, few_pairs, .. } = solver.tuning
-  pace = Pace { velocity_power: powers[0], stretching_power: powers[1] }
+  pace = Pace { velocity_shift: powers[0], stretching_shift: powers[1] }
   share = tries[tries_taken(solver, particles, pace: pace) - 1]
   settings = plain.Settings { order: series.order, opening: opening * share, leaf_size, few_pairs }
   found = plain.rates(particles, solver.core, settings, powers)

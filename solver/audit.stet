@@ -11,8 +11,8 @@ import parallel
 import ./branch { Branch }
 import ./delivery { Leaf }
 import ./far
+import ./flow { Flow }
 import ./octree { Cell, Octree }
-import ./particle { Flow }
 import ./plan { Interactions }
 import ./sample { Sample }
 import ./series { Order }

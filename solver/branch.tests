@@ -1,4 +1,4 @@
-import ./particle { Flow }
+import ./flow { Flow }
 import ../trials/shapes { Shape }
 
 test "the whole branch is the tree" (shape: Shape, extra: u8) {

@@ -3,8 +3,9 @@ import vectors { vec3 }
 import ./branch
 import ./direct
 import ./expansion
+import ./flow { Flow }
 import ./octree
-import ./particle { Flow, Particle, Rate }
+import ./particle { Particle, Rate }
 import ./plan
 import ../trials/shapes { Shape }
 

@@ -6,7 +6,8 @@ part lemmas/octree
 
 import parallel
 import vectors { vec3 }
-import ./particle { Flow, Particle, Vector }
+import ./flow { Flow }
+import ./particle { Particle, Vector }
 import ./rows { Row, Rows, greater, lane, lanes, lesser, set_lane, zero_row, zero_rows }
 
 // A cell holds the places `start..end` of the sorted order, which lie around `center` as

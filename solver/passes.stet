@@ -13,9 +13,10 @@ import ./branch { Branch }
 import ./delivery { Leaf }
 import ./expansion { Local, Multipole }
 import ./far
+import ./flow { Flow }
 import ./near
 import ./octree { Cell, Octree }
-import ./particle { Flow, Particle, Rate, Vector }
+import ./particle { Particle, Rate, Vector }
 import ./plan { Interactions }
 import ./rows { lanes }
 import ./series { Series }
@@ -88,15 +89,15 @@ pub fn add_rates(
 
   if totals.is_empty() or given.size() == 0 { return Findings {} }
 
-  units = Units.of(given, core)
-  flow = units.convert(given)
+  units = given.own_units(core)
+  flow = given.in_units(units)
   tree = tuning.tree_of(flow, units.core)
   sources = Side { flow, tree }
   job = Job { sources, targets: sources, is_one_tree: true, series: tuning.series, units }
   :points(points) = targets else return job.add_rates(tuning, share, edit totals)
 
   tracers = parallel.map(points, position => Particle { position, strength: Vector.zero() })
-  traced = units.convert(Flow { particles: tracers })
+  traced = Flow { particles: tracers }.in_units(units)
   traced_tree = tuning.tree_of(traced, units.core)
   Job { ..job, targets: Side { flow: traced, tree: traced_tree }, is_one_tree: false }.add_rates(
     tuning,
@@ -216,7 +217,9 @@ fn Job.leaves_of(
 
   audit.add(@far_sources(multipoles), needs.far, part, lists, leaves)
   leaves.parallel_each((_, edit leaf) => {
-    for edit rate in leaf.rates { rate = @units.restore(rate * (1.0 / (4.0 * pi))) }
+    for edit rate in leaf.rates {
+      rate = @units.restore(rate * (1.0 / (4.0 * pi)), @sources.flow.pace)
+    }
   })
 
   proof leaves_cover_branch(@targets.tree, part, indexes, leaves)

@@ -1,4 +1,4 @@
-import ./particle { Flow }
+import ./flow { Flow }
 import ../trials/shapes { Shape }
 
 fn tree_of(shape: Shape, count: Size, leaf_size: Size, seed: Int) -> Octree {

@@ -6,8 +6,9 @@
 // Thorup's priority sampling. A poor guess makes the estimate noisier, but doesn't bias it.
 import parallel
 import ./delivery { Leaf }
+import ./flow { Flow }
 import ./near
-import ./particle { Flow, Vector }
+import ./particle { Vector }
 
 data Pick { position: Vector, velocity: Vector, risk: F64, priority: F64 }
 

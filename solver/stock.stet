@@ -5,8 +5,9 @@
 // of other cells are few, and are kept once they're made.
 import parallel
 import ./expansion { Multipole }
+import ./flow { Flow }
 import ./octree { Cell, Octree }
-import ./particle { Flow, Particle }
+import ./particle { Particle }
 import ./plan { Interactions }
 import ./series { Series }
 

@@ -2,7 +2,8 @@ import math { pi }
 import vectors { vec3 }
 import ./branch
 import ./direct
-import ./particle { Flow, Particle, Rate, Vector }
+import ./flow { Flow }
+import ./particle { Particle, Rate, Vector }
 import ./passes { Tuning }
 import ./plan
 import ./stock

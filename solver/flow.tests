@@ -9,13 +9,13 @@ test "the strongest particle sets the unit of strength, wherever it is" {
     strength: vec3(0.0, F64(-1.0).ldexp(exponent), 0.0),
   }
 
-  expected = Units.of(Flow { particles: [strongest] }, 0.1)
+  expected = Flow { particles: [strongest] }.own_units(0.1)
   expect expected.strength != 0
 
   others = Particle { ..strongest, strength: strongest.strength * each(0.0, 1e-3) }
   for place in 0..count by 619 {
     var particles = List.filled(count, others)
     particles[place] = strongest
-    expect Units.of(Flow { particles }, 0.1) == expected
+    expect Flow { particles }.own_units(0.1) == expected
   }
 }
