@@ -8,7 +8,7 @@ part lemmas/passes
 
 import math { pi }
 import parallel
-import ./audit { Audit, Findings }
+import ./audit { Findings, Solved }
 import ./branch { Branch }
 import ./delivery { Leaf }
 import ./expansion { Local, Multipole }
@@ -17,7 +17,9 @@ import ./flow { Flow }
 import ./near
 import ./octree { Cell, Octree }
 import ./particle { Particle, Rate, Vector }
+import ./particle_audit { ParticleAudit }
 import ./plan { Interactions }
+import ./point_audit { PointAudit }
 import ./rows { lanes }
 import ./series { Series }
 import ./stock
@@ -94,43 +96,35 @@ pub fn add_rates(
   tree = tuning.tree_of(flow, units.core)
   sources = Side { flow, tree }
   job = Job { sources, targets: sources, is_one_tree: true, series: tuning.series, units }
-  :points(points) = targets else return job.add_rates(tuning, share, edit totals)
-
-  tracers = parallel.map(points, position => Particle { position, strength: Vector.zero() })
-  traced = Flow { particles: tracers }.in_units(units)
-  traced_tree = tuning.tree_of(traced, units.core)
-  Job { ..job, targets: Side { flow: traced, tree: traced_tree }, is_one_tree: false }.add_rates(
-    tuning,
-    share,
-    edit totals,
-  )
-}
-
-fn Job.add_rates(self, tuning: Tuning, share: F64, edit totals: [Rate]) -> Findings {
-  proved require totals.size == @targets.tree.order.size
-  claim @is_one_tree or result.error <= result.roughness
-
   size = max(tuning.branch_size, totals.size.ceil_div(most_branches))
-  criterion = plan.Criterion { ..tuning.criterion(@units.core, share), is_one_tree: @is_one_tree }
-  var audit = Audit.new(
-    @units.core,
-    @series.order,
-    tuning.tolerance,
-    @sources.tree,
-    is_of_points: not @is_one_tree,
-  )
-  _ = @add_branches(size, criterion, edit audit, edit totals)
-  audit.findings(@sources.flow)
+  criterion = tuning.criterion(units.core, share)
+  match targets {
+    :particles => {
+      var audit = ParticleAudit.new(units.core, tuning.series.order, tuning.tolerance, tree)
+      _ = job.add_branches(size, criterion, edit totals, solved => audit.add(solved))
+      audit.findings(flow)
+    }
+    :points(points) => {
+      tracers = parallel.map(points, position => Particle { position, strength: Vector.zero() })
+      traced = Flow { particles: tracers }.in_units(units)
+      traced_tree = tuning.tree_of(traced, units.core)
+      reading = Job { ..job, targets: Side { flow: traced, tree: traced_tree }, is_one_tree: false }
+      apart = plan.Criterion { ..criterion, is_one_tree: false }
+      var audit = PointAudit.new(units.core, tuning.series.order, tuning.tolerance, tree)
+      _ = reading.add_branches(size, apart, edit totals, solved => audit.add(solved))
+      audit.findings(flow)
+    }
+  }
 }
 
-// Evaluates the targets' tree in branches of about `size` places. For proofs, it returns all the
-// leaves that were delivered.
+// Evaluates the targets' tree in branches of about `size` places, and shows each to the `audit`.
+// For proofs, it returns all the leaves that were delivered.
 fn Job.add_branches(
   self,
   size: Size,
   criterion: plan.Criterion,
-  edit audit: Audit,
   edit totals: [Rate],
+  audit: fn(Solved),
 ) -> ProofOnly<List<Leaf>> {
   proved require totals.size == @targets.tree.order.size
 
@@ -153,7 +147,7 @@ fn Job.add_branches(
 
     part = branch.of(@targets.tree, cuts[k - 1], cuts[k])
     lists = plan.build(@sources.tree, part, criterion)
-    leaves = @leaves_of(part, lists, edit copies, edit multipoles, edit audit)
+    leaves = @leaves_of(part, lists, edit copies, edit multipoles, audit)
     spec before = totals
     delivery.deliver(@targets.tree.order, leaves, edit totals)
     proof delivery.deliveries_add_up(
@@ -185,7 +179,7 @@ fn Job.leaves_of(
   lists: [Interactions],
   edit copies: [List<Particle>],
   edit multipoles: [Multipole],
-  edit audit: Audit,
+  audit: fn(Solved),
 ) -> List<Leaf> {
   proved require every cell in part.cells {
     if cell.is_leaf() { octree.rises(@targets.tree.order, cell.start, cell.end) }
@@ -215,7 +209,7 @@ fn Job.leaves_of(
     expansion.add_rates(@series, locals[leaf.index], center, leaf.particles, edit leaf.rates)
   })
 
-  audit.add(@far_sources(multipoles), needs.far, part, lists, leaves)
+  audit(Solved { part, lists, leaves, sources: @far_sources(multipoles), is_far: needs.far })
   leaves.parallel_each((_, edit leaf) => {
     for edit rate in leaf.rates {
       rate = @units.restore(rate * (1.0 / (4.0 * pi)), @sources.flow.pace)

@@ -4,6 +4,8 @@
 // strong vortex moves. So each one's chance of being picked goes by a guess at its squared error,
 // its *risk*, and a pick counts for as many targets as it stands for. That's Duffield, Lund and
 // Thorup's priority sampling. A poor guess makes the estimate noisier, but doesn't bias it.
+//
+// Samples decide the tries, so a change here changes the bits of some runs.
 import parallel
 import ./delivery { Leaf }
 import ./flow { Flow }

@@ -1,4 +1,5 @@
-// Works out how large each target's error could be, from the terms that its expansions leave out.
+// Works out how large each target's squared error could be, its *doubt*, from the terms that its
+// expansions leave out. Doubts decide a reading's tries, so a change here changes some bits.
 //
 // Take a series of order p, a source at distance ρ whose moments of degree m have the size P(m),
 // and a target that's x from its cell's center. The first terms that are left out give it at most
@@ -101,11 +102,10 @@ pub simd fn Truncation.terms_of(self, target: Cell, list: [u32], sources: [Cell]
   Terms { squares }
 }
 
-// Returns the squared error that each of a leaf's targets could have, from its own far list and its
-// ancestors'.
-pub simd fn Truncation.risks_of(self, leaf: Leaf, part: Branch, terms: [Terms?]) -> List<F64> {
+// Returns the doubt of each of a leaf's targets, from its own far list and its ancestors'.
+pub simd fn Truncation.doubts_of(self, leaf: Leaf, part: Branch, terms: [Terms?]) -> List<F64> {
   positions = leaf.particles.chunks(lanes).map(row => rows_of(row, each => each.position))
-  var risks = List.filled(positions.size * lanes, 0.0), index = leaf.index
+  var doubts = List.filled(positions.size * lanes, 0.0), index = leaf.index
   loop {
     decreases index
 
@@ -122,7 +122,7 @@ pub simd fn Truncation.risks_of(self, leaf: Leaf, part: Branch, terms: [Terms?])
           for k in 0..lanes { sums[k] = sums[k] * ratios[k] + square }
         }
 
-        edit totals = risks[at * lanes..][..lanes]
+        edit totals = doubts[at * lanes..][..lanes]
         for k in 0..lanes { totals[k] += sums[k] }
       }
     }
@@ -131,6 +131,6 @@ pub simd fn Truncation.risks_of(self, leaf: Leaf, part: Branch, terms: [Terms?])
     index = cell.parent
   }
 
-  risks.truncate(leaf.particles.size)
-  risks
+  doubts.truncate(leaf.particles.size)
+  doubts
 }

@@ -9,8 +9,8 @@ import ./plan
 import ./stock
 import ../trials/shapes { Shape, tracers_at }
 
-// Returns the risk at each point, in the real velocities' units, beside its real squared error.
-fn risks_and_errors(particles: [Particle], points: [Vector], order: Order) -> List<(F64, F64)> {
+// Returns the doubt at each point, in the real velocities' units, beside its real squared error.
+fn doubts_and_errors(particles: [Particle], points: [Vector], order: Order) -> List<(F64, F64)> {
   tuning = Tuning { series: Series.new(order), opening: 0.3, leaf_size: 16, few_pairs: 0 }
   (flow, traced, core) = (Flow { particles }, tracers_at(points), 0.5)
   (tree, targets) = (tuning.tree_of(flow, core), tuning.tree_of(Flow { particles: traced }, core))
@@ -31,31 +31,31 @@ fn risks_and_errors(particles: [Particle], points: [Vector], order: Order) -> Li
     if not cell.is_leaf() { continue }
     own = targets.order[cell.start..cell.end]
     leaf = Leaf { index, start: cell.start, particles: own.map(at => traced[at]), rates: [] }
-    for k, risk in truncation.risks_of(leaf, part, terms) {
+    for k, doubt in truncation.doubts_of(leaf, part, terms) {
       exact = direct.rate_of(particles + [traced[own[k]]], particles.size, core)
-      found.push((risk / (4.0 * pi).powi(2), (rates[own[k]] - exact).velocity.length_squared()))
+      found.push((doubt / (4.0 * pi).powi(2), (rates[own[k]] - exact).velocity.length_squared()))
     }
   }
 
   found
 }
 
-test "the risks add up to between the error and twenty times it, near a flow or far from it" {
+test "the doubts add up to between the error and twenty times it, near a flow or far from it" {
   set_time_limit(120s)
   particles = shapes.in_units(each(Shape.cloud, :sheet, :loop_of_line).particles(100, 1), 3, 0)
   away = each(8.0, 50.0, 1000.0)
   points = Shape.cloud.points(200, 2).map(point => (point + vec3(0.5, 0.0, 0.0)) * away)
-  found = risks_and_errors(particles, points, each(5, 6, 10))
+  found = doubts_and_errors(particles, points, each(5, 6, 10))
   ratio = (found.sum(each => each.0) / found.sum(each => each.1)).sqrt()
   expect 1.0 <= ratio <= 20.0
 }
 
-test "two strays have nearly all of a crowd's risk" {
+test "two strays have nearly all of a crowd's doubt" {
   vortex = Particle { position: vec3(4.0, 0.0, 0.0), strength: vec3(0.0, 0.0, 1.0) }
   crowd = Shape.cloud.points(1000, 1).map(point => point * 0.01)
-  found = risks_and_errors([vortex], crowd + [vec3(-1.0, 0.0, 0.0), vec3(1.0, 0.0, 0.0)], 6)
-  risks = found.map(each => each.0).sorted_by(risk => -risk)
-  expect risks[..2].sum() > 0.999 * risks.sum()
+  found = doubts_and_errors([vortex], crowd + [vec3(-1.0, 0.0, 0.0), vec3(1.0, 0.0, 0.0)], 6)
+  doubts = found.map(each => each.0).sorted_by(doubt => -doubt)
+  expect doubts[..2].sum() > 0.999 * doubts.sum()
 }
 
 test "one particle's moments have the sizes of its strength times powers of its distance" {
