@@ -22,9 +22,10 @@ import ./solver/flow { Flow }
 import ./solver/lattice { Lattice }
 import ./solver/near
 import ./solver/particle
-import ./solver/passes { Targets }
+import ./solver/passes
 import ./solver/series { Series }
 import ./solver/tally
+import ./solver/targets { Targets }
 import ./solver/units { Pace }
 
 // This is `vectors.Vec3<F64>`, which `vectors.vec3(x, y, z)` makes.

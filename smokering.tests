@@ -588,7 +588,11 @@ fn work_each(accuracy: Accuracy, particles: [Particle], core: F64, share: F64) -
   tuning = accuracy.tuning()
   tree = tuning.tree_of(Flow { particles }, core)
   var work = 0
-  for target, lists in plan.build(tree, branch.whole(tree), tuning.criterion(core, share)) {
+  for target, lists in plan.build(
+    tree,
+    branch.whole(tree),
+    tuning.criterion(core, :particles, share),
+  ) {
     work += lists.far.size * tuning.few_pairs
     work += tree.cells[target].count() * lists.near.sum(source => tree.cells[source].count())
   }

@@ -9,9 +9,10 @@ import ./octree { Cell }
 import ./particle { Particle, Rate, Vector }
 import ./roots
 import ./rows { Row, Rows, lane, lanes, rows_of, zero_row, zero_rows }
+import ./targets { Targets }
 
 // Some of a leaf's particles, and their three sums so far.
-data Targets {
+data TargetRow {
   position: Rows = zero_rows,
   strength: Rows = zero_rows,
   velocity: Rows = zero_rows,
@@ -37,8 +38,7 @@ pub data Sources {
   cells: [Cell],
   particles: [List<Particle>],
   core: F64,
-  // Whether the targets are in this tree too, so that each has to leave itself out.
-  has_targets: Bool = true,
+  targets: Targets = :particles,
 }
 
 // Returns 4π times the rate that the `near` cells give to each of a leaf's `particles`.
@@ -46,14 +46,14 @@ pub fn rates(sources: Sources, leaf: Cell, particles: [Particle], near: [u32]) -
   require 1.0 / max_length <= sources.core <= max_length
   require particles.all(each => is_in_reach(each.position))
 
-  // In one tree, each source is some leaf's own particle, and is checked there.
-  require sources.has_targets
+  // If the targets are the particles, each source is some leaf's own, and is checked there.
+  require sources.targets is :particles
     or near.all(index => sources.particles[index].all(each => is_in_reach(each.position)))
   claim result.size == leaf.count()
 
   Sources { cells, core, .. } = sources
   var all = particles.chunks(lanes).map(row => {
-    Targets {
+    TargetRow {
       position: rows_of(row, each => each.position),
       strength: rows_of(row, each => each.strength),
     }
@@ -63,8 +63,8 @@ pub fn rates(sources: Sources, leaf: Cell, particles: [Particle], near: [u32]) -
   count = near.sum(index => cells[index].count())
   run.reserve(min(run_size, count))
 
-  // Where the leaf's own particles start, counting from the start of the run.
-  var own = if sources.has_targets { own_position(cells, leaf, near) } else { count }
+  // Where the leaf's own particles start, counting from the start of the run. A point isn't in it.
+  var own = if sources.targets is :particles { own_position(cells, leaf, near) } else { count }
   for index in near {
     var rest = sources.particles[index][..cells[index].count()]
     while run.size + rest.size > run_size {
@@ -89,7 +89,7 @@ pub fn velocities(sources: [Particle], positions: [Vector], core: F64) -> List<V
   require 1.0 / max_length <= core <= max_length
   require sources.all(each => is_in_reach(each.position)), positions.all(each => is_in_reach(each))
 
-  var all = positions.chunks(lanes).map(row => Targets { position: rows_of(row, each => each) })
+  var all = positions.chunks(lanes).map(row => TargetRow { position: rows_of(row, each => each) })
   add_run(edit all, positions.size, sources, sources.size, core * core)
   List.filled_by(positions.size, at => lane(all[at / lanes].velocity, at % lanes))
 }
@@ -107,7 +107,7 @@ fn own_position(cells: [Cell], leaf: Cell, near: [u32]) -> Int {
   before
 }
 
-fn Targets.rate(self, k: Size) -> Rate {
+fn TargetRow.rate(self, k: Size) -> Rate {
   stretching = lane(@strength, k).cross(lane(@spin, k)) - lane(@strain, k) * 3.0
   Rate { velocity: lane(@velocity, k), stretching }
 }
@@ -132,7 +132,7 @@ type Pipeline = [[Pairs; group_size]; 8]
 
 // Adds some sources to the sums of `count` targets. Source `own + k`, if there is one, is target k.
 simd fn add_run(
-  edit all: [Targets],
+  edit all: [TargetRow],
   count: Size,
   sources: [Particle],
   own: Int,
@@ -144,12 +144,12 @@ simd fn add_run(
   for row, edit targets in all {
     first = row * lanes
     if count - first > half_row {
-      var now = Targets {}
+      var now = TargetRow {}
       copy_lanes<lanes>(targets, edit now)
       add_to_row(edit now, sources, own + first, core_squared, edit pipeline)
       copy_lanes<lanes>(now, edit targets)
     } else {
-      var now = Targets {}
+      var now = TargetRow {}
       copy_lanes<half_row>(targets, edit now)
       add_plainly<half_row>(edit now, sources, own + first, core_squared, edit pipeline[0][0])
       copy_lanes<half_row>(now, edit targets)
@@ -161,7 +161,7 @@ simd fn add_run(
 const half_row = lanes / 2
 
 inline fn add_to_row(
-  edit targets: Targets,
+  edit targets: TargetRow,
   sources: [Particle],
   own: Int,
   core_squared: F64,
@@ -197,7 +197,7 @@ inline fn add_to_row(
 // Adds one source at a time to the first n lanes. A lane is left out by its number, which can only
 // be done in memory, so just that goes through `spare`.
 inline fn add_plainly<n>(
-  edit targets: Targets,
+  edit targets: TargetRow,
   sources: [Particle],
   own: Int,
   core_squared: F64,
@@ -218,7 +218,7 @@ inline fn add_plainly<n>(
 // The first source of a group gets its 1 / ρ from the divider, and the others by multiplying, which
 // keeps both kinds of unit busy. The divider's two slow steps are kept apart for the same reason.
 inline fn prepare(
-  targets: Targets,
+  targets: TargetRow,
   source: Vector,
   core_squared: F64,
   newest: Int,
@@ -249,7 +249,7 @@ inline fn prepare(
 }
 
 // Copying a lane at a time lets `now` stay in registers.
-inline fn copy_lanes<n>(from: Targets, edit to: Targets) {
+inline fn copy_lanes<n>(from: TargetRow, edit to: TargetRow) {
   for axis in 0..3 {
     for k in 0..n {
       to.position[axis][k] = from.position[axis][k]
@@ -263,7 +263,7 @@ inline fn copy_lanes<n>(from: Targets, edit to: Targets) {
 
 // Whether a lane's ρ² is in the range of `roots`, if its lengths are ones that `rates` accepts.
 spec fn keeps_range(
-  targets: Targets,
+  targets: TargetRow,
   source: Vector,
   core_squared: F64,
   pairs: Pairs,
@@ -281,7 +281,7 @@ spec fn is_a_cores_square(x: F64) -> Bool {
   roots.least * 2.0 <= x <= 2.0 * max_length * max_length
 }
 
-inline fn measure<n>(targets: Targets, source: Vector, core_squared: F64, edit pairs: Pairs) {
+inline fn measure<n>(targets: TargetRow, source: Vector, core_squared: F64, edit pairs: Pairs) {
   claim every k in 0..n { keeps_range(targets, source, core_squared, pairs, k) }
 
   for k in 0..n {
@@ -300,7 +300,7 @@ inline fn leave_out(k: Int, edit pairs: Pairs) {
   if 0 <= k < lanes { pairs.inverse[k] = 0.0 }
 }
 
-inline fn add_pairs<n>(edit targets: Targets, a: Vector, pairs: Pairs) {
+inline fn add_pairs<n>(edit targets: TargetRow, a: Vector, pairs: Pairs) {
   for k in 0..n {
     (x, y, z) = (pairs.offset[0][k], pairs.offset[1][k], pairs.offset[2][k])
     inverse_squared = pairs.inverse[k] * pairs.inverse[k]

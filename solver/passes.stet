@@ -23,6 +23,7 @@ import ./point_audit { PointAudit }
 import ./rows { lanes }
 import ./series { Series }
 import ./stock
+import ./targets { Targets }
 import ./units { Units }
 
 // Trades time against error.
@@ -49,19 +50,13 @@ pub fn Tuning.tree_of(self, flow: Flow, core: F64) -> Octree {
   octree.build(flow, @leaf_size, least_radius_in_cores * core)
 }
 
-pub fn Tuning.criterion(self, core: F64, share: F64 = 1.0) -> plan.Criterion {
-  plan.Criterion { opening: @opening * share, core, few_pairs: @few_pairs, is_wary: @is_wary }
-}
-
-// What an evaluation finds the rates of: the flow's own particles, or a tracer at each of some
-// points. Points get a tree of their own, so no work goes into the particles' rates, and those can
-// neither overflow nor hide the points' error from the audit.
-pub type Targets = particles | points([Vector])
-
-pub fn Targets.count(self, flow: Flow) -> Size {
-  match self {
-    :particles => flow.size()
-    :points(points) => points.size
+pub fn Tuning.criterion(self, core: F64, targets: Targets, share: F64 = 1.0) -> plan.Criterion {
+  plan.Criterion {
+    opening: @opening * share,
+    core,
+    few_pairs: @few_pairs,
+    targets,
+    is_wary: @is_wary,
   }
 }
 
@@ -69,7 +64,13 @@ pub fn Targets.count(self, flow: Flow) -> Size {
 data Side { flow: Flow, tree: read Octree }
 
 // What all the branches of one evaluation share.
-data Job { sources: Side, targets: Side, is_one_tree: Bool, series: read Series, units: Units }
+data Job {
+  targets: Targets,
+  source_side: Side,
+  target_side: Side,
+  tuning: read Tuning,
+  units: Units,
+}
 
 // A total to add rates to. It's minus zero, the one float that changes no bit of a sum.
 pub const blank_total = Rate.zero() * -1.0
@@ -94,64 +95,62 @@ pub fn add_rates(
   units = given.own_units(core)
   flow = given.in_units(units)
   tree = tuning.tree_of(flow, units.core)
-  sources = Side { flow, tree }
-  job = Job { sources, targets: sources, is_one_tree: true, series: tuning.series, units }
-  size = max(tuning.branch_size, totals.size.ceil_div(most_branches))
-  criterion = tuning.criterion(units.core, share)
+  side = Side { flow, tree }
+  job = Job { targets, source_side: side, target_side: side, tuning, units }
   match targets {
     :particles => {
       var audit = ParticleAudit.new(units.core, tuning.series.order, tuning.tolerance, tree)
-      _ = job.add_branches(size, criterion, edit totals, solved => audit.add(solved))
+      _ = job.add_branches(share, edit totals, solved => audit.add(solved))
       audit.findings(flow)
     }
     :points(points) => {
       tracers = parallel.map(points, position => Particle { position, strength: Vector.zero() })
       traced = Flow { particles: tracers }.in_units(units)
       traced_tree = tuning.tree_of(traced, units.core)
-      reading = Job { ..job, targets: Side { flow: traced, tree: traced_tree }, is_one_tree: false }
-      apart = plan.Criterion { ..criterion, is_one_tree: false }
+      reading = Job { ..job, target_side: Side { flow: traced, tree: traced_tree } }
       var audit = PointAudit.new(units.core, tuning.series.order, tuning.tolerance, tree)
-      _ = reading.add_branches(size, apart, edit totals, solved => audit.add(solved))
+      _ = reading.add_branches(share, edit totals, solved => audit.add(solved))
       audit.findings(flow)
     }
   }
 }
 
-// Evaluates the targets' tree in branches of about `size` places, and shows each to the `audit`.
-// For proofs, it returns all the leaves that were delivered.
+// Evaluates the targets' tree a branch at a time, and shows each to the `audit`. For proofs, it
+// returns all the leaves that were delivered.
 fn Job.add_branches(
   self,
-  size: Size,
-  criterion: plan.Criterion,
+  share: F64,
   edit totals: [Rate],
   audit: fn(Solved),
 ) -> ProofOnly<List<Leaf>> {
-  proved require totals.size == @targets.tree.order.size
+  proved require totals.size == @target_side.tree.order.size
 
   // Each target is in exactly one of those leaves, and its total gains just its rate from there.
   claim every place in 0..totals.size { delivery.times_held(result, place) == 1 }
-  claim delivery.is_delivered(@targets.tree.order, result, 0, old totals, totals)
+  claim delivery.is_delivered(@target_side.tree.order, result, 0, old totals, totals)
 
-  var copies = List.filled(@sources.tree.cells.size, List<Particle>())
-  var multipoles = List.filled(@sources.tree.cells.size, Multipole())
+  size = max(@tuning.branch_size, totals.size.ceil_div(most_branches))
+  criterion = @tuning.criterion(@units.core, @targets, share)
+  var copies = List.filled(@source_side.tree.cells.size, List<Particle>())
+  var multipoles = List.filled(@source_side.tree.cells.size, Multipole())
   spec var delivered = List<Leaf>()
-  proof octree.order_has_no_repeats(@targets.tree)
-  cuts = branch.cuts_of(@targets.tree, size)
+  proof octree.order_has_no_repeats(@target_side.tree)
+  cuts = branch.cuts_of(@target_side.tree, size)
   for k in 1..cuts.size {
     invariant every place: Size {
       delivery.times_held(delivered, place) == Int(place < cuts[k - 1])
     }
 
     // The totals have gained the rates of the branches so far, and nothing else.
-    invariant delivery.is_delivered(@targets.tree.order, delivered, 0, old totals, totals)
+    invariant delivery.is_delivered(@target_side.tree.order, delivered, 0, old totals, totals)
 
-    part = branch.of(@targets.tree, cuts[k - 1], cuts[k])
-    lists = plan.build(@sources.tree, part, criterion)
+    part = branch.of(@target_side.tree, cuts[k - 1], cuts[k])
+    lists = plan.build(@source_side.tree, part, criterion)
     leaves = @leaves_of(part, lists, edit copies, edit multipoles, audit)
     spec before = totals
-    delivery.deliver(@targets.tree.order, leaves, edit totals)
+    delivery.deliver(@target_side.tree.order, leaves, edit totals)
     proof delivery.deliveries_add_up(
-      @targets.tree.order,
+      @target_side.tree.order,
       delivered,
       leaves,
       0,
@@ -182,41 +181,47 @@ fn Job.leaves_of(
   audit: fn(Solved),
 ) -> List<Leaf> {
   proved require every cell in part.cells {
-    if cell.is_leaf() { octree.rises(@targets.tree.order, cell.start, cell.end) }
+    if cell.is_leaf() { octree.rises(@target_side.tree.order, cell.start, cell.end) }
   }
 
-  claim are_leaves_of(@targets.tree, part, result)
+  claim are_leaves_of(@target_side.tree, part, result)
 
-  needs = stock.needs_of(@sources.tree, lists)
+  needs = stock.needs_of(@source_side.tree, lists)
   indexes = leaf_indexes(part.cells)
 
   // Near and far run side by side, so that each fills the gaps between the other's loops.
   var (locals, leaves) = parallel.both_complete(
     () => {
-      stock.keep_multipoles(@sources.flow, @sources.tree, @series, needs.far, edit multipoles)
+      stock.keep_multipoles(
+        @source_side.flow,
+        @source_side.tree,
+        @tuning.series,
+        needs.far,
+        edit multipoles,
+      )
       var locals = @pass_across(part, lists, @far_sources(multipoles))
       @pass_down(part, edit locals)
       locals
     },
     () => {
-      stock.keep_particles(@sources.flow, @sources.tree, needs.near, edit copies)
+      stock.keep_particles(@source_side.flow, @source_side.tree, needs.near, edit copies)
       @sum_near(part, indexes, lists, copies)
     },
   )
 
   leaves.parallel_each((_, edit leaf) => {
     center = part.cells[leaf.index].center
-    expansion.add_rates(@series, locals[leaf.index], center, leaf.particles, edit leaf.rates)
+    expansion.add_rates(@tuning.series, locals[leaf.index], center, leaf.particles, edit leaf.rates)
   })
 
   audit(Solved { part, lists, leaves, sources: @far_sources(multipoles), is_far: needs.far })
   leaves.parallel_each((_, edit leaf) => {
     for edit rate in leaf.rates {
-      rate = @units.restore(rate * (1.0 / (4.0 * pi)), @sources.flow.pace)
+      rate = @units.restore(rate * (1.0 / (4.0 * pi)), @source_side.flow.pace)
     }
   })
 
-  proof leaves_cover_branch(@targets.tree, part, indexes, leaves)
+  proof leaves_cover_branch(@target_side.tree, part, indexes, leaves)
   leaves
 }
 
@@ -230,15 +235,15 @@ fn Job.sum_near(
   claim have_places_of(part.cells, indexes, result)
 
   sources = near.Sources {
-    cells: @sources.tree.cells,
+    cells: @source_side.tree.cells,
     particles: copies,
     core: @units.core,
-    has_targets: @is_one_tree,
+    targets: @targets,
   }
 
   parallel.map(indexes, index => {
     cell = part.cells[index]
-    particles = stock.particles_of(@targets.flow, @targets.tree, cell)
+    particles = stock.particles_of(@target_side.flow, @target_side.tree, cell)
     rates = near.rates(sources, cell, particles, lists[index].near)
     Leaf { index, start: cell.start, particles, rates }
   })
@@ -256,7 +261,7 @@ fn leaf_indexes(cells: [Cell]) -> List<Size> {
 }
 
 fn Job.far_sources(self, multipoles: [Multipole]) -> far.Sources {
-  far.Sources { cells: @sources.tree.cells, multipoles, core: @units.core }
+  far.Sources { cells: @source_side.tree.cells, multipoles, core: @units.core }
 }
 
 // Returns what each cell's far list gives to its local.
@@ -276,7 +281,7 @@ fn Job.pass_across(self, part: Branch, lists: [Interactions], sources: far.Sourc
       targets.push(far.Target { center: part.cells[index].center, far: lists[index].far })
     }
 
-    far.gather(@series, sources, targets)
+    far.gather(@tuning.series, sources, targets)
   })
 
   var locals = List.filled(lists.size, Local())
@@ -307,6 +312,6 @@ fn Job.pass_down_level(self, part: Branch, first: Size, parents: [Local], edit b
     cell = part.cells[first + at]
     if cell.is_leaf() { return }
     children = part.cells[cell.first_child..cell.child_end]
-    expansion.pass_down(@series, cell, parents[at], children, edit locals)
+    expansion.pass_down(@tuning.series, cell, parents[at], children, edit locals)
   })
 }

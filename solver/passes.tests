@@ -1,5 +1,6 @@
 import vectors { vec3 }
 import ./direct
+import ./particle { Vector }
 import ./plain
 import ../trials/shapes { Shape }
 

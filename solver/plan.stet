@@ -7,6 +7,7 @@ part lemmas/plan
 import parallel
 import ./branch { Branch }
 import ./octree { Cell, Octree }
+import ./targets { Targets }
 
 // The indexes of the cells that act on one cell. A particle feels the far cells of its leaf and of
 // each of that leaf's ancestors, and the near cells of its leaf.
@@ -19,8 +20,7 @@ pub data Criterion {
   core: F64,
   // A leaf sums a source directly if they have no more pairs than this, since that's cheaper.
   few_pairs: Size,
-  // Whether the targets are cells of the sources' own tree. If not, their places are unrelated.
-  is_one_tree: Bool = true,
+  targets: Targets = :particles,
   // Whether to allow for strays among the targets, and for sources whose strengths cancel.
   is_wary: Bool = false,
 }
@@ -33,7 +33,8 @@ fn Criterion.is_far(self, target: Cell, source: Cell) -> Bool {
   reach =
     (if @is_wary { target.spread / octree.least_spread } else { target.spread }) + source.spread
   squared = (target.center - source.center).length_squared() + @core * @core / 4.0
-  reach * reach < @opening * @opening * squared and not (@is_one_tree and is_nested(target, source))
+  reach * reach < @opening * @opening * squared
+    and not (@targets is :particles and is_nested(target, source))
 }
 
 // Between a cell and its own part, an expansion's error would make a particle act on itself.

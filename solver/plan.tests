@@ -97,11 +97,12 @@ test "eight times the particles take far less than eight times the work each" {
 // Does that for a wary plan, whose targets have a tree of their own.
 fn wary_work_each(flow: Shape, layout: Shape, count: Size) -> F64 {
   (tree, part) = (tree_of(flow, count, 4, 4), branch.whole(tree_of(layout, count, 4, 5)))
+  points = layout.points(count, 5)
   criterion = Criterion {
     opening: 0.8,
     core: 1e-4,
     few_pairs: 0,
-    is_one_tree: false,
+    targets: :points(points),
     is_wary: true,
   }
 

@@ -15,7 +15,7 @@ fn doubts_and_errors(particles: [Particle], points: [Vector], order: Order) -> L
   (flow, traced, core) = (Flow { particles }, tracers_at(points), 0.5)
   (tree, targets) = (tuning.tree_of(flow, core), tuning.tree_of(Flow { particles: traced }, core))
   part = branch.whole(targets)
-  lists = plan.build(tree, part, plan.Criterion { ..tuning.criterion(core), is_one_tree: false })
+  lists = plan.build(tree, part, tuning.criterion(core, :points(points)))
   is_far = stock.needs_of(tree, lists).far
   var multipoles = List.filled(tree.cells.size, Multipole())
   stock.keep_multipoles(flow, tree, tuning.series, is_far, edit multipoles)
