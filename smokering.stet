@@ -9,7 +9,7 @@ pub module
 
 must terminate
 
-part points, remesh, ring
+part overflow, points, remesh, ring, runge_kutta, tries
 
 import math { tau }
 import parallel
@@ -53,29 +53,6 @@ pub data Estimate { error: F64, is_over_tolerance: Bool }
 
 fn Accuracy.judge(self, error: RelativeError) -> Estimate {
   Estimate { error, is_over_tolerance: error > @tolerance }
-}
-
-// Changing any of these changes the bits of every run, so that old runs no longer replay.
-fn Accuracy.tuning(self) -> passes.Tuning {
-  (order, opening, leaf_size, few_pairs) = match self {
-    :modest => (6, 0.38, 64, 64)
-    :fine => (10, 0.3, 160, 512)
-    :finest => (12, 0.25, 256, 1024)
-  }
-
-  passes.Tuning { series: Series.new(order), opening, leaf_size, few_pairs, tolerance: @tolerance }
-}
-
-// A reading's last try. Far from some rings, the terms that matter start two or three degrees up
-// their series, so a smaller opening alone can't make up for a short one.
-fn Accuracy.closest_tuning(self) -> passes.Tuning {
-  opening = match self {
-    :modest => 0.25
-    :fine => 0.175
-    :finest => 0.125
-  }
-
-  passes.Tuning { ..Accuracy.finest.tuning(), opening, is_wary: true, tolerance: @tolerance }
 }
 
 // The farthest that a coordinate may be from zero, in cores. Around there, one float is a core away
@@ -169,81 +146,6 @@ spec fn Solver.is_first_unusable(self, particles: [Particle], index: Int) -> Boo
   particles.find_where(each => not @is_usable(each)) == index
 }
 
-// The shares of its opening that an evaluation tries in turn, until it's accurate enough. They're
-// few, so that the work stays linear even for velocities that cancel to nothing. Points get the
-// `closest_tuning` in place of the last.
-const tries = [1.0, 0.7, 0.5]
-
-// Returns the rates of the try that was kept, and their estimated error.
-fn Solver.rates_of(self, flow: Flow, targets: Targets = :particles) -> (List<Rate>, RelativeError) {
-  // However large the flow, rough rates are only kept once the tries have run out.
-  claim passes.add_rates.calls.size <= 3
-  claim last passes.add_rates returned found
-    and (found.roughness <= @accuracy.tolerance / 2.0 or passes.add_rates.calls.size == 3)
-  claim last passes.add_rates returned found and result.1 == found.error
-
-  // Points have no second sample, so their whole estimate counts toward another try.
-  claim if targets is :points(_) {
-    result.1 <= @accuracy.tolerance / 2.0 or passes.add_rates.calls.size == 3
-  }
-
-  var totals = passes.blank_totals(targets.count(flow)), found = Findings {}
-  for number in 0..tries.size {
-    if number > 0 { totals.fill(passes.blank_total) }
-    found = @add_rates(flow, number, edit totals, targets)
-    if @is_accurate_enough(found) { break }
-  }
-
-  (totals, found.error)
-}
-
-// The roughness is only an estimate, so it has to be within half of the tolerance.
-fn Solver.is_accurate_enough(self, found: Findings) -> Bool {
-  found.roughness <= @accuracy.tolerance / 2.0
-}
-
-// Makes one try, counting from 0, and returns what its audit found.
-fn Solver.add_rates(
-  self,
-  flow: Flow,
-  number: Size,
-  edit totals: [Rate],
-  targets: Targets = :particles,
-) -> Findings {
-  if targets is :points(_) and number == tries.size - 1 {
-    passes.add_rates(flow, @core, @accuracy.closest_tuning(), edit totals, targets: targets)
-  } else {
-    passes.add_rates(flow, @core, @tuning, edit totals, tries[number], targets)
-  }
-}
-
-// So many direct sums for each particle and point take about as long as an evaluation.
-const most_rechecked = 1024
-
-// Returns the first target whose rate is too large for a float. An expansion's error can be too
-// large where the rate isn't, so if any came out so, the suspects first get their direct sums.
-fn Solver.find_overflow(
-  self,
-  particles: [Particle],
-  targets: Targets,
-  edit rates: [Rate],
-) -> Size? {
-  claim match result {
-    none => rates.all(rate => rate.is_finite())
-    some(index) => index < rates.size
-  }
-
-  if rates.all(rate => rate.is_finite()) { return none }
-  var suspects = List<Size>.filled_by(rates.size, index => index)
-  if min(particles.size, rates.size) > most_rechecked {
-    suspects.retain(index => not (rates[index] * 2.0).is_finite())
-    suspects.truncate(most_rechecked)
-  }
-
-  for at, rate in @sum_directly(particles, targets, suspects) { rates[suspects[at]] = rate }
-  rates.find_where(rate => not rate.is_finite())
-}
-
 // Returns the rates of the particles at `indexes` by direct summation, to check the error on your
 // own flow. Each one takes a pass over all of the particles.
 pub fn Solver.direct_rates(self, particles: [Particle], indexes: [Size]) -> List<Rate>
@@ -309,57 +211,6 @@ pub fn Solver.step_with_estimate(self, edit particles: [Particle], time_step: F6
   @check(found)
   particles.copy_from(found)
   @accuracy.judge(error)
-}
-
-// Returns the weighted mean of a step's four rates, and the largest of their estimated errors. Only
-// three lists of them are alive at once, unless the last stage needs another try.
-fn Solver.mean_rates(self, particles: [Particle], pace: Pace) -> (List<Rate>, RelativeError)
-    fails Problem {
-  var (ends, first_error) = @rates_of(Flow { particles, pace })
-  (second, second_error) = @rates_of(@moved(particles, ends, pace.halved()))
-  (third, third_error) = @rates_of(@moved(particles, second, pace.halved()))
-  last = @moved(particles, third, pace)
-  found = @add_rates(last, 0, edit ends)
-  var last_error = found.error
-  if not @is_accurate_enough(found) {
-    // The rough rates can't be taken out of the sum, so both of its parts are worked out again.
-    ends = @rates_of(Flow { particles, pace }).0
-    (fourth, fourth_error) = @rates_of(last)
-    ends.parallel_each((index, edit sum) => { sum += fourth[index] })
-    last_error = fourth_error
-  }
-
-  ends.parallel_each((index, edit sum) => {
-    sum = (sum + (second[index] + third[index]) * 2.0) / 6.0
-  })
-
-  (ends, max(max(first_error, second_error), max(third_error, last_error)))
-}
-
-// How many particles a thread checks at a time.
-const check_size = 1024
-
-// Returns the particles as they'd be after the pace's time at these rates, if they're still usable.
-fn Solver.moved(self, particles: [Particle], rates: [Rate], pace: Pace) -> Flow fails Problem {
-  require rates.size == particles.size
-
-  flow = Flow { particles, rates, pace }
-  are_usable = parallel.filled_by(flow.size().ceil_div(check_size), chunk => {
-    for index in chunk * check_size..min((chunk + 1) * check_size, flow.size()) {
-      if not @is_usable(flow.at(index)) { return false }
-    }
-
-    true
-  })
-
-  // An overflow anywhere is reported ahead of a particle that's too far.
-  if are_usable.has(false) {
-    all = List.filled_by(flow.size(), index => flow.at(index))
-    if all.find_where(each => not each.is_finite()) is some(index) { fail :overflow(index) }
-    @check(all)
-  }
-
-  flow
 }
 
 fn Solver.check(self, particles: [Particle]) fails Problem {
