@@ -1,29 +1,36 @@
 // The four stages of a step, by the classical Runge-Kutta method.
 part of smokering
 
-// Returns the weighted mean of a step's four rates, and the largest of their estimated errors. Only
-// three lists of them are alive at once, unless the last stage needs another try.
+// Returns the weighted mean of a step's four rates, and the largest of their estimated errors.
 fn Solver.mean_rates(self, particles: [Particle], pace: Pace) -> (List<Rate>, RelativeError)
     fails Problem {
-  var (ends, first_error) = @rates_of(Flow { particles, pace })
-  (second, second_error) = @rates_of(@moved(particles, ends, pace.halved()))
+  start = Flow { particles, pace }
+  var (sums, first_error) = @rates_of(start)
+  (second, second_error) = @rates_of(@moved(particles, sums, pace.halved()))
   (third, third_error) = @rates_of(@moved(particles, second, pace.halved()))
-  last = @moved(particles, third, pace)
-  found = @add_rates(last, 0, edit ends)
-  var last_error = found.error
-  if not @is_accurate_enough(found) {
-    // The rough rates can't be taken out of the sum, so both of its parts are worked out again.
-    ends = @rates_of(Flow { particles, pace }).0
-    (fourth, fourth_error) = @rates_of(last)
-    ends.parallel_each((index, edit sum) => { sum += fourth[index] })
-    last_error = fourth_error
-  }
-
-  ends.parallel_each((index, edit sum) => {
+  last_error = @add_last_stage(start, @moved(particles, third, pace), edit sums)
+  sums.parallel_each((index, edit sum) => {
     sum = (sum + (second[index] + third[index]) * 2.0) / 6.0
   })
 
-  (ends, max(max(first_error, second_error), max(third_error, last_error)))
+  (sums, max(max(first_error, second_error), max(third_error, last_error)))
+}
+
+// Adds the last stage's rates to `sums`, which holds the first's, and returns their estimated
+// error.
+//
+// That's what `rates_of(last)` gives, but it would need a fourth list of rates, and those lists are
+// most of a step's memory. The mean only needs the sum of these two, and a first try is nearly
+// always kept. So that try adds straight into the first stage's list.
+fn Solver.add_last_stage(self, first: Flow, last: Flow, edit sums: List<Rate>) -> RelativeError {
+  found = @make_try(0, last, edit sums)
+  if @is_accurate_enough(found) { return found.error }
+
+  // The rough rates can't be taken out of the sums, so both stages are worked out again.
+  sums = @rates_of(first).0
+  (rates, error) = @rates_of(last)
+  sums.parallel_each((index, edit sum) => { sum += rates[index] })
+  error
 }
 
 // How many particles a thread checks at a time.

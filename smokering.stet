@@ -92,13 +92,13 @@ pub Problem is Shown {
 }
 
 // Holds no state of a run, so one solver can serve any number of them.
-pub type Solver { pub readonly core: F64, pub readonly accuracy: Accuracy, tuning: passes.Tuning }
+pub type Solver { pub readonly core: F64, pub readonly accuracy: Accuracy }
 
 // `core` is the radius over which every particle is smoothed. To stand for a smooth flow, particles
 // should be no more than about a core apart.
 pub fn Solver.new(core: F64, accuracy: Accuracy = :modest) -> Solver fails Problem {
   if not (F64.smallest_normal() <= core <= F64.max_value()) { fail :bad_core }
-  Solver { core, accuracy, tuning: accuracy.tuning() }
+  Solver { core, accuracy }
 }
 
 // Returns each particle's rate. A particle with no strength is a tracer, which reads the velocity

@@ -145,7 +145,7 @@ test "the deepest flow that's accepted is evaluated" {
     }
   })
 
-  expect 115 < Accuracy.modest.tuning().tree_of(Flow { particles }, 1.0).depth() < 130
+  expect 115 < Accuracy.modest.tuning(0).tree_of(Flow { particles }, 1.0).depth() < 130
   expect error_of(Solver.new(1.0), particles, rate => rate.velocity) <= Accuracy.modest.tolerance
 }
 
@@ -390,13 +390,13 @@ fn tries_taken(
   targets: Targets = :particles,
   pace: Pace = Pace {},
 ) -> Int {
-  for number in 0..tries.size {
+  for number in 0..try_count {
     var totals = passes.blank_totals(targets.count(Flow { particles }))
-    found = solver.add_rates(Flow { particles, pace }, number, edit totals, targets)
+    found = solver.make_try(number, Flow { particles, pace }, edit totals, targets)
     if solver.is_accurate_enough(found) { return number + 1 }
   }
 
-  tries.size
+  try_count
 }
 
 // Returns the plain version's rates, and what the audit estimates for that try.
@@ -410,15 +410,14 @@ fn plain_rates(
     if each.position.max_abs_component() / solver.core > 1e16 { fail :too_far(index) }
   }
 
-  passes.Tuning { series, opening, leaf_size, few_pairs, .. } = solver.tuning
+  passes.Tuning { series, opening, leaf_size, few_pairs, .. } = solver.accuracy.tuning(0)
   pace = Pace { velocity_shift: powers[0], stretching_shift: powers[1] }
-  share = tries[tries_taken(solver, particles, pace: pace) - 1]
+  number = tries_taken(solver, particles, pace: pace) - 1
+  share = [1.0, 0.7, 0.5][number]
   settings = plain.Settings { order: series.order, opening: opening * share, leaf_size, few_pairs }
   found = plain.rates(particles, solver.core, settings, powers)
   var totals = passes.blank_totals(particles.size)
-  findings =
-    passes.add_rates(Flow { particles, pace }, solver.core, solver.tuning, edit totals, share)
-  (found, findings.error)
+  (found, solver.make_try(number, Flow { particles, pace }, edit totals).error)
 }
 
 fn plain_advanced(particles: [Particle], rates: [Rate], times: [F64]) -> List<Particle>
@@ -551,8 +550,23 @@ test "points get the plain version's bits for the try that's kept, and that try'
   expect solver.velocities_at(particles, points) == found
 
   var totals = passes.blank_totals(points.size)
-  error = solver.add_rates(Flow { particles }, expected - 1, edit totals, :points(points)).error
+  error = solver.make_try(expected - 1, Flow { particles }, edit totals, :points(points)).error
   expect estimate == Estimate { error, is_over_tolerance: is_over }
+}
+
+test "later tries differ from the first only in their opening, apart from a reading's last" {
+  (accuracy, closest) =
+    each((Accuracy.modest, 0.25), (Accuracy.fine, 0.175), (Accuracy.finest, 0.125))
+  (first, points) = (accuracy.tuning(0), Targets.points([]))
+  expect accuracy.tuning(1) == passes.Tuning { ..first, opening: first.opening * 0.7 }
+  expect accuracy.tuning(2) == passes.Tuning { ..first, opening: first.opening * 0.5 }
+  expect accuracy.tuning(0, points) == first and accuracy.tuning(1, points) == accuracy.tuning(1)
+  expect accuracy.tuning(2, points) == passes.Tuning {
+    ..Accuracy.finest.tuning(0),
+    opening: closest,
+    is_wary: true,
+    tolerance: accuracy.tolerance,
+  }
 }
 
 test "the arrangements that are well within the tolerance take just one try" {
@@ -584,15 +598,11 @@ test "neighbors at opposite corners of the limit get the plain version's bits, f
 
 // Returns a try's work for each particle, with the settings that a solver really has. It's counted
 // in direct pairs, and an expansion is worth the `few_pairs` that would be summed in its place.
-fn work_each(accuracy: Accuracy, particles: [Particle], core: F64, share: F64) -> F64 {
-  tuning = accuracy.tuning()
+fn work_each(accuracy: Accuracy, particles: [Particle], core: F64, number: TryNumber) -> F64 {
+  tuning = accuracy.tuning(number)
   tree = tuning.tree_of(Flow { particles }, core)
   var work = 0
-  for target, lists in plan.build(
-    tree,
-    branch.whole(tree),
-    tuning.criterion(core, :particles, share),
-  ) {
+  for target, lists in plan.build(tree, branch.whole(tree), tuning.criterion(core, :particles)) {
     work += lists.far.size * tuning.few_pairs
     work += tree.cells[target].count() * lists.near.sum(source => tree.cells[source].count())
   }
@@ -608,10 +618,10 @@ test "with each accuracy's own tuning, the work for each particle stays bounded"
   (accuracy, ceiling) =
     each((Accuracy.modest, 3700.0), (Accuracy.fine, 19_300.0), (Accuracy.finest, 47_400.0))
   shape = each(Shape.all)
-  count = 256 * accuracy.tuning().leaf_size
-  work = work_each(accuracy, shape.particles(8 * count, 4), 1e-4, tries[0])
+  count = 256 * accuracy.tuning(0).leaf_size
+  work = work_each(accuracy, shape.particles(8 * count, 4), 1e-4, 0)
   expect work < ceiling
-  expect work < 3.0 * work_each(accuracy, shape.particles(count, 4), 1e-4, tries[0])
+  expect work < 3.0 * work_each(accuracy, shape.particles(count, 4), 1e-4, 0)
 }
 
 // These reach further, so a flow has to be larger before its work for each particle levels off.
@@ -623,9 +633,9 @@ test "so it does on the later tries" {
     (Accuracy.fine, [47_000.0, 101_300.0]),
     (Accuracy.finest, [112_400.0, 232_000.0]),
   )
-  particles = each(Shape.all).particles(2048 * accuracy.tuning().leaf_size, 4)
-  for number, share in tries[1..] {
-    expect work_each(accuracy, particles, 1e-4, share) < ceilings[number]
+  particles = each(Shape.all).particles(2048 * accuracy.tuning(0).leaf_size, 4)
+  for number in 1..try_count {
+    expect work_each(accuracy, particles, 1e-4, number) < ceilings[number - 1]
   }
 }
 
@@ -633,7 +643,7 @@ test "a filament that takes all three tries has work in line with its count, on 
   set_time_limit(120s)
   (small, large) = (shapes.slanted_filament(25_000), shapes.slanted_filament(200_000))
   expect tries_taken(Solver.new(0.02), small) == 3
-  for share in tries {
-    expect work_each(:modest, large, 0.02, share) < 3.0 * work_each(:modest, small, 0.02, share)
+  for number in 0..try_count {
+    expect work_each(:modest, large, 0.02, number) < 3.0 * work_each(:modest, small, 0.02, number)
   }
 }

@@ -146,7 +146,7 @@ simd fn pass_down_in<room>(
 }
 
 // Adds what a local contributes to the rate of each particle.
-pub fn add_rates(
+pub fn apply_local(
   series: Series,
   local: [Vector],
   center: Vector,
@@ -154,13 +154,13 @@ pub fn add_rates(
   edit rates: [Rate],
 ) {
   if series.is_short() {
-    add_rates_in<few_moments>(series, local, center, particles, edit rates)
+    apply_local_in<few_moments>(series, local, center, particles, edit rates)
   } else {
-    add_rates_in<max_moments>(series, local, center, particles, edit rates)
+    apply_local_in<max_moments>(series, local, center, particles, edit rates)
   }
 }
 
-simd fn add_rates_in<room>(
+simd fn apply_local_in<room>(
   series: Series,
   local: [Vector],
   center: Vector,

@@ -30,8 +30,8 @@ test "a local that's passed down gives the same rates" (seed: u8) {
   pass_down(series, cell_at(parent), local, [cell_at(child)], edit moved)
 
   var before = List.filled(10, Rate.zero()), after = List.filled(10, Rate.zero())
-  add_rates(series, local, parent, particles, edit before)
-  add_rates(series, moved[0], child, particles, edit after)
+  apply_local(series, local, parent, particles, edit before)
+  apply_local(series, moved[0], child, particles, edit after)
   expect_close(after.map(rate => rate.velocity), before.map(rate => rate.velocity))
   expect_close(after.map(rate => rate.stretching), before.map(rate => rate.stretching))
 }
@@ -41,6 +41,6 @@ test "the potential (0, 0, xy) strains the fluid along x" {
   var local = List.filled(series.size(), Vector.zero()), rates = [Rate.zero()]
   local[5] = vec3(0.0, 0.0, 1.0)
   particle = Particle { position: vec3(2.0, 3.0, 4.0), strength: vec3(5.0, 6.0, 7.0) }
-  add_rates(series, local, Vector.zero(), [particle], edit rates)
+  apply_local(series, local, Vector.zero(), [particle], edit rates)
   expect rates[0] == Rate { velocity: vec3(2.0, -3.0, 0.0), stretching: vec3(5.0, -6.0, 0.0) }
 }

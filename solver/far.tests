@@ -25,7 +25,7 @@ test "one pair's error shrinks with the order as Taylor's remainder does" {
   sources = Sources { cells: [cell_at(from)], multipoles, core }
   locals = gather(series, sources, [Target { center: to, far: [0] }])
   var rates = [Rate.zero()]
-  expansion.add_rates(series, locals[0], to, [target], edit rates)
+  expansion.apply_local(series, locals[0], to, [target], edit rates)
   error = rates[0] - direct.rate_of([source, target], 1, core) * (4.0 * pi)
 
   distance = (9.0 + core * core).sqrt()

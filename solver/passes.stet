@@ -26,9 +26,10 @@ import ./stock
 import ./targets { Targets }
 import ./units { Units }
 
-// Trades time against error.
+// All that one try uses, which trades time against error. `plan.Criterion` explains `opening`,
+// `few_pairs` and `is_wary`.
 pub data Tuning {
-  series: Series,
+  series: read Series,
   opening: F64,
   leaf_size: Size where it > 0,
   few_pairs: Size,
@@ -50,41 +51,28 @@ pub fn Tuning.tree_of(self, flow: Flow, core: F64) -> Octree {
   octree.build(flow, @leaf_size, least_radius_in_cores * core)
 }
 
-pub fn Tuning.criterion(self, core: F64, targets: Targets, share: F64 = 1.0) -> plan.Criterion {
-  plan.Criterion {
-    opening: @opening * share,
-    core,
-    few_pairs: @few_pairs,
-    targets,
-    is_wary: @is_wary,
-  }
+pub fn Tuning.criterion(self, core: F64, targets: Targets) -> plan.Criterion {
+  plan.Criterion { opening: @opening, core, few_pairs: @few_pairs, targets, is_wary: @is_wary }
 }
 
 // A flow and its tree, in the units of an evaluation.
 data Side { flow: Flow, tree: read Octree }
 
 // What all the branches of one evaluation share.
-data Job {
-  targets: Targets,
-  source_side: Side,
-  target_side: Side,
-  tuning: read Tuning,
-  units: Units,
-}
+data Job { targets: Targets, source_side: Side, target_side: Side, tuning: Tuning, units: Units }
 
 // A total to add rates to. It's minus zero, the one float that changes no bit of a sum.
 pub const blank_total = Rate.zero() * -1.0
 
 pub fn blank_totals(count: Size) -> List<Rate> { parallel.filled_by(count, _ => blank_total) }
 
-// Adds each target's rate to its total, using a `share` of the tuning's opening. A rate that's too
-// large for a float comes out infinite.
+// Makes one try, which adds each target's rate to its total. A rate that's too large for a float
+// comes out infinite.
 pub fn add_rates(
   given: Flow,
   core: F64,
   tuning: Tuning,
   edit totals: [Rate],
-  share: F64 = 1.0,
   targets: Targets = :particles,
 ) -> Findings {
   require totals.size == targets.count(given)
@@ -100,7 +88,7 @@ pub fn add_rates(
   match targets {
     :particles => {
       var audit = ParticleAudit.new(units.core, tuning.series.order, tuning.tolerance, tree)
-      _ = job.add_branches(share, edit totals, solved => audit.add(solved))
+      _ = job.add_branches(edit totals, solved => audit.add(solved))
       audit.findings(flow)
     }
     :points(points) => {
@@ -109,7 +97,7 @@ pub fn add_rates(
       traced_tree = tuning.tree_of(traced, units.core)
       reading = Job { ..job, target_side: Side { flow: traced, tree: traced_tree } }
       var audit = PointAudit.new(units.core, tuning.series.order, tuning.tolerance, tree)
-      _ = reading.add_branches(share, edit totals, solved => audit.add(solved))
+      _ = reading.add_branches(edit totals, solved => audit.add(solved))
       audit.findings(flow)
     }
   }
@@ -117,12 +105,7 @@ pub fn add_rates(
 
 // Evaluates the targets' tree a branch at a time, and shows each to the `audit`. For proofs, it
 // returns all the leaves that were delivered.
-fn Job.add_branches(
-  self,
-  share: F64,
-  edit totals: [Rate],
-  audit: fn(Solved),
-) -> ProofOnly<List<Leaf>> {
+fn Job.add_branches(self, edit totals: [Rate], audit: fn(Solved)) -> ProofOnly<List<Leaf>> {
   proved require totals.size == @target_side.tree.order.size
 
   // Each target is in exactly one of those leaves, and its total gains just its rate from there.
@@ -130,7 +113,7 @@ fn Job.add_branches(
   claim delivery.is_delivered(@target_side.tree.order, result, 0, old totals, totals)
 
   size = max(@tuning.branch_size, totals.size.ceil_div(most_branches))
-  criterion = @tuning.criterion(@units.core, @targets, share)
+  criterion = @tuning.criterion(@units.core, @targets)
   var copies = List.filled(@source_side.tree.cells.size, List<Particle>())
   var multipoles = List.filled(@source_side.tree.cells.size, Multipole())
   spec var delivered = List<Leaf>()
@@ -211,7 +194,13 @@ fn Job.leaves_of(
 
   leaves.parallel_each((_, edit leaf) => {
     center = part.cells[leaf.index].center
-    expansion.add_rates(@tuning.series, locals[leaf.index], center, leaf.particles, edit leaf.rates)
+    expansion.apply_local(
+      @tuning.series,
+      locals[leaf.index],
+      center,
+      leaf.particles,
+      edit leaf.rates,
+    )
   })
 
   audit(Solved { part, lists, leaves, sources: @far_sources(multipoles), is_far: needs.far })
