@@ -3,6 +3,7 @@ import vectors { vec3 }
 import ./solver/branch
 import ./solver/plain
 import ./solver/plan
+import ./trials/exact
 import ./trials/shapes { Shape, in_units }
 
 // Returns the root-mean-square error of one part of the rates, as a share of its size, at about a
@@ -10,14 +11,11 @@ import ./trials/shapes { Shape, in_units }
 fn error_of(solver: Solver, particles: [Particle], part: fn(Rate) -> Vector) -> F64 {
   stride = (particles.size / 100) | 1
   indexes = List<Size>.filled_by(particles.size / stride, at => at * stride)
-  found = solver.rates(particles)
-  var error = 0.0, size = 0.0
-  for at, exact in solver.direct_rates(particles, indexes) {
-    error += part(found[indexes[at]] - exact).length_squared()
-    size += part(exact).length_squared()
-  }
+  rates = solver.rates(particles)
+  (found, expected) = (indexes.map(index => rates[index]), solver.direct_rates(particles, indexes))
 
-  if error == 0.0 { 0.0 } else { (error / size).sqrt() }
+  // A flow that doesn't move has no size to measure against.
+  if found.map(part) == expected.map(part) { 0.0 } else { exact.error_in(found, expected, part) }
 }
 
 test "velocities are within the tolerance, for any arrangement and core" {
@@ -288,9 +286,9 @@ test "two parallel vortices circle each other at the expected rate" {
 test "half the time step gives a sixteenth of the error" {
   solver = Solver.new(0.5)
   start = Shape.cloud.particles(10, 1)
-  exact = after(solver, start, 0.5, 256)
-  ratio =
-    distance(after(solver, start, 0.5, 16), exact) / distance(after(solver, start, 0.5, 32), exact)
+  finest = after(solver, start, 0.5, 256)
+  ratio = distance(after(solver, start, 0.5, 16), finest)
+    / distance(after(solver, start, 0.5, 32), finest)
   expect 14.0 < ratio < 18.0
 }
 

@@ -2,6 +2,7 @@ import vectors { vec3 }
 import ./direct
 import ./particle { Vector }
 import ./plain
+import ../trials/exact
 import ../trials/shapes { Shape }
 
 fn rates(particles: [Particle], core: F64, tuning: Tuning) -> List<Rate> {
@@ -164,14 +165,8 @@ test "the estimate for distant points goes by their own small velocities" {
     each(Shape.cloud, :sheet).points(200, 2).map(point => (point + vec3(1.0, 0.0, 0.0)) * 50.0)
   tuning = Tuning { series: Series.new(4), opening: 0.5, leaf_size: 8, few_pairs: 0 }
   (found, estimate) = rates_at(particles, points, 0.01, tuning)
-  var error = 0.0, size = 0.0
-  for at, rate in found {
-    exact = direct_velocity(particles, points[at], 0.01)
-    error += (rate.velocity - exact).length_squared()
-    size += exact.length_squared()
-  }
-
-  expect 0.5 <= estimate / (error / size).sqrt() <= 2.0
+  expected = points.map(point => direct_velocity(particles, point, 0.01))
+  expect 0.5 <= estimate / exact.error_of(found.map(rate => rate.velocity), expected) <= 2.0
 }
 
 // Returns the audit's estimate of the error, and the real one over all of the particles.
@@ -190,15 +185,10 @@ fn errors_of(
     branch_size,
   }
 
-  var totals = blank_totals(particles.size), error = 0.0, size = 0.0
+  var totals = blank_totals(particles.size)
   found = add_rates(Flow { particles }, 0.01, tuning, edit totals)
-  for index, rate in totals {
-    exact = direct.rate_of(particles, index, 0.01).velocity
-    error += (rate.velocity - exact).length_squared()
-    size += exact.length_squared()
-  }
-
-  (found.error, (error / size).sqrt())
+  expected = List.filled_by(particles.size, index => direct.rate_of(particles, index, 0.01))
+  (found.error, exact.velocity_error(totals, expected))
 }
 
 test "the audit's estimate is within a factor of two of the error" {

@@ -8,36 +8,49 @@ import vectors { vec3 }
 import ./exact
 import ./shapes { Shape, filament }
 
-// Root-mean-square sizes, over some of a flow's particles.
+// Sizes over some of a flow's particles, or over some points. Each is the root of a sum of squares.
 data Sizes {
   error: F64,
   velocity: F64,
-  // The sum of the speeds that the other particles give, one by one.
-  gross_speed: F64,
+  // The sum of the speeds that the other particles give, one by one. It's left out for points.
+  gross_speed: F64 = 0.0,
   // What that would be if each strength were square to its offset. Rounding goes by this.
   top_speed: F64,
 }
 
+fn Sizes.new(solver: Solver, particles: [Particle], indexes: [Size], found: [Vector]) -> Sizes {
+  expected = solver.direct_rates(particles, indexes).map(rate => rate.velocity)
+  sources = particles.filter(each => not each.is_tracer())
+  top = indexes.sum(index => top_speed_at(particles[index].position, sources, solver.core).powi(2))
+  Sizes {
+    error: exact.squared_error(found, expected).sqrt(),
+    velocity: exact.squared_size(expected).sqrt(),
+    top_speed: top.sqrt(),
+  }
+}
+
+fn top_speed_at(position: Vector, sources: [Particle], core: F64) -> F64 {
+  sources.sum(source => {
+    distance = (position - source.position).length()
+    source.strength.length() * distance / (4.0 * pi * distance.hypot(core).powi(3))
+  })
+}
+
+fn gross_speed_at(position: Vector, sources: [Particle], core: F64) -> F64 {
+  sources.sum(source => {
+    offset = position - source.position
+    source.strength.cross(offset).length() / (4.0 * pi * offset.length().hypot(core).powi(3))
+  })
+}
+
+// Measures about a hundred of the particles.
 fn sizes_of(solver: Solver, particles: [Particle]) -> Sizes {
   stride = (particles.size / 100) | 1
   indexes = List<Size>.filled_by(particles.size.ceil_div(stride), at => at * stride)
-  found = solver.rates(particles)
-  var squares = [0.0; 4]
-  for at, rate in solver.direct_rates(particles, indexes) {
-    var gross = 0.0, top = 0.0
-    for source in particles {
-      offset = particles[indexes[at]].position - source.position
-      weight = 1.0 / (4.0 * pi * offset.length().hypot(solver.core).powi(3))
-      gross += source.strength.cross(offset).length() * weight
-      top += source.strength.length() * offset.length() * weight
-    }
-
-    error = (found[indexes[at]].velocity - rate.velocity).length()
-    for k, size in [error, rate.velocity.length(), gross, top] { squares[k] += size * size }
-  }
-
-  roots = squares.map(sum => (sum / F64(indexes.size)).sqrt())
-  Sizes { error: roots[0], velocity: roots[1], gross_speed: roots[2], top_speed: roots[3] }
+  rates = solver.rates(particles)
+  sizes = Sizes.new(solver, particles, indexes, indexes.map(index => rates[index].velocity))
+  gross = indexes.sum(at => gross_speed_at(particles[at].position, particles, solver.core).powi(2))
+  Sizes { ..sizes, gross_speed: gross.sqrt() }
 }
 
 // The first is the looser bound that README.md states. On filaments, the second holds as well.
@@ -154,26 +167,10 @@ test "tracers along a vortex's axis are within the tolerance of a tenth of their
   expect sizes.error <= accuracy.tolerance * sizes.top_speed / 10.0
 }
 
-// These sizes are the roots of sums over all the points, and have no gross speed.
 fn sizes_at(solver: Solver, particles: [Particle], points: [Vector]) -> (Sizes, Estimate) {
   (found, estimate) = solver.velocities_at_with_estimate(particles, points)
   indexes = List<Size>.filled_by(points.size, at => particles.size + at)
-  var error = 0.0, size = 0.0, top = 0.0
-  for at, rate in solver.direct_rates(particles + shapes.tracers_at(points), indexes) {
-    error += (found[at] - rate.velocity).length_squared()
-    size += rate.velocity.length_squared()
-    top += particles
-      .sum(source => {
-        distance = (points[at] - source.position).length()
-        source.strength.length() * distance / (4.0 * pi * distance.hypot(solver.core).powi(3))
-      })
-      .powi(2)
-  }
-
-  (
-    Sizes { error: error.sqrt(), velocity: size.sqrt(), gross_speed: 0.0, top_speed: top.sqrt() },
-    estimate,
-  )
+  (Sizes.new(solver, particles + shapes.tracers_at(points), indexes, found), estimate)
 }
 
 // Expects the points' velocities to miss the tolerance but keep the looser bound, and returns their

@@ -1,16 +1,12 @@
 // What a caller is told about the error of the velocities.
 import smokering { Accuracy, Estimate, Particle, Rate, Solver }
+import ./exact
 import ./shapes
 
 // Returns the root-mean-square error of all the velocities, as a share of their size.
 fn error_of(solver: Solver, particles: [Particle], found: [Rate]) -> F64 {
-  var error = 0.0, size = 0.0
-  for index, exact in solver.direct_rates(particles, List.filled_by(particles.size, at => at)) {
-    error += (found[index].velocity - exact.velocity).length_squared()
-    size += exact.velocity.length_squared()
-  }
-
-  (error / size).sqrt()
+  indexes = List<Size>.filled_by(particles.size, at => at)
+  exact.velocity_error(found, solver.direct_rates(particles, indexes))
 }
 
 fn bits_of(rates: [Rate]) -> u64 {

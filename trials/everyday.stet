@@ -4,6 +4,7 @@ import math { tau }
 import random
 import smokering { Accuracy, Particle, Ring, Solver, Vector }
 import vectors { vec3 }
+import ./exact
 import ./shapes { Shape }
 
 fn main() -> u8 {
@@ -72,16 +73,11 @@ fn report_remeshed(seed: Int, least: F64, most: F64) {
 fn report(name: Str, particles: [Particle], edit rng: random.Rng) {
   core = draw_core(edit rng)
   indexes = draw_sample(particles.size, sample_size, edit rng)
-  exact = Solver.new(core).direct_rates(particles, indexes)
-  size = exact.sum(rate => rate.velocity.length_squared())
+  expected = Solver.new(core).direct_rates(particles, indexes)
   for accuracy in Accuracy.all {
     (rates, estimate) = Solver.new(core, accuracy).rates_with_estimate(particles)
-    var error = 0.0
-    for at, index in indexes {
-      error += (rates[index].velocity - exact[at].velocity).length_squared()
-    }
-
-    tolerances = (error / size).sqrt() / accuracy.tolerance
+    error = exact.velocity_error(indexes.map(index => rates[index]), expected)
+    tolerances = error / accuracy.tolerance
     Console.print(
       "{name} {particles.size} {core} {accuracy} {tolerances} {estimate.is_over_tolerance}"
     )
@@ -109,19 +105,14 @@ fn report_points(seed: Int, least: F64, most: F64) {
   points = layout.points(Int(most.pow(rng.float())), particles, edit rng)
   core = draw_core(edit rng)
   sample = draw_sample(points.size, points_sample_size, edit rng)
-  exact = Solver.new(core).direct_rates(
+  rates = Solver.new(core).direct_rates(
     particles + shapes.tracers_at(sample.map(index => points[index])),
     List<Size>.filled_by(sample.size, at => particles.size + at),
   )
-  size = exact.sum(rate => rate.velocity.length_squared())
+  expected = rates.map(rate => rate.velocity)
   for accuracy in Accuracy.all {
     (found, estimate) = Solver.new(core, accuracy).velocities_at_with_estimate(particles, points)
-    var error = 0.0
-    for at, index in sample {
-      error += (found[index] - exact[at].velocity).length_squared()
-    }
-
-    tolerances = (error / size).sqrt() / accuracy.tolerance
+    tolerances = exact.error_of(sample.map(index => found[index]), expected) / accuracy.tolerance
     Console.print(
       "{seed} {kind} {particles.size} {layout} {points.size} {core} {accuracy} {tolerances} {estimate.is_over_tolerance}"
     )

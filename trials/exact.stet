@@ -1,7 +1,7 @@
-// Measures velocities against a direct sum that shares no code with the solver.
+// A direct sum that shares no code with the solver, and the tests' one measure of an error.
 import math { pi }
 import parallel
-import smokering { Particle, Vector }
+import ../solver/particle { Particle, Rate, Vector }
 
 pub fn velocities_at(particles: [Particle], points: [Vector], core: F64) -> List<Vector> {
   parallel.map(points, point => {
@@ -16,11 +16,24 @@ pub fn velocities_at(particles: [Particle], points: [Vector], core: F64) -> List
   })
 }
 
-// Returns the root-mean-square error of some velocities, as a share of their size.
+// Returns the root-mean-square error of some vectors, as a share of their size.
 pub fn error_of(found: [Vector], exact: [Vector]) -> F64 {
+  (squared_error(found, exact) / squared_size(exact)).sqrt()
+}
+
+// Does that for one part of some rates.
+pub fn error_in(found: [Rate], exact: [Rate], part: fn(Rate) -> Vector) -> F64 {
+  error_of(found.map(part), exact.map(part))
+}
+
+pub fn velocity_error(found: [Rate], exact: [Rate]) -> F64 {
+  error_in(found, exact, rate => rate.velocity)
+}
+
+pub fn squared_error(found: [Vector], exact: [Vector]) -> F64 {
   require found.size == exact.size
 
-  var error = 0.0
-  for at, velocity in exact { error += (found[at] - velocity).length_squared() }
-  (error / exact.sum(velocity => velocity.length_squared())).sqrt()
+  squared_size(List.filled_by(exact.size, at => found[at] - exact[at]))
 }
+
+pub fn squared_size(all: [Vector]) -> F64 { all.sum(each => each.length_squared()) }

@@ -5,6 +5,7 @@
 import random
 import smokering { Accuracy, Particle, Solver, Vector }
 import vectors { vec3 }
+import ./exact
 import ./shapes { Shape }
 
 fn main() -> u8 {
@@ -22,15 +23,10 @@ fn report(seed: Int) {
   var rng = random.new(seed), line = "{seed}"
   particles = flow(edit rng)
   core = F64(10.0).pow(-3.0 * rng.float())
-  exact = Solver.new(core).direct_rates(particles, List.filled_by(particles.size, index => index))
-  size = exact.sum(rate => rate.velocity.length_squared())
+  expected = Solver.new(core).direct_rates(particles, List.filled_by(particles.size, at => at))
   for accuracy in Accuracy.all {
-    var error = 0.0
-    for index, rate in Solver.new(core, accuracy).rates(particles) {
-      error += (rate.velocity - exact[index].velocity).length_squared()
-    }
-
-    line.add(" {(error / size).sqrt() / accuracy.tolerance}")
+    error = exact.velocity_error(Solver.new(core, accuracy).rates(particles), expected)
+    line.add(" {error / accuracy.tolerance}")
   }
 
   Console.print(line)

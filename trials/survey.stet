@@ -1,6 +1,7 @@
 // Evaluates one of the tests' arrangements, for the scripts in test/, at sizes that take too long
 // without optimizing.
-import smokering { Accuracy, Estimate, Particle, Rate, Solver, Vector }
+import smokering { Accuracy, Estimate, Particle, Solver }
+import ./exact
 import ./shapes { Shape }
 
 fn main() -> u8 {
@@ -35,10 +36,10 @@ fn report_rates(solver: Solver, particles: [Particle]) {
   (rates, estimate) = solver.rates_with_estimate(particles)
   report_estimate(estimate)
   indexes = List<Size>.filled_by(particles.size.ceil_div(stride), at => at * stride)
-  (found, exact) = (indexes.map(index => rates[index]), solver.direct_rates(particles, indexes))
+  (found, expected) = (indexes.map(index => rates[index]), solver.direct_rates(particles, indexes))
   all_bits = rates.map(rate => Particle { position: rate.velocity, strength: rate.stretching })
-  Console.print("velocity {error_of(found, exact, rate => rate.velocity)}")
-  Console.print("stretching {error_of(found, exact, rate => rate.stretching)}")
+  Console.print("velocity {exact.velocity_error(found, expected)}")
+  Console.print("stretching {exact.error_in(found, expected, rate => rate.stretching)}")
   Console.print("fingerprint {smokering.fingerprint(all_bits).hex(16)}")
 }
 
@@ -51,15 +52,4 @@ fn report_step(solver: Solver, take particles: List<Particle>) {
 fn report_estimate(estimate: Estimate) {
   Console.print("estimate {estimate.error}")
   Console.print("is_over {estimate.is_over_tolerance}")
-}
-
-// Returns the root-mean-square error of one part of the rates, as a share of its size.
-fn error_of(found: [Rate], exact: [Rate], part: fn(Rate) -> Vector) -> F64 {
-  var error = 0.0, size = 0.0
-  for at, rate in exact {
-    error += part(found[at] - rate).length_squared()
-    size += part(rate).length_squared()
-  }
-
-  (error / size).sqrt()
 }

@@ -4,6 +4,7 @@
 // its whole velocity, and a few tracers have most of the error, so every particle is compared.
 import smokering { Accuracy, Particle, Solver, Vector }
 import vectors { vec3 }
+import ./exact
 
 fn beside(vortex: Vector, tracers: [Vector]) -> List<Particle> {
   [Particle { position: vortex, strength: vec3(0.0, 0.0, 1.0) }]
@@ -12,14 +13,8 @@ fn beside(vortex: Vector, tracers: [Vector]) -> List<Particle> {
 
 fn expect_within_tolerance(accuracy: Accuracy, particles: [Particle]) {
   solver = Solver.new(0.01, accuracy)
-  found = solver.rates(particles)
-  var error = 0.0, size = 0.0
-  for index, exact in solver.direct_rates(particles, List.filled_by(particles.size, at => at)) {
-    error += (found[index].velocity - exact.velocity).length_squared()
-    size += exact.velocity.length_squared()
-  }
-
-  expect (error / size).sqrt() <= accuracy.tolerance
+  expected = solver.direct_rates(particles, List.filled_by(particles.size, at => at))
+  expect exact.velocity_error(solver.rates(particles), expected) <= accuracy.tolerance
 }
 
 test "a line of tracers that points at a vortex is within the tolerance" {
