@@ -4,7 +4,9 @@ import ./solver/branch
 import ./solver/plain
 import ./solver/plan
 import ./trials/exact
-import ./trials/shapes { Shape, in_units }
+import ./trials/rings
+import ./trials/runs { after_steps }
+import ./trials/shapes { Shape, in_units, tracers_at }
 
 // Returns the root-mean-square error of one part of the rates, as a share of its size, at about a
 // hundred particles.
@@ -95,20 +97,8 @@ test "a tiny flow still stretches" {
 
 test "so do tiny rings that are followed by thousands of tracers" {
   set_time_limit(120s)
-  behind = Ring {
-    center: Vector.zero(),
-    axis: vec3(1.0, 0.0, 0.0),
-    radius: 1.0,
-    circulation: 1.0,
-    stations: 500,
-  }
-
-  tracers = List.filled_by(10_000, at => {
-    Particle { position: vec3(F64(at) / 10_000.0, 2.0, 0.0), strength: Vector.zero() }
-  })
-
-  particles =
-    behind.particles() + Ring { ..behind, center: vec3(0.7, 0.0, 0.0) }.particles() + tracers
+  line = List.filled_by(10_000, at => vec3(F64(at) / 10_000.0, 2.0, 0.0))
+  particles = rings.leapfrogging_pair() + tracers_at(line)
   (usual, estimate) = Solver.new(0.15).rates_with_estimate(particles)
   expected = usual.map(rate => Rate { ..rate, stretching: rate.stretching.map(x => x.ldexp(-300)) })
   expect expected[0].stretching != Vector.zero()
@@ -154,7 +144,7 @@ test "no particles, or one, have nothing to move them" {
 
 test "direct rates come in the order of their indexes, which may repeat" {
   vortex = Particle { position: Vector.zero(), strength: vec3(0.0, 0.0, 500.0 * pi) }
-  particles = [vortex] + shapes.tracers_at([vec3(3.0, 0.0, 0.0), vec3(0.0, 3.0, 0.0)])
+  particles = [vortex] + tracers_at([vec3(3.0, 0.0, 0.0), vec3(0.0, 3.0, 0.0)])
   expected = [vec3(-3.0, 0.0, 0.0), Vector.zero(), vec3(-3.0, 0.0, 0.0), vec3(0.0, 3.0, 0.0)]
   found = Solver.new(4.0).direct_rates(particles, [2, 0, 2, 1])
   expect found.size == expected.size
@@ -184,13 +174,12 @@ test "an unusable particle is named" {
 test "each of a particle's six numbers is checked, right up to the limit" {
   (solver, axis, sign) = (Solver.new(0.25), each(0..3), each(1.0, -1.0))
   limit = sign * 0.25e16
-  zero = Vector.zero()
-  expect solver.rates([Particle { position: along(axis, limit), strength: zero }]) succeeds
+  expect solver.rates(tracers_at([along(axis, limit)])) succeeds
   beyond = along(axis, limit.nextafter(2.0 * limit))
-  expect solver.rates([Particle { position: beyond, strength: zero }]) fails :too_far(0)
+  expect solver.rates(tracers_at([beyond])) fails :too_far(0)
   bad = along(axis, each(F64.nan(), sign * F64.infinity()))
-  expect solver.rates([Particle { position: bad, strength: zero }]) fails :not_finite(0)
-  expect solver.rates([Particle { position: zero, strength: bad }]) fails :not_finite(0)
+  expect solver.rates(tracers_at([bad])) fails :not_finite(0)
+  expect solver.rates([Particle { position: Vector.zero(), strength: bad }]) fails :not_finite(0)
 }
 
 fn along(axis: Size, length: F64) -> Vector {
@@ -203,8 +192,7 @@ test "a particle that's thrown too far partway through a step is named, in any c
   // Tracers on the vortex's axis stay still. The one beside it is beyond the limit at the last
   // stage, though the mean of the four rates would leave it within.
   thrown = each(1, check_size - 1, check_size, 2 * check_size)
-  var particles =
-    List.filled(2 * check_size + 1, Particle { position: Vector.zero(), strength: Vector.zero() })
+  var particles = tracers_at(List.filled(2 * check_size + 1, Vector.zero()))
   particles[0].strength.z = 4.0 * pi * F64(8.0).sqrt()
   particles[thrown].position.x = 1.0
   expect Solver.new(1.0).step(edit particles, 1.5e16) fails :too_far(index) and index == thrown
@@ -245,12 +233,6 @@ test "the estimate is never NaN, however faint or crowded the flow" (
   expect not Solver.new(each(1e-6, 4.0)).rates_with_estimate(particles).1.error.is_nan()
 }
 
-fn after(solver: Solver, start: [Particle], time: F64, steps: Int) -> List<Particle> {
-  var particles = copy start
-  for _ in 0..steps { solver.step(edit particles, time / F64(steps)) }
-  particles
-}
-
 fn distance(a: [Particle], b: [Particle]) -> F64 {
   var total = 0.0
   for index, each in a {
@@ -280,21 +262,19 @@ test "two parallel vortices circle each other at the expected rate" {
     Particle { position: vec3(0.0, -1.5, 0.0), strength },
   ]
   quarter_turn = pi / 2.0 * 1.5 * 125.0 / 3.0
-  expect distance(after(Solver.new(4.0), start, quarter_turn, 100), turned) < 1e-8
+  expect distance(after_steps(Solver.new(4.0), start, 100, quarter_turn / 100.0), turned) < 1e-8
 }
 
 test "half the time step gives a sixteenth of the error" {
   solver = Solver.new(0.5)
   start = Shape.cloud.particles(10, 1)
-  finest = after(solver, start, 0.5, 256)
-  ratio = distance(after(solver, start, 0.5, 16), finest)
-    / distance(after(solver, start, 0.5, 32), finest)
-  expect 14.0 < ratio < 18.0
+  ends = [16, 32, 256].map(steps => after_steps(solver, start, steps, 0.5 / F64(steps)))
+  expect 14.0 < distance(ends[0], ends[2]) / distance(ends[1], ends[2]) < 18.0
 }
 
 test "the strengths change, but their sum doesn't" {
   start = Shape.cloud.particles(40, 1)
-  end = after(Solver.new(0.3), start, 0.1, 10)
+  end = after_steps(Solver.new(0.3), start, 10, 0.01)
   var change = Vector.zero()
   for index, each in end { change += each.strength - start[index].strength }
   expect (end[0].strength - start[0].strength).length() > 0.01
@@ -453,7 +433,7 @@ fn plain_step(solver: Solver, particles: [Particle], time: F64) -> (List<Particl
 
 fn expect_plain_step(solver: Solver, start: [Particle], time_step: F64) {
   expected = "{fingerprint(plain_step(solver, start, time_step).0)}" catch e { "{e}" }
-  expect ("{fingerprint(after(solver, start, time_step, 1))}" catch e { "{e}" }) == expected
+  expect ("{fingerprint(after_steps(solver, start, 1, time_step))}" catch e { "{e}" }) == expected
 }
 
 test "a step gives the plain version's bits, or its problem" (shape: Shape, seed: u8, power: u8) {
@@ -482,7 +462,7 @@ test "so does a step of two thick rings" {
 fn clump_on_axis(distance_away: F64) -> List<Particle> {
   tracers = List.filled(100, Vector.zero()) + [vec3(0.0, 1.0, 0.0)]
   [Particle { position: vec3(-distance_away, 0.0, 0.0), strength: vec3(1.0, 0.0, 0.0) }]
-    + tracers.map(position => Particle { position, strength: Vector.zero() })
+    + tracers_at(tracers)
 }
 
 test "so does a step whose stages take more than one try" {

@@ -1,8 +1,5 @@
+import ./dummy
 import ../trials/shapes { Shape }
-
-fn cell_at(center: Vector) -> Cell {
-  Cell { start: 0, end: 1, center, spread: 1.0, parent: 0, first_child: 0, child_end: 0 }
-}
 
 fn moments(series: Series, multipole: Multipole) -> List<Vector> {
   List.filled_by(series.moment_count(), term => moment(multipole, term))
@@ -16,8 +13,12 @@ test "a multipole that's passed up is the one that the particles give there" (se
   series = Series.new(6)
   particles = Shape.cloud.particles(10, seed)
   (child, parent) = (vec3(0.5, 0.5, 0.5), vec3(0.1, 0.9, 0.7))
-  moved =
-    pass_up(series, cell_at(parent), [cell_at(child)], [multipole_of(series, particles, child)])
+  moved = pass_up(
+    series,
+    dummy.leaf(parent),
+    [dummy.leaf(child)],
+    [multipole_of(series, particles, child)],
+  )
   expect_close(moments(series, moved), moments(series, multipole_of(series, particles, parent)))
 }
 
@@ -27,7 +28,7 @@ test "a local that's passed down gives the same rates" (seed: u8) {
   local = Shape.cloud.particles(series.size(), 256 + Int(seed)).map(particle => particle.strength)
   (child, parent) = (vec3(0.5, 0.5, 0.5), vec3(0.1, 0.9, 0.7))
   var moved = [Local()]
-  pass_down(series, cell_at(parent), local, [cell_at(child)], edit moved)
+  pass_down(series, dummy.leaf(parent), local, [dummy.leaf(child)], edit moved)
 
   var before = List.filled(10, Rate.zero()), after = List.filled(10, Rate.zero())
   apply_local(series, local, parent, particles, edit before)

@@ -2,16 +2,13 @@ import math { pi }
 import vectors { vec3 }
 import ./branch
 import ./direct
+import ./dummy
 import ./expansion
 import ./flow { Flow }
 import ./octree
 import ./particle { Particle, Rate }
 import ./plan
 import ../trials/shapes { Shape }
-
-fn cell_at(center: Vector) -> Cell {
-  Cell { start: 0, end: 1, center, spread: 1.0, parent: 0, first_child: 0, child_end: 0 }
-}
 
 test "one pair's error shrinks with the order as Taylor's remainder does" {
   order = each(2..13)
@@ -22,7 +19,7 @@ test "one pair's error shrinks with the order as Taylor's remainder does" {
   target = Particle { position: vec3(1.8, -0.9, 1.7), strength: vec3(0.0, 1.0, 0.0) }
 
   multipoles = [expansion.multipole_of(series, [source], from)]
-  sources = Sources { cells: [cell_at(from)], multipoles, core }
+  sources = Sources { cells: [dummy.leaf(from)], multipoles, core }
   locals = gather(series, sources, [Target { center: to, far: [0] }])
   var rates = [Rate.zero()]
   expansion.apply_local(series, locals[0], to, [target], edit rates)

@@ -1,14 +1,16 @@
 import math { pi }
 import ./direct
+import ./dummy
 import ./plain
 import ../trials/shapes { Shape }
 
-fn cell_of(start: Size, end: Size) -> Cell {
-  Cell { start, end, center: Vector.zero(), spread: 1.0, parent: 0, first_child: 0, child_end: 0 }
-}
-
-// Returns the rates that three cells give to the second of them.
-fn middle_rates(particles: [Particle], cells: [Cell], core: F64) -> List<Rate> {
+// Cuts the particles into three cells, and returns the rates that those give to the second.
+fn middle_rates(particles: [Particle], start: Size, end: Size, core: F64) -> List<Rate> {
+  cells = [
+    dummy.leaf(end: start),
+    dummy.leaf(start: start, end: end),
+    dummy.leaf(start: end, end: particles.size),
+  ]
   copies = cells.map(cell => copy particles[cell.start..cell.end])
   rates(Sources { cells, particles: copies, core }, cells[1], copies[1], [0, 1, 2])
 }
@@ -17,8 +19,7 @@ test "a leaf of any size agrees with direct summation, to rounding" {
   particles = each(Shape.cloud, :piles).particles(30, 1)
   end = each(4..22)
   core = each(1e-9, 0.1, 10.0)
-  cells = [cell_of(0, 3), cell_of(3, end), cell_of(end, 30)]
-  found = middle_rates(particles, cells, core)
+  found = middle_rates(particles, 3, end, core)
   expect found.size == end - 3
   for at, rate in found {
     exact = direct.rate_of(particles, 3 + at, core) * (4.0 * pi)
@@ -31,8 +32,7 @@ test "a list that takes several runs gives the same bits, wherever the leaf is i
   particles = Shape.cloud.particles(2 * run_size + 10, 1)
   start = each(0, run_size - 5, run_size, 2 * run_size - 4)
   count = each(11, 14)  // One ends in a half row, and one doesn't.
-  cells = [cell_of(0, start), cell_of(start, start + count), cell_of(start + count, particles.size)]
-  found = middle_rates(particles, cells, 1e-3)
+  found = middle_rates(particles, start, start + count, 1e-3)
   expect plain.is_same(
     found,
     List.filled_by(count, at => plain.near_rate(particles, start + at, 1e-3)),

@@ -1,15 +1,11 @@
-import ../trials/shapes { Shape }
-
-fn tracers(positions: [Vector]) -> List<Particle> {
-  positions.map(position => Particle { position, strength: Vector.zero() })
-}
+import ../trials/shapes { Shape, tracers_at }
 
 fn tree_of(particles: [Particle], leaf_size: Size, least_radius: F64) -> Octree {
   build(Flow { particles }, leaf_size, least_radius)
 }
 
 fn expect_sound(positions: [Vector], leaf_size: Size) {
-  tree = tree_of(tracers(positions), leaf_size, 0.0)
+  tree = tree_of(tracers_at(positions), leaf_size, 0.0)
   expect tree.order.sorted() == List.filled_by(positions.size, index => index)
   expect tree.cells[0].start == 0 and tree.cells[0].end == positions.size
   expect tree.level_bounds[tree.depth()] == tree.cells.size
@@ -45,7 +41,7 @@ test "cells enclose their points, and children share them out" (spots: [(i8, i8,
 }
 
 test "points at one spot share a leaf" {
-  expect tree_of(tracers(List.filled(100, vec3(1.0, 2.0, 3.0))), 4, 0.0).cells.size == 1
+  expect tree_of(tracers_at(List.filled(100, vec3(1.0, 2.0, 3.0))), 4, 0.0).cells.size == 1
 }
 
 test "points one float apart are parted" {
@@ -55,18 +51,18 @@ test "points one float apart are parted" {
 
 test "a cell that's small enough isn't cut, however full it is" {
   line = List.filled_by(101, step => vec3(F64(step), 0.0, 0.0))
-  expect tree_of(tracers(line), 1, 50.0).cells.size == 1
-  expect tree_of(tracers(line), 1, 49.0).cells.size == 3
+  expect tree_of(tracers_at(line), 1, 50.0).cells.size == 1
+  expect tree_of(tracers_at(line), 1, 49.0).cells.size == 3
 }
 
 test "a distant stray adds only one level" {
   cube = List.filled_by(512, k => vec3(F64(k % 8), F64(k / 8 % 8), F64(k / 64)))
-  expect tree_of(tracers(cube), 1, 0.0).depth() == 4
-  expect tree_of(tracers(cube + [vec3(1e14, 0.0, 0.0)]), 1, 0.0).depth() == 5
+  expect tree_of(tracers_at(cube), 1, 0.0).depth() == 4
+  expect tree_of(tracers_at(cube + [vec3(1e14, 0.0, 0.0)]), 1, 0.0).depth() == 5
 }
 
 test "a cell is spread widest when its points or its strength are at its edge" {
-  var line = tracers(List.filled_by(1001, step => vec3(F64(step - 500), 0.0, 0.0)))
+  var line = tracers_at(List.filled_by(1001, step => vec3(F64(step - 500), 0.0, 0.0)))
   expect tree_of(line, 2000, 0.0).cells[0].spread.is_near(380.0, 1.0)
   expect tree_of([line[0], line[1000]], 2000, 0.0).cells[0].spread == 500.0
   line[0].strength.z = -1.0

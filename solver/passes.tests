@@ -3,7 +3,7 @@ import ./direct
 import ./particle { Vector }
 import ./plain
 import ../trials/exact
-import ../trials/shapes { Shape }
+import ../trials/shapes { Shape, tracers_at }
 
 fn rates(particles: [Particle], core: F64, tuning: Tuning) -> List<Rate> {
   var totals = blank_totals(particles.size)
@@ -99,11 +99,7 @@ fn rates_at(
 }
 
 fn direct_velocity(particles: [Particle], position: Vector, core: F64) -> Vector {
-  direct.rate_of(
-    particles + [Particle { position, strength: Vector.zero() }],
-    particles.size,
-    core,
-  ).velocity
+  direct.rate_of(particles + tracers_at([position]), particles.size, core).velocity
 }
 
 // As above, a pair that's missed or doubled would show. So would a point that left out the particle

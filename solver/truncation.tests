@@ -2,6 +2,7 @@ import math { pi }
 import vectors { vec3 }
 import ./branch
 import ./direct
+import ./dummy
 import ./flow { Flow }
 import ./particle { Particle, Rate, Vector }
 import ./passes { Tuning }
@@ -60,16 +61,7 @@ test "two strays have nearly all of a crowd's doubt" {
 
 test "one particle's moments have the sizes of its strength times powers of its distance" {
   particle = Particle { position: vec3(2.0, -3.0, 6.0), strength: vec3(0.0, 3.0, 4.0) }
-  cell = Cell {
-    start: 0,
-    end: 1,
-    center: Vector.zero(),
-    spread: 7.0,
-    parent: 0,
-    first_child: 0,
-    child_end: 0,
-  }
-
+  cell = dummy.leaf(spread: 7.0)
   multipole = expansion.multipole_of(Series.new(max_order), [particle], cell.center)
   sizes = sizes_of(max_order, far.Sources { cells: [cell], multipoles: [multipole], core: 0.5 }, 0)
   for m in 0..=max_order { expect (sizes[m] / F64(7.0).powi(m)).is_near(5.0, 1e-12) }

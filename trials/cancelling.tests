@@ -6,6 +6,7 @@ import math { pi, tau }
 import smokering { Accuracy, Estimate, Particle, Ring, Solver, Vector }
 import vectors { vec3 }
 import ./exact
+import ./rings
 import ./shapes { Shape, filament }
 
 // Sizes over some of a flow's particles, or over some points. Each is the root of a sum of squares.
@@ -241,14 +242,8 @@ test "points outside a Taylor-Green box keep the looser bound, from a few sizes 
 }
 
 test "close opposed rings in a wide core keep the looser bound, and a finer accuracy helps" {
-  along = vec3(1.0, 0.0, 0.0)
-  ring = Ring { center: Vector.zero(), axis: along, radius: 1.0, circulation: 1.0, stations: 500 }
-  rings = [along, vec3(0.0, 1.0, 0.0), vec3(0.0, 0.0, 1.0)].flat_map(axis => {
-    [axis, -axis].flat_map(out => Ring { ..ring, center: out * 0.2, axis: -out }.particles())
-  })
-
-  expect_reported_miss(Solver.new(8.0), rings)
-  sizes = sizes_of(Solver.new(8.0, :fine), rings)
+  expect_reported_miss(Solver.new(8.0), rings.six_converging())
+  sizes = sizes_of(Solver.new(8.0, :fine), rings.six_converging())
   expect sizes.error <= 1e-4 * sizes.velocity
 }
 

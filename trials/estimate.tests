@@ -1,19 +1,13 @@
 // What a caller is told about the error of the velocities.
 import smokering { Accuracy, Estimate, Particle, Rate, Solver }
 import ./exact
+import ./runs
 import ./shapes
 
 // Returns the root-mean-square error of all the velocities, as a share of their size.
 fn error_of(solver: Solver, particles: [Particle], found: [Rate]) -> F64 {
   indexes = List<Size>.filled_by(particles.size, at => at)
   exact.velocity_error(found, solver.direct_rates(particles, indexes))
-}
-
-fn bits_of(rates: [Rate]) -> u64 {
-  smokering.fingerprint(rates.map(rate => Particle {
-    position: rate.velocity,
-    strength: rate.stretching,
-  }))
 }
 
 test "tracers on a vortex's axis miss the tolerance, and the call says so" {
@@ -46,8 +40,8 @@ test "they keep their bits, whether or not the estimate is asked for" {
   )
   solver = Solver.new(0.01, accuracy)
   var asked = shapes.on_axis(-5.0, 1001), unasked = shapes.on_axis(-5.0, 1001)
-  expect bits_of(solver.rates_with_estimate(asked).0).hex(16) == rate_bits
-  expect bits_of(solver.rates(unasked)).hex(16) == rate_bits
+  expect runs.bits_of_rates(solver.rates_with_estimate(asked).0) == rate_bits
+  expect runs.bits_of_rates(solver.rates(unasked)) == rate_bits
   _ = solver.step_with_estimate(edit asked, 0.01)
   solver.step(edit unasked, 0.01)
   expect smokering.fingerprint(asked).hex(16) == state_bits

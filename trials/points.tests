@@ -1,7 +1,8 @@
 // Reading the velocity at chosen points: the owner's cases 1 to 5, and the edges around them.
 import math { pi }
-import smokering { Accuracy, Estimate, Particle, Ring, Solver, Vector }
+import smokering { Accuracy, Estimate, Particle, Solver, Vector }
 import vectors { vec3 }
+import ./rings
 import ./shapes { Shape, in_units }
 
 const vortex = Particle { position: Vector.zero(), strength: vec3(0.0, 0.0, 500.0 * pi) }
@@ -38,18 +39,17 @@ test "no points give no velocities" {
 }
 
 test "with no particles, or just a tracer, every velocity is plain zero" {
-  tracer = Particle { position: vec3(1.0, 0.0, 0.0), strength: Vector.zero() }
+  tracers = shapes.tracers_at([vec3(1.0, 0.0, 0.0)])
   points = if each(false, true) { Shape.cloud.points(500, 1) } else { copy five_points[..] }
-  (found, estimate) = Solver.new(4.0).velocities_at_with_estimate([tracer][..each(0, 1)], points)
+  (found, estimate) = Solver.new(4.0).velocities_at_with_estimate(tracers[..each(0, 1)], points)
   expect found.size == points.size and found.all(v => v.x.bits() | v.y.bits() | v.z.bits() == 0)
   expect estimate == Estimate { error: 0.0, is_over_tolerance: false }
 }
 
 test "a ring blows along its axis inside, and back outside" {
   along = vec3(1.0, 0.0, 0.0)
-  ring = Ring { center: Vector.zero(), axis: along, radius: 1.0, circulation: 1.0, stations: 500 }
   points = [Vector.zero(), along, vec3(0.0, 1.0, 0.0), vec3(0.0, 2.0, 0.0)]
-  found = Solver.new(0.15, :fine).velocities_at(ring.particles(), points)
+  found = Solver.new(0.15, :fine).velocities_at(rings.ring_at(0.0), points)
   expect_near(found, [0.48359, 0.17383, 0.23598, -0.04122].map(speed => along * speed), 1e-4)
 }
 

@@ -3,7 +3,7 @@
 import smokering { Particle, Solver, Vector, fingerprint }
 import vectors { vec3 }
 import ../examples/collision
-import ./shapes
+import ./runs
 
 const spacing = 0.1
 
@@ -41,7 +41,7 @@ fn report_grid() {
   }
 
   Console.print("run {fingerprint(particles).hex(16)}")
-  Console.print("velocities {fingerprint(shapes.tracers_at(readings)).hex(16)}")
+  Console.print("velocities {runs.bits_of_velocities(readings)}")
 }
 
 fn report_loop() {

@@ -1,7 +1,7 @@
 // Reads the velocity of one of the tests' arrangements at the points of another, for
 // test/points.py, at sizes that take too long without optimizing.
 import smokering { Accuracy, Particle, Solver, Vector }
-import ./shapes
+import ./runs
 import ./survey { particles_of }
 
 fn main() -> u8 {
@@ -27,5 +27,5 @@ fn report(solver: Solver, particles: [Particle], points: [Vector]) {
   Console.print("seconds {(Clock.monotonic() - start).float_seconds()}")
   Console.print("estimate {estimate.error}")
   Console.print("is_over {estimate.is_over_tolerance}")
-  Console.print("fingerprint {smokering.fingerprint(shapes.tracers_at(found)).hex(16)}")
+  Console.print("fingerprint {runs.bits_of_velocities(found)}")
 }

@@ -1,14 +1,9 @@
 // Velocities around rings, where a sample of the errors is easily fooled.
 import math { tau }
-import smokering { Accuracy, Estimate, Particle, Ring, Solver, Vector }
-import vectors { vec3 }
+import smokering { Accuracy, Estimate, Solver, Vector }
 import ./exact
+import ./runs
 import ./shapes
-
-fn ring_at(x: F64, circulation: F64 = 1.0, stations: Int = 500) -> List<Particle> {
-  along = vec3(1.0, 0.0, 0.0)
-  Ring { center: along * x, axis: along, radius: 1.0, circulation, stations }.particles()
-}
 
 fn circle(count: Size, radius: F64, y: F64) -> List<Vector> {
   List.filled_by(count, at => {
@@ -37,7 +32,7 @@ test "grids beside one ring, or a leapfrogging pair, are within the tolerance" {
   ahead = grid(41, (i, j) => vec3(5.0 + 1.25 * i, -25.0 + 1.25 * j, 0.0))
   _ = expect_good_reading(:modest, ring_at(0.0), ahead)
   beside = grid(41, (i, j) => vec3(i - 20.0, 15.0, j - 20.0))
-  _ = expect_good_reading(:fine, ring_at(0.0) + ring_at(0.7), beside)
+  _ = expect_good_reading(:fine, leapfrogging_pair(), beside)
 }
 
 test "so are circles and a grid around two rings that meet head on" {
@@ -77,7 +72,7 @@ fn expect_recorded(
   error: F64,
 ) {
   (found, estimate) = Solver.new(0.15, accuracy).velocities_at_with_estimate(particles, points)
-  expect smokering.fingerprint(shapes.tracers_at(found)).hex(16) == bits
+  expect runs.bits_of_velocities(found) == bits
   expect estimate == Estimate { error, is_over_tolerance: false }
 }
 
@@ -107,8 +102,7 @@ fn opposed(gap: F64, stations: Int, tracers: [Vector]) -> List<Particle> {
 // Expects the rates to have their recorded bits, and returns their error and its estimate.
 fn errors_of(solver: Solver, particles: [Particle], bits: Str) -> (F64, Estimate) {
   (rates, estimate) = solver.rates_with_estimate(particles)
-  all = rates.map(rate => Particle { position: rate.velocity, strength: rate.stretching })
-  expect smokering.fingerprint(all).hex(16) == bits
+  expect runs.bits_of_rates(rates) == bits
   expected = exact.velocities_at(particles, particles.map(each => each.position), solver.core)
   (exact.error_of(rates.map(rate => rate.velocity), expected), estimate)
 }
@@ -137,12 +131,7 @@ test "so they do beside a grid of tracers" {
 }
 
 test "so do six rings that converge" {
-  axes = [vec3(1.0, 0.0, 0.0), vec3(0.0, 1.0, 0.0), vec3(0.0, 0.0, 1.0)]
-  particles = axes.flat_map(axis => [axis, -axis].flat_map(out => {
-    Ring { center: out * 0.2, axis: -out, radius: 1.0, circulation: 1.0, stations: 500 }.particles()
-  }))
-
-  (error, estimate) = errors_of(Solver.new(8.0), particles, "76c2d14bcb7f6e80")
+  (error, estimate) = errors_of(Solver.new(8.0), six_converging(), "76c2d14bcb7f6e80")
   expect 3.0e-2 < error < 3.2e-2 and estimate.is_over_tolerance
 }
 

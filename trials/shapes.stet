@@ -63,8 +63,7 @@ fn Shape.particle(self, index: Size, count: Size, seed: Int, edit rng: random.Rn
 pub fn on_axis(x: F64, count: Size) -> List<Particle> {
   tracers =
     [vec3(0.0, 0.5, 0.0)] + List.filled_by(count, at => vec3(F64(at) / 500.0 - 1.0, 0.0, 0.0))
-  tracers.map(position => Particle { position, strength: Vector.zero() })
-    + [Particle { position: vec3(x, 0.0, 0.0), strength: vec3(1.0, 0.0, 0.0) }]
+  tracers_at(tracers) + [Particle { position: vec3(x, 0.0, 0.0), strength: vec3(1.0, 0.0, 0.0) }]
 }
 
 // Returns a straight filament of unit length, with a sine wave along it.

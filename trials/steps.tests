@@ -1,26 +1,20 @@
 // A step in other units of strength and length, and what it's refused for.
-import smokering { Particle, Ring, Solver, Vector }
+import smokering { Particle, Solver, Vector }
 import vectors { vec3 }
+import ./rings
+import ./runs { after_steps }
 import ./shapes { Shape, in_units }
-
-fn after(solver: Solver, start: [Particle], time_step: F64, steps: Int) -> List<Particle> {
-  var particles = copy start
-  for _ in 0..steps { solver.step(edit particles, time_step) }
-  particles
-}
 
 test "two rings end in the same place, in tiny and in huge units of strength" {
   set_time_limit(300s)
-  along = vec3(1.0, 0.0, 0.0)
-  ring = Ring { center: Vector.zero(), axis: along, radius: 1.0, circulation: 1.0, stations: 500 }
-  start = ring.particles() + Ring { ..ring, center: along * 0.7 }.particles()
+  start = rings.leapfrogging_pair()
   solver = Solver.new(0.15, :fine)
-  usual = after(solver, start, 0.05, 20)
+  usual = after_steps(solver, start, 20, 0.05)
   expect (usual[0].position - vec3(0.41805, 0.83332, 0.0)).length() < 1e-5
   expect (usual[0].strength.length() - 0.010472).abs() < 1e-6
 
   for power in [-900, -540, 516, 900] {
-    found = after(solver, in_units(start, 0, power), F64(0.05).ldexp(-power), 20)
+    found = after_steps(solver, in_units(start, 0, power), 20, F64(0.05).ldexp(-power))
     for index, each in in_units(found, 0, -power) {
       expect (each.position - usual[index].position).length() <= 1e-9
       expect (each.strength - usual[index].strength).length()
@@ -67,12 +61,12 @@ test "a step needs no rate to fit a float, though rates that I ask for do" {
   start = in_units(Shape.cloud.particles(20, 1), each(-1000, 0), 1000)
   solver = Solver.new(start[0].position.x)
   expect solver.rates(start) fails :overflow(0)
-  expect after(solver, start, 0.0, 1) == start
+  expect after_steps(solver, start, 1, 0.0) == start
 }
 
 test "a lone vortex stays put, however strong it is and however long the step" {
   start = [Particle { position: vec3(1e-300, 0.0, 0.0), strength: vec3(0.0, 0.0, 1e308) }]
-  expect after(Solver.new(each(1e-300, 1.0)), start, each(5e-324, 1.0, -1e308), 1) == start
+  expect after_steps(Solver.new(each(1e-300, 1.0)), start, 1, each(5e-324, 1.0, -1e308)) == start
 }
 
 test "a step is refused for its time step first, and then for the first unusable particle" {

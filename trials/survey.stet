@@ -2,6 +2,7 @@
 // without optimizing.
 import smokering { Accuracy, Estimate, Particle, Solver }
 import ./exact
+import ./runs
 import ./shapes { Shape }
 
 fn main() -> u8 {
@@ -37,10 +38,9 @@ fn report_rates(solver: Solver, particles: [Particle]) {
   report_estimate(estimate)
   indexes = List<Size>.filled_by(particles.size.ceil_div(stride), at => at * stride)
   (found, expected) = (indexes.map(index => rates[index]), solver.direct_rates(particles, indexes))
-  all_bits = rates.map(rate => Particle { position: rate.velocity, strength: rate.stretching })
   Console.print("velocity {exact.velocity_error(found, expected)}")
   Console.print("stretching {exact.error_in(found, expected, rate => rate.stretching)}")
-  Console.print("fingerprint {smokering.fingerprint(all_bits).hex(16)}")
+  Console.print("fingerprint {runs.bits_of_rates(rates)}")
 }
 
 fn report_step(solver: Solver, take particles: List<Particle>) {

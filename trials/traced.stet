@@ -1,15 +1,14 @@
 // The owner's case 7, for test/collision.py: the first 20 steps of the collision, with 100 tracers
 // mixed in for just the last remesh.
-import smokering { Particle, Solver, Vector, fingerprint }
+import smokering { Solver, fingerprint }
 import vectors { vec3 }
 import ../examples/collision
+import ./shapes
 
 fn main() {
   solver = Solver.new(core: 0.15)
   var particles = collision.two_rings()
-  tracers = List.filled_by(100, at => {
-    Particle { position: vec3(0.3, F64(at) / 20.0 - 2.5, 0.01), strength: Vector.zero() }
-  })
+  tracers = shapes.tracers_at(List.filled_by(100, at => vec3(0.3, F64(at) / 20.0 - 2.5, 0.01)))
 
   for round in 1..=4 {
     for _ in 0..5 { solver.step(edit particles, 0.05) }

@@ -5,10 +5,10 @@
 import smokering { Accuracy, Particle, Solver, Vector }
 import vectors { vec3 }
 import ./exact
+import ./shapes
 
 fn beside(vortex: Vector, tracers: [Vector]) -> List<Particle> {
-  [Particle { position: vortex, strength: vec3(0.0, 0.0, 1.0) }]
-    + tracers.map(position => Particle { position, strength: Vector.zero() })
+  [Particle { position: vortex, strength: vec3(0.0, 0.0, 1.0) }] + shapes.tracers_at(tracers)
 }
 
 fn expect_within_tolerance(accuracy: Accuracy, particles: [Particle]) {
