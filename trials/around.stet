@@ -1,10 +1,9 @@
 // Draws points in and around rings and other flows, laid out in any way, for test/around.py. Every
 // point is compared, since a few of them can have all of the error.
-import math { tau }
 import random
 import smokering { Accuracy, Estimate, Particle, Ring, Solver, Vector }
 import vectors { vec3 }
-import ./everyday { Kind, draw_axes, draw_core, slanted }
+import ./draw { Axes, Kind, between, slanted }
 import ./exact
 import ./shapes
 
@@ -38,7 +37,7 @@ fn Job.report(self, seed: Int, most_particles: F64, most_points: F64) {
     :others => {
       kind = Kind.all[rng.below(Kind.all.size)]
       particles = slanted(kind.particles(count, edit rng), edit rng)
-      report_reading("{seed} {kind} {layout}", particles, points, draw_core(edit rng))
+      report_reading("{seed} {kind} {layout}", particles, points, draw.core(edit rng))
     }
     :opposed => {
       (gap, core) = (between(0.01, 0.1, edit rng), between(3.0, 8.0, edit rng))
@@ -72,11 +71,6 @@ fn report_reading(name: Str, particles: [Particle], points: [Vector], core: F64)
 // Prints a line that ends with the error in tolerances, and whether it was reported as over.
 fn report(name: Str, accuracy: Accuracy, error: F64, estimate: Estimate) {
   Console.print("{name} {accuracy} {error / accuracy.tolerance} {estimate.is_over_tolerance}")
-}
-
-// Each factor of ten is as likely as any other.
-fn between(least: F64, most: F64, edit rng: random.Rng) -> F64 {
-  least * (most / least).pow(rng.float())
 }
 
 const along = vec3(1.0, 0.0, 0.0)
@@ -116,25 +110,25 @@ type Layout = grid | circle | line | box | sphere | crowd | clumps | nested
 fn Layout.points(self, count: Size, edit rng: random.Rng) -> List<Vector> {
   away = between(0.5, [10.0, 100.0, 3000.0][rng.below(3)], edit rng)
   span = away * between(0.05, 10.0, edit rng)
-  (axes, turn) = ([along, vec3(0.0, 1.0, 0.0), vec3(0.0, 0.0, 1.0)], rng.below(6))
-  (x, y, z) = if turn < 3 {
-    (axes[turn], axes[(turn + 1) % 3], axes[(turn + 2) % 3])
+  (straight, turn) = ([along, vec3(0.0, 1.0, 0.0), vec3(0.0, 0.0, 1.0)], rng.below(6))
+  axes = if turn < 3 {
+    Axes { x: straight[turn], y: straight[(turn + 1) % 3], z: straight[(turn + 2) % 3] }
   } else {
-    draw_axes(edit rng)
+    draw.axes(edit rng)
   }
 
-  center = [x, y, z, draw_axes(edit rng).0][rng.below(4)] * away
+  center = [axes.x, axes.y, axes.z, draw.direction(edit rng)][rng.below(4)] * away
 
   // These are a crowd's strays, or where the clumps are.
-  spots = [x / 2.0, x / -2.0] + List.filled_by(rng.below(5), _ => draw_axes(edit rng).0 / 2.0)
-  (side, tightness) = (count.isqrt() + 1, between(1e-4, 0.1, edit rng))
+  spots = [axes.x / 2.0, axes.x / -2.0]
+    + List.filled_by(rng.below(5), _ => draw.direction(edit rng) / 2.0)
+  tightness = between(1e-4, 0.1, edit rng)
   List.filled_by(count, at => {
-    share = F64(at) / F64(count)
-    inside = x * (rng.float() - 0.5) + y * (rng.float() - 0.5) + z * (rng.float() - 0.5)
+    inside = axes.in_box(edit rng)
     offset = match self {
-      :grid => x * (F64(at % side) / F64(side) - 0.5) + y * (F64(at / side) / F64(side) - 0.5)
-      :circle => (x * (tau * share).cos() + y * (tau * share).sin()) / 2.0
-      :line => x * (share - 0.5)
+      :grid => axes.on_grid(at, count)
+      :circle => axes.on_circle(at, count)
+      :line => axes.on_line(at, count)
       :box => inside
       :sphere => inside.normalize_or_zero() / 2.0
       :crowd => spots.get(at) else inside * tightness

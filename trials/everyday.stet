@@ -4,8 +4,9 @@ import math { tau }
 import random
 import smokering { Accuracy, Particle, Ring, Solver, Vector }
 import vectors { vec3 }
+import ./draw { Kind, between, slanted }
 import ./exact
-import ./shapes { Shape }
+import ./shapes
 
 fn main() -> u8 {
   if Env.args() is [job, flows_text, least_text, most_text]
@@ -37,14 +38,14 @@ const points_sample_size = 3000
 fn report_drawn(seed: Int, least: F64, most: F64) {
   var rng = random.new(seed)
   kind = Kind.all[seed % Kind.all.size]
-  count = Int(least * (most / least).pow(rng.float()))
+  count = Int(between(least, most, edit rng))
   report("{seed} {kind}", slanted(kind.particles(count, edit rng), edit rng), edit rng)
 }
 
 // Remeshes a ring, or two side by side, up to three times. The spacing is about the stations'.
 fn report_remeshed(seed: Int, least: F64, most: F64) {
   var rng = random.new(seed)
-  stations = Int(least * (most / least).pow(rng.float()))
+  stations = Int(between(least, most, edit rng))
   spacing = tau / 2.0 / F64(stations) * F64(2.0).pow(2.0 * rng.float() - 1.0)
   ring = Ring {
     center: vec3(0.0, 0.0, 0.0),
@@ -71,7 +72,7 @@ fn report_remeshed(seed: Int, least: F64, most: F64) {
 // Prints a line for each accuracy, which ends with its error in tolerances, and whether it was
 // reported as over.
 fn report(name: Str, particles: [Particle], edit rng: random.Rng) {
-  core = draw_core(edit rng)
+  core = draw.core(edit rng)
   indexes = draw_sample(particles.size, sample_size, edit rng)
   expected = Solver.new(core).direct_rates(particles, indexes)
   for accuracy in Accuracy.all {
@@ -82,11 +83,6 @@ fn report(name: Str, particles: [Particle], edit rng: random.Rng) {
       "{name} {particles.size} {core} {accuracy} {tolerances} {estimate.is_over_tolerance}"
     )
   }
-}
-
-// Half of the cores are near the limit, where most of the velocity cancels.
-pub fn draw_core(edit rng: random.Rng) -> F64 {
-  4.0 * F64(10.0).pow(-[0.0, 1.0, 4.0, 4.0][rng.below(4)] * rng.float())
 }
 
 fn draw_sample(count: Size, most: Size, edit rng: random.Rng) -> List<Size> {
@@ -100,10 +96,9 @@ fn report_points(seed: Int, least: F64, most: F64) {
   var rng = random.new(seed)
   (kind, layout) =
     (Kind.all[seed % Kind.all.size], Layout.all[seed / Kind.all.size % Layout.all.size])
-  particles =
-    slanted(kind.particles(Int(least * (most / least).pow(rng.float())), edit rng), edit rng)
+  particles = slanted(kind.particles(Int(between(least, most, edit rng)), edit rng), edit rng)
   points = layout.points(Int(most.pow(rng.float())), particles, edit rng)
-  core = draw_core(edit rng)
+  core = draw.core(edit rng)
   sample = draw_sample(points.size, points_sample_size, edit rng)
   rates = Solver.new(core).direct_rates(
     particles + shapes.tracers_at(sample.map(index => points[index])),
@@ -126,68 +121,17 @@ type Layout = grid | circle | line | box | on_particles
 fn Layout.points(self, count: Size, particles: [Particle], edit rng: random.Rng) -> List<Vector> {
   span = 30.0 * F64(3e4).pow(-rng.float())
   away = [0.0, 1.0, F64(1000.0).pow(rng.float())][rng.below(3)]
-  (x, y, z) = draw_axes(edit rng)
-  center = particles[rng.below(particles.size)].position + draw_axes(edit rng).0 * away
-  side = count.isqrt() + 1
+  axes = draw.axes(edit rng)
+  center = particles[rng.below(particles.size)].position + draw.direction(edit rng) * away
   List.filled_by(count, at => {
-    along = F64(at) / F64(count)
     offset = match self {
-      :grid => x * (F64(at % side) / F64(side) - 0.5) + y * (F64(at / side) / F64(side) - 0.5)
-      :circle => (x * (tau * along).cos() + y * (tau * along).sin()) / 2.0
-      :line => x * (along - 0.5)
-      :box => x * (rng.float() - 0.5) + y * (rng.float() - 0.5) + z * (rng.float() - 0.5)
+      :grid => axes.on_grid(at, count)
+      :circle => axes.on_circle(at, count)
+      :line => axes.on_line(at, count)
+      :box => axes.in_box(edit rng)
       :on_particles => return particles[rng.below(particles.size)].position
     }
 
     center + offset * span
   })
-}
-
-pub type Kind = cloud | thin_ring | thick_ring | flat_sheet | rolled_sheet | tube | hollow_tube
-
-// Returns about `count` particles, which span about one unit of length.
-pub fn Kind.particles(self, count: Size, edit rng: random.Rng) -> List<Particle> {
-  // Radii go down to 1e-8, where a tube becomes a filament, though most are much wider.
-  (along, radius) = (vec3(1.0, 0.0, 0.0), 0.4 * F64(2.5e-8).pow(rng.float().powi(2)))
-  ring = Ring { center: along, axis: along, radius: 0.5, circulation: 1.0, stations: max(3, count) }
-  match self {
-    :cloud => Shape.cloud.particles(count, rng.below(1000))
-    :thin_ring => ring.particles()
-    :thick_ring =>
-      Ring { ..ring, stations: max(3, count / 19), layers: 2, thickness: radius }.particles()
-    :flat_sheet => Shape.sheet.particles(count, rng.below(1000))
-    :rolled_sheet => List.filled_by(count, _ => {
-      out = rng.float() / 2.0
-      around(40.0 * out, out, rng.float())
-    })
-    :tube => List.filled_by(
-      count,
-      _ => around(tau * rng.float(), radius * rng.float().sqrt(), rng.float()),
-    )
-    :hollow_tube => List.filled_by(count, _ => around(tau * rng.float(), radius, rng.float()))
-  }
-}
-
-// Returns a particle that's beside the x axis, and points along it.
-fn around(angle: F64, distance: F64, x: F64) -> Particle {
-  Particle {
-    position: vec3(x, distance * angle.cos(), distance * angle.sin()),
-    strength: vec3(1.0, 0.0, 0.0),
-  }
-}
-
-// Turns half of the flows, so that they don't line up with the octree's cuts.
-pub fn slanted(particles: [Particle], edit rng: random.Rng) -> List<Particle> {
-  if rng.below(2) == 0 { return copy particles }
-  (x, y, z) = draw_axes(edit rng)
-  particles.map(each => Particle {
-    position: x * each.position.x + y * each.position.y + z * each.position.z,
-    strength: x * each.strength.x + y * each.strength.y + z * each.strength.z,
-  })
-}
-
-pub fn draw_axes(edit rng: random.Rng) -> (Vector, Vector, Vector) {
-  x = vec3(rng.normal(), rng.normal(), rng.normal()).normalize_or_zero()
-  y = x.unit_perpendicular() else panic("three normal draws are never all zero")
-  (x, y, x.cross(y))
 }

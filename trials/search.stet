@@ -5,6 +5,7 @@
 import random
 import smokering { Accuracy, Particle, Solver, Vector }
 import vectors { vec3 }
+import ./draw { direction }
 import ./exact
 import ./shapes { Shape }
 
@@ -59,8 +60,4 @@ fn Layout.spot(self, edit rng: random.Rng) -> Vector {
     :halo => if is_rare { direction(edit rng) } else { even * 0.01 }
     :lopsided => vec3(if is_rare { 1.0 } else { -1.0 }, 0.0, 0.0) + even * 0.01
   }
-}
-
-fn direction(edit rng: random.Rng) -> Vector {
-  vec3(rng.normal(), rng.normal(), rng.normal()).normalize_or_zero()
 }
