@@ -2,16 +2,17 @@
 // the run's totals as it goes, and draws it as an SVG.
 import io
 import markup
-import smokering { Particle, Ring, Solver }
+import smokering { Dropped, Particle, Ring, Solver }
 import vectors { vec3 }
 import ./smoke
 
 const usage = "usage: collision OUT.svg [END_TIME], where END_TIME is a whole number, 12 by default"
-const time_step = 0.05
-const steps_per_remesh = 5
+pub const core = 0.15
+pub const time_step = 0.05
+pub const steps_per_remesh = 5
 const remeshes_per_time = 4
 const time_per_frame = 2
-const spacing = 0.1
+pub const spacing = 0.1
 
 fn main() -> u8 {
   args = Env.args()
@@ -45,7 +46,7 @@ pub fn two_rings() -> List<Particle> {
 data Costs { dropped_impulse: F64 = 0.0, steps_over: Size = 0 }
 
 fn run(end_time: Size) -> Html {
-  solver = Solver.new(core: 0.15)
+  solver = Solver.new(core)
   var particles = two_rings(), costs = Costs {}
   var frames: List<smoke.Frame> = [smoke.Frame { time: 0, particles }]
   Console.print(" time  count  impulse  dropped  lengths  over  fingerprint")
@@ -62,16 +63,19 @@ fn run(end_time: Size) -> Html {
   smoke.draw(frames, spacing)
 }
 
-// Takes some steps, and then remeshes with the viscosity of the time that they took.
+// Takes some steps, and then remeshes.
 fn advance(solver: Solver, edit particles: List<Particle>, edit costs: Costs) {
   for _ in 0..steps_per_remesh {
     costs.steps_over += Int(solver.step_with_estimate(edit particles, time_step).is_over_tolerance)
   }
 
+  costs.dropped_impulse += remesh(edit particles).totals.impulse.x
+}
+
+// The viscosity acts for the time of the steps since the last remesh.
+pub fn remesh(edit particles: List<Particle>) -> Dropped {
   elapsed = F64(steps_per_remesh) * time_step
-  dropped =
-    smokering.remesh(edit particles, spacing, viscosity: 0.0025, time: elapsed, cutoff: 1e-4)
-  costs.dropped_impulse += dropped.totals.impulse.x
+  smokering.remesh(edit particles, spacing, viscosity: 0.0025, time: elapsed, cutoff: 1e-4)
 }
 
 fn report(time: F64, particles: [Particle], costs: Costs) {

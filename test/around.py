@@ -1,7 +1,6 @@
 #!/usr/bin/env python3
 """Points are within the tolerance however they lie, and tracers that aren't are reported."""
-import subprocess
-import tempfile
+from support import build, output_of
 
 # What the points are around, how many flows to draw, and the most particles and points in one.
 READINGS = [
@@ -14,24 +13,22 @@ READINGS = [
 
 def rows_of(around, batch):
     """Returns each evaluation's error in tolerances, whether it's reported, and its line."""
-    lines = subprocess.check_output([around, *map(str, batch)], text=True).splitlines()
+    lines = output_of(around, *batch).splitlines()
     assert len(lines) == batch[1] * (1 if batch[0] == "opposed" else 3)
     return [(float(line.split()[-2]), line.endswith("true"), line) for line in lines]
 
 
-with tempfile.TemporaryDirectory() as folder:
-    around, wrong = f"{folder}/around", []
-    subprocess.run(["stet", "build", "trials/around.stet", "-o", around], check=True)
-    for batch in READINGS:
-        rows = rows_of(around, batch)
-        print(batch, "worst:", max(rows)[-1])
-        wrong += [line for error, is_reported, line in rows if is_reported or not error <= 1]
+around, wrong = build("trials/around.stet"), []
+for batch in READINGS:
+    rows = rows_of(around, batch)
+    print(batch, "worst:", max(rows)[-1])
+    wrong += [line for error, is_reported, line in rows if is_reported or not error <= 1]
 
-    # Close opposed rings in a wide core can miss. An estimate is noisy, so it may call an error
-    # that's near the tolerance either way.
-    rows = rows_of(around, ("opposed", 30_000, 300, 2000))
-    assert sum(error > 1.5 for error, _, _ in rows) >= 5
-    wrong += [line for error, is_reported, line in rows if not is_reported and not error <= 1.5]
-    wrong += [line for error, is_reported, line in rows if is_reported and error < 0.7]
+# Close opposed rings in a wide core can miss. An estimate is noisy, so it may call an error
+# that's near the tolerance either way.
+rows = rows_of(around, ("opposed", 30_000, 300, 2000))
+assert sum(error > 1.5 for error, _, _ in rows) >= 5
+wrong += [line for error, is_reported, line in rows if not is_reported and not error <= 1.5]
+wrong += [line for error, is_reported, line in rows if is_reported and error < 0.7]
 
 assert not wrong, f"{len(wrong)} are wrong: {wrong}"

@@ -1,7 +1,6 @@
 #!/usr/bin/env python3
 """Clouds, rings, sheets and tubes are within the tolerance of their own velocity, and say so."""
-import subprocess
-import tempfile
+from support import build, output_of
 
 # How many flows to draw, and the least and the most particles in one. For rings that are then
 # remeshed, those are stations. A flow that's read at points has from one to that most of them.
@@ -14,13 +13,10 @@ BATCHES = [
     ("points", 70, 3000, 200_000),
 ]
 
-with tempfile.TemporaryDirectory() as folder:
-    everyday = f"{folder}/everyday"
-    subprocess.run(["stet", "build", "trials/everyday.stet", "-o", everyday], check=True)
-    for batch in BATCHES:
-        output = subprocess.check_output([everyday, *map(str, batch)], text=True)
-        rows = [line.split() for line in output.splitlines()]
-        assert len(rows) == 3 * batch[1]
-        print("worst:", *max(rows, key=lambda row: float(row[-2])))
-        over = [row for row in rows if not (float(row[-2]) <= 1 and row[-1] == "false")]
-        assert not over, over
+everyday = build("trials/everyday.stet")
+for batch in BATCHES:
+    rows = [line.split() for line in output_of(everyday, *batch).splitlines()]
+    assert len(rows) == 3 * batch[1]
+    print("worst:", *max(rows, key=lambda row: float(row[-2])))
+    over = [row for row in rows if not (float(row[-2]) <= 1 and row[-1] == "false")]
+    assert not over, over

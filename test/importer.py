@@ -1,9 +1,8 @@
 #!/usr/bin/env python3
 """A program that adds the package can prove its own claim about a step, and name every problem."""
-import os
-import pathlib
 import subprocess
-import tempfile
+
+from support import new_importer
 
 MAIN = """import lab/smokering { Particle, PointProblem, Problem, Rate, Solver }
 
@@ -41,10 +40,6 @@ fn main() {
 }
 """
 
-with tempfile.TemporaryDirectory() as folder:
-    app = pathlib.Path(folder, "app")
-    subprocess.run(["stet", "new", "app", "tool", "empty"], cwd=folder, check=True)
-    subprocess.run(["stet", "add", os.getcwd(), "lab/smokering"], cwd=app, check=True)
-    (app / "src/main.stet").write_text(MAIN)
-    (app / "src/main.tests").unlink(missing_ok=True)
-    subprocess.run(["stet", "prove"], cwd=app, check=True)
+app = new_importer()
+(app / "src/main.stet").write_text(MAIN)
+subprocess.run(["stet", "prove"], cwd=app, check=True)

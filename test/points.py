@@ -1,10 +1,6 @@
 #!/usr/bin/env python3
 """Velocities at many points repeat their bits, and cost in line with the particles and points."""
-import os
-import subprocess
-import tempfile
-
-CPUS = len(os.sched_getaffinity(0))
+from support import each_setup, measure
 
 # The particles and their count, the points and theirs, the core and the accuracy. Most have enough
 # points to be taken in branches.
@@ -23,44 +19,28 @@ RECORDED = {
 # Pairs of particles and points. Piles of repeated points lie right on the piles of particles.
 GROWING = [("cloud", "cloud"), ("piles", "piles"), ("cloud", "cascade"), ("cascade", "sheet")]
 
+estimates = {}
+for threads, reading in each_setup("trials/reading.stet"):
+    for job, expected in RECORDED.items():
+        found = measure(reading, *job.split(), threads=threads)
+        assert found["fingerprint"] == expected
+        assert found["estimate"] == estimates.setdefault(job, found["estimate"])
+        assert (found["is_over"] == "true") == job.startswith("slanted")
 
-def run(reading, job, threads):
-    """Returns what the program prints, with its CPU time and its peak memory in MB."""
-    env = dict(os.environ, STET_CORES=str(threads))
-    child = subprocess.Popen([reading, *job.split()], env=env, stdout=subprocess.PIPE, text=True)
-    printed = dict(line.split() for line in child.stdout)
-    _, status, usage = os.wait4(child.pid, 0)
-    assert status == 0
-    printed.update(cpu=usage.ru_utime + usage.ru_stime, memory=usage.ru_maxrss / 1024)
-    print(job, threads, printed)
-    return printed
-
-
-with tempfile.TemporaryDirectory() as folder:
-    reading, estimates = f"{folder}/reading", {}
-    for flags, counts in [(["--no-avx512"], [CPUS]), ([], sorted({1, 2, 3, 4, CPUS}))]:
-        subprocess.run(["stet", "build", "trials/reading.stet", "-o", reading] + flags, check=True)
-        for threads in counts:
-            for job, expected in RECORDED.items():
-                found = run(reading, job, threads)
-                assert found["fingerprint"] == expected
-                assert found["estimate"] == estimates.setdefault(job, found["estimate"])
-                assert (found["is_over"] == "true") == job.startswith("slanted")
-
-    # An eighth of both cost about an eighth as much. A square law would make that 64. On one
-    # thread, CPU time hardly depends on what else is running.
-    for flow, layout in GROWING:
-        small, large = (
-            run(reading, f"{flow} {count} {layout} {count} 1e-6 modest", 1)
-            for count in [125_000, 1_000_000]
-        )
-        assert large["cpu"] < 24 * small["cpu"] and large["memory"] < 12 * small["memory"]
-        assert large["is_over"] == "false"
-
-    # So they do for a reading that takes all three tries, the last of which is much the closest.
+# An eighth of both cost about an eighth as much. A square law would make that 64. On one thread,
+# CPU time hardly depends on what else is running.
+for flow, layout in GROWING:
     small, large = (
-        run(reading, f"slanted {count} slanted {count} 0.02 modest", 1)
+        measure(reading, flow, count, layout, count, "1e-6", "modest", threads=1)
         for count in [125_000, 1_000_000]
     )
     assert large["cpu"] < 24 * small["cpu"] and large["memory"] < 12 * small["memory"]
-    assert small["is_over"] == large["is_over"] == "true"
+    assert large["is_over"] == "false"
+
+# So they do for a reading that takes all three tries, the last of which is much the closest.
+small, large = (
+    measure(reading, "slanted", count, "slanted", count, 0.02, "modest", threads=1)
+    for count in [125_000, 1_000_000]
+)
+assert large["cpu"] < 24 * small["cpu"] and large["memory"] < 12 * small["memory"]
+assert small["is_over"] == large["is_over"] == "true"

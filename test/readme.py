@@ -1,10 +1,10 @@
 #!/usr/bin/env python3
 """README.md's examples raise no alarm and print their bits, the first with or without asking."""
-import os
 import pathlib
 import re
 import subprocess
-import tempfile
+
+from support import new_importer
 
 BITS = "839f19b75b80fe6d\n"
 REMESHED = """\
@@ -24,14 +24,10 @@ PLAIN_LOOP = "  for _ in 0..100 { solver.step(edit particles, 0.05) }\n"
 plain, count = re.subn(r"^  for .*?^  }\n", PLAIN_LOOP, asking, flags=re.M | re.S)
 assert count == 1
 
-with tempfile.TemporaryDirectory() as folder:
-    app = pathlib.Path(folder, "app")
-    subprocess.run(["stet", "new", "app", "tool", "empty"], cwd=folder, check=True)
-    subprocess.run(["stet", "add", os.getcwd(), "lab/smokering"], cwd=app, check=True)
-    (app / "src/main.tests").unlink(missing_ok=True)
-    cases = [(asking, BITS), (plain, BITS), (remeshing, REMESHED), (measuring, "0.98\n")]
-    for source, printed in cases:
-        (app / "src/main.stet").write_text(source)
-        subprocess.run(["stet", "build", "-o", "example"], cwd=app, check=True)
-        done = subprocess.run([app / "example"], capture_output=True, text=True, check=True)
-        assert (done.stdout, done.stderr) == (printed, ""), done
+app = new_importer()
+cases = [(asking, BITS), (plain, BITS), (remeshing, REMESHED), (measuring, "0.98\n")]
+for source, printed in cases:
+    (app / "src/main.stet").write_text(source)
+    subprocess.run(["stet", "build", "-o", "example"], cwd=app, check=True)
+    done = subprocess.run([app / "example"], capture_output=True, text=True, check=True)
+    assert (done.stdout, done.stderr) == (printed, ""), done

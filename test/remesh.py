@@ -1,10 +1,7 @@
 #!/usr/bin/env python3
 """Remeshing a million particles loses nothing, repeats its bits, and is cheap however they lie."""
-import os
-import subprocess
-import tempfile
+from support import each_setup, measure
 
-CPUS = len(os.sched_getaffinity(0))
 MILLION = 1_000_000
 
 # The fingerprints of the new particles, and of the totals before, after and dropped. Then the
@@ -19,35 +16,23 @@ RECORDED = {
 SIZES = {"cloud": MILLION, "pile": MILLION, "line_x": 200_000, "line_z": 200_000, "scatter": 80_000}
 
 
-def run(meshing, job, layout, count, threads):
-    """Returns what the program prints, with its CPU time and its peak memory in MB."""
-    env = dict(os.environ, STET_CORES=str(threads))
-    command = [meshing, job, layout, str(count)]
-    child = subprocess.Popen(command, env=env, stdout=subprocess.PIPE, text=True)
-    printed = dict(line.split() for line in child.stdout)
-    _, status, usage = os.wait4(child.pid, 0)
-    assert status == 0
-    printed.update(cpu=usage.ru_utime + usage.ru_stime, memory=usage.ru_maxrss / 1024)
-    print(job, layout, count, threads, printed)
-    assert job == "rates" or float(printed["imbalance"]) <= 1e-12
-    return printed
+def remesh(meshing, layout, count, threads):
+    found = measure(meshing, "remesh", layout, count, threads=threads)
+    assert float(found["imbalance"]) <= 1e-12
+    return found
 
 
-with tempfile.TemporaryDirectory() as folder:
-    meshing = f"{folder}/meshing"
-    for flags, counts in [(["--no-avx512"], [CPUS]), ([], sorted({1, 2, 3, 4, CPUS}))]:
-        subprocess.run(["stet", "build", "trials/meshing.stet", "-o", meshing] + flags, check=True)
-        for threads in counts:
-            for layout, expected in RECORDED.items():
-                found = run(meshing, "remesh", layout, MILLION, threads)
-                assert (found["particles"], found["totals"], found["dropped"]) == expected
+for threads, meshing in each_setup("trials/meshing.stet"):
+    for layout, expected in RECORDED.items():
+        found = remesh(meshing, layout, MILLION, threads)
+        assert (found["particles"], found["totals"], found["dropped"]) == expected
 
-    # On one thread, CPU time hardly depends on what else is running.
-    cloud, halves = (run(meshing, "remesh", layout, MILLION, 1) for layout in ["cloud", "halves"])
-    assert halves["cpu"] < 3 * cloud["cpu"] and halves["memory"] < 3 * cloud["memory"]
-    assert cloud["cpu"] < run(meshing, "rates", "cloud", MILLION, 1)["cpu"]
+# On one thread, CPU time hardly depends on what else is running.
+cloud, halves = (remesh(meshing, layout, MILLION, 1) for layout in ["cloud", "halves"])
+assert halves["cpu"] < 3 * cloud["cpu"] and halves["memory"] < 3 * cloud["memory"]
+assert cloud["cpu"] < measure(meshing, "rates", "cloud", MILLION, threads=1)["cpu"]
 
-    # An eighth of the particles cost about an eighth as much. A square law would make that 64.
-    for layout, count in SIZES.items():
-        small, large = (run(meshing, "remesh", layout, size, 1) for size in [count // 8, count])
-        assert large["cpu"] < 20 * small["cpu"] and large["memory"] < 12 * small["memory"]
+# An eighth of the particles cost about an eighth as much. A square law would make that 64.
+for layout, count in SIZES.items():
+    small, large = (remesh(meshing, layout, size, 1) for size in [count // 8, count])
+    assert large["cpu"] < 20 * small["cpu"] and large["memory"] < 12 * small["memory"]

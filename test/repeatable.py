@@ -1,11 +1,9 @@
 #!/usr/bin/env python3
 """The built programs give the same bits on any number of threads, and with narrower vectors."""
 import os
-import subprocess
-import tempfile
 import time
 
-CPUS = len(os.sched_getaffinity(0))
+from support import CPUS, each_setup, start
 
 # The first three are also in examples/bench.tests, which uses no threads and no vectors.
 RECORDED = [
@@ -30,40 +28,30 @@ RECORDED = [
     ("survey", ["rates", "slanted", "200000", "0.02", "modest"], "8c0b4e619ce8b6ce"),
 ]
 
-SOURCES = {"bench": "examples", "leapfrog": "examples", "survey": "trials"}
+SOURCES = ["examples/bench.stet", "examples/leapfrog.stet", "trials/survey.stet"]
 
 
-def run(command, threads, folder):
-    """Returns the words that the command prints, and the most threads that it was seen with."""
-    env = dict(os.environ, STET_CORES=str(threads))
-    child = subprocess.Popen(command, env=env, cwd=folder, stdout=subprocess.PIPE, text=True)
+def watch(child):
+    """Returns the words that a program prints, and the most threads that it was seen with."""
     seen = 0
     while child.poll() is None:
         seen = max(seen, len(os.listdir(f"/proc/{child.pid}/task")))
         time.sleep(0.005)
-    assert child.returncode == 0, command
+    assert child.returncode == 0, child.args
     return child.stdout.read().split(), seen
 
 
-with tempfile.TemporaryDirectory() as folder:
-    estimates = {}
+estimates = {}
+for threads, *built in each_setup(*SOURCES):
+    programs, most = {program.name: program for program in built}, 0
+    for name, args, expected in RECORDED:
+        words, seen = watch(start(programs[name], *args, threads=threads))
+        message = f"{name} {args} on {threads} threads gave {words}"
+        assert words[-1] == expected, message
+        if name == "survey":
+            estimate = words[words.index("estimate") + 1]
+            assert estimate == estimates.setdefault(tuple(args), estimate), message
+        most = max(most, seen)
 
-    # The runtime starts no more threads than there are CPUs.
-    for flags, counts in [([], sorted({1, 2, 3, 4, CPUS})), (["--no-avx512"], [CPUS])]:
-        for name, source in SOURCES.items():
-            build = ["stet", "build", f"{source}/{name}.stet", "-o", f"{folder}/{name}"]
-            subprocess.run(build + flags, check=True)
-
-        for threads in counts:
-            most = 0
-            for name, args, expected in RECORDED:
-                words, seen = run([f"{folder}/{name}"] + args, threads, folder)
-                message = f"{name} {args} {flags} on {threads} threads gave {words}"
-                assert words[-1] == expected, message
-                if name == "survey":
-                    estimate = words[words.index("estimate") + 1]
-                    assert estimate == estimates.setdefault(tuple(args), estimate), message
-                most = max(most, seen)
-
-            # Without this, a solver that never used a second thread would pass.
-            assert (most > 1) == (min(threads, CPUS) > 1), f"asked for {threads} threads, saw {most}"
+    # Without this, a solver that never used a second thread would pass.
+    assert (most > 1) == (min(threads, CPUS) > 1), f"asked for {threads} threads, saw {most}"

@@ -1,8 +1,8 @@
 #!/usr/bin/env python3
 """Every accuracy is within its tolerance on flows that give it a deep tree and several branches."""
 import itertools
-import subprocess
-import tempfile
+
+from support import build, printed_by
 
 COUNT = 70_000
 TOLERANCES = {"modest": 1e-2, "fine": 1e-4, "finest": 1e-6}
@@ -12,13 +12,10 @@ FLOWS = [(shape, COUNT, core) for shape in STRETCHED + UNSTRETCHED for core in [
 # This one moves at only 0.7% of its top speed.
 FLOWS.append(("cloud", 100_000, 0.05))
 
-with tempfile.TemporaryDirectory() as folder:
-    survey = f"{folder}/survey"
-    subprocess.run(["stet", "build", "trials/survey.stet", "-o", survey], check=True)
-    for (shape, count, core), accuracy in itertools.product(FLOWS, TOLERANCES):
-        args = ["rates", shape, str(count), str(core), accuracy]
-        output = subprocess.check_output([survey] + args, text=True)
-        printed = dict(line.split() for line in output.splitlines())
-        print(args, printed)
-        assert float(printed["velocity"]) <= TOLERANCES[accuracy] and printed["is_over"] == "false"
-        assert shape in UNSTRETCHED or float(printed["stretching"]) <= TOLERANCES[accuracy]
+survey = build("trials/survey.stet")
+for (shape, count, core), accuracy in itertools.product(FLOWS, TOLERANCES):
+    args = ["rates", shape, count, core, accuracy]
+    printed = printed_by(survey, *args)
+    print(args, printed)
+    assert float(printed["velocity"]) <= TOLERANCES[accuracy] and printed["is_over"] == "false"
+    assert shape in UNSTRETCHED or float(printed["stretching"]) <= TOLERANCES[accuracy]

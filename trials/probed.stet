@@ -5,8 +5,6 @@ import vectors { vec3 }
 import ../examples/collision
 import ./runs
 
-const spacing = 0.1
-
 fn main() -> u8 {
   match Env.args() {
     [job] if job == "grid" => report_grid()
@@ -20,16 +18,14 @@ fn main() -> u8 {
   0
 }
 
-// Takes step `number`, counting from 1, and remeshes after every fifth.
+// Takes step `number`, counting from 1, and remeshes when the demo does.
 fn advance(solver: Solver, edit particles: List<Particle>, number: Int) {
-  solver.step(edit particles, 0.05)
-  if number % 5 == 0 {
-    _ = smokering.remesh(edit particles, spacing, viscosity: 0.0025, time: 0.25, cutoff: 1e-4)
-  }
+  solver.step(edit particles, collision.time_step)
+  if number % collision.steps_per_remesh == 0 { _ = collision.remesh(edit particles) }
 }
 
 fn report_grid() {
-  solver = Solver.new(core: 0.15)
+  solver = Solver.new(collision.core)
   grid = List.filled_by(101 * 101, at => {
     vec3(F64(at % 101) * 0.06 - 3.0, F64(at / 101) * 0.06 - 3.0, 0.0)
   })
@@ -45,7 +41,7 @@ fn report_grid() {
 }
 
 fn report_loop() {
-  solver = Solver.new(core: 0.15)
+  solver = Solver.new(collision.core)
   var particles = collision.two_rings()
   for number in 1..=240 { advance(solver, edit particles, number) }
 
@@ -59,5 +55,5 @@ fn report_loop() {
 
   crossing = particles.filter(each => each.position.y == 0.0 and each.position.z > 0.0)
   Console.print("circulation {circulation}")
-  Console.print("strengths {crossing.sum(each => each.strength.y) / spacing}")
+  Console.print("strengths {crossing.sum(each => each.strength.y) / collision.spacing}")
 }

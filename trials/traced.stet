@@ -6,17 +6,17 @@ import ../examples/collision
 import ./shapes
 
 fn main() {
-  solver = Solver.new(core: 0.15)
+  solver = Solver.new(collision.core)
   var particles = collision.two_rings()
   tracers = shapes.tracers_at(List.filled_by(100, at => vec3(0.3, F64(at) / 20.0 - 2.5, 0.01)))
 
   for round in 1..=4 {
-    for _ in 0..5 { solver.step(edit particles, 0.05) }
+    for _ in 0..collision.steps_per_remesh { solver.step(edit particles, collision.time_step) }
     if round == 4 {
       for at, tracer in tracers { particles.insert(60 * at, tracer) }
     }
 
-    _ = smokering.remesh(edit particles, 0.1, viscosity: 0.0025, time: 0.25, cutoff: 1e-4)
+    _ = collision.remesh(edit particles)
   }
 
   Console.print("{fingerprint(particles[..100]) == fingerprint(tracers)}")
