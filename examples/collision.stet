@@ -4,7 +4,7 @@ import io
 import markup
 import smokering { Dropped, Particle, Ring, Solver }
 import vectors { vec3 }
-import ./smoke
+import ./collision_picture as picture
 
 const usage = "usage: collision OUT.svg [END_TIME], where END_TIME is a whole number, 12 by default"
 pub const core = 0.15
@@ -48,7 +48,7 @@ data Costs { dropped_impulse: F64 = 0.0, steps_over: Size = 0 }
 fn run(end_time: Size) -> Html {
   solver = Solver.new(core)
   var particles = two_rings(), costs = Costs {}
-  var frames: List<smoke.Frame> = [smoke.Frame { time: 0, particles }]
+  var frames: List<picture.Frame> = [picture.Frame { time: 0, particles }]
   Console.print(" time  count  impulse  dropped  lengths  over  fingerprint")
   report(0.0, particles, costs)
   for time in 1..=end_time {
@@ -57,10 +57,10 @@ fn run(end_time: Size) -> Html {
       report(F64(time) - F64(left) / F64(remeshes_per_time), particles, costs)
     }
 
-    if time % time_per_frame == 0 { frames.push(smoke.Frame { time, particles }) }
+    if time % time_per_frame == 0 { frames.push(picture.Frame { time, particles }) }
   }
 
-  smoke.draw(frames, spacing)
+  picture.draw(frames, spacing)
 }
 
 // Takes some steps, and then remeshes.

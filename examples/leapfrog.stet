@@ -4,7 +4,7 @@ import io
 import markup
 import smokering { Particle, Ring, Solver }
 import vectors { vec3 }
-import ./picture
+import ./leapfrog_picture as picture
 
 const usage = "usage: leapfrog OUT.svg [FRAMES], where FRAMES is at least 1"
 const time_step = 0.05

@@ -5,7 +5,8 @@ import vectors { vec3 }
 
 const usage = "usage: loads cloud|thick|leapfrog|tiny|clumps modest|fine|finest"
 
-// The first three are the ticket's. The others show that the code isn't fitted to those.
+// The code is tuned for the first three: a million particles in a cloud, a million in two thick
+// rings, and a long run of a few thousand. The others show that it isn't fitted to those.
 type Job = cloud | thick | leapfrog | tiny | clumps
 
 fn main() -> u8 {

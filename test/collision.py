@@ -1,5 +1,5 @@
 #!/usr/bin/env python3
-"""Two rings survive their collision, with the same bits on any number of threads: cases 7 and 8."""
+"""Two rings survive their collision, with the same bits on any number of threads."""
 import collections
 
 from support import FOLDER, build, output_of
@@ -13,13 +13,15 @@ def rows_of(output):
 
 
 collision, picture = build("examples/collision.stet"), FOLDER / "out.svg"
-traced = build("trials/traced.stet")
+tracers = build("trials/collision_tracers.stet")
 
 for threads in [1, 2, 3, 4]:
     last = rows_of(output_of(collision, picture, 1, threads=threads))[-1]
     assert 7900 <= last.count <= 8200 and 5.91 <= last.impulse <= 5.92, last
     assert last.bits == "d56f0755130fc9c9", last
-assert output_of(traced).split() == ["true", last.bits]
+
+# A remesh keeps tracers as they were, and they change no other particle.
+assert output_of(tracers).split() == ["true", last.bits]
 
 rows = rows_of(output_of(collision, picture))
 assert [row.time for row in rows] == [quarter / 4 for quarter in range(49)]

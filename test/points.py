@@ -20,9 +20,9 @@ RECORDED = {
 GROWING = [("cloud", "cloud"), ("piles", "piles"), ("cloud", "cascade"), ("cascade", "sheet")]
 
 estimates = {}
-for threads, reading in each_setup("trials/reading.stet"):
+for threads, readings in each_setup("trials/large_readings.stet"):
     for job, expected in RECORDED.items():
-        found = measure(reading, *job.split(), threads=threads)
+        found = measure(readings, *job.split(), threads=threads)
         assert found["fingerprint"] == expected
         assert found["estimate"] == estimates.setdefault(job, found["estimate"])
         assert (found["is_over"] == "true") == job.startswith("slanted")
@@ -31,7 +31,7 @@ for threads, reading in each_setup("trials/reading.stet"):
 # CPU time hardly depends on what else is running.
 for flow, layout in GROWING:
     small, large = (
-        measure(reading, flow, count, layout, count, "1e-6", "modest", threads=1)
+        measure(readings, flow, count, layout, count, "1e-6", "modest", threads=1)
         for count in [125_000, 1_000_000]
     )
     assert large["cpu"] < 24 * small["cpu"] and large["memory"] < 12 * small["memory"]
@@ -39,7 +39,7 @@ for flow, layout in GROWING:
 
 # So they do for a reading that takes all three tries, the last of which is much the closest.
 small, large = (
-    measure(reading, "slanted", count, "slanted", count, 0.02, "modest", threads=1)
+    measure(readings, "slanted", count, "slanted", count, 0.02, "modest", threads=1)
     for count in [125_000, 1_000_000]
 )
 assert large["cpu"] < 24 * small["cpu"] and large["memory"] < 12 * small["memory"]

@@ -19,7 +19,7 @@ README = pathlib.Path("README.md").read_text()
 asking, remeshing, measuring = re.findall(r"```stet\n(.*?)```", README, re.S)
 assert "step_with_estimate" in asking
 
-# This is the example as it was before any call gave an estimate.
+# This is the first example without asking for an estimate.
 PLAIN_LOOP = "  for _ in 0..100 { solver.step(edit particles, 0.05) }\n"
 plain, count = re.subn(r"^  for .*?^  }\n", PLAIN_LOOP, asking, flags=re.M | re.S)
 assert count == 1

@@ -5,7 +5,7 @@ from support import each_setup, measure
 MILLION = 1_000_000
 
 # The fingerprints of the new particles, and of the totals before, after and dropped. Then the
-# number dropped. The cloud is the owner's case 6.
+# number dropped.
 RECORDED = {
     "cloud": ("67200a871d42ac96", "880b7dac1a55e3b1", "100070"),
     "halves": ("7f5dbaf6a9c99e74", "771ad95afff63595", "225990"),

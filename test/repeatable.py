@@ -15,20 +15,20 @@ RECORDED = [
     ("leapfrog", ["rings.svg", "2"], "f46f194db2b71abd"),
     # These are over `branch_size` and `most_held`, so they're taken in branches and batches. The
     # stray and the cascade also have cells below the root that are too large to hold.
-    ("survey", ["rates", "cloud", "140000", "0.02", "modest"], "0c914d44ba2b4d58"),
-    ("survey", ["rates", "cascade", "140000", "1e-9", "modest"], "35bf270e9797a93f"),
-    ("survey", ["rates", "piles", "140000", "0.001", "modest"], "ad736d9dc792a10a"),
-    ("survey", ["rates", "clusters", "140000", "0.05", "fine"], "106c36f541a5957a"),
-    ("survey", ["rates", "sheet", "140000", "0.01", "finest"], "2af821254c01c745"),
-    ("survey", ["step", "stray", "70000", "0.02", "modest"], "f5342b53687dc5d0"),
+    ("large_flows", ["rates", "cloud", "140000", "0.02", "modest"], "0c914d44ba2b4d58"),
+    ("large_flows", ["rates", "cascade", "140000", "1e-9", "modest"], "35bf270e9797a93f"),
+    ("large_flows", ["rates", "piles", "140000", "0.001", "modest"], "ad736d9dc792a10a"),
+    ("large_flows", ["rates", "clusters", "140000", "0.05", "fine"], "106c36f541a5957a"),
+    ("large_flows", ["rates", "sheet", "140000", "0.01", "finest"], "2af821254c01c745"),
+    ("large_flows", ["step", "stray", "70000", "0.02", "modest"], "f5342b53687dc5d0"),
     # Each of these evaluations takes two tries.
-    ("survey", ["rates", "wavy", "140000", "0.02", "modest"], "1ca41a063026e819"),
-    ("survey", ["step", "wavy", "140000", "0.02", "modest"], "ba557818893975f2"),
+    ("large_flows", ["rates", "wavy", "140000", "0.02", "modest"], "1ca41a063026e819"),
+    ("large_flows", ["step", "wavy", "140000", "0.02", "modest"], "ba557818893975f2"),
     # And this takes three.
-    ("survey", ["rates", "slanted", "200000", "0.02", "modest"], "8c0b4e619ce8b6ce"),
+    ("large_flows", ["rates", "slanted", "200000", "0.02", "modest"], "8c0b4e619ce8b6ce"),
 ]
 
-SOURCES = ["examples/bench.stet", "examples/leapfrog.stet", "trials/survey.stet"]
+SOURCES = ["examples/bench.stet", "examples/leapfrog.stet", "trials/large_flows.stet"]
 
 
 def watch(child):
@@ -48,7 +48,7 @@ for threads, *built in each_setup(*SOURCES):
         words, seen = watch(start(programs[name], *args, threads=threads))
         message = f"{name} {args} on {threads} threads gave {words}"
         assert words[-1] == expected, message
-        if name == "survey":
+        if name == "large_flows":
             estimate = words[words.index("estimate") + 1]
             assert estimate == estimates.setdefault(tuple(args), estimate), message
         most = max(most, seen)

@@ -12,10 +12,10 @@ FLOWS = [(shape, COUNT, core) for shape in STRETCHED + UNSTRETCHED for core in [
 # This one moves at only 0.7% of its top speed.
 FLOWS.append(("cloud", 100_000, 0.05))
 
-survey = build("trials/survey.stet")
+flows = build("trials/large_flows.stet")
 for (shape, count, core), accuracy in itertools.product(FLOWS, TOLERANCES):
     args = ["rates", shape, count, core, accuracy]
-    printed = printed_by(survey, *args)
+    printed = printed_by(flows, *args)
     print(args, printed)
     assert float(printed["velocity"]) <= TOLERANCES[accuracy] and printed["is_over"] == "false"
     assert shape in UNSTRETCHED or float(printed["stretching"]) <= TOLERANCES[accuracy]

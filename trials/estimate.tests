@@ -30,7 +30,7 @@ test "at :fine they don't, since the two rough tries don't count" {
   }
 }
 
-// These were recorded before any call gave an estimate. Each evaluation takes three tries.
+// Each evaluation takes three tries.
 test "they keep their bits, whether or not the estimate is asked for" {
   set_time_limit(120s)
   (accuracy, rate_bits, state_bits) = each(

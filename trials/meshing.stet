@@ -1,4 +1,5 @@
-// Remeshes a large arrangement, for the scripts in test/, with the settings of the owner's case 6.
+// Remeshes a large arrangement with viscosity and a cutoff, for test/remesh.py, and prints how well
+// its totals balance. `rates` evaluates the same particles, to compare the time.
 import random
 import smokering { Particle, Solver, Totals, Vector, fingerprint, totals_of }
 import vectors { vec3 }
@@ -57,7 +58,7 @@ fn report_rates(particles: [Particle]) {
 fn report_remesh(take particles: List<Particle>) {
   before = totals_of(particles)
 
-  // An impulse's rounding goes by how far out the particles are. For case 6 this is under one.
+  // An impulse's rounding goes by how far out the particles are. For a cloud this is under one.
   var extent = 0.0
   for each in particles { extent = max(extent, each.position.max_abs_component()) }
 

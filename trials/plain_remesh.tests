@@ -1,4 +1,4 @@
-// Remeshing in the ticket's own words, with a Map of points. It shares no arithmetic with the real
+// Remeshing as README.md describes it, with a Map of points. It shares no arithmetic with the real
 // thing, and takes no care over units or rounding.
 import smokering { Particle, Vector }
 import vectors { vec3 }

@@ -1,4 +1,4 @@
-// Reading the velocity at chosen points: the owner's cases 1 to 5, and the edges around them.
+// Reading the velocity at chosen points: their order, their units, and what's refused.
 import math { pi }
 import smokering { Accuracy, Estimate, Particle, Solver, Vector }
 import vectors { vec3 }

@@ -1,4 +1,4 @@
-// Remeshing, as a user of the package sees it. The numbered cases are the owner's.
+// Remeshing, as a user of the package sees it.
 import smokering {
   Dropped, Particle, RemeshProblem, Totals, Vector, fingerprint, remesh, totals_of,
 }
@@ -44,14 +44,14 @@ fn remeshed(
   particles
 }
 
-test "case 1: a particle between two points becomes four" {
+test "a particle between two points becomes four" {
   start = [along_z(0.5, 16.0)]
   found = remeshed(start)
   expect found == [along_z(-1.0, -1.0), along_z(0.0, 9.0), along_z(1.0, 9.0), along_z(2.0, -1.0)]
   expect totals_of(found) == Totals { ..totals_of(start), sum_of_lengths: 20.0 }
 }
 
-test "case 1: a cutoff drops the weak two, and keeps a tie" {
+test "a cutoff drops the weak two, and keeps a tie" {
   (kept, dropped) = with_cutoff([along_z(0.5, 16.0)], each(0.2, 1.0))
   expect kept == [along_z(0.0, 9.0), along_z(1.0, 9.0)]
   totals = Totals {
@@ -86,14 +86,14 @@ test "the cutoff goes by the strongest point after viscosity has acted" {
 
 const off_lattice = Particle { position: vec3(0.25, 0.25, 0.25), strength: vec3(8.0, 0.0, 0.0) }
 
-test "case 2: a particle that's off the lattice on every axis becomes 64, or 160" {
+test "a particle that's off the lattice on every axis becomes 64, or 160" {
   expect remeshed([off_lattice]).size == 64
   expect remeshed([off_lattice], viscosity: 0.1, time: 1.0).size == 160
 }
 
 const on_lattice = Particle { position: vec3(-1.0, 0.5, 0.0), strength: vec3(8.0, 0.0, 0.0) }
 
-test "case 2: viscosity gives a share to each of six neighbors" {
+test "viscosity gives a share to each of six neighbors" {
   found = remeshed([on_lattice], 0.5, 0.125, 0.25)
   expect found.map(each => each.position) == [
     vec3(-1.5, 0.5, 0.0),
@@ -128,7 +128,7 @@ const mixed = [
   on_x_axis(-1.0, vec3(1.0, 0.0, 0.0)),
 ]
 
-test "case 3: tracers come first, and strengths that cancel vanish" {
+test "tracers come first, and strengths that cancel vanish" {
   expect fingerprint(remeshed(mixed)) == fingerprint([mixed[0], mixed[2], mixed[4]])
   expect remeshed([]).is_empty()
 }
@@ -160,7 +160,7 @@ fn refusal(
   none
 }
 
-test "case 4: unusable settings are refused" {
+test "unusable settings are refused" {
   expect refusal(mixed, each(0.0, -1.0, F64.nan(), F64.infinity())) == :bad_spacing
   bad = each(-1.0, -1e-320, F64.nan(), F64.infinity())
   expect refusal(mixed, viscosity: bad) == :bad_viscosity
@@ -169,13 +169,13 @@ test "case 4: unusable settings are refused" {
   expect refusal(mixed, cutoff: each(1.5, F64(1.0).nextafter(2.0))) == :bad_cutoff
 }
 
-test "case 4: a particle that's too far out is refused, and a tracer isn't" {
+test "a particle that's too far out is refused, and a tracer isn't" {
   expect refusal(mixed[..4] + [on_x_axis(2e15, mixed[4].strength)]) == :too_far(4)
   expect remeshed([on_x_axis(2e15, zero)] + mixed[1..])
     == [on_x_axis(2e15, zero), mixed[2], mixed[4]]
 }
 
-test "case 4: a strength that's too large for a float is refused" {
+test "a strength that's too large for a float is refused" {
   expect refusal(List.filled(2, on_x_axis(0.0, vec3(1e308, 0.0, 0.0)))) == :overflow
 }
 
@@ -307,7 +307,7 @@ fn totals_in_units(totals: Totals, length: Int, strength: Int) -> Totals {
   }
 }
 
-test "case 5: a tiny flow keeps and drops the same points" {
+test "a tiny flow keeps and drops the same points" {
   (start, cutoff, spacing, viscosity, time) =
     each(([along_z(0.5, 16.0)], 0.2, 1.0, 0.0, 0.0), ([on_lattice], 0.0, 0.5, 0.125, 0.25))
   (usual, lost) = with_cutoff(start, cutoff, spacing, viscosity, time)

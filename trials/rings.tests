@@ -107,7 +107,7 @@ fn errors_of(solver: Solver, particles: [Particle], bits: Str) -> (F64, Estimate
   (exact.error_of(rates.map(rate => rate.velocity), expected), estimate)
 }
 
-// These bits were recorded before an estimate could see these misses.
+// The first sample passes over these misses. The second reports them, and brings no other try.
 test "close opposed rings in a wide core keep their bits, and report their miss" {
   var particles = opposed(0.05, 50, circle(441, 15.0, 22.5))
   (error, estimate) = errors_of(Solver.new(5.0), particles, "adbd4ca629af3a2a")

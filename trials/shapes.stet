@@ -97,3 +97,12 @@ pub fn in_units(particles: [Particle], length: Int, strength: Int) -> List<Parti
 pub fn tracers_at(points: [Vector]) -> List<Particle> {
   points.map(position => Particle { position, strength: Vector.zero() })
 }
+
+// Returns the arrangement that a script names: a `Shape`, or one of two filaments.
+pub fn named(name: Str, count: Size) -> List<Particle>? {
+  match name {
+    "wavy" => filament(count, 60.0, 0.001)
+    "slanted" => slanted_filament(count)
+    else => Shape.from_name(name).map(shape => shape.particles(count, 7))
+  }
+}

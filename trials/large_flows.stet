@@ -1,9 +1,9 @@
-// Evaluates one of the tests' arrangements, for the scripts in test/, at sizes that take too long
-// without optimizing.
+// Takes the rates or a step of one of the tests' arrangements, for the scripts in test/, at sizes
+// that take too long without optimizing.
 import smokering { Accuracy, Estimate, Particle, Solver }
 import ./exact
 import ./runs
-import ./shapes { Shape }
+import ./shapes
 
 fn main() -> u8 {
   if Env.args() is [job, shape_name, count_text, core_text, accuracy_name]
@@ -12,22 +12,14 @@ fn main() -> u8 {
       and count >= 2
       and core_text.to_float() is some(core)
       and Accuracy.from_name(accuracy_name) is some(accuracy)
-      and particles_of(shape_name, count) is some(particles) {
+      and shapes.named(shape_name, count) is some(particles) {
     solver = Solver.new(core, accuracy)
     if job == "rates" { report_rates(solver, particles) } else { report_step(solver, particles) }
     return 0
   }
 
-  Log.line("usage: survey rates|step SHAPE|wavy|slanted COUNT CORE modest|fine|finest")
+  Log.line("usage: large_flows rates|step SHAPE|wavy|slanted COUNT CORE modest|fine|finest")
   2
-}
-
-pub fn particles_of(name: Str, count: Size) -> List<Particle>? {
-  match name {
-    "wavy" => shapes.filament(count, 60.0, 0.001)
-    "slanted" => shapes.slanted_filament(count)
-    else => Shape.from_name(name).map(shape => shape.particles(count, 7))
-  }
 }
 
 // The stride is a prime, so that it doesn't keep step with a shape's own pattern.

@@ -1,5 +1,5 @@
-// The owner's cases 6 and 7, for test/circulation.py: the collision, read on a grid after each of
-// its first 20 steps, and round a loop at its end.
+// Reads the collision demo's velocities, for test/circulation.py. `grid` shows that reading after
+// each of its first 20 steps changes no bit, and `loop` measures the circulation at its end.
 import smokering { Particle, Solver, Vector, fingerprint }
 import vectors { vec3 }
 import ../examples/collision
@@ -10,7 +10,7 @@ fn main() -> u8 {
     [job] if job == "grid" => report_grid()
     [job] if job == "loop" => report_loop()
     else => {
-      Log.line("usage: probed grid|loop")
+      Log.line("usage: collision_readings grid|loop")
       return 2
     }
   }

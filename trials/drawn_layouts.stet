@@ -1,5 +1,5 @@
-// Draws points in and around rings and other flows, laid out in any way, for test/around.py. Every
-// point is compared, since a few of them can have all of the error.
+// Draws points in and around rings and other flows, laid out in any way, for test/drawn_layouts.py.
+// Every point is compared, since a few of them can have all of the error.
 import random
 import smokering { Accuracy, Estimate, Particle, Ring, Solver, Vector }
 import vectors { vec3 }
@@ -19,7 +19,7 @@ fn main() -> u8 {
     return 0
   }
 
-  Log.line("usage: around rings|others|opposed FLOWS MOST_PARTICLES MOST_POINTS")
+  Log.line("usage: drawn_layouts rings|others|opposed FLOWS MOST_PARTICLES MOST_POINTS")
   2
 }
 

@@ -1,4 +1,5 @@
-// Draws a run as a film strip, with its vorticity as smoke. A remesh leaves no filaments to draw.
+// Draws the collision demo as a film strip, with its vorticity as smoke, since a remesh leaves no
+// filaments to draw.
 import markup
 import smokering { Particle, Vector }
 import vectors { Vec2, vec2 }

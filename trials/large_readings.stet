@@ -2,7 +2,7 @@
 // test/points.py, at sizes that take too long without optimizing.
 import smokering { Accuracy, Particle, Solver, Vector }
 import ./runs
-import ./survey { particles_of }
+import ./shapes
 
 fn main() -> u8 {
   if Env.args() is [flow_name, count_text, layout_name, points_text, core_text, accuracy_name]
@@ -11,13 +11,13 @@ fn main() -> u8 {
       and min(count, point_count) >= 1
       and core_text.to_float() is some(core)
       and Accuracy.from_name(accuracy_name) is some(accuracy)
-      and particles_of(flow_name, count) is some(particles)
-      and particles_of(layout_name, point_count) is some(layout) {
+      and shapes.named(flow_name, count) is some(particles)
+      and shapes.named(layout_name, point_count) is some(layout) {
     report(Solver.new(core, accuracy), particles, layout.map(each => each.position))
     return 0
   }
 
-  Log.line("usage: reading SHAPE PARTICLES SHAPE POINTS CORE ACCURACY, named as for survey")
+  Log.line("usage: large_readings SHAPE PARTICLES SHAPE POINTS CORE ACCURACY, as for large_flows")
   2
 }
 

@@ -1,5 +1,5 @@
-// The owner's case 7, for test/collision.py: the first 20 steps of the collision, with 100 tracers
-// mixed in for just the last remesh.
+// Shows that a remesh keeps its tracers, and that they change nothing else, for test/collision.py.
+// It takes the collision demo's first 20 steps, with 100 tracers mixed in for just the last remesh.
 import smokering { Solver, fingerprint }
 import vectors { vec3 }
 import ../examples/collision

@@ -1,4 +1,4 @@
-// Draws two runs of two rings as a film strip, with each filament as a closed line.
+// Draws the leapfrog demo's two runs as a film strip, with each filament as a closed line.
 import markup
 import smokering { Particle }
 

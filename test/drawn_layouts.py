@@ -11,22 +11,22 @@ READINGS = [
 ]
 
 
-def rows_of(around, batch):
+def rows_of(layouts, batch):
     """Returns each evaluation's error in tolerances, whether it's reported, and its line."""
-    lines = output_of(around, *batch).splitlines()
+    lines = output_of(layouts, *batch).splitlines()
     assert len(lines) == batch[1] * (1 if batch[0] == "opposed" else 3)
     return [(float(line.split()[-2]), line.endswith("true"), line) for line in lines]
 
 
-around, wrong = build("trials/around.stet"), []
+layouts, wrong = build("trials/drawn_layouts.stet"), []
 for batch in READINGS:
-    rows = rows_of(around, batch)
+    rows = rows_of(layouts, batch)
     print(batch, "worst:", max(rows)[-1])
     wrong += [line for error, is_reported, line in rows if is_reported or not error <= 1]
 
 # Close opposed rings in a wide core can miss. An estimate is noisy, so it may call an error
 # that's near the tolerance either way.
-rows = rows_of(around, ("opposed", 30_000, 300, 2000))
+rows = rows_of(layouts, ("opposed", 30_000, 300, 2000))
 assert sum(error > 1.5 for error, _, _ in rows) >= 5
 wrong += [line for error, is_reported, line in rows if not is_reported and not error <= 1.5]
 wrong += [line for error, is_reported, line in rows if is_reported and error < 0.7]
