@@ -40,7 +40,7 @@ test "velocities are within the tolerance, for generated flows" (
 }
 
 // The other shapes don't stretch at all, so there's no size to measure an error against.
-test "stretching is within the tolerance too" {
+test "stretching is within the tolerance, on the arrangements that stretch" {
   set_time_limit(120s)
   accuracy = each(Accuracy.all)
   solver = Solver.new(each(0.05, 0.6), accuracy)
@@ -85,7 +85,7 @@ test "rates are right in any units of length and strength" {
   expect_any_units((solver, particles) => solver.rates(particles))
 }
 
-test "so are direct rates" {
+test "direct rates are right in any units of length and strength" {
   all = List<Size>.filled_by(70, index => index)
   expect_any_units((solver, particles) => solver.direct_rates(particles, all))
 }
@@ -95,7 +95,7 @@ test "a tiny flow still stretches" {
   expect Solver.new(F64(0.05).ldexp(-300)).rates(particles)[0].stretching != Vector.zero()
 }
 
-test "so do tiny rings that are followed by thousands of tracers" {
+test "tiny rings still stretch when thousands of tracers follow them" {
   set_time_limit(120s)
   line = List.filled_by(10_000, at => vec3(F64(at) / 10_000.0, 2.0, 0.0))
   particles = rings.leapfrogging_pair() + tracers_at(line)
@@ -204,7 +204,7 @@ test "a rate that's too large for a float is refused" {
   expect Solver.new(0.1).direct_rates(particles, [3]) fails :overflow(3)
 }
 
-test "the first of several is named, wherever they are among thousands" {
+test "the first of several overflows is named, wherever they are among thousands of particles" {
   var particles = in_units(Shape.cloud.particles(3000, 1), 0, -700)
   first = each(0, 1023, 1024, 2048, 2997)
   particles[first].strength.x = 1e200
@@ -441,17 +441,24 @@ test "a step gives the plain version's bits, or its problem" (shape: Shape, seed
   expect_plain_step(Solver.new(0.1), shape.particles(seed % 90, seed), time_step)
 }
 
-test "so does a step of any floats" (particles: List<Particle>, time_step: F64) {
+test "a step of any floats agrees with the plain version" (
+  particles: List<Particle>,
+  time_step: F64,
+) {
   expect_plain_step(Solver.new(0.1), particles, time_step)
 }
 
-test "so does a step in any units, however long" (length: i16, strength: i16, time: i16) {
+test "a step in any units, however long, agrees with the plain version" (
+  length: i16,
+  strength: i16,
+  time: i16,
+) {
   particles = in_units(Shape.cloud.particles(5, 1), length % 1000, strength % 1000)
   solver = Solver.new(F64(0.1).ldexp(length % 1000))
   expect_plain_step(solver, particles, F64(0.1).ldexp(time % 1070))
 }
 
-test "so does a step of two thick rings" {
+test "a step of two thick rings gives the plain version's bits" {
   set_time_limit(120s)
   ring = Ring { ..thin_ring, stations: 40, layers: 1, thickness: 0.1 }
   particles = ring.particles() + Ring { ..ring, center: vec3(1.0, 2.4, 3.6) }.particles()
@@ -465,7 +472,7 @@ fn clump_on_axis(distance_away: F64) -> List<Particle> {
     + tracers_at(tracers)
 }
 
-test "so does a step whose stages take more than one try" {
+test "a step whose stages take more than one try gives the plain version's bits" {
   (distance_away, expected) = each((1.5, 2), (2.0, 3))
   particles = clump_on_axis(distance_away)
   solver = Solver.new(0.01)
@@ -604,7 +611,7 @@ test "with each accuracy's own tuning, the work for each particle stays bounded"
 
 // These reach further, so a flow has to be larger before its work for each particle levels off.
 // The ceilings are a tenth over what an even cloud takes.
-test "so it does on the later tries" {
+test "on the second and third tries, the work for each particle stays bounded" {
   set_time_limit(120s)
   (accuracy, ceilings) = each(
     (Accuracy.modest, [9800.0, 22_600.0]),

@@ -69,7 +69,7 @@ test "each order gets the plain version's bits" {
   expect_plain_bits(each(Shape.cloud, :clusters).particles(120, 1), 0.01, settings)
 }
 
-test "so do strengths whose products underflow, and zeros of either sign" {
+test "strengths whose products underflow, and zeros of either sign, get the plain version's bits" {
   unit = each(0.0, -0.0, 1e-160, 1e-310, 5e-324)
   particles = each(Shape.cloud, :lattice, :one_vortex).particles(200, 1)
   settings = plain.Settings { order: 4, opening: 0.6, leaf_size: 30, few_pairs: 4 }
@@ -80,7 +80,7 @@ test "so do strengths whose products underflow, and zeros of either sign" {
   expect_plain_bits(weak, each(0.01, 1.0), settings)
 }
 
-test "a flow that's read and delivered in several stretches gets them too" {
+test "a flow that's read and delivered in several stretches gets the plain version's bits" {
   set_time_limit(120s)
   settings = plain.Settings { order: 2, opening: 0.9, leaf_size: 12, few_pairs: 0 }
   expect_plain_bits(each(Shape.cloud, :loop_of_line).particles(2500, 1), 0.01, settings)
@@ -192,12 +192,12 @@ test "the audit's estimate is within a factor of two of the error" {
   expect error / 2.0 <= estimate <= error * 2.0
 }
 
-test "the size of a branch doesn't change it" {
+test "the size of a branch doesn't change the audit's estimate" {
   particles = each(Shape.cloud, :clusters, :one_vortex).particles(300, 1)
   expect errors_of(particles, 0.5, each(1, 50)).0 == errors_of(particles, 0.5).0
 }
 
-test "nor what a second sample finds, for an error that's near the tolerance" {
+test "a second sample raises an estimate near the tolerance, whatever the size of a branch" {
   var raised = 0
   for shape in Shape.all {
     particles = shape.particles(300, 1)
@@ -211,9 +211,11 @@ test "nor what a second sample finds, for an error that's near the tolerance" {
   expect raised >= 3
 }
 
-test "with nothing far, it's zero" { expect errors_of(Shape.cloud.particles(50, 1), 0.0).0 == 0.0 }
+test "with nothing far, the audit's estimate is zero" {
+  expect errors_of(Shape.cloud.particles(50, 1), 0.0).0 == 0.0
+}
 
-test "particles whose risks underflow don't spoil it" {
+test "particles whose hazards underflow don't spoil the audit's estimate" {
   // One particle is a leaf by itself, and all that's far from it is a weak clump.
   for exponent in -520..-440 {
     var particles = Shape.cloud.particles(10, 1).map(each => Particle {

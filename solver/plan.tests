@@ -116,7 +116,7 @@ fn wary_work_each(flow: Shape, layout: Shape, count: Size) -> F64 {
 }
 
 // At any count, a few more leaves may happen to lie beside a dense clump, and sum all of it.
-test "so do eight times the particles and the points, in a wary plan" {
+test "in a wary plan, eight times the particles and points take little more work each" {
   set_time_limit(120s)
   (flow, layout) = (each(Shape.all), each(Shape.cloud, :clusters, :cascade))
   expect wary_work_each(flow, layout, 16_000) < 2.0 * wary_work_each(flow, layout, 2000) + 16.0

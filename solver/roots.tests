@@ -17,14 +17,14 @@ test "random numbers come out exactly" (seed: u32) {
   for _ in 0..100 { expect_exact(1.0 + 3.0 * rng.float()) }
 }
 
-test "so do the ends of the range" {
+test "the reciprocal root is exact at the ends of its range" {
   x = each(least, most)
   expect finish(x, improve(x, guess(x))) == 1.0 / x.sqrt()
 }
 
 // The middle of two floats is an odd k over 2^53. It's nearly a float's root if k² is within some
 // small c of a multiple of 2^54. The step's error can only matter while |c| is under 50.
-test "so does every number whose root is nearly a tie" {
+test "the reciprocal root is exact for every number whose root is nearly a tie" {
   for c in -255..256 by 8 {
     var k: u64 = 1
     for bit in 3..54 {
@@ -40,7 +40,7 @@ test "so does every number whose root is nearly a tie" {
 
 // Likewise, a root's reciprocal is nearly a tie if its 53 bits, times an odd number, are within
 // some c of 2^106. That can only matter while |c| is under 10.
-test "and every number whose root's reciprocal is nearly a tie" {
+test "the reciprocal root is exact for every number whose root's reciprocal is nearly a tie" {
   for root in hard_roots {
     middle = ((i128(1) << 106) + 16) / i128(root)
     expect middle % 2 == 1 and middle * i128(root) >= (i128(1) << 106) - 16

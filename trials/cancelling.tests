@@ -67,7 +67,7 @@ test "a short wave is within the tolerance of its velocity, though nine tenths o
   expect sizes.error <= accuracy.tolerance * sizes.velocity
 }
 
-test "a wave of any length is within the tolerance" {
+test "a filament with a wave of any length keeps the looser bound" {
   set_time_limit(120s)
   accuracy = each(Accuracy.all)
   solver = Solver.new(each(0.003, 0.02, 0.1), accuracy)
@@ -80,7 +80,12 @@ fn axes_at(slant: F64) -> (Vector, Vector) {
   (vec3(cos, sin * cos, sin * sin), vec3(-sin, cos * cos, cos * sin))
 }
 
-test "so are generated waves, at any slant" (wave: u8, height: u8, core: u8, slant: u8) {
+test "generated wavy filaments keep the looser bound, at any slant" (
+  wave: u8,
+  height: u8,
+  core: u8,
+  slant: u8,
+) {
   (x, y) = axes_at(F64(slant))
   particles = filament(1500, F64(1.025).powi(wave), 0.1 * F64(0.95).powi(height)).map(each => {
     Particle {
@@ -92,7 +97,7 @@ test "so are generated waves, at any slant" (wave: u8, height: u8, core: u8, sla
   expect sizes_of(Solver.new(F64(0.97).powi(core)), particles).is_within(:modest)
 }
 
-test "so is a sphere of strengths that point outward, which cancel almost entirely" {
+test "a sphere of outward strengths cancels almost entirely, and its error stays small" {
   particles = List.filled_by(2000, index => {
     (z, angle) = (1.0 - F64(2 * index + 1) / 2000.0, pi * (3.0 - F64(5.0).sqrt()) * F64(index))
     outward = vec3(angle.cos(), angle.sin(), 0.0) * (1.0 - z * z).sqrt() + vec3(0.0, 0.0, z)
@@ -105,7 +110,7 @@ test "so is a sphere of strengths that point outward, which cancel almost entire
   expect sizes.error <= accuracy.tolerance * sizes.gross_speed / 100.0
 }
 
-test "so is a ball of them, by the looser bound" {
+test "a ball of strengths that point outward keeps the looser bound" {
   particles = List.filled_by(1000, at => {
     offset = vec3(F64(at % 10), F64(at / 10 % 10), F64(at / 100)).map(node => (node - 4.5) / 10.0)
     Particle { position: offset, strength: offset * (-30.0 * offset.length_squared()).exp() }
@@ -130,7 +135,7 @@ test "a slanted checkerboard of strengths misses the tolerance, but keeps the lo
   expect_reported_miss(Solver.new(4.0), particles)
 }
 
-test "so does a tube that's as thin as a filament" {
+test "a tube that's as thin as a filament misses the tolerance, but keeps the looser bound" {
   along = vec3(0.6, 0.48, 0.64)
   across = along.cross(vec3(1.0, 0.0, 0.0)) * 1e-11
   particles = List.filled_by(2000, index => {
@@ -207,12 +212,12 @@ test "points at the still spot between two rings keep the looser bound, and repo
   expect expect_miss_at(Solver.new(0.15), rings_head_on(4000), points).is_over_tolerance
 }
 
-test "so do points near the axis of a hollow tube" {
+test "points near the axis of a hollow tube keep the looser bound, and report their miss" {
   set_time_limit(120s)
   expect expect_miss_at(Solver.new(0.02), hollow_tube(), near_axis(1e-13)).is_over_tolerance
 }
 
-test "a little further out, the last try brings both within the tolerance" {
+test "the last try brings points a little way from a still spot or an axis within the tolerance" {
   set_time_limit(120s)
   (particles, points, core) = each(
     (rings_head_on(), Shape.cloud.points(300, 1).map(point => point * 1e-9), 0.15),
@@ -254,7 +259,7 @@ test "the estimate doesn't see that a point's velocity is lost in rounding" {
 }
 
 // Direct summation is no better, so the estimate can't be relied on to notice.
-test "points so far away that their velocity is lost in rounding keep it too" {
+test "points so far away that their velocity is lost in rounding keep the looser bound" {
   points = Shape.cloud.points(300, 1).map(point => point * 1e10)
   _ = expect_miss_at(Solver.new(0.15, each(Accuracy.all)), rings_head_on(), points)
 }

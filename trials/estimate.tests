@@ -20,7 +20,7 @@ test "tracers on a vortex's axis miss the tolerance, and the call says so" {
   }
 }
 
-test "at :fine they don't, since the two rough tries don't count" {
+test "tracers on a vortex's axis aren't reported at :fine, since two rough tries don't count" {
   solver = Solver.new(0.01, :fine)
   var particles = shapes.on_axis(-5.0, 1001)
   (rates, estimate) = solver.rates_with_estimate(particles)
@@ -31,7 +31,7 @@ test "at :fine they don't, since the two rough tries don't count" {
 }
 
 // Each evaluation takes three tries.
-test "they keep their bits, whether or not the estimate is asked for" {
+test "tracers on a vortex's axis keep their bits, whether or not the estimate is asked for" {
   set_time_limit(120s)
   (accuracy, rate_bits, state_bits) = each(
     (Accuracy.modest, "703cd086bf0537e4", "97fe4ec83f158b3e"),

@@ -60,7 +60,7 @@ test "the first point or tracer that's really too fast is named, or else none" (
   expect_right_blame(solver, vortices(1 + counts.0 % 4, strength), points)
 }
 
-test "so it is after thousands of still points, or beside thousands of particles" {
+test "the right overflow is named after thousands of still points, or beside many particles" {
   set_time_limit(120s)
   (count, still) = each((1, 3000), (1100, 500))
   expect_right_blame(Solver.new(1e-3), vortices(count, 1e308), beside(:cloud, still, 1000, 1e-3))

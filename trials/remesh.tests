@@ -337,7 +337,7 @@ test "a remesh is the same in any units, unless its report is too large for a fl
   }
 }
 
-test "so it is with the smallest spacing that there is" {
+test "particles on the lattice stay as they are, with the smallest spacing that there is" {
   start = [along_z(-3.0, 1.0), along_z(5.0, 2.0)]
   expect remeshed(in_units(start, -1074, 0), F64(1.0).ldexp(-1074)) == in_units(start, -1074, 0)
 }

@@ -35,7 +35,7 @@ test "grids beside one ring, or a leapfrogging pair, are within the tolerance" {
   _ = expect_good_reading(:fine, leapfrogging_pair(), beside)
 }
 
-test "so are circles and a grid around two rings that meet head on" {
+test "circles and a grid around two rings that meet head on are within the tolerance" {
   set_time_limit(120s)
   (accuracy, rings) = (each(Accuracy.all), ring_at(-1.0) + ring_at(1.0, -1.0))
   found = expect_good_reading(accuracy, rings, circle(800, 1000.0, 500.0))
@@ -45,7 +45,7 @@ test "so are circles and a grid around two rings that meet head on" {
   _ = expect_good_reading(accuracy, rings, circle(100, 8.0, 50.0))
 }
 
-test "so is a crowd of points with two strays, one of them near a small ring" {
+test "a crowd of points with two strays, one of them near a small ring, is within the tolerance" {
   set_time_limit(120s)
   ring = Ring {
     center: vec3(1.7, 0.0, 0.0),
@@ -120,7 +120,7 @@ test "close opposed rings in a wide core keep their bits, and report their miss"
   expect smokering.fingerprint(particles).hex(16) == "8bcacd4f248b6ba0"
 }
 
-test "so they do beside a grid of tracers" {
+test "close opposed rings beside a grid of tracers keep their bits, and report their miss" {
   tracers = grid(21, (i, j) => vec3(1.5 * i - 7.5, 1.5 * j - 15.0, 7.5))
   var particles = opposed(0.1, 100, tracers)
   (error, estimate) = errors_of(Solver.new(6.0), particles, "4696eefe8581b856")
@@ -130,12 +130,12 @@ test "so they do beside a grid of tracers" {
   expect smokering.fingerprint(particles).hex(16) == "79f903890a410320"
 }
 
-test "so do six rings that converge" {
+test "six rings that converge keep their bits, and report their miss" {
   (error, estimate) = errors_of(Solver.new(8.0), six_converging(), "76c2d14bcb7f6e80")
   expect 3.0e-2 < error < 3.2e-2 and estimate.is_over_tolerance
 }
 
-test "and so does a tube with an opposed line inside it" {
+test "a tube with an opposed line inside it keeps its bits, and reports its miss" {
   along = vec3(2.0, 3.0, 6.0) / 7.0
   across = vec3(3.0, -2.0, 0.0) * (0.001 / F64(13.0).sqrt())
   stations = List.filled_by(30, at => along * ((F64(at) + 0.5) / 30.0 - 0.5))

@@ -48,12 +48,12 @@ test "a step ends the same in any units in which its particles and time step fit
   expect_same_step(start, Int(strength) % 2041 - 1020, Int(time) % 2096 - 1056)
 }
 
-test "so it does at the very ends of a float's range" {
+test "a step ends the same in units at the very ends of a float's range" {
   strength = each(-1020, -700, -201, 0, 201, 700, 1021)
   expect_same_step(Shape.cloud.particles(100, 1), strength, each(-1056, -1000, 0, 1000, 1039))
 }
 
-test "so does a step whose stages take more than one try" {
+test "a step whose stages take more than one try ends the same in tiny and in huge units" {
   expect_same_step(shapes.on_axis(-3.0, 300), each(-900, 900), each(-900, 900))
 }
 

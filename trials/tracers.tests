@@ -22,12 +22,12 @@ test "a line of tracers that points at a vortex is within the tolerance" {
   expect_within_tolerance(:finest, beside(vec3(-3.05, 0.0, 0.0), line))
 }
 
-test "so is a grid of them, with a vortex off one corner" {
+test "a grid of tracers with a vortex off one corner is within the tolerance" {
   grid = List.filled_by(512, at => vec3(F64(at % 8), F64(at / 8 % 8), F64(at / 64)))
   expect_within_tolerance(:finest, beside(vec3(-7.05, -7.05, -7.05), grid))
 }
 
-test "so is a clump of them, with a few that have strayed" {
+test "a clump of tracers with a few that have strayed is within the tolerance" {
   clump = List.filled_by(300, at => vec3(if at < 10 { F64(at % 2 * 2 - 1) } else { 0.0 }, 0.0, 0.0))
   expect_within_tolerance(:modest, beside(vec3(-2.21, 0.0, 0.0), clump))
 }
