@@ -1,9 +1,14 @@
 # smokering
-A Stet package that moves smoothed vortex particles by the fast multipole method, on all cores.
-Positions and strengths come out the same bit for bit on any number of threads, so a chaotic flow
-can be replayed exactly.
+This Stet package simulates smoke rings, and other flows that are made of vortices. It holds a flow
+as smoothed vortex particles, and moves them by the fast multipole method, on all cores.
 
-Add it to your project with `stet add PATH/TO/THIS/FOLDER lab/smokering`, and then:
+When two rings leapfrog, a difference in the last bit grows into a different flow. So the package
+gives the same positions and strengths, bit for bit, on any number of threads, and you can replay a
+run exactly.
+
+## Running rings forward
+Add the package to your project with `stet add PATH/TO/THIS/FOLDER lab/smokering`. This program lays
+out two rings, and takes 100 steps as they leapfrog.
 
 ```stet
 import lab/smokering { Ring, Solver }
@@ -32,9 +37,73 @@ fn main() {
 }
 ```
 
+The *core* is the radius over which every particle is smoothed. All the particles share it for the
+whole run, and they should be no more than about a core apart. The flow has no walls. A time step
+may be zero, or negative to go back in time.
+
+**A run can blow up while every step succeeds and is within the tolerance.** Its impulse should stay
+the same, so watch `totals_of(particles).impulse`, and see [Remeshing](#remeshing). Otherwise the
+first sign is usually a step that's refused, some time after the run stopped making sense, because a
+particle is over 1e16 cores from zero on an axis. Floats can't resolve a core there.
+
+## Replaying a run
+The particles are the whole state of a run. Start from the same particles in the same order, with
+the same core, accuracy and time steps, and you get the same bits. The same particles in another
+order needn't give them. A float's text has all of its bits, so a run can be saved as text. This
+program stops the run above halfway, and carries on from its text with a new solver.
+
+```stet
+import lab/smokering { Particle, Ring, Solver }
+import vectors { vec3 }
+
+type BadLine { line: Text }
+
+fn to_text(particles: [Particle]) -> Text {
+  var text = ""
+  for each in particles {
+    (p, s) = (each.position, each.strength)
+    text.add("{p.x} {p.y} {p.z} {s.x} {s.y} {s.z}\n")
+  }
+
+  text
+}
+
+fn from_text(text: Str) -> List<Particle> {
+  text.lines().map(line => {
+    [x, y, z, a, b, c] = line.words().filter_map(word => word.to_float()) else fail BadLine { line }
+    Particle { position: vec3(x, y, z), strength: vec3(a, b, c) }
+  })
+}
+
+fn take_50_steps(edit particles: [Particle]) {
+  solver = Solver.new(core: 0.15, accuracy: :fine)
+  for _ in 0..50 { solver.step(edit particles, 0.05) }
+}
+
+fn main() {
+  behind = Ring {
+    center: vec3(0.0, 0.0, 0.0),
+    axis: vec3(1.0, 0.0, 0.0),
+    radius: 1.0,
+    circulation: 1.0,
+    stations: 500,
+  }
+
+  var particles = behind.particles() + Ring { ..behind, center: vec3(0.7, 0.0, 0.0) }.particles()
+  take_50_steps(edit particles)
+  saved = to_text(particles)
+
+  // This prints 839f19b75b80fe6d, as the unbroken run does.
+  var resumed = from_text(saved)
+  take_50_steps(edit resumed)
+  Console.print(smokering.fingerprint(resumed).hex(16))
+}
+```
+
+## The calls
 | Call | What it does |
 |-|-|
-| `Particle { position, strength }` | A particle. Its strength is vorticity times volume, and one with none is a tracer. |
+| `Particle { position, strength }` | Makes a particle. Its strength is vorticity times volume, and one with none is a tracer. |
 | `Ring { … }.particles()` | Lays out a ring, which `layers` and `thickness` make thick. |
 | `Solver.new(core, accuracy)` | Chooses the smoothing radius, and `:modest` (the default), `:fine` or `:finest`. |
 | `solver.rates(particles)` | Returns each particle's `velocity` and `stretching`. |
@@ -105,8 +174,10 @@ y, then z, so a particle's index doesn't last. A particle with strength has to b
 spacings of zero on each axis. A remesh that fails changes nothing.
 
 **One particle can become 160,** or 64 with no viscosity. That happens to particles that are many
-spacings apart, so too small a spacing can fill your memory, and the cutoff comes too late to help.
-A million scattered particles take 9 GB to remesh, and a million along a thin filament take 2 GB.
+spacings apart, and nothing limits how many a remesh makes. So too small a spacing, such as one in
+the wrong units, isn't refused. It can fill your memory and lose the run, and the cutoff comes too
+late to help. A million scattered particles take 9 GB to remesh, and a million along a thin filament
+take 2 GB.
 
 **Choose a spacing** of about two thirds of the core, and no more than the core. Your particles
 should start no more than about a spacing apart. Half the spacing gives up to eight times the
@@ -114,7 +185,9 @@ particles, and allows a quarter of the time between remeshes.
 
 **Choose a cutoff** by starting at 1e-4, and adding up `dropped.totals.impulse` over the run. Lower
 it if that's more than you can afford to lose. With none, every remesh adds a skin of faint
-particles. It goes by the strongest point of all, so a much weaker ring can be dropped whole.
+particles. It goes by the strongest point of all, so a much weaker ring can be dropped whole. At
+1e-4, a ring of circulation 1e-5 vanishes beside one of 1. That loss is reported, but it's too small
+to show in the run's impulse.
 
 Here is the run above at time 12, with one setting changed at a time. It starts with 2,240
 particles, and an impulse of 5.916. Too coarse a lattice can keep the impulse well, so also check
@@ -183,7 +256,8 @@ circulation of 0.93. The strengths that cross the plane there, over the spacing,
 A point may be anywhere that a particle may, and may repeat. With no particles, every velocity is
 zero. Unusable particles fail with a `Problem`, as they do for `rates`, even with no points. After
 that, a `PointProblem` names the first point that isn't finite or is over 1e16 cores from zero on an
-axis, or else the first whose velocity is too large for a float.
+axis, or else the first whose velocity is too large for a float. A particle whose own rate would be
+too large doesn't stop a reading.
 
 If any velocity comes out too large, the points are summed again directly, so that the right one is
 named. That has a limit when there are over 1,024 points and over 1,024 particles. Then only the
@@ -192,7 +266,8 @@ be named. `rates` names a particle by the same rule.
 
 Read all of your points in one call, since each call sorts the particles. At `:modest` on four
 cores, a million particles take about a sixth of an evaluation's time to read at a thousand points,
-and about one evaluation's at a million.
+and about one evaluation's at a million. The whole list is part of the input, so a point needn't get
+the same bits in another list.
 
 ## Demos
     stet build examples/leapfrog.stet -o tmp/leapfrog && tmp/leapfrog tmp/rings.svg
@@ -201,16 +276,18 @@ and about one evaluation's at a million.
     stet build examples/collision.stet -o tmp/collision && tmp/collision tmp/collision.svg
 
 The first takes a few seconds to draw two leapfrogging rings of 2,240 particles in all, above a twin
-run that starts one bit away and ends as a different flow. The second times one evaluation, and the
-third one of the jobs that the package is tuned for. The fourth takes up to a minute to carry the
-run above to time 12. It prints the count, impulse and fingerprint as it goes, and draws the rings
-before, during and after they meet.
+run that starts one bit away and ends as a different flow. It never remeshes, so if you ask for 40
+frames, it blows up, fails and saves no picture. The second times one evaluation, and the third
+times one of the jobs that the package is tuned for. The fourth takes up to a minute to carry the
+colliding rings to time 12. It prints the count, impulse and fingerprint as it goes, and draws the
+rings before, during and after they meet.
 
 ## Accuracy and speed
-The error is the root-mean-square difference from direct summation, over the root-mean-square
-velocity. The times are for one evaluation of a million random particles on four cores of a 2.1 GHz
-Xeon with AVX-512, shared with other work. When it was quieter they were about a third less. The
-memory includes 92 MB for the particles and their rates.
+An *evaluation* works out every particle's rate once. Its error is the root-mean-square difference
+of the velocities from direct summation, over their root-mean-square size, and the tolerance limits
+that. The times are for one evaluation of a million random particles on four cores of a 2.1 GHz Xeon
+with AVX-512, shared with other work. When it was quieter they were about a third less. The memory
+includes 92 MB for the particles and their rates.
 
 | Accuracy | Tolerance | Error on that cloud | Time | Memory |
 |-|-|-|-|-|
@@ -240,7 +317,8 @@ however you lay them out. Those are measured against their own size, and not the
   lost in rounding, which can be at about 100,000 radii. The estimate may not see rounding.
 
 They're within the tolerance of a tenth of their *top speed*, which is what a particle would have
-if every strength were square to its offset, and nothing cancelled.
+if every strength were square to its offset, and nothing cancelled. That can be many times their
+real velocity, so such velocities can be all error, and that isn't always reported.
 
 Each evaluation estimates its error, by summing 32 particles or points directly. If that's over half
 the tolerance, it tries again with closer expansions, at most twice. Clouds and rings seldom need
@@ -273,137 +351,99 @@ larger. For two thin rings a diameter apart, it's 20% at `:modest` and 2e-5 at `
 
 To be sure of either error, measure your own flow with `direct_rates`.
 
-## The method
+## What's proved, and what's only tested
+Two things that you rely on most are **only tested**: that a run repeats its bits, and that its
+velocities are within the tolerance. The proofs cover the bookkeeping around them, for any input.
+
+**Proved.** These are about calls that don't panic, and assume that a parallel loop gives a plain
+loop's result.
+- **A step or a remesh that fails leaves your particles as they were.**
+- **Unusable input is refused.** `rates`, `velocities_at` and `remesh` refuse any particle that
+  isn't finite or is too far out. When they or `totals_of` call a particle unusable, they name the
+  first that is. `velocities_at` does the same for points, and only blames a point if all the
+  particles are usable. `remesh` refuses a spacing, viscosity, time or cutoff that's out of range.
+  It's only tested that good input is accepted, and that each particle or point is judged rightly.
+  So are the limit of 1/6, when an overflow is reported, and which particle or point it names.
+- **No pair is missed or counted twice, within each part of a try.** Sorting the particles into a
+  tree, and cutting that into branches, lose nothing and repeat nothing. The lists of what acts on a
+  particle or a point, near or far, hold every particle exactly once. Each is then given exactly one
+  rate, the one that was worked out for it. What joins those parts is only tested: making the lists
+  from the right tree, working out the rates from them, and discarding a try that was too rough.
+- **A remesh keeps your tracers.** They come first, with the same bits and in the same order, and no
+  new one is made. That it keeps the total strength and impulse is only tested.
+- **A reading gives as many velocities as there are points.** Their order is only tested.
+- **You're told of an estimate that's over the tolerance.** `is_over_tolerance` is true just when
+  `error` is over it. Rates and readings return their last try's estimate. A step's is at least that
+  of each of its evaluations, and it's only tested that it's no more than the largest. Nothing is
+  proved about how close an estimate is to the real error, which can be much larger.
+- **An evaluation makes at most three tries.** A reading only stops sooner if its estimate is within
+  half the tolerance. Rates and steps only stop sooner if their own measure of the try is, and it's
+  only tested that this is their first sample's estimate. For the last of a step's four evaluations,
+  the whole rule is only tested.
+- **Every loop and recursion ends,** though that doesn't say how soon. `stet build` uses no proofs,
+  so it still warns of some loops.
+- **The fast square root for close neighbours starts from a guess that's good to 22 bits,** for
+  accepted coordinates and a core from 1e-12 to 1e12. That relies on the core being scaled to
+  between a half and one, which is only tested.
+
+**Checked on every call.** No rate, velocity, state, report or total that you're given holds a NaN
+or an infinity. The solver also checks that no estimate is NaN or negative, that its scaled lengths
+are in range, and that its tree is well formed and at most 200 levels below its root. The proofs
+about pairs and loops rely on those checks of the tree. Only a bug could fail one of the solver's
+own checks, and then the call panics.
+
+**Only tested**
+- **The bits repeat.** Rates, steps, readings, estimates, remeshes and totals have the same bits on
+  one to four threads (and on all CPUs, where there are more), with and without AVX-512. That's on
+  up to 200,000 particles, or a million for a remesh. Other kinds of processor haven't been tried.
+  Rates, steps and readings also match a plain version with no threads or vectors. A run that's
+  resumed from text, or read after every step, keeps its bits.
+- **Velocities are within the tolerance,** at each accuracy, on thousands of drawn clouds, rings,
+  sheets and tubes of up to 200,000 particles, and on remeshed rings. So they are at thousands of
+  drawn layouts of points, near those flows and far away. None of those is reported as over. Large
+  flows are compared at a sample. Each kind of exception keeps to the looser bound.
+- **The estimate is useful.** It's within a factor of two of the error on ten kinds of arrangement.
+  Among drawn pairs of close opposed rings at `:modest`, each that's over 1.5 tolerances is
+  reported, and none that's under 0.7.
+- **The physics is right in known cases.** A thin ring moves at the speed that theory gives, and
+  steps converge at fourth order. The colliding rings keep their impulse to within 1.5% up to time
+  12, with no step over the tolerance, and then show a circulation of 0.93.
+- **A remesh loses nothing that it doesn't report,** to within rounding, and agrees with a plain
+  version.
+- **The units don't matter.** Rates, readings, remeshes and totals only overflow if a result is too
+  large for a float. An overflow names the same point or tracer as direct summation does, up to the
+  limit above. A step ends the same in any units in which its particles and its time step fit a
+  float.
+- **Time and memory grow about in line with the count,** for rates and readings at `:modest` and for
+  remeshes, on a few arrangements of up to a million particles. In each try at each accuracy, none
+  of the ten arrangements takes much more work than an even cloud. The times on four cores were
+  measured by hand.
+
+## The method, and where things are
 A source of strength a gives a point at offset r the velocity a × r / (4π (r² + core²)^(3/2)), which
-is Rosenhead and Moore's kernel. Strengths change by stretching, in the transposed form. A step has no
-viscosity, so a flow that has broken into turbulence soon blows up unless you remesh it.
+is Rosenhead and Moore's kernel. In a step, strengths change only by stretching, in the transposed
+form. A step has no viscosity, so a flow that has broken into turbulence soon blows up unless you
+remesh it.
 
-In solver/, `octree` sorts the particles, `plan` gives each cell its far and near lists, and
-`passes` runs Cartesian Taylor expansions up, across and down, a level at a time. One thread owns
-each cell and adds up its lists in order. Nothing is summed across threads or across vector lanes.
-To save memory, a large tree is evaluated one `branch` at a time, and `stock` keeps the sources that
-it needs. `units` scales the flow. `audit` estimates the error from a `sample`, and `truncation`
-says where it could be large. solver/plain.tests has one try of the same method with no threads or
-vectors, so read that first. solver/lemmas/ has the proofs' working, and trials/ the tests' flows.
+The public calls are in smokering.stet, points.stet, remesh.stet and ring.stet. Beside them,
+tries.stet lists what each try uses, runge_kutta.stet has a step's stages, and overflow.stet finds
+what to blame for an overflow.
 
-Points go through the same passes. They're sorted into an octree of their own, whose cells hear from
-the particles' cells, and the audit samples just the points.
+solver/ makes one try. solver/plain.tests does the same with no threads or vectors, so read that
+first.
+- `octree` sorts the particles, `plan` gives each cell its far and near lists, and `passes` runs
+  Cartesian Taylor expansions up, across and down, a level at a time. One thread owns each cell and
+  adds up its lists in order. Nothing is summed across threads or across vector lanes.
+- To save memory, a large tree is evaluated one `branch` at a time, and `stock` keeps the sources
+  that it needs. `flow` reads the particles in the `units` of the evaluation and of the step.
+- The `targets` are the particles themselves, or points. Points go through the same passes, in an
+  octree of their own, whose cells hear from the particles' cells.
+- `particle_audit` and `point_audit` estimate the error from a `sample`, which `hazard` or
+  `truncation` picks. Each says which of its parts decide the tries, and so must never change.
 
 A remesh goes through `lattice`, `diffusion` and `cutoff`, in which one thread owns each plane of
 points. `tally` adds up totals. trials/plain_remesh.tests has the plain version.
 
-## What's proved, and what isn't
-**Proved.** These are about calls that don't panic, and take it that a parallel loop gives a plain
-loop's result. None says that a velocity is right, or that its bits repeat. Those are only tested.
-
-*Every pair counts once.* These parts of a try are proved, for any flow, and for your points too:
-- Sorting into a tree loses no particle and repeats none (`Octree`).
-- Cutting a tree into branches loses no leaf and repeats none (`Branch`, `branch.cuts_of`).
-- The lists of what acts on a leaf, near or far, hold every particle exactly once (`plan.build`).
-- Each particle or point is given exactly one rate, the one that its leaf holds for it
-  (`Job.add_branches`).
-
-What joins those parts is only tested: making the lists from the right tree, working out the rates
-from the lists, and discarding a try that was too rough.
-
-*Unusable input is refused.*
-- `rates`, `velocities_at` and `remesh` refuse any particle that isn't finite or is too far out.
-  When they or `totals_of` call a particle unusable, they name the first that is.
-- `velocities_at` does the same for points, and only blames a point if all the particles are usable.
-- `remesh` refuses a spacing, viscosity, time or cutoff that's out of range.
-
-It's only tested that good input is accepted, and that each particle or point is judged rightly. So
-are the limit of 1/6, and when an overflow is reported and which particle or point it names. That
-includes the rule that a particle whose own rate is too large doesn't stop `velocities_at`.
-
-*Nothing goes missing.*
-- A step or a remesh that fails leaves the particles as they were.
-- A remesh that succeeds puts every tracer first, with the same bits and in the same order, and
-  makes no new tracer. That it keeps the total strength and impulse is only tested.
-- `velocities_at` returns as many velocities as there are points. That they're in the points' order
-  is only tested.
-
-*You're told of an estimate that's over the tolerance.*
-- An evaluation makes at most three tries. A reading only stops sooner if its estimate is within
-  half the tolerance. Rates and steps only stop sooner if the audit's `roughness` is, and it's only
-  tested that this is their first sample's estimate. For the last of a step's four evaluations, the
-  whole rule is only tested.
-- `rates_with_estimate` and `velocities_at_with_estimate` return their last try's estimate. A step's
-  is at least that of each of its evaluations, and it's only tested that it's no more than the
-  largest.
-- `is_over_tolerance` is true just when the estimated `error` is over the tolerance.
-
-Nothing is proved about how close an estimate is to the real error, which can be much larger.
-
-*Inside the solver.*
-- Every loop and recursion ends, though that doesn't say how soon. `stet build` uses no proofs, so
-  it still warns of some loops.
-- The fast square root for close neighbours starts from a guess that's good to 22 bits, if the
-  coordinates and the core are within that code's limits. For cores from 1e-12 to 1e12, any
-  coordinate that's accepted is within them, once the core is scaled to between a half and one. That
-  scaling is only tested, at every exponent.
-
-**Checked on every call.** Only a bug could fail the first four, which panic.
-- The root holds all the particles, each cell's children come after it and share out exactly its
-  particles, and each leaf's indexes rise. The proofs about pairs rely on these.
-- The tree has at most 200 levels below its root, which is how growing it is known to end. The
-  deepest flow that's accepted has about 125.
-- The scaled core and each scaled coordinate are within the near field's limits.
-- No estimate is NaN or negative.
-- No rate that's returned, and no state that a step leaves, holds a NaN or an infinity. Nor do
-  remeshed particles, reports, totals or the velocities at points.
-
-**Only tested**
-- The same bits of rates, states and estimates come out on one to four threads (and on all CPUs,
-  where there are more), with and without AVX-512. That's on up to 200,000 particles, enough to take
-  branches and batches, and with one, two or three tries. On 3,000, unoptimized scalar code gives
-  the same rates. Other kinds of processor haven't been tried.
-- The fast code gives the plain version's bits. That includes the near field's own square roots and
-  reciprocals, which are tried on the numbers that are hardest to round.
-- Velocities are within the tolerance of their own size on ten arrangements, such as clouds, sheets,
-  a ring, piles and a distant stray. That's at each accuracy, on samples from 1,500 particles with
-  cores from 1e-4 to 4 times the flow's size, and from 70,000 with two cores. So is stretching, on
-  those that stretch.
-- So are velocities on 2,856 drawn clouds, rings, sheets and tubes, of 2 to 200,000 particles, with
-  cores up to four times their size. None is reported as over the tolerance.
-- So are velocities on samples from a wavy filament of 4,000 or 140,000, and on every particle of
-  5,000 flows of tracers beside a few vortices. The estimate of the error is within a factor of two
-  on the ten arrangements.
-- Of 30,000 drawn pairs of close opposed rings with tracers, at `:modest`, each that's over 1.5
-  tolerances is reported, and none that's under 0.7.
-- Each kind of exception keeps to the looser bound above.
-- Rates are right in any units of length and strength, and overflow only if they're too large for a
-  float. A step ends the same in any units in which its particles and its time step fit a float.
-- A thin ring moves at the speed that theory gives, and steps converge at fourth order.
-- In each try at each accuracy, none of the ten arrangements takes much more work than an even
-  cloud, on 130,000 to 520,000 particles. In a first try, the work for each particle is under three
-  times what it is with an eighth as many. So it is in all three tries of a straight filament of
-  200,000. Time and memory grow about in line with the count on a cloud of up to a million, at
-  `:modest`.
-- A remesh gives the plain version's points and report: exactly where nothing rounds, apart from the
-  sum of lengths, and its strengths to within rounding on small clouds. Its total strength and
-  impulse balance on the ten arrangements, on piles, near the limit of 1e15 spacings, and on a
-  million particles.
-- An overflow names the same point or tracer as direct summation does, up to the limit above.
-- Remeshing and totals are right in any units, and overflow only if a result is too large for a
-  float.
-- Remeshed particles, reports and totals have the same bits on one to four threads, with and without
-  AVX-512, on a million particles in a cloud, in two distant halves, in a sheet and in a pile.
-- A remesh's time and memory grow about in line with the count for a cloud, a pile, a filament and a
-  scatter. On one thread, a cloud of a million takes less time to remesh than to evaluate. The times
-  on four cores were measured by hand.
-- Velocities are within the tolerance on 312 drawn rings and pairs of rings, after one to three
-  remeshes.
-- The colliding rings keep their impulse to within 1.5% after every remesh up to time 12, and no
-  step is over the tolerance. The loop above then shows a circulation of 0.93.
-- The velocities at points have the plain version's bits, and are right in any units. They and their
-  estimates have the same bits on one to four threads, with and without AVX-512, on up to 140,000
-  points. Reading a grid after each of 20 steps leaves a run's fingerprint as it was.
-- They're within the tolerance on 3,570 drawn clouds, rings, sheets and tubes, at up to 200,000
-  points in grids, circles, lines and boxes, or on the particles. Those are up to a thousand times
-  the flow's size away.
-- So they are over every point of 8,216 drawn layouts, most of them around one ring or a pair. Those
-  are grids, circles, lines, boxes, spheres, clumps, nested scales and crowds with strays, of up to
-  300,000 points, and up to thousands of radii away. None is reported as over the tolerance.
-- A reading's time and memory grow about in line with the counts, for five pairs of arrangements of
-  up to a million particles and a million points, at `:modest`. One of those takes all three tries.
+solver/lemmas/ has the proofs' working. trials/ has more tests, their flows, and the programs that
+the scripts in test/ run. To check a change, run `stet prove --thorough` and then
+`stet test --thorough --scripts`.

@@ -16,7 +16,7 @@ d56f0755130fc9c9
 """
 
 README = pathlib.Path("README.md").read_text()
-asking, remeshing, measuring = re.findall(r"```stet\n(.*?)```", README, re.S)
+asking, replaying, remeshing, measuring = re.findall(r"```stet\n(.*?)```", README, re.S)
 assert "step_with_estimate" in asking
 
 # This is the first example without asking for an estimate.
@@ -25,7 +25,13 @@ plain, count = re.subn(r"^  for .*?^  }\n", PLAIN_LOOP, asking, flags=re.M | re.
 assert count == 1
 
 app = new_importer()
-cases = [(asking, BITS), (plain, BITS), (remeshing, REMESHED), (measuring, "0.98\n")]
+cases = [
+    (asking, BITS),
+    (plain, BITS),
+    (replaying, BITS),
+    (remeshing, REMESHED),
+    (measuring, "0.98\n"),
+]
 for source, printed in cases:
     (app / "src/main.stet").write_text(source)
     subprocess.run(["stet", "build", "-o", "example"], cwd=app, check=True)
